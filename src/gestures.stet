@@ -1,0 +1,136 @@
+// The second stage, which finds gestures in the smoothed signals.
+import ./signals { Levels }
+
+pub type Direction = puff | sip | left | right | up | down
+
+// A short gesture counts when it has ended and no second one has followed. A double counts as its
+// second half starts, and a long one when it has lasted long enough. Both can then be held.
+pub type Shape = short | double | long
+
+pub data Gesture { shape: Shape, direction: Direction }
+
+pub fn Gesture.parse(text: Str) -> Gesture? {
+  (shape, direction) = text.cut(' ')
+  Gesture { shape: try Shape.from_name(shape), direction: try Direction.from_name(try direction) }
+}
+
+pub fn Gesture.words(self) -> Text { "{@shape.name} {@direction.name}" }
+
+fn Direction.strength(self, levels: Levels) -> Int {
+  match self {
+    :puff => levels.breath
+    :sip => -levels.breath
+    :right => levels.turn
+    :left => -levels.turn
+    :up => levels.nod
+    :down => -levels.nod
+  }
+}
+
+pub type Threshold = Int where 1 <= it <= 100
+
+// How one direction's gestures are told apart. Both lengths are numbers of samples. With a `gap`
+// of 0 there are no doubles, and a short gesture counts as soon as it ends.
+pub data Tuning { threshold: Threshold, long: u16, gap: u16 }
+
+// A push starts when it's strong, and only ends when it's weak, so that wavering doesn't split it.
+type Push = strong | middling | weak
+
+fn Tuning.push(self, strength: Int) -> Push {
+  if strength >= @threshold { return :strong }
+  if strength * 2 < @threshold { :weak } else { :middling }
+}
+
+// What one direction shows in one sample.
+pub type Sighting = unknown | nothing | began(Shape) | lasting
+
+// How far along a gesture is. The numbers count samples.
+type Phase =
+  | rest
+  | pushing(u16)
+  | pausing(u16)
+  | holding
+  | unsure(quiet: u16)  // Samples were missed, so this may be the middle of a gesture.
+
+fn advance(phase: Phase, push: Push, tuning: Tuning) -> (Phase, Sighting) {
+  match phase {
+    :rest => if push is :strong { push_on(0, tuning) } else { (:rest, :nothing) }
+    :pushing(length) => if push is :weak { pause_on(0, tuning) } else { push_on(length, tuning) }
+    :pausing(length) => {
+      if push is :strong { (:holding, :began(:double)) } else { pause_on(length, tuning) }
+    }
+    :holding => if push is :weak { (:rest, :nothing) } else { (:holding, :lasting) }
+    :unsure(quiet) => {
+      if push is not :weak { return (:unsure(0), :unknown) }
+      (if quiet >= tuning.gap { :rest } else { :unsure(quiet + 1) }, :unknown)
+    }
+  }
+}
+
+fn push_on(length: u16, tuning: Tuning) -> (Phase, Sighting) {
+  if Int(length) + 1 >= tuning.long { return (:holding, :began(:long)) }
+  (:pushing(length + 1), :nothing)
+}
+
+fn pause_on(length: u16, tuning: Tuning) -> (Phase, Sighting) {
+  if length >= tuning.gap { (:rest, :began(:short)) } else { (:pausing(length + 1), :nothing) }
+}
+
+// These arrays have an item for each direction, in the order of `Direction.all`.
+pub type Tunings = [Tuning; 6]
+pub type Sightings = [Sighting; 6]
+
+pub type Recognizer { tunings: Tunings, phases: [Phase; 6] }
+
+pub fn Recognizer.at_rest(tunings: Tunings) -> Recognizer {
+  Recognizer { tunings, phases: [:rest; 6] }
+}
+
+// After this, a direction reports nothing until it has been quiet for longer than the gap in a
+// double. Otherwise the rest of a gesture that has already counted could count again.
+pub fn Recognizer.forget(edit self) { @phases = [:unsure(0); 6] }
+
+pub fn Recognizer.step(edit self, levels: Levels) -> Sightings {
+  var sightings: Sightings = [:nothing; 6]
+  for i, direction in Direction.all {
+    push = @tunings[i].push(direction.strength(levels))
+    (phase, sighting) = advance(@phases[i], push, @tunings[i])
+    @phases[i] = phase
+    sightings[i] = sighting
+  }
+
+  sightings
+}
+
+// The directions in which a gesture has started but hasn't counted yet.
+pub fn Recognizer.half_finished(self) -> List<Direction> {
+  Direction.all.filter(direction => @phases[Int(direction)] is :pushing(_) | :pausing(_))
+}
+
+// Whatever a recognizer missed before it forgot, all that it reports afterward is just what it
+// would have reported if it had missed nothing.
+pub fn forgetting_invents_nothing(actual: Phase, pushes: [Push], tuning: Tuning) -> Bool {
+  claim result
+
+  var whole = actual, restarted: Phase = :unsure(0)
+  for push in pushes {
+    invariant restarted == whole or restarted is :unsure(quiet) and fits_quiet(whole, quiet)
+
+    (next_whole, expected) = advance(whole, push, tuning)
+    (next_restarted, seen) = advance(restarted, push, tuning)
+    if seen is not :unknown and seen != expected { return false }
+    whole = next_whole
+    restarted = next_restarted
+  }
+
+  true
+}
+
+// Whether a recognizer could be in this phase after so many weak samples in a row.
+spec fn fits_quiet(phase: Phase, quiet: u16) -> Bool {
+  match phase {
+    :rest => true
+    :pushing(_) | :holding => quiet == 0
+    :pausing(length) | :unsure(length) => length >= quiet
+  }
+}
