@@ -1,0 +1,69 @@
+// The third stage, which turns gestures into buttons.
+import ./gestures { Gesture, Sightings }
+import ./signals { Time }
+
+// A button is down while its gesture lasts. With `until`, it's latched: it stays down until that
+// other gesture is made. There are no toggles, since one missed gesture would reverse all the rest.
+pub data Binding { button: Text, gesture: Gesture, until: Gesture? = none }
+
+// For each binding, the press that should be down. A press is identified by the time of the sample
+// that completed its gesture, which is the same on whichever device works it out.
+pub type Controls = List<Time?>
+
+fn has_begun(gesture: Gesture, sightings: Sightings) -> Bool {
+  sightings[Int(gesture.direction)] == :began(gesture.shape)
+}
+
+fn Binding.next(self, held: Time?, at: Time, sightings: Sightings) -> Time? {
+  if has_begun(@gesture, sightings) { return at }
+  if @stays_down(sightings) { held } else { none }
+}
+
+// When in doubt, let go: the gesture that would have released the button may have been missed.
+fn Binding.stays_down(self, sightings: Sightings) -> Bool {
+  own = sightings[Int(@gesture.direction)]
+  until = @until else return own is :lasting
+  is_in_doubt = own is :unknown or sightings[Int(until.direction)] is :unknown
+  not is_in_doubt and not has_begun(until, sightings)
+}
+
+pub type Mapper { bindings: List<Binding>, held: Controls } where held.size == bindings.size
+
+pub fn Mapper.at_rest(bindings: [Binding]) -> Mapper {
+  Mapper { bindings, held: List.filled(bindings.size, none) }
+}
+
+pub fn Mapper.forget(edit self) {
+  for i in 0..@held.size { @held[i] = none }
+}
+
+pub fn Mapper.step(edit self, at: Time, sightings: Sightings) -> Controls {
+  for i in 0..@held.size { @held[i] = @bindings[i].next(@held[i], at, sightings) }
+  @held
+}
+
+pub fn Mapper.held_buttons(self) -> List<Text> {
+  var buttons = List<Text>()
+  for i, binding in @bindings {
+    if @held[i] is not none { buttons.push(binding.button) }
+  }
+
+  buttons
+}
+
+// A mapper that has forgotten a press, or whose recognizer is unsure, holds either nothing or the
+// very press that a mapper which knew everything would hold.
+pub proof fn doubt_invents_nothing(
+  binding: Binding,
+  at: Time,
+  actual_held: Time?,
+  actual: Sightings,
+  held: Time?,
+  seen: Sightings,
+) {
+  require held is none or held == actual_held
+  require every i in 0..6 { seen[i] is :unknown or seen[i] == actual[i] }
+
+  claim binding.next(held, at, seen) is none
+    or binding.next(held, at, seen) == binding.next(actual_held, at, actual)
+}
