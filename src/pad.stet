@@ -1,0 +1,136 @@
+// The game pad that the final device presents to the game. It has the last word on every button,
+// and its rules hold whatever the stages and the network send it.
+import ./mapping { Controls }
+import ./signals { Time }
+
+pub data Limits {
+  late_ms: u16,      // A press that's older than this is discarded.
+  silence_ms: u16,   // Every button is released after this long with nothing new.
+  shortest_ms: u16,  // A press lasts at least this long, so that the game notices it.
+}
+
+pub type Cause = let_go | pressed_again | silence | power_loss
+pub type Fate = discarded | held | released(at: Time, Cause)
+
+// `intended_at` is the time of the sample that completed the gesture, and identifies the press.
+pub data Press { intended_at: Time, arrived_at: Time, fate: Fate }
+
+// One button, and every press that has reached it since the pad was switched on.
+pub type Button {
+  pub readonly late_ms: u16,
+  pub readonly started_at: Time,
+  pub readonly presses: List<Press> = [],
+  is_wanted: Bool = false,
+}
+  // No gesture is pressed twice.
+  claim every i in 0..@presses.size {
+    every j in 0..i { @presses[j].intended_at < @presses[i].intended_at }
+  }
+
+  // Nor is a gesture from before a restart, which the pad may have pressed then.
+  claim every press in @presses { @started_at <= press.intended_at }
+
+  // A press is discarded if, and only if, it came too late.
+  claim every press in @presses {
+    (press.fate is :discarded) == (press.arrived_at - press.intended_at > @late_ms)
+  }
+
+  // Only the latest press can be down.
+  claim every i in 0..@presses.size - 1 { @presses[i].fate is not :held }
+
+  // The record is only added to, and a press that's up never goes down again.
+  claim every method { continues(old @presses, @presses) }
+
+spec fn continues(earlier: [Press], later: [Press]) -> Bool {
+  earlier.size <= later.size and every i in 0..earlier.size {
+    later[i] == earlier[i]
+      or earlier[i].fate is :held and later[i] == Press { ..earlier[i], fate: later[i].fate }
+  }
+}
+
+pub fn Button.is_down(self) -> Bool {
+  claim result == any press in @presses { press.fate is :held }
+
+  @presses.last() is some(press) and press.fate is :held
+}
+
+fn Button.is_new(self, intended_at: Time) -> Bool {
+  if @presses.last() is some(latest) {
+    intended_at > latest.intended_at
+  } else {
+    intended_at >= @started_at
+  }
+}
+
+fn Button.release(edit self, now: Time, cause: Cause) {
+  claim not @is_down()
+
+  if @is_down() { @presses[@presses.size - 1].fate = :released(now, cause) }
+}
+
+fn Button.follow(edit self, wanted: Time?, now: Time) {
+  // A new press that comes in time goes down at once.
+  claim if wanted is some(at) and (old self).is_new(at) and now - at <= @late_ms {
+    @presses.last() == Press { intended_at: at, arrived_at: now, fate: :held }
+  }
+
+  if wanted is some(intended_at) and @is_new(intended_at) {
+    @release(now, :pressed_again)
+    fate: Fate = if now - intended_at > @late_ms { :discarded } else { :held }
+    @presses.push(Press { intended_at, arrived_at: now, fate })
+  }
+
+  @is_wanted = wanted is not none and wanted == @presses.last()?.intended_at
+}
+
+fn Button.let_go_if_due(edit self, now: Time, shortest_ms: u16) {
+  latest = @presses.last() else return
+  if not @is_wanted and now - latest.arrived_at >= shortest_ms { @release(now, :let_go) }
+}
+
+pub type Pad {
+  pub readonly limits: Limits,
+  pub readonly buttons: List<Button>,
+  pub readonly heard_at: Time,
+  newest_sample: Time? = none,
+}
+  claim every button in @buttons { button.late_ms == @limits.late_ms }
+
+pub fn Pad.new(limits: Limits, button_count: Size, now: Time) -> Pad {
+  buttons = List.filled(button_count, Button { late_ms: limits.late_ms, started_at: now })
+  Pad { limits, buttons, heard_at: now }
+}
+
+// Takes in the controls that were worked out from the sample at `sampled_at`.
+pub fn Pad.receive(edit self, sampled_at: Time, controls: Controls, now: Time) {
+  require controls.size == @buttons.size
+
+  // A repeated or overtaken frame changes nothing, so it doesn't even break a silence.
+  claim if old @newest_sample is some(newest) and sampled_at <= newest { identical(self, old self) }
+
+  claim @heard_at == old @heard_at or @heard_at == now
+
+  if @newest_sample is some(newest) and sampled_at <= newest { return }
+  @newest_sample = sampled_at
+  @heard_at = now
+  for i in 0..@buttons.size { @buttons[i].follow(controls[i], now) }
+}
+
+// This has to be called every millisecond.
+pub fn Pad.tick(edit self, now: Time) {
+  // After the set silence, no press of any button is down.
+  claim if now - old @heard_at >= old @limits.silence_ms {
+    every button in @buttons {
+      every press in button.presses { press.fate is not :held }
+    }
+  }
+
+  if now - @heard_at >= @limits.silence_ms { return @release_all(now, :silence) }
+  for i in 0..@buttons.size { @buttons[i].let_go_if_due(now, @limits.shortest_ms) }
+}
+
+pub fn Pad.release_all(edit self, now: Time, cause: Cause) {
+  claim every button in @buttons { not button.is_down() }
+
+  for i in 0..@buttons.size { @buttons[i].release(now, cause) }
+}

@@ -1,0 +1,64 @@
+const limits = Limits { late_ms: 100, silence_ms: 200, shortest_ms: 30 }
+
+fn Pad.tick_through(edit self, from: Time, to: Time) {
+  for now in from..=to { @tick(now) }
+}
+
+fn Pad.fates(self) -> List<Fate> { @buttons[0].presses.map(press => press.fate) }
+
+test "a press is made up to the limit, and discarded after it" {
+  var pad = Pad.new(limits, 2, 0)
+  pad.receive(50, [50, 49], 150)
+  expect pad.buttons[0].presses == [Press { intended_at: 50, arrived_at: 150, fate: :held }]
+  expect pad.buttons[1].presses == [Press { intended_at: 49, arrived_at: 150, fate: :discarded }]
+}
+
+test "a button is down until a frame lets it go" {
+  var pad = Pad.new(limits, 1, 0)
+  pad.receive(0, [0], 5)
+  pad.tick_through(5, 104)
+  pad.receive(100, [none], 105)
+  pad.tick(105)
+  expect pad.fates() == [:released(105, :let_go)]
+}
+
+test "a press that arrives with its release still lasts long enough to notice" {
+  var pad = Pad.new(limits, 1, 0)
+  pad.receive(0, [0], 20)
+  pad.receive(10, [none], 20)
+  pad.tick_through(20, 99)
+  expect pad.fates() == [:released(50, :let_go)]
+}
+
+test "a silence releases every button, and repeated frames don't put that off" {
+  var pad = Pad.new(limits, 2, 0)
+  for now in 10..=209 {
+    pad.receive(0, [0, 0], now)
+    pad.tick(now)
+  }
+
+  expect pad.buttons.all(button => button.is_down())
+  pad.tick(210)
+  expect pad.buttons.all(button => button.presses[0].fate == :released(210, :silence))
+}
+
+test "a hold doesn't come back after a silence" {
+  var pad = Pad.new(Limits { ..limits, late_ms: 1000 }, 1, 0)
+  pad.receive(0, [0], 0)
+  pad.tick(200)
+  pad.receive(210, [0], 215)
+  expect pad.fates() == [:released(200, :silence)]
+}
+
+test "a new press replaces one that's still down" {
+  var pad = Pad.new(limits, 1, 0)
+  pad.receive(0, [0], 5)
+  pad.receive(10, [10], 15)
+  expect pad.fates() == [:released(15, :pressed_again), :held]
+}
+
+test "a restarted pad ignores a gesture that it may have pressed before" {
+  var pad = Pad.new(limits, 1, 60)
+  pad.receive(60, [50], 65)
+  expect pad.fates() == []
+}
