@@ -9,12 +9,18 @@ pub type Shape = short | double | long
 
 pub data Gesture { shape: Shape, direction: Direction }
 
-pub fn Gesture.parse(text: Str) -> Gesture? {
-  (shape, direction) = text.cut(' ')
-  Gesture { shape: try Shape.from_name(shape), direction: try Direction.from_name(try direction) }
+pub Gesture is Shown {
+  fn text(self) -> Text { "{@shape.name} {@direction.name}" }
 }
 
-pub fn Gesture.words(self) -> Text { "{@shape.name} {@direction.name}" }
+pub Gesture is FromText {
+  misfit = "must be short, double or long, and then puff, sip, left, right, up or down"
+
+  fn read(text: Str) -> Gesture? {
+    (shape, direction) = text.cut(' ')
+    Gesture { shape: try Shape.from_name(shape), direction: try Direction.from_name(try direction) }
+  }
+}
 
 fn Direction.strength(self, levels: Levels) -> Int {
   match self {

@@ -58,5 +58,5 @@ test "each direction has its own axis and sign" {
   expect recognizer.half_finished() == [direction]
 }
 
-expect Gesture.parse("double puff") == Gesture { shape: :double, direction: :puff }
-expect Gesture.parse(each("puff", "triple puff", "long sigh", "")) is none
+expect Gesture.read("double puff") == Gesture { shape: :double, direction: :puff }
+expect Gesture.read(each("puff", "triple puff", "long sigh", "")) is none
