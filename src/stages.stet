@@ -1,0 +1,121 @@
+// A running stage, which is a plain value, so that another device can be sent a copy and carry on.
+//
+// A stage's output for a sample doesn't depend on where or when it runs. It handles the samples in
+// order, and if it misses any, it forgets what it knew and says less, but never anything different.
+// So two copies may run at once during a move, and the pad can tell their presses are the same.
+import ./gestures { Recognizer, Sightings }
+import ./mapping { Controls, Mapper }
+import ./profile { Profile }
+import ./signals { Levels, Time }
+import ./smoothing { Smoother }
+
+pub type Stage = smoothing | recognition | mapping
+
+// The stage that takes this one's output. After the last, that's the pad.
+pub table Stage.next(self) -> Stage? {
+  :smoothing   => :recognition
+  :recognition => :mapping
+  :mapping     => none
+}
+
+pub type Signal = levels(Levels) | sightings(Sightings) | controls(Controls)
+
+// What has become of the sample that was taken at `at`.
+pub data Frame { at: Time, signal: Signal }
+
+// A sender's latest frames, oldest first. It sends them all every time, so the next message makes
+// up for a lost one, and nothing has to be acknowledged.
+pub type Window { capacity: Size, pub readonly frames: List<Frozen<Frame>> = [] }
+
+pub fn Window.new(capacity: Size) -> Window { Window { capacity } }
+
+pub fn Window.add(edit self, take frame: Frame) {
+  @frames.push(Frozen.of(frame))
+  if @frames.size > @capacity { _ = @frames.remove(0) }
+}
+
+fn Window.is_newer_than(self, other: Window) -> Bool {
+  newest = @frames.last() else return false
+  other.frames.all(frame => frame.at < newest.at)
+}
+
+type Logic = smoother(Smoother) | recognizer(Recognizer) | mapper(Mapper)
+
+fn Logic.forget(edit self) {
+  match edit self {
+    :smoother(smoother) => smoother.forget()
+    :recognizer(recognizer) => recognizer.forget()
+    :mapper(mapper) => mapper.forget()
+  }
+}
+
+fn Logic.step(edit self, frame: Frame) -> Signal? {
+  match edit self {
+    :smoother(smoother) => if frame.signal is :levels(levels) {
+      return :levels(try smoother.step(levels))
+    }
+    :recognizer(recognizer) => if frame.signal is :levels(levels) {
+      return :sightings(recognizer.step(levels))
+    }
+    :mapper(mapper) => if frame.signal is :sightings(sightings) {
+      return :controls(mapper.step(frame.at, sightings))
+    }
+  }
+
+  panic("a stage is only sent the output of the one before it")
+}
+
+pub type Worker {
+  logic: Logic,
+  sample_ms: Int,
+  expected: Time = 0,
+  inbox: Window,
+  pub readonly outbox: Window,
+}
+
+// A new worker expects the very first sample. So one that starts later finds a gap, and forgets.
+pub fn Worker.new(stage: Stage, profile: Profile, window: Size) -> Worker {
+  logic: Logic = match stage {
+    :smoothing => :smoother(Smoother.at_rest(profile.samples_in(profile.smoothing_ms)))
+    :recognition => :recognizer(Recognizer.at_rest(profile.tunings()))
+    :mapping => :mapper(Mapper.at_rest(profile.bindings))
+  }
+
+  Worker {
+    logic,
+    sample_ms: profile.sample_ms,
+    inbox: Window.new(window),
+    outbox: Window.new(window),
+  }
+}
+
+pub fn Worker.receive(edit self, take window: Window) {
+  if window.is_newer_than(@inbox) { @inbox = window }
+}
+
+// The frame to work on next. After a gap that's the newest, since a backlog would only add delay.
+pub fn Worker.pending(self) -> Frozen<Frame>? {
+  newest = try @inbox.frames.last()
+  if newest.at < @expected { return none }
+  first = @inbox.frames[@inbox.frames.partition_point(frame => frame.at < @expected)]
+  if first.at == @expected { first } else { newest }
+}
+
+// Works on the pending frame, and returns whether that added a frame to the outbox.
+pub fn Worker.work(edit self) -> Bool {
+  frame = @pending() else return false
+  if frame.at != @expected { @logic.forget() }
+  @expected = frame.at + @sample_ms
+  signal = @logic.step(frame) else return false
+  @outbox.add(Frame { at: frame.at, signal })
+  true
+}
+
+// What the gamer would lose if this worker were lost, in words.
+pub fn Worker.unfinished(self) -> List<Text> {
+  match @logic {
+    :smoother(_) => []
+    :recognizer(recognizer) => recognizer.half_finished().map(way => "a half-finished {way.name}")
+    :mapper(mapper) => mapper.held_buttons().map(button => "{button} held")
+  }
+}
