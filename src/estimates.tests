@@ -1,0 +1,44 @@
+import ./fixtures { chair, pi, sample_setup, tablet, tv }
+
+fn estimate(view: View, placement: Placement) -> Estimate? {
+  view.estimate(sample_setup(), placement)
+}
+
+fn with_status(device: DeviceId, slowdown: Slowdown, deaf_to: DeviceId? = none) -> View {
+  var view = View.all_well(sample_setup())
+  hears = List.filled_by(4, other => deaf_to != other)
+  view.statuses[device] = Frozen.of(Status { slowdown, hears })
+  view
+}
+
+test "the delay adds up the links and the stages" {
+  view = View.all_well(sample_setup())
+  expect estimate(view, [tablet; 3]) == Estimate { overload_ms: 0, delay_ms: 3 + 4 + 3 }
+  expect estimate(view, [chair, pi, tv]) == Estimate { overload_ms: 0, delay_ms: 4 + 4 + 3 + 4 + 4 }
+}
+
+test "half of a link's jitter counts" {
+  var setup = sample_setup()
+  if edit setup.layout.links[chair][tablet] is some(link) { link.jitter_ms = 8 }
+  expect View.all_well(setup).estimate(setup, [tablet; 3])?.delay_ms == 14
+}
+
+test "stages on one device share its time" {
+  view = with_status(tablet, 5)
+  expect estimate(view, [tablet; 3]) == Estimate { overload_ms: 10, delay_ms: 26 }
+  expect estimate(view, [chair, tablet, tv]) == Estimate { overload_ms: 0, delay_ms: 24 }
+}
+
+test "a placement needs able devices and working links" {
+  var view = View.all_well(sample_setup())
+  expect estimate(view, [chair, chair, tablet]) is none
+  expect estimate(view, [tablet, pi, pi]) is none
+  expect estimate(with_status(tv, 1, deaf_to: tablet), [tablet; 3]) is none
+  view.statuses[each(chair, tablet, tv)] = none
+  expect estimate(view, [tablet; 3]) is none
+}
+
+expect Estimate { overload_ms: 0, delay_ms: 900 }.is_below(Estimate {
+  overload_ms: 1,
+  delay_ms: 20,
+})

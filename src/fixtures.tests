@@ -1,0 +1,39 @@
+// A home that several modules' tests share.
+import ./home { Home, Setup }
+import ./layout { DeviceId }
+
+pub const chair: DeviceId = 0
+pub const tablet: DeviceId = 1
+pub const pi: DeviceId = 2
+pub const tv: DeviceId = 3
+
+// The chair can only smooth and the tv can only map. Every route between them goes through the
+// tablet, which is the quicker, or the pi. Those two have no link to each other.
+pub const home_json = """
+  \{
+    "devices": [
+      \{"name": "chair", "smoothing_ms": 4},
+      \{"name": "tablet", "smoothing_ms": 1, "recognition_ms": 2, "mapping_ms": 1},
+      \{"name": "pi", "smoothing_ms": 2, "recognition_ms": 3, "mapping_ms": 2},
+      \{"name": "tv", "mapping_ms": 4}
+    ],
+    "links": [
+      \{"between": ["chair", "tablet"], "delay_ms": 3},
+      \{"between": ["chair", "pi"], "delay_ms": 4},
+      \{"between": ["tablet", "tv"], "delay_ms": 3},
+      \{"between": ["pi", "tv"], "delay_ms": 4}
+    ],
+    "sensors": "chair",
+    "console": "tv",
+    "profile": \{
+      "bindings": [
+        \{"button": "jump", "gesture": "short puff"},
+        \{"button": "reload", "gesture": "double puff"},
+        \{"button": "aim", "gesture": "long left"},
+        \{"button": "run", "gesture": "short up", "until": "short down"}
+      ]
+    }
+  }
+  """
+
+pub fn sample_setup() -> Setup { Home.parse(home_json).setup }

@@ -1,0 +1,102 @@
+// Where the stages should go. Every device runs these rules on its own view, so devices that have
+// heard the same news come to the same plan, and no leader is needed.
+import ./estimates { Estimate, Placement, View }
+import ./home { Setup }
+import ./layout { DeviceId }
+
+// `before` is none if samples aren't getting through.
+pub data Plan { placement: Placement, before: Estimate?, after: Estimate }
+
+// Returns none if the stages should stay where they are.
+pub fn plan(setup: Setup, view: View, current: Placement) -> Plan? {
+  claim if result is some(chosen) { is_justified(setup, view, current, chosen) }
+
+  before = view.estimate(setup, current) else return rescue(setup, view, current, none)
+  if before.overload_ms > 0 and rescue(setup, view, current, before) is some(found) {
+    if found.after.overload_ms < before.overload_ms { return found }
+  }
+
+  improve(setup, view, current, before)
+}
+
+// The plan's placement works, and has a lower estimated delay than the current one, if that works.
+pub spec fn is_justified(setup: Setup, view: View, current: Placement, chosen: Plan) -> Bool {
+  chosen.before == view.estimate(setup, current)
+    and view.estimate(setup, chosen.placement) == chosen.after
+    and if chosen.before is some(before) {
+      chosen.after.overload_ms < before.overload_ms
+        or chosen.after.overload_ms == before.overload_ms
+          and chosen.after.delay_ms < before.delay_ms
+    }
+}
+
+// The best placement when all is well, or none if no placement works.
+pub fn first_placement(setup: Setup) -> Placement? {
+  best_by(setup, View.all_well(setup), _ => 0)?.0
+}
+
+// For a placement that's broken or overloaded. This may take several devices' moves. It prefers the
+// fewest, so that each one that's made brings the devices closer to finishing.
+fn rescue(setup: Setup, view: View, current: Placement, before: Estimate?) -> Plan? {
+  (placement, after) = try best_by(setup, view, other => count_moves(current, other))
+  Plan { placement, before, after }
+}
+
+fn count_moves(from: Placement, to: Placement) -> Int {
+  var moves = 0
+  for i in 0..3 {
+    if from[i] != to[i] { moves += 1 }
+  }
+
+  moves
+}
+
+// Tries every placement, for the least overload, then the least `upheaval`, and then the least
+// delay.
+fn best_by(setup: Setup, view: View, upheaval: fn(Placement) -> Int) -> (Placement, Estimate)? {
+  claim if result is some((placement, estimate)) { view.estimate(setup, placement) == estimate }
+
+  count = setup.layout.devices.size
+  var best: (Placement, Estimate)? = none, best_rank = (0, 0, 0)
+  for first in 0..count {
+    for second in 0..count {
+      for third in 0..count {
+        placement: Placement = [first, second, third]
+        estimate = view.estimate(setup, placement) else continue
+        rank = (estimate.overload_ms, upheaval(placement), estimate.delay_ms)
+        if best is none or rank < best_rank {
+          best = (placement, estimate)
+          best_rank = rank
+        }
+      }
+    }
+  }
+
+  best
+}
+
+// The groups of stages that can move together. Moving just one often adds more hops than it saves.
+const groups: List<List<Size>> = [[0], [1], [2], [0, 1], [1, 2], [0, 2], [0, 1, 2]]
+
+// A voluntary move has only one receiver, which takes the whole group at once. So there's no stop
+// on the way at which the delay would be worse.
+fn improve(setup: Setup, view: View, current: Placement, before: Estimate) -> Plan? {
+  var best = current, after = before
+  for group in groups {
+    for receiver in 0..setup.layout.devices.size {
+      placement = with_group_on(current, group, receiver)
+      if view.estimate(setup, placement) is some(estimate) and estimate.is_below(after) {
+        best = placement
+        after = estimate
+      }
+    }
+  }
+
+  if after.is_below(before) { Plan { placement: best, before, after } } else { none }
+}
+
+fn with_group_on(current: Placement, group: [Size], receiver: DeviceId) -> Placement {
+  var placement = current
+  for stage in group { placement[stage] = receiver }
+  placement
+}

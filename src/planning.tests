@@ -1,0 +1,78 @@
+import ./estimates { Status }
+import ./fixtures { chair, pi, sample_setup, tablet, tv }
+import ./home { Slowdown }
+
+// A slowdown of none is a dead device.
+fn view_of(slowdowns: [Slowdown?]) -> View {
+  View {
+    statuses: slowdowns.map(times => times.map(slowdown => Frozen.of(Status {
+      slowdown,
+      hears: List.filled(4, true),
+    }))),
+  }
+}
+
+fn planned(slowdowns: [Slowdown?], current: Placement) -> Placement? {
+  plan(sample_setup(), view_of(slowdowns), current)?.placement
+}
+
+expect first_placement(sample_setup()) == [tablet; 3]
+
+test "nothing moves unless that would be quicker" {
+  expect planned([1, 1, 1, 1], [tablet; 3]) is none
+  expect planned([1, 2, 1, 1], [tablet; 3]) is none  // 14 ms, against 15 on the pi
+}
+
+test "nothing moves for a tie" {
+  var setup = sample_setup()
+  setup.layout.devices[pi].recognition_ms = 2  // Now both take 14 ms.
+  expect plan(setup, view_of([1, 2, 1, 1]), each([tablet; 3], [pi; 3])) is none
+}
+
+test "stages move together where one couldn't move alone" {
+  expect planned([1, 1, 1, 1], [pi; 3]) == [tablet; 3]
+}
+
+test "an overloaded device sheds as few stages as it can" {
+  expect planned([1, 3, 1, 1], [tablet; 3]) == [chair, tablet, tablet]
+  expect planned([1, 9, 1, 1], [tablet; 3]) == [pi; 3]
+}
+
+test "a dead device's stages go elsewhere, and the others stay" {
+  expect planned([1, none, 1, 1], [chair, tablet, tv]) == [chair, pi, tv]
+}
+
+test "there's no plan if nothing would work" {
+  expect planned([1, none, none, 1], [tablet; 3]) is none
+  expect planned([none, 1, 1, 1], [pi; 3]) is none
+}
+
+type Few = Int where 1 <= it <= 12
+type Id = Int where 0 <= it < 4
+
+test "plans come to an end, with as little overload as there can be" (
+  slowdowns: [Few?; 4],
+  start: [Id; 3],
+  order: [Id; 8],
+) {
+  setup = sample_setup()
+  view = view_of(slowdowns.map(times => times.map(few => Slowdown(few))))
+  var current: Placement = [start[0], start[1], start[2]], steps = 0
+  while plan(setup, view, current) is some(next) {
+    // Only one of the plan's receivers acts before everyone plans again.
+    moving = [0, 1, 2].filter(i => next.placement[i] != current[i])
+    receiver = next.placement[moving[order[steps] % moving.size]]
+    for i in moving {
+      if next.placement[i] == receiver { current[i] = receiver }
+    }
+
+    steps += 1
+    expect steps < 8
+  }
+
+  for n in 0..64 {
+    other = view.estimate(setup, [n / 16, n / 4 % 4, n % 4]) else continue
+    expect view.estimate(setup, current) is some(reached)
+      and reached.overload_ms <= other.overload_ms
+  }
+}
