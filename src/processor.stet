@@ -1,0 +1,60 @@
+// The stages that one device is running. They take turns on its one processor.
+import ./home { Slowdown }
+import ./layout { Device }
+import ./signals { Time }
+import ./stages { Stage, Window, Worker }
+
+data Job { stage: Stage, started_at: Time }
+
+// A job only changes its worker as it ends, so a worker can be copied or stopped at any moment.
+pub type Processor { device: Device, workers: [Worker?; 3], job: Job? = none }
+
+pub fn Processor.new(take device: Device) -> Processor {
+  Processor { device, workers: [none, none, none] }
+}
+
+pub fn Processor.worker(self, stage: Stage) -> read Worker? { @workers[Int(stage)] }
+
+pub fn Processor.start(edit self, stage: Stage, take worker: Worker) {
+  require @device.cost(stage) is not none
+
+  @workers[Int(stage)] = worker
+}
+
+pub fn Processor.stop(edit self, stage: Stage) {
+  @workers[Int(stage)] = none
+  if @job?.stage == stage { @job = none }
+}
+
+// Frames for a stage that isn't here are dropped. Their sender repeats them to its new host.
+pub fn Processor.receive(edit self, stage: Stage, take window: Window) {
+  if edit @workers[Int(stage)] is some(worker) { worker.receive(window) }
+}
+
+// Does the work that's due by now, up to the first stage with something new to send, and returns
+// that stage and its output.
+pub fn Processor.next_output(edit self, now: Time, slowdown: Slowdown) -> (Stage, Window)? {
+  loop {
+    job = @job else Job { stage: try @most_urgent(), started_at: now }
+    cost = @device.cost(job.stage) else panic("a stage only starts where it can run")
+    if now - job.started_at < Int(cost) * slowdown {
+      @job = job
+      return none
+    }
+
+    @job = none
+    edit worker = @workers[Int(job.stage)] else panic("a stage's job stops with it")
+    if worker.work() { return (job.stage, worker.outbox) }
+  }
+}
+
+// The stage whose next sample is the oldest.
+fn Processor.most_urgent(self) -> Stage? {
+  var oldest: (Time, Stage)? = none
+  for stage in Stage.all {
+    frame = @worker(stage)?.pending() else continue
+    if not (oldest is some((at, _)) and at <= frame.at) { oldest = (frame.at, stage) }
+  }
+
+  oldest?.1
+}
