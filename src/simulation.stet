@@ -1,0 +1,142 @@
+// Plays a trace through a home, a millisecond at a time. This stands in for the world: it powers
+// the devices, reads the sensors and carries messages, and makes none of the devices' decisions.
+import ./estimates { Placement }
+import ./home { Home, Setup, Slowdown, Trouble }
+import ./layout { DeviceId, Link }
+import ./network { Network }
+import ./node { Message, Node }
+import ./pad { Press }
+import ./planning { first_placement }
+import ./signals { Time, Trace }
+
+pub data Options { seed: Int = 1 }
+
+// `presses` has a list for each binding, of all that reached the pad.
+pub data Outcome { first: Placement, presses: List<List<Press>>, sent: Int, lost: Int }
+
+pub data NoPlacement {}
+
+pub NoPlacement is Shown {
+  fn text(self) -> LogLine {
+    "no route from the sensors to the console has devices that can run all three stages"
+  }
+}
+
+// How things stand while the same troubles are active. Where they overlap, the worst applies.
+data Conditions { slowdowns: List<Slowdown>, crashed: List<Bool>, links: List<List<Link?>> }
+
+fn Conditions.at(home: Home, now: Time) -> Conditions {
+  count = home.setup.layout.devices.size
+  var slowdowns = List<Slowdown>.filled(count, 1), crashed = List.filled(count, false)
+  var links = home.setup.layout.links
+  for trouble in home.troubles {
+    if not trouble.is_active(now) { continue }
+    match trouble.fault {
+      :slow(device, times) => slowdowns[device] = max(slowdowns[device], times)
+      :crash(device) => crashed[device] = true
+      :loss(one, other, percent) => for (from, to) in [(one, other), (other, one)] {
+        edit link = links[from][to] else panic("a trouble names a link that exists")
+        link.loss_percent = max(link.loss_percent, percent)
+      }
+    }
+  }
+
+  Conditions { slowdowns, crashed, links }
+}
+
+// The times at which troubles start or end, with the earliest last.
+fn turning_points(troubles: [Trouble]) -> List<Time> {
+  var times = troubles.map(trouble => trouble.from) + troubles.filter_map(trouble => trouble.until)
+  times.sort_by(time => -time)
+  times.dedup()
+  times
+}
+
+type World {
+  setup: Frozen<Setup>,
+  first: Placement,
+  conditions: Conditions,
+  nodes: List<Node?>,  // none while a device is off
+  network: Network<Message>,
+  presses: List<List<Press>>,
+}
+
+pub fn simulate_home(home: Home, signals: Trace, options: Options) -> Outcome {
+  setup = home.setup
+  var world = World {
+    setup: Frozen.of(setup),
+    first: first_placement(setup) else fail NoPlacement {},
+    conditions: Conditions.at(home, 0),
+    nodes: List.filled_by(setup.layout.devices.size, _ => none),
+    network: Network.new(options.seed),
+    presses: List.filled(setup.profile.bindings.size, []),
+  }
+
+  world.switch_devices(0)
+  last_sample = setup.profile.last_sample(signals.last_change())
+  end = last_sample + setup.timing.late_ms + setup.timing.resend_ms
+  var changes = turning_points(home.troubles), now = 0
+  while now <= end or world.is_any_button_down() {
+    if changes.last() == now {
+      _ = changes.pop()
+      world.conditions = Conditions.at(home, now)
+      world.switch_devices(now)
+    }
+
+    if now <= last_sample and now % setup.profile.sample_ms == 0 {
+      if edit world.nodes[setup.layout.sensors] is some(node) {
+        node.sense(signals.levels_at(now), now)
+      }
+    }
+
+    world.tick(now)
+    now += 1
+  }
+
+  world.switch_off(setup.layout.console, now)
+  Outcome {
+    first: world.first,
+    presses: world.presses,
+    sent: world.network.sent,
+    lost: world.network.lost,
+  }
+}
+
+fn World.switch_devices(edit self, now: Time) {
+  for id in 0..@nodes.size {
+    if @conditions.crashed[id] {
+      @switch_off(id, now)
+    } else if @nodes[id] is none {
+      @nodes[id] = Node.boot(id, @setup, @first, now)
+    }
+  }
+}
+
+// Keeps the record of what the game saw, and nothing else.
+fn World.switch_off(edit self, id: DeviceId, now: Time) {
+  var node = @nodes[id].take() else return
+  node.lose_power(now)
+  pad = node.pad else return
+  for i, button in pad.buttons { @presses[i].extend(button.presses) }
+}
+
+fn World.is_any_button_down(self) -> Bool {
+  @nodes[@setup.layout.console] is some(node)
+    and node.pad is some(pad)
+    and pad.buttons.any(button => button.is_down())
+}
+
+fn World.tick(edit self, now: Time) {
+  while @network.next_arrival(now) is some(envelope) {
+    if edit @nodes[envelope.to] is some(node) { node.receive(envelope.message, now) }
+  }
+
+  for id in 0..@nodes.size {
+    edit node = @nodes[id] else continue
+    node.tick(now, @conditions.slowdowns[id])
+    while node.next_outgoing() is some(envelope) {
+      link = @conditions.links[id][envelope.to] else panic("a node only sends to its neighbors")
+      @network.send(envelope, link, now)
+    }
+  }
+}

@@ -1,0 +1,90 @@
+import ./fixtures { chair, sample_setup, tablet, tv }
+import ./pad { Fate }
+
+// The latch "run" is down from 130 to 1,530, "aim" from 450 to 1,420, and "reload", whose first
+// half starts at 800, from 1,010 to 1,120. Then "jump" is tapped at 2,120.
+const play = """
+  ms,breath,turn,nod
+  0,0,0,80
+  100,0,0,0
+  300,0,-80,0
+  800,80,-80,0
+  900,0,-80,0
+  1000,80,-80,0
+  1100,0,-80,0
+  1390,0,0,-80
+  1500,0,0,0
+  1800,80,0,0
+  1890,0,0,0
+  """
+
+const jump = 0
+const reload = 1
+const aim = 2
+const run = 3
+
+fn outcome_of(troubles: [Trouble], options: Options = Options {}) -> Outcome {
+  simulate_home(Home { setup: sample_setup(), troubles }, Trace.parse(play), options)
+}
+
+fn Outcome.fates(self, button: Int) -> List<Fate> { @presses[button].map(press => press.fate) }
+
+// Every press was made once, and none was released before the gamer let go.
+fn Outcome.is_flawless(self) -> Bool {
+  [(jump, 2120, 2130), (reload, 1010, 1130), (aim, 450, 1420), (run, 130, 1530)].all(
+    ((button, from, until)) => @presses[button] is [press]
+      and press.intended_at == from
+      and press.fate is :released(at, :let_go)
+      and at >= until
+  )
+}
+
+test "in a quiet home, each press takes the estimated 10 ms" {
+  outcome = outcome_of([])
+  expect outcome.first == [tablet; 3]
+  expect outcome.presses == [
+    [Press { intended_at: 2120, arrived_at: 2130, fate: :released(2170, :let_go) }],
+    [Press { intended_at: 1010, arrived_at: 1020, fate: :released(1140, :let_go) }],
+    [Press { intended_at: 450, arrived_at: 460, fate: :released(1430, :let_go) }],
+    [Press { intended_at: 130, arrived_at: 140, fate: :released(1540, :let_go) }],
+  ]
+}
+
+test "lost messages don't lose presses" {
+  outcome = outcome_of(
+    [
+      Trouble { fault: :loss(chair, tablet, 30), from: 0 },
+      Trouble { fault: :loss(tv, tablet, 30), from: 0 },
+    ],
+    Options { seed: each(1..20) },
+  )
+  expect outcome.lost > 50 and outcome.is_flawless()
+}
+
+test "when the sensors die, the buttons come up after exactly the set silence" {
+  outcome = outcome_of([Trouble { fault: :crash(chair), from: 605 }])
+  expect outcome.fates(each(aim, run)) == [:released(600 + 10 + 250, :silence)]
+  expect outcome.fates(each(jump, reload)) == []
+}
+
+test "a console that restarts at once doesn't press again" {
+  outcome = outcome_of([Trouble { fault: :crash(tv), from: 465, until: 470 }])
+  expect outcome.fates(each(aim, run)) == [:released(465, :power_loss)]
+  expect outcome.presses[reload].size == 1
+}
+
+test "a button that's down when the trace ends comes up" {
+  signals = Trace.parse("ms,breath,turn,nod\n0,0,-80,0\n")
+  outcome = simulate_home(Home { setup: sample_setup(), troubles: [] }, signals, Options {})
+  expect outcome.fates(aim) is [:released(_, :silence)]
+}
+
+test "a home where no placement works is refused" {
+  var setup = sample_setup()
+  for edit device in setup.layout.devices { device.recognition_ms = none }
+  expect simulate_home(
+    Home { setup, troubles: [] },
+    Trace.parse(play),
+    Options {},
+  ) fails NoPlacement {}
+}
