@@ -1,16 +1,43 @@
 import cli
 import io
+import ./comparison { compare }
+import ./home { Home }
+import ./intent { intended_presses }
+import ./report { report }
 import ./signals { Trace }
+import ./simulation { Options, simulate_home }
 
-// Checks a trace of breath and head movements.
-data Options { signals: cli.File }
+// Plays a trace of breath and head movements through a simulated home, and compares the presses
+// that were intended with those that were delivered.
+data Arguments {
+  home: cli.File,     // the devices, links, bindings and troubles, in JSON
+  signals: cli.File,  // the sensors' levels over time, in CSV
+  seed: Int = 1,      // chooses which messages are lost or held up
+}
 
-Options is cli.Cli { signals as "TRACE" }
+Arguments is cli.Cli { home as "HOME", signals as "TRACE" }
 
 fn main() -> u8 {
-  options = cli.read<Options>("handover") catch e { return cli.report(e) }
-  text = io.read_text(options.signals.path()) catch e { return io.report(2, "handover: {e}") }
-  signals = Trace.parse(text) catch e { return io.report(1, "handover: {options.signals}: {e}") }
-  Console.print("The trace lasts {signals.last_change()} ms.")
+  arguments = cli.read<Arguments>("handover") catch e { return cli.report(e) }
+  (home_text, trace_text) = {
+    (io.read_text(arguments.home.path()), io.read_text(arguments.signals.path()))
+  } catch e {
+    return io.report(2, "handover: {e}")
+  }
+
+  home = Home.parse(home_text) catch e { return io.report(1, "handover: {arguments.home}: {e}") }
+  signals = Trace.parse(trace_text) catch e {
+    return io.report(1, "handover: {arguments.signals}: {e}")
+  }
+
+  outcome = simulate_home(home, signals, Options { seed: arguments.seed }) catch e {
+    return io.report(1, "handover: {arguments.home}: {e}")
+  }
+
+  rows = compare(intended_presses(home.setup.profile, signals), outcome.presses)
+  io.with_stdout(print => print(report(home.setup, outcome, rows))) catch e {
+    return io.report(3, "handover: the report is incomplete: {e}")
+  }
+
   0
 }

@@ -1,8 +1,46 @@
 // These tests run the real main on a simulated machine.
-import server/scenarios { CommandResult, run_command }
+import server/scenarios { CommandResult, run_command, write_file }
+import ./fixtures { home_json }
 
-test "a trace is read" with scenarios {
-  scenarios.run(main, autostart: false, files: [("in", "ms,breath,turn,nod\n70,0,0,0\n")], () => {
-    expect run_command("in") == CommandResult { stdout: "The trace lasts 70 ms.\n" }
+const one_puff = "ms,breath,turn,nod\n100,80,0,0\n200,0,0,0\n"
+
+fn with_files(scene: fn()) {
+  scenarios.run(main, autostart: false, files: [("home", home_json), ("trace", one_puff)], scene)
+}
+
+fn refusal(exit_code: u8, message: Str) -> CommandResult {
+  CommandResult { exit_code, stderr: "handover: {message}\n" }
+}
+
+test "a puff is delivered" with scenarios {
+  with_files(() => {
+    result = run_command("home trace --seed 7")
+    expect result.exit_code == 0 and result.stderr == ""
+    expect result.stdout.contains("\n430  short puff  jump       10     10    40  delivered\n")
+  })
+}
+
+test "an empty trace has no presses" with scenarios {
+  with_files(() => {
+    write_file("trace", "ms,breath,turn,nod\n")
+    expect run_command("home trace").stdout.contains("0 intended, 0 delivered")
+  })
+}
+
+test "a bad file is named, with the reason" with scenarios {
+  with_files(() => {
+    expect run_command("home gone") == refusal(2, `"gone": no such file or folder`)
+    write_file("bad", "ms,breath,turn,nod\n9,0,0,0\n8,0,0,0\n")
+    expect run_command("home bad") == refusal(1, "bad: times must rise, but 8 comes after 9")
+    write_file("bad", home_json.replace(`"console": "tv"`, `"console": "box"`))
+    expect run_command("bad trace") == refusal(1, "bad: there's no device named box")
+    write_file(
+      "bad",
+      home_json.replace(`"recognition_ms": 2,`, "").replace(`"recognition_ms": 3,`, ""),
+    )
+    expect run_command("bad trace") == refusal(
+      1,
+      "bad: no route from the sensors to the console has devices that can run all three stages",
+    )
   })
 }

@@ -1,6 +1,7 @@
 #!/bin/sh
-# Runs the built program, $PROGRAM, in an empty folder.
+# Runs the built program, $PROGRAM, on the example.
 set -eu
+examples=$(dirname "$0")/../examples
 
-printf 'ms,breath,turn,nod\n70,0,0,0\n' > trace.csv
-"$PROGRAM" trace.csv | grep -q '70 ms'
+"$PROGRAM" "$examples/home.json" "$examples/play.csv" > out
+grep -q ' 0 unintended' out

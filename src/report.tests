@@ -1,0 +1,42 @@
+import ./fixtures { sample_setup }
+import ./pad { Fate }
+
+fn press(at: Int, delay_ms: Int, fate: Fate) -> Press {
+  Press { intended_at: at, arrived_at: at + delay_ms, fate }
+}
+
+test "every verdict is shown and counted" {
+  verdicts: List<Verdict> = [
+    :delivered(Intent { at: 0, until: 10 }, press(0, 12, :released(52, :let_go))),
+    :delivered(Intent { at: 100 }, press(100, 30, :released(930, :silence))),
+    :too_late(Intent { at: 200, until: 210 }, press(200, 151, :discarded)),
+    :missed(Intent { at: 300, until: 800 }),
+    :unintended(press(400, 5, :released(445, :let_go))),
+  ]
+  rows = List.filled_by(5, i => Row { at: i * 100, binding: i % 4, verdict: verdicts[i] })
+  outcome = Outcome { first: [1; 3], presses: [], sent: 9, lost: 2 }
+  expect report(sample_setup(), outcome, rows) == """
+    Presses
+     ms  gesture      button  delay   meant  held  result
+      0  short puff   jump       12      10    40  delivered
+    100  double puff  reload     30  to end   800  delivered, released by silence
+    200  long left    aim       151      10     -  too late, discarded
+    300  short up     run         -     500     -  missed
+    400  short puff   jump        5       -    40  UNINTENDED
+
+    Presses:  4 intended, 2 delivered, 1 too late, 1 missed, 1 unintended
+    Delay:    median 12 ms, 95th percentile 30 ms, worst 30 ms
+    Messages: 9 sent, 2 lost
+
+    """
+}
+
+expect percentile(List.filled_by(200, i => i + 1), 95) == 190
+expect percentile([7], each(50, 95)) == 7
+
+test "a hold that's cut short says why" {
+  intent = Intent { at: 0, until: 500 }
+  expect delivery(intent, press(0, 5, :released(499, :let_go))) == "delivered, released early"
+  expect delivery(intent, press(0, 5, :released(500, :let_go))) == "delivered"
+  expect delivery(intent, press(0, 5, :released(90, :power_loss))).ends_with("the console died")
+}
