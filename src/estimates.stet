@@ -9,13 +9,16 @@ pub type Placement = [DeviceId; 3]
 // What a device says of itself. `hears` has an item for every device.
 pub data Status { slowdown: Slowdown, hears: List<Bool> }
 
+pub fn Status.well(device_count: Size) -> Status {
+  Status { slowdown: 1, hears: List.filled(device_count, true) }
+}
+
 // Each device's latest status, or none if it's taken for dead.
 pub data View { statuses: List<Frozen<Status>?> }
 
 pub fn View.all_well(setup: Setup) -> View {
   count = setup.layout.devices.size
-  status = Frozen.of(Status { slowdown: 1, hears: List.filled(count, true) })
-  View { statuses: List.filled(count, status) }
+  View { statuses: List.filled(count, Frozen.of(Status.well(count))) }
 }
 
 pub fn View.is_alive(self, device: DeviceId) -> Bool { @statuses[device] is not none }

@@ -1,0 +1,104 @@
+// What one device has heard of the others. A heartbeat carries all that its sender knows, so news
+// crosses devices that have no link, and the next heartbeat makes up for a lost one.
+import arrays
+import ./estimates { Placement, Status, View }
+import ./home { Setup, Slowdown }
+import ./layout { DeviceId }
+import ./signals { Time }
+import ./stages { Stage, Worker }
+
+// Which device runs a stage. A device that takes a stage starts the next term. If two take it at
+// once, all devices settle on the same one, and until then both run it, which does no harm.
+pub data Tenure { term: Int, host: DeviceId }
+
+Tenure is Ordered
+
+// A copy of a running stage, for the device that's about to take it.
+pub data Snapshot { stage: Stage, worker: Worker }
+
+// Only the device that a report describes ever writes one.
+data Report { made_at: Time, status: Frozen<Status>, snapshots: List<Snapshot> = [] }
+
+pub type Heartbeat { reports: List<Frozen<Report>>, tenures: [Tenure; 3] }
+
+pub type Gossip {
+  id: DeviceId,
+  suspect_ms: Int,
+  known: Heartbeat,
+  updated_at: List<Time>,  // when each device's report last changed
+  heard_at: List<Time>,    // when a message last came straight from each device
+}
+
+// A device starts out assuming that all is well, so that it suspects nobody before they've had
+// time to be heard.
+pub fn Gossip.new(id: DeviceId, setup: Setup, first: Placement, now: Time) -> Gossip {
+  count = setup.layout.devices.size
+  assumed = Frozen.of(Report { made_at: -1, status: Frozen.of(Status.well(count)) })
+  Gossip {
+    id,
+    suspect_ms: setup.timing.suspect_ms,
+    known: Heartbeat {
+      reports: List.filled(count, assumed),
+      tenures: arrays.map(first, host => Tenure { term: 0, host }),
+    },
+    updated_at: List.filled(count, now),
+    heard_at: List.filled(count, now),
+  }
+}
+
+pub fn Gossip.hear_from(edit self, sender: DeviceId, now: Time) { @heard_at[sender] = now }
+
+pub fn Gossip.merge(edit self, heartbeat: Heartbeat, now: Time) {
+  for device, report in heartbeat.reports {
+    if report.made_at > @known.reports[device].made_at {
+      @known.reports[device] = report
+      @updated_at[device] = now
+    }
+  }
+
+  for i, tenure in heartbeat.tenures {
+    if tenure > @known.tenures[i] { @known.tenures[i] = tenure }
+  }
+}
+
+fn Gossip.is_recent(self, time: Time, now: Time) -> Bool { now - time < @suspect_ms }
+
+// Replaces this device's own report with a new one, which has no snapshots.
+pub fn Gossip.report(edit self, slowdown: Slowdown, now: Time) {
+  status = Status { slowdown, hears: @heard_at.map(time => @is_recent(time, now)) }
+  @known.reports[@id] = Frozen.of(Report { made_at: now, status: Frozen.of(status) })
+  @updated_at[@id] = now
+}
+
+pub fn Gossip.offer(edit self, take snapshot: Snapshot) {
+  @known.reports[@id].edit_value(report => report.snapshots.push(snapshot))
+}
+
+// The copy of a stage in its host's latest report.
+pub fn Gossip.offered(self, stage: Stage) -> Worker? {
+  @known.reports[@host(stage)].snapshots.first_where(snapshot => snapshot.stage == stage)?.worker
+}
+
+pub fn Gossip.become_host(edit self, stage: Stage) {
+  edit tenure = @known.tenures[Int(stage)]
+  tenure = Tenure { term: tenure.term + 1, host: @id }
+}
+
+pub fn Gossip.heartbeat(self) -> Heartbeat { @known }
+
+pub fn Gossip.host(self, stage: Stage) -> DeviceId { @known.tenures[Int(stage)].host }
+
+pub fn Gossip.placement(self) -> Placement { arrays.map(@known.tenures, tenure => tenure.host) }
+
+pub fn Gossip.view(self, now: Time) -> View {
+  View {
+    statuses: List.filled_by(
+      @known.reports.size,
+      device => if @is_recent(@updated_at[device], now) {
+        @known.reports[device].status
+      } else {
+        none
+      },
+    ),
+  }
+}

@@ -1,0 +1,56 @@
+import ./fixtures { chair, pi, sample_setup, tablet, tv }
+
+fn started(id: DeviceId) -> Gossip { Gossip.new(id, sample_setup(), [tablet; 3], 0) }
+
+fn Gossip.listen_to(edit self, other: Gossip, now: Time) {
+  @hear_from(other.id, now)
+  @merge(other.heartbeat(), now)
+}
+
+test "a report and its snapshots reach a device with no link to their source" {
+  var source = started(tablet), relay = started(chair), far = started(pi)
+  source.report(7, 10)
+  source.offer(Snapshot {
+    stage: :mapping,
+    worker: Worker.new(:mapping, sample_setup().profile, 5),
+  })
+
+  relay.listen_to(source, 13)
+  far.listen_to(relay, 24)
+  expect far.view(24).statuses[tablet]?.slowdown == 7
+  expect far.offered(:mapping) is not none and far.offered(:smoothing) is none
+
+  source.report(1, 30)
+  far.listen_to(source, 33)
+  far.listen_to(relay, 34)  // This is older, so it changes nothing.
+  expect far.view(34).statuses[tablet]?.slowdown == 1 and far.offered(:mapping) is none
+}
+
+test "a quiet device is taken for dead, however often its last report is repeated" {
+  var source = started(tablet), listener = started(tv)
+  source.report(1, 10)
+  listener.listen_to(source, 20)
+  listener.merge(source.heartbeat(), 100)
+  expect listener.view(139).is_alive(tablet) and not listener.view(140).is_alive(tablet)
+}
+
+test "a report says which devices are heard directly" {
+  var gossip = started(tv)
+  gossip.hear_from(pi, 100)
+  gossip.report(1, 200)
+  expect gossip.view(200).statuses[tv]?.hears == [false, false, true, false]
+}
+
+test "two devices that take a stage at once come to agree, and a later term wins" {
+  var one = started(chair), other = started(pi)
+  one.become_host(:smoothing)
+  other.become_host(:smoothing)
+  earlier = one
+  one.listen_to(other, 5)
+  other.listen_to(earlier, 5)
+  expect one.placement() == [pi, tablet, tablet] and other.placement() == one.placement()
+
+  one.become_host(:smoothing)
+  other.listen_to(one, 9)
+  expect other.host(:smoothing) == chair
+}
