@@ -1,24 +1,43 @@
 // The rules that every device follows. A node knows the setup, the time, its own speed and what its
 // messages tell it, and nothing else. It saves nothing, so after a crash it starts afresh.
-import ./estimates { Placement }
+//
+// A move takes no lock and no acknowledgment. Every device makes the same plan. A stage's host
+// keeps running it, and puts a fresh copy in each heartbeat. The receiver starts from whichever
+// copy gets through and announces itself, and the old host stops when it hears that.
+import ./estimates { Estimate, Placement, View }
+import ./gossip { Gossip, Heartbeat, Snapshot }
 import ./home { Setup, Slowdown }
 import ./layout { DeviceId }
 import ./network { Envelope }
 import ./pad { Limits, Pad }
+import ./planning { Plan, plan }
 import ./processor { Processor }
 import ./signals { Levels, Time }
 import ./stages { Frame, Stage, Window, Worker }
 
 // Frames for no stage are for the pad.
-pub type Message = frames(stage: Stage?, Window)
+pub type Message = frames(stage: Stage?, Window) | heartbeat(Frozen<Heartbeat>)
+
+// A stage that a device took. The estimates are those of the plan that it was following.
+pub data Move {
+  at: Time,
+  stage: Stage,
+  from: DeviceId,
+  to: DeviceId,
+  before: Estimate?,
+  after: Estimate,
+  carried: List<Text>,
+}
 
 pub type Node {
   id: DeviceId,
   setup: Frozen<Setup>,
-  placement: Placement,
+  gossip: Gossip,
+  planned_since: Time? = none,
   processor: Processor,
   samples: Window,
   pub readonly pad: Pad?,
+  pub readonly moves: List<Move> = [],
   outgoing: List<Envelope<Message>> = [],
 }
 
@@ -33,7 +52,7 @@ pub fn Node.boot(id: DeviceId, setup: Frozen<Setup>, first: Placement, now: Time
   var node = Node {
     id,
     setup,
-    placement: first,
+    gossip: Gossip.new(id, setup, first, now),
     processor: Processor.new(setup.layout.devices[id]),
     samples: Window.new(window_size(setup)),
     pad: if id == setup.layout.console {
@@ -49,12 +68,10 @@ pub fn Node.boot(id: DeviceId, setup: Frozen<Setup>, first: Placement, now: Time
 
 fn window_size(setup: Setup) -> Size { setup.profile.samples_in(setup.timing.resend_ms) }
 
-fn Node.host(self, stage: Stage) -> DeviceId { @placement[Int(stage)] }
-
 // Stops the stages that belong elsewhere, and starts afresh any that belong here but are missing.
 fn Node.run_own_stages(edit self) {
   for stage in Stage.all {
-    if @host(stage) != @id {
+    if @gossip.host(stage) != @id {
       @processor.stop(stage)
     } else if @processor.worker(stage) is none {
       @processor.start(stage, Worker.new(stage, @setup.profile, window_size(@setup)))
@@ -68,14 +85,20 @@ pub fn Node.sense(edit self, levels: Levels, now: Time) {
   @pass_on(:smoothing, @samples, now)
 }
 
-pub fn Node.receive(edit self, take message: Message, now: Time) {
+pub fn Node.receive(edit self, from: DeviceId, take message: Message, now: Time) {
+  @gossip.hear_from(from, now)
   match take message {
     :frames(stage, window) => @take_in(stage, window, now)
+    :heartbeat(heartbeat) => {
+      @gossip.merge(heartbeat, now)
+      @run_own_stages()
+    }
   }
 }
 
 // This has to be called every millisecond, after any samples and messages.
 pub fn Node.tick(edit self, now: Time, slowdown: Slowdown) {
+  if now % @setup.timing.heartbeat_ms == 0 { @beat(now, slowdown) }
   while @processor.next_output(now, slowdown) is some((stage, window)) {
     @pass_on(stage.next(), window, now)
   }
@@ -91,7 +114,7 @@ pub fn Node.lose_power(edit self, now: Time) {
 }
 
 fn Node.pass_on(edit self, stage: Stage?, take window: Window, now: Time) {
-  to = if stage is some(next) { @host(next) } else { @setup.layout.console }
+  to = if stage is some(next) { @gossip.host(next) } else { @setup.layout.console }
   if to == @id {
     @take_in(stage, window, now)
   } else if @setup.layout.links[@id][to] is not none {
@@ -105,5 +128,56 @@ fn Node.take_in(edit self, stage: Stage?, take window: Window, now: Time) {
   for frame in window.frames {
     :controls(controls) = frame.signal else panic("the pad is only sent the last stage's output")
     pad.receive(frame.at, controls, now)
+  }
+}
+
+fn Node.beat(edit self, now: Time, slowdown: Slowdown) {
+  @gossip.report(slowdown, now)
+  @review_placement(@gossip.view(now), now)
+  heartbeat = Frozen.of(@gossip.heartbeat())
+  for to in @setup.layout.neighbors(@id) {
+    @outgoing.push(Envelope { from: @id, to, message: :heartbeat(heartbeat) })
+  }
+}
+
+fn Node.review_placement(edit self, view: View, now: Time) {
+  chosen = plan(@setup, view, @gossip.placement()) else {
+    @planned_since = none
+    return
+  }
+
+  @offer_leaving_stages(chosen)
+  since = @planned_since else now
+  @planned_since = since
+  if now - since >= @setup.timing.settle_ms { @take_arriving_stages(chosen, now) }
+}
+
+fn Node.offer_leaving_stages(edit self, chosen: Plan) {
+  for stage in Stage.all {
+    if chosen.placement[Int(stage)] != @id and @processor.worker(stage) is some(worker) {
+      @gossip.offer(Snapshot { stage, worker })
+    }
+  }
+}
+
+// Takes all of them or none, since the plan's estimate is for all.
+fn Node.take_arriving_stages(edit self, chosen: Plan, now: Time) {
+  arriving =
+    Stage.all.filter(stage => chosen.placement[Int(stage)] == @id and @gossip.host(stage) != @id)
+  if arriving.any(stage => @gossip.offered(stage) is none) { return }
+  for stage in arriving {
+    worker = @gossip.offered(stage) else panic("every stage has been offered")
+    @moves.push(Move {
+      at: now,
+      stage,
+      from: @gossip.host(stage),
+      to: @id,
+      before: chosen.before,
+      after: chosen.after,
+      carried: worker.unfinished(),
+    })
+
+    @processor.start(stage, worker)
+    @gossip.become_host(stage)
   }
 }

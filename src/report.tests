@@ -14,7 +14,7 @@ test "every verdict is shown and counted" {
     :unintended(press(400, 5, :released(445, :let_go))),
   ]
   rows = List.filled_by(5, i => Row { at: i * 100, binding: i % 4, verdict: verdicts[i] })
-  outcome = Outcome { first: [1; 3], presses: [], sent: 9, lost: 2 }
+  outcome = Outcome { first: [1; 3], moves: [], presses: [], sent: 9, lost: 2 }
   expect report(sample_setup(), outcome, rows) == """
     Presses
      ms  gesture      button  delay   meant  held  result

@@ -4,7 +4,7 @@ import ./estimates { Placement }
 import ./home { Home, Setup, Slowdown, Trouble }
 import ./layout { DeviceId, Link }
 import ./network { Network }
-import ./node { Message, Node }
+import ./node { Message, Move, Node }
 import ./pad { Press }
 import ./planning { first_placement }
 import ./signals { Time, Trace }
@@ -12,7 +12,13 @@ import ./signals { Time, Trace }
 pub data Options { seed: Int = 1 }
 
 // `presses` has a list for each binding, of all that reached the pad.
-pub data Outcome { first: Placement, presses: List<List<Press>>, sent: Int, lost: Int }
+pub data Outcome {
+  first: Placement,
+  moves: List<Move>,
+  presses: List<List<Press>>,
+  sent: Int,
+  lost: Int,
+}
 
 pub data NoPlacement {}
 
@@ -58,6 +64,7 @@ type World {
   conditions: Conditions,
   nodes: List<Node?>,  // none while a device is off
   network: Network<Message>,
+  moves: List<Move> = [],
   presses: List<List<Press>>,
 }
 
@@ -93,9 +100,10 @@ pub fn simulate_home(home: Home, signals: Trace, options: Options) -> Outcome {
     now += 1
   }
 
-  world.switch_off(setup.layout.console, now)
+  for id in 0..world.nodes.size { world.switch_off(id, now) }
   Outcome {
     first: world.first,
+    moves: world.moves.sorted_by(move => move.at),
     presses: world.presses,
     sent: world.network.sent,
     lost: world.network.lost,
@@ -112,10 +120,11 @@ fn World.switch_devices(edit self, now: Time) {
   }
 }
 
-// Keeps the record of what the game saw, and nothing else.
+// Keeps the device's records for the report.
 fn World.switch_off(edit self, id: DeviceId, now: Time) {
   var node = @nodes[id].take() else return
   node.lose_power(now)
+  @moves.extend(node.moves)
   pad = node.pad else return
   for i, button in pad.buttons { @presses[i].extend(button.presses) }
 }
@@ -128,7 +137,7 @@ fn World.is_any_button_down(self) -> Bool {
 
 fn World.tick(edit self, now: Time) {
   while @network.next_arrival(now) is some(envelope) {
-    if edit @nodes[envelope.to] is some(node) { node.receive(envelope.message, now) }
+    if edit @nodes[envelope.to] is some(node) { node.receive(envelope.from, envelope.message, now) }
   }
 
   for id in 0..@nodes.size {

@@ -1,4 +1,5 @@
-import ./fixtures { chair, sample_setup, tablet, tv }
+import ./fixtures { chair, pi, sample_setup, tablet, tv }
+import ./layout { Percent }
 import ./pad { Fate }
 
 // The latch "run" is down from 130 to 1,530, "aim" from 450 to 1,420, and "reload", whose first
@@ -41,7 +42,7 @@ fn Outcome.is_flawless(self) -> Bool {
 
 test "in a quiet home, each press takes the estimated 10 ms" {
   outcome = outcome_of([])
-  expect outcome.first == [tablet; 3]
+  expect outcome.first == [tablet; 3] and outcome.moves == []
   expect outcome.presses == [
     [Press { intended_at: 2120, arrived_at: 2130, fate: :released(2170, :let_go) }],
     [Press { intended_at: 1010, arrived_at: 1020, fate: :released(1140, :let_go) }],
@@ -87,4 +88,57 @@ test "a home where no placement works is refused" {
     Trace.parse(play),
     Options {},
   ) fails NoPlacement {}
+}
+
+fn slow_tablet(times: Slowdown, from: Time, until: Time? = none) -> Trouble {
+  Trouble { fault: :slow(tablet, times), from, until }
+}
+
+fn loss_everywhere(percent: Percent) -> List<Trouble> {
+  [(chair, tablet), (chair, pi), (tablet, tv), (pi, tv)].map(((one, other)) => Trouble {
+    fault: :loss(one, other, percent),
+    from: 0,
+  })
+}
+
+test "held buttons and a half-finished gesture move off a struggling device" {
+  outcome = outcome_of([slow_tablet(9, 860)])
+  expect outcome.moves.map(move => (move.stage, move.from, move.to, move.carried)) == [
+    (:smoothing, tablet, pi, []),
+    (:recognition, tablet, pi, ["a half-finished puff"]),
+    (:mapping, tablet, pi, ["aim held", "run held"]),
+  ]
+  expect outcome.is_flawless()
+}
+
+test "nothing is lost or doubled, whenever the stages move out and back" {
+  from = each(0..220) * 10
+  outcome = outcome_of([slow_tablet(9, from, from + 300)])
+  expect outcome.moves.size == 6 and outcome.is_flawless()
+}
+
+test "nor when a fifth of all messages are lost too" {
+  from = each(0..110) * 20
+  outcome =
+    outcome_of([slow_tablet(9, from, from + 300)] + loss_everywhere(20), Options { seed: from })
+  expect outcome.moves.size >= 6 and outcome.is_flawless()
+}
+
+test "a voluntary move waits until it would lower the estimate" {
+  // At half speed the tablet still beats the pi, by 14 ms to 15.
+  outcome = outcome_of([slow_tablet(2, 0), slow_tablet(9, 500, 1000)])
+  expect outcome.moves.all(move => move.at > 500)
+  back = outcome.moves.filter(move => move.to == tablet)
+  expect back.size == 3 and back.all(move => move.at > 1000)
+  expect back.all(move => move.before?.delay_ms == 15 and move.after.delay_ms == 14)
+}
+
+test "a brief stall moves nothing" {
+  outcome = outcome_of([slow_tablet(9, 500, 530)])
+  expect outcome.moves == [] and outcome.is_flawless()
+}
+
+test "stages move around a broken link with their state" {
+  outcome = outcome_of([Trouble { fault: :loss(each(chair, tv), tablet, 100), from: 600 }])
+  expect outcome.moves.map(move => move.to) == [pi; 3] and outcome.is_flawless()
 }
