@@ -26,7 +26,7 @@ pub data Move {
   to: DeviceId,
   before: Estimate?,
   after: Estimate,
-  carried: List<Text>,
+  carried: List<Text>?,  // none if the host had died, so that the stage started afresh
 }
 
 pub type Node {
@@ -68,13 +68,17 @@ pub fn Node.boot(id: DeviceId, setup: Frozen<Setup>, first: Placement, now: Time
 
 fn window_size(setup: Setup) -> Size { setup.profile.samples_in(setup.timing.resend_ms) }
 
+fn Node.new_worker(self, stage: Stage) -> Worker {
+  Worker.new(stage, @setup.profile, window_size(@setup))
+}
+
 // Stops the stages that belong elsewhere, and starts afresh any that belong here but are missing.
 fn Node.run_own_stages(edit self) {
   for stage in Stage.all {
     if @gossip.host(stage) != @id {
       @processor.stop(stage)
     } else if @processor.worker(stage) is none {
-      @processor.start(stage, Worker.new(stage, @setup.profile, window_size(@setup)))
+      @processor.start(stage, @new_worker(stage))
     }
   }
 }
@@ -149,7 +153,7 @@ fn Node.review_placement(edit self, view: View, now: Time) {
   @offer_leaving_stages(chosen)
   since = @planned_since else now
   @planned_since = since
-  if now - since >= @setup.timing.settle_ms { @take_arriving_stages(chosen, now) }
+  if now - since >= @setup.timing.settle_ms { @take_arriving_stages(chosen, view, now) }
 }
 
 fn Node.offer_leaving_stages(edit self, chosen: Plan) {
@@ -160,24 +164,30 @@ fn Node.offer_leaving_stages(edit self, chosen: Plan) {
   }
 }
 
-// Takes all of them or none, since the plan's estimate is for all.
-fn Node.take_arriving_stages(edit self, chosen: Plan, now: Time) {
+// Takes all of them or none, since the plan's estimate is for all. While a stage's host lives, this
+// waits for a copy, however many are lost.
+fn Node.take_arriving_stages(edit self, chosen: Plan, view: View, now: Time) {
   arriving =
     Stage.all.filter(stage => chosen.placement[Int(stage)] == @id and @gossip.host(stage) != @id)
-  if arriving.any(stage => @gossip.offered(stage) is none) { return }
+  if arriving.any(stage => view.is_alive(@gossip.host(stage)) and @gossip.offered(stage) is none) {
+    return
+  }
+
   for stage in arriving {
-    worker = @gossip.offered(stage) else panic("every stage has been offered")
+    from = @gossip.host(stage)
+    offered = if view.is_alive(from) { @gossip.offered(stage) } else { none }
+    carried = offered?.unfinished()
     @moves.push(Move {
       at: now,
       stage,
-      from: @gossip.host(stage),
+      from,
       to: @id,
       before: chosen.before,
       after: chosen.after,
-      carried: worker.unfinished(),
+      carried,
     })
 
-    @processor.start(stage, worker)
+    @processor.start(stage, offered else @new_worker(stage))
     @gossip.become_host(stage)
   }
 }

@@ -142,3 +142,47 @@ test "stages move around a broken link with their state" {
   outcome = outcome_of([Trouble { fault: :loss(each(chair, tv), tablet, 100), from: 600 }])
   expect outcome.moves.map(move => move.to) == [pi; 3] and outcome.is_flawless()
 }
+
+test "when a stage dies its buttons come up, and the next gesture works" {
+  outcome = outcome_of([Trouble { fault: :crash(tablet), from: 600 }])
+  expect outcome.moves.map(move => (move.to, move.carried)) == List.filled(3, (pi, none))
+  expect outcome.fates(each(aim, run)) is [:released(at, _)] and 600 < at <= 600 + 250
+  expect outcome.presses[jump]
+    == [Press { intended_at: 2120, arrived_at: 2135, fate: :released(2175, :let_go) }]
+}
+
+test "a gesture isn't pressed twice, whenever its device dies or restarts" {
+  from = each(0..110) * 20 + 5
+  outcome = outcome_of([Trouble { fault: :crash(tablet), from, until: from + each(5, 150, 9000) }])
+  for (button, at) in [(jump, 2120), (reload, 1010), (aim, 450), (run, 130)] {
+    expect outcome.presses[button].size <= 1
+    expect outcome.presses[button].all(press => press.intended_at == at)
+  }
+}
+
+test "a device that was cut off, and kept running its stages, gives them up and gets them back" {
+  outcome = outcome_of([chair, tv].map(other => Trouble {
+    fault: :loss(other, tablet, 100),
+    from: 600,
+    until: 1200,
+  }))
+
+  expect outcome.moves.map(move => (move.to, move.carried is none))
+    == List.filled(3, (pi, true)) + List.filled(3, (tablet, false))
+  expect outcome.presses.map(presses => presses.size) == [1, 0, 1, 1]
+}
+
+test "the old host keeps its stages if the receiver dies during a move" {
+  outcome = outcome_of([slow_tablet(9, 500, 600), Trouble { fault: :crash(pi), from: 530 }])
+  expect outcome.moves == [] and outcome.is_flawless()
+}
+
+test "a press that an outage makes late is discarded" {
+  outcome = outcome_of([tablet, pi].map(other => Trouble {
+    fault: :loss(other, tv, 100),
+    from: 2100,
+    until: 2300,
+  }))
+
+  expect outcome.fates(jump) == [:discarded]
+}
