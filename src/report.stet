@@ -1,13 +1,45 @@
 // The text that the command prints.
 import unicode
 import ./comparison { Row, Verdict }
+import ./estimates { Estimate }
 import ./home { Setup }
 import ./intent { Intent }
+import ./node { Move }
 import ./pad { Press }
 import ./simulation { Outcome }
+import ./stages { Stage }
 
 pub fn report(setup: Setup, outcome: Outcome, rows: [Row]) -> Text {
-  [press_table(setup, rows), summary(outcome, rows)].join("\n")
+  [stage_table(setup, outcome), press_table(setup, rows), summary(outcome, rows)].join("\n")
+}
+
+fn stage_table(setup: Setup, outcome: Outcome) -> Text {
+  names = setup.layout.devices.map(device => device.name)
+  var cells: List<List<Text>> = [["ms", "stage", "from", "to", "estimate", "state"]]
+  for i, stage in Stage.all { cells.push(["0", stage.name, "-", names[outcome.first[i]]]) }
+  for move in outcome.moves {
+    change = "{estimate(move.before)} -> {estimate(move.after)}"
+    cells.push([
+      "{move.at}",
+      move.stage.name,
+      names[move.from],
+      names[move.to],
+      change,
+      state(move),
+    ])
+  }
+
+  "Stages\n" + unicode.format_table(cells, [:right])
+}
+
+fn estimate(known: Estimate?) -> Text {
+  working = known else return "broken"
+  if working.overload_ms > 0 { "{working.delay_ms} and growing" } else { "{working.delay_ms}" }
+}
+
+fn state(move: Move) -> Text {
+  carried = move.carried else return "restarted"
+  if carried.is_empty() { "carried" } else { "carried, with {carried.join(", ")}" }
 }
 
 fn press_table(setup: Setup, rows: [Row]) -> Text {

@@ -5,7 +5,7 @@ fn press(at: Int, delay_ms: Int, fate: Fate) -> Press {
   Press { intended_at: at, arrived_at: at + delay_ms, fate }
 }
 
-test "every verdict is shown and counted" {
+test "every kind of move and verdict is shown and counted" {
   verdicts: List<Verdict> = [
     :delivered(Intent { at: 0, until: 10 }, press(0, 12, :released(52, :let_go))),
     :delivered(Intent { at: 100 }, press(100, 30, :released(930, :silence))),
@@ -14,8 +14,27 @@ test "every verdict is shown and counted" {
     :unintended(press(400, 5, :released(445, :let_go))),
   ]
   rows = List.filled_by(5, i => Row { at: i * 100, binding: i % 4, verdict: verdicts[i] })
-  outcome = Outcome { first: [1; 3], moves: [], presses: [], sent: 9, lost: 2 }
+  move = Move {
+    at: 40,
+    stage: :mapping,
+    from: 1,
+    to: 2,
+    before: Estimate { overload_ms: 2, delay_ms: 18 },
+    after: Estimate { overload_ms: 0, delay_ms: 15 },
+    carried: ["aim held", "run held"],
+  }
+
+  moves: List<Move> = [move, Move { ..move, at: 900, from: 2, to: 3, before: none, carried: none }]
+  outcome = Outcome { first: [0, 1, 1], moves, presses: [], sent: 9, lost: 2 }
   expect report(sample_setup(), outcome, rows) == """
+    Stages
+     ms  stage        from    to      estimate              state
+      0  smoothing    -       chair
+      0  recognition  -       tablet
+      0  mapping      -       tablet
+     40  mapping      tablet  pi      18 and growing -> 15  carried, with aim held, run held
+    900  mapping      pi      tv      broken -> 15          restarted
+
     Presses
      ms  gesture      button  delay   meant  held  result
       0  short puff   jump       12      10    40  delivered
