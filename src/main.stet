@@ -13,6 +13,7 @@ data Arguments {
   home: cli.File,     // the devices, links, bindings and troubles, in JSON
   signals: cli.File,  // the sensors' levels over time, in CSV
   seed: Int = 1,      // chooses which messages are lost or held up
+  pinned: Bool,       // never move a stage, for comparison
 }
 
 Arguments is cli.Cli { home as "HOME", signals as "TRACE" }
@@ -30,7 +31,12 @@ fn main() -> u8 {
     return io.report(1, "handover: {arguments.signals}: {e}")
   }
 
-  outcome = simulate_home(home, signals, Options { seed: arguments.seed }) catch e {
+  options = Options {
+    seed: arguments.seed,
+    policy: if arguments.pinned { :pinned } else { :adaptive },
+  }
+
+  outcome = simulate_home(home, signals, options) catch e {
     return io.report(1, "handover: {arguments.home}: {e}")
   }
 

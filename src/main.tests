@@ -44,3 +44,14 @@ test "a bad file is named, with the reason" with scenarios {
     )
   })
 }
+
+test "a puff gets past a dead device, unless the stages are pinned" with scenarios {
+  with_files(() => {
+    crash =
+      `"troubles": [{"from_ms": 0, "fault": {"type": "crash", "device": "tablet"}}], "sensors"`
+    write_file("home", home_json.replace(`"sensors"`, crash))
+    write_file("trace", "ms,breath,turn,nod\n900,80,0,0\n1000,0,0,0\n")
+    expect run_command("home trace").stdout.contains("1 delivered, 0 too late, 0 missed")
+    expect run_command("home trace --pinned").stdout.contains("0 delivered, 0 too late, 1 missed")
+  })
+}

@@ -29,9 +29,12 @@ pub data Move {
   carried: List<Text>?,  // none if the host had died, so that the stage started afresh
 }
 
+pub type Policy = adaptive | pinned
+
 pub type Node {
   id: DeviceId,
   setup: Frozen<Setup>,
+  policy: Policy,
   gossip: Gossip,
   planned_since: Time? = none,
   processor: Processor,
@@ -41,7 +44,13 @@ pub type Node {
   outgoing: List<Envelope<Message>> = [],
 }
 
-pub fn Node.boot(id: DeviceId, setup: Frozen<Setup>, first: Placement, now: Time) -> Node {
+pub fn Node.boot(
+  id: DeviceId,
+  setup: Frozen<Setup>,
+  first: Placement,
+  policy: Policy,
+  now: Time,
+) -> Node {
   timing = setup.timing
   limits = Limits {
     late_ms: u16(timing.late_ms),
@@ -52,6 +61,7 @@ pub fn Node.boot(id: DeviceId, setup: Frozen<Setup>, first: Placement, now: Time
   var node = Node {
     id,
     setup,
+    policy,
     gossip: Gossip.new(id, setup, first, now),
     processor: Processor.new(setup.layout.devices[id]),
     samples: Window.new(window_size(setup)),
@@ -137,7 +147,7 @@ fn Node.take_in(edit self, stage: Stage?, take window: Window, now: Time) {
 
 fn Node.beat(edit self, now: Time, slowdown: Slowdown) {
   @gossip.report(slowdown, now)
-  @review_placement(@gossip.view(now), now)
+  if @policy is :adaptive { @review_placement(@gossip.view(now), now) }
   heartbeat = Frozen.of(@gossip.heartbeat())
   for to in @setup.layout.neighbors(@id) {
     @outgoing.push(Envelope { from: @id, to, message: :heartbeat(heartbeat) })

@@ -4,12 +4,12 @@ import ./estimates { Placement }
 import ./home { Home, Setup, Slowdown, Trouble }
 import ./layout { DeviceId, Link }
 import ./network { Network }
-import ./node { Message, Move, Node }
+import ./node { Message, Move, Node, Policy }
 import ./pad { Press }
 import ./planning { first_placement }
 import ./signals { Time, Trace }
 
-pub data Options { seed: Int = 1 }
+pub data Options { seed: Int = 1, policy: Policy = :adaptive }
 
 // `presses` has a list for each binding, of all that reached the pad.
 pub data Outcome {
@@ -61,6 +61,7 @@ fn turning_points(troubles: [Trouble]) -> List<Time> {
 type World {
   setup: Frozen<Setup>,
   first: Placement,
+  policy: Policy,
   conditions: Conditions,
   nodes: List<Node?>,  // none while a device is off
   network: Network<Message>,
@@ -73,6 +74,7 @@ pub fn simulate_home(home: Home, signals: Trace, options: Options) -> Outcome {
   var world = World {
     setup: Frozen.of(setup),
     first: first_placement(setup) else fail NoPlacement {},
+    policy: options.policy,
     conditions: Conditions.at(home, 0),
     nodes: List.filled_by(setup.layout.devices.size, _ => none),
     network: Network.new(options.seed),
@@ -115,7 +117,7 @@ fn World.switch_devices(edit self, now: Time) {
     if @conditions.crashed[id] {
       @switch_off(id, now)
     } else if @nodes[id] is none {
-      @nodes[id] = Node.boot(id, @setup, @first, now)
+      @nodes[id] = Node.boot(id, @setup, @first, @policy, now)
     }
   }
 }
