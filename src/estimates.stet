@@ -24,7 +24,7 @@ pub fn View.all_well(setup: Setup) -> View {
 pub fn View.is_alive(self, device: DeviceId) -> Bool { @statuses[device] is not none }
 
 // `delay_ms` is the time that one sample spends on links and in stages. `overload_ms` is the work
-// for each sample that devices can't keep up with, which makes the delay grow without end.
+// for each sample that devices can't keep up with, so that a backlog builds up and stays.
 pub data Estimate { overload_ms: Int, delay_ms: Int }
 
 // Any overload outweighs a fixed delay in the long run.
@@ -46,7 +46,10 @@ pub fn View.estimate(self, setup: Setup, placement: Placement) -> Estimate? {
   }
 
   delay_ms += try @hop_ms(setup, from, setup.layout.console)
-  Estimate { overload_ms: loads.sum(load => max(load - setup.profile.sample_ms, 0)), delay_ms }
+
+  // A device needs some idle time, or it would never work off a backlog.
+  capacity_ms = setup.profile.sample_ms - 1
+  Estimate { overload_ms: loads.sum(load => max(load - capacity_ms, 0)), delay_ms }
 }
 
 fn View.work_ms(self, setup: Setup, host: DeviceId, stage: Stage) -> Int? {

@@ -25,8 +25,14 @@ test "half of a link's jitter counts" {
 
 test "stages on one device share its time" {
   view = with_status(tablet, 5)
-  expect estimate(view, [tablet; 3]) == Estimate { overload_ms: 10, delay_ms: 26 }
-  expect estimate(view, [chair, tablet, tv]) == Estimate { overload_ms: 0, delay_ms: 24 }
+  expect estimate(view, [tablet; 3]) == Estimate { overload_ms: 11, delay_ms: 26 }
+  expect estimate(with_status(tablet, 3), [chair, tablet, tablet])
+    == Estimate { overload_ms: 0, delay_ms: 19 }
+}
+
+test "a device with no idle time is overloaded" {
+  expect estimate(with_status(tablet, 5), [chair, tablet, tv])
+    == Estimate { overload_ms: 1, delay_ms: 24 }
 }
 
 test "a placement needs able devices and working links" {

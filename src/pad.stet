@@ -9,6 +9,10 @@ pub data Limits {
   shortest_ms: u16,  // A press lasts at least this long, so that the game notices it.
 }
 
+// A frame that's older than this isn't news. One that's merely too late to press still is, so that
+// holds survive while a stage catches up after a move.
+fn Limits.stale_ms(self) -> u16 { max(@late_ms, @silence_ms) }
+
 pub type Cause = let_go | pressed_again | silence | power_loss
 pub type Fate = discarded | held | released(at: Time, Cause)
 
@@ -108,11 +112,12 @@ pub fn Pad.receive(edit self, sampled_at: Time, controls: Controls, now: Time) {
   // A repeated or overtaken frame changes nothing, so it doesn't even break a silence.
   claim if old @newest_sample is some(newest) and sampled_at <= newest { identical(self, old self) }
 
-  claim @heard_at == old @heard_at or @heard_at == now
+  // Nor does a stale one, or a backlog could hold a button down long after the gamer let go.
+  claim @heard_at == old @heard_at or @heard_at == now and now - sampled_at <= @limits.stale_ms()
 
   if @newest_sample is some(newest) and sampled_at <= newest { return }
   @newest_sample = sampled_at
-  @heard_at = now
+  if now - sampled_at <= @limits.stale_ms() { @heard_at = now }
   for i in 0..@buttons.size { @buttons[i].follow(controls[i], now) }
 }
 

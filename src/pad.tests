@@ -62,3 +62,15 @@ test "a restarted pad ignores a gesture that it may have pressed before" {
   pad.receive(60, [50], 65)
   expect pad.fates() == []
 }
+
+test "a stream of stale frames counts as silence, but a stream of late ones doesn't" {
+  (age, fate) = each((200, Fate.held), (201, Fate.released(300, :silence)))
+  var pad = Pad.new(limits, 1, 0)
+  pad.receive(0, [0], 100)
+  for now in 100..900 {
+    pad.receive(now - age, [0], now)
+    pad.tick(now)
+  }
+
+  expect pad.fates() == [fate]
+}

@@ -34,7 +34,7 @@ fn stage_table(setup: Setup, outcome: Outcome) -> Text {
 
 fn estimate(known: Estimate?) -> Text {
   working = known else return "broken"
-  if working.overload_ms > 0 { "{working.delay_ms} and growing" } else { "{working.delay_ms}" }
+  if working.overload_ms > 0 { "overloaded" } else { "{working.delay_ms}" }
 }
 
 fn state(move: Move) -> Text {

@@ -28,12 +28,12 @@ test "every kind of move and verdict is shown and counted" {
   outcome = Outcome { first: [0, 1, 1], moves, presses: [], sent: 9, lost: 2 }
   expect report(sample_setup(), outcome, rows) == """
     Stages
-     ms  stage        from    to      estimate              state
+     ms  stage        from    to      estimate          state
       0  smoothing    -       chair
       0  recognition  -       tablet
       0  mapping      -       tablet
-     40  mapping      tablet  pi      18 and growing -> 15  carried, with aim held, run held
-    900  mapping      pi      tv      broken -> 15          restarted
+     40  mapping      tablet  pi      overloaded -> 15  carried, with aim held, run held
+    900  mapping      pi      tv      broken -> 15      restarted
 
     Presses
      ms  gesture      button  delay   meant  held  result

@@ -1,0 +1,136 @@
+// Whole runs of random play, in random homes with random troubles, checked against what a gamer
+// relies on.
+import random
+import ./comparison { Row, compare }
+import ./fixtures { sample_setup }
+import ./home { Fault, Home, Setup, Trouble }
+import ./intent { intended_presses }
+import ./layout { Device, Layout, Link }
+import ./planning { first_placement }
+import ./signals { Time, Trace }
+import ./simulation { Options, Outcome, simulate_home }
+
+const stormy_ms = 4000
+
+fn random_cost(edit rng: random.Rng) -> u16? {
+  if rng.chance(0.2) { none } else { u16(rng.between(0, 6)) }
+}
+
+fn random_setup(edit rng: random.Rng) -> Setup {
+  loop {
+    count = rng.between(1, 5)
+    devices = List.filled_by(count, id => Device {
+      name: "d{id}",
+      smoothing_ms: random_cost(edit rng),
+      recognition_ms: random_cost(edit rng),
+      mapping_ms: random_cost(edit rng),
+    })
+
+    var links = List.filled(count, List<Link?>.filled(count, none))
+    for one in 0..count {
+      for other in 0..one {
+        if rng.chance(0.25) { continue }
+        link = Link { delay_ms: rng.between(1, 10), jitter_ms: u16(rng.below(12)) }
+        links[one][other] = link
+        links[other][one] = link
+      }
+    }
+
+    layout = Layout { devices, links, sensors: rng.below(count), console: rng.below(count) }
+    setup = Setup { ..sample_setup(), layout }
+    if first_placement(setup) is not none { return setup }
+  }
+}
+
+// A link is either cut for good, or loses messages for a while.
+fn random_trouble(edit rng: random.Rng, layout: Layout) -> Trouble {
+  device = rng.below(layout.devices.size)
+  from = rng.below(stormy_ms - 1000)
+  until: Time? = if rng.chance(0.2) { none } else { from + rng.between(1, 1000) }
+  kind = rng.below(3)
+  fault: Fault = if kind == 0 and rng.choice(layout.neighbors(device)) is some(other) {
+    :loss(device, other, if until is none { 100 } else { rng.between(30, 100) })
+  } else if kind == 1 {
+    :crash(device)
+  } else {
+    :slow(device, rng.between(2, 12))
+  }
+
+  Trouble { fault, from, until }
+}
+
+// The levels lie around the thresholds, where one changed sample could split or join gestures.
+fn random_play(edit rng: random.Rng) -> Text {
+  var text = "ms,breath,turn,nod\n", time = 0, levels = [0; 3]
+  while time < stormy_ms {
+    levels[rng.below(3)] = if rng.chance(0.5) { 0 } else { rng.between(-70, 70) }
+    text.add("{time},{levels[0]},{levels[1]},{levels[2]}\n")
+    time += rng.between(1, 60)
+  }
+
+  text + "{time},0,0,0\n"
+}
+
+data Run { home: Home, outcome: Outcome, rows: List<Row> }
+
+fn random_run(seed: Int, ending: Str = "") -> Run {
+  var rng = random.new(seed)
+  setup = random_setup(edit rng)
+  troubles = List.filled_by(rng.below(9), _ => random_trouble(edit rng, setup.layout))
+  home = Home { setup, troubles }
+  signals = Trace.parse(random_play(edit rng) + ending)
+  outcome = simulate_home(home, signals, Options { seed })
+  Run { home, outcome, rows: compare(intended_presses(setup.profile, signals), outcome.presses) }
+}
+
+test "no press is doubled, invented, late or stuck" {
+  run = random_run(each(0..500))
+  timing = run.home.setup.timing
+  for row in run.rows {
+    expect row.verdict is not :unintended(_)
+    if row.verdict is :delivered(intent, press) {
+      expect press.arrived_at - intent.at <= timing.late_ms
+      :released(at, _) = press.fate else panic("every press is released in the end")
+      if intent.until is some(end) { expect at <= end + 2 * timing.silence_ms }
+    }
+  }
+}
+
+// Whether the devices could still keep up, with only the troubles that never end.
+fn can_keep_up(home: Home) -> Bool {
+  layout = home.setup.layout
+  faults = home.troubles.filter(trouble => trouble.until is none).map(trouble => trouble.fault)
+  n = layout.devices.size
+  for choice in 0..n * n * n {
+    route = [layout.sensors, choice % n, choice / n % n, choice / n / n, layout.console]
+    var works = not route.any(device => faults.has(:crash(device))), loads = List.filled(n, 0)
+    for i in 0..4 {
+      (one, other) = (route[i], route[i + 1])
+      is_cut = faults.has(:loss(one, other, 100)) or faults.has(:loss(other, one, 100))
+      if one != other and (is_cut or layout.links[one][other] is none) { works = false }
+    }
+
+    for i in 1..4 {
+      device = layout.devices[route[i]]
+      cost = [device.smoothing_ms, device.recognition_ms, device.mapping_ms][i - 1]
+      if cost is some(ms) { loads[route[i]] += ms } else { works = false }
+    }
+
+    for fault in faults {
+      if fault is :slow(device, times) and loads[device] * times >= 10 { works = false }
+    }
+
+    if works and loads.all(load => load < 10) { return true }
+  }
+
+  false
+}
+
+test "once things settle the stages stay put, and the controls work if they can" {
+  // A device with a tenth of its time to spare needs 5 s to catch up on the 500 ms that are resent.
+  run = random_run(each(0..500), ending: "10000,80,0,0\n10100,0,0,0\n")
+  expect run.outcome.moves.all(move => move.at < stormy_ms + 1000)
+  if can_keep_up(run.home) {
+    expect run.rows.last() is some(row) and row.at == 10330 and row.verdict is :delivered(_, _)
+  }
+}
