@@ -34,6 +34,8 @@ pub fn Estimate.is_below(self, other: Estimate) -> Bool {
 
 // Returns none if samples wouldn't get through at all.
 pub fn View.estimate(self, setup: Setup, placement: Placement) -> Estimate? {
+  claim if result is some(estimate) { estimate.overload_ms >= 0 }
+
   var delay_ms = 0, loads = [0; 3], from = setup.layout.sensors
   for i, stage in Stage.all {
     host = placement[i]

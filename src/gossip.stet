@@ -22,7 +22,7 @@ data Report { made_at: Time, status: Frozen<Status>, snapshots: List<Snapshot> =
 pub type Heartbeat { reports: List<Frozen<Report>>, tenures: [Tenure; 3] }
 
 pub type Gossip {
-  id: DeviceId,
+  pub readonly id: DeviceId,
   suspect_ms: Int,
   known: Heartbeat,
   updated_at: List<Time>,  // when each device's report last changed
@@ -88,7 +88,9 @@ pub fn Gossip.heartbeat(self) -> Heartbeat { @known }
 
 pub fn Gossip.host(self, stage: Stage) -> DeviceId { @known.tenures[Int(stage)].host }
 
-pub fn Gossip.placement(self) -> Placement { arrays.map(@known.tenures, tenure => tenure.host) }
+pub fn Gossip.placement(self) -> Placement {
+  [@host(:smoothing), @host(:recognition), @host(:mapping)]
+}
 
 pub fn Gossip.view(self, now: Time) -> View {
   View {

@@ -10,7 +10,7 @@ import ./home { Setup, Slowdown }
 import ./layout { DeviceId }
 import ./network { Envelope }
 import ./pad { Limits, Pad }
-import ./planning { Plan, plan }
+import ./planning { Plan, is_healthy, plan }
 import ./processor { Processor }
 import ./signals { Levels, Time }
 import ./stages { Frame, Stage, Window, Worker }
@@ -43,6 +43,7 @@ pub type Node {
   pub readonly moves: List<Move> = [],
   outgoing: List<Envelope<Message>> = [],
 }
+  claim @gossip.id == @id
 
 pub fn Node.boot(
   id: DeviceId,
@@ -155,6 +156,16 @@ fn Node.beat(edit self, now: Time, slowdown: Slowdown) {
 }
 
 fn Node.review_placement(edit self, view: View, now: Time) {
+  // This is the only place where a device takes a stage. If it didn't have to, then the placement
+  // that it really leaves has a lower estimated delay than the one that it found.
+  claim if is_healthy(old @setup, view, old @gossip.placement()) {
+    @gossip.placement() == old @gossip.placement()
+      or view.estimate(old @setup, old @gossip.placement()) is some(before)
+        and view.estimate(old @setup, @gossip.placement()) is some(after)
+        and after.overload_ms == 0
+        and after.delay_ms < before.delay_ms
+  }
+
   chosen = plan(@setup, view, @gossip.placement()) else {
     @planned_since = none
     return
@@ -167,6 +178,8 @@ fn Node.review_placement(edit self, view: View, now: Time) {
 }
 
 fn Node.offer_leaving_stages(edit self, chosen: Plan) {
+  claim @gossip.placement() == old @gossip.placement() and @id == old @id
+
   for stage in Stage.all {
     if chosen.placement[Int(stage)] != @id and @processor.worker(stage) is some(worker) {
       @gossip.offer(Snapshot { stage, worker })
@@ -177,27 +190,38 @@ fn Node.offer_leaving_stages(edit self, chosen: Plan) {
 // Takes all of them or none, since the plan's estimate is for all. While a stage's host lives, this
 // waits for a copy, however many are lost.
 fn Node.take_arriving_stages(edit self, chosen: Plan, view: View, now: Time) {
-  arriving =
-    Stage.all.filter(stage => chosen.placement[Int(stage)] == @id and @gossip.host(stage) != @id)
-  if arriving.any(stage => view.is_alive(@gossip.host(stage)) and @gossip.offered(stage) is none) {
-    return
+  claim @gossip.placement() == old @gossip.placement() or every i in 0..3 {
+    @gossip.placement()[i]
+      == if chosen.placement[i] == @id { @id } else { (old @gossip.placement())[i] }
   }
 
-  for stage in arriving {
-    from = @gossip.host(stage)
-    offered = if view.is_alive(from) { @gossip.offered(stage) } else { none }
-    carried = offered?.unfinished()
-    @moves.push(Move {
-      at: now,
-      stage,
-      from,
-      to: @id,
-      before: chosen.before,
-      after: chosen.after,
-      carried,
-    })
-
-    @processor.start(stage, offered else @new_worker(stage))
-    @gossip.become_host(stage)
+  for stage in Stage.all {
+    is_awaited = view.is_alive(@gossip.host(stage)) and @gossip.offered(stage) is none
+    if @is_arriving(stage, chosen) and is_awaited { return }
   }
+
+  for stage in Stage.all {
+    if @is_arriving(stage, chosen) { @take_stage(stage, chosen, view, now) }
+  }
+}
+
+fn Node.is_arriving(self, stage: Stage, chosen: Plan) -> Bool {
+  chosen.placement[Int(stage)] == @id and @gossip.host(stage) != @id
+}
+
+fn Node.take_stage(edit self, stage: Stage, chosen: Plan, view: View, now: Time) {
+  from = @gossip.host(stage)
+  offered = if view.is_alive(from) { @gossip.offered(stage) } else { none }
+  @moves.push(Move {
+    at: now,
+    stage,
+    from,
+    to: @id,
+    before: chosen.before,
+    after: chosen.after,
+    carried: offered?.unfinished(),
+  })
+
+  @processor.start(stage, offered else @new_worker(stage))
+  @gossip.become_host(stage)
 }

@@ -10,6 +10,9 @@ pub data Plan { placement: Placement, before: Estimate?, after: Estimate }
 // Returns none if the stages should stay where they are.
 pub fn plan(setup: Setup, view: View, current: Placement) -> Plan? {
   claim if result is some(chosen) { is_justified(setup, view, current, chosen) }
+  claim if result is some(chosen) and is_healthy(setup, view, current) {
+    has_one_receiver(current, chosen.placement)
+  }
 
   before = view.estimate(setup, current) else return rescue(setup, view, current, none)
   if before.overload_ms > 0 and rescue(setup, view, current, before) is some(found) {
@@ -28,6 +31,17 @@ pub spec fn is_justified(setup: Setup, view: View, current: Placement, chosen: P
         or chosen.after.overload_ms == before.overload_ms
           and chosen.after.delay_ms < before.delay_ms
     }
+}
+
+// Samples get through and every device keeps up, so any move is voluntary.
+pub spec fn is_healthy(setup: Setup, view: View, placement: Placement) -> Bool {
+  view.estimate(setup, placement) is some(estimate) and estimate.overload_ms <= 0
+}
+
+pub spec fn has_one_receiver(from: Placement, to: Placement) -> Bool {
+  (to[0] == from[0] or to[1] == from[1] or to[0] == to[1])
+    and (to[0] == from[0] or to[2] == from[2] or to[0] == to[2])
+    and (to[1] == from[1] or to[2] == from[2] or to[1] == to[2])
 }
 
 // The best placement when all is well, or none if no placement works.
@@ -81,6 +95,8 @@ const groups: List<List<Size>> = [[0], [1], [2], [0, 1], [1, 2], [0, 2], [0, 1, 
 // A voluntary move has only one receiver, which takes the whole group at once. So there's no stop
 // on the way at which the delay would be worse.
 fn improve(setup: Setup, view: View, current: Placement, before: Estimate) -> Plan? {
+  claim if result is some(chosen) { has_one_receiver(current, chosen.placement) }
+
   var best = current, after = before
   for group in groups {
     for receiver in 0..setup.layout.devices.size {
@@ -96,6 +112,8 @@ fn improve(setup: Setup, view: View, current: Placement, before: Estimate) -> Pl
 }
 
 fn with_group_on(current: Placement, group: [Size], receiver: DeviceId) -> Placement {
+  claim every i in 0..3 { result[i] == current[i] or result[i] == receiver }
+
   var placement = current
   for stage in group { placement[stage] = receiver }
   placement
