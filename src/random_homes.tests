@@ -3,10 +3,11 @@
 import random
 import ./comparison { Row, compare }
 import ./fixtures { sample_setup }
-import ./home { Fault, Home, Setup, Trouble }
+import ./home { Fault, Home, Setup, Timing, Trouble }
 import ./intent { intended_presses }
 import ./layout { Device, Layout, Link }
 import ./planning { first_placement }
+import ./profile { Profile }
 import ./signals { Time, Trace }
 import ./simulation { Options, Outcome, simulate_home }
 
@@ -71,11 +72,35 @@ fn random_play(edit rng: random.Rng) -> Text {
   text + "{time},0,0,0\n"
 }
 
+// Settings that nobody would choose, such as messages that repeat nothing, or a hair-trigger
+// suspicion.
+fn with_odd_settings(edit rng: random.Rng, setup: Setup) -> Setup {
+  profile = Profile {
+    ..setup.profile,
+    sample_ms: rng.between(3, 20),
+    smoothing_ms: rng.between(1, 80),
+  }
+
+  heartbeat_ms = rng.between(3, 50)
+  timing = Timing {
+    late_ms: rng.between(1, 1000),
+    silence_ms: profile.sample_ms + rng.between(1, 400),
+    shortest_ms: u16(rng.below(200)),
+    resend_ms: if rng.chance(0.3) { 1 } else { rng.between(1, 600) },
+    heartbeat_ms,
+    suspect_ms: heartbeat_ms + rng.between(1, 60),
+    settle_ms: u16(rng.below(30)),
+  }
+
+  Setup { ..setup, profile, timing }
+}
+
 data Run { home: Home, outcome: Outcome, rows: List<Row> }
 
-fn random_run(seed: Int, ending: Str = "") -> Run {
+fn random_run(seed: Int, is_odd: Bool = false, ending: Str = "") -> Run {
   var rng = random.new(seed)
-  setup = random_setup(edit rng)
+  var setup = random_setup(edit rng)
+  if is_odd { setup = with_odd_settings(edit rng, setup) }
   troubles = List.filled_by(rng.below(9), _ => random_trouble(edit rng, setup.layout))
   home = Home { setup, troubles }
   signals = Trace.parse(random_play(edit rng) + ending)
@@ -84,14 +109,15 @@ fn random_run(seed: Int, ending: Str = "") -> Run {
 }
 
 test "no press is doubled, invented, late or stuck" {
-  run = random_run(each(0..500))
-  timing = run.home.setup.timing
+  run = random_run(each(0..500), is_odd: each(false, true))
+  Timing { late_ms, silence_ms, shortest_ms, .. } = run.home.setup.timing
+  overhang_ms = max(silence_ms, late_ms) + max(silence_ms, Int(shortest_ms))
   for row in run.rows {
     expect row.verdict is not :unintended(_)
     if row.verdict is :delivered(intent, press) {
-      expect press.arrived_at - intent.at <= timing.late_ms
+      expect press.arrived_at - intent.at <= late_ms
       :released(at, _) = press.fate else panic("every press is released in the end")
-      if intent.until is some(end) { expect at <= end + 2 * timing.silence_ms }
+      if intent.until is some(end) { expect at <= end + overhang_ms }
     }
   }
 }
