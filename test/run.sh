@@ -1,7 +1,16 @@
 #!/bin/sh
-# Runs the built program, $PROGRAM, on the example.
+# Runs the built program, $PROGRAM, on the example and on an hour of play.
 set -eu
-examples=$(dirname "$0")/../examples
+here=$(dirname "$0")
+home=$here/../examples/home.json
 
-"$PROGRAM" "$examples/home.json" "$examples/play.csv" > out
-grep -q ' 0 unintended' out
+"$PROGRAM" "$home" "$here/../examples/play.csv" > out
+diff "$here/example.out" out
+
+# A sample every 10 ms, with a tremor, and a puff in every second after the troubles have ended.
+awk 'BEGIN {
+  print "ms,breath,turn,nod"
+  for (t = 10000; t < 3610000; t += 10) print t "," (t % 1000 < 100 ? 80 : t % 70 / 5) ",0,0"
+}' > hour.csv
+"$PROGRAM" "$home" hour.csv > out
+grep -q '3600 intended, 3600 delivered, 0 too late, 0 missed, 0 unintended' out
