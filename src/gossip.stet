@@ -1,6 +1,5 @@
 // What one device has heard of the others. A heartbeat carries all that its sender knows, so news
 // crosses devices that have no link, and the next heartbeat makes up for a lost one.
-import arrays
 import ./estimates { Placement, Status, View }
 import ./home { Setup, Slowdown }
 import ./layout { DeviceId }
@@ -12,6 +11,8 @@ import ./stages { Stage, Worker }
 pub data Tenure { term: Int, host: DeviceId }
 
 Tenure is Ordered
+
+fn first_tenure(host: DeviceId) -> Tenure { Tenure { term: 0, host } }
 
 // A copy of a running stage, for the device that's about to take it.
 pub data Snapshot { stage: Stage, worker: Worker }
@@ -39,7 +40,7 @@ pub fn Gossip.new(id: DeviceId, setup: Setup, first: Placement, now: Time) -> Go
     suspect_ms: setup.timing.suspect_ms,
     known: Heartbeat {
       reports: List.filled(count, assumed),
-      tenures: arrays.map(first, host => Tenure { term: 0, host }),
+      tenures: [first_tenure(first[0]), first_tenure(first[1]), first_tenure(first[2])],
     },
     updated_at: List.filled(count, now),
     heard_at: List.filled(count, now),

@@ -1,5 +1,4 @@
 // The gamer's own settings: how the sensors are read, and which gesture works which button.
-import arrays
 import json { Json }
 import ./gestures { Direction, Gesture, Threshold, Tuning, Tunings }
 import ./mapping { Binding }
@@ -27,7 +26,11 @@ pub data Profile is Json {
 // How many samples it takes to cover an interval.
 pub fn Profile.samples_in(self, interval: Interval) -> Interval { interval.ceil_div(@sample_ms) }
 
-pub fn Profile.tunings(self) -> Tunings { arrays.filled_by(i => @tuning(Direction.all[i])) }
+pub fn Profile.tunings(self) -> Tunings {
+  var tunings: Tunings = [@tuning(:puff); 6]
+  for i, direction in Direction.all { tunings[i] = @tuning(direction) }
+  tunings
+}
 
 // A short gesture only waits for a second one if the double means something.
 fn Profile.tuning(self, direction: Direction) -> Tuning {
