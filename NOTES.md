@@ -18,3 +18,26 @@
    some messages are lost.
 5. A stage only moves by choice when that would lower the estimated delay.
 6. When a device dies or struggles, my controls come back, if the other devices can run them.
+
+## Other rules that a user would notice
+- The stages start in the placement with the lowest estimate. A home where none works is refused.
+- The estimate adds up link delays, half of their jitter, and stage costs. It leaves out loss. A device
+  with less than 1 ms idle in each sample is overloaded, which ranks as worse than any fixed delay.
+- A move is voluntary unless the placement is broken or overloaded. It takes any group of stages to one
+  device, so an improvement that needs two receivers at once isn't found.
+- A rescue from a broken or overloaded placement may have several receivers, and the placements on the
+  way may be worse. It seeks the least overload, and then the fewest moves.
+- Frames only cross direct links. Heartbeats, and the copies of stages in them, are relayed.
+- A device that's cut off is treated as dead. One that restarts remembers nothing.
+- A stage that restarts, or falls behind by more than `resend_ms`, releases its buttons and ignores each
+  direction until that has been quiet (for longer than `gap_ms`, if its double is bound).
+- A frame that's older than both `late_ms` and `silence_ms` doesn't break a silence.
+- A press that's exactly `late_ms` old is made. One that never reached the pad is reported as missed.
+- A push starts at its threshold, and ends below half of it. A short gesture counts when it ends, or
+  `gap_ms` later if that direction's double is bound. Lengths are rounded up to whole samples.
+- A button has one gesture, and a gesture one button, though it may also release latches. Repeating a
+  latch's gesture presses its button again. If a latch's two gestures coincide, it latches.
+- The sensors are at rest before the trace's first row, and keep its last row's levels until any gesture
+  has had time to finish. Then they stop, and the silence releases whatever is still down.
+- Where troubles overlap, the worst applies. A slow device still sends its heartbeats on time.
+- Times in the files go up to 2^32 - 1 ms, and costs, delays, waits and slowdowns to 65,535.
