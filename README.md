@@ -66,14 +66,15 @@ Every device follows the rules in src/node.stet, and there is no leader.
 ## What's proved
 - A button takes each identified press at most once, and none from before the pad was switched on.
   A press that has been released never goes down again.
-- A press that reaches a button is discarded exactly when it's too late. Otherwise it goes down at once.
+- A new press that reaches a button is discarded exactly when it's too late. Otherwise it goes down
+  at once.
 - When the pad checks its timer after the set silence, every button comes up. Repeated and stale
   frames don't put that off.
 - A gesture detector that has missed samples reports, for the same smoothed signal, either nothing
   known or just what an uninterrupted one reports. From such reports, a binding that has forgotten its
   state holds either nothing or the right press.
-- Every plan is for a placement that works, with a lower estimated delay if the current one works
-  too. When a device takes stages by choice, the placement that results has a lower estimate. Both go by
+- Every plan is for a placement that works, with a lower estimate (less overload, or else less delay)
+  if the current one works too. When a device takes stages by choice, the placement that results has a lower estimate. Both go by
   what that device has heard, and the estimate's formula is only tested.
 
 ## What's only tested

@@ -112,8 +112,11 @@ pub fn Pad.receive(edit self, sampled_at: Time, controls: Controls, now: Time) {
   // A repeated or overtaken frame changes nothing, so it doesn't even break a silence.
   claim if old @newest_sample is some(newest) and sampled_at <= newest { identical(self, old self) }
 
+  claim @newest_sample == max(old @newest_sample else sampled_at, sampled_at)
+
   // Nor does a stale one, or a backlog could hold a button down long after the gamer let go.
-  claim @heard_at == old @heard_at or @heard_at == now and now - sampled_at <= @limits.stale_ms()
+  claim @heard_at == old @heard_at
+    or @heard_at == now and now - sampled_at <= max(@limits.late_ms, @limits.silence_ms)
 
   if @newest_sample is some(newest) and sampled_at <= newest { return }
   @newest_sample = sampled_at
@@ -123,6 +126,8 @@ pub fn Pad.receive(edit self, sampled_at: Time, controls: Controls, now: Time) {
 
 // This has to be called every millisecond.
 pub fn Pad.tick(edit self, now: Time) {
+  claim @heard_at == old @heard_at and @newest_sample == old @newest_sample
+
   // After the set silence, no press of any button is down.
   claim if now - old @heard_at >= old @limits.silence_ms {
     every button in @buttons {
