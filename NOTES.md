@@ -9,6 +9,8 @@
   of three stages.
 - **Should a hold come back after an outage?** We say no, since the game would see a second press.
   The gamer has to repeat the gesture.
+- **Should a press be made after a later press of the same button?** We say no, even if it's in
+  time, since the order is how the pad knows a repeat. This is the one exception to rule 3.
 
 ## Rules that must always hold
 1. One gesture of mine never becomes two presses, and nothing is pressed that I didn't ask for.
@@ -33,6 +35,8 @@
   direction until that has been quiet (for longer than `gap_ms`, if its double is bound).
 - A frame that's older than both `late_ms` and `silence_ms` doesn't break a silence.
 - A press that's exactly `late_ms` old is made. One that never reached the pad is reported as missed.
+- A press in a frame that a later one has overtaken is made as a tap. If that frame is older than
+  `late_ms`, it isn't read, and the press is reported as missed.
 - A push starts at its threshold, and ends below half of it. A short gesture counts when it ends, or
   `gap_ms` later if that direction's double is bound. Lengths are rounded up to whole samples.
 - A button has one gesture, and a gesture one button, though it may also release latches. Repeating a

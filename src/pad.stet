@@ -72,7 +72,7 @@ fn Button.release(edit self, now: Time, cause: Cause) {
   if @is_down() { @presses[@presses.size - 1].fate = :released(now, cause) }
 }
 
-fn Button.follow(edit self, wanted: Time?, now: Time) {
+fn Button.press_if_new(edit self, wanted: Time?, now: Time) {
   // A new press that comes in time goes down at once.
   claim if wanted is some(at) and (old self).is_new(at) and now - at <= @late_ms {
     @presses.last() == Press { intended_at: at, arrived_at: now, fate: :held }
@@ -82,8 +82,12 @@ fn Button.follow(edit self, wanted: Time?, now: Time) {
     @release(now, :pressed_again)
     fate: Fate = if now - intended_at > @late_ms { :discarded } else { :held }
     @presses.push(Press { intended_at, arrived_at: now, fate })
+    @is_wanted = false
   }
+}
 
+fn Button.follow(edit self, wanted: Time?, now: Time) {
+  @press_if_new(wanted, now)
   @is_wanted = wanted is not none and wanted == @presses.last()?.intended_at
 }
 
@@ -109,8 +113,13 @@ pub fn Pad.new(limits: Limits, button_count: Size, now: Time) -> Pad {
 pub fn Pad.receive(edit self, sampled_at: Time, controls: Controls, now: Time) {
   require controls.size == @buttons.size
 
-  // A repeated or overtaken frame changes nothing, so it doesn't even break a silence.
-  claim if old @newest_sample is some(newest) and sampled_at <= newest { identical(self, old self) }
+  // A repeated or overtaken frame doesn't break a silence, and only affects a button if it has a
+  // new press for it.
+  claim if old @newest_sample is some(newest) and sampled_at <= newest {
+    @heard_at == old @heard_at and every i, button in old @buttons {
+      controls[i] is some(at) and button.is_new(at) or @buttons[i] == button
+    }
+  }
 
   claim @newest_sample == max(old @newest_sample else sampled_at, sampled_at)
 
@@ -118,7 +127,14 @@ pub fn Pad.receive(edit self, sampled_at: Time, controls: Controls, now: Time) {
   claim @heard_at == old @heard_at
     or @heard_at == now and now - sampled_at <= max(@limits.late_ms, @limits.silence_ms)
 
-  if @newest_sample is some(newest) and sampled_at <= newest { return }
+  if @newest_sample is some(newest) and sampled_at <= newest {
+    // A tap is in only one frame, which a later one may overtake. But most repeats are too old to
+    // press anything, and aren't worth reading.
+    if now - sampled_at > @limits.late_ms { return }
+    for i in 0..@buttons.size { @buttons[i].press_if_new(controls[i], now) }
+    return
+  }
+
   @newest_sample = sampled_at
   if now - sampled_at <= @limits.stale_ms() { @heard_at = now }
   for i in 0..@buttons.size { @buttons[i].follow(controls[i], now) }

@@ -74,3 +74,21 @@ test "a stream of stale frames counts as silence, but a stream of late ones does
 
   expect pad.fates() == [fate]
 }
+
+test "a press in an overtaken frame is made once, as a tap, unless it's too late" {
+  now = each(100, 101)
+  var pad = Pad.new(limits, 1, 0)
+  pad.receive(10, [none], 15)
+  pad.receive(0, [0], now)
+  pad.receive(0, [0], now)
+  pad.tick_through(now, 150)
+  expect pad.fates() == if now == 100 { [:released(130, :let_go)] } else { [] }
+}
+
+test "an overtaken frame doesn't disturb a later press" {
+  var pad = Pad.new(limits, 1, 0)
+  pad.receive(20, [20], 25)
+  pad.receive(10, each([none], [10]), 30)
+  pad.tick_through(30, 150)
+  expect pad.buttons[0].presses == [Press { intended_at: 20, arrived_at: 25, fate: :held }]
+}

@@ -186,3 +186,14 @@ test "a press that an outage makes late is discarded" {
 
   expect outcome.fates(jump) == [:discarded]
 }
+
+test "a tap isn't missed when its message is overtaken by one that doesn't repeat it" {
+  var setup = sample_setup()
+  setup.timing.resend_ms = setup.profile.sample_ms
+  if edit setup.layout.links[tablet][tv] is some(link) { link.jitter_ms = 30 }
+  setup.layout.devices[pi].recognition_ms = none
+  setup.layout.devices[tv].mapping_ms = none
+  outcome =
+    simulate_home(Home { setup, troubles: [] }, Trace.parse(play), Options { seed: each(1..20) })
+  expect outcome.lost == 0 and outcome.fates(jump) is [:released(_, :let_go)]
+}
