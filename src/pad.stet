@@ -59,6 +59,9 @@ pub fn Button.is_down(self) -> Bool {
 }
 
 fn Button.is_new(self, intended_at: Time) -> Bool {
+  claim result
+    == (intended_at >= @started_at and every press in @presses { press.intended_at < intended_at })
+
   if @presses.last() is some(latest) {
     intended_at > latest.intended_at
   } else {
@@ -91,6 +94,13 @@ fn Button.follow(edit self, wanted: Time?, now: Time) {
   @is_wanted = wanted is not none and wanted == @presses.last()?.intended_at
 }
 
+spec fn Button.is_due(self, now: Time, shortest_ms: u16) -> Bool {
+  @presses.last() is some(press)
+    and press.fate is :held
+    and not @is_wanted
+    and now - press.arrived_at >= shortest_ms
+}
+
 fn Button.let_go_if_due(edit self, now: Time, shortest_ms: u16) {
   latest = @presses.last() else return
   if not @is_wanted and now - latest.arrived_at >= shortest_ms { @release(now, :let_go) }
@@ -103,29 +113,65 @@ pub type Pad {
   newest_sample: Time? = none,
 }
   claim every button in @buttons { button.late_ms == @limits.late_ms }
+  claim every method {
+    @limits == old @limits and @buttons.size == old @buttons.size
+  }
 
 pub fn Pad.new(limits: Limits, button_count: Size, now: Time) -> Pad {
+  claim result.limits == limits and result.buttons.size == button_count
+  claim every button in result.buttons { button.started_at == now and button.presses.is_empty() }
+
   buttons = List.filled(button_count, Button { late_ms: limits.late_ms, started_at: now })
   Pad { limits, buttons, heard_at: now }
+}
+
+// Whether a frame is from a later sample than any that the pad has had.
+spec fn Pad.is_ahead(self, sampled_at: Time) -> Bool {
+  not (@newest_sample is some(newest) and sampled_at <= newest)
+}
+
+spec fn Pad.is_news(self, sampled_at: Time, now: Time) -> Bool {
+  @is_ahead(sampled_at) and now - sampled_at <= max(@limits.late_ms, @limits.silence_ms)
 }
 
 // Takes in the controls that were worked out from the sample at `sampled_at`.
 pub fn Pad.receive(edit self, sampled_at: Time, controls: Controls, now: Time) {
   require controls.size == @buttons.size
 
-  // A repeated or overtaken frame doesn't break a silence, and only affects a button if it has a
-  // new press for it.
-  claim if old @newest_sample is some(newest) and sampled_at <= newest {
-    @heard_at == old @heard_at and every i, button in old @buttons {
-      controls[i] is some(at) and button.is_new(at) or @buttons[i] == button
+  // Each new press that comes in time goes down at once, on its own button.
+  claim every i, button in old @buttons {
+    if controls[i] is some(at) and button.is_new(at) and now - @limits.late_ms <= at <= sampled_at {
+      @buttons[i].presses.last() == Press { intended_at: at, arrived_at: now, fate: :held }
+    }
+  }
+
+  // Nothing else is pressed, and nothing is released except by a new press of the same button.
+  claim every i, button in old @buttons {
+    @buttons[i].presses == button.presses
+      or @buttons[i].presses.size == button.presses.size + 1
+        and controls[i] == @buttons[i].presses.last()?.intended_at
+  }
+
+  // The newest frame decides which presses are still wanted.
+  claim if (old self).is_ahead(sampled_at) {
+    every i, button in @buttons {
+      button.is_wanted == (controls[i] is some(at) and button.presses.last()?.intended_at == at)
+    }
+  }
+
+  // A repeated or overtaken frame only affects a button if it has a new press for it.
+  claim if not (old self).is_ahead(sampled_at) {
+    every i, button in old @buttons {
+      @buttons[i] == button
+        or controls[i] is some(at) and button.is_new(at) and not @buttons[i].is_wanted
     }
   }
 
   claim @newest_sample == max(old @newest_sample else sampled_at, sampled_at)
 
-  // Nor does a stale one, or a backlog could hold a button down long after the gamer let go.
-  claim @heard_at == old @heard_at
-    or @heard_at == now and now - sampled_at <= max(@limits.late_ms, @limits.silence_ms)
+  // News restarts the silence timer. A repeated, overtaken or stale frame doesn't, or a backlog
+  // could hold a button down long after the gamer let go.
+  claim @heard_at == if (old self).is_news(sampled_at, now) { now } else { old @heard_at }
 
   if @newest_sample is some(newest) and sampled_at <= newest {
     // A tap is in only one frame, which a later one may overtake. But most repeats are too old to
@@ -151,6 +197,20 @@ pub fn Pad.tick(edit self, now: Time) {
     }
   }
 
+  // Until then, a press comes up just when it's no longer wanted and has lasted long enough.
+  claim if now - @heard_at < @limits.silence_ms {
+    every i, button in old @buttons {
+      if button.is_due(now, @limits.shortest_ms) {
+        @buttons[i].presses.last()?.fate == :released(now, :let_go)
+      } else {
+        @buttons[i] == button
+      }
+    }
+  }
+
+  // Time alone presses nothing.
+  claim every i, button in old @buttons { @buttons[i].presses.size == button.presses.size }
+
   if now - @heard_at >= @limits.silence_ms { return @release_all(now, :silence) }
   for i in 0..@buttons.size { @buttons[i].let_go_if_due(now, @limits.shortest_ms) }
 }
@@ -159,4 +219,28 @@ pub fn Pad.release_all(edit self, now: Time, cause: Cause) {
   claim every button in @buttons { not button.is_down() }
 
   for i in 0..@buttons.size { @buttons[i].release(now, cause) }
+}
+
+// A press that's down stays down while fresh frames ask for it. If a frame stops asking, it comes
+// up as soon as it has lasted long enough to notice. `later` is any time before the next silence.
+pub fn a_hold_follows_the_frames(
+  take pad: Pad,
+  button: Size,
+  press: Press,
+  sampled_at: Time,
+  controls: Controls,
+  now: Time,
+  later: Time,
+) -> Bool {
+  proved require button < controls.size == pad.buttons.size
+  proved require pad.buttons[button].presses.last() == press and press.fate is :held
+  proved require controls[button] is none or controls[button] == press.intended_at
+  proved require pad.is_news(sampled_at, now) and later - now < pad.limits.silence_ms
+  claim result
+
+  pad.receive(sampled_at, controls, now)
+  pad.tick(later)
+  is_asked_for = controls[button] is not none
+  is_too_brief = later - press.arrived_at < pad.limits.shortest_ms
+  pad.buttons[button].is_down() == (is_asked_for or is_too_brief)
 }
