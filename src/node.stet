@@ -52,6 +52,14 @@ pub fn Node.boot(
   policy: Policy,
   now: Time,
 ) -> Node {
+  // The console has a pad with the home's limits.
+  claim if id == setup.layout.console {
+    result.pad is some(pad)
+      and pad.limits.late_ms == setup.timing.late_ms
+      and pad.limits.silence_ms == setup.timing.silence_ms
+      and pad.limits.shortest_ms == setup.timing.shortest_ms
+  }
+
   timing = setup.timing
   limits = Limits {
     late_ms: u16(timing.late_ms),
@@ -113,6 +121,11 @@ pub fn Node.receive(edit self, from: DeviceId, take message: Message, now: Time)
 
 // This has to be called every millisecond, after any samples and messages.
 pub fn Node.tick(edit self, now: Time, slowdown: Slowdown) {
+  // Whatever else the console is doing, it releases every button after the set silence.
+  claim if @pad is some(pad) and now - pad.heard_at >= pad.limits.silence_ms {
+    every button in pad.buttons { not button.is_down() }
+  }
+
   if now % @setup.timing.heartbeat_ms == 0 { @beat(now, slowdown) }
   while @processor.next_output(now, slowdown) is some((stage, window)) {
     @pass_on(stage.next(), window, now)
@@ -125,6 +138,10 @@ pub fn Node.next_outgoing(edit self) -> Envelope<Message>? { @outgoing.pop() }
 
 // The game sees every button come up when the pad loses power.
 pub fn Node.lose_power(edit self, now: Time) {
+  claim if @pad is some(pad) {
+    every button in pad.buttons { not button.is_down() }
+  }
+
   if edit @pad is some(pad) { pad.release_all(now, :power_loss) }
 }
 
