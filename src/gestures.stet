@@ -94,9 +94,17 @@ pub fn Recognizer.at_rest(tunings: Tunings) -> Recognizer {
 
 // After this, a direction reports nothing until it has been quiet for longer than the gap in a
 // double. Otherwise the rest of a gesture that has already counted could count again.
-pub fn Recognizer.forget(edit self) { @phases = [:unsure(0); 6] }
+pub fn Recognizer.forget(edit self) {
+  claim every whole: Recognizer {
+    if (old self).is_like(whole) { @agrees_with(whole) }
+  }
+
+  @phases = [:unsure(0); 6]
+}
 
 pub fn Recognizer.step(edit self, levels: Levels) -> Sightings {
+  claim (old self).leads_to(levels, self, result)
+
   var sightings: Sightings = [:nothing; 6]
   for i, direction in Direction.all {
     push = @tunings[i].push(direction.strength(levels))
@@ -139,4 +147,42 @@ spec fn fits_quiet(phase: Phase, quiet: u16) -> Bool {
     :pushing(_) | :holding => quiet == 0
     :pausing(length) | :unsure(length) => length >= quiet
   }
+}
+
+// What one step does: each direction advances by its own strength and tuning.
+pub spec fn Recognizer.leads_to(self, levels: Levels, next: Recognizer, output: Sightings) -> Bool {
+  next.tunings == @tunings and every i, direction in Direction.all {
+    push = @tunings[i].push(direction.strength(levels))
+    (next.phases[i], output[i]) == advance(@phases[i], push, @tunings[i])
+  }
+}
+
+pub spec fn Recognizer.is_like(self, whole: Recognizer) -> Bool { @tunings == whole.tunings }
+
+// Whether each direction is either where `whole` has it, or is waiting for enough quiet.
+pub spec fn Recognizer.agrees_with(self, whole: Recognizer) -> Bool {
+  @is_like(whole) and every i in 0..6 {
+    @phases[i] == whole.phases[i]
+      or @phases[i] is :unsure(quiet) and fits_quiet(whole.phases[i], quiet)
+  }
+}
+
+pub spec fn is_part_of(seen: Sightings, actual: Sightings) -> Bool {
+  every i in 0..6 { seen[i] is :unknown or seen[i] == actual[i] }
+}
+
+// In each direction, a recognizer that has forgotten reports either unknown or what `whole` does.
+pub proof fn keeps_agreeing(
+  part: Recognizer,
+  next_part: Recognizer,
+  seen: Sightings,
+  whole: Recognizer,
+  next_whole: Recognizer,
+  actual: Sightings,
+  levels: Levels,
+) {
+  require part.agrees_with(whole)
+  require part.leads_to(levels, next_part, seen), whole.leads_to(levels, next_whole, actual)
+
+  claim next_part.agrees_with(next_whole) and is_part_of(seen, actual)
 }

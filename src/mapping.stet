@@ -35,10 +35,14 @@ pub fn Mapper.at_rest(bindings: [Binding]) -> Mapper {
 }
 
 pub fn Mapper.forget(edit self) {
+  claim @bindings == old @bindings and every press in @held { press is none }
+
   for i in 0..@held.size { @held[i] = none }
 }
 
 pub fn Mapper.step(edit self, at: Time, sightings: Sightings) -> Controls {
+  claim (old self).leads_to(at, sightings, self, result)
+
   for i in 0..@held.size { @held[i] = @bindings[i].next(@held[i], at, sightings) }
   @held
 }
@@ -67,4 +71,46 @@ pub proof fn doubt_invents_nothing(
 
   claim binding.next(held, at, seen) is none
     or binding.next(held, at, seen) == binding.next(actual_held, at, actual)
+}
+
+// What one step does: each binding follows the sightings, apart from all the others.
+pub spec fn Mapper.leads_to(
+  self,
+  at: Time,
+  sightings: Sightings,
+  next: Mapper,
+  output: Controls,
+) -> Bool {
+  next.bindings == @bindings
+    and output == next.held
+    and every i, binding in @bindings { next.held[i] == binding.next(@held[i], at, sightings) }
+}
+
+pub spec fn is_part_of(seen: Controls, actual: Controls) -> Bool {
+  seen.size == actual.size and every i, press in seen { press is none or press == actual[i] }
+}
+
+pub spec fn Mapper.is_like(self, whole: Mapper) -> Bool { @bindings == whole.bindings }
+
+pub spec fn Mapper.agrees_with(self, whole: Mapper) -> Bool {
+  @is_like(whole) and is_part_of(@held, whole.held)
+}
+
+// The same holds for a whole mapper, step after step.
+pub proof fn keeps_agreeing(
+  part: Mapper,
+  next_part: Mapper,
+  seen: Sightings,
+  held: Controls,
+  whole: Mapper,
+  next_whole: Mapper,
+  actual: Sightings,
+  actual_held: Controls,
+  at: Time,
+) {
+  require part.agrees_with(whole), gestures.is_part_of(seen, actual)
+  require part.leads_to(at, seen, next_part, held),
+    whole.leads_to(at, actual, next_whole, actual_held)
+
+  claim next_part.agrees_with(next_whole) and is_part_of(held, actual_held)
 }
