@@ -3,6 +3,8 @@
 // A stage's output for a sample doesn't depend on where or when it runs. It handles the samples in
 // order, and if it misses any, it forgets what it knew and says less, but never anything different.
 // So two copies may run at once during a move, and the pad can tell their presses are the same.
+part perfect_run
+
 import ./gestures { Recognizer, Sightings }
 import ./mapping { Controls, Mapper }
 import ./profile { Profile }
@@ -30,6 +32,8 @@ pub type Window { capacity: Size, pub readonly frames: List<Frozen<Frame>> = [] 
 pub fn Window.new(capacity: Size) -> Window { Window { capacity } }
 
 pub fn Window.add(edit self, take frame: Frame) {
+  claim every kept in @frames { kept == frame or (old @frames).has(kept) }
+
   @frames.push(Frozen.of(frame))
   if @frames.size > @capacity { _ = @frames.remove(0) }
 }
@@ -41,7 +45,21 @@ fn Window.is_newer_than(self, other: Window) -> Bool {
 
 type Logic = smoother(Smoother) | recognizer(Recognizer) | mapper(Mapper)
 
+fn Logic.at_rest(stage: Stage, profile: Profile) -> Logic {
+  claim result.agrees_with(result)
+
+  match stage {
+    :smoothing => :smoother(Smoother.at_rest(profile.samples_in(profile.smoothing_ms)))
+    :recognition => :recognizer(Recognizer.at_rest(profile.tunings()))
+    :mapping => :mapper(Mapper.at_rest(profile.bindings))
+  }
+}
+
 fn Logic.forget(edit self) {
+  claim every whole: Logic {
+    if (old self).is_like(whole) { @agrees_with(whole) and @is_like(whole) }
+  }
+
   match edit self {
     :smoother(smoother) => smoother.forget()
     :recognizer(recognizer) => recognizer.forget()
@@ -50,6 +68,8 @@ fn Logic.forget(edit self) {
 }
 
 fn Logic.step(edit self, frame: Frame) -> Signal? {
+  claim (old self).leads_to(frame.at, frame.signal, self, result)
+
   match edit self {
     :smoother(smoother) => if frame.signal is :levels(levels) {
       return :levels(try smoother.step(levels))
@@ -75,14 +95,8 @@ pub type Worker {
 
 // A new worker expects the very first sample. So one that starts later finds a gap, and forgets.
 pub fn Worker.new(stage: Stage, profile: Profile, window: Size) -> Worker {
-  logic: Logic = match stage {
-    :smoothing => :smoother(Smoother.at_rest(profile.samples_in(profile.smoothing_ms)))
-    :recognition => :recognizer(Recognizer.at_rest(profile.tunings()))
-    :mapping => :mapper(Mapper.at_rest(profile.bindings))
-  }
-
   Worker {
-    logic,
+    logic: Logic.at_rest(stage, profile),
     sample_ms: profile.sample_ms,
     inbox: Window.new(window),
     outbox: Window.new(window),
@@ -95,6 +109,8 @@ pub fn Worker.receive(edit self, take window: Window) {
 
 // The frame to work on next. After a gap that's the newest, since a backlog would only add delay.
 pub fn Worker.pending(self) -> Frozen<Frame>? {
+  claim if result is some(frame) { @inbox.frames.has(frame) }
+
   newest = try @inbox.frames.last()
   if newest.at < @expected { return none }
   first = @inbox.frames[@inbox.frames.partition_point(frame => frame.at < @expected)]
@@ -103,10 +119,32 @@ pub fn Worker.pending(self) -> Frozen<Frame>? {
 
 // Works on the pending frame, and returns whether that added a frame to the outbox.
 pub fn Worker.work(edit self) -> Bool {
+  // Whatever it has missed, what it knows and sends still agrees with a run that missed nothing.
+  claim every run: Run {
+    every stage: Stage {
+      if run.is_perfect() and (old self).follows(run, stage) { @follows(run, stage) }
+    }
+  }
+
   frame = @pending() else return false
   if frame.at != @expected { @logic.forget() }
   @expected = frame.at + @sample_ms
-  signal = @logic.step(frame) else return false
+  spec ready = @logic
+  output = @logic.step(frame)
+  prove every run: Run {
+    every stage: Stage {
+      if run.is_perfect() and (old self).follows(run, stage) {
+        @follows(run, stage)
+          and if output is some(signal) {
+            Frame { at: frame.at, signal }.follows(run, Int(stage) + 1)
+          }
+      }
+    }
+  } by {
+    work_follows(run, stage, old self, frame, ready, @logic, output)
+  }
+
+  signal = output else return false
   @outbox.add(Frame { at: frame.at, signal })
   true
 }
