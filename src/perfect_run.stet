@@ -19,6 +19,59 @@ spec fn Run.is_perfect(self) -> Bool {
   }
 }
 
+// It starts from the gamer's settings, is given levels, and ends in controls.
+spec fn Run.is_for(self, profile: Profile) -> Bool {
+  @sample_ms == profile.sample_ms
+    and @start[0] == Logic.at_rest(:smoothing, profile)
+    and @start[1] == Logic.at_rest(:recognition, profile)
+    and @start[2] == Logic.at_rest(:mapping, profile)
+    and every _, turn in @turns {
+      turn.signals[0] is :levels(_) and turn.signals[3] is :controls(_)
+    }
+}
+
+// Every trace has a perfect run, so the claims about one aren't empty.
+pub fn Run.of(profile: Profile, signals: Trace) -> Run {
+  claim result.is_perfect() and result.is_for(profile)
+
+  start = [
+    Logic.at_rest(:smoothing, profile),
+    Logic.at_rest(:recognition, profile),
+    Logic.at_rest(:mapping, profile),
+  ]
+  var run = Run { sample_ms: profile.sample_ms, start, turns: Map() }, before = start, at = 0
+  while at <= profile.last_sample(signals.last_change()) {
+    invariant run.is_perfect() and run.is_for(profile)
+    invariant at >= 0 and every earlier, _ in run.turns { earlier < at }
+    invariant if at == 0 { before == run.start }
+    invariant if run.turns.get(at - run.sample_ms) is some(turn) { turn.after == before }
+    invariant every i in 0..3 { run.start[i].is_like(before[i]) }
+
+    turn = Turn.of(before, at, signals.levels_at(at))
+    run.turns[at] = turn
+    before = turn.after
+    at += run.sample_ms
+  }
+
+  run
+}
+
+fn Turn.of(before: [Logic; 3], at: Time, sample: Levels) -> Turn {
+  claim result.before == before and result.signals[0] == :levels(sample)
+  claim every i in 0..3 {
+    before[i].leads_to(at, result.signals[i], result.after[i], result.signals[i + 1])
+  }
+
+  var after = before
+  var signals: [Signal; 4] = [:levels(sample), :levels(sample), :levels(sample), :levels(sample)]
+  for i in 0..3 {
+    signals[i + 1] =
+      after[i].step(Frame { at, signal: signals[i] }) else panic("no sample is missed")
+  }
+
+  Turn { before, after, signals }
+}
+
 spec fn Logic.leads_to(self, at: Time, input: Signal, next: Logic, output: Signal?) -> Bool {
   opaque
   match (self, input, next, output) {

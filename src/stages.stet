@@ -3,12 +3,12 @@
 // A stage's output for a sample doesn't depend on where or when it runs. It handles the samples in
 // order, and if it misses any, it forgets what it knew and says less, but never anything different.
 // So two copies may run at once during a move, and the pad can tell their presses are the same.
-part perfect_run
+part perfect_run, any_history
 
 import ./gestures { Recognizer, Sightings }
 import ./mapping { Controls, Mapper }
 import ./profile { Profile }
-import ./signals { Levels, Time }
+import ./signals { Levels, Time, Trace }
 import ./smoothing { Smoother }
 
 pub type Stage = smoothing | recognition | mapping
@@ -46,7 +46,7 @@ fn Window.is_newer_than(self, other: Window) -> Bool {
 type Logic = smoother(Smoother) | recognizer(Recognizer) | mapper(Mapper)
 
 fn Logic.at_rest(stage: Stage, profile: Profile) -> Logic {
-  claim result.agrees_with(result)
+  claim result.agrees_with(result) and result.is_like(result)
 
   match stage {
     :smoothing => :smoother(Smoother.at_rest(profile.samples_in(profile.smoothing_ms)))
