@@ -11,6 +11,10 @@
   The gamer has to repeat the gesture.
 - **Should a press be made after a later press of the same button?** We say no, even if it's in
   time, since the order is how the pad knows a repeat. This is the one exception to rule 3.
+- **Should a hold outlast a long backlog?** We say no, so rule 2 wins over rule 4. A move carries its
+  stage's backlog, and adds the age of the copy to it. So several slowdowns in quick succession can
+  make the frames stale, and then the pad lets go. A `resend_ms` that's shorter than a move takes
+  also ends holds and half-finished gestures.
 
 ## Rules that must always hold
 1. One gesture of mine never becomes two presses, and nothing is pressed that I didn't ask for.

@@ -5,7 +5,7 @@ import ./comparison { Row, compare }
 import ./fixtures { sample_setup }
 import ./home { Fault, Home, Setup, Timing, Trouble }
 import ./intent { intended_presses }
-import ./layout { Device, Layout, Link }
+import ./layout { Device, Layout, Link, Percent }
 import ./planning { first_placement }
 import ./profile { Profile }
 import ./signals { Time, Trace }
@@ -97,15 +97,19 @@ fn with_odd_settings(edit rng: random.Rng, setup: Setup) -> Setup {
 
 data Run { home: Home, outcome: Outcome, rows: List<Row> }
 
+fn run_home(home: Home, play: Str, seed: Int) -> Run {
+  signals = Trace.parse(play)
+  outcome = simulate_home(home, signals, Options { seed })
+  rows = compare(intended_presses(home.setup.profile, signals), outcome.presses)
+  Run { home, outcome, rows }
+}
+
 fn random_run(seed: Int, is_odd: Bool = false, ending: Str = "") -> Run {
   var rng = random.new(seed)
   var setup = random_setup(edit rng)
   if is_odd { setup = with_odd_settings(edit rng, setup) }
   troubles = List.filled_by(rng.below(9), _ => random_trouble(edit rng, setup.layout))
-  home = Home { setup, troubles }
-  signals = Trace.parse(random_play(edit rng) + ending)
-  outcome = simulate_home(home, signals, Options { seed })
-  Run { home, outcome, rows: compare(intended_presses(setup.profile, signals), outcome.presses) }
+  run_home(Home { setup, troubles }, random_play(edit rng) + ending, seed)
 }
 
 test "no press is doubled, invented, late or stuck" {
@@ -159,4 +163,75 @@ test "once things settle the stages stay put, and the controls work if they can"
   if can_keep_up(run.home) {
     expect run.rows.last() is some(row) and row.at == 10330 and row.verdict is :delivered(_, _)
   }
+}
+
+// Nothing dies in this home, but one device after another slows down, so the stages keep moving.
+fn restless_home(edit rng: random.Rng, loss: Percent) -> Home {
+  var setup = random_setup(edit rng)
+  while setup.layout.devices.size < 3 or not can_keep_up(Home { setup, troubles: [] }) {
+    setup = random_setup(edit rng)
+  }
+
+  // Six heartbeats in a row are sometimes lost, which would be a death and not a move.
+  setup.timing.suspect_ms = 240
+
+  // One slowdown after another can leave a backlog of over 250 ms, which the pad would rightly
+  // take for late and stale. The silence is still the usual one, so a move can't pause for long.
+  setup.timing.late_ms = setup.timing.resend_ms
+
+  var troubles = List<Trouble>(), from = 200
+  for one in 0..setup.layout.devices.size {
+    for other in setup.layout.neighbors(one) {
+      troubles.push(Trouble { fault: :loss(one, other, loss), from: 0 })
+    }
+  }
+
+  first = first_placement(setup) else panic("a random setup has a placement")
+  while from < stormy_ms {
+    device = if rng.chance(0.5) {
+      first[rng.below(3)]
+    } else {
+      rng.below(setup.layout.devices.size)
+    }
+
+    fault: Fault = :slow(device, rng.between(2, 12))
+    until = from + rng.between(100, 700)
+    if can_keep_up(Home { setup, troubles: [Trouble { fault, from }] }) {
+      troubles.push(Trouble { fault, from, until })
+    }
+
+    from = until + rng.below(300)
+  }
+
+  Home { setup, troubles }
+}
+
+const restless_end = stormy_ms + 1000
+
+fn restless_run(seed: Int, loss: Percent) -> Run {
+  var rng = random.new(seed)
+  home = restless_home(edit rng, loss)
+  run_home(home, random_play(edit rng) + "{restless_end},0,0,0\n", seed)
+}
+
+test "however the stages move, every gesture counts and every hold lasts" {
+  run = restless_run(each(0..250), loss: each(0, 20))
+  expect run.outcome.moves.all(move => move.carried is not none)
+  for row in run.rows {
+    expect row.verdict is :delivered(intent, press)
+      and press.fate is :released(at, _)
+      and at >= (intent.until else restless_end)
+  }
+}
+
+test "those moves often come in the middle of a gesture or a hold" {
+  var gestures = 0, holds = 0
+  for seed in 0..40 {
+    for move in restless_run(seed, loss: 20).outcome.moves {
+      if move.carried is not some([_, ..]) { continue }
+      if move.stage is :recognition { gestures += 1 } else { holds += 1 }
+    }
+  }
+
+  expect gestures >= 40 and holds >= 20
 }
