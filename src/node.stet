@@ -93,6 +93,13 @@ fn Node.new_worker(self, stage: Stage) -> Worker {
 
 // Stops the stages that belong elsewhere, and starts afresh any that belong here but are missing.
 fn Node.run_own_stages(edit self) {
+  // A stage that's running here, and still belongs here, keeps its state.
+  claim every stage: Stage {
+    if @gossip.host(stage) == @id and (old @processor).worker(stage) is some(worker) {
+      @processor.worker(stage) == worker
+    }
+  }
+
   for stage in Stage.all {
     if @gossip.host(stage) != @id {
       @processor.stop(stage)
@@ -210,6 +217,14 @@ fn Node.take_arriving_stages(edit self, chosen: Plan, view: View, now: Time) {
   claim @gossip.placement() == old @gossip.placement() or every i in 0..3 {
     @gossip.placement()[i]
       == if chosen.placement[i] == @id { @id } else { (old @gossip.placement())[i] }
+  }
+
+  // A stage that's taken from a living host starts from that host's copy, and never afresh.
+  claim every stage: Stage {
+    from = (old @gossip).host(stage)
+    if @gossip.host(stage) != from and view.is_alive(from) {
+      (old @gossip).offered(stage) is some(worker) and @processor.worker(stage) == worker
+    }
   }
 
   for stage in Stage.all {

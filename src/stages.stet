@@ -38,6 +38,12 @@ pub fn Window.add(edit self, take frame: Frame) {
   if @frames.size > @capacity { _ = @frames.remove(0) }
 }
 
+spec fn Window.is_in_order(self) -> Bool {
+  every i in 0..@frames.size {
+    every j in 0..i { @frames[j].at < @frames[i].at }
+  }
+}
+
 fn Window.is_newer_than(self, other: Window) -> Bool {
   newest = @frames.last() else return false
   other.frames.all(frame => frame.at < newest.at)
@@ -92,6 +98,9 @@ pub type Worker {
   inbox: Window,
   pub readonly outbox: Window,
 }
+  // It never goes back to an earlier sample.
+  claim @sample_ms > 0 and @outbox.is_in_order()
+  claim every frame in @outbox.frames { frame.at < @expected }
 
 // A new worker expects the very first sample. So one that starts later finds a gap, and forgets.
 pub fn Worker.new(stage: Stage, profile: Profile, window: Size) -> Worker {
@@ -104,12 +113,21 @@ pub fn Worker.new(stage: Stage, profile: Profile, window: Size) -> Worker {
 }
 
 pub fn Worker.receive(edit self, take window: Window) {
+  claim @logic == old @logic and @expected == old @expected
+
   if window.is_newer_than(@inbox) { @inbox = window }
 }
 
 // The frame to work on next. After a gap that's the newest, since a backlog would only add delay.
 pub fn Worker.pending(self) -> Frozen<Frame>? {
   claim if result is some(frame) { @inbox.frames.has(frame) }
+
+  // It only skips ahead if the sample that it expects isn't there.
+  claim if @inbox.is_in_order() {
+    every frame in @inbox.frames {
+      if frame.at == @expected { result == frame }
+    }
+  }
 
   newest = try @inbox.frames.last()
   if newest.at < @expected { return none }
@@ -123,6 +141,13 @@ pub fn Worker.work(edit self) -> Bool {
   claim every run: Run {
     every stage: Stage {
       if run.is_perfect() and (old self).follows(run, stage) { @follows(run, stage) }
+    }
+  }
+
+  // If it has missed nothing, it forgets nothing, wherever it runs.
+  claim if (old self).pending() is some(frame) and frame.at == old @expected {
+    @expected == frame.at + @sample_ms and any output: Signal? {
+      (old @logic).leads_to(frame.at, frame.signal, @logic, output)
     }
   }
 
