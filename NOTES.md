@@ -33,6 +33,7 @@
   device, so an improvement that needs two receivers at once isn't found.
 - A rescue from a broken or overloaded placement may have several receivers, and the placements on the
   way may be worse. It seeks the least overload, and then the fewest moves.
+- Stages on one device take turns. The estimate leaves out any wait for a turn.
 - Frames only cross direct links. Heartbeats, and the copies of stages in them, are relayed.
 - A device that's cut off is treated as dead. One that restarts remembers nothing.
 - A stage that restarts, or falls behind by more than `resend_ms`, releases its buttons and ignores each

@@ -7,7 +7,12 @@ import ./stages { Stage, Window, Worker }
 data Job { stage: Stage, started_at: Time }
 
 // A job only changes its worker as it ends, so a worker can be copied or stopped at any moment.
-pub type Processor { device: Device, workers: [Worker?; 3], job: Job? = none }
+pub type Processor {
+  device: Device,
+  workers: [Worker?; 3],
+  job: Job? = none,
+  last_run: Stage? = none,
+}
 
 pub fn Processor.new(take device: Device) -> Processor {
   Processor { device, workers: [none, none, none] }
@@ -43,18 +48,22 @@ pub fn Processor.next_output(edit self, now: Time, slowdown: Slowdown) -> (Stage
     }
 
     @job = none
+    @last_run = job.stage
     edit worker = @workers[Int(job.stage)] else panic("a stage's job stops with it")
     if worker.work() { return (job.stage, worker.outbox) }
   }
 }
 
-// The stage whose next sample is the oldest.
+// The stage whose next sample is the oldest, though none runs twice in a row while another waits.
+// Otherwise mapping's backlog could hold up smoothing until recognition, on another device, had
+// nothing to do. The samples would then go round in bursts, and never catch up.
 fn Processor.most_urgent(self) -> Stage? {
-  var oldest: (Time, Stage)? = none
+  var best: ((Bool, Time), Stage)? = none
   for stage in Stage.all {
     frame = @worker(stage)?.pending() else continue
-    if not (oldest is some((at, _)) and at <= frame.at) { oldest = (frame.at, stage) }
+    rank = (@last_run == stage, frame.at)
+    if not (best is some((best_rank, _)) and best_rank <= rank) { best = (rank, stage) }
   }
 
-  oldest?.1
+  best?.1
 }

@@ -39,3 +39,14 @@ test "stopping a stage frees the processor" {
   processor.stop(:recognition)
   expect processor.outputs(1, 1) == [(3, :smoothing)]
 }
+
+test "a stage's backlog doesn't keep another stage waiting" {
+  var processor = busy_pi(), backlog = Window.new(3)
+  for at in [0, 10, 20] { backlog.add(Frame { at, signal: :levels(Levels {}) }) }
+  processor.receive(:recognition, backlog)
+  var later = Window.new(1)
+  later.add(Frame { at: 30, signal: :levels(Levels {}) })
+  processor.receive(:smoothing, later)
+  expect processor.outputs(0, 1).map(((_, stage)) => stage)
+    == [:recognition, :smoothing, :recognition, :recognition]
+}

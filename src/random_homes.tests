@@ -158,10 +158,15 @@ fn can_keep_up(home: Home) -> Bool {
 
 test "once things settle the stages stay put, and the controls work if they can" {
   // A device with a tenth of its time to spare needs 5 s to catch up on the 500 ms that are resent.
-  run = random_run(each(0..500), ending: "10000,80,0,0\n10100,0,0,0\n")
+  // There are several puffs, since one could get through by luck while the delay rose and fell.
+  starts = [10_000, 10_450, 10_920, 11_410]
+  ending = starts.map(at => "{at},80,0,0\n{at + 100},0,0,0\n").join("")
+  run = random_run(each(0..500), ending: ending)
   expect run.outcome.moves.all(move => move.at < stormy_ms + 1000)
   if can_keep_up(run.home) {
-    expect run.rows.last() is some(row) and row.at == 10330 and row.verdict is :delivered(_, _)
+    puffs = run.rows.last_items(starts.size)
+    expect puffs.map(row => row.at) == starts.map(at => at + 330)
+    expect puffs.all(row => row.verdict is :delivered(_, _))
   }
 }
 

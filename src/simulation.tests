@@ -1,5 +1,5 @@
 import ./fixtures { chair, pi, sample_setup, tablet, tv }
-import ./layout { Percent }
+import ./layout { Device, Percent }
 import ./pad { Fate }
 
 // The latch "run" is down from 130 to 1,530, "aim" from 450 to 1,420, and "reload", whose first
@@ -196,4 +196,40 @@ test "a tap isn't missed when its message is overtaken by one that doesn't repea
   outcome =
     simulate_home(Home { setup, troubles: [] }, Trace.parse(play), Options { seed: each(1..20) })
   expect outcome.lost == 0 and outcome.fates(jump) is [:released(_, :let_go)]
+}
+
+test "a backlog drains when samples leave a device and come back to it" {
+  // From 60 ms on, the chair smooths at no cost and maps in 9 ms, and the tablet recognizes in 8.
+  var setup = sample_setup()
+  setup.layout.console = chair
+  setup.layout.devices[chair] = Device {
+    name: "chair",
+    smoothing_ms: 0,
+    recognition_ms: 4,
+    mapping_ms: 3,
+  }
+
+  setup.layout.devices[tablet] = Device {
+    name: "tablet",
+    smoothing_ms: none,
+    recognition_ms: 8,
+    mapping_ms: none,
+  }
+
+  setup.layout.devices[pi] = Device {
+    name: "pi",
+    smoothing_ms: none,
+    recognition_ms: none,
+    mapping_ms: none,
+  }
+
+  home = Home { setup, troubles: [Trouble { fault: :slow(chair, 3), from: 0 }] }
+  from = 6000 + each(0..20) * 10
+  signals = Trace.parse("ms,breath,turn,nod\n{from},80,0,0\n{from + 100},0,0,0\n")
+  outcome = simulate_home(home, signals, Options {})
+  expect outcome.moves.map(move => (move.stage, move.to, move.after.delay_ms))
+    == [(:recognition, tablet, 23)]
+
+  // A sample may also have to wait for one mapping job.
+  expect outcome.presses[jump] is [press] and 23 <= press.arrived_at - press.intended_at <= 23 + 9
 }
