@@ -1,6 +1,6 @@
 // The delay to expect from a placement of the stages, going by what one device believes.
 import ./home { Setup, Slowdown }
-import ./layout { DeviceId }
+import ./layout { DeviceId, Link }
 import ./stages { Stage }
 
 // The device that runs each stage, in the order of `Stage.all`.
@@ -35,6 +35,28 @@ pub fn Estimate.is_below(self, other: Estimate) -> Bool {
 // Returns none if samples wouldn't get through at all.
 pub fn View.estimate(self, setup: Setup, placement: Placement) -> Estimate? {
   claim if result is some(estimate) { estimate.overload_ms >= 0 }
+  claim (result is not none) == @works(setup, placement)
+
+  // The delay is that of the four hops and the three stages, from the sensors to the console.
+  claim if result is some(estimate) {
+    estimate.delay_ms
+      == travel_ms(setup, setup.layout.sensors, placement[0])
+        + @busy_ms(setup, placement[0], :smoothing)
+        + travel_ms(setup, placement[0], placement[1])
+        + @busy_ms(setup, placement[1], :recognition)
+        + travel_ms(setup, placement[1], placement[2])
+        + @busy_ms(setup, placement[2], :mapping)
+        + travel_ms(setup, placement[2], setup.layout.console)
+  }
+
+  // The overload is that of each host, counted once.
+  claim if result is some(estimate) {
+    [first, second, third] = placement
+    estimate.overload_ms
+      == @excess_ms(setup, placement, first)
+        + (if second == first { 0 } else { @excess_ms(setup, placement, second) })
+        + (if third == first or third == second { 0 } else { @excess_ms(setup, placement, third) })
+  }
 
   var delay_ms = 0, loads = [0; 3], from = setup.layout.sensors
   for i, stage in Stage.all {
@@ -65,4 +87,63 @@ fn View.hop_ms(self, setup: Setup, from: DeviceId, to: DeviceId) -> Int? {
   receiver = try @statuses[to]
   if not @is_alive(from) or not receiver.hears[from] { return none }
   link.delay_ms + Int(link.jitter_ms) / 2
+}
+
+// The rest says what an estimate means, and shares no code with the functions that work it out.
+
+// Each stage is on a living device that can run it, and each hop of the route gets through.
+spec fn View.works(self, setup: Setup, placement: Placement) -> Bool {
+  @can_run(setup, placement[0], :smoothing)
+    and @can_run(setup, placement[1], :recognition)
+    and @can_run(setup, placement[2], :mapping)
+    and @can_send(setup, setup.layout.sensors, placement[0])
+    and @can_send(setup, placement[0], placement[1])
+    and @can_send(setup, placement[1], placement[2])
+    and @can_send(setup, placement[2], setup.layout.console)
+}
+
+spec fn View.status(self, device: DeviceId) -> Frozen<Status>? { try @statuses.get(device) }
+
+spec fn listed_cost(setup: Setup, id: DeviceId, stage: Stage) -> u16? {
+  device = try setup.layout.devices.get(id)
+  match stage {
+    :smoothing => device.smoothing_ms
+    :recognition => device.recognition_ms
+    :mapping => device.mapping_ms
+  }
+}
+
+spec fn link_between(setup: Setup, from: DeviceId, to: DeviceId) -> Link? {
+  try (try setup.layout.links.get(from)).get(to)
+}
+
+spec fn View.can_run(self, setup: Setup, device: DeviceId, stage: Stage) -> Bool {
+  @status(device) is not none and listed_cost(setup, device, stage) is not none
+}
+
+spec fn View.can_send(self, setup: Setup, from: DeviceId, to: DeviceId) -> Bool {
+  @status(from) is not none
+    and @status(to) is some(receiver)
+    and (from == to
+      or link_between(setup, from, to) is not none and receiver.hears.get(from) == true)
+}
+
+spec fn View.busy_ms(self, setup: Setup, device: DeviceId, stage: Stage) -> Int {
+  (@status(device)?.slowdown else 0) * Int(listed_cost(setup, device, stage) else 0)
+}
+
+spec fn travel_ms(setup: Setup, from: DeviceId, to: DeviceId) -> Int {
+  if from != to and link_between(setup, from, to) is some(link) {
+    link.delay_ms + link.jitter_ms / 2
+  } else {
+    0
+  }
+}
+
+// How far a device is from having 1 ms idle in each sample.
+spec fn View.excess_ms(self, setup: Setup, placement: Placement, device: DeviceId) -> Int {
+  load = (if placement[0] == device { @busy_ms(setup, device, :smoothing) } else { 0 })
+    + (if placement[1] == device { @busy_ms(setup, device, :recognition) } else { 0 })
+    + (if placement[2] == device { @busy_ms(setup, device, :mapping) } else { 0 })
+  max(load + 1 - setup.profile.sample_ms, 0)
 }

@@ -3,6 +3,7 @@
 import random
 import ./comparison { Row, compare }
 import ./fixtures { sample_setup }
+import ./estimates { Status, View }
 import ./home { Fault, Home, Setup, Timing, Trouble }
 import ./intent { intended_presses }
 import ./layout { Device, Layout, Link, Percent }
@@ -239,4 +240,38 @@ test "those moves often come in the middle of a gesture or a hold" {
   }
 
   expect gestures >= 40 and holds >= 20
+}
+
+// A move is only worth making if a lower estimate means a lower delay.
+test "with no jitter, a press really takes the delay that's estimated" {
+  seed = each(0..200)
+  var rng = random.new(seed)
+  var setup = random_setup(edit rng)
+  for edit links in setup.layout.links {
+    for edit slot in links {
+      if edit slot is some(link) { link.jitter_ms = 0 }
+    }
+  }
+
+  count = setup.layout.devices.size
+  var view = View.all_well(setup), troubles = List<Trouble>()
+  for device in 0..count {
+    slowdown = rng.between(1, 3)
+    troubles.push(Trouble { fault: :slow(device, slowdown), from: 0 })
+    view.statuses[device] = Frozen.of(Status { ..Status.well(count), slowdown })
+  }
+
+  run = run_home(Home { setup, troubles }, "ms,breath,turn,nod\n6000,80,0,0\n6100,0,0,0\n", seed)
+  var placement = copy run.outcome.first
+  for move in run.outcome.moves { placement[Int(move.stage)] = move.to }
+  estimate = view.estimate(setup, placement) else panic("nothing is broken")
+  expect (estimate.overload_ms == 0) == can_keep_up(run.home)
+  if estimate.overload_ms > 0 { return }
+
+  // If a sample leaves a device and comes back, the two stages there may wait for each other.
+  is_round_trip = placement[0] == placement[2] and placement[0] != placement[1]
+  wait_ms = if is_round_trip { setup.profile.sample_ms - 1 } else { 0 }
+  expect run.rows is [row]
+    and row.verdict is :delivered(intent, press)
+    and 0 <= press.arrived_at - intent.at - estimate.delay_ms <= wait_ms
 }
