@@ -14,6 +14,17 @@ pub fn plan(setup: Setup, view: View, current: Placement) -> Plan? {
     has_one_receiver(current, chosen.placement)
   }
 
+  // If any placement works, the stages are in one with the least overload, or are sent to one.
+  claim every other: Placement {
+    if is_at_home(setup, other) and view.estimate(setup, other) returns some(rival) {
+      if result is some(chosen) {
+        chosen.after.overload_ms <= rival.overload_ms
+      } else {
+        view.estimate(setup, current) is some(kept) and kept.overload_ms <= rival.overload_ms
+      }
+    }
+  }
+
   before = view.estimate(setup, current) else return rescue(setup, view, current, none)
   if before.overload_ms > 0 and rescue(setup, view, current, before) is some(found) {
     if found.after.overload_ms < before.overload_ms { return found }
@@ -36,6 +47,10 @@ pub spec fn is_justified(setup: Setup, view: View, current: Placement, chosen: P
 // Samples get through and every device keeps up, so any move is voluntary.
 pub spec fn is_healthy(setup: Setup, view: View, placement: Placement) -> Bool {
   view.estimate(setup, placement) is some(estimate) and estimate.overload_ms <= 0
+}
+
+spec fn is_at_home(setup: Setup, placement: Placement) -> Bool {
+  every host in placement { host < setup.layout.devices.size }
 }
 
 pub spec fn has_one_receiver(from: Placement, to: Placement) -> Bool {
@@ -69,12 +84,23 @@ fn count_moves(from: Placement, to: Placement) -> Int {
 // delay.
 fn best_by(setup: Setup, view: View, upheaval: fn(Placement) -> Int) -> (Placement, Estimate)? {
   claim if result is some((placement, estimate)) { view.estimate(setup, placement) == estimate }
+  claim every other: Placement {
+    if is_at_home(setup, other) and view.estimate(setup, other) returns some(rival) {
+      result is some((_, estimate)) and estimate.overload_ms <= rival.overload_ms
+    }
+  }
 
   count = setup.layout.devices.size
   var best: (Placement, Estimate)? = none, best_rank = (0, 0, 0)
   for first in 0..count {
+    invariant is_best_before(setup, view, (first, 0, 0), best, best_rank.0)
+
     for second in 0..count {
+      invariant is_best_before(setup, view, (first, second, 0), best, best_rank.0)
+
       for third in 0..count {
+        invariant is_best_before(setup, view, (first, second, third), best, best_rank.0)
+
         placement: Placement = [first, second, third]
         estimate = view.estimate(setup, placement) else continue
         rank = (estimate.overload_ms, upheaval(placement), estimate.delay_ms)
@@ -87,6 +113,24 @@ fn best_by(setup: Setup, view: View, upheaval: fn(Placement) -> Int) -> (Placeme
   }
 
   best
+}
+
+// No placement that's tried before `next` has less overload than `best`.
+spec fn is_best_before(
+  setup: Setup,
+  view: View,
+  next: (Int, Int, Int),
+  best: (Placement, Estimate)?,
+  overload_ms: Int,
+) -> Bool {
+  (if best is some((_, estimate)) { estimate.overload_ms == overload_ms })
+    and every other: Placement {
+      if is_at_home(setup, other)
+          and (other[0], other[1], other[2]) < next
+          and view.estimate(setup, other) returns some(rival) {
+        best is not none and overload_ms <= rival.overload_ms
+      }
+    }
 }
 
 // The groups of stages that can move together. Moving just one often adds more hops than it saves.
