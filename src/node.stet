@@ -111,11 +111,15 @@ fn Node.run_own_stages(edit self) {
 
 // Only the device with the sensors is given samples.
 pub fn Node.sense(edit self, levels: Levels, now: Time) {
+  claim never uses Gossip.become_host
+
   @samples.add(Frame { at: now, signal: :levels(levels) })
   @pass_on(:smoothing, @samples, now)
 }
 
 pub fn Node.receive(edit self, from: DeviceId, take message: Message, now: Time) {
+  claim never uses Gossip.become_host
+
   @gossip.hear_from(from, now)
   match take message {
     :frames(stage, window) => @take_in(stage, window, now)
@@ -128,6 +132,9 @@ pub fn Node.receive(edit self, from: DeviceId, take message: Message, now: Time)
 
 // This has to be called every millisecond, after any samples and messages.
 pub fn Node.tick(edit self, now: Time, slowdown: Slowdown) {
+  // A stage is only taken by way of the function that's proved to lower the estimate.
+  claim never uses Gossip.become_host except [Node.review_placement]
+
   // Whatever else the console is doing, it releases every button after the set silence.
   claim if @pad is some(pad) and now - pad.heard_at >= pad.limits.silence_ms {
     every button in pad.buttons { not button.is_down() }
