@@ -20,6 +20,19 @@ test "a latch lasts until its release, or past the end of the trace" {
     == [[Intent { at: 230, until: 630 }, Intent { at: 1030 }]]
 }
 
+test "a short gesture at the very end of the trace counts, however long the gap for a double is" {
+  profile = Profile {
+    breath: Sensor { threshold: 40, long_ms: 400, gap_ms: 900 },
+    bindings: [Shape.short, :double].map(shape => Binding {
+      button: shape.name,
+      gesture: puff(shape),
+    }),
+  }
+
+  signals = Trace.parse("ms,breath,turn,nod\n100,80,0,0\n200,0,0,0\n")
+  expect intended_presses(profile, signals) == [[Intent { at: 1130, until: 1140 }], []]
+}
+
 type Length = Int where 1 <= it <= 8
 
 // A puff, and the quiet after it, in samples.

@@ -52,12 +52,13 @@ pub fn Node.boot(
   policy: Policy,
   now: Time,
 ) -> Node {
-  // The console has a pad with the home's limits.
+  // The console has a pad with the home's limits, which takes no press from before now.
   claim if id == setup.layout.console {
     result.pad is some(pad)
       and pad.limits.late_ms == setup.timing.late_ms
       and pad.limits.silence_ms == setup.timing.silence_ms
       and pad.limits.shortest_ms == setup.timing.shortest_ms
+      and every button in pad.buttons { button.started_at == now }
   }
 
   timing = setup.timing

@@ -3,11 +3,11 @@
 import random
 import ./comparison { Row, compare }
 import ./fixtures { sample_setup }
-import ./estimates { Status, View }
+import ./estimates { Placement, Status, View }
 import ./home { Fault, Home, Setup, Timing, Trouble }
 import ./intent { intended_presses }
 import ./layout { Device, Layout, Link, Percent }
-import ./planning { first_placement }
+import ./planning { first_placement, plan }
 import ./profile { Profile }
 import ./signals { Time, Trace }
 import ./simulation { Options, Outcome, simulate_home }
@@ -274,4 +274,28 @@ test "with no jitter, a press really takes the delay that's estimated" {
   expect run.rows is [row]
     and row.verdict is :delivered(intent, press)
     and 0 <= press.arrived_at - intent.at - estimate.delay_ms <= wait_ms
+}
+
+test "a voluntary plan is the quickest that one receiver can bring about" {
+  var rng = random.new(each(0..200))
+  setup = random_setup(edit rng)
+  view = View.all_well(setup)
+  n = setup.layout.devices.size
+  var delays = Map<Placement, Int>()
+  for choice in 0..n * n * n {
+    placement: Placement = [choice % n, choice / n % n, choice / n / n]
+    if view.estimate(setup, placement) is some(estimate) and estimate.overload_ms == 0 {
+      delays[placement] = estimate.delay_ms
+    }
+  }
+
+  for current, delay_ms in delays {
+    var least_ms = delay_ms
+    for other, other_ms in delays {
+      receivers = [0, 1, 2].filter(i => other[i] != current[i]).map(i => other[i])
+      if Set.of(receivers).size == 1 { least_ms = min(least_ms, other_ms) }
+    }
+
+    expect (plan(setup, view, current)?.after.delay_ms else delay_ms) == least_ms
+  }
 }

@@ -233,3 +233,35 @@ test "a backlog drains when samples leave a device and come back to it" {
   // A sample may also have to wait for one mapping job.
   expect outcome.presses[jump] is [press] and 23 <= press.arrived_at - press.intended_at <= 23 + 9
 }
+
+test "two brief stalls don't add up to a move" {
+  outcome = outcome_of([slow_tablet(9, 500, 530), slow_tablet(9, 900, 930)])
+  expect outcome.moves == [] and outcome.is_flawless()
+}
+
+test "a stage keeps its state through an outage that's shorter than resend_ms, but no longer" {
+  var setup = sample_setup()
+  setup.timing.late_ms = 1000
+  setup.timing.silence_ms = 1000
+  length = each(490, 500)
+  troubles: List<Trouble> = [
+    Trouble { fault: :loss(chair, tablet, 100), from: 600, until: 600 + length },
+  ]
+  outcome = simulate_home(Home { setup, troubles }, Trace.parse(play), Options { policy: :pinned })
+  expect outcome.is_flawless() == (length < setup.timing.resend_ms)
+}
+
+test "a copy that a host offered before it died isn't reported as carried" {
+  var setup = sample_setup()
+  setup.timing.settle_ms = 300
+  troubles = [slow_tablet(9, 500), Trouble { fault: :crash(tablet), from: 550 }]
+  outcome = simulate_home(Home { setup, troubles }, Trace.parse(play), Options {})
+  expect outcome.moves.map(move => (move.to, move.carried)) == List.filled(3, (pi, none))
+}
+
+test "where troubles overlap, the worst applies" {
+  troubles = [slow_tablet(9, 0), slow_tablet(2, 0)] + loss_everywhere(60) + loss_everywhere(10)
+  home = Home { setup: sample_setup(), troubles: each(troubles, troubles.reversed()) }
+  conditions = Conditions.at(home, 0)
+  expect conditions.slowdowns == [1, 9, 1, 1] and conditions.links[pi][tv]?.loss_percent == 60
+}
