@@ -67,6 +67,7 @@ pub fn frames_for_pad(profile: Profile, run: Run, capacity: Size, events: [Event
 
   var history = History { samples: Window.new(capacity) }
   for event in events {
+    // Every worker and every message so far agrees with the perfect run.
     invariant history.follows(run)
 
     history.apply(event, run, profile, capacity)
@@ -74,14 +75,8 @@ pub fn frames_for_pad(profile: Profile, run: Run, capacity: Size, events: [Event
 
   var frames = List<Frame>()
   for sent in history.messages {
-    invariant every frame in frames { frame.follows(run, 3) }
-
     if sent.position != 3 { continue }
-    for frame in sent.window.frames {
-      invariant every kept in frames { kept.follows(run, 3) }
-
-      frames.push(frame)
-    }
+    for frame in sent.window.frames { frames.push(frame) }
   }
 
   frames

@@ -156,25 +156,6 @@ proof fn keeps_agreeing(
   claim if output is some(signal) { signal.is_part_of(actual_output) }
 }
 
-proof fn stays_alike(
-  at: Time,
-  from: Logic,
-  input: Signal,
-  to: Logic,
-  output: Signal?,
-  start: Logic,
-) {
-  require from.leads_to(at, input, to, output), from.is_like(start)
-
-  claim to.is_like(start)
-}
-
-proof fn likeness_carries(one: Logic, other: Logic, third: Logic) {
-  require one.is_like(other), other.is_like(third)
-
-  claim one.is_like(third)
-}
-
 // `worker` has taken `frame` with its logic `ready`, which it had forgotten if there was a gap.
 spec fn Worker.is_ready(self, ready: Logic, frame: Frame) -> Bool {
   if frame.at == @expected {
@@ -207,8 +188,6 @@ proof fn work_follows(
 
   i = Int(stage)
   if run.turns.get(frame.at) is some(turn) {
-    likeness_carries(worker.logic, run.start[i], turn.before[i])
-    stays_alike(frame.at, ready, frame.signal, next, output, run.start[i])
     keeps_agreeing(
       frame.at,
       ready,

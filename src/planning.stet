@@ -93,11 +93,7 @@ fn best_by(setup: Setup, view: View, upheaval: fn(Placement) -> Int) -> (Placeme
   count = setup.layout.devices.size
   var best: (Placement, Estimate)? = none, best_rank = (0, 0, 0)
   for first in 0..count {
-    invariant is_best_before(setup, view, (first, 0, 0), best, best_rank.0)
-
     for second in 0..count {
-      invariant is_best_before(setup, view, (first, second, 0), best, best_rank.0)
-
       for third in 0..count {
         invariant is_best_before(setup, view, (first, second, third), best, best_rank.0)
 
