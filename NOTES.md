@@ -42,6 +42,8 @@
 - A press that's exactly `late_ms` old is made. One that never reached the pad is reported as missed.
 - A press in a frame that a later one has overtaken is made as a tap. If that frame is older than
   `late_ms`, it isn't read, and the press is reported as missed.
+- A new press of a button, or the silence, ends its last press at once, even before `shortest_ms`. So
+  of two taps that arrive in one message, the first is reported as delivered but held for 0 ms.
 - A push starts at its threshold, and ends below half of it. A short gesture counts when it ends, or
   `gap_ms` later if that direction's double is bound. Lengths are rounded up to whole samples.
 - A button has one gesture, and a gesture one button, though it may also release latches. Repeating a

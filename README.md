@@ -64,23 +64,56 @@ Every device follows the rules in src/node.stet, and there is no leader.
   samples lets go, and waits for quiet before it trusts a gesture (src/stages.stet).
 
 ## What's proved
+The proofs are about calls that return. They don't rule out a panic: indexes, overflow and each
+`require` are checked at run time where the compiler can't prove them.
+
+**The pad** (src/pad.stet), whatever frames it's given:
 - A button takes each identified press at most once, and none from before the pad was switched on.
   A press that has been released never goes down again.
-- A new press that reaches a button is discarded exactly when it's too late. Otherwise it goes down
-  at once.
-- When the pad checks its timer after the set silence, every button comes up. Repeated and stale
-  frames don't put that off.
-- A gesture detector that has missed samples reports, for the same smoothed signal, either nothing
-  known or just what an uninterrupted one reports. From such reports, a binding that has forgotten its
-  state holds either nothing or the right press.
+- A press that comes in time goes down at once on its own button, even from an overtaken frame, unless
+  that button has already had a later press. One that's too late never goes down. Nothing goes down
+  that the frame didn't ask for.
+- A press stays down while fresh frames ask for it. When they stop asking, it comes up at the first
+  tick at which it has lasted `shortest_ms`.
+- The silence timer restarts exactly when a frame is neither repeated, overtaken nor stale. Once it has
+  run out, the console's next tick leaves every button up. The limits are those of the home.
+
+That the console hands the pad every frame, and ticks every millisecond, is only tested.
+
+**Nothing is invented** (src/any_history.stet). Let the three stages be started, copied and stopped
+anywhere at any time, and their messages be lost, repeated and reordered. Every frame for the pad still
+asks either nothing of a button, or the very press that stages which missed nothing would hold at that
+sample. This is proved of the real `Worker`, with its smoother, recognizer and mapper. It's only tested
+that a device does nothing else with its workers, and that the stages which miss nothing make the
+presses that the report calls intended.
+
+**A move keeps the state.** A device that takes a stage from a host that it believes alive starts from
+the copy in that host's latest report, and never afresh. A stage takes the sample that it expects if
+that's in its inbox, in order, and then forgets nothing. It's only tested that the host offers a true
+copy, and that the samples get there soon enough for a hold to last.
+
+**Choosing** (src/planning.stet), going by what the device has heard:
+- A placement has an estimate exactly when its devices are alive and able, and its links work. The delay
+  is the sum of the four hops, each with half its jitter, and the three stages' costs at their devices'
+  speeds. The overload is the sum of what each host lacks of having 1 ms idle in each sample.
 - Every plan is for a placement that works, with a lower estimate (less overload, or else less delay)
-  if the current one works too. When a device takes stages by choice, the placement that results has a lower estimate. Both go by
-  what that device has heard, and the estimate's formula is only tested.
+  if the current one works too. When a device takes stages by choice, the placement that results has a
+  lower estimated delay. A device takes stages in no other place.
+- If any placement works, the stages are in one with the least overload, or the plan is for one.
+
+That what a device has heard is true, and that plans get carried out, are only tested.
+
+**Smoothing** gives the mean of the latest samples, or nothing until it has enough.
 
 ## What's only tested
 - That those parts add up: in 1,000 runs with random homes, play, crashes, slowdowns and lost messages,
   no press is doubled, unintended, late or stuck.
-- That held buttons and half-finished gestures survive a move at any moment of a sample game, also with
-  a fifth of all messages lost.
+- That held buttons and half-finished gestures survive a move, also with a fifth of all messages lost:
+  at any moment of a sample game, and in 250 random homes whose devices keep slowing down. Those homes
+  have a `late_ms` of 500 and a `suspect_ms` of 240, since a long backlog or a device that's taken for
+  dead does end a hold (see NOTES.md).
 - That the stages settle and the controls come back, in 500 random homes, if the survivors can keep up.
-- Gesture recognition (against a model), smoothing, the network, the files and the report.
+- That a press really takes the estimated delay, apart from any wait for a turn on a device, in those of
+  200 random homes that can keep up, with no jitter or loss.
+- That a voluntary move waits for `settle_ms`, and is the best that one receiver can make.
+- Gesture recognition (against a model), the bindings, heartbeats, the network, the files and the report.
