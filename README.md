@@ -90,7 +90,7 @@ presses that the report calls intended.
 **A move keeps the state.** A device that takes a stage from a host that it believes alive starts from
 the copy in that host's latest report, and never afresh. A stage takes the sample that it expects if
 that's in its inbox, in order, and then forgets nothing. It's only tested that the host offers a true
-copy, and that the samples get there soon enough for a hold to last.
+copy, that heartbeats deliver it, and that the samples get there soon enough for a hold to last.
 
 **Choosing** (src/planning.stet), going by what the device has heard:
 - A placement has an estimate exactly when its devices are alive and able, and its links work. The delay
