@@ -265,3 +265,11 @@ test "where troubles overlap, the worst applies" {
   conditions = Conditions.at(home, 0)
   expect conditions.slowdowns == [1, 9, 1, 1] and conditions.links[pi][tv]?.loss_percent == 60
 }
+
+test "a device that restarts doesn't draw the stages onto a link that's still cut" {
+  outcome = outcome_of([
+    Trouble { fault: :loss(each(chair, tv), tablet, 100), from: 0 },
+    Trouble { fault: :crash(tablet), from: 0, until: 1000 },
+  ])
+  expect outcome.moves.map(move => move.to) == [pi; 3]
+}
