@@ -299,3 +299,54 @@ test "a voluntary plan is the quickest that one receiver can bring about" {
     expect (plan(setup, view, current)?.after.delay_ms else delay_ms) == least_ms
   }
 }
+
+// The head is turned from 7,000 to 8,500, with a nod every 100 ms.
+fn steady_play() -> Text {
+  nods = List.filled_by(15, i => "{7000 + i * 100},0,-80,80\n{7050 + i * 100},0,-80,0\n")
+  "ms,breath,turn,nod\n{nods.join("")}8500,0,0,0\n"
+}
+
+// Plays through the end of troubles that the controls had survived. By then any backlog is gone.
+fn expect_harmless_recovery(setup: Setup, lasting: [Trouble], seed: Int) {
+  var rng = random.new(seed)
+  troubles = lasting.map(trouble => if trouble.until is none and rng.chance(0.6) {
+    Trouble { ..trouble, until: rng.between(7300, 7800) }
+  } else {
+    trouble
+  })
+
+  run = run_home(Home { setup, troubles }, steady_play(), seed)
+  expect run.outcome.moves.all(move => move.at < 7000 or move.before is not none)
+  expect run.rows.size == 16
+  for row in run.rows {
+    expect row.verdict is :delivered(intent, press)
+      and press.fate is :released(at, _)
+      and at >= (intent.until else 8500)
+  }
+}
+
+// Troubles that never end, and that center on one of the devices that the stages start on.
+fn troubles_of_a_host(edit rng: random.Rng, setup: Setup) -> List<Trouble> {
+  first = first_placement(setup) else panic("a random setup has a placement")
+  host = first[rng.below(3)]
+  var faults = List<Fault>()
+  if rng.chance(0.7) { faults.push(:crash(host)) }
+  if rng.chance(0.2) { faults.push(:slow(host, rng.between(2, 12))) }
+  for other in setup.layout.neighbors(host) {
+    if rng.chance(0.4) { faults.push(:loss(host, other, 100)) }
+  }
+
+  faults.map(fault => Trouble { fault, from: rng.below(1000) })
+}
+
+test "when troubles end, controls that were working go on working" {
+  seed = each(0..150)
+  var rng = random.new(seed)
+  loop {
+    setup = random_setup(edit rng)
+    troubles = troubles_of_a_host(edit rng, setup)
+    if troubles.size >= 2 and can_keep_up(Home { setup, troubles }) {
+      return expect_harmless_recovery(setup, troubles, seed)
+    }
+  }
+}
