@@ -30,8 +30,9 @@ pub type Gossip {
   heard_at: List<Time>,    // when a message last came straight from each device
 }
 
-// A device starts out assuming that all is well, so that it suspects nobody before they've had
-// time to be heard.
+// A device starts out assuming that the others are well, so that it suspects nobody before they've
+// had time to be heard. But it only assumes that its links work when the whole home starts, at 0.
+// After a restart, that guess could draw the stages away from a route that does work.
 pub fn Gossip.new(id: DeviceId, setup: Setup, first: Placement, now: Time) -> Gossip {
   count = setup.layout.devices.size
   assumed = Frozen.of(Report { made_at: -1, status: Frozen.of(Status.well(count)) })
@@ -43,7 +44,7 @@ pub fn Gossip.new(id: DeviceId, setup: Setup, first: Placement, now: Time) -> Go
       tenures: [first_tenure(first[0]), first_tenure(first[1]), first_tenure(first[2])],
     },
     updated_at: List.filled(count, now),
-    heard_at: List.filled(count, now),
+    heard_at: List.filled(count, 0),
   }
 }
 
