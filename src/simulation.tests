@@ -273,3 +273,22 @@ test "a device that restarts doesn't draw the stages onto a link that's still cu
   ])
   expect outcome.moves.map(move => move.to) == [pi; 3]
 }
+
+test "a move that nobody heard of doesn't displace the running stages later" {
+  // The pi takes the stages at 80, just as it's cut off, and the tablet carries on.
+  cuts = [chair, tv].map(other => Trouble { fault: :loss(other, pi, 100), from: 80, until: 900 })
+  outcome = outcome_of([slow_tablet(9, 0, 100)] + cuts)
+  expect outcome.moves.map(move => (move.at, move.to)) == List.filled(3, (80, pi))
+  expect outcome.is_flawless()
+}
+
+test "nor does a move that a restart has made the others forget" {
+  // The pi has the stages when it's cut off, and then all the others restart.
+  cuts = [chair, tv].map(other => Trouble { fault: :loss(other, pi, 100), from: 200, until: 1800 })
+  restarts =
+    [chair, tablet, tv].map(device => Trouble { fault: :crash(device), from: 200, until: 300 })
+  home = Home { setup: sample_setup(), troubles: [slow_tablet(9, 0, 200)] + cuts + restarts }
+  signals = Trace.parse("ms,breath,turn,nod\n1000,0,-80,0\n2500,0,0,0\n")
+  outcome = simulate_home(home, signals, Options {})
+  expect outcome.fates(aim) == [:released(2540, :let_go)]
+}
