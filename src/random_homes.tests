@@ -350,3 +350,21 @@ test "when troubles end, controls that were working go on working" {
     }
   }
 }
+
+test "nor does it matter if a device was cut off in the middle of taking a stage" {
+  seed = each(0..100)
+  var rng = random.new(seed)
+  loop {
+    setup = random_setup(edit rng)
+    first = first_placement(setup) else panic("a random setup has a placement")
+    stall = Trouble { fault: :slow(first[rng.below(3)], 12), from: 0, until: 200 }
+    rehearsal = run_home(Home { setup, troubles: [stall] }, "ms,breath,turn,nod\n", seed)
+    move = rehearsal.outcome.moves.first() else continue
+    from = max(move.at + rng.between(-40, 10), 0)
+    cuts = setup.layout.neighbors(move.to)
+      .map(other => Trouble { fault: :loss(move.to, other, 100), from })
+    if can_keep_up(Home { setup, troubles: cuts }) {
+      return expect_harmless_recovery(setup, [stall] + cuts, seed)
+    }
+  }
+}
