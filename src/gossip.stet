@@ -6,13 +6,13 @@ import ./layout { DeviceId }
 import ./signals { Time }
 import ./stages { Stage, Worker }
 
-// Which device runs a stage. A device that takes a stage starts the next term. If two take it at
+// Which device runs a stage, and when it took or renewed it. The latest wins. If two take it at
 // once, all devices settle on the same one, and until then both run it, which does no harm.
-pub data Tenure { term: Int, host: DeviceId }
+pub data Tenure { dated: Time, host: DeviceId }
 
 Tenure is Ordered
 
-fn first_tenure(host: DeviceId) -> Tenure { Tenure { term: 0, host } }
+fn first_tenure(host: DeviceId) -> Tenure { Tenure { dated: 0, host } }
 
 // A copy of a running stage, for the device that's about to take it.
 pub data Snapshot { stage: Stage, worker: Worker }
@@ -81,9 +81,22 @@ pub fn Gossip.offered(self, stage: Stage) -> Worker? {
   @known.reports[@host(stage)].snapshots.first_where(snapshot => snapshot.stage == stage)?.worker
 }
 
-pub fn Gossip.become_host(edit self, stage: Stage) {
+pub fn Gossip.become_host(edit self, stage: Stage, now: Time) {
   edit tenure = @known.tenures[Int(stage)]
-  tenure = Tenure { term: tenure.term + 1, host: @id }
+  tenure = Tenure { dated: max(now, tenure.dated + 1), host: @id }
+}
+
+// A device that has gone quiet may have taken a stage unheard, and mustn't displace the running one
+// when it comes back. It stops taking stages once it suspects the others in turn, so a tenure
+// that's dated well after that outlasts it. Renewing to `now` each time would cancel every ordinary
+// move.
+pub fn Gossip.renew_tenures(edit self, now: Time) {
+  lapses = @updated_at.map(time => time + 2 * @suspect_ms)
+  latest = lapses.filter(time => time <= now).max() else return
+  for i in 0..3 {
+    edit tenure = @known.tenures[i]
+    if tenure.host == @id { tenure.dated = max(tenure.dated, latest) }
+  }
 }
 
 pub fn Gossip.heartbeat(self) -> Heartbeat { @known }

@@ -41,16 +41,26 @@ test "a report says which devices are heard directly" {
   expect gossip.view(200).statuses[tv]?.hears == [false, false, true, false]
 }
 
-test "two devices that take a stage at once come to agree, and a later term wins" {
+test "two devices that take a stage at once come to agree, and a later taker wins" {
   var one = started(chair), other = started(pi)
-  one.become_host(:smoothing)
-  other.become_host(:smoothing)
+  one.become_host(:smoothing, 1)
+  other.become_host(:smoothing, 1)
   earlier = one
   one.listen_to(other, 5)
   other.listen_to(earlier, 5)
   expect one.placement() == [pi, tablet, tablet] and other.placement() == one.placement()
 
-  one.become_host(:smoothing)
+  one.become_host(:smoothing, 6)
   other.listen_to(one, 9)
   expect other.host(:smoothing) == chair
+}
+
+test "a renewed tenure outlasts what a quiet device took, but not what one takes afterward" {
+  (taken_at, host) = each((239, tablet), (241, chair))
+  var running = started(tablet), taker = started(chair)
+  running.report(1, 1000)
+  running.renew_tenures(1000)
+  taker.become_host(:mapping, taken_at)
+  running.listen_to(taker, 1005)
+  expect running.placement() == [tablet, tablet, host]
 }

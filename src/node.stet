@@ -200,6 +200,7 @@ fn Node.review_placement(edit self, view: View, now: Time) {
 
   chosen = plan(@setup, view, @gossip.placement()) else {
     @planned_since = none
+    if view.estimate(@setup, @gossip.placement()) is not none { @gossip.renew_tenures(now) }
     return
   }
 
@@ -263,5 +264,5 @@ fn Node.take_stage(edit self, stage: Stage, chosen: Plan, view: View, now: Time)
   })
 
   @processor.start(stage, offered else @new_worker(stage))
-  @gossip.become_host(stage)
+  @gossip.become_host(stage, now)
 }
