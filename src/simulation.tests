@@ -259,6 +259,19 @@ test "a copy that a host offered before it died isn't reported as carried" {
   expect outcome.moves.map(move => (move.to, move.carried)) == List.filled(3, (pi, none))
 }
 
+test "nor is it when the receiver only hears of it long afterward" {
+  var setup = sample_setup()
+  setup.layout.devices[tv].mapping_ms = none
+  troubles = [
+    slow_tablet(9, 500),
+    Trouble { fault: :crash(tablet), from: 530 },
+    Trouble { fault: :crash(pi), from: 530, until: 2000 },
+  ]
+  outcome = simulate_home(Home { setup, troubles }, Trace.parse(play), Options {})
+  expect outcome.moves.filter(move => move.to == pi).map(move => move.carried)
+    == List.filled(3, none)
+}
+
 test "where troubles overlap, the worst applies" {
   troubles = [slow_tablet(9, 0), slow_tablet(2, 0)] + loss_everywhere(60) + loss_everywhere(10)
   home = Home { setup: sample_setup(), troubles: each(troubles, troubles.reversed()) }
