@@ -64,3 +64,25 @@ test "a renewed tenure outlasts what a quiet device took, but not what one takes
   running.listen_to(taker, 1005)
   expect running.placement() == [tablet, tablet, host]
 }
+
+type Id = Int where 0 <= it < 4
+
+// Devices report at every step unless they're silent, and some pass on what they know.
+test "no device passes for alive on the word of one that takes it for dead" (
+  steps: List<([Bool; 4], Id, Id)>,
+) {
+  var devices = List.filled_by(4, id => started(id))
+  for i, (silences, from, to) in steps {
+    now = 100 * (i + 1)
+    for id in 0..4 {
+      if not silences[id] or id == from { devices[id].report(1, now) }
+    }
+
+    sender = devices[from].view(now)
+    before = devices[to].view(now)
+    devices[to].listen_to(devices[from], now)
+    for id in 0..4 {
+      if devices[to].view(now).is_alive(id) { expect before.is_alive(id) or sender.is_alive(id) }
+    }
+  }
+}
