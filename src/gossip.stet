@@ -1,5 +1,6 @@
-// What one device has heard of the others. A heartbeat carries all that its sender knows, so news
-// crosses devices that have no link, and the next heartbeat makes up for a lost one.
+// What one device has heard of the others. A heartbeat carries all that its sender knows of the
+// living, so news crosses devices that have no link, and the next heartbeat makes up for a lost
+// one.
 import ./estimates { Placement, Status, View }
 import ./home { Setup, Slowdown }
 import ./layout { DeviceId }
@@ -20,12 +21,13 @@ pub data Snapshot { stage: Stage, worker: Worker }
 // Only the device that a report describes ever writes one.
 data Report { made_at: Time, status: Frozen<Status>, snapshots: List<Snapshot> = [] }
 
-pub type Heartbeat { reports: List<Frozen<Report>>, tenures: [Tenure; 3] }
+pub type Heartbeat { reports: List<Frozen<Report>?>, tenures: [Tenure; 3] }
 
 pub type Gossip {
   pub readonly id: DeviceId,
   suspect_ms: Int,
-  known: Heartbeat,
+  reports: List<Frozen<Report>>,
+  tenures: [Tenure; 3],
   updated_at: List<Time>,  // when each device's report last changed
   heard_at: List<Time>,    // when a message last came straight from each device
 }
@@ -39,10 +41,8 @@ pub fn Gossip.new(id: DeviceId, setup: Setup, first: Placement, now: Time) -> Go
   Gossip {
     id,
     suspect_ms: setup.timing.suspect_ms,
-    known: Heartbeat {
-      reports: List.filled(count, assumed),
-      tenures: [first_tenure(first[0]), first_tenure(first[1]), first_tenure(first[2])],
-    },
+    reports: List.filled(count, assumed),
+    tenures: [first_tenure(first[0]), first_tenure(first[1]), first_tenure(first[2])],
     updated_at: List.filled(count, now),
     heard_at: List.filled(count, 0),
   }
@@ -51,15 +51,15 @@ pub fn Gossip.new(id: DeviceId, setup: Setup, first: Placement, now: Time) -> Go
 pub fn Gossip.hear_from(edit self, sender: DeviceId, now: Time) { @heard_at[sender] = now }
 
 pub fn Gossip.merge(edit self, heartbeat: Heartbeat, now: Time) {
-  for device, report in heartbeat.reports {
-    if report.made_at > @known.reports[device].made_at {
-      @known.reports[device] = report
+  for device, news in heartbeat.reports {
+    if news is some(report) and report.made_at > @reports[device].made_at {
+      @reports[device] = report
       @updated_at[device] = now
     }
   }
 
   for i, tenure in heartbeat.tenures {
-    if tenure > @known.tenures[i] { @known.tenures[i] = tenure }
+    if tenure > @tenures[i] { @tenures[i] = tenure }
   }
 }
 
@@ -68,21 +68,21 @@ fn Gossip.is_recent(self, time: Time, now: Time) -> Bool { now - time < @suspect
 // Replaces this device's own report with a new one, which has no snapshots.
 pub fn Gossip.report(edit self, slowdown: Slowdown, now: Time) {
   status = Status { slowdown, hears: @heard_at.map(time => @is_recent(time, now)) }
-  @known.reports[@id] = Frozen.of(Report { made_at: now, status: Frozen.of(status) })
+  @reports[@id] = Frozen.of(Report { made_at: now, status: Frozen.of(status) })
   @updated_at[@id] = now
 }
 
 pub fn Gossip.offer(edit self, take snapshot: Snapshot) {
-  @known.reports[@id].edit_value(report => report.snapshots.push(snapshot))
+  @reports[@id].edit_value(report => report.snapshots.push(snapshot))
 }
 
 // The copy of a stage in its host's latest report.
 pub fn Gossip.offered(self, stage: Stage) -> Worker? {
-  @known.reports[@host(stage)].snapshots.first_where(snapshot => snapshot.stage == stage)?.worker
+  @reports[@host(stage)].snapshots.first_where(snapshot => snapshot.stage == stage)?.worker
 }
 
 pub fn Gossip.become_host(edit self, stage: Stage, now: Time) {
-  edit tenure = @known.tenures[Int(stage)]
+  edit tenure = @tenures[Int(stage)]
   tenure = Tenure { dated: max(now, tenure.dated + 1), host: @id }
 }
 
@@ -94,28 +94,31 @@ pub fn Gossip.renew_tenures(edit self, now: Time) {
   lapses = @updated_at.map(time => time + 2 * @suspect_ms)
   latest = lapses.filter(time => time <= now).max() else return
   for i in 0..3 {
-    edit tenure = @known.tenures[i]
+    edit tenure = @tenures[i]
     if tenure.host == @id { tenure.dated = max(tenure.dated, latest) }
   }
 }
 
-pub fn Gossip.heartbeat(self) -> Heartbeat { @known }
+// Each device's latest report, or none if it's taken for dead.
+fn Gossip.living_reports(self, now: Time) -> List<Frozen<Report>?> {
+  List.filled_by(@reports.size, device => if @is_recent(@updated_at[device], now) {
+    @reports[device]
+  } else {
+    none
+  })
+}
 
-pub fn Gossip.host(self, stage: Stage) -> DeviceId { @known.tenures[Int(stage)].host }
+// A dead device's last report is left out, or it would be a sign of life to whoever had missed it.
+pub fn Gossip.heartbeat(self, now: Time) -> Heartbeat {
+  Heartbeat { reports: @living_reports(now), tenures: @tenures }
+}
+
+pub fn Gossip.host(self, stage: Stage) -> DeviceId { @tenures[Int(stage)].host }
 
 pub fn Gossip.placement(self) -> Placement {
   [@host(:smoothing), @host(:recognition), @host(:mapping)]
 }
 
 pub fn Gossip.view(self, now: Time) -> View {
-  View {
-    statuses: List.filled_by(
-      @known.reports.size,
-      device => if @is_recent(@updated_at[device], now) {
-        @known.reports[device].status
-      } else {
-        none
-      },
-    ),
-  }
+  View { statuses: @living_reports(now).map(report => report?.status) }
 }

@@ -4,7 +4,7 @@ fn started(id: DeviceId) -> Gossip { Gossip.new(id, sample_setup(), [tablet; 3],
 
 fn Gossip.listen_to(edit self, other: Gossip, now: Time) {
   @hear_from(other.id, now)
-  @merge(other.heartbeat(), now)
+  @merge(other.heartbeat(now), now)
 }
 
 test "a report and its snapshots reach a device with no link to their source" {
@@ -30,7 +30,7 @@ test "a quiet device is taken for dead, however often its last report is repeate
   var source = started(tablet), listener = started(tv)
   source.report(1, 10)
   listener.listen_to(source, 20)
-  listener.merge(source.heartbeat(), 100)
+  listener.merge(source.heartbeat(100), 100)
   expect listener.view(139).is_alive(tablet) and not listener.view(140).is_alive(tablet)
 }
 

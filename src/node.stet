@@ -181,7 +181,7 @@ fn Node.take_in(edit self, stage: Stage?, take window: Window, now: Time) {
 fn Node.beat(edit self, now: Time, slowdown: Slowdown) {
   @gossip.report(slowdown, now)
   if @policy is :adaptive { @review_placement(@gossip.view(now), now) }
-  heartbeat = Frozen.of(@gossip.heartbeat())
+  heartbeat = Frozen.of(@gossip.heartbeat(now))
   for to in @setup.layout.neighbors(@id) {
     @outgoing.push(Envelope { from: @id, to, message: :heartbeat(heartbeat) })
   }
