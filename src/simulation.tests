@@ -305,3 +305,29 @@ test "nor does a move that a restart has made the others forget" {
   outcome = simulate_home(home, signals, Options {})
   expect outcome.fates(aim) == [:released(2540, :let_go)]
 }
+
+test "the stages leave a device that's too far away, even if that takes two receivers" {
+  home = Home.parse("""
+    \{
+      "devices": [
+        \{"name": "hub", "mapping_ms": 1},
+        \{"name": "phone", "smoothing_ms": 1},
+        \{"name": "pi", "recognition_ms": 1},
+        \{"name": "cloud", "smoothing_ms": 1, "recognition_ms": 1}
+      ],
+      "links": [
+        \{"between": ["hub", "phone"], "delay_ms": 2},
+        \{"between": ["phone", "pi"], "delay_ms": 2},
+        \{"between": ["pi", "hub"], "delay_ms": 2},
+        \{"between": ["hub", "cloud"], "delay_ms": 80}
+      ],
+      "sensors": "hub",
+      "console": "hub",
+      "profile": \{"bindings": [\{"button": "jump", "gesture": "short puff"}]},
+      "troubles": [\{"from_ms": 500, "until_ms": 1500, "fault": \{"type": "crash", "device": "pi"}}]
+    }
+    """)
+  signals = Trace.parse("ms,breath,turn,nod\n3000,80,0,0\n3100,0,0,0\n")
+  expect simulate_home(home, signals, Options {}).presses[jump]
+    == [Press { intended_at: 3130, arrived_at: 3139, fate: :released(3179, :let_go) }]
+}
