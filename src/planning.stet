@@ -25,6 +25,20 @@ pub fn plan(setup: Setup, view: View, current: Placement) -> Plan? {
     }
   }
 
+  // If any placement keeps up and delivers presses in time, the stages are in one, or are sent to
+  // one.
+  claim every other: Placement {
+    if is_at_home(setup, other)
+        and view.estimate(setup, other) returns some(rival)
+        and is_playable(setup, rival) {
+      if result is some(chosen) {
+        is_playable(setup, chosen.after)
+      } else {
+        view.estimate(setup, current) is some(kept) and is_playable(setup, kept)
+      }
+    }
+  }
+
   before = view.estimate(setup, current) else return rescue(setup, view, current, none)
   if before.overload_ms > 0 and rescue(setup, view, current, before) is some(found) {
     if found.after.overload_ms < before.overload_ms { return found }
@@ -42,6 +56,10 @@ pub spec fn is_justified(setup: Setup, view: View, current: Placement, chosen: P
         or chosen.after.overload_ms == before.overload_ms
           and chosen.after.delay_ms < before.delay_ms
     }
+}
+
+spec fn is_playable(setup: Setup, estimate: Estimate) -> Bool {
+  estimate.overload_ms <= 0 and estimate.delay_ms <= setup.timing.late_ms
 }
 
 // Samples get through and every device keeps up, so any move is voluntary.
