@@ -40,11 +40,17 @@ pub fn plan(setup: Setup, view: View, current: Placement) -> Plan? {
   }
 
   before = view.estimate(setup, current) else return rescue(setup, view, current, none)
-  if before.overload_ms > 0 and rescue(setup, view, current, before) is some(found) {
-    if found.after.overload_ms < before.overload_ms { return found }
+  if shortfall(setup, before) != (0, false)
+      and rescue(setup, view, current, before) is some(found) {
+    if shortfall(setup, found.after) < shortfall(setup, before) { return found }
   }
 
   improve(setup, view, current, before)
+}
+
+// What keeps the gamer from playing: the overload, and whether the pad would discard the presses.
+fn shortfall(setup: Setup, estimate: Estimate) -> (Int, Bool) {
+  (estimate.overload_ms, estimate.delay_ms > setup.timing.late_ms)
 }
 
 // The plan's placement works, and has a lower estimated delay than the current one, if that works.
@@ -62,9 +68,9 @@ spec fn is_playable(setup: Setup, estimate: Estimate) -> Bool {
   estimate.overload_ms <= 0 and estimate.delay_ms <= setup.timing.late_ms
 }
 
-// Samples get through and every device keeps up, so any move is voluntary.
+// Samples get through in time and every device keeps up, so any move is voluntary.
 pub spec fn is_healthy(setup: Setup, view: View, placement: Placement) -> Bool {
-  view.estimate(setup, placement) is some(estimate) and estimate.overload_ms <= 0
+  view.estimate(setup, placement) is some(estimate) and is_playable(setup, estimate)
 }
 
 spec fn is_at_home(setup: Setup, placement: Placement) -> Bool {
@@ -82,8 +88,8 @@ pub fn first_placement(setup: Setup) -> Placement? {
   best_by(setup, View.all_well(setup), _ => 0)?.0
 }
 
-// For a placement that's broken or overloaded. This may take several devices' moves. It prefers the
-// fewest, so that each one that's made brings the devices closer to finishing.
+// For a placement that's broken, overloaded or too slow. This may take several devices' moves. It
+// prefers the fewest, so that each one that's made brings the devices closer to finishing.
 fn rescue(setup: Setup, view: View, current: Placement, before: Estimate?) -> Plan? {
   (placement, after) = try best_by(setup, view, other => count_moves(current, other))
   Plan { placement, before, after }
@@ -98,18 +104,18 @@ fn count_moves(from: Placement, to: Placement) -> Int {
   moves
 }
 
-// Tries every placement, for the least overload, then the least `upheaval`, and then the least
+// Tries every placement, for the least shortfall, then the least `upheaval`, and then the least
 // delay.
 fn best_by(setup: Setup, view: View, upheaval: fn(Placement) -> Int) -> (Placement, Estimate)? {
   claim if result is some((placement, estimate)) { view.estimate(setup, placement) == estimate }
   claim every other: Placement {
     if is_at_home(setup, other) and view.estimate(setup, other) returns some(rival) {
-      result is some((_, estimate)) and estimate.overload_ms <= rival.overload_ms
+      result is some((_, estimate)) and shortfall(setup, estimate) <= shortfall(setup, rival)
     }
   }
 
   count = setup.layout.devices.size
-  var best: (Placement, Estimate)? = none, best_rank = (0, 0, 0)
+  var best: (Placement, Estimate)? = none, best_rank = ((0, false), 0, 0)
   for first in 0..count {
     for second in 0..count {
       for third in 0..count {
@@ -117,7 +123,7 @@ fn best_by(setup: Setup, view: View, upheaval: fn(Placement) -> Int) -> (Placeme
 
         placement: Placement = [first, second, third]
         estimate = view.estimate(setup, placement) else continue
-        rank = (estimate.overload_ms, upheaval(placement), estimate.delay_ms)
+        rank = (shortfall(setup, estimate), upheaval(placement), estimate.delay_ms)
         if best is none or rank < best_rank {
           best = (placement, estimate)
           best_rank = rank
@@ -129,20 +135,20 @@ fn best_by(setup: Setup, view: View, upheaval: fn(Placement) -> Int) -> (Placeme
   best
 }
 
-// No placement that's tried before `next` has less overload than `best`.
+// No placement that's tried before `next` has less shortfall than `best`.
 spec fn is_best_before(
   setup: Setup,
   view: View,
   next: (Int, Int, Int),
   best: (Placement, Estimate)?,
-  overload_ms: Int,
+  least: (Int, Bool),
 ) -> Bool {
-  (if best is some((_, estimate)) { estimate.overload_ms == overload_ms })
+  (if best is some((_, estimate)) { shortfall(setup, estimate) == least })
     and every other: Placement {
       if is_at_home(setup, other)
           and (other[0], other[1], other[2]) < next
           and view.estimate(setup, other) returns some(rival) {
-        best is not none and overload_ms <= rival.overload_ms
+        best is not none and least <= shortfall(setup, rival)
       }
     }
 }

@@ -76,3 +76,10 @@ test "plans come to an end, with as little overload as there can be" (
       and reached.overload_ms <= other.overload_ms
   }
 }
+
+test "a rescue makes more moves if fewer would be too slow, but not if they'd be just in time" {
+  (late_ms, placement) = each((19, [chair, pi, tv]), (18, [chair, pi, pi]), (16, [pi; 3]))
+  var setup = sample_setup()
+  setup.timing.late_ms = late_ms
+  expect plan(setup, view_of([1, none, 1, 1]), [chair, tablet, tv])?.placement == placement
+}
