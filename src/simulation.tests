@@ -331,3 +331,21 @@ test "the stages leave a device that's too far away, even if that takes two rece
   expect simulate_home(home, signals, Options {}).presses[jump]
     == [Press { intended_at: 3130, arrived_at: 3139, fate: :released(3179, :let_go) }]
 }
+
+test "a voluntary move doesn't count the time that a different one was called for" {
+  // The chair plays alone, until the tablet is quicker for 180 ms and then the pi is for 120.
+  var setup = sample_setup()
+  setup.timing.settle_ms = 200
+  setup.profile.sample_ms = 20
+  setup.layout.console = chair
+  setup.layout.devices[chair].recognition_ms = 12
+  setup.layout.devices[chair].mapping_ms = 3
+  troubles = [
+    slow_tablet(30, 0, 1000),
+    slow_tablet(30, 1180),
+    Trouble { fault: :slow(pi, 30), from: 0, until: 1180 },
+    Trouble { fault: :slow(pi, 30), from: 1300 },
+  ]
+  outcome = simulate_home(Home { setup, troubles }, Trace.parse(play), Options {})
+  expect outcome.moves.map(move => move.to) == [chair; 3]
+}
