@@ -1,0 +1,45 @@
+import ./estimates { Status }
+import ./fixtures { chair, pi, sample_setup, tablet, tv }
+
+type Few = Int where 1 <= it <= 5
+
+// The chair can run every stage by itself, and so can the tablet and the pi, which are quicker.
+fn setup_with_rivals() -> Setup {
+  var setup = sample_setup()
+  setup.profile.sample_ms = 30
+  setup.layout.console = chair
+  setup.layout.devices[chair].recognition_ms = 12
+  setup.layout.devices[chair].mapping_ms = 3
+  setup
+}
+
+// Each spell has the speeds of the tablet and the pi, and lasts for some heartbeats.
+test "a voluntary move is made just when that very move has been called for long enough" (
+  spells: List<(Few, Few, Few)>,
+) {
+  setup = Frozen.of(setup_with_rivals())
+  first: Placement = [chair; 3]
+  var node = Node.boot(pi, setup, first, :adaptive, 0), host = Gossip.new(chair, setup, first, 0)
+  host.report(1, 0)
+  for stage in Stage.all {
+    host.offer(Snapshot { stage, worker: node.new_worker(stage) })
+  }
+
+  node.gossip.merge(host.heartbeat(0), 0)
+
+  var view = View.all_well(setup), calls = List<Placement?>()
+  for (tablet_times, pi_times, beats) in spells {
+    view.statuses[tablet] = Frozen.of(Status { ..Status.well(4), slowdown: tablet_times })
+    view.statuses[pi] = Frozen.of(Status { ..Status.well(4), slowdown: pi_times })
+    call = plan(setup, view, first)?.placement
+    for _ in 0..beats {
+      node.review_placement(view, calls.size * setup.timing.heartbeat_ms)
+      calls.push(call)
+
+      // The 40 ms that it takes to settle span three heartbeats.
+      is_due = call is some(placement) and placement.has(pi) and calls.last_items(3) == [call; 3]
+      expect node.moves.is_empty() != is_due
+      if is_due { return }
+    }
+  }
+}
