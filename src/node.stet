@@ -31,12 +31,21 @@ pub data Move {
 
 pub type Policy = adaptive | pinned
 
+// Since when a device has had a plan at every heartbeat, and since when it has been for
+// `placement`.
+data Wait { began: Time, placement: Placement, unchanged_since: Time }
+
+fn Wait.after(earlier: Wait?, placement: Placement, now: Time) -> Wait {
+  if earlier is some(wait) and wait.placement == placement { return wait }
+  Wait { began: earlier?.began else now, placement, unchanged_since: now }
+}
+
 pub type Node {
   id: DeviceId,
   setup: Frozen<Setup>,
   policy: Policy,
   gossip: Gossip,
-  planned_since: Time? = none,
+  wait: Wait? = none,
   processor: Processor,
   samples: Window,
   pub readonly pad: Pad?,
@@ -199,14 +208,17 @@ fn Node.review_placement(edit self, view: View, now: Time) {
   }
 
   chosen = plan(@setup, view, @gossip.placement()) else {
-    @planned_since = none
+    @wait = none
     if view.estimate(@setup, @gossip.placement()) is not none { @gossip.renew_tenures(now) }
     return
   }
 
   @offer_leaving_stages(chosen)
-  since = @planned_since else now
-  @planned_since = since
+  wait = Wait.after(@wait, chosen.placement, now)
+  @wait = wait
+
+  // A rescue doesn't start over when it changes, or a flaky link could put it off for good.
+  since = if chosen.is_voluntary(@setup) { wait.unchanged_since } else { wait.began }
   if now - since >= @setup.timing.settle_ms { @take_arriving_stages(chosen, view, now) }
 }
 

@@ -43,3 +43,18 @@ test "a voluntary move is made just when that very move has been called for long
     }
   }
 }
+
+test "a rescue isn't put off by a plan that keeps changing" {
+  setup = Frozen.of(sample_setup())
+  var node = Node.boot(pi, setup, [tablet; 3], :adaptive, 0), view = View.all_well(setup)
+  view.statuses[tablet] = none
+
+  // At half speed the pi has to share the stages.
+  for (now, slowdown) in [(0, 1), (20, 2), (40, 1)] {
+    expect node.moves.is_empty()
+    view.statuses[pi] = Frozen.of(Status { ..Status.well(4), slowdown })
+    node.review_placement(view, now)
+  }
+
+  expect node.gossip.placement() == [pi; 3]
+}

@@ -53,6 +53,10 @@ fn shortfall(setup: Setup, estimate: Estimate) -> (Int, Bool) {
   (estimate.overload_ms, estimate.delay_ms > setup.timing.late_ms)
 }
 
+pub fn Plan.is_voluntary(self, setup: Setup) -> Bool {
+  @before is some(estimate) and shortfall(setup, estimate) == (0, false)
+}
+
 // The plan's placement works, and has a lower estimated delay than the current one, if that works.
 pub spec fn is_justified(setup: Setup, view: View, current: Placement, chosen: Plan) -> Bool {
   chosen.before == view.estimate(setup, current)
