@@ -349,3 +349,25 @@ test "a voluntary move doesn't count the time that a different one was called fo
   outcome = simulate_home(Home { setup, troubles }, Trace.parse(play), Options {})
   expect outcome.moves.map(move => move.to) == [chair; 3]
 }
+
+test "the last gesture of a trace is sent again if its message is lost" {
+  troubles: List<Trouble> = [Trouble { fault: :loss(tablet, tv, 100), from: 1400, until: 1480 }]
+  var setup = sample_setup()
+  setup.profile.head.long_ms = 400
+  signals = Trace.parse("ms,breath,turn,nod\n1000,0,-80,0\n")
+  expect simulate_home(Home { setup, troubles }, signals, Options {}).presses[aim] is [press]
+    and (press.intended_at, press.arrived_at) == (1400, 1490)
+}
+
+test "the last gesture is waited for, however long the links take" {
+  var setup = sample_setup()
+  for edit links in setup.layout.links {
+    for edit slot in links {
+      if edit slot is some(link) { link.delay_ms = 1000 }
+    }
+  }
+
+  signals = Trace.parse("ms,breath,turn,nod\n0,80,0,0\n100,0,0,0\n")
+  outcome = simulate_home(Home { setup, troubles: [] }, signals, Options { policy: :pinned })
+  expect outcome.presses[jump] == [Press { intended_at: 330, arrived_at: 2334, fate: :discarded }]
+}
