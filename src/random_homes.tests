@@ -368,3 +368,26 @@ test "nor does it matter if a device was cut off in the middle of taking a stage
     }
   }
 }
+
+test "a last row that changes nothing doesn't change what reaches the pad" {
+  seed = each(0..60)
+  var rng = random.new(seed)
+  var setup = random_setup(edit rng)
+  setup.profile.breath.long_ms = setup.profile.breath.gap_ms
+  longest_ms = each(10, 400)
+  for one in 0..setup.layout.devices.size {
+    for other in setup.layout.neighbors(one) {
+      link = Link { delay_ms: rng.between(1, longest_ms), loss_percent: 50 }
+      setup.layout.links[one][other] = link
+      setup.layout.links[other][one] = link
+    }
+  }
+
+  play = "ms,breath,turn,nod\n1000,80,0,0\n1100,0,-80,0\n"
+  arrivals = [play, play + "5000,0,-80,0\n"].map(text => {
+    run = run_home(Home { setup, troubles: [] }, text, seed)
+    run.outcome.presses.map(presses => presses.map(press => (press.intended_at, press.arrived_at)))
+  })
+
+  expect arrivals[0] == arrivals[1]
+}
