@@ -44,7 +44,7 @@ fn Profile.tuning(self, direction: Direction) -> Tuning {
   }
 }
 
-// The sensors are read until this time, by which any gesture that the trace started has finished.
+// The sample by which any gesture that the trace started has finished.
 pub fn Profile.last_sample(self, last_change: Time) -> Time {
   longest = [@breath, @head].map(sensor => max(sensor.long_ms, sensor.gap_ms)).max()
     else panic("there are two sensors")

@@ -82,8 +82,7 @@ pub fn simulate_home(home: Home, signals: Trace, options: Options) -> Outcome {
   }
 
   world.switch_devices(0)
-  last_sample = setup.profile.last_sample(signals.last_change())
-  end = last_sample + setup.timing.late_ms + setup.timing.resend_ms
+  end = last_reading(setup, signals)
   var changes = turning_points(home.troubles), now = 0
   while now <= end or world.is_any_button_down() {
     if changes.last() == now {
@@ -92,7 +91,7 @@ pub fn simulate_home(home: Home, signals: Trace, options: Options) -> Outcome {
       world.switch_devices(now)
     }
 
-    if now <= last_sample and now % setup.profile.sample_ms == 0 {
+    if now <= end and now % setup.profile.sample_ms == 0 {
       if edit world.nodes[setup.layout.sensors] is some(node) {
         node.sense(signals.levels_at(now), now)
       }
@@ -110,6 +109,20 @@ pub fn simulate_home(home: Home, signals: Trace, options: Options) -> Outcome {
     sent: world.network.sent,
     lost: world.network.lost,
   }
+}
+
+// The sensors are read until the last gesture has had time to cross four links, and to be sent
+// again. Only a new sample makes up for a lost message.
+fn last_reading(setup: Setup, signals: Trace) -> Time {
+  var slowest_ms = 0
+  for links in setup.layout.links {
+    for slot in links {
+      if slot is some(link) { slowest_ms = max(slowest_ms, link.delay_ms + link.jitter_ms) }
+    }
+  }
+
+  waits_ms = setup.timing.late_ms + setup.timing.resend_ms
+  setup.profile.last_sample(signals.last_change()) + 4 * slowest_ms + waits_ms
 }
 
 fn World.switch_devices(edit self, now: Time) {

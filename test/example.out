@@ -29,4 +29,4 @@ Presses
 
 Presses:  11 intended, 10 delivered, 1 too late, 0 missed, 0 unintended
 Delay:    median 17 ms, 95th percentile 33 ms, worst 33 ms
-Messages: 7159 sent, 598 lost
+Messages: 7309 sent, 609 lost
