@@ -371,3 +371,13 @@ test "the last gesture is waited for, however long the links take" {
   outcome = simulate_home(Home { setup, troubles: [] }, signals, Options { policy: :pinned })
   expect outcome.presses[jump] == [Press { intended_at: 330, arrived_at: 2334, fate: :discarded }]
 }
+
+test "a press can't overtake the work on it" {
+  // The tv maps in 800 ms, so it skips from one sample to the newest, such as the one at 1,610.
+  var setup = sample_setup()
+  for device in [tablet, pi] { setup.layout.devices[device].mapping_ms = none }
+  home = Home { setup, troubles: [Trouble { fault: :slow(tv, 200), from: 0 }] }
+  signals = Trace.parse("ms,breath,turn,nod\n1280,80,0,0\n1380,0,0,0\n")
+  outcome = simulate_home(home, signals, Options { policy: :pinned })
+  expect outcome.presses[jump].all(press => press.fate is :discarded)
+}
