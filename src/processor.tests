@@ -50,3 +50,33 @@ test "a stage's backlog doesn't keep another stage waiting" {
   expect processor.outputs(0, 1).map(((_, stage)) => stage)
     == [:recognition, :smoothing, :recognition, :recognition]
 }
+
+type Few = Int where 1 <= it <= 6
+
+// A sample is taken every 10 ms, and each is either sent at once, with the last few, or not.
+test "no sample comes out until its whole cost has passed since it came in" (
+  sends: List<Bool>,
+  capacity: Few,
+  slowdown: Few,
+) {
+  setup = sample_setup()
+  var processor = Processor.new(Device { ..setup.layout.devices[pi], recognition_ms: 7 })
+  processor.start(:recognition, Worker.new(:recognition, setup.profile, capacity))
+  var samples = Window.new(capacity), came_in = Map<Time, Time>(), last_out: Time? = none
+  for now in 0..sends.size * 10 + 7 * slowdown * (capacity + 1) {
+    if now % 10 == 0 and sends.get(now / 10) is some(is_sent) {
+      samples.add(Frame { at: now, signal: :levels(Levels {}) })
+      if is_sent {
+        for frame in samples.frames { _ = came_in.get_or_insert(frame.at, now) }
+        processor.receive(:recognition, samples)
+      }
+    }
+
+    while processor.next_output(now, slowdown) is some((_, window)) {
+      last_out = window.frames.last()?.at
+      expect last_out is some(at) and came_in.get(at) is some(time) and now - time >= 7 * slowdown
+    }
+  }
+
+  expect last_out == came_in.keys().max()
+}
