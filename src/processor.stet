@@ -4,7 +4,8 @@ import ./layout { Device }
 import ./signals { Time }
 import ./stages { Stage, Window, Worker }
 
-data Job { stage: Stage, started_at: Time }
+// Frames that come during a job wait in `mail`, so that it ends on the sample that it started on.
+data Job { stage: Stage, started_at: Time, mail: Window = Window.new(0) }
 
 // A job only changes its worker as it ends, so a worker can be copied or stopped at any moment.
 pub type Processor {
@@ -33,24 +34,29 @@ pub fn Processor.stop(edit self, stage: Stage) {
 
 // Frames for a stage that isn't here are dropped. Their sender repeats them to its new host.
 pub fn Processor.receive(edit self, stage: Stage, take window: Window) {
-  if edit @workers[Int(stage)] is some(worker) { worker.receive(window) }
+  if edit @job is some(job) and job.stage == stage {
+    if window.is_newer_than(job.mail) { job.mail = window }
+  } else if edit @workers[Int(stage)] is some(worker) {
+    worker.receive(window)
+  }
 }
 
 // Does the work that's due by now, up to the first stage with something new to send, and returns
 // that stage and its output.
 pub fn Processor.next_output(edit self, now: Time, slowdown: Slowdown) -> (Stage, Window)? {
   loop {
-    job = @job else Job { stage: try @most_urgent(), started_at: now }
+    job = @job.take() else Job { stage: try @most_urgent(), started_at: now }
     cost = @device.cost(job.stage) else panic("a stage only starts where it can run")
     if now - job.started_at < Int(cost) * slowdown {
       @job = job
       return none
     }
 
-    @job = none
     @last_run = job.stage
     edit worker = @workers[Int(job.stage)] else panic("a stage's job stops with it")
-    if worker.work() { return (job.stage, worker.outbox) }
+    has_output = worker.work()
+    worker.receive(job.mail)
+    if has_output { return (job.stage, worker.outbox) }
   }
 }
 

@@ -44,7 +44,7 @@ spec fn Window.is_in_order(self) -> Bool {
   }
 }
 
-fn Window.is_newer_than(self, other: Window) -> Bool {
+pub fn Window.is_newer_than(self, other: Window) -> Bool {
   newest = @frames.last() else return false
   other.frames.all(frame => frame.at < newest.at)
 }
