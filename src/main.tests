@@ -55,3 +55,18 @@ test "a puff gets past a dead device, unless the stages are pinned" with scenari
     expect run_command("home trace --pinned").stdout.contains("0 delivered, 0 too late, 1 missed")
   })
 }
+
+test "a tap that the game had no time to notice is marked" with scenarios {
+  with_files(() => {
+    fault = `{"type": "loss", "between": ["tablet", "tv"], "percent": 100}`
+    outage = `"troubles": [{"from_ms": 1060, "until_ms": 1170, "fault": ` + fault + `}], "sensors"`
+    write_file("home", home_json.replace(`"sensors"`, outage).replace("double puff", "double sip"))
+    write_file("trace", "ms,breath,turn,nod\n1000,80,0,0\n1040,0,0,0\n1100,80,0,0\n1140,0,0,0\n")
+    printed = run_command("home trace").stdout
+    expect printed.contains(
+      "\n1070  short puff  jump      110     10     0  delivered too briefly\n"
+    )
+    expect printed.contains("\n1170  short puff  jump       10     10    40  delivered\n")
+    expect printed.contains(" 2 intended, 2 delivered (1 too briefly), 0 too late")
+  })
+}
