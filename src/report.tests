@@ -1,5 +1,5 @@
 import ./fixtures { sample_setup }
-import ./pad { Fate }
+import ./pad { Cause, Fate }
 
 fn press(at: Int, delay_ms: Int, fate: Fate) -> Press {
   Press { intended_at: at, arrived_at: at + delay_ms, fate }
@@ -58,4 +58,15 @@ test "a hold that's cut short says why" {
   expect delivery(intent, press(0, 5, :released(499, :let_go))) == "delivered, released early"
   expect delivery(intent, press(0, 5, :released(500, :let_go))) == "delivered"
   expect delivery(intent, press(0, 5, :released(90, :power_loss))).ends_with("the console died")
+}
+
+test "whatever ends a press, it only passes for delivered if it lasted long enough to notice" {
+  held_ms = each(0, 1, 39, 40, 41)
+  intent = Intent { at: 0, until: each(none, some(10), some(500)) }
+  verdict: Verdict = :delivered(intent, press(0, 20, :released(20 + held_ms, each(Cause.all))))
+  outcome = Outcome { first: [0, 1, 1], moves: [], presses: [], sent: 0, lost: 0 }
+  text = report(sample_setup(), outcome, [Row { at: 0, binding: 0, verdict }])
+  is_too_brief = held_ms < 40
+  expect text.contains("{held_ms}  delivered too briefly") == is_too_brief
+  expect text.contains("1 intended, 1 delivered, ") != is_too_brief
 }
