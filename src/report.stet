@@ -10,7 +10,7 @@ import ./simulation { Outcome }
 import ./stages { Stage }
 
 pub fn report(setup: Setup, outcome: Outcome, rows: [Row]) -> Text {
-  [stage_table(setup, outcome), press_table(setup, rows), summary(outcome, rows)].join("\n")
+  [stage_table(setup, outcome), press_table(setup, rows), summary(setup, outcome, rows)].join("\n")
 }
 
 fn stage_table(setup: Setup, outcome: Outcome) -> Text {
@@ -46,19 +46,21 @@ fn press_table(setup: Setup, rows: [Row]) -> Text {
   var cells: List<List<Text>> = [["ms", "gesture", "button", "delay", "meant", "held", "result"]]
   for row in rows {
     binding = setup.profile.bindings[row.binding]
-    cells.push(["{row.at}", "{binding.gesture}", binding.button] + verdict_cells(row.verdict))
+    cells.push(
+      ["{row.at}", "{binding.gesture}", binding.button] + verdict_cells(setup, row.verdict)
+    )
   }
 
   "Presses\n" + unicode.format_table(cells, [:right, :left, :left, :right, :right, :right])
 }
 
-fn verdict_cells(verdict: Verdict) -> List<Text> {
+fn verdict_cells(setup: Setup, verdict: Verdict) -> List<Text> {
   match verdict {
     :delivered(intent, press) => [
       "{delay(press)}",
       meant(intent),
       held(press),
-      delivery(intent, press),
+      delivery(setup, intent, press),
     ]
     :too_late(intent, press) => ["{delay(press)}", meant(intent), "-", "too late, discarded"]
     :missed(intent) => ["-", meant(intent), "-", "missed"]
@@ -76,22 +78,24 @@ fn held(press: Press) -> Text {
   if press.fate is :released(at, _) { "{at - press.arrived_at}" } else { "-" }
 }
 
-fn delivery(intent: Intent, press: Press) -> Text {
-  :released(at, cause) = press.fate else return "delivered"
+// The next press, the silence or a power loss can end a press before the game would notice it.
+fn is_too_brief(setup: Setup, press: Press) -> Bool {
+  press.fate is :released(at, _) and at - press.arrived_at < setup.timing.shortest_ms
+}
+
+fn delivery(setup: Setup, intent: Intent, press: Press) -> Text {
+  result = if is_too_brief(setup, press) { "delivered too briefly" } else { "delivered" }
+  :released(at, cause) = press.fate else return result
   match cause {
-    :silence => "delivered, released by silence"
-    :power_loss => "delivered, released as the console died"
+    :silence => "{result}, released by silence"
+    :power_loss => "{result}, released as the console died"
     :let_go | :pressed_again => {
-      if intent.until is some(end) and at >= end {
-        "delivered"
-      } else {
-        "delivered, released early"
-      }
+      if intent.until is some(end) and at >= end { result } else { "{result}, released early" }
     }
   }
 }
 
-fn summary(outcome: Outcome, rows: [Row]) -> Text {
+fn summary(setup: Setup, outcome: Outcome, rows: [Row]) -> Text {
   var delays = List<Int>(), too_late = 0, missed = 0, unintended = 0
   for row in rows {
     match row.verdict {
@@ -102,8 +106,10 @@ fn summary(outcome: Outcome, rows: [Row]) -> Text {
     }
   }
 
-  var text = "Presses:  {rows.size - unintended} intended, {delays.size} delivered, "
-  text.add("{too_late} too late, {missed} missed, {unintended} unintended\n")
+  too_brief = rows.count(row => row.verdict is :delivered(_, press) and is_too_brief(setup, press))
+  var text = "Presses:  {rows.size - unintended} intended, {delays.size} delivered"
+  if too_brief > 0 { text.add(" ({too_brief} too briefly)") }
+  text.add(", {too_late} too late, {missed} missed, {unintended} unintended\n")
   delays.sort()
   if delays.last() is some(worst) {
     text.add("Delay:    median {percentile(delays, 50)} ms, ")

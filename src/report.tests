@@ -54,10 +54,13 @@ expect percentile(List.filled_by(200, i => i + 1), 95) == 190
 expect percentile([7], each(50, 95)) == 7
 
 test "a hold that's cut short says why" {
+  setup = sample_setup()
   intent = Intent { at: 0, until: 500 }
-  expect delivery(intent, press(0, 5, :released(499, :let_go))) == "delivered, released early"
-  expect delivery(intent, press(0, 5, :released(500, :let_go))) == "delivered"
-  expect delivery(intent, press(0, 5, :released(90, :power_loss))).ends_with("the console died")
+  expect delivery(setup, intent, press(0, 5, :released(499, :let_go)))
+    == "delivered, released early"
+  expect delivery(setup, intent, press(0, 5, :released(500, :let_go))) == "delivered"
+  expect delivery(setup, intent, press(0, 5, :released(90, :power_loss)))
+    .ends_with("the console died")
 }
 
 test "whatever ends a press, it only passes for delivered if it lasted long enough to notice" {
