@@ -51,6 +51,16 @@ pub fn Gossip.new(id: DeviceId, setup: Setup, first: Placement, now: Time) -> Go
 pub fn Gossip.hear_from(edit self, sender: DeviceId, now: Time) { @heard_at[sender] = now }
 
 pub fn Gossip.merge(edit self, heartbeat: Heartbeat, now: Time) {
+  // A stage only changes hands on the word of a later tenure.
+  claim every i in 0..3 {
+    @tenures[i]
+      == if heartbeat.tenures[i] > (old @tenures)[i] {
+        heartbeat.tenures[i]
+      } else {
+        (old @tenures)[i]
+      }
+  }
+
   for device, news in heartbeat.reports {
     if news is some(report) and report.made_at > @reports[device].made_at {
       @reports[device] = report
@@ -78,6 +88,12 @@ pub fn Gossip.offer(edit self, take snapshot: Snapshot) {
 
 // The copy of a stage in its host's latest report.
 pub fn Gossip.offered(self, stage: Stage) -> Worker? {
+  claim if result is some(worker) {
+    any snapshot in @reports[@tenures[Int(stage)].host].snapshots {
+      snapshot.stage == stage and snapshot.worker == worker
+    }
+  }
+
   @reports[@host(stage)].snapshots.first_where(snapshot => snapshot.stage == stage)?.worker
 }
 
@@ -91,6 +107,8 @@ pub fn Gossip.become_host(edit self, stage: Stage, now: Time) {
 // that's dated well after that outlasts it. Renewing to `now` each time would cancel every ordinary
 // move.
 pub fn Gossip.renew_tenures(edit self, now: Time) {
+  claim @placement() == old @placement()
+
   lapses = @updated_at.map(time => time + 2 * @suspect_ms)
   latest = lapses.filter(time => time <= now).max() else return
   for i in 0..3 {

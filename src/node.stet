@@ -70,6 +70,8 @@ pub fn Node.boot(
       and every button in pad.buttons { button.started_at == now }
   }
 
+  claim never uses Gossip.become_host
+
   timing = setup.timing
   limits = Limits {
     late_ms: u16(timing.late_ms),
