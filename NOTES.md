@@ -12,9 +12,22 @@
 - **Should a press be made after a later press of the same button?** We say no, even if it's in
   time, since the order is how the pad knows a repeat. This is the one exception to rule 3.
 - **Should a hold outlast a long backlog?** We say no, so rule 2 wins over rule 4. A move carries its
-  stage's backlog, and adds the age of the copy to it. So several slowdowns in quick succession can
-  make the frames stale, and then the pad lets go. A `resend_ms` that's shorter than a move takes
-  also ends holds and half-finished gestures.
+  stage's backlog, and adds the age of the copy to it. So a move can make presses late for a while, and
+  several in quick succession can make the frames stale, and then the pad lets go. The estimate could
+  count the backlog, but then the stages might never leave a slow placement.
+- **Should settings that leave no time for a move be refused?** We accept them. A copy that's older
+  than `resend_ms` is no use, so with a `resend_ms` of 30 or a `heartbeat_ms` of 300, even a voluntary
+  move ends holds and half-finished gestures. The report still lists what the copy carried.
+- **Should the estimate count lost messages?** We say no, since the spec names only costs and delays.
+  So the stages keep returning to a quick link that loses most messages, which is worse than a cut one.
+  With 85% loss on one link, a fifth of the presses can be too late, though another route is sound.
+- **Should a press wait until the last one has been noticed?** We say no, since that would delay it.
+  A new press ends the button's last one at once, so of two taps in one message the first is held for
+  0 ms, and a game may see one press. The report counts that tap as delivered, but "too briefly".
+- **Is a device with no idle time usable?** We say no, since it never works off a backlog. So the
+  stages avoid one whose load is exactly `sample_ms`, even for a route on which every press is late.
+- **Should a voluntary move have two receivers?** We say no, since the placement between the two steps
+  could be worse. So the stages can stay in a placement that's in time, though not the quickest.
 
 ## Rules that must always hold
 1. One gesture of mine never becomes two presses, and nothing is pressed that I didn't ask for.
@@ -29,26 +42,29 @@
 - The stages start in the placement with the lowest estimate. A home where none works is refused.
 - The estimate adds up link delays, half of their jitter, and stage costs. It leaves out loss. A device
   with less than 1 ms idle in each sample is overloaded, which ranks as worse than any fixed delay.
-- A move is voluntary unless the placement is broken or overloaded. It takes any group of stages to one
-  device, so an improvement that needs two receivers at once isn't found.
-- A rescue from a broken or overloaded placement may have several receivers, and the placements on the
-  way may be worse. It seeks the least overload, and then the fewest moves.
+- A move is voluntary unless the placement is broken, overloaded or estimated at more than `late_ms`.
+  It takes any group of stages to one device.
+- Any other move is a rescue. It may have several receivers, and the placements on the way may be worse.
+  It seeks the least overload, then an estimate within `late_ms`, and then the fewest moves.
 - Stages on one device take turns. The estimate leaves out any wait for a turn.
 - Frames only cross direct links. Heartbeats, and the copies of stages in them, are relayed.
-- A device that's cut off is treated as dead. One that restarts remembers nothing.
+- A device that's cut off is treated as dead. One that restarts remembers nothing, and counts no link as
+  working until it has heard a message on it.
+- If a device is cut off just as it takes a stage, the old host carries on, and keeps the stage when
+  that device comes back. The report still lists the move.
 - A stage that restarts, or falls behind by more than `resend_ms`, releases its buttons and ignores each
   direction until that has been quiet (for longer than `gap_ms`, if its double is bound).
 - A frame that's older than both `late_ms` and `silence_ms` doesn't break a silence.
 - A press that's exactly `late_ms` old is made. One that never reached the pad is reported as missed.
 - A press in a frame that a later one has overtaken is made as a tap. If that frame is older than
   `late_ms`, it isn't read, and the press is reported as missed.
-- A new press of a button, or the silence, ends its last press at once, even before `shortest_ms`. So
-  of two taps that arrive in one message, the first is reported as delivered but held for 0 ms.
+- A new press of a button, or the silence, ends its last press at once, even before `shortest_ms`.
 - A push starts at its threshold, and ends below half of it. A short gesture counts when it ends, or
   `gap_ms` later if that direction's double is bound. Lengths are rounded up to whole samples.
 - A button has one gesture, and a gesture one button, though it may also release latches. Repeating a
   latch's gesture presses its button again. If a latch's two gestures coincide, it latches.
 - The sensors are at rest before the trace's first row, and keep its last row's levels until any gesture
-  has had time to finish. Then they stop, and the silence releases whatever is still down.
+  has had time to finish and to reach the pad. Then they stop, and the silence releases whatever is
+  still down.
 - Where troubles overlap, the worst applies. A slow device still sends its heartbeats on time.
 - Times in the files go up to 2^32 - 1 ms, and costs, delays, waits and slowdowns to 65,535.

@@ -28,6 +28,7 @@ part of [the report](test/example.out), in which all numbers are milliseconds:
     Presses:  11 intended, 10 delivered, 1 too late, 0 missed, 0 unintended
 
 `meant` is how long the button would be down on one perfect machine, and `held` is how long it was.
+A press that was held for less than `shortest_ms` is marked as delivered "too briefly".
 The exit code is 0 after any report, 1 for a mistake in a file, 2 for a wrong option or a file that
 can't be read, and 3 if the report can't be written. The example's home plays an hour in about a second.
 
@@ -47,18 +48,19 @@ until the next row. Positive is a puff, right and up.
 | `troubles` | Each has `from_ms`, optionally `until_ms`, and a `fault` whose `type` is `slow` (`device`, `times`), `crash` (`device`) or `loss` (`between`, `percent`). |
 | `timing.late_ms` (150) | The pad discards a press that's older than this. |
 | `timing.silence_ms` (250) | The pad releases every button after this long with nothing new. |
-| `timing.shortest_ms` (40) | The pad holds a tap this long, so that the game notices it. |
+| `timing.shortest_ms` (40) | The pad holds a tap this long, so that the game notices it, unless the next press or the silence comes first. |
 | `timing.resend_ms` (500) | Each message repeats this much of its sender's earlier output. |
 | `timing.heartbeat_ms` (20) | How often a device reports to its neighbors. |
 | `timing.suspect_ms` (120) | A device or a link that's quiet for this long is taken for dead. |
-| `timing.settle_ms` (40) | A move has to be called for this long before it's made. |
+| `timing.settle_ms` (40) | A voluntary move has to be called for this long before it's made. A rescue waits as long, but may change meanwhile. |
 
 ## How it works
 Every device follows the rules in src/node.stet, and there is no leader.
 - **Choosing.** Heartbeats spread each device's speed and working links, and each device makes the
   same plan from them (src/planning.stet).
 - **Moving.** The old host keeps running the stage, and puts a copy of it in every heartbeat. The new
-  host starts from whichever copy gets through, and the old one stops when it hears so.
+  host starts from whichever copy gets through, and the old one stops when it hears so. If that news
+  never gets out, the old host renews its claim to the stage (src/gossip.stet).
 - **One press.** A press is identified by the sample that completed its gesture, so two copies of a
   stage name it alike, and the pad takes it once (src/pad.stet). A stage that has restarted or missed
   samples lets go, and waits for quiet before it trusts a gesture (src/stages.stet).
@@ -90,7 +92,8 @@ presses that the report calls intended.
 **A move keeps the state.** A device that takes a stage from a host that it believes alive starts from
 the copy in that host's latest report, and never afresh. A stage takes the sample that it expects if
 that's in its inbox, in order, and then forgets nothing. It's only tested that the host offers a true
-copy, that heartbeats deliver it, and that the samples get there soon enough for a hold to last.
+copy, that heartbeats deliver it, that the samples get there soon enough for a hold to last, and that a
+running stage isn't given up to a device with an outdated claim.
 
 **Choosing** (src/planning.stet), going by what the device has heard:
 - A placement has an estimate exactly when its devices are alive and able, and its links work. The delay
@@ -98,8 +101,9 @@ copy, that heartbeats deliver it, and that the samples get there soon enough for
   speeds. The overload is the sum of what each host lacks of having 1 ms idle in each sample.
 - Every plan is for a placement that works, with a lower estimate (less overload, or else less delay)
   if the current one works too. When a device takes stages by choice, the placement that results has a
-  lower estimated delay. A device takes stages in no other place.
-- If any placement works, the stages are in one with the least overload, or the plan is for one.
+  lower estimated delay. Apart from starting the first placement, a device takes stages in no other place.
+- If any placement works, the stages are in one with the least overload, or the plan is for one. If any
+  has no overload and an estimate within `late_ms`, the stages are in such a one, or the plan is for one.
 
 That what a device has heard is true, and that plans get carried out, are only tested.
 
@@ -113,7 +117,11 @@ That what a device has heard is true, and that plans get carried out, are only t
   have a `late_ms` of 500 and a `suspect_ms` of 240, since a long backlog or a device that's taken for
   dead does end a hold (see NOTES.md).
 - That the stages settle and the controls come back, in 500 random homes, if the survivors can keep up.
+- That a device or a link that comes back costs no hold and no press, in 250 random homes, even if the
+  device was cut off in the middle of a move.
 - That a press really takes the estimated delay, apart from any wait for a turn on a device, in those of
   200 random homes that can keep up, with no jitter or loss.
+- That no sample leaves a stage before its cost has passed, and that where a trace ends doesn't change
+  what reaches the pad.
 - That a voluntary move waits for `settle_ms`, and is the best that one receiver can make.
 - Gesture recognition (against a model), the bindings, heartbeats, the network, the files and the report.

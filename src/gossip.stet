@@ -1,6 +1,5 @@
-// What one device has heard of the others. A heartbeat carries all that its sender knows of the
-// living, so news crosses devices that have no link, and the next heartbeat makes up for a lost
-// one.
+// What one device has heard of the others. A heartbeat carries its sender's news of every living
+// device, so news crosses devices that have no link, and the next one makes up for a lost one.
 import ./estimates { Placement, Status, View }
 import ./home { Setup, Slowdown }
 import ./layout { DeviceId }

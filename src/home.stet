@@ -8,7 +8,7 @@ import ./signals { Time }
 pub data Timing is Json {
   late_ms: Interval = 150,      // The pad discards a press that's older than this.
   silence_ms: Interval = 250,   // The pad releases every button after this long without news.
-  shortest_ms: u16 = 40,        // The pad holds a press for at least this long.
+  shortest_ms: u16 = 40,        // The pad holds a tap for this long.
   resend_ms: Interval = 500,    // Each message repeats this much of the sender's earlier output.
   heartbeat_ms: Interval = 20,  // How often a device reports to its neighbors.
   suspect_ms: Interval = 120,   // A device or a link that's quiet for this long is taken for dead.

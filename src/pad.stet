@@ -6,7 +6,7 @@ import ./signals { Time }
 pub data Limits {
   late_ms: u16,      // A press that's older than this is discarded.
   silence_ms: u16,   // Every button is released after this long with nothing new.
-  shortest_ms: u16,  // A press lasts at least this long, so that the game notices it.
+  shortest_ms: u16,  // A tap lasts this long, so that the game notices it.
 }
 
 // A frame that's older than this isn't news. One that's merely too late to press still is, so that
