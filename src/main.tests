@@ -70,3 +70,86 @@ test "a tap that the game had no time to notice is marked" with scenarios {
     expect printed.contains(" 2 intended, 2 delivered (1 too briefly), 0 too late")
   })
 }
+
+// The tablet slows down while fire is held, so the stages move to the pi by choice, and back.
+fn write_brief_slowdown(timing: Str) {
+  write_file("trace", "ms,breath,turn,nod\n0,0,0,0\n1000,-70,0,0\n6000,0,0,0\n")
+  write_file(
+    "home",
+    """
+      \{
+        "devices": [
+          \{"name": "chair"},
+          \{"name": "tablet", "smoothing_ms": 1, "recognition_ms": 1, "mapping_ms": 1},
+          \{"name": "pi", "smoothing_ms": 2, "recognition_ms": 2, "mapping_ms": 2},
+          \{"name": "adapter"}
+        ],
+        "links": [
+          \{"between": ["chair", "tablet"], "delay_ms": 4},
+          \{"between": ["tablet", "adapter"], "delay_ms": 3},
+          \{"between": ["chair", "pi"], "delay_ms": 4},
+          \{"between": ["pi", "adapter"], "delay_ms": 3},
+          \{"between": ["tablet", "pi"], "delay_ms": 3}
+        ],
+        "sensors": "chair",
+        "console": "adapter",
+        "profile": \{
+          "bindings": [
+            \{"button": "jump", "gesture": "short puff"},
+            \{"button": "fire", "gesture": "long sip"}
+          ]
+        },
+        "timing": \{{timing}},
+        "troubles": [
+          \{"from_ms": 2000, "until_ms": 4000, "fault": \{"type": "slow", "device": "tablet", "times": 3}}
+        ]
+      }
+      """,
+  )
+}
+
+test "settings that leave no time for a move are refused" with scenarios {
+  (timing, setting, least_ms) = each(
+    (`"resend_ms": 30`, "resend_ms", 60),
+    (`"resend_ms": 59`, "resend_ms", 60),
+    (`"silence_ms": 59`, "silence_ms", 60),
+    (`"heartbeat_ms": 300, "suspect_ms": 900`, "resend_ms", 620),
+    (`"heartbeat_ms": 300, "suspect_ms": 900, "resend_ms": 620`, "silence_ms", 620),
+  )
+  command = each("home trace", "home trace --pinned")
+  with_files(() => {
+    write_brief_slowdown(timing)
+    expect run_command(command) == refusal(
+      1,
+      "home: {setting} must be at least {least_ms}, twice the sum of heartbeat_ms and sample_ms",
+    )
+  })
+}
+
+test "the least settings that are accepted keep a hold through a move" with scenarios {
+  with_files(() => {
+    write_brief_slowdown(`"resend_ms": 60, "silence_ms": 60`)
+    expect run_command("home trace").stdout == """
+      Stages
+        ms  stage        from    to      estimate  state
+         0  smoothing    -       tablet
+         0  recognition  -       tablet
+         0  mapping      -       tablet
+      2060  smoothing    tablet  pi      16 -> 13  carried
+      2060  recognition  tablet  pi      16 -> 13  carried
+      2060  mapping      tablet  pi      16 -> 13  carried, with fire held
+      4040  smoothing    pi      tablet  13 -> 10  carried
+      4040  recognition  pi      tablet  13 -> 10  carried
+      4040  mapping      pi      tablet  13 -> 10  carried, with fire held
+
+      Presses
+        ms  gesture   button  delay  meant  held  result
+      1410  long sip  fire       10   4610  4610  delivered
+
+      Presses:  1 intended, 1 delivered, 0 too late, 0 missed, 0 unintended
+      Delay:    median 10 ms, 95th percentile 10 ms, worst 10 ms
+      Messages: 4680 sent, 0 lost
+
+      """
+  })
+}
