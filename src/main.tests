@@ -1,4 +1,5 @@
 // These tests run the real main on a simulated machine.
+import random
 import server/scenarios { CommandResult, run_command, write_file }
 import ./fixtures { home_json }
 
@@ -72,7 +73,7 @@ test "a tap that the game had no time to notice is marked" with scenarios {
 }
 
 // The tablet slows down while fire is held, so the stages move to the pi by choice, and back.
-fn write_brief_slowdown(timing: Str) {
+fn write_brief_slowdown(timing: Str, sample_ms: Int = 10) {
   write_file("trace", "ms,breath,turn,nod\n0,0,0,0\n1000,-70,0,0\n6000,0,0,0\n")
   write_file(
     "home",
@@ -94,6 +95,7 @@ fn write_brief_slowdown(timing: Str) {
         "sensors": "chair",
         "console": "adapter",
         "profile": \{
+          "sample_ms": {sample_ms},
           "bindings": [
             \{"button": "jump", "gesture": "short puff"},
             \{"button": "fire", "gesture": "long sip"}
@@ -151,5 +153,23 @@ test "the least settings that are accepted keep a hold through a move" with scen
       Messages: 4680 sent, 0 lost
 
       """
+  })
+}
+
+test "any settings that are accepted keep a hold through a move over quick links" with scenarios {
+  var rng = random.new(each(0..150))
+  heartbeat_ms = rng.between(5, 300)
+  sample_ms = rng.between(10, 40)
+  round_ms = heartbeat_ms + sample_ms
+  timing = """
+    "heartbeat_ms": {heartbeat_ms}, "suspect_ms": {6 * heartbeat_ms},
+    "resend_ms": {rng.between(1, 4 * round_ms)}, "silence_ms": {rng.between(1, 4 * round_ms)}
+    """
+  with_files(() => {
+    write_brief_slowdown(timing, sample_ms)
+    result = run_command("home trace")
+    if result.exit_code == 1 { return }
+    expect result.stdout.contains("13  carried, with fire held\n")
+    expect result.stdout.contains("  delivered\n")
   })
 }
