@@ -15,9 +15,6 @@
   stage's backlog, and adds the age of the copy to it. So a move can make presses late for a while, and
   several in quick succession can make the frames stale, and then the pad lets go. The estimate could
   count the backlog, but then the stages might never leave a slow placement.
-- **Should settings that leave no time for a move be refused?** We accept them. A copy that's older
-  than `resend_ms` is no use, so with a `resend_ms` of 30 or a `heartbeat_ms` of 300, even a voluntary
-  move ends holds and half-finished gestures. The report still lists what the copy carried.
 - **Should the estimate count lost messages?** We say no, since the spec names only costs and delays.
   So the stages keep returning to a quick link that loses most messages, which is worse than a cut one.
   With 85% loss on one link, a fifth of the presses can be too late, though another route is sound.

@@ -54,6 +54,10 @@ until the next row. Positive is a puff, right and up.
 | `timing.suspect_ms` (120) | A device or a link that's quiet for this long is taken for dead. |
 | `timing.settle_ms` (40) | A voluntary move has to be called for this long before it's made. A rescue waits as long, but may change meanwhile. |
 
+A move takes time, so a home is refused, even with `--pinned`, if its `resend_ms` or `silence_ms` is less
+than twice the sum of `heartbeat_ms` and `sample_ms`. That's 60 by default. Slow or relayed links can
+need more, or a move will end a hold.
+
 ## How it works
 Every device follows the rules in src/node.stet, and there is no leader.
 - **Choosing.** Heartbeats spread each device's speed and working links, and each device makes the
@@ -116,6 +120,7 @@ That what a device has heard is true, and that plans get carried out, are only t
   at any moment of a sample game, and in 250 random homes whose devices keep slowing down. Those homes
   have a `late_ms` of 500 and a `suspect_ms` of 240, since a long backlog or a device that's taken for
   dead does end a hold (see NOTES.md).
+- That any timing which is accepted keeps a hold through a move, in one home with quick, direct links.
 - That the stages settle and the controls come back, in 500 random homes, if the survivors can keep up.
 - That a device or a link that comes back costs no hold and no press, in 250 random homes, even if the
   device was cut off in the middle of a move.

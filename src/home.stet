@@ -66,7 +66,8 @@ pub type Mistake =
   | link_to_itself(Text)
   | repeated_link(Text, Text)
   | unknown_link(Text, Text)
-  | silence_too_short
+  | resend_too_short(least_ms: Int)
+  | silence_too_short(least_ms: Int)
 
 pub Mistake is Shown {
   fn text(self) -> LogLine {
@@ -76,14 +77,15 @@ pub Mistake is Shown {
       :link_to_itself(name) => "a link joins {name} to itself"
       :repeated_link(one, other) => "there's a second link between {one} and {other}"
       :unknown_link(one, other) => "there's no link between {one} and {other}"
-      :silence_too_short => "silence_ms must be more than sample_ms"
+      :resend_too_short(least_ms) => "resend_ms must be at least {least_ms}, to allow for a move"
+      :silence_too_short(least_ms) => "silence_ms must be at least {least_ms}, to allow for a move"
     }
   }
 }
 
 pub fn Home.parse(text: Str) -> Home {
   entry = json.decode_strict<HomeEntry>(text)
-  if entry.timing.silence_ms <= entry.profile.sample_ms { fail Mistake.silence_too_short }
+  entry.timing.check_time_to_move(entry.profile.sample_ms)
   layout = entry.layout()
   troubles = entry.troubles.map(trouble => Trouble {
     fault: trouble.fault.resolve(layout),
@@ -92,6 +94,14 @@ pub fn Home.parse(text: Str) -> Home {
   })
 
   Home { setup: Setup { layout, profile: entry.profile, timing: entry.timing }, troubles }
+}
+
+// A stage's copy is a heartbeat old when it's taken, and its sender needs another to hear of that.
+// The samples in between must still be repeated then, and the pad must still be waiting.
+fn Timing.check_time_to_move(self, sample_ms: Interval) {
+  least_ms = 2 * (@heartbeat_ms + sample_ms)
+  if @resend_ms < least_ms { fail Mistake.resend_too_short(least_ms) }
+  if @silence_ms < least_ms { fail Mistake.silence_too_short(least_ms) }
 }
 
 fn find_device(devices: [Device], name: Str) -> DeviceId {

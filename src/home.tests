@@ -46,7 +46,7 @@ test "each mistake is explained" {
       "a second link between chair and tv",
     ),
     (`["chair", "tv"]`, `["chair", "pi"]`, "no link between chair and pi"),
-    (`"late_ms": 90`, `"silence_ms": 10`, "silence_ms must be more than sample_ms"),
+    (`"late_ms": 90`, `"silence_ms": 10`, "silence_ms must be at least 60"),
     (`"late_ms": 90`, `"suspect_ms": 20`, "heartbeat_ms must be less than suspect_ms"),
     (`"late_ms": 90`, `"lat_ms": 90`, "lat_ms"),
     (`"until_ms": 20`, `"until_ms": 10`, "must end after it starts"),

@@ -121,10 +121,8 @@ test "settings that leave no time for a move are refused" with scenarios {
   command = each("home trace", "home trace --pinned")
   with_files(() => {
     write_brief_slowdown(timing)
-    expect run_command(command) == refusal(
-      1,
-      "home: {setting} must be at least {least_ms}, twice the sum of heartbeat_ms and sample_ms",
-    )
+    expect run_command(command)
+      == refusal(1, "home: {setting} must be at least {least_ms}, to allow for a move")
   })
 }
 

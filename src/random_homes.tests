@@ -74,7 +74,7 @@ fn random_play(edit rng: random.Rng) -> Text {
 }
 
 // Settings that nobody would choose, such as messages that repeat nothing, or a hair-trigger
-// suspicion.
+// suspicion. A home's file can't have all of these, but no press may go wrong even with them.
 fn with_odd_settings(edit rng: random.Rng, setup: Setup) -> Setup {
   profile = Profile {
     ..setup.profile,
