@@ -171,3 +171,140 @@ test "any settings that are accepted keep a hold through a move over quick links
     expect result.stdout.contains("  delivered\n")
   })
 }
+
+// With a recognition_ms of 5, the pi has exactly sample_ms of work. The server has time to spare,
+// but is far away. If there is a tablet, it is the best of all until it dies.
+fn write_full_pi(recognition_ms: Int, server_ms: Int, has_tablet: Bool = false) {
+  tablet = `{"name": "tablet", "smoothing_ms": 1, "recognition_ms": 1, "mapping_ms": 1},`
+  links = `{"between": ["chair", "tablet"], "delay_ms": 4}, {"between": ["tablet", "adapter"], "delay_ms": 3},`
+  crash = `{"from_ms": 600, "fault": {"type": "crash", "device": "tablet"}}`
+  write_file(
+    "trace",
+    "ms,breath,turn,nod\n0,0,0,0\n300,80,0,0\n420,0,0,0\n1500,-70,0,0\n2500,0,0,0\n",
+  )
+  write_file(
+    "home",
+    """
+      \{
+        "devices": [
+          \{"name": "chair"},
+          \{"name": "pi", "smoothing_ms": 3, "recognition_ms": {recognition_ms}, "mapping_ms": 2},
+          \{"name": "server", "smoothing_ms": 1, "recognition_ms": 1, "mapping_ms": 1},
+          {if has_tablet { tablet } else { "" }}
+          \{"name": "adapter"}
+        ],
+        "links": [
+          \{"between": ["chair", "pi"], "delay_ms": 4},
+          \{"between": ["pi", "adapter"], "delay_ms": 2},
+          {if has_tablet { links } else { "" }}
+          \{"between": ["chair", "server"], "delay_ms": {server_ms}},
+          \{"between": ["server", "adapter"], "delay_ms": {server_ms}}
+        ],
+        "sensors": "chair",
+        "console": "adapter",
+        "profile": \{
+          "bindings": [
+            \{"button": "jump", "gesture": "short puff"},
+            \{"button": "fire", "gesture": "long sip"}
+          ]
+        },
+        "troubles": [{if has_tablet { crash } else { "" }}]
+      }
+      """,
+  )
+}
+
+test "the stages start on a device that just keeps up, if the other route is too late"
+    with scenarios {
+  with_files(() => {
+    write_full_pi(recognition_ms: 5, server_ms: 80)
+    expect run_command("home trace").stdout == """
+      Stages
+      ms  stage        from  to  estimate  state
+       0  smoothing    -     pi
+       0  recognition  -     pi
+       0  mapping      -     pi
+
+      Presses
+        ms  gesture     button  delay  meant  held  result
+       450  short puff  jump       16     10    40  delivered
+      1910  long sip    fire       16    610   610  delivered
+
+      Presses:  2 intended, 2 delivered, 0 too late, 0 missed, 0 unintended
+      Delay:    median 16 ms, 95th percentile 16 ms, worst 16 ms
+      Messages: 2360 sent, 0 lost
+
+      """
+  })
+}
+
+test "a rescue goes there too, and the report calls it overloaded" with scenarios {
+  with_files(() => {
+    write_full_pi(recognition_ms: 5, server_ms: 80, has_tablet: true)
+    expect run_command("home trace").stdout == """
+      Stages
+       ms  stage        from    to      estimate              state
+        0  smoothing    -       tablet
+        0  recognition  -       tablet
+        0  mapping      -       tablet
+      780  smoothing    tablet  pi      broken -> overloaded  restarted
+      780  recognition  tablet  pi      broken -> overloaded  restarted
+      780  mapping      tablet  pi      broken -> overloaded  restarted
+
+      Presses
+        ms  gesture     button  delay  meant  held  result
+       450  short puff  jump       10     10    40  delivered
+      1910  long sip    fire       16    610   610  delivered
+
+      Presses:  2 intended, 2 delivered, 0 too late, 0 missed, 0 unintended
+      Delay:    median 10 ms, 95th percentile 16 ms, worst 16 ms
+      Messages: 2792 sent, 0 lost
+
+      """
+  })
+}
+
+test "a route that's in time with idle devices still comes first" with scenarios {
+  with_files(() => {
+    write_full_pi(recognition_ms: 5, server_ms: 70)
+    expect run_command("home trace").stdout == """
+      Stages
+      ms  stage        from  to      estimate  state
+       0  smoothing    -     server
+       0  recognition  -     server
+       0  mapping      -     server
+
+      Presses
+        ms  gesture     button  delay  meant  held  result
+       450  short puff  jump      143     10    40  delivered
+      1910  long sip    fire      143    610   610  delivered
+
+      Presses:  2 intended, 2 delivered, 0 too late, 0 missed, 0 unintended
+      Delay:    median 143 ms, 95th percentile 143 ms, worst 143 ms
+      Messages: 2330 sent, 0 lost
+
+      """
+  })
+}
+
+test "a late route still comes before a device that can't keep up" with scenarios {
+  with_files(() => {
+    write_full_pi(recognition_ms: 6, server_ms: 80)
+    expect run_command("home trace").stdout == """
+      Stages
+      ms  stage        from  to      estimate  state
+       0  smoothing    -     server
+       0  recognition  -     server
+       0  mapping      -     server
+
+      Presses
+        ms  gesture     button  delay  meant  held  result
+       450  short puff  jump      163     10     -  too late, discarded
+      1910  long sip    fire      163    610     -  too late, discarded
+
+      Presses:  2 intended, 0 delivered, 2 too late, 0 missed, 0 unintended
+      Messages: 2353 sent, 0 lost
+
+      """
+  })
+}
