@@ -102,6 +102,13 @@ spec fn View.works(self, setup: Setup, placement: Placement) -> Bool {
     and @can_send(setup, placement[2], setup.layout.console)
 }
 
+// No device has more than `sample_ms` of work for each sample.
+pub spec fn View.keeps_up(self, setup: Setup, placement: Placement) -> Bool {
+  @load_ms(setup, placement, placement[0]) <= setup.profile.sample_ms
+    and @load_ms(setup, placement, placement[1]) <= setup.profile.sample_ms
+    and @load_ms(setup, placement, placement[2]) <= setup.profile.sample_ms
+}
+
 spec fn View.status(self, device: DeviceId) -> Frozen<Status>? { try @statuses.get(device) }
 
 spec fn listed_cost(setup: Setup, id: DeviceId, stage: Stage) -> u16? {
@@ -140,10 +147,13 @@ spec fn travel_ms(setup: Setup, from: DeviceId, to: DeviceId) -> Int {
   }
 }
 
-// How far a device is from having 1 ms idle in each sample.
-spec fn View.excess_ms(self, setup: Setup, placement: Placement, device: DeviceId) -> Int {
-  load = (if placement[0] == device { @busy_ms(setup, device, :smoothing) } else { 0 })
+spec fn View.load_ms(self, setup: Setup, placement: Placement, device: DeviceId) -> Int {
+  (if placement[0] == device { @busy_ms(setup, device, :smoothing) } else { 0 })
     + (if placement[1] == device { @busy_ms(setup, device, :recognition) } else { 0 })
     + (if placement[2] == device { @busy_ms(setup, device, :mapping) } else { 0 })
-  max(load + 1 - setup.profile.sample_ms, 0)
+}
+
+// How far a device is from having 1 ms idle in each sample.
+spec fn View.excess_ms(self, setup: Setup, placement: Placement, device: DeviceId) -> Int {
+  max(@load_ms(setup, placement, device) + 1 - setup.profile.sample_ms, 0)
 }

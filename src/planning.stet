@@ -25,8 +25,18 @@ pub fn plan(setup: Setup, view: View, current: Placement) -> Plan? {
     }
   }
 
-  // If any placement keeps up and delivers presses in time, the stages are in one, or are sent to
-  // one.
+  // The stages are never left where every press is late, or sent there, if some placement keeps up
+  // and is in time.
+  claim every other: Placement {
+    if is_at_home(setup, other)
+        and view.estimate(setup, other) returns some(_)
+        and is_in_time(setup, view, other) {
+      is_in_time(setup, view, result?.placement else current)
+    }
+  }
+
+  // If any placement is in time with idle time on every device, the stages are in one, or are sent
+  // to one.
   claim every other: Placement {
     if is_at_home(setup, other)
         and view.estimate(setup, other) returns some(rival)
@@ -68,6 +78,13 @@ pub spec fn is_justified(setup: Setup, view: View, current: Placement, chosen: P
     }
 }
 
+// Presses get through in time, and go on doing so.
+spec fn is_in_time(setup: Setup, view: View, placement: Placement) -> Bool {
+  view.estimate(setup, placement) is some(estimate)
+    and estimate.delay_ms <= setup.timing.late_ms
+    and view.keeps_up(setup, placement)
+}
+
 spec fn is_playable(setup: Setup, estimate: Estimate) -> Bool {
   estimate.overload_ms <= 0 and estimate.delay_ms <= setup.timing.late_ms
 }
@@ -89,6 +106,15 @@ pub spec fn has_one_receiver(from: Placement, to: Placement) -> Bool {
 
 // The best placement when all is well, or none if no placement works.
 pub fn first_placement(setup: Setup) -> Placement? {
+  // Nor do the stages start where every press is late, if some placement keeps up and is in time.
+  claim every other: Placement {
+    if is_at_home(setup, other)
+        and View.all_well(setup).estimate(setup, other) returns some(_)
+        and is_in_time(setup, View.all_well(setup), other) {
+      result is some(first) and is_in_time(setup, View.all_well(setup), first)
+    }
+  }
+
   best_by(setup, View.all_well(setup), _ => 0)?.0
 }
 
