@@ -21,8 +21,6 @@
 - **Should a press wait until the last one has been noticed?** We say no, since that would delay it.
   A new press ends the button's last one at once, so of two taps in one message the first is held for
   0 ms, and a game may see one press. The report counts that tap as delivered, but "too briefly".
-- **Is a device with no idle time usable?** We say no, since it never works off a backlog. So the
-  stages avoid one whose load is exactly `sample_ms`, even for a route on which every press is late.
 - **Should a voluntary move have two receivers?** We say no, since the placement between the two steps
   could be worse. So the stages can stay in a placement that's in time, though not the quickest.
 
@@ -34,15 +32,19 @@
    some messages are lost.
 5. A stage only moves by choice when that would lower the estimated delay.
 6. When a device dies or struggles, my controls come back, if the other devices can run them.
+7. The stages never stay where every press is late, if another placement keeps up and is in time.
 
 ## Other rules that a user would notice
 - The stages start in the placement with the lowest estimate. A home where none works is refused.
 - The estimate adds up link delays, half of their jitter, and stage costs. It leaves out loss. A device
-  with less than 1 ms idle in each sample is overloaded, which ranks as worse than any fixed delay.
+  with less than 1 ms idle in each sample is overloaded. It keeps up if it has at most `sample_ms` of work.
+- A placement that keeps up and is estimated within `late_ms` ranks above all others. After that, any
+  overload ranks as worse than any fixed delay.
 - A move is voluntary unless the placement is broken, overloaded or estimated at more than `late_ms`.
   It takes any group of stages to one device.
 - Any other move is a rescue. It may have several receivers, and the placements on the way may be worse.
-  It seeks the least overload, then an estimate within `late_ms`, and then the fewest moves.
+  It seeks a placement that keeps up in time, then the least overload, then an estimate within
+  `late_ms`, and then the fewest moves.
 - Stages on one device take turns. The estimate leaves out any wait for a turn.
 - Frames only cross direct links. Heartbeats, and the copies of stages in them, are relayed.
 - A device that's cut off is treated as dead. One that restarts remembers nothing, and counts no link as

@@ -23,13 +23,10 @@ pub fn View.all_well(setup: Setup) -> View {
 
 pub fn View.is_alive(self, device: DeviceId) -> Bool { @statuses[device] is not none }
 
-// `delay_ms` is the time that one sample spends on links and in stages. `overload_ms` is the work
-// for each sample that devices can't keep up with, so that a backlog builds up and stays.
-pub data Estimate { overload_ms: Int, delay_ms: Int }
-
-// Any overload outweighs a fixed delay in the long run.
-pub fn Estimate.is_below(self, other: Estimate) -> Bool {
-  (@overload_ms, @delay_ms) < (other.overload_ms, other.delay_ms)
+pub data Estimate {
+  delay_ms: Int,               // the time that one sample spends on links and in stages
+  overload_ms: Int,            // what the devices lack of the idle time that works off a backlog
+  falls_behind: Bool = false,  // whether some device has so much work that its backlog grows
 }
 
 // Returns none if samples wouldn't get through at all.
@@ -58,6 +55,8 @@ pub fn View.estimate(self, setup: Setup, placement: Placement) -> Estimate? {
         + (if third == first or third == second { 0 } else { @excess_ms(setup, placement, third) })
   }
 
+  claim if result is some(estimate) { estimate.falls_behind != @keeps_up(setup, placement) }
+
   var delay_ms = 0, loads = [0; 3], from = setup.layout.sensors
   for i, stage in Stage.all {
     host = placement[i]
@@ -73,7 +72,11 @@ pub fn View.estimate(self, setup: Setup, placement: Placement) -> Estimate? {
 
   // A device needs some idle time, or it would never work off a backlog.
   capacity_ms = setup.profile.sample_ms - 1
-  Estimate { overload_ms: loads.sum(load => max(load - capacity_ms, 0)), delay_ms }
+  Estimate {
+    delay_ms,
+    overload_ms: loads.sum(load => max(load - capacity_ms, 0)),
+    falls_behind: loads.any(load => load > setup.profile.sample_ms),
+  }
 }
 
 fn View.work_ms(self, setup: Setup, host: DeviceId, stage: Stage) -> Int? {

@@ -25,12 +25,13 @@ test "half of a link's jitter counts" {
 
 test "stages on one device share its time" {
   view = with_status(tablet, 5)
-  expect estimate(view, [tablet; 3]) == Estimate { overload_ms: 11, delay_ms: 26 }
+  expect estimate(view, [tablet; 3])
+    == Estimate { overload_ms: 11, delay_ms: 26, falls_behind: true }
   expect estimate(with_status(tablet, 3), [chair, tablet, tablet])
     == Estimate { overload_ms: 0, delay_ms: 19 }
 }
 
-test "a device with no idle time is overloaded" {
+test "a device with no idle time is overloaded, but doesn't fall behind" {
   expect estimate(with_status(tablet, 5), [chair, tablet, tv])
     == Estimate { overload_ms: 1, delay_ms: 24 }
 }
@@ -43,8 +44,3 @@ test "a placement needs able devices and working links" {
   view.statuses[each(chair, tablet, tv)] = none
   expect estimate(view, [tablet; 3]) is none
 }
-
-expect Estimate { overload_ms: 0, delay_ms: 900 }.is_below(Estimate {
-  overload_ms: 1,
-  delay_ms: 20,
-})

@@ -14,14 +14,14 @@ pub fn plan(setup: Setup, view: View, current: Placement) -> Plan? {
     has_one_receiver(current, chosen.placement)
   }
 
-  // If any placement works, the stages are in one with the least overload, or are sent to one.
+  // If any placement works, the stages are in one with the least overload, or are sent to one. Only
+  // being in time counts for more.
   claim every other: Placement {
     if is_at_home(setup, other) and view.estimate(setup, other) returns some(rival) {
-      if result is some(chosen) {
-        chosen.after.overload_ms <= rival.overload_ms
-      } else {
-        view.estimate(setup, current) is some(kept) and kept.overload_ms <= rival.overload_ms
-      }
+      next = result?.placement else current
+      view.estimate(setup, next) is some(reached)
+        and (reached.overload_ms <= rival.overload_ms
+          or is_in_time(setup, view, next) and not is_in_time(setup, view, other))
     }
   }
 
@@ -50,7 +50,7 @@ pub fn plan(setup: Setup, view: View, current: Placement) -> Plan? {
   }
 
   before = view.estimate(setup, current) else return rescue(setup, view, current, none)
-  if shortfall(setup, before) != (0, false)
+  if shortfall(setup, before) != no_shortfall
       and rescue(setup, view, current, before) is some(found) {
     if shortfall(setup, found.after) < shortfall(setup, before) { return found }
   }
@@ -58,21 +58,33 @@ pub fn plan(setup: Setup, view: View, current: Placement) -> Plan? {
   improve(setup, view, current, before)
 }
 
-// What keeps the gamer from playing: the overload, and whether the pad would discard the presses.
-fn shortfall(setup: Setup, estimate: Estimate) -> (Int, Bool) {
-  (estimate.overload_ms, estimate.delay_ms > setup.timing.late_ms)
+// What keeps the gamer from playing, worst first: that the pad would discard every press sooner or
+// later, the overload, and that it would discard them from the start.
+type Shortfall = (Bool, Int, Bool)
+
+const no_shortfall: Shortfall = (false, 0, false)
+
+fn shortfall(setup: Setup, estimate: Estimate) -> Shortfall {
+  is_late = estimate.delay_ms > setup.timing.late_ms
+  (is_late or estimate.falls_behind, estimate.overload_ms, is_late)
+}
+
+fn is_better(setup: Setup, one: Estimate, other: Estimate) -> Bool {
+  (shortfall(setup, one), one.delay_ms) < (shortfall(setup, other), other.delay_ms)
 }
 
 pub fn Plan.is_voluntary(self, setup: Setup) -> Bool {
-  @before is some(estimate) and shortfall(setup, estimate) == (0, false)
+  @before is some(estimate) and shortfall(setup, estimate) == no_shortfall
 }
 
-// The plan's placement works, and has a lower estimated delay than the current one, if that works.
+// The plan's placement works. If the current one does too, the plan brings presses in time, or has
+// a lower estimate.
 pub spec fn is_justified(setup: Setup, view: View, current: Placement, chosen: Plan) -> Bool {
   chosen.before == view.estimate(setup, current)
     and view.estimate(setup, chosen.placement) == chosen.after
     and if chosen.before is some(before) {
-      chosen.after.overload_ms < before.overload_ms
+      is_in_time(setup, view, chosen.placement) and not is_in_time(setup, view, current)
+        or chosen.after.overload_ms < before.overload_ms
         or chosen.after.overload_ms == before.overload_ms
           and chosen.after.delay_ms < before.delay_ms
     }
@@ -145,7 +157,7 @@ fn best_by(setup: Setup, view: View, upheaval: fn(Placement) -> Int) -> (Placeme
   }
 
   count = setup.layout.devices.size
-  var best: (Placement, Estimate)? = none, best_rank = ((0, false), 0, 0)
+  var best: (Placement, Estimate)? = none, best_rank = (no_shortfall, 0, 0)
   for first in 0..count {
     for second in 0..count {
       for third in 0..count {
@@ -171,7 +183,7 @@ spec fn is_best_before(
   view: View,
   next: (Int, Int, Int),
   best: (Placement, Estimate)?,
-  least: (Int, Bool),
+  least: Shortfall,
 ) -> Bool {
   (if best is some((_, estimate)) { shortfall(setup, estimate) == least })
     and every other: Placement {
@@ -195,14 +207,14 @@ fn improve(setup: Setup, view: View, current: Placement, before: Estimate) -> Pl
   for group in groups {
     for receiver in 0..setup.layout.devices.size {
       placement = with_group_on(current, group, receiver)
-      if view.estimate(setup, placement) is some(estimate) and estimate.is_below(after) {
+      if view.estimate(setup, placement) is some(estimate) and is_better(setup, estimate, after) {
         best = placement
         after = estimate
       }
     }
   }
 
-  if after.is_below(before) { Plan { placement: best, before, after } } else { none }
+  if is_better(setup, after, before) { Plan { placement: best, before, after } } else { none }
 }
 
 fn with_group_on(current: Placement, group: [Size], receiver: DeviceId) -> Placement {

@@ -83,3 +83,19 @@ test "a rescue makes more moves if fewer would be too slow, but not if they'd be
   setup.timing.late_ms = late_ms
   expect plan(setup, view_of([1, none, 1, 1]), [chair, tablet, tv])?.placement == placement
 }
+
+test "placements rank by being in time, then by overload, and then by delay" {
+  ranked: List<Estimate> = [
+    Estimate { delay_ms: 20, overload_ms: 0 },
+    Estimate { delay_ms: 150, overload_ms: 0 },
+    Estimate { delay_ms: 150, overload_ms: 1 },
+    Estimate { delay_ms: 20, overload_ms: 3 },
+    Estimate { delay_ms: 151, overload_ms: 0 },
+    Estimate { delay_ms: 900, overload_ms: 0 },
+    Estimate { delay_ms: 151, overload_ms: 1 },
+    Estimate { delay_ms: 20, overload_ms: 2, falls_behind: true },
+  ]
+  i = each(0..8)
+  j = each(0..8)
+  expect is_better(sample_setup(), ranked[i], ranked[j]) == (i < j)
+}
