@@ -381,3 +381,18 @@ test "a press can't overtake the work on it" {
   outcome = simulate_home(home, signals, Options { policy: :pinned })
   expect outcome.presses[jump].all(press => press.fate is :discarded)
 }
+
+test "a device with no idle time doesn't stay behind for good, and my hold ends first" {
+  // The pi has exactly sample_ms of work, and takes over with a backlog of 200 ms.
+  var setup = sample_setup()
+  setup.layout.devices[chair].smoothing_ms = none
+  setup.layout.devices[tv].mapping_ms = none
+  setup.layout.devices[pi].recognition_ms = 6
+  troubles: List<Trouble> = [Trouble { fault: :loss(chair, tablet, 100), from: 600 }]
+  signals = Trace.parse("ms,breath,turn,nod\n300,0,-80,0\n2000,0,0,0\n3000,80,0,0\n3100,0,0,0\n")
+  outcome = simulate_home(Home { setup, troubles }, signals, Options {})
+  expect outcome.moves.map(move => move.to) == [pi; 3]
+  expect outcome.fates(aim) is [:released(at, :let_go)] and at > 2000
+  expect outcome.presses[jump]
+    == [Press { intended_at: 3330, arrived_at: 3348, fate: :released(3388, :let_go) }]
+}
