@@ -127,11 +127,13 @@ test "no press is doubled, invented, late or stuck" {
   }
 }
 
-// Whether the devices could still keep up, with only the troubles that never end.
-fn can_keep_up(home: Home) -> Bool {
+// Whether the devices could still keep up, with only the troubles that never end, and have
+// `idle_ms` to spare in each sample.
+fn can_keep_up(home: Home, idle_ms: Int = 1) -> Bool {
   layout = home.setup.layout
   faults = home.troubles.filter(trouble => trouble.until is none).map(trouble => trouble.fault)
   n = layout.devices.size
+  most_ms = home.setup.profile.sample_ms - idle_ms
   for choice in 0..n * n * n {
     route = [layout.sensors, choice % n, choice / n % n, choice / n / n, layout.console]
     var works = not route.any(device => faults.has(:crash(device))), loads = List.filled(n, 0)
@@ -148,26 +150,49 @@ fn can_keep_up(home: Home) -> Bool {
     }
 
     for fault in faults {
-      if fault is :slow(device, times) and loads[device] * times >= 10 { works = false }
+      if fault is :slow(device, times) and loads[device] * times > most_ms { works = false }
     }
 
-    if works and loads.all(load => load < 10) { return true }
+    if works and loads.all(load => load <= most_ms) { return true }
   }
 
   false
 }
 
+// A device with a tenth of its time to spare needs 5 s to catch up on the 500 ms that are resent.
+// There are several puffs, since one could get through by luck while the delay rose and fell.
+const last_puffs: List<Time> = [10_000, 10_450, 10_920, 11_410]
+
+fn calm_ending() -> Text {
+  last_puffs.map(at => "{at},80,0,0\n{at + 100},0,0,0\n").join("")
+}
+
+fn expect_last_puffs(run: Run) {
+  puffs = run.rows.last_items(last_puffs.size)
+  expect puffs.map(row => row.at) == last_puffs.map(at => at + 330)
+  expect puffs.all(row => row.verdict is :delivered(_, _))
+}
+
 test "once things settle the stages stay put, and the controls work if they can" {
-  // A device with a tenth of its time to spare needs 5 s to catch up on the 500 ms that are resent.
-  // There are several puffs, since one could get through by luck while the delay rose and fell.
-  starts = [10_000, 10_450, 10_920, 11_410]
-  ending = starts.map(at => "{at},80,0,0\n{at + 100},0,0,0\n").join("")
-  run = random_run(each(0..500), ending: ending)
+  run = random_run(each(0..500), ending: calm_ending())
   expect run.outcome.moves.all(move => move.at < stormy_ms + 1000)
-  if can_keep_up(run.home) {
-    puffs = run.rows.last_items(starts.size)
-    expect puffs.map(row => row.at) == starts.map(at => at + 330)
-    expect puffs.all(row => row.verdict is :delivered(_, _))
+  if can_keep_up(run.home) { expect_last_puffs(run) }
+}
+
+test "the controls come back even if that leaves some device with no idle time" {
+  seed = each(0..150)
+  var rng = random.new(seed)
+  loop {
+    setup = random_setup(edit rng)
+    troubles = List.filled_by(rng.between(1, 8), _ => random_trouble(edit rng, setup.layout))
+    home = Home { setup, troubles }
+    if can_keep_up(home, idle_ms: 0) and not can_keep_up(home) {
+      // A backlog isn't dropped while a button is down, so this nod ends the latch.
+      release = "5000,0,0,-80\n5100,0,0,0\n"
+      return expect_last_puffs(
+        run_home(home, random_play(edit rng) + release + calm_ending(), seed)
+      )
+    }
   }
 }
 
