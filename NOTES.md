@@ -45,6 +45,9 @@
 - Any other move is a rescue. It may have several receivers, and the placements on the way may be worse.
   It seeks a placement that keeps up in time, then the least overload, then an estimate within
   `late_ms`, and then the fewest moves.
+- A device with exactly `sample_ms` of work never works off a backlog. If the estimate is in time, yet
+  every frame has been late for 250 ms, it restarts its stages as soon as no button is down. The report
+  doesn't list that, and `--pinned` turns it off.
 - Stages on one device take turns. The estimate leaves out any wait for a turn.
 - Frames only cross direct links. Heartbeats, and the copies of stages in them, are relayed.
 - A device that's cut off is treated as dead. One that restarts remembers nothing, and counts no link as

@@ -122,6 +122,7 @@ That what a device has heard is true, and that plans get carried out, are only t
   dead does end a hold (see NOTES.md).
 - That any timing which is accepted keeps a hold through a move, in one home with quick, direct links.
 - That the stages settle and the controls come back, in 500 random homes, if the survivors can keep up.
+  In 150 more, the controls come back though some survivor has no idle time.
 - That a device or a link that comes back costs no hold and no press, in 250 random homes, even if the
   device was cut off in the middle of a move.
 - That a press really takes the estimated delay, apart from any wait for a turn on a device, in those of

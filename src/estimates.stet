@@ -29,6 +29,11 @@ pub data Estimate {
   falls_behind: Bool = false,  // whether some device has so much work that its backlog grows
 }
 
+// Whether the pad would discard every press, from the start or once a backlog had grown.
+pub fn Estimate.loses_presses(self, setup: Setup) -> Bool {
+  @delay_ms > setup.timing.late_ms or @falls_behind
+}
+
 // Returns none if samples wouldn't get through at all.
 pub fn View.estimate(self, setup: Setup, placement: Placement) -> Estimate? {
   claim if result is some(estimate) { estimate.overload_ms >= 0 }

@@ -18,7 +18,12 @@ fn first_tenure(host: DeviceId) -> Tenure { Tenure { dated: 0, host } }
 pub data Snapshot { stage: Stage, worker: Worker }
 
 // Only the device that a report describes ever writes one.
-data Report { made_at: Time, status: Frozen<Status>, snapshots: List<Snapshot> = [] }
+data Report {
+  made_at: Time,
+  status: Frozen<Status>,
+  snapshots: List<Snapshot> = [],
+  late_sample: Time? = none,  // the console's latest, if it asks for backlogs to be dropped
+}
 
 pub type Heartbeat { reports: List<Frozen<Report>?>, tenures: [Tenure; 3] }
 
@@ -95,6 +100,12 @@ pub fn Gossip.offered(self, stage: Stage) -> Worker? {
 
   @reports[@host(stage)].snapshots.first_where(snapshot => snapshot.stage == stage)?.worker
 }
+
+pub fn Gossip.complain(edit self, late_sample: Time) {
+  @reports[@id].edit_value(report => report.late_sample = late_sample)
+}
+
+pub fn Gossip.complaint(self, device: DeviceId) -> Time? { @reports[device].late_sample }
 
 pub fn Gossip.become_host(edit self, stage: Stage, now: Time) {
   edit tenure = @tenures[Int(stage)]

@@ -47,7 +47,9 @@ pub type Node {
   gossip: Gossip,
   wait: Wait? = none,
   processor: Processor,
+  started_at: Time,  // when this device last started all its stages afresh
   samples: Window,
+  timely_sample: Time,  // the latest whose frame reached the pad in time
   pub readonly pad: Pad?,
   pub readonly moves: List<Move> = [],
   outgoing: List<Envelope<Message>> = [],
@@ -85,7 +87,9 @@ pub fn Node.boot(
     policy,
     gossip: Gossip.new(id, setup, first, now),
     processor: Processor.new(setup.layout.devices[id]),
+    started_at: now,
     samples: Window.new(window_size(setup)),
+    timely_sample: now,
     pad: if id == setup.layout.console {
       Pad.new(limits, setup.profile.bindings.size, now)
     } else {
@@ -186,16 +190,51 @@ fn Node.take_in(edit self, stage: Stage?, take window: Window, now: Time) {
   for frame in window.frames {
     :controls(controls) = frame.signal else panic("the pad is only sent the last stage's output")
     pad.receive(frame.at, controls, now)
+    if now - frame.at <= pad.limits.late_ms { @timely_sample = max(@timely_sample, frame.at) }
   }
 }
 
 fn Node.beat(edit self, now: Time, slowdown: Slowdown) {
   @gossip.report(slowdown, now)
-  if @policy is :adaptive { @review_placement(@gossip.view(now), now) }
+  if @policy is :adaptive {
+    if @stuck_sample() is some(sample) { @gossip.complain(sample) }
+    view = @gossip.view(now)
+    if @has_lasting_backlog(view, slowdown) { @restart_stages(now) }
+    @review_placement(view, now)
+  }
+
   heartbeat = Frozen.of(@gossip.heartbeat(now))
   for to in @setup.layout.neighbors(@id) {
     @outgoing.push(Envelope { from: @id, to, message: :heartbeat(heartbeat) })
   }
+}
+
+// Frames that are late for less than this may just have met jitter, or a lost message.
+const stuck_ms = 250
+
+// The pad's latest sample, if every frame has been late for a while. A button that's down comes
+// first, since dropping a backlog would release it.
+fn Node.stuck_sample(self) -> Time? {
+  pad = try @pad
+  newest = try pad.newest_sample
+  if newest - @timely_sample >= stuck_ms and not pad.is_any_button_down() { newest } else { none }
+}
+
+// A device with exactly `sample_ms` of work keeps up, but never catches up. So a backlog from a
+// move or an outage would make every press late for good, in a placement that should be in time.
+fn Node.has_lasting_backlog(self, view: View, slowdown: Slowdown) -> Bool {
+  @gossip.complaint(@setup.layout.console) is some(late_sample)
+    and late_sample > @started_at
+    and @processor.load_ms() * slowdown == @setup.profile.sample_ms
+    and view.estimate(@setup, @gossip.placement()) is some(estimate)
+    and not estimate.loses_presses(@setup)
+}
+
+// Each goes on from the newest sample.
+fn Node.restart_stages(edit self, now: Time) {
+  for stage in Stage.all { @processor.stop(stage) }
+  @run_own_stages()
+  @started_at = now
 }
 
 fn Node.review_placement(edit self, view: View, now: Time) {

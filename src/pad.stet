@@ -110,7 +110,7 @@ pub type Pad {
   pub readonly limits: Limits,
   pub readonly buttons: List<Button>,
   pub readonly heard_at: Time,
-  newest_sample: Time? = none,
+  pub readonly newest_sample: Time? = none,
 }
   claim every button in @buttons { button.late_ms == @limits.late_ms }
   claim every method {
@@ -124,6 +124,8 @@ pub fn Pad.new(limits: Limits, button_count: Size, now: Time) -> Pad {
   buttons = List.filled(button_count, Button { late_ms: limits.late_ms, started_at: now })
   Pad { limits, buttons, heard_at: now }
 }
+
+pub fn Pad.is_any_button_down(self) -> Bool { @buttons.any(button => button.is_down()) }
 
 // Whether a frame is from a later sample than any that the pad has had.
 spec fn Pad.is_ahead(self, sampled_at: Time) -> Bool {

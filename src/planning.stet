@@ -65,8 +65,7 @@ type Shortfall = (Bool, Int, Bool)
 const no_shortfall: Shortfall = (false, 0, false)
 
 fn shortfall(setup: Setup, estimate: Estimate) -> Shortfall {
-  is_late = estimate.delay_ms > setup.timing.late_ms
-  (is_late or estimate.falls_behind, estimate.overload_ms, is_late)
+  (estimate.loses_presses(setup), estimate.overload_ms, estimate.delay_ms > setup.timing.late_ms)
 }
 
 fn is_better(setup: Setup, one: Estimate, other: Estimate) -> Bool {

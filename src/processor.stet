@@ -32,6 +32,15 @@ pub fn Processor.stop(edit self, stage: Stage) {
   if @job?.stage == stage { @job = none }
 }
 
+// The work for each sample, at full speed.
+pub fn Processor.load_ms(self) -> Int {
+  Stage.all.sum(stage => if @worker(stage) is none { 0 } else { @cost_ms(stage) })
+}
+
+fn Processor.cost_ms(self, stage: Stage) -> Int {
+  @device.cost(stage) else panic("a stage only starts where it can run")
+}
+
 // Frames for a stage that isn't here are dropped. Their sender repeats them to its new host.
 pub fn Processor.receive(edit self, stage: Stage, take window: Window) {
   if edit @job is some(job) and job.stage == stage {
@@ -46,8 +55,7 @@ pub fn Processor.receive(edit self, stage: Stage, take window: Window) {
 pub fn Processor.next_output(edit self, now: Time, slowdown: Slowdown) -> (Stage, Window)? {
   loop {
     job = @job.take() else Job { stage: try @most_urgent(), started_at: now }
-    cost = @device.cost(job.stage) else panic("a stage only starts where it can run")
-    if now - job.started_at < Int(cost) * slowdown {
+    if now - job.started_at < @cost_ms(job.stage) * slowdown {
       @job = job
       return none
     }

@@ -145,9 +145,7 @@ fn World.switch_off(edit self, id: DeviceId, now: Time) {
 }
 
 fn World.is_any_button_down(self) -> Bool {
-  @nodes[@setup.layout.console] is some(node)
-    and node.pad is some(pad)
-    and pad.buttons.any(button => button.is_down())
+  @nodes[@setup.layout.console] is some(node) and node.pad is some(pad) and pad.is_any_button_down()
 }
 
 fn World.tick(edit self, now: Time) {

@@ -382,12 +382,24 @@ test "a press can't overtake the work on it" {
   expect outcome.presses[jump].all(press => press.fate is :discarded)
 }
 
-test "a device with no idle time doesn't stay behind for good, and my hold ends first" {
-  // The pi has exactly sample_ms of work, and takes over with a backlog of 200 ms.
+// If the pi takes over from the tablet, it has exactly sample_ms of work.
+fn setup_with_full_pi() -> Setup {
   var setup = sample_setup()
   setup.layout.devices[chair].smoothing_ms = none
   setup.layout.devices[tv].mapping_ms = none
   setup.layout.devices[pi].recognition_ms = 6
+  setup
+}
+
+test "a backlog that leaves the presses in time costs no gesture" {
+  home = Home { setup: setup_with_full_pi(), troubles: [slow_tablet(9, each(0..20) * 100)] }
+  outcome = simulate_home(home, Trace.parse(play), Options {})
+  expect outcome.moves.size == 3 and outcome.is_flawless()
+}
+
+test "a device with no idle time doesn't stay behind for good, and my hold ends first" {
+  // The pi takes over with a backlog of 200 ms.
+  setup = setup_with_full_pi()
   troubles: List<Trouble> = [Trouble { fault: :loss(chair, tablet, 100), from: 600 }]
   signals = Trace.parse("ms,breath,turn,nod\n300,0,-80,0\n2000,0,0,0\n3000,80,0,0\n3100,0,0,0\n")
   outcome = simulate_home(Home { setup, troubles }, signals, Options {})
