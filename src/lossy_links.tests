@@ -1,0 +1,37 @@
+// Whole runs in the example's home, with links that lose messages as its only trouble.
+import ./comparison { compare }
+import ./fixtures { chair, pi, tablet }
+import ./home { Home, Trouble }
+import ./intent { intended_presses }
+import ./layout { DeviceId, Percent }
+import ./report { report }
+import ./signals { Time, Trace }
+import ./simulation { Options, Outcome, simulate_home }
+
+const example: [u8] = embed "../examples/home.json"
+
+fn example_with(troubles: [Trouble]) -> Home {
+  Home { ..Home.parse(example.utf8_lossy()), troubles }
+}
+
+fn tablet_loss(percent: Percent, from: Time = 0, until: Time? = none) -> Trouble {
+  Trouble { fault: :loss(chair, tablet, percent), from, until }
+}
+
+fn sips(count: Size) -> Text {
+  List.filled_by(count, i => "{1000 + 2000 * i},-70,0,0\n{2200 + 2000 * i},0,0,0\n").join("")
+}
+
+fn play(home: Home, rows: Str, seed: Int = 1) -> (Outcome, Text) {
+  signals = Trace.parse("ms,breath,turn,nod\n{rows}")
+  outcome = simulate_home(home, signals, Options { seed })
+  verdicts = compare(intended_presses(home.setup.profile, signals), outcome.presses)
+  (outcome, report(home.setup, outcome, verdicts))
+}
+
+test "the stages leave a link that loses most messages, and stay off it" {
+  (outcome, text) = play(example_with([tablet_loss(90)]), sips(60), seed: each(1..4))
+  expect outcome.moves.all(move => move.at <= 3000 and move.to == pi)
+  presses = text.lines().filter(line => line.contains("long sip"))
+  expect presses.size == 60 and presses[1..].all(line => line.ends_with("  delivered"))
+}
