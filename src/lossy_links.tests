@@ -1,6 +1,6 @@
 // Whole runs in the example's home, with links that lose messages as its only trouble.
 import ./comparison { compare }
-import ./fixtures { chair, pi, tablet }
+import ./fixtures { chair, pi, tablet, tv }
 import ./home { Home, Trouble }
 import ./intent { intended_presses }
 import ./layout { DeviceId, Percent }
@@ -8,6 +8,7 @@ import ./report { report }
 import ./signals { Time, Trace }
 import ./simulation { Options, Outcome, simulate_home }
 
+// Its devices are in the same order as the fixture's, with the adapter in place of the tv.
 const example: [u8] = embed "../examples/home.json"
 
 fn example_with(troubles: [Trouble]) -> Home {
@@ -34,4 +35,20 @@ test "the stages leave a link that loses most messages, and stay off it" {
   expect outcome.moves.all(move => move.at <= 3000 and move.to == pi)
   presses = text.lines().filter(line => line.contains("long sip"))
   expect presses.size == 60 and presses[1..].all(line => line.ends_with("  delivered"))
+}
+
+test "no steady loss sends the stages back and forth" {
+  percent = each(4..=19) * 5
+  (outcome, _) = play(example_with([tablet_loss(percent)]), "60000,0,0,0\n", seed: percent)
+  expect outcome.moves.all(move => move.to == pi)
+  if percent <= 20 { expect outcome.moves == [] }
+  if percent >= 75 { expect outcome.moves.size == 3 }
+}
+
+test "no restart makes the devices forget that a link is lossy" {
+  restarted: List<DeviceId> = each([tablet], [chair], [tv], [chair, tablet], [tablet, tv])
+  until = 4000 + each(10, 300, 3000)
+  crashes = restarted.map(device => Trouble { fault: :crash(device), from: 4000, until })
+  (outcome, _) = play(example_with([tablet_loss(each(75, 95))] + crashes), "10000,0,0,0\n")
+  expect outcome.moves.all(move => move.at <= 3000 and move.to == pi)
 }

@@ -6,7 +6,7 @@ import ./fixtures { sample_setup }
 import ./estimates { Placement, Status, View }
 import ./home { Fault, Home, Setup, Timing, Trouble }
 import ./intent { intended_presses }
-import ./layout { Device, Layout, Link, Percent }
+import ./layout { Device, DeviceId, Layout, Link, Percent }
 import ./planning { first_placement, plan }
 import ./profile { Profile }
 import ./signals { Time, Trace }
@@ -415,4 +415,73 @@ test "a last row that changes nothing doesn't change what reaches the pad" {
   })
 
   expect arrivals[0] == arrivals[1]
+}
+
+const loss_from = 1000
+const loss_until = 12_500
+
+// The links of a route, each with its lower id first.
+fn links_of(setup: Setup, placement: Placement) -> List<(DeviceId, DeviceId)> {
+  route = [setup.layout.sensors, placement[0], placement[1], placement[2], setup.layout.console]
+  [0, 1, 2, 3]
+    .filter(i => route[i] != route[i + 1])
+    .map(i => (min(route[i], route[i + 1]), max(route[i], route[i + 1])))
+}
+
+fn placement_at(run: Run, time: Time) -> Placement {
+  var placement = copy run.outcome.first
+  for move in run.outcome.moves {
+    if move.at <= time { placement[Int(move.stage)] = move.to }
+  }
+
+  placement
+}
+
+// One of the links that the stages start on turns lossy, and so may others. The rest are sound.
+// Returns the lossy ones too.
+fn lossy_run(seed: Int, has_way_round: Bool, most: Percent) -> (Run, List<(DeviceId, DeviceId)>) {
+  var rng = random.new(seed)
+  loop {
+    setup = random_setup(edit rng)
+    first = first_placement(setup) else panic("a random setup has a placement")
+    in_use = rng.choice(links_of(setup, first)) else continue
+    var lossy = List<(DeviceId, DeviceId)>(), troubles = List<Trouble>()
+    for other in 0..setup.layout.devices.size {
+      for one in setup.layout.neighbors(other).filter(one => one < other) {
+        troubles.push(Trouble { fault: :loss(one, other, 10 * rng.below(3)), from: 0 })
+        if (one, other) != in_use and rng.chance(0.8) { continue }
+        lossy.push((one, other))
+        fault: Fault = :loss(one, other, if rng.chance(0.3) { 75 } else { rng.between(75, most) })
+        troubles.push(Trouble { fault, from: loss_from, until: loss_until })
+      }
+    }
+
+    cuts = lossy.map(((one, other)) => Trouble { fault: :loss(one, other, 100), from: 0 })
+    if can_keep_up(Home { setup, troubles: [] })
+        and can_keep_up(Home { setup, troubles: cuts }) == has_way_round {
+      play = "ms,breath,turn,nod\n{calm_ending()}{loss_until + 5000},0,0,0\n"
+      return (run_home(Home { setup, troubles }, play, seed), lossy)
+    }
+  }
+}
+
+fn expect_no_moves_while_lossy(run: Run) {
+  expect run.outcome.moves.all(move => not (loss_from + 3000 < move.at < loss_until))
+}
+
+test "a lossy link doesn't keep my controls from coming back, if there's a way round" {
+  (run, lossy) = lossy_run(each(0..120), has_way_round: true, most: 99)
+  setup = run.home.setup
+  expect not links_of(setup, placement_at(run, loss_from + 3000)).any(link => lossy.has(link))
+  expect_no_moves_while_lossy(run)
+  expect_last_puffs(run)
+
+  // After the loss, the stages are where they would stay if there had never been any.
+  expect plan(setup, View.all_well(setup), placement_at(run, loss_until + 5000)) is none
+}
+
+test "with no way round, the stages go on using a lossy link" {
+  (run, lossy) = lossy_run(each(0..120), has_way_round: false, most: 90)
+  expect links_of(run.home.setup, placement_at(run, loss_from + 3000)).any(link => lossy.has(link))
+  expect_no_moves_while_lossy(run)
 }
