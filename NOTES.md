@@ -15,9 +15,6 @@
   stage's backlog, and adds the age of the copy to it. So a move can make presses late for a while, and
   several in quick succession can make the frames stale, and then the pad lets go. The estimate could
   count the backlog, but then the stages might never leave a slow placement.
-- **Should the estimate count lost messages?** We say no, since the spec names only costs and delays.
-  So the stages keep returning to a quick link that loses most messages, which is worse than a cut one.
-  With 85% loss on one link, a fifth of the presses can be too late, though another route is sound.
 - **Should a press wait until the last one has been noticed?** We say no, since that would delay it.
   A new press ends the button's last one at once, so of two taps in one message the first is held for
   0 ms, and a game may see one press. The report counts that tap as delivered, but "too briefly".
@@ -32,7 +29,9 @@
    some messages are lost.
 5. A stage only moves by choice when that would lower the estimated delay.
 6. When a device dies or struggles, my controls come back, if the other devices can run them.
-7. The stages never stay where every press is late, if another placement keeps up and is in time.
+7. A link that loses most of its messages doesn't keep my controls from coming back, if there's a way
+   round.
+8. The stages never stay where every press is late, if another placement keeps up and is in time.
 
 ## Other rules that a user would notice
 - The stages start in the placement with the lowest estimate. A home where none works is refused.
@@ -40,11 +39,13 @@
   with less than 1 ms idle in each sample is overloaded. It keeps up if it has at most `sample_ms` of work.
 - A placement that keeps up and is estimated within `late_ms` ranks above all others. After that, any
   overload ranks as worse than any fixed delay.
-- A move is voluntary unless the placement is broken, overloaded or estimated at more than `late_ms`.
-  It takes any group of stages to one device.
+- A move is voluntary unless the placement is broken, overloaded or estimated at more than `late_ms`, or
+  the move leaves a lossy link for a way round. It takes any group of stages to one device, and only
+  brings sound links into use.
 - Any other move is a rescue. It may have several receivers, and the placements on the way may be worse.
   It seeks a placement that keeps up in time, then the least overload, then an estimate within
-  `late_ms`, and then the fewest moves.
+  `late_ms`, then sound links, and then the fewest moves. Off a lossy link it seeks the fewest receivers
+  instead of moves. Its estimate reads `overloaded`, and not `lossy`, if the placement was both.
 - A device with exactly `sample_ms` of work never works off a backlog. If the estimate is in time, yet
   every frame has been late for 250 ms, it restarts its stages as soon as no button is down. The report
   doesn't list that, and `--pinned` turns it off.
@@ -52,6 +53,11 @@
 - Frames only cross direct links. Heartbeats, and the copies of stages in them, are relayed.
 - A device that's cut off is treated as dead. One that restarts remembers nothing, and counts no link as
   working until it has heard a message on it.
+- A lossy link is only taken for cut after 2 s of quiet, or ten heartbeats if that's longer. So is a
+  device that's only heard over lossy links. While any link is lossy, a device that a neighbor still
+  hears gets twice `suspect_ms`. A link that's quiet for those 2 s is lossy, whatever `suspect_ms` is.
+- A link whose frames are lost goes quiet, even if some heartbeats get through, until it's known to be
+  lossy. Frames keep their sender from being taken for dead while its heartbeats are lost.
 - If a device is cut off just as it takes a stage, the old host carries on, and keeps the stage when
   that device comes back. The report still lists the move.
 - A stage that restarts, or falls behind by more than `resend_ms`, releases its buttons and ignores each

@@ -58,6 +58,22 @@ A move takes time, so a home is refused, even with `--pinned`, if its `resend_ms
 than twice the sum of `heartbeat_ms` and `sample_ms`. That's 60 by default. Slow or relayed links can
 need more, or a move will end a hold.
 
+## Links that lose messages
+A link is *lossy* while it steadily loses three quarters of its messages or more, and *sound* if it
+loses a fifth or less. A *way round* is a placement that's in time, has no overload and uses only sound
+links. If there is one, the stages are off a lossy link within 3 seconds, and stay off. The estimate of
+that move reads like `lossy -> 17`, or starts with `broken` if the link had gone quiet. If there is none,
+they go on using the link. Within 5 seconds of the loss ending, or a cut or a crash, it's sound again.
+
+**For links in between, the stages stay where they are.** They aren't moved onto such a link by choice,
+and only leave it if a stretch of its losses looks lossy. Then they stay off until it looks sound.
+
+To tell, each device keeps two scores for each link, which never go below 0 (src/reception.stet). For
+loss, a lost message adds 2 and one that arrives takes off 3. At 20 the link is in doubt, and at 50 it's
+lossy. For health it's the other way round, and a second's worth of heartbeats makes the link sound
+again. One outage, or a restart, only puts a link in doubt. A link that's out of use carries nothing but
+heartbeats, so with a `heartbeat_ms` above about 100 the times above can be missed.
+
 ## How it works
 Every device follows the rules in src/node.stet, and there is no leader.
 - **Choosing.** Heartbeats spread each device's speed and working links, and each device makes the
@@ -123,6 +139,9 @@ That what a device has heard is true, and that plans get carried out, are only t
 - That any timing which is accepted keeps a hold through a move, in one home with quick, direct links.
 - That the stages settle and the controls come back, in 500 random homes, if the survivors can keep up.
   In 150 more, the controls come back though some survivor has no idle time.
+- That the stages leave a lossy link in time, stay off it and come back, in 120 random homes with a way
+  round, and stay on it in 120 without. In the example's home, that no steady loss sends them back and
+  forth, that restarts don't draw them back, and that the move carries holds and gestures.
 - That a device or a link that comes back costs no hold and no press, in 250 random homes, even if the
   device was cut off in the middle of a move.
 - That a press really takes the estimated delay, apart from any wait for a turn on a device, in those of

@@ -1,16 +1,29 @@
 // The delay to expect from a placement of the stages, going by what one device believes.
 import ./home { Setup, Slowdown }
 import ./layout { DeviceId, Link }
+import ./reception { Quality }
 import ./stages { Stage }
 
 // The device that runs each stage, in the order of `Stage.all`.
 pub type Placement = [DeviceId; 3]
 
-// What a device says of itself. `hears` has an item for every device.
-pub data Status { slowdown: Slowdown, hears: List<Bool> }
+// What a device says of itself. The lists have an item for every device.
+pub data Status { slowdown: Slowdown, hears: List<Bool>, qualities: List<Quality> }
 
 pub fn Status.well(device_count: Size) -> Status {
-  Status { slowdown: 1, hears: List.filled(device_count, true) }
+  Status {
+    slowdown: 1,
+    hears: List.filled(device_count, true),
+    qualities: List.filled(device_count, :sound),
+  }
+}
+
+pub fn Status.hears_lossy_link(self) -> Bool {
+  for other, quality in @qualities {
+    if quality is :lossy and @hears[other] { return true }
+  }
+
+  false
 }
 
 // Each device's latest status, or none if it's taken for dead.
@@ -27,6 +40,7 @@ pub data Estimate {
   delay_ms: Int,               // the time that one sample spends on links and in stages
   overload_ms: Int,            // what the devices lack of the idle time that works off a backlog
   falls_behind: Bool = false,  // whether some device has so much work that its backlog grows
+  quality: Quality = :sound,   // that of the worst link, which the numbers leave out
 }
 
 // Whether the pad would discard every press, from the start or once a backlog had grown.
@@ -81,6 +95,7 @@ pub fn View.estimate(self, setup: Setup, placement: Placement) -> Estimate? {
     delay_ms,
     overload_ms: loads.sum(load => max(load - capacity_ms, 0)),
     falls_behind: loads.any(load => load > setup.profile.sample_ms),
+    quality: @worst_quality(setup, placement),
   }
 }
 
@@ -95,6 +110,32 @@ fn View.hop_ms(self, setup: Setup, from: DeviceId, to: DeviceId) -> Int? {
   receiver = try @statuses[to]
   if not @is_alive(from) or not receiver.hears[from] { return none }
   link.delay_ms + Int(link.jitter_ms) / 2
+}
+
+// A link loses as much one way as the other, so the word of either end counts against it.
+fn View.quality(self, one: DeviceId, other: DeviceId) -> Quality {
+  if one == other { return :sound }
+  near = @statuses[one] else return :lossy
+  far = @statuses[other] else return :lossy
+  near.qualities[other].worse_of(far.qualities[one])
+}
+
+fn View.worst_quality(self, setup: Setup, placement: Placement) -> Quality {
+  var worst = Quality.sound
+  for (one, other) in hops(setup, placement) { worst = worst.worse_of(@quality(one, other)) }
+  worst
+}
+
+// Whether a move would bring a link into use that isn't known to be sound.
+pub fn View.adds_unsound_link(self, setup: Setup, from: Placement, to: Placement) -> Bool {
+  in_use = hops(setup, from)
+  hops(setup, to)
+    .any(((one, other)) => @quality(one, other) is not :sound and not in_use.has((one, other)))
+}
+
+fn hops(setup: Setup, placement: Placement) -> [(DeviceId, DeviceId); 4] {
+  [first, second, third] = placement
+  [(setup.layout.sensors, first), (first, second), (second, third), (third, setup.layout.console)]
 }
 
 // The rest says what an estimate means, and shares no code with the functions that work it out.

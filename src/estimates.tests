@@ -7,7 +7,7 @@ fn estimate(view: View, placement: Placement) -> Estimate? {
 fn with_status(device: DeviceId, slowdown: Slowdown, deaf_to: DeviceId? = none) -> View {
   var view = View.all_well(sample_setup())
   hears = List.filled_by(4, other => deaf_to != other)
-  view.statuses[device] = Frozen.of(Status { slowdown, hears })
+  view.statuses[device] = Frozen.of(Status { ..Status.well(4), slowdown, hears })
   view
 }
 

@@ -1,8 +1,9 @@
 // What one device has heard of the others. A heartbeat carries its sender's news of every living
 // device, so news crosses devices that have no link, and the next one makes up for a lost one.
 import ./estimates { Placement, Status, View }
-import ./home { Setup, Slowdown }
+import ./home { Setup, Slowdown, Timing }
 import ./layout { DeviceId }
+import ./reception { Quality, Reception, Stamp, patience_ms }
 import ./signals { Time }
 import ./stages { Stage, Worker }
 
@@ -17,42 +18,62 @@ fn first_tenure(host: DeviceId) -> Tenure { Tenure { dated: 0, host } }
 // A copy of a running stage, for the device that's about to take it.
 pub data Snapshot { stage: Stage, worker: Worker }
 
-// Only the device that a report describes ever writes one.
+// Only the device that a report describes ever writes one, though a neighbor may vouch for it.
 data Report {
   made_at: Time,
+  vouched_at: Time = 0,
   status: Frozen<Status>,
   snapshots: List<Snapshot> = [],
   late_sample: Time? = none,  // the console's latest, if it asks for backlogs to be dropped
+}
+
+fn Report.is_newer_than(self, other: Report) -> Bool {
+  (@made_at, @vouched_at) > (other.made_at, other.vouched_at)
 }
 
 pub type Heartbeat { reports: List<Frozen<Report>?>, tenures: [Tenure; 3] }
 
 pub type Gossip {
   pub readonly id: DeviceId,
-  suspect_ms: Int,
+  timing: Timing,
   reports: List<Frozen<Report>>,
   tenures: [Tenure; 3],
-  updated_at: List<Time>,  // when each device's report last changed
-  heard_at: List<Time>,    // when a message last came straight from each device
+  updated_at: List<Time>,        // when each device's report last changed
+  timeouts: List<Int>,           // how long after that each is taken for dead
+  receptions: List<Reception?>,  // none where there's no link
 }
 
 // A device starts out assuming that the others are well, so that it suspects nobody before they've
-// had time to be heard. But it only assumes that its links work when the whole home starts, at 0.
-// After a restart, that guess could draw the stages away from a route that does work.
+// had time to be heard.
 pub fn Gossip.new(id: DeviceId, setup: Setup, first: Placement, now: Time) -> Gossip {
   count = setup.layout.devices.size
   assumed = Frozen.of(Report { made_at: -1, status: Frozen.of(Status.well(count)) })
   Gossip {
     id,
-    suspect_ms: setup.timing.suspect_ms,
+    timing: setup.timing,
     reports: List.filled(count, assumed),
     tenures: [first_tenure(first[0]), first_tenure(first[1]), first_tenure(first[2])],
     updated_at: List.filled(count, now),
-    heard_at: List.filled(count, 0),
+    timeouts: List.filled(count, setup.timing.suspect_ms),
+    receptions: setup.layout.links[id].map(
+      slot => slot.map(link => Reception.new(link, setup.timing, now))
+    ),
   }
 }
 
-pub fn Gossip.hear_from(edit self, sender: DeviceId, now: Time) { @heard_at[sender] = now }
+pub fn Gossip.hear_from(edit self, sender: DeviceId, stamp: Stamp, now: Time) {
+  edit reception = @receptions[sender] else panic("messages only come over links")
+  reception.hear(stamp, now)
+
+  // While a link loses a device's heartbeats, its frames show that it lives and is worth waiting
+  // for. Otherwise its stages would be restarted before the link was found to be lossy.
+  is_overdue =
+    now - @updated_at[sender] > 2 * @timing.heartbeat_ms or @reports[sender].vouched_at > 0
+  if is_overdue and now < @lapse(sender) {
+    @reports[sender].edit_value(report => report.vouched_at = now)
+    @updated_at[sender] = now
+  }
+}
 
 pub fn Gossip.merge(edit self, heartbeat: Heartbeat, now: Time) {
   // A stage only changes hands on the word of a later tenure.
@@ -66,7 +87,7 @@ pub fn Gossip.merge(edit self, heartbeat: Heartbeat, now: Time) {
   }
 
   for device, news in heartbeat.reports {
-    if news is some(report) and report.made_at > @reports[device].made_at {
+    if news is some(report) and report.is_newer_than(@reports[device]) {
       @reports[device] = report
       @updated_at[device] = now
     }
@@ -77,13 +98,62 @@ pub fn Gossip.merge(edit self, heartbeat: Heartbeat, now: Time) {
   }
 }
 
-fn Gossip.is_recent(self, time: Time, now: Time) -> Bool { now - time < @suspect_ms }
+fn Gossip.is_alive(self, device: DeviceId, now: Time) -> Bool {
+  now - @updated_at[device] < @timeouts[device]
+}
 
 // Replaces this device's own report with a new one, which has no snapshots.
 pub fn Gossip.report(edit self, slowdown: Slowdown, now: Time) {
-  status = Status { slowdown, hears: @heard_at.map(time => @is_recent(time, now)) }
+  for edit slot in @receptions {
+    if edit slot is some(reception) { reception.count_messages(now) }
+  }
+
+  status = Status {
+    slowdown,
+    hears: @receptions.map(reception => reception?.is_working(now) else false),
+    qualities: @receptions.map(reception => reception?.quality(now) else Quality.lossy),
+  }
+
   @reports[@id] = Frozen.of(Report { made_at: now, status: Frozen.of(status) })
   @updated_at[@id] = now
+  @set_timeouts(now)
+}
+
+// Only for devices that could time out by the next heartbeat. Giving longer to one that already has
+// would bring it back to life.
+fn Gossip.set_timeouts(edit self, now: Time) {
+  for device in 0..@timeouts.size {
+    is_due = now + @timing.heartbeat_ms - @updated_at[device] >= @timing.suspect_ms
+    if is_due and @is_alive(device, now) { @timeouts[device] = @timeout_ms(device) }
+  }
+}
+
+// Lossy links mustn't make a living device pass for dead.
+fn Gossip.timeout_ms(self, device: DeviceId) -> Int {
+  reached = @reached_without_loss()
+  if not reached.has(device) { return max(@timing.suspect_ms, patience_ms(@timing)) }
+
+  // A report that does get over one can be far ahead of those that take a slower, sound way.
+  statuses = reached.map(id => @reports[id].status)
+  is_uneven = statuses.any(status => status.hears_lossy_link())
+  is_heard = statuses.any(status => status.hears[device] and status.qualities[device] is not :lossy)
+  if is_uneven and is_heard { 2 * @timing.suspect_ms } else { @timing.suspect_ms }
+}
+
+// The devices whose news doesn't have to cross a lossy link to get here.
+fn Gossip.reached_without_loss(self) -> List<DeviceId> {
+  var reached: List<DeviceId> = [@id], next = 0
+  while reached.get(next) is some(one) {
+    for other, quality in @reports[one].status.qualities {
+      if quality is not :lossy and @reports[other].status.qualities[one] is not :lossy {
+        reached.push_unique(other)
+      }
+    }
+
+    next += 1
+  }
+
+  reached
 }
 
 pub fn Gossip.offer(edit self, take snapshot: Snapshot) {
@@ -112,6 +182,11 @@ pub fn Gossip.become_host(edit self, stage: Stage, now: Time) {
   tenure = Tenure { dated: max(now, tenure.dated + 1), host: @id }
 }
 
+// By this time a device has been taken for dead for a while, unless there's news of it.
+fn Gossip.lapse(self, device: DeviceId) -> Time {
+  @updated_at[device] + @timeouts[device] + @timing.suspect_ms
+}
+
 // A device that has gone quiet may have taken a stage unheard, and mustn't displace the running one
 // when it comes back. It stops taking stages once it suspects the others in turn, so a tenure
 // that's dated well after that outlasts it. Renewing to `now` each time would cancel every ordinary
@@ -119,7 +194,7 @@ pub fn Gossip.become_host(edit self, stage: Stage, now: Time) {
 pub fn Gossip.renew_tenures(edit self, now: Time) {
   claim @placement() == old @placement()
 
-  lapses = @updated_at.map(time => time + 2 * @suspect_ms)
+  lapses = List.filled_by(@reports.size, device => @lapse(device))
   latest = lapses.filter(time => time <= now).max() else return
   for i in 0..3 {
     edit tenure = @tenures[i]
@@ -129,7 +204,7 @@ pub fn Gossip.renew_tenures(edit self, now: Time) {
 
 // Each device's latest report, or none if it's taken for dead.
 fn Gossip.living_reports(self, now: Time) -> List<Frozen<Report>?> {
-  List.filled_by(@reports.size, device => if @is_recent(@updated_at[device], now) {
+  List.filled_by(@reports.size, device => if @is_alive(device, now) {
     @reports[device]
   } else {
     none

@@ -2,10 +2,7 @@ import ./fixtures { chair, pi, sample_setup, tablet, tv }
 
 fn started(id: DeviceId) -> Gossip { Gossip.new(id, sample_setup(), [tablet; 3], 0) }
 
-fn Gossip.listen_to(edit self, other: Gossip, now: Time) {
-  @hear_from(other.id, now)
-  @merge(other.heartbeat(now), now)
-}
+fn Gossip.listen_to(edit self, other: Gossip, now: Time) { @merge(other.heartbeat(now), now) }
 
 test "a report and its snapshots reach a device with no link to their source" {
   var source = started(tablet), relay = started(chair), far = started(pi)
@@ -36,7 +33,7 @@ test "a quiet device is taken for dead, however often its last report is repeate
 
 test "a report says which devices are heard directly" {
   var gossip = started(tv)
-  gossip.hear_from(pi, 100)
+  gossip.hear_from(pi, Stamp { sent_at: 96, number: 1 }, 100)
   gossip.report(1, 200)
   expect gossip.view(200).statuses[tv]?.hears == [false, false, true, false]
 }

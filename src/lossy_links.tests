@@ -52,3 +52,37 @@ test "no restart makes the devices forget that a link is lossy" {
   (outcome, _) = play(example_with([tablet_loss(each(75, 95))] + crashes), "10000,0,0,0\n")
   expect outcome.moves.all(move => move.at <= 3000 and move.to == pi)
 }
+
+test "the move carries my hold and my half-finished gesture, and says why it was made" {
+  rows = "1000,0,-80,0\n2000,-70,-80,0\n4000,0,0,0\n"
+  (_, text) = play(example_with([tablet_loss(90, from: 2000)]), rows)
+  expect text.contains(
+    "recognition  tablet  pi      lossy -> 17  carried, with a half-finished sip\n"
+  )
+  expect text.contains("mapping      tablet  pi      lossy -> 17  carried, with left held\n")
+  expect text.lines().count(line => line.ends_with("  delivered")) == 2
+}
+
+test "heartbeats that get through don't put off the rescue until my hold has ended" {
+  home = example_with([tablet_loss(each(90, 97), from: 2000)])
+  (_, text) = play(home, "1000,-70,0,0\n3000,0,0,0\n", seed: each(1..30))
+  expect text.contains("  delivered\n")
+}
+
+test "a host that's only heard over lossy links still hands over my hold" {
+  troubles = [chair, pi, tv].map(other => Trouble { fault: :loss(other, tablet, 75), from: 2000 })
+  var home = example_with(troubles)
+
+  // With two such hops, the pad may get no frame for the usual silence, and then has to let go.
+  home.setup.timing.silence_ms = 500
+  (outcome, text) = play(home, "1000,-70,0,0\n6000,0,0,0\n", seed: each(1..30))
+  expect outcome.moves.size == 3 and text.contains("carried, with fire held\n")
+  expect text.contains("  delivered\n")
+}
+
+test "a lossy link is still used when the way round dies" {
+  crash = Trouble { fault: :crash(pi), from: 4000 }
+  (outcome, _) = play(example_with([tablet_loss(75), crash]), "10000,0,0,0\n", seed: each(1..10))
+  expect outcome.moves[3..].map(move => move.to) == [tablet; 3]
+  expect outcome.moves.all(move => move.at < 5000)
+}

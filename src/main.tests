@@ -72,6 +72,58 @@ test "a tap that the game had no time to notice is marked" with scenarios {
   })
 }
 
+test "a lossy link with no way round stays in use, and watching it takes no messages"
+    with scenarios {
+  with_files(() => {
+    write_file(
+      "trace",
+      "ms,breath,turn,nod\n0,0,0,0\n300,80,0,0\n420,0,0,0\n4500,-70,0,0\n5500,0,0,0\n7000,80,0,0\n7120,0,0,0\n",
+    )
+    write_file(
+      "home",
+      """
+        \{
+          "devices": [
+            \{"name": "chair"},
+            \{"name": "pi", "smoothing_ms": 1, "recognition_ms": 1, "mapping_ms": 1},
+            \{"name": "adapter"}
+          ],
+          "links": [
+            \{"between": ["chair", "pi"], "delay_ms": 4, "loss_percent": 75},
+            \{"between": ["pi", "adapter"], "delay_ms": 2}
+          ],
+          "sensors": "chair",
+          "console": "adapter",
+          "profile": \{
+            "bindings": [
+              \{"button": "jump", "gesture": "short puff"},
+              \{"button": "fire", "gesture": "long sip"}
+            ]
+          }
+        }
+        """,
+    )
+    expect run_command("home trace").stdout == """
+      Stages
+      ms  stage        from  to  estimate  state
+       0  smoothing    -     pi
+       0  recognition  -     pi
+       0  mapping      -     pi
+
+      Presses
+        ms  gesture     button  delay  meant  held  result
+       450  short puff  jump      339     10     -  too late, discarded
+      4910  long sip    fire       54    610   631  delivered
+      7150  short puff  jump       65     10    40  delivered
+
+      Presses:  3 intended, 2 delivered, 1 too late, 0 missed, 0 unintended
+      Delay:    median 54 ms, 95th percentile 65 ms, worst 65 ms
+      Messages: 3293 sent, 1208 lost
+
+      """
+  })
+}
+
 // The tablet slows down while fire is held, so the stages move to the pi by choice, and back.
 fn write_brief_slowdown(timing: Str, sample_ms: Int = 10) {
   write_file("trace", "ms,breath,turn,nod\n0,0,0,0\n1000,-70,0,0\n6000,0,0,0\n")

@@ -12,11 +12,14 @@ import ./network { Envelope }
 import ./pad { Limits, Pad }
 import ./planning { Plan, is_healthy, plan }
 import ./processor { Processor }
+import ./reception { Stamp }
 import ./signals { Levels, Time }
 import ./stages { Frame, Stage, Window, Worker }
 
 // Frames for no stage are for the pad.
 pub type Message = frames(stage: Stage?, Window) | heartbeat(Frozen<Heartbeat>)
+
+pub data Packet { stamp: Stamp, message: Message }
 
 // A stage that a device took. The estimates are those of the plan that it was following.
 pub data Move {
@@ -52,7 +55,8 @@ pub type Node {
   timely_sample: Time,  // the latest whose frame reached the pad in time
   pub readonly pad: Pad?,
   pub readonly moves: List<Move> = [],
-  outgoing: List<Envelope<Message>> = [],
+  sent: List<Int>,  // how many messages each device has been sent
+  outgoing: List<Envelope<Packet>> = [],
 }
   claim @gossip.id == @id
 
@@ -95,6 +99,7 @@ pub fn Node.boot(
     } else {
       none
     },
+    sent: List.filled(setup.layout.devices.size, 0),
   }
 
   node.run_own_stages()
@@ -133,11 +138,11 @@ pub fn Node.sense(edit self, levels: Levels, now: Time) {
   @pass_on(:smoothing, @samples, now)
 }
 
-pub fn Node.receive(edit self, from: DeviceId, take message: Message, now: Time) {
+pub fn Node.receive(edit self, from: DeviceId, take packet: Packet, now: Time) {
   claim never uses Gossip.become_host
 
-  @gossip.hear_from(from, now)
-  match take message {
+  @gossip.hear_from(from, packet.stamp, now)
+  match take packet.message {
     :frames(stage, window) => @take_in(stage, window, now)
     :heartbeat(heartbeat) => {
       @gossip.merge(heartbeat, now)
@@ -164,7 +169,7 @@ pub fn Node.tick(edit self, now: Time, slowdown: Slowdown) {
   if edit @pad is some(pad) { pad.tick(now) }
 }
 
-pub fn Node.next_outgoing(edit self) -> Envelope<Message>? { @outgoing.pop() }
+pub fn Node.next_outgoing(edit self) -> Envelope<Packet>? { @outgoing.pop() }
 
 // The game sees every button come up when the pad loses power.
 pub fn Node.lose_power(edit self, now: Time) {
@@ -180,8 +185,18 @@ fn Node.pass_on(edit self, stage: Stage?, take window: Window, now: Time) {
   if to == @id {
     @take_in(stage, window, now)
   } else if @setup.layout.links[@id][to] is not none {
-    @outgoing.push(Envelope { from: @id, to, message: :frames(stage, window) })
+    @send(to, :frames(stage, window), now)
   }
+}
+
+fn Node.send(edit self, to: DeviceId, take message: Message, now: Time) {
+  @sent[to] += 1
+  packet = Packet {
+    stamp: Stamp { sent_at: now, number: @sent[to], has_frames: message is :frames(_, _) },
+    message,
+  }
+
+  @outgoing.push(Envelope { from: @id, to, message: packet })
 }
 
 fn Node.take_in(edit self, stage: Stage?, take window: Window, now: Time) {
@@ -204,9 +219,7 @@ fn Node.beat(edit self, now: Time, slowdown: Slowdown) {
   }
 
   heartbeat = Frozen.of(@gossip.heartbeat(now))
-  for to in @setup.layout.neighbors(@id) {
-    @outgoing.push(Envelope { from: @id, to, message: :heartbeat(heartbeat) })
-  }
+  for to in @setup.layout.neighbors(@id) { @send(to, :heartbeat(heartbeat), now) }
 }
 
 // Frames that are late for less than this may just have met jitter, or a lost message.

@@ -50,9 +50,12 @@ pub fn plan(setup: Setup, view: View, current: Placement) -> Plan? {
   }
 
   before = view.estimate(setup, current) else return rescue(setup, view, current, none)
-  if shortfall(setup, before) != no_shortfall
+  if (shortfall(setup, before) != no_shortfall or before.quality is :lossy)
       and rescue(setup, view, current, before) is some(found) {
-    if shortfall(setup, found.after) < shortfall(setup, before) { return found }
+    if shortfall(setup, found.after) < shortfall(setup, before)
+        or is_way_round(setup, before, found.after) {
+      return found
+    }
   }
 
   improve(setup, view, current, before)
@@ -72,8 +75,15 @@ fn is_better(setup: Setup, one: Estimate, other: Estimate) -> Bool {
   (shortfall(setup, one), one.delay_ms) < (shortfall(setup, other), other.delay_ms)
 }
 
+// Whether a move leaves a lossy link for a placement that has nothing wrong with it.
+pub fn is_way_round(setup: Setup, before: Estimate, after: Estimate) -> Bool {
+  before.quality is :lossy and after.quality is :sound and shortfall(setup, after) == no_shortfall
+}
+
 pub fn Plan.is_voluntary(self, setup: Setup) -> Bool {
-  @before is some(estimate) and shortfall(setup, estimate) == no_shortfall
+  @before is some(before)
+    and shortfall(setup, before) == no_shortfall
+    and not is_way_round(setup, before, @after)
 }
 
 // The plan's placement works. If the current one does too, the plan brings presses in time, or has
@@ -129,11 +139,28 @@ pub fn first_placement(setup: Setup) -> Placement? {
   best_by(setup, View.all_well(setup), _ => 0)?.0
 }
 
-// For a placement that's broken, overloaded or too slow. This may take several devices' moves. It
-// prefers the fewest, so that each one that's made brings the devices closer to finishing.
+// For a placement that's broken, overloaded, too slow or lossy. This may take several devices'
+// moves. It prefers the fewest, so that each one that's made brings the devices closer to
+// finishing. Off a lossy link it counts receivers instead, which saves a second move to a quicker
+// placement.
 fn rescue(setup: Setup, view: View, current: Placement, before: Estimate?) -> Plan? {
-  (placement, after) = try best_by(setup, view, other => count_moves(current, other))
+  is_lossy = before?.quality == :lossy
+  (placement, after) = try best_by(setup, view, other => if is_lossy {
+    count_receivers(current, other)
+  } else {
+    count_moves(current, other)
+  })
+
   Plan { placement, before, after }
+}
+
+fn count_receivers(from: Placement, to: Placement) -> Int {
+  var receivers = List<DeviceId>()
+  for i in 0..3 {
+    if from[i] != to[i] { receivers.push_unique(to[i]) }
+  }
+
+  receivers.size
 }
 
 fn count_moves(from: Placement, to: Placement) -> Int {
@@ -156,7 +183,7 @@ fn best_by(setup: Setup, view: View, upheaval: fn(Placement) -> Int) -> (Placeme
   }
 
   count = setup.layout.devices.size
-  var best: (Placement, Estimate)? = none, best_rank = (no_shortfall, 0, 0)
+  var best: (Placement, Estimate)? = none, best_rank = (no_shortfall, 0, 0, 0)
   for first in 0..count {
     for second in 0..count {
       for third in 0..count {
@@ -164,7 +191,12 @@ fn best_by(setup: Setup, view: View, upheaval: fn(Placement) -> Int) -> (Placeme
 
         placement: Placement = [first, second, third]
         estimate = view.estimate(setup, placement) else continue
-        rank = (shortfall(setup, estimate), upheaval(placement), estimate.delay_ms)
+        rank = (
+          shortfall(setup, estimate),
+          Int(estimate.quality),
+          upheaval(placement),
+          estimate.delay_ms,
+        )
         if best is none or rank < best_rank {
           best = (placement, estimate)
           best_rank = rank
@@ -206,7 +238,9 @@ fn improve(setup: Setup, view: View, current: Placement, before: Estimate) -> Pl
   for group in groups {
     for receiver in 0..setup.layout.devices.size {
       placement = with_group_on(current, group, receiver)
-      if view.estimate(setup, placement) is some(estimate) and is_better(setup, estimate, after) {
+      if view.estimate(setup, placement) is some(estimate)
+          and is_better(setup, estimate, after)
+          and not view.adds_unsound_link(setup, current, placement) {
         best = placement
         after = estimate
       }

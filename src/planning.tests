@@ -1,13 +1,14 @@
 import ./estimates { Status }
 import ./fixtures { chair, pi, sample_setup, tablet, tv }
 import ./home { Slowdown }
+import ./reception { Quality }
 
 // A slowdown of none is a dead device.
 fn view_of(slowdowns: [Slowdown?]) -> View {
   View {
     statuses: slowdowns.map(times => times.map(slowdown => Frozen.of(Status {
+      ..Status.well(4),
       slowdown,
-      hears: List.filled(4, true),
     }))),
   }
 }
@@ -98,4 +99,45 @@ test "placements rank by being in time, then by overload, and then by delay" {
   i = each(0..8)
   j = each(0..8)
   expect is_better(sample_setup(), ranked[i], ranked[j]) == (i < j)
+}
+
+// The tablet says this of its link to the chair, and the pi says that of its own.
+fn view_of_links(tablet_link: Quality, pi_link: Quality, pi_times: Slowdown = 1) -> View {
+  var view = View.all_well(sample_setup())
+  for (device, quality, slowdown) in [(tablet, tablet_link, 1), (pi, pi_link, pi_times)] {
+    var status = Status { ..Status.well(4), slowdown }
+    status.qualities[chair] = quality
+    view.statuses[device] = Frozen.of(status)
+  }
+
+  view
+}
+
+test "only a lossy link is left, and only a sound one is taken up" {
+  tablet_link = each(Quality.all)
+  pi_link = each(Quality.all)
+  setup = sample_setup()
+  view = view_of_links(tablet_link, pi_link)
+  away = plan(setup, view, [tablet; 3])
+  expect (away is not none) == (tablet_link is :lossy and pi_link is :sound)
+  if away is some(chosen) {
+    expect chosen.placement == [pi; 3] and not chosen.is_voluntary(setup)
+  }
+
+  expect (plan(setup, view, [pi; 3]) is not none) == (tablet_link is :sound)
+}
+
+test "a placement that's late or overloaded is no way round" {
+  (late_ms, pi_times) = each((14, 1), (150, 4))
+  var setup = sample_setup()
+  setup.timing.late_ms = late_ms
+  expect plan(setup, view_of_links(:lossy, :sound, pi_times), [tablet; 3]) is none
+}
+
+test "a lossy link that every route needs doesn't stop a voluntary move" {
+  var setup = sample_setup()
+  setup.layout.devices[pi].recognition_ms = none
+  expect plan(setup, view_of_links(:lossy, :sound), [chair, tablet, tv]) is some(chosen)
+    and chosen.placement == [tablet; 3]
+    and chosen.is_voluntary(setup)
 }

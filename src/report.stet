@@ -6,6 +6,7 @@ import ./home { Setup }
 import ./intent { Intent }
 import ./node { Move }
 import ./pad { Press }
+import ./planning { is_way_round }
 import ./simulation { Outcome }
 import ./stages { Stage }
 
@@ -18,7 +19,7 @@ fn stage_table(setup: Setup, outcome: Outcome) -> Text {
   var cells: List<List<Text>> = [["ms", "stage", "from", "to", "estimate", "state"]]
   for i, stage in Stage.all { cells.push(["0", stage.name, "-", names[outcome.first[i]]]) }
   for move in outcome.moves {
-    change = "{estimate(move.before)} -> {estimate(move.after)}"
+    change = "{reason(setup, move)} -> {estimate(move.after)}"
     cells.push([
       "{move.at}",
       move.stage.name,
@@ -32,8 +33,16 @@ fn stage_table(setup: Setup, outcome: Outcome) -> Text {
   "Stages\n" + unicode.format_table(cells, [:right])
 }
 
-fn estimate(known: Estimate?) -> Text {
-  working = known else return "broken"
+fn reason(setup: Setup, move: Move) -> Text {
+  before = move.before else return "broken"
+  if before.overload_ms == 0 and is_way_round(setup, before, move.after) {
+    "lossy"
+  } else {
+    estimate(before)
+  }
+}
+
+fn estimate(working: Estimate) -> Text {
   if working.overload_ms > 0 { "overloaded" } else { "{working.delay_ms}" }
 }
 

@@ -4,7 +4,7 @@ import ./estimates { Placement }
 import ./home { Home, Setup, Slowdown, Trouble }
 import ./layout { DeviceId, Link }
 import ./network { Network }
-import ./node { Message, Move, Node, Policy }
+import ./node { Move, Node, Packet, Policy }
 import ./pad { Press }
 import ./planning { first_placement }
 import ./signals { Time, Trace }
@@ -64,7 +64,7 @@ type World {
   policy: Policy,
   conditions: Conditions,
   nodes: List<Node?>,  // none while a device is off
-  network: Network<Message>,
+  network: Network<Packet>,
   moves: List<Move> = [],
   presses: List<List<Press>>,
 }

@@ -1,0 +1,112 @@
+// How well one device hears another. Every message is numbered, so the gaps show how many a link
+// loses, and no extra message is needed.
+import ./home { Timing }
+import ./layout { Link }
+import ./signals { Time }
+
+// From best to worst. A doubtful link is no reason to move a stage away, nor a place to move one.
+// Between that and the wide gap in the evidence below, no steady loss sends stages back and forth.
+pub type Quality = sound | doubtful | lossy
+
+pub fn Quality.worse_of(self, other: Quality) -> Quality {
+  if Int(other) > Int(self) { other } else { self }
+}
+
+// `number` counts the messages that the sender has sent this device since it started.
+pub data Stamp { sent_at: Time, number: Int, has_frames: Bool = false }
+
+// A message counts 2 as evidence of its own kind, and 3 against the other. So evidence of loss only
+// builds up steadily above 60% loss, and evidence of health below 40%.
+const weight_for = 2
+const weight_against = 3
+
+const doubtful_evidence = 10 * weight_for
+const lossy_evidence = 25 * weight_for
+
+// One outage isn't a steady loss, however long it was.
+const longest_gap = 16
+
+// How long a lossy link may be quiet before it's taken for cut, and any other before it's lossy.
+pub fn patience_ms(timing: Timing) -> Int { max(2000, 10 * timing.heartbeat_ms) }
+
+// A link that's out of use only carries heartbeats. It takes a second's worth to trust it again,
+// but enough that a lossy link can't manage it by luck.
+fn sound_evidence(timing: Timing) -> Int { (1000 / timing.heartbeat_ms).clamp(6, 50) * weight_for }
+
+pub type Reception {
+  timing: Timing,
+  travel_ms: Int,  // the longest that a message can take
+  started_at: Time,
+  heard_at: Time = 0,
+  latest: Stamp? = none,
+  uncounted: List<Stamp> = [],
+  counted: Int = 0,  // the number of the last message that was counted
+  verdict: Quality,
+  loss: Int = 0,
+  health: Int = 0,
+}
+
+// A device only assumes that its links work when the whole home starts, at 0. After a restart, that
+// guess could draw the stages away from a route that does work.
+pub fn Reception.new(link: Link, timing: Timing, now: Time) -> Reception {
+  Reception {
+    timing,
+    travel_ms: link.delay_ms + link.jitter_ms,
+    started_at: now,
+    verdict: if now == 0 { :sound } else { :doubtful },
+  }
+}
+
+pub fn Reception.hear(edit self, stamp: Stamp, now: Time) {
+  // A heartbeat doesn't show that the link works if the frames before it were lost. Otherwise it
+  // could put off a rescue until the silence had ended a hold, which a cut doesn't.
+  if stamp.has_frames or @frames_lost_before(stamp) < 2 or @verdict is :lossy { @heard_at = now }
+  if not (@latest is some(latest) and latest.sent_at > stamp.sent_at) { @latest = stamp }
+  @uncounted.push(stamp)
+}
+
+// Any more messages than one for each heartbeat had frames.
+fn Reception.frames_lost_before(self, heartbeat: Stamp) -> Int {
+  latest = @latest else return 0
+  heartbeat.number
+    - latest.number
+    - (heartbeat.sent_at - latest.sent_at).ceil_div(@timing.heartbeat_ms)
+}
+
+// A message is only counted once all earlier ones are due, so that jitter doesn't pass for loss.
+pub fn Reception.count_messages(edit self, now: Time) {
+  @uncounted.sort_by(stamp => (-stamp.sent_at, -stamp.number))
+  while @uncounted.last() is some(stamp) and stamp.sent_at + @travel_ms <= now {
+    // The numbers go back if the sender has restarted.
+    missed = (stamp.number - @counted - 1).clamp(0, longest_gap)
+    @counted = stamp.number
+    _ = @uncounted.pop()
+    @weigh(missed)
+  }
+}
+
+// Takes in a message that came after some were missed.
+fn Reception.weigh(edit self, missed: Int) {
+  @loss += missed * weight_for
+  if @loss >= doubtful_evidence { @verdict = @verdict.worse_of(:doubtful) }
+  if @loss >= lossy_evidence { @verdict = :lossy }
+  @loss = max(@loss - weight_against, 0)
+  if @verdict is :sound { return }
+
+  @health = max(@health - missed * weight_against, 0) + weight_for
+  if @health >= sound_evidence(@timing) {
+    @verdict = :sound
+    @loss = 0
+    @health = 0
+  }
+}
+
+pub fn Reception.quality(self, now: Time) -> Quality {
+  if now - max(@heard_at, @started_at) >= patience_ms(@timing) { :lossy } else { @verdict }
+}
+
+// A lossy link is often quiet for a while, without being cut.
+pub fn Reception.is_working(self, now: Time) -> Bool {
+  quiet_ms = now - @heard_at
+  quiet_ms < @timing.suspect_ms or @verdict is :lossy and quiet_ms < patience_ms(@timing)
+}
