@@ -238,6 +238,7 @@ fn improve(setup: Setup, view: View, current: Placement, before: Estimate) -> Pl
   for group in groups {
     for receiver in 0..setup.layout.devices.size {
       placement = with_group_on(current, group, receiver)
+      if placement == current { continue }
       if view.estimate(setup, placement) is some(estimate)
           and is_better(setup, estimate, after)
           and not view.adds_unsound_link(setup, current, placement) {
