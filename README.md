@@ -119,13 +119,19 @@ running stage isn't given up to a device with an outdated claim.
 - A placement has an estimate exactly when its devices are alive and able, and its links work. The delay
   is the sum of the four hops, each with half its jitter, and the three stages' costs at their devices'
   speeds. The overload is the sum of what each host lacks of having 1 ms idle in each sample.
-- Every plan is for a placement that works, with a lower estimate (less overload, or else less delay)
-  if the current one works too. When a device takes stages by choice, the placement that results has a
-  lower estimated delay. Apart from starting the first placement, a device takes stages in no other place.
-- If any placement works, the stages are in one with the least overload, or the plan is for one. If any
-  has no overload and an estimate within `late_ms`, the stages are in such a one, or the plan is for one.
+  A placement counts as lossy exactly when either end of one of its links says so.
+- Every plan is for a placement that works. If the current one works too, the plan brings the presses in
+  time, or takes a way round a lossy link, or has a lower estimate (less overload, or else less delay).
+  When a device takes stages by choice, the placement that results has a lower estimated delay. Apart
+  from starting the first placement, a device takes stages in no other place.
+- If any placement is estimated within `late_ms` and gives no device more than `sample_ms` of work, the
+  stages start in such a one, and later are in one or the plan is for one. If any also has no overload,
+  they are in such a one, or the plan is for one.
+- Unless it's for being in time, no placement is kept or planned while another has less overload.
+- If there's a way round, the stages are on no lossy link, or the plan is for a placement that's on none.
 
-That what a device has heard is true, and that plans get carried out, are only tested.
+That what a device has heard is true, including which links are lossy, and that plans get carried out,
+are only tested.
 
 **Smoothing** gives the mean of the latest samples, or nothing until it has enough.
 

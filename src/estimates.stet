@@ -75,6 +75,10 @@ pub fn View.estimate(self, setup: Setup, placement: Placement) -> Estimate? {
   }
 
   claim if result is some(estimate) { estimate.falls_behind != @keeps_up(setup, placement) }
+  claim if result is some(estimate) {
+    (estimate.quality is :lossy) == @uses_link(setup, placement, :lossy)
+      and (estimate.quality is :sound) == @uses_only_sound_links(setup, placement)
+  }
 
   var delay_ms = 0, loads = [0; 3], from = setup.layout.sensors
   for i, stage in Stage.all {
@@ -128,6 +132,10 @@ fn View.worst_quality(self, setup: Setup, placement: Placement) -> Quality {
 
 // Whether a move would bring a link into use that isn't known to be sound.
 pub fn View.adds_unsound_link(self, setup: Setup, from: Placement, to: Placement) -> Bool {
+  claim if not result and @uses_link(setup, to, :lossy) {
+    @uses_link(setup, from, :lossy) or not @works(setup, to)
+  }
+
   in_use = hops(setup, from)
   hops(setup, to)
     .any(((one, other)) => @quality(one, other) is not :sound and not in_use.has((one, other)))
@@ -156,6 +164,26 @@ pub spec fn View.keeps_up(self, setup: Setup, placement: Placement) -> Bool {
   @load_ms(setup, placement, placement[0]) <= setup.profile.sample_ms
     and @load_ms(setup, placement, placement[1]) <= setup.profile.sample_ms
     and @load_ms(setup, placement, placement[2]) <= setup.profile.sample_ms
+}
+
+// Some device at either end of a hop says this of its link.
+pub spec fn View.uses_link(self, setup: Setup, placement: Placement, quality: Quality) -> Bool {
+  @is_called(setup.layout.sensors, placement[0], quality)
+    or @is_called(placement[0], placement[1], quality)
+    or @is_called(placement[1], placement[2], quality)
+    or @is_called(placement[2], setup.layout.console, quality)
+}
+
+pub spec fn View.uses_only_sound_links(self, setup: Setup, placement: Placement) -> Bool {
+  not @uses_link(setup, placement, :doubtful) and not @uses_link(setup, placement, :lossy)
+}
+
+spec fn View.is_called(self, one: DeviceId, other: DeviceId, quality: Quality) -> Bool {
+  one != other and (@says(one, other) == quality or @says(other, one) == quality)
+}
+
+spec fn View.says(self, device: DeviceId, other: DeviceId) -> Quality? {
+  try (try @status(device)).qualities.get(other)
 }
 
 spec fn View.status(self, device: DeviceId) -> Frozen<Status>? { try @statuses.get(device) }

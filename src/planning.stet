@@ -49,6 +49,15 @@ pub fn plan(setup: Setup, view: View, current: Placement) -> Plan? {
     }
   }
 
+  // The stages are never left on a lossy link, or sent onto one, if there's a way round.
+  claim every other: Placement {
+    if is_at_home(setup, other)
+        and view.estimate(setup, other) returns some(_)
+        and goes_round(setup, view, other) {
+      not view.uses_link(setup, result?.placement else current, :lossy)
+    }
+  }
+
   before = view.estimate(setup, current) else return rescue(setup, view, current, none)
   if (shortfall(setup, before) != no_shortfall or before.quality is :lossy)
       and rescue(setup, view, current, before) is some(found) {
@@ -86,13 +95,14 @@ pub fn Plan.is_voluntary(self, setup: Setup) -> Bool {
     and not is_way_round(setup, before, @after)
 }
 
-// The plan's placement works. If the current one does too, the plan brings presses in time, or has
-// a lower estimate.
+// The plan's placement works. If the current one does too, the plan brings presses in time, takes
+// a way round a lossy link, or has a lower estimate.
 pub spec fn is_justified(setup: Setup, view: View, current: Placement, chosen: Plan) -> Bool {
   chosen.before == view.estimate(setup, current)
     and view.estimate(setup, chosen.placement) == chosen.after
     and if chosen.before is some(before) {
       is_in_time(setup, view, chosen.placement) and not is_in_time(setup, view, current)
+        or view.uses_link(setup, current, :lossy) and goes_round(setup, view, chosen.placement)
         or chosen.after.overload_ms < before.overload_ms
         or chosen.after.overload_ms == before.overload_ms
           and chosen.after.delay_ms < before.delay_ms
@@ -110,9 +120,25 @@ spec fn is_playable(setup: Setup, estimate: Estimate) -> Bool {
   estimate.overload_ms <= 0 and estimate.delay_ms <= setup.timing.late_ms
 }
 
-// Samples get through in time and every device keeps up, so any move is voluntary.
+// What README.md calls a way round.
+spec fn goes_round(setup: Setup, view: View, placement: Placement) -> Bool {
+  view.estimate(setup, placement) is some(estimate)
+    and is_playable(setup, estimate)
+    and view.uses_only_sound_links(setup, placement)
+}
+
+// Samples get through in time, every device has idle time, and there's no lossy link with a way
+// round it. So any move is voluntary.
 pub spec fn is_healthy(setup: Setup, view: View, placement: Placement) -> Bool {
-  view.estimate(setup, placement) is some(estimate) and is_playable(setup, estimate)
+  view.estimate(setup, placement) is some(estimate)
+    and is_playable(setup, estimate)
+    and if view.uses_link(setup, placement, :lossy) {
+      every other: Placement {
+        if is_at_home(setup, other) and view.estimate(setup, other) returns some(_) {
+          not goes_round(setup, view, other)
+        }
+      }
+    }
 }
 
 spec fn is_at_home(setup: Setup, placement: Placement) -> Bool {
@@ -144,6 +170,16 @@ pub fn first_placement(setup: Setup) -> Placement? {
 // finishing. Off a lossy link it counts receivers instead, which saves a second move to a quicker
 // placement.
 fn rescue(setup: Setup, view: View, current: Placement, before: Estimate?) -> Plan? {
+  claim if result is some(chosen) {
+    chosen.before == before and view.estimate(setup, chosen.placement) == chosen.after
+  }
+
+  claim every other: Placement {
+    if is_at_home(setup, other) and view.estimate(setup, other) returns some(rival) {
+      result is some(chosen) and faults(setup, chosen.after) <= faults(setup, rival)
+    }
+  }
+
   is_lossy = before?.quality == :lossy
   (placement, after) = try best_by(setup, view, other => if is_lossy {
     count_receivers(current, other)
@@ -172,18 +208,22 @@ fn count_moves(from: Placement, to: Placement) -> Int {
   moves
 }
 
-// Tries every placement, for the least shortfall, then the least `upheaval`, and then the least
-// delay.
+fn faults(setup: Setup, estimate: Estimate) -> (Shortfall, Int) {
+  (shortfall(setup, estimate), Int(estimate.quality))
+}
+
+// Tries every placement, for the least shortfall, then the soundest links, then the least
+// `upheaval`, and then the least delay.
 fn best_by(setup: Setup, view: View, upheaval: fn(Placement) -> Int) -> (Placement, Estimate)? {
   claim if result is some((placement, estimate)) { view.estimate(setup, placement) == estimate }
   claim every other: Placement {
     if is_at_home(setup, other) and view.estimate(setup, other) returns some(rival) {
-      result is some((_, estimate)) and shortfall(setup, estimate) <= shortfall(setup, rival)
+      result is some((_, estimate)) and faults(setup, estimate) <= faults(setup, rival)
     }
   }
 
   count = setup.layout.devices.size
-  var best: (Placement, Estimate)? = none, best_rank = (no_shortfall, 0, 0, 0)
+  var best: (Placement, Estimate)? = none, best_rank = ((no_shortfall, 0), 0, 0)
   for first in 0..count {
     for second in 0..count {
       for third in 0..count {
@@ -191,12 +231,7 @@ fn best_by(setup: Setup, view: View, upheaval: fn(Placement) -> Int) -> (Placeme
 
         placement: Placement = [first, second, third]
         estimate = view.estimate(setup, placement) else continue
-        rank = (
-          shortfall(setup, estimate),
-          Int(estimate.quality),
-          upheaval(placement),
-          estimate.delay_ms,
-        )
+        rank = (faults(setup, estimate), upheaval(placement), estimate.delay_ms)
         if best is none or rank < best_rank {
           best = (placement, estimate)
           best_rank = rank
@@ -208,22 +243,21 @@ fn best_by(setup: Setup, view: View, upheaval: fn(Placement) -> Int) -> (Placeme
   best
 }
 
-// No placement that's tried before `next` has less shortfall than `best`.
+// No placement that's tried before `next` has lesser faults than `best`.
 spec fn is_best_before(
   setup: Setup,
   view: View,
   next: (Int, Int, Int),
   best: (Placement, Estimate)?,
-  least: Shortfall,
+  least: (Shortfall, Int),
 ) -> Bool {
-  (if best is some((_, estimate)) { shortfall(setup, estimate) == least })
-    and every other: Placement {
-      if is_at_home(setup, other)
-          and (other[0], other[1], other[2]) < next
-          and view.estimate(setup, other) returns some(rival) {
-        best is not none and least <= shortfall(setup, rival)
-      }
+  (if best is some((_, estimate)) { faults(setup, estimate) == least }) and every other: Placement {
+    if is_at_home(setup, other)
+        and (other[0], other[1], other[2]) < next
+        and view.estimate(setup, other) returns some(rival) {
+      best is not none and least <= faults(setup, rival)
     }
+  }
 }
 
 // The groups of stages that can move together. Moving just one often adds more hops than it saves.
@@ -233,6 +267,14 @@ const groups: List<List<Size>> = [[0], [1], [2], [0, 1], [1, 2], [0, 2], [0, 1, 
 // on the way at which the delay would be worse.
 fn improve(setup: Setup, view: View, current: Placement, before: Estimate) -> Plan? {
   claim if result is some(chosen) { has_one_receiver(current, chosen.placement) }
+  claim if result is some(chosen) {
+    chosen.before == before
+      and view.estimate(setup, chosen.placement) == chosen.after
+      and is_better(setup, chosen.after, before)
+      and if view.uses_link(setup, chosen.placement, :lossy) {
+        view.uses_link(setup, current, :lossy)
+      }
+  }
 
   var best = current, after = before
   for group in groups {
