@@ -325,10 +325,10 @@ test "a voluntary plan is the quickest that one receiver can bring about" {
   }
 }
 
-// The head is turned from 7,000 to 8,500, with a nod every 100 ms.
+// The head is turned from 7,000 to 9,500, with a nod every 100 ms.
 fn steady_play() -> Text {
-  nods = List.filled_by(15, i => "{7000 + i * 100},0,-80,80\n{7050 + i * 100},0,-80,0\n")
-  "ms,breath,turn,nod\n{nods.join("")}8500,0,0,0\n"
+  nods = List.filled_by(25, i => "{7000 + i * 100},0,-80,80\n{7050 + i * 100},0,-80,0\n")
+  "ms,breath,turn,nod\n{nods.join("")}9500,0,0,0\n"
 }
 
 // Plays through the end of troubles that the controls had survived. By then any backlog is gone.
@@ -342,11 +342,11 @@ fn expect_harmless_recovery(setup: Setup, lasting: [Trouble], seed: Int) {
 
   run = run_home(Home { setup, troubles }, steady_play(), seed)
   expect run.outcome.moves.all(move => move.at < 7000 or move.before is not none)
-  expect run.rows.size == 16
+  expect run.rows.size == 26
   for row in run.rows {
     expect row.verdict is :delivered(intent, press)
       and press.fate is :released(at, _)
-      and at >= (intent.until else 8500)
+      and at >= (intent.until else 9500)
   }
 }
 
