@@ -14,3 +14,11 @@ awk 'BEGIN {
 }' > hour.csv
 "$PROGRAM" "$home" hour.csv > out
 grep -q '3600 intended, 3600 delivered, 0 too late, 0 missed, 0 unintended' out
+
+# The same hour, with a link that loses most messages as the only trouble. The stages move once.
+sed -e '/"type": "slow"/d' -e '/"type": "crash"/d' \
+  -e 's/"from_ms": 9000, "until_ms": 9200/"from_ms": 0/' \
+  -e 's/\["pi", "adapter"\], "percent": 100/["chair", "tablet"], "percent": 75/' "$home" > lossy.json
+"$PROGRAM" lossy.json hour.csv > out
+grep -q '3600 intended, 3600 delivered, 0 too late, 0 missed, 0 unintended' out
+test "$(grep -c ' -> ' out)" = 3
