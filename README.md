@@ -51,7 +51,7 @@ until the next row. Positive is a puff, right and up.
 | `timing.shortest_ms` (40) | The pad holds a tap this long, so that the game notices it, unless the next press or the silence comes first. |
 | `timing.resend_ms` (500) | Each message repeats this much of its sender's earlier output. |
 | `timing.heartbeat_ms` (20) | How often a device reports to its neighbors. |
-| `timing.suspect_ms` (120) | A device or a link that's quiet for this long is taken for dead. |
+| `timing.suspect_ms` (120) | A device or a link that's quiet for this long is taken for dead. Lossy links get longer. |
 | `timing.settle_ms` (40) | A voluntary move has to be called for this long before it's made. A rescue waits as long, but may change meanwhile. |
 
 A move takes time, so a home is refused, even with `--pinned`, if its `resend_ms` or `silence_ms` is less
@@ -63,7 +63,9 @@ A link is *lossy* while it steadily loses three quarters of its messages or more
 loses a fifth or less. A *way round* is a placement that's in time, has no overload and uses only sound
 links. If there is one, the stages are off a lossy link within 3 seconds, and stay off. The estimate of
 that move reads like `lossy -> 17`, or starts with `broken` if the link had gone quiet. If there is none,
-they go on using the link. Within 5 seconds of the loss ending, or a cut or a crash, it's sound again.
+they go on using the link. It's sound again within 5 seconds of the end of the loss, a cut or a crash.
+The move carries holds and half-finished gestures, though as with a cut, the pad lets go if it hears
+nothing for `silence_ms` first.
 
 **For links in between, the stages stay where they are.** They aren't moved onto such a link by choice,
 and only leave it if a stretch of its losses looks lossy. Then they stay off until it looks sound.
@@ -76,8 +78,8 @@ heartbeats, so with a `heartbeat_ms` above about 100 the times above can be miss
 
 ## How it works
 Every device follows the rules in src/node.stet, and there is no leader.
-- **Choosing.** Heartbeats spread each device's speed and working links, and each device makes the
-  same plan from them (src/planning.stet).
+- **Choosing.** Heartbeats spread each device's speed and how its links are working, and each device
+  makes the same plan from them (src/planning.stet).
 - **Moving.** The old host keeps running the stage, and puts a copy of it in every heartbeat. The new
   host starts from whichever copy gets through, and the old one stops when it hears so. If that news
   never gets out, the old host renews its claim to the stage (src/gossip.stet).
@@ -154,5 +156,8 @@ are only tested.
   200 random homes that can keep up, with no jitter or loss.
 - That no sample leaves a stage before its cost has passed, and that where a trace ends doesn't change
   what reaches the pad.
-- That a voluntary move waits for `settle_ms`, and is the best that one receiver can make.
-- Gesture recognition (against a model), the bindings, heartbeats, the network, the files and the report.
+- That a voluntary move waits for `settle_ms`, is the best that one receiver can make, and takes up no
+  link that's in doubt.
+- That a device with no idle time keeps a short backlog, and doesn't drop a long one during a hold.
+- Gesture recognition (against a model), the bindings, heartbeats, the links' scores,
+  the network, the files and the report.
