@@ -1,19 +1,8 @@
 # Notes
 
 ## Open questions about the spec
-- **Should a quiet link's rescue go straight to the quickest placement?** We say no, since a link that
-  has gone quiet can't be told from a cut one, whose rescue makes the fewest moves. So in the example's
-  home, leaving the chair's link to the tablet reads `lossy -> 17`, but `broken -> 21` and then `21 -> 17`.
-- **Should the stages leave a lossy link for something short of a way round?** We say no, as the ticket
-  does. So at 95% loss they stay, with nearly every press late, even if a device with exactly `sample_ms`
-  of work, or a link that loses 40%, would deliver most.
-- **Should a backlog be dropped while a button is down?** We say no, since that would release it, against
-  rule 4. So on a device with no idle time, a latch can keep other presses late until it's released.
-- **Should a host that may be dead be waited for?** We say no, or every crash would cost longer. So if all
-  of a host's links turn lossy at once, it may be taken for dead, and its stages restarted and not
-  carried. With a single link, that's about 1 time in 10 at 75% loss, and 6 in 10 at 90%.
-- **Should slow heartbeats be refused?** We accept them, though they tell too little of an idle link. With
-  a `heartbeat_ms` of 300, leaving a lossy link has taken up to 5 s, and returning up to 8 s.
+- **If a rescue has to use a device on probation, should it send it as few stages as it can?** We say no.
+  The ticket prefers to send "no stage", and one stage there is as exposed to a dropout as three.
 
 ## Rules that must always hold
 1. One gesture of mine never becomes two presses, and nothing is pressed that I didn't ask for.
@@ -27,6 +16,10 @@
 7. A link that loses most of its messages doesn't keep my controls from coming back, if there's a way
    round.
 8. The stages never stay where every press is late, if another placement keeps up and is in time.
+9. With standby, one device dying costs me no hold and no half-finished gesture, if its stages can resume
+   before the silence.
+10. Resuming never doubles a press, or makes one that I didn't ask for.
+11. Probation never keeps my controls from coming back.
 
 ## Other rules that a user would notice
 - An intended press is one that the three stages would make on one perfect machine. Its delay counts from
@@ -43,13 +36,19 @@
   brings sound links into use. So the stages can stay in a placement that isn't the quickest.
 - Any other move is a rescue. It may have several receivers, and the placements on the way may be worse.
   It seeks a placement that keeps up in time, then the least overload, then an estimate within
-  `late_ms`, then sound links, and then the fewest moves. Off a lossy link it seeks the fewest receivers
-  instead of moves. Its estimate reads `overloaded`, and not `lossy`, if the placement was both.
+  `late_ms`, then sound links, then to send no stage to a device on probation, and then the fewest moves.
+  Off a lossy link it seeks the fewest receivers instead of moves. Its estimate reads `overloaded`, and
+  not `lossy`, if the placement was both.
+- A link that has gone quiet is left as a cut one is, by the fewest moves. So in the example's home,
+  leaving the chair's link to the tablet reads `lossy -> 17`, but `broken -> 21` and then `21 -> 17`.
+- The stages only leave a lossy link for a way round. Otherwise they stay, even at 95% loss, and even if a
+  device with exactly `sample_ms` of work, or a link that loses 40%, would deliver more.
 - A move carries its stage's backlog, and adds the age of the copy to it. The estimate leaves that out. So
   a move can make presses late for a while, and several in quick succession can make the pad let go.
 - A device with exactly `sample_ms` of work never works off a backlog. If the estimate is in time, yet
   every frame has been late for 250 ms, it restarts its stages as soon as no button is down. The report
-  doesn't list that, and `--pinned` turns it off.
+  doesn't list that, and `--pinned` turns it off. So there a latch can keep other presses late until it's
+  released.
 - Stages on one device take turns. The estimate leaves out any wait for a turn.
 - Frames only cross direct links. Heartbeats, and the copies of stages in them, are relayed.
 - A device that's cut off is treated as dead. One that restarts remembers nothing, and counts no link as
@@ -57,13 +56,26 @@
 - A lossy link is only taken for cut after 2 s of quiet, or ten heartbeats if that's longer. So is a
   device that's only heard over lossy links. While any link is lossy, a device that a neighbor still
   hears gets twice `suspect_ms`. A link that's quiet for those 2 s is lossy, whatever `suspect_ms` is.
+- A host that may be dead isn't waited for. If all its links turn lossy at once, it may be taken for dead.
+- Slow heartbeats are accepted, though they make it take longer to leave a lossy link, and to return.
 - A link whose frames are lost goes quiet, even if some heartbeats get through, until it's known to be
   lossy. Frames keep their sender from being taken for dead while its heartbeats are lost.
 - If a device is cut off just as it takes a stage, the old host carries on, and keeps the stage when
   that device comes back. The report still lists the move.
 - A stage that restarts, or falls behind by more than `resend_ms`, releases its buttons and ignores each
   direction until that has been quiet (for longer than `gap_ms`, if its double is bound).
-- A hold doesn't come back after an outage. The gamer has to repeat the gesture.
+- With standby, a dead host's stage is rescued when and where it would be without, but resumes from the
+  latest copy that its new host has heard of, and catches up on the samples since. With no copy, or one
+  that's more than `resend_ms` behind, it's restarted. So is one whose host restarts before it's taken.
+- Standby adds no messages but the samples that are caught up on, and changes no report unless a host is
+  taken for dead.
+- A device that the console has taken for dead is on probation until the console has heard of it again
+  for `probation_ms`. Each death starts that over, and a console that restarts forgets it. No voluntary
+  move goes to such a device, and probation alone moves no stage off one.
+- `--pinned` ignores `standby` and `probation_ms`, but refuses a wrong value.
+- A delivered press is cut short if it comes up before its `ms` plus its `meant`, or before the trace's
+  last row if it's meant "to end". The summary counts those.
+- A hold that an outage has ended doesn't come back. The gamer has to repeat the gesture.
 - A frame that's older than both `late_ms` and `silence_ms` doesn't break a silence.
 - A press that's exactly `late_ms` old is made. One that never reached the pad is reported as missed.
 - A press in a frame that a later one has overtaken is made as a tap. If that frame is older than
