@@ -25,10 +25,12 @@ part of [the report](test/example.out), in which all numbers are milliseconds:
      6150  long right   right      23   1280   569  delivered, released by silence
      9010  short puff   jump      196     10     -  too late, discarded
 
-    Presses:  11 intended, 10 delivered, 1 too late, 0 missed, 0 unintended
+    Presses:  11 intended, 10 delivered (1 cut short), 1 too late, 0 missed, 0 unintended
 
 `meant` is how long the button would be down on one perfect machine, and `held` is how long it was.
-A press that was held for less than `shortest_ms` is marked as delivered "too briefly".
+A press that was held for less than `shortest_ms` is marked as delivered "too briefly". The summary
+counts those, and the presses that were "cut short": they came up before `ms` plus `meant`, or before the
+trace's last row if they were meant "to end". A press can count as both.
 The exit code is 0 after any report, 1 for a mistake in a file, 2 for a wrong option or a file that
 can't be read, and 3 if the report can't be written. The example's home plays an hour in about a second.
 

@@ -27,7 +27,7 @@ fn play(home: Home, rows: Str, seed: Int = 1) -> (Outcome, Text) {
   signals = Trace.parse("ms,breath,turn,nod\n{rows}")
   outcome = simulate_home(home, signals, Options { seed })
   verdicts = compare(intended_presses(home.setup.profile, signals), outcome.presses)
-  (outcome, report(home.setup, outcome, verdicts))
+  (outcome, report(home.setup, outcome, verdicts, signals.last_change()))
 }
 
 test "the stages leave a link that loses most messages, and stay off it" {

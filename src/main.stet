@@ -41,7 +41,8 @@ fn main() -> u8 {
   }
 
   rows = compare(intended_presses(home.setup.profile, signals), outcome.presses)
-  io.with_stdout(print => print(report(home.setup, outcome, rows))) catch e {
+  text = report(home.setup, outcome, rows, signals.last_change())
+  io.with_stdout(print => print(text)) catch e {
     return io.report(3, "handover: the report is incomplete: {e}")
   }
 

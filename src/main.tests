@@ -72,6 +72,19 @@ test "a tap that the game had no time to notice is marked" with scenarios {
   })
 }
 
+test "a hold that's meant to the end is cut short only if the trace goes on after it"
+    with scenarios {
+  (last_row, count) = each((1250, "1 delivered, "), (1251, "1 delivered (1 cut short), "))
+  with_files(() => {
+    crash =
+      `"troubles": [{"from_ms": 1000, "fault": {"type": "crash", "device": "chair"}}], "sensors"`
+    write_file("home", home_json.replace(`"sensors"`, crash))
+    write_file("trace", "ms,breath,turn,nod\n0,0,-80,0\n{last_row},0,-80,0\n")
+    expect run_command("home trace").stdout.contains(count)
+    expect run_command("home trace --pinned").stdout.contains(count)
+  })
+}
+
 test "a lossy link with no way round stays in use, and watching it takes no messages"
     with scenarios {
   with_files(() => {

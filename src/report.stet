@@ -7,11 +7,14 @@ import ./intent { Intent }
 import ./node { Move }
 import ./pad { Press }
 import ./planning { is_way_round }
+import ./signals { Time }
 import ./simulation { Outcome }
 import ./stages { Stage }
 
-pub fn report(setup: Setup, outcome: Outcome, rows: [Row]) -> Text {
-  [stage_table(setup, outcome), press_table(setup, rows), summary(setup, outcome, rows)].join("\n")
+// `trace_end` is the time of the trace's last row.
+pub fn report(setup: Setup, outcome: Outcome, rows: [Row], trace_end: Time) -> Text {
+  totals = summary(setup, outcome, rows, trace_end)
+  [stage_table(setup, outcome), press_table(setup, rows), totals].join("\n")
 }
 
 fn stage_table(setup: Setup, outcome: Outcome) -> Text {
@@ -92,6 +95,10 @@ fn is_too_brief(setup: Setup, press: Press) -> Bool {
   press.fate is :released(at, _) and at - press.arrived_at < setup.timing.shortest_ms
 }
 
+fn is_cut_short(intent: Intent, press: Press, trace_end: Time) -> Bool {
+  press.fate is :released(at, _) and at < (intent.until else trace_end)
+}
+
 fn delivery(setup: Setup, intent: Intent, press: Press) -> Text {
   result = if is_too_brief(setup, press) { "delivered too briefly" } else { "delivered" }
   :released(at, cause) = press.fate else return result
@@ -104,7 +111,7 @@ fn delivery(setup: Setup, intent: Intent, press: Press) -> Text {
   }
 }
 
-fn summary(setup: Setup, outcome: Outcome, rows: [Row]) -> Text {
+fn summary(setup: Setup, outcome: Outcome, rows: [Row], trace_end: Time) -> Text {
   var delays = List<Int>(), too_late = 0, missed = 0, unintended = 0
   for row in rows {
     match row.verdict {
@@ -115,9 +122,9 @@ fn summary(setup: Setup, outcome: Outcome, rows: [Row]) -> Text {
     }
   }
 
-  too_brief = rows.count(row => row.verdict is :delivered(_, press) and is_too_brief(setup, press))
+  flaws = count_flaws(setup, rows, trace_end)
   var text = "Presses:  {rows.size - unintended} intended, {delays.size} delivered"
-  if too_brief > 0 { text.add(" ({too_brief} too briefly)") }
+  if not flaws.is_empty() { text.add(" ({flaws.join(", ")})") }
   text.add(", {too_late} too late, {missed} missed, {unintended} unintended\n")
   delays.sort()
   if delays.last() is some(worst) {
@@ -126,6 +133,19 @@ fn summary(setup: Setup, outcome: Outcome, rows: [Row]) -> Text {
   }
 
   text + "Messages: {outcome.sent} sent, {outcome.lost} lost\n"
+}
+
+// What was wrong with the presses that were delivered. One press can count twice.
+fn count_flaws(setup: Setup, rows: [Row], trace_end: Time) -> List<Text> {
+  too_brief = rows.count(row => row.verdict is :delivered(_, press) and is_too_brief(setup, press))
+  cut_short = rows.count(
+    row => row.verdict is :delivered(intent, press) and is_cut_short(intent, press, trace_end)
+  )
+
+  var flaws = List<Text>()
+  if too_brief > 0 { flaws.push("{too_brief} too briefly") }
+  if cut_short > 0 { flaws.push("{cut_short} cut short") }
+  flaws
 }
 
 // The least value that's at or above this percentage of them.

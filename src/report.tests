@@ -26,7 +26,7 @@ test "every kind of move and verdict is shown and counted" {
 
   moves: List<Move> = [move, Move { ..move, at: 900, from: 2, to: 3, before: none, carried: none }]
   outcome = Outcome { first: [0, 1, 1], moves, presses: [], sent: 9, lost: 2 }
-  expect report(sample_setup(), outcome, rows) == """
+  expect report(sample_setup(), outcome, rows, 900) == """
     Stages
      ms  stage        from    to      estimate          state
       0  smoothing    -       chair
@@ -68,8 +68,30 @@ test "whatever ends a press, it only passes for delivered if it lasted long enou
   intent = Intent { at: 0, until: each(none, some(10), some(500)) }
   verdict: Verdict = :delivered(intent, press(0, 20, :released(20 + held_ms, each(Cause.all))))
   outcome = Outcome { first: [0, 1, 1], moves: [], presses: [], sent: 0, lost: 0 }
-  text = report(sample_setup(), outcome, [Row { at: 0, binding: 0, verdict }])
+  text = report(sample_setup(), outcome, [Row { at: 0, binding: 0, verdict }], 0)
   is_too_brief = held_ms < 40
   expect text.contains("{held_ms}  delivered too briefly") == is_too_brief
-  expect text.contains("1 intended, 1 delivered, ") != is_too_brief
+  expect text.contains(match (is_too_brief, intent.until == 500) {
+    (false, false) => "1 intended, 1 delivered, "
+    (false, true) => "1 intended, 1 delivered (1 cut short), "
+    (true, false) => "1 intended, 1 delivered (1 too briefly), "
+    (true, true) => "1 intended, 1 delivered (1 too briefly, 1 cut short), "
+  })
+}
+
+test "a press is cut short just if it comes up before it's meant to, or before the trace's last row" {
+  (until, trace_end) = each((some(500), 0), (some(500), 900), (none, 500))
+  up_at = each(499, 500, 501)
+  made = press(100, 20, :released(up_at, each(Cause.all)))
+  intent = Intent { at: 100, until }
+  verdicts: List<Verdict> = [
+    :delivered(intent, made),
+    :delivered(intent, made),
+    :too_late(intent, press(100, 151, :discarded)),
+    :missed(intent),
+    :unintended(made),
+  ]
+  rows = verdicts.map(verdict => Row { at: 100, binding: 0, verdict })
+  expect count_flaws(sample_setup(), rows, trace_end).join(", ")
+    == if up_at == 499 { "2 cut short" } else { "" }
 }

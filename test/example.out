@@ -27,6 +27,6 @@ Presses
  9010  short puff   jump      196     10     -  too late, discarded
 10010  long sip     fire       25    410   403  delivered
 
-Presses:  11 intended, 10 delivered, 1 too late, 0 missed, 0 unintended
+Presses:  11 intended, 10 delivered (1 cut short), 1 too late, 0 missed, 0 unintended
 Delay:    median 17 ms, 95th percentile 33 ms, worst 33 ms
 Messages: 7309 sent, 609 lost
