@@ -18,12 +18,17 @@ fn first_tenure(host: DeviceId) -> Tenure { Tenure { dated: 0, host } }
 // A copy of a running stage, for the device that's about to take it.
 pub data Snapshot { stage: Stage, worker: Worker }
 
+// With standby, a copy of each stage for whoever takes it if its host dies. They're kept apart from
+// the snapshots, since a move from a living host has to wait until that host offers one.
+type Spares = [Frozen<Worker>?; 3]
+
 // Only the device that a report describes ever writes one, though a neighbor may vouch for it.
 data Report {
   made_at: Time,
   vouched_at: Time = 0,
   status: Frozen<Status>,
   snapshots: List<Snapshot> = [],
+  spares: Spares = [none, none, none],
   late_sample: Time? = none,  // the console's latest, if it asks for backlogs to be dropped
 }
 
@@ -38,9 +43,10 @@ pub type Gossip {
   timing: Timing,
   reports: List<Frozen<Report>>,
   tenures: [Tenure; 3],
-  updated_at: List<Time>,        // when each device's report last changed
-  timeouts: List<Int>,           // how long after that each is taken for dead
-  receptions: List<Reception?>,  // none where there's no link
+  spares: Spares = [none, none, none],  // the latest that any device has reported
+  updated_at: List<Time>,               // when each device's report last changed
+  timeouts: List<Int>,                  // how long after that each is taken for dead
+  receptions: List<Reception?>,         // none where there's no link
 }
 
 // A device starts out assuming that the others are well, so that it suspects nobody before they've
@@ -90,6 +96,7 @@ pub fn Gossip.merge(edit self, heartbeat: Heartbeat, now: Time) {
     if news is some(report) and report.is_newer_than(@reports[device]) {
       @reports[device] = report
       @updated_at[device] = now
+      keep_latest(edit @spares, report.spares)
     }
   }
 
@@ -98,11 +105,19 @@ pub fn Gossip.merge(edit self, heartbeat: Heartbeat, now: Time) {
   }
 }
 
+// The latest copy is the one that has got furthest. A host that was cut off reports an old one.
+fn keep_latest(edit kept: Spares, heard: Spares) {
+  for i in 0..3 {
+    spare = heard[i] else continue
+    if not (kept[i] is some(other) and other.expected > spare.expected) { kept[i] = spare }
+  }
+}
+
 fn Gossip.is_alive(self, device: DeviceId, now: Time) -> Bool {
   now - @updated_at[device] < @timeouts[device]
 }
 
-// Replaces this device's own report with a new one, which has no snapshots.
+// Replaces this device's own report with a new one, which has no copies of stages.
 pub fn Gossip.report(edit self, slowdown: Slowdown, now: Time) {
   for edit slot in @receptions {
     if edit slot is some(reception) { reception.count_messages(now) }
@@ -169,6 +184,19 @@ pub fn Gossip.offered(self, stage: Stage) -> Worker? {
   }
 
   @reports[@host(stage)].snapshots.first_where(snapshot => snapshot.stage == stage)?.worker
+}
+
+pub fn Gossip.share_spare(edit self, stage: Stage, take worker: Worker) {
+  spare = Frozen.of(worker)
+  @reports[@id].edit_value(report => report.spares[Int(stage)] = spare)
+  keep_latest(edit @spares, @reports[@id].spares)
+}
+
+// The latest copy of a stage, unless it's too far behind to resume from.
+pub fn Gossip.spare(self, stage: Stage, now: Time) -> Worker? {
+  spare = try @spares[Int(stage)]
+  if now - spare.expected > @timing.resend_ms { return none }
+  spare
 }
 
 pub fn Gossip.complain(edit self, late_sample: Time) {

@@ -1,4 +1,6 @@
 import ./fixtures { chair, pi, sample_setup, tablet, tv }
+import ./signals { Levels }
+import ./stages { Frame, Window }
 
 fn started(id: DeviceId) -> Gossip { Gossip.new(id, sample_setup(), [tablet; 3], 0) }
 
@@ -82,4 +84,26 @@ test "no device passes for alive on the word of one that takes it for dead" (
       if devices[to].view(now).is_alive(id) { expect before.is_alive(id) or sender.is_alive(id) }
     }
   }
+}
+
+fn smoother_after(sample: Time) -> Worker {
+  var worker = Worker.new(:smoothing, sample_setup().profile, 1), window = Window.new(1)
+  window.add(Frame { at: sample, signal: :levels(Levels {}) })
+  worker.receive(window)
+  _ = worker.work()
+  worker
+}
+
+test "the spare is the copy that has got furthest, until it's more than resend_ms behind" {
+  var listener = started(tv)
+  for (id, sample, now) in [(tablet, 80, 100), (pi, 190, 200), (tablet, 90, 300)] {
+    var source = started(id)
+    source.report(1, now)
+    source.share_spare(:smoothing, smoother_after(sample))
+    listener.listen_to(source, now)
+  }
+
+  expect listener.spare(:smoothing, 700) == smoother_after(190)
+  expect listener.spare(:smoothing, 701) is none and listener.spare(:mapping, 300) is none
+  expect listener.offered(:smoothing) is none
 }

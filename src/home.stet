@@ -28,7 +28,7 @@ pub fn Trouble.is_active(self, now: Time) -> Bool {
 }
 
 // All that the devices are told. They have to find out about troubles for themselves.
-pub data Setup { layout: Layout, profile: Profile, timing: Timing }
+pub data Setup { layout: Layout, profile: Profile, timing: Timing, has_standby: Bool }
 
 pub data Home { setup: Setup, troubles: List<Trouble> }
 
@@ -40,6 +40,7 @@ data HomeEntry is Json {
   console: Text,
   profile: Profile,
   timing: Timing = Timing {},
+  standby: Bool = false,
   troubles: List<TroubleEntry> = [],
 }
 
@@ -93,7 +94,8 @@ pub fn Home.parse(text: Str) -> Home {
     until: trouble.until_ms,
   })
 
-  Home { setup: Setup { layout, profile: entry.profile, timing: entry.timing }, troubles }
+  setup = Setup { layout, profile: entry.profile, timing: entry.timing, has_standby: entry.standby }
+  Home { setup, troubles }
 }
 
 // A stage's copy is a heartbeat old when it's taken, and its sender needs another to hear of that.

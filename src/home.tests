@@ -22,7 +22,7 @@ test "names become ids, and a link works both ways" {
   expect setup.layout.neighbors(0) == [1] and setup.layout.neighbors(2) == []
   expect setup.layout.devices[1].cost(:mapping) == 2
   expect setup.layout.devices[1].cost(:smoothing) is none
-  expect setup.timing == Timing { late_ms: 90 }
+  expect setup.timing == Timing { late_ms: 90 } and not setup.has_standby
   expect troubles == [
     Trouble { fault: :slow(1, 3), from: 10, until: 20 },
     Trouble { fault: :crash(2), from: 30 },
@@ -49,6 +49,7 @@ test "each mistake is explained" {
     (`"late_ms": 90`, `"silence_ms": 10`, "silence_ms must be at least 60"),
     (`"late_ms": 90`, `"suspect_ms": 20`, "heartbeat_ms must be less than suspect_ms"),
     (`"late_ms": 90`, `"lat_ms": 90`, "lat_ms"),
+    (`"sensors"`, `"standby": 1, "sensors"`, "standby"),
     (`"until_ms": 20`, `"until_ms": 10`, "must end after it starts"),
     (`"delay_ms": 4`, `"delay_ms": 0`, "must be 1 to 65535"),
   )

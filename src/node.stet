@@ -4,6 +4,8 @@
 // A move takes no lock and no acknowledgment. Every device makes the same plan. A stage's host
 // keeps running it, and puts a fresh copy in each heartbeat. The receiver starts from whichever
 // copy gets through and announces itself, and the old host stops when it hears that.
+//
+// With standby, every heartbeat has a spare copy of each stage, to resume from if its host dies.
 import ./estimates { Estimate, Placement, View }
 import ./gossip { Gossip, Heartbeat, Snapshot }
 import ./home { Setup, Slowdown }
@@ -21,6 +23,12 @@ pub type Message = frames(stage: Stage?, Window) | heartbeat(Frozen<Heartbeat>)
 
 pub data Packet { stamp: Stamp, message: Message }
 
+// How a stage came to its new host, and with what that the gamer would otherwise have lost.
+pub type Arrival =
+  | carried(List<Text>)  // from a living host
+  | resumed(List<Text>)  // from a spare, since the host was taken for dead
+  | restarted
+
 // A stage that a device took. The estimates are those of the plan that it was following.
 pub data Move {
   at: Time,
@@ -29,7 +37,7 @@ pub data Move {
   to: DeviceId,
   before: Estimate?,
   after: Estimate,
-  carried: List<Text>?,  // none if the host had died, so that the stage started afresh
+  arrival: Arrival,
 }
 
 pub type Policy = adaptive | pinned
@@ -216,10 +224,18 @@ fn Node.beat(edit self, now: Time, slowdown: Slowdown) {
     view = @gossip.view(now)
     if @has_lasting_backlog(view, slowdown) { @restart_stages(now) }
     @review_placement(view, now)
+    if @setup.has_standby { @share_spares() }
   }
 
   heartbeat = Frozen.of(@gossip.heartbeat(now))
   for to in @setup.layout.neighbors(@id) { @send(to, :heartbeat(heartbeat), now) }
+}
+
+// This comes after any move, so that whoever hears of a stage's new host has a copy from it.
+fn Node.share_spares(edit self) {
+  for stage in Stage.all {
+    if @processor.worker(stage) is some(worker) { @gossip.share_spare(stage, worker) }
+  }
 }
 
 // Frames that are late for less than this may just have met jitter, or a lost message.
@@ -318,7 +334,13 @@ fn Node.is_arriving(self, stage: Stage, chosen: Plan) -> Bool {
 
 fn Node.take_stage(edit self, stage: Stage, chosen: Plan, view: View, now: Time) {
   from = @gossip.host(stage)
-  offered = if view.is_alive(from) { @gossip.offered(stage) } else { none }
+  copied = if view.is_alive(from) { @gossip.offered(stage) } else { @gossip.spare(stage, now) }
+  arrival: Arrival = match copied {
+    none => :restarted
+    some(worker) if view.is_alive(from) => :carried(worker.unfinished())
+    some(worker) => :resumed(worker.unfinished())
+  }
+
   @moves.push(Move {
     at: now,
     stage,
@@ -326,9 +348,9 @@ fn Node.take_stage(edit self, stage: Stage, chosen: Plan, view: View, now: Time)
     to: @id,
     before: chosen.before,
     after: chosen.after,
-    carried: offered?.unfinished(),
+    arrival,
   })
 
-  @processor.start(stage, offered else @new_worker(stage))
+  @processor.start(stage, copied else @new_worker(stage))
   @gossip.become_host(stage, now)
 }

@@ -247,7 +247,7 @@ fn restless_run(seed: Int, loss: Percent) -> Run {
 
 test "however the stages move, every gesture counts and every hold lasts" {
   run = restless_run(each(0..250), loss: each(0, 20))
-  expect run.outcome.moves.all(move => move.carried is not none)
+  expect run.outcome.moves.all(move => move.arrival is :carried(_))
   for row in run.rows {
     expect row.verdict is :delivered(intent, press)
       and press.fate is :released(at, _)
@@ -259,7 +259,7 @@ test "those moves often come in the middle of a gesture or a hold" {
   var gestures = 0, holds = 0
   for seed in 0..40 {
     for move in restless_run(seed, loss: 20).outcome.moves {
-      if move.carried is not some([_, ..]) { continue }
+      if move.arrival is not :carried([_, ..]) { continue }
       if move.stage is :recognition { gestures += 1 } else { holds += 1 }
     }
   }

@@ -50,8 +50,13 @@ fn estimate(working: Estimate) -> Text {
 }
 
 fn state(move: Move) -> Text {
-  carried = move.carried else return "restarted"
-  if carried.is_empty() { "carried" } else { "carried, with {carried.join(", ")}" }
+  (how, kept) = match move.arrival {
+    :carried(unfinished) => ("carried", unfinished)
+    :resumed(unfinished) => ("resumed", unfinished)
+    :restarted => return "restarted"
+  }
+
+  if kept.is_empty() { how } else { "{how}, with {kept.join(", ")}" }
 }
 
 fn press_table(setup: Setup, rows: [Row]) -> Text {

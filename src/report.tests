@@ -21,10 +21,13 @@ test "every kind of move and verdict is shown and counted" {
     to: 2,
     before: Estimate { overload_ms: 2, delay_ms: 18 },
     after: Estimate { overload_ms: 0, delay_ms: 15 },
-    carried: ["aim held", "run held"],
+    arrival: :carried(["aim held", "run held"]),
   }
 
-  moves: List<Move> = [move, Move { ..move, at: 900, from: 2, to: 3, before: none, carried: none }]
+  moves: List<Move> = [
+    move,
+    Move { ..move, at: 900, from: 2, to: 3, before: none, arrival: :restarted },
+  ]
   outcome = Outcome { first: [0, 1, 1], moves, presses: [], sent: 9, lost: 2 }
   expect report(sample_setup(), outcome, rows, 900) == """
     Stages

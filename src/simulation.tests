@@ -103,10 +103,10 @@ fn loss_everywhere(percent: Percent) -> List<Trouble> {
 
 test "held buttons and a half-finished gesture move off a struggling device" {
   outcome = outcome_of([slow_tablet(9, 860)])
-  expect outcome.moves.map(move => (move.stage, move.from, move.to, move.carried)) == [
-    (:smoothing, tablet, pi, []),
-    (:recognition, tablet, pi, ["a half-finished puff"]),
-    (:mapping, tablet, pi, ["aim held", "run held"]),
+  expect outcome.moves.map(move => (move.stage, move.from, move.to, move.arrival)) == [
+    (:smoothing, tablet, pi, :carried([])),
+    (:recognition, tablet, pi, :carried(["a half-finished puff"])),
+    (:mapping, tablet, pi, :carried(["aim held", "run held"])),
   ]
   expect outcome.is_flawless()
 }
@@ -145,7 +145,7 @@ test "stages move around a broken link with their state" {
 
 test "when a stage dies its buttons come up, and the next gesture works" {
   outcome = outcome_of([Trouble { fault: :crash(tablet), from: 600 }])
-  expect outcome.moves.map(move => (move.to, move.carried)) == List.filled(3, (pi, none))
+  expect outcome.moves.map(move => (move.to, move.arrival)) == List.filled(3, (pi, :restarted))
   expect outcome.fates(each(aim, run)) is [:released(at, _)] and 600 < at <= 600 + 250
   expect outcome.presses[jump]
     == [Press { intended_at: 2120, arrived_at: 2135, fate: :released(2175, :let_go) }]
@@ -167,7 +167,7 @@ test "a device that was cut off, and kept running its stages, gives them up and 
     until: 1200,
   }))
 
-  expect outcome.moves.map(move => (move.to, move.carried is none))
+  expect outcome.moves.map(move => (move.to, move.arrival is :restarted))
     == List.filled(3, (pi, true)) + List.filled(3, (tablet, false))
   expect outcome.presses.map(presses => presses.size) == [1, 0, 1, 1]
 }
@@ -256,7 +256,7 @@ test "a copy that a host offered before it died isn't reported as carried" {
   setup.timing.settle_ms = 300
   troubles = [slow_tablet(9, 500), Trouble { fault: :crash(tablet), from: 550 }]
   outcome = simulate_home(Home { setup, troubles }, Trace.parse(play), Options {})
-  expect outcome.moves.map(move => (move.to, move.carried)) == List.filled(3, (pi, none))
+  expect outcome.moves.map(move => (move.to, move.arrival)) == List.filled(3, (pi, :restarted))
 }
 
 test "nor is it when the receiver only hears of it long afterward" {
@@ -268,8 +268,8 @@ test "nor is it when the receiver only hears of it long afterward" {
     Trouble { fault: :crash(pi), from: 530, until: 2000 },
   ]
   outcome = simulate_home(Home { setup, troubles }, Trace.parse(play), Options {})
-  expect outcome.moves.filter(move => move.to == pi).map(move => move.carried)
-    == List.filled(3, none)
+  expect outcome.moves.filter(move => move.to == pi).map(move => move.arrival)
+    == List.filled(3, :restarted)
 }
 
 test "where troubles overlap, the worst applies" {

@@ -94,7 +94,7 @@ fn Logic.step(edit self, frame: Frame) -> Signal? {
 pub type Worker {
   logic: Logic,
   sample_ms: Int,
-  expected: Time = 0,
+  pub readonly expected: Time = 0,
   inbox: Window,
   pub readonly outbox: Window,
 }
