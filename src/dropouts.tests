@@ -1,6 +1,7 @@
 // Whole reports, from the files on, of small homes whose hosts die or drop out.
 import ./comparison { compare }
-import ./home { Home }
+import ./fixtures { cut_off, example_with, tablet }
+import ./home { Home, Trouble }
 import ./intent { intended_presses }
 import ./node { Policy }
 import ./report { report }
@@ -46,8 +47,12 @@ fn report_of(fields: [Str], rows: Str, long_ms: Int = 400, policy: Policy = :ada
       }
     }
     """)
+  play(home, rows, Options { policy })
+}
+
+fn play(home: Home, rows: Str, options: Options) -> Text {
   signals = Trace.parse("ms,breath,turn,nod\n0,0,0,0\n{rows}")
-  outcome = simulate_home(home, signals, Options { policy })
+  outcome = simulate_home(home, signals, options)
   verdicts = compare(intended_presses(home.setup.profile, signals), outcome.presses)
   report(home.setup, outcome, verdicts, signals.last_change())
 }
@@ -172,4 +177,35 @@ test "a host that restarts before its stages are taken starts them afresh" {
 test "pinned stages have no standby" {
   expect report_of([tablet_and_pc, standby, tablet_dies], two_holds, policy: :pinned)
     == report_of([tablet_and_pc, tablet_dies], two_holds, policy: :pinned)
+}
+
+fn lossless_example(troubles: [Trouble]) -> Home {
+  var home = example_with(troubles)
+  home.setup.has_standby = true
+  for edit links in home.setup.layout.links {
+    for edit slot in links {
+      if edit slot is some(link) { link.loss_percent = 0 }
+    }
+  }
+
+  home
+}
+
+fn expect_whole_holds(home: Home, seed: Int) {
+  text = play(home, "{two_holds}2800,0,0,0\n", Options { seed })
+  expect text.contains("2 intended, 2 delivered, 0 too late, 0 missed, 0 unintended")
+}
+
+test "in the example's home, a tablet that crashes at any moment costs no hold" {
+  // That includes the moments at which the stages are leaving it, and coming back.
+  stall = Trouble { fault: :slow(tablet, 12), from: 1600, until: 1900 }
+  from = each(1500..2200)
+  expect_whole_holds(lossless_example([stall, Trouble { fault: :crash(tablet), from }]), from)
+}
+
+test "nor does one that's cut off, whenever it comes back" {
+  length = each(1..140) * 5
+  from = 1500 + length % 19
+  cuts = cut_off(example_with([]).setup, tablet, from, from + length)
+  expect_whole_holds(lossless_example(cuts), length)
 }

@@ -1,6 +1,7 @@
-// A home that several modules' tests share.
-import ./home { Home, Setup }
+// Homes that several modules' tests share.
+import ./home { Home, Setup, Trouble }
 import ./layout { DeviceId }
+import ./signals { Time }
 
 pub const chair: DeviceId = 0
 pub const tablet: DeviceId = 1
@@ -37,3 +38,15 @@ pub const home_json = """
   """
 
 pub fn sample_setup() -> Setup { Home.parse(home_json).setup }
+
+// Its devices are in the same order, with the adapter in place of the tv.
+const example: [u8] = embed "../examples/home.json"
+
+pub fn example_with(troubles: [Trouble]) -> Home {
+  Home { ..Home.parse(example.utf8_lossy()), troubles }
+}
+
+pub fn cut_off(setup: Setup, device: DeviceId, from: Time, until: Time?) -> List<Trouble> {
+  setup.layout.neighbors(device)
+    .map(other => Trouble { fault: :loss(device, other, 100), from, until })
+}

@@ -1,19 +1,12 @@
 // Whole runs in the example's home, with links that lose messages as its only trouble.
 import ./comparison { compare }
-import ./fixtures { chair, pi, tablet, tv }
+import ./fixtures { chair, example_with, pi, tablet, tv }
 import ./home { Home, Trouble }
 import ./intent { intended_presses }
 import ./layout { DeviceId, Percent }
 import ./report { report }
 import ./signals { Time, Trace }
 import ./simulation { Options, Outcome, simulate_home }
-
-// Its devices are in the same order as the fixture's, with the adapter in place of the tv.
-const example: [u8] = embed "../examples/home.json"
-
-fn example_with(troubles: [Trouble]) -> Home {
-  Home { ..Home.parse(example.utf8_lossy()), troubles }
-}
 
 fn tablet_loss(percent: Percent, from: Time = 0, until: Time? = none) -> Trouble {
   Trouble { fault: :loss(chair, tablet, percent), from, until }

@@ -2,11 +2,12 @@
 // relies on.
 import random
 import ./comparison { Row, compare }
-import ./fixtures { sample_setup }
+import ./fixtures { cut_off, sample_setup }
 import ./estimates { Placement, Status, View }
 import ./home { Fault, Home, Setup, Timing, Trouble }
 import ./intent { intended_presses }
 import ./layout { Device, DeviceId, Layout, Link, Percent }
+import ./node { Move }
 import ./planning { first_placement, plan }
 import ./profile { Profile }
 import ./signals { Time, Trace }
@@ -105,16 +106,24 @@ fn run_home(home: Home, play: Str, seed: Int) -> Run {
   Run { home, outcome, rows }
 }
 
-fn random_run(seed: Int, is_odd: Bool = false, ending: Str = "") -> Run {
+fn random_run(seed: Int, is_odd: Bool = false, ending: Str = "", is_guarded: Bool = false) -> Run {
   var rng = random.new(seed)
   var setup = random_setup(edit rng)
   if is_odd { setup = with_odd_settings(edit rng, setup) }
+  if is_guarded { setup.has_standby = true }
   troubles = List.filled_by(rng.below(9), _ => random_trouble(edit rng, setup.layout))
   run_home(Home { setup, troubles }, random_play(edit rng) + ending, seed)
 }
 
 test "no press is doubled, invented, late or stuck" {
-  run = random_run(each(0..500), is_odd: each(false, true))
+  expect_no_wrong_press(random_run(each(0..500), is_odd: each(false, true)))
+}
+
+test "nor is one in a home that guards against dropouts" {
+  expect_no_wrong_press(random_run(each(0..300), is_odd: each(false, true), is_guarded: true))
+}
+
+fn expect_no_wrong_press(run: Run) {
   Timing { late_ms, silence_ms, shortest_ms, .. } = run.home.setup.timing
   overhang_ms = max(silence_ms, late_ms) + max(silence_ms, Int(shortest_ms))
   for row in run.rows {
@@ -248,6 +257,10 @@ fn restless_run(seed: Int, loss: Percent) -> Run {
 test "however the stages move, every gesture counts and every hold lasts" {
   run = restless_run(each(0..250), loss: each(0, 20))
   expect run.outcome.moves.all(move => move.arrival is :carried(_))
+  expect_whole_presses(run)
+}
+
+fn expect_whole_presses(run: Run) {
   for row in run.rows {
     expect row.verdict is :delivered(intent, press)
       and press.fate is :released(at, _)
@@ -484,4 +497,78 @@ test "with no way round, the stages go on using a lossy link" {
   (run, lossy) = lossy_run(each(0..120), has_way_round: false, most: 90)
   expect links_of(run.home.setup, placement_at(run, loss_from + 3000)).any(link => lossy.has(link))
   expect_no_moves_while_lossy(run)
+}
+
+test "standby changes nothing until a host is taken for dead, nor when and where it's rescued" {
+  seed = each(0..150)
+  var rng = random.new(seed)
+  var setup = random_setup(edit rng)
+  if each(false, true) { setup = with_odd_settings(edit rng, setup) }
+  troubles = List.filled_by(rng.below(9), _ => random_trouble(edit rng, setup.layout))
+  play = random_play(edit rng)
+  plain = run_home(Home { setup, troubles }, play, seed).outcome
+  setup.has_standby = true
+  guarded = run_home(Home { setup, troubles }, play, seed).outcome
+  if plain.moves.find_where(move => move.arrival is :restarted) is some(i) {
+    expect guarded.moves[..i] == plain.moves[..i]
+    expect Move { ..guarded.moves[i], arrival: :restarted } == plain.moves[i]
+  } else {
+    expect guarded == plain
+  }
+}
+
+// The pad waits long enough for any rescue, so that every gesture has to count.
+fn patient_setup(edit rng: random.Rng) -> Setup {
+  var setup = random_setup(edit rng)
+  setup.has_standby = true
+  setup.timing.late_ms = 600
+  setup.timing.silence_ms = 600
+  setup
+}
+
+// Plays while one of the first hosts is lost, as `lose` says, in a home that can do without it.
+fn run_without_a_host(seed: Int, lose: fn(Setup, DeviceId, Time) -> Home) -> Run {
+  var rng = random.new(seed)
+  loop {
+    setup = patient_setup(edit rng)
+    first = first_placement(setup) else panic("a random setup has a placement")
+    host = first[rng.below(3)]
+    from = rng.between(100, 1000)
+    if can_keep_up(with_crash(setup, host, from)) {
+      play = random_play(edit rng) + "{restless_end},0,0,0\n"
+      return run_home(lose(setup, host, from), play, seed)
+    }
+  }
+}
+
+fn with_crash(setup: Setup, host: DeviceId, from: Time) -> Home {
+  Home { setup, troubles: [Trouble { fault: :crash(host), from }] }
+}
+
+test "with standby, any host can die, and every gesture counts and every hold lasts" {
+  run = run_without_a_host(each(0..150), with_crash)
+  expect run.outcome.moves.any(move => move.arrival is :resumed(_))
+  expect_whole_presses(run)
+}
+
+test "or it can be cut off, and come back" {
+  seed = each(0..150)
+  expect_whole_presses(run_without_a_host(seed, (setup, host, from) => Home {
+    setup,
+    troubles: cut_off(setup, host, from, from + 100 + 4 * seed),
+  }))
+}
+
+test "or a second host can die, once the stages have caught up" {
+  var deaths = 0
+  for seed in 0..250 {
+    rehearsal = run_without_a_host(seed, with_crash)
+    second = Trouble { fault: :crash(placement_at(rehearsal, 3800)[seed % 3]), from: 3800 + seed }
+    home = Home { ..rehearsal.home, troubles: rehearsal.home.troubles + [second] }
+    if not can_keep_up(home) { continue }
+    expect_whole_presses(run_without_a_host(seed, (_, _, _) => home))
+    deaths += 1
+  }
+
+  expect deaths >= 20
 }
