@@ -67,6 +67,8 @@
 - With standby, a dead host's stage is rescued when and where it would be without, but resumes from the
   latest copy that its new host has heard of, and catches up on the samples since. With no copy, or one
   that's more than `resend_ms` behind, it's restarted. So is one whose host restarts before it's taken.
+- A copy is as far behind as the first sample that it lacks is old, and the latest copy is the one that has
+  got furthest. Until they've caught up after a resume, the stages may fall `silence_ms` further behind.
 - Standby adds no messages but the samples that are caught up on, and changes no report unless a host is
   taken for dead.
 - A device that the console has taken for dead is on probation until the console has heard of it again

@@ -9,6 +9,7 @@ pub type Event =
   | restart_sensors
   | start(Stage)
   | duplicate(worker: Size)
+  | shorten(message: Size, count: Size)
   | deliver(message: Size, worker: Size)
   | work(worker: Size)
 
@@ -38,6 +39,11 @@ fn History.apply(edit self, event: Event, run: Run, profile: Profile, capacity: 
     :restart_sensors => @samples = Window.new(capacity)
     :start(stage) => @workers.push(Running { stage, worker: Worker.new(stage, profile, capacity) })
     :duplicate(worker) => @workers.push(@workers.get(worker) else return)
+    :shorten(message, count) => {
+      var sent = @messages.get(message) else return
+      sent.window.keep_latest(count)
+      @messages.push(sent)
+    }
     :deliver(message, worker) => {
       sent = @messages.get(message) else return
       edit running = @workers.get(worker) else return

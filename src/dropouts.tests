@@ -1,6 +1,6 @@
 // Whole reports, from the files on, of small homes whose hosts die or drop out.
 import ./comparison { compare }
-import ./fixtures { cut_off, example_with, tablet }
+import ./fixtures { chair, cut_off, example_with, pi, tablet }
 import ./home { Home, Trouble }
 import ./intent { intended_presses }
 import ./node { Policy }
@@ -208,4 +208,25 @@ test "nor does one that's cut off, whenever it comes back" {
   from = 1500 + length % 19
   cuts = cut_off(example_with([]).setup, tablet, from, from + length)
   expect_whole_holds(lossless_example(cuts), length)
+}
+
+test "a copy that's exactly resend_ms behind still gets its samples" {
+  (resend_ms, state, count) = each(
+    (180, "resumed, with fire held", "3 delivered, "),
+    (179, "restarted", "3 delivered (2 cut short), "),
+  )
+  timing = "\"timing\": \{\"resend_ms\": {resend_ms}}"
+  text = report_of([tablet_and_pc, standby, timing, tablet_dies], two_holds + releases)
+  expect text.contains(state) and text.contains(count)
+}
+
+test "a resumed stage that has caught up may only fall behind by resend_ms, like any other" {
+  length = each(400, 600)
+  var home = lossless_example([
+    Trouble { fault: :crash(tablet), from: 1500 },
+    Trouble { fault: :loss(chair, pi, 100), from: 3000, until: 3000 + length },
+  ])
+  home.setup.timing.silence_ms = 1000
+  text = play(home, two_holds + releases, Options {})
+  expect text.contains("(2 cut short)") == (length > 500)
 }

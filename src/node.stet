@@ -21,7 +21,7 @@ import ./stages { Frame, Stage, Window, Worker }
 // Frames for no stage are for the pad.
 pub type Message = frames(stage: Stage?, Window) | heartbeat(Frozen<Heartbeat>)
 
-pub data Packet { stamp: Stamp, message: Message }
+pub data Packet { stamp: Stamp, resumed_at: Time, message: Message }
 
 // How a stage came to its new host, and with what that the gamer would otherwise have lost.
 pub type Arrival =
@@ -60,7 +60,8 @@ pub type Node {
   processor: Processor,
   started_at: Time,  // when this device last started all its stages afresh
   samples: Window,
-  timely_sample: Time,  // the latest whose frame reached the pad in time
+  timely_sample: Time,   // the latest whose frame reached the pad in time
+  resumed_at: Time = 0,  // when any device last resumed a stage, which every packet passes on
   pub readonly pad: Pad?,
   pub readonly moves: List<Move> = [],
   sent: List<Int>,  // how many messages each device has been sent
@@ -114,7 +115,14 @@ pub fn Node.boot(
   node
 }
 
-fn window_size(setup: Setup) -> Size { setup.profile.samples_in(setup.timing.resend_ms) }
+fn resend_size(setup: Setup) -> Size { setup.profile.samples_in(setup.timing.resend_ms) }
+
+// A stage may resume as much as `resend_ms` behind, and falls further behind until its sender hears
+// of it. So with standby there's a reserve of older frames, for as long as the pad would wait.
+fn window_size(setup: Setup) -> Size {
+  reserve = if setup.has_standby { setup.profile.samples_in(setup.timing.silence_ms) } else { 0 }
+  resend_size(setup) + reserve
+}
 
 fn Node.new_worker(self, stage: Stage) -> Worker {
   Worker.new(stage, @setup.profile, window_size(@setup))
@@ -150,6 +158,7 @@ pub fn Node.receive(edit self, from: DeviceId, take packet: Packet, now: Time) {
   claim never uses Gossip.become_host
 
   @gossip.hear_from(from, packet.stamp, now)
+  @resumed_at = max(@resumed_at, packet.resumed_at)
   match take packet.message {
     :frames(stage, window) => @take_in(stage, window, now)
     :heartbeat(heartbeat) => {
@@ -201,13 +210,22 @@ fn Node.send(edit self, to: DeviceId, take message: Message, now: Time) {
   @sent[to] += 1
   packet = Packet {
     stamp: Stamp { sent_at: now, number: @sent[to], has_frames: message is :frames(_, _) },
+    resumed_at: @resumed_at,
     message,
   }
 
   @outgoing.push(Envelope { from: @id, to, message: packet })
 }
 
+// That goes for the stages after a resumed one too, which are passed its backlog.
+fn Node.is_catching_up(self, stage: Stage?) -> Bool {
+  stage is some(own)
+    and @processor.worker(own) is some(worker)
+    and worker.caught_up_to < @resumed_at
+}
+
 fn Node.take_in(edit self, stage: Stage?, take window: Window, now: Time) {
+  if @setup.has_standby and not @is_catching_up(stage) { window.keep_latest(resend_size(@setup)) }
   if stage is some(next) { return @processor.receive(next, window) }
   edit pad = @pad else panic("only the console is sent frames for the pad")
   for frame in window.frames {
@@ -341,6 +359,7 @@ fn Node.take_stage(edit self, stage: Stage, chosen: Plan, view: View, now: Time)
     some(worker) => :resumed(worker.unfinished())
   }
 
+  if arrival is :resumed(_) { @resumed_at = now }
   @moves.push(Move {
     at: now,
     stage,

@@ -572,3 +572,13 @@ test "or a second host can die, once the stages have caught up" {
 
   expect deaths >= 20
 }
+
+test "stages that resume lose nothing, however nearly their copies were too old" {
+  seed = each(0..200)
+  run = run_without_a_host(seed, (setup, host, from) => {
+    timing = Timing { ..setup.timing, resend_ms: 180 + seed % 60 }
+    with_crash(Setup { ..setup, timing }, host, from)
+  })
+
+  if run.outcome.moves.all(move => move.arrival is not :restarted) { expect_whole_presses(run) }
+}

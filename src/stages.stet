@@ -38,6 +38,12 @@ pub fn Window.add(edit self, take frame: Frame) {
   if @frames.size > @capacity { _ = @frames.remove(0) }
 }
 
+pub fn Window.keep_latest(edit self, count: Size) {
+  claim every kept in @frames { (old @frames).has(kept) }
+
+  if @frames.size > count { @frames = @frames.split_off(@frames.size - count) }
+}
+
 spec fn Window.is_in_order(self) -> Bool {
   every i in 0..@frames.size {
     every j in 0..i { @frames[j].at < @frames[i].at }
@@ -95,6 +101,7 @@ pub type Worker {
   logic: Logic,
   sample_ms: Int,
   pub readonly expected: Time = 0,
+  pub readonly caught_up_to: Time = 0,  // the latest sample after which it had no backlog
   inbox: Window,
   pub readonly outbox: Window,
 }
@@ -153,6 +160,7 @@ pub fn Worker.work(edit self) -> Bool {
 
   frame = @pending() else return false
   if frame.at != @expected { @logic.forget() }
+  if @inbox.frames.last()?.at == frame.at { @caught_up_to = frame.at }
   @expected = frame.at + @sample_ms
   spec ready = @logic
   output = @logic.step(frame)
