@@ -1,6 +1,10 @@
 # Notes
 
 ## Open questions about the spec
+- **Should a host's first frames after a restart be held back?** We say no, since one that restarts before
+  its stages are taken has to start them afresh. They're ignored by any device that has heard of the
+  resume. But if the host restarts within a few ms after it, they can outrun that news and end a hold,
+  against rule 9. That was 4 of 2,320 random restarts in the 60 ms after a resume.
 - **If a rescue has to use a device on probation, should it send it as few stages as it can?** We say no.
   The ticket prefers to send "no stage", and one stage there is as exposed to a dropout as three.
 

@@ -230,3 +230,12 @@ test "a resumed stage that has caught up may only fall behind by resend_ms, like
   text = play(home, two_holds + releases, Options {})
   expect text.contains("(2 cut short)") == (length > 500)
 }
+
+test "a host that restarts just after its stages were resumed doesn't end my holds" {
+  until = 1660 + each(1..40)
+  var home = lossless_example([Trouble { fault: :crash(tablet), from: 1500, until }])
+
+  // Then a stage that starts afresh needs only one sample to speak up.
+  home.setup.profile.smoothing_ms = 10
+  expect_whole_holds(home, each(1..4))
+}

@@ -21,7 +21,11 @@ import ./stages { Frame, Stage, Window, Worker }
 // Frames for no stage are for the pad.
 pub type Message = frames(stage: Stage?, Window) | heartbeat(Frozen<Heartbeat>)
 
-pub data Packet { stamp: Stamp, resumed_at: Time, message: Message }
+// When a stage was resumed, and which device lost it.
+pub data Resumption { at: Time, from: DeviceId }
+
+// Every packet passes on the latest resumption that its sender knows of.
+pub data Packet { stamp: Stamp, resumption: Resumption?, message: Message }
 
 // How a stage came to its new host, and with what that the gamer would otherwise have lost.
 pub type Arrival =
@@ -60,8 +64,8 @@ pub type Node {
   processor: Processor,
   started_at: Time,  // when this device last started all its stages afresh
   samples: Window,
-  timely_sample: Time,   // the latest whose frame reached the pad in time
-  resumed_at: Time = 0,  // when any device last resumed a stage, which every packet passes on
+  timely_sample: Time,  // the latest whose frame reached the pad in time
+  resumption: Resumption? = none,
   pub readonly pad: Pad?,
   pub readonly moves: List<Move> = [],
   sent: List<Int>,  // how many messages each device has been sent
@@ -158,14 +162,24 @@ pub fn Node.receive(edit self, from: DeviceId, take packet: Packet, now: Time) {
   claim never uses Gossip.become_host
 
   @gossip.hear_from(from, packet.stamp, now)
-  @resumed_at = max(@resumed_at, packet.resumed_at)
+  if packet.resumption is some(news) and not (@resumption is some(known) and known.at >= news.at) {
+    @resumption = news
+  }
+
   match take packet.message {
-    :frames(stage, window) => @take_in(stage, window, now)
+    :frames(stage, window) => if not @is_displaced(from, stage) { @take_in(stage, window, now) }
     :heartbeat(heartbeat) => {
       @gossip.merge(heartbeat, now)
       @run_own_stages()
     }
   }
+}
+
+// A host that restarts just after its stages were resumed may run them afresh until it hears so.
+// Its frames would end the holds that were saved.
+fn Node.is_displaced(self, sender: DeviceId, stage: Stage?) -> Bool {
+  @resumption?.from == sender
+    and Stage.all.any(source => source.next() == stage and @gossip.host(source) != sender)
 }
 
 // This has to be called every millisecond, after any samples and messages.
@@ -210,7 +224,7 @@ fn Node.send(edit self, to: DeviceId, take message: Message, now: Time) {
   @sent[to] += 1
   packet = Packet {
     stamp: Stamp { sent_at: now, number: @sent[to], has_frames: message is :frames(_, _) },
-    resumed_at: @resumed_at,
+    resumption: @resumption,
     message,
   }
 
@@ -221,7 +235,8 @@ fn Node.send(edit self, to: DeviceId, take message: Message, now: Time) {
 fn Node.is_catching_up(self, stage: Stage?) -> Bool {
   stage is some(own)
     and @processor.worker(own) is some(worker)
-    and worker.caught_up_to < @resumed_at
+    and @resumption is some(latest)
+    and worker.caught_up_to < latest.at
 }
 
 fn Node.take_in(edit self, stage: Stage?, take window: Window, now: Time) {
@@ -359,7 +374,7 @@ fn Node.take_stage(edit self, stage: Stage, chosen: Plan, view: View, now: Time)
     some(worker) => :resumed(worker.unfinished())
   }
 
-  if arrival is :resumed(_) { @resumed_at = now }
+  if arrival is :resumed(_) { @resumption = Resumption { at: now, from } }
   @moves.push(Move {
     at: now,
     stage,
