@@ -26,8 +26,10 @@ pub fn Status.hears_lossy_link(self) -> Bool {
   false
 }
 
-// Each device's latest status, or none if it's taken for dead.
-pub data View { statuses: List<Frozen<Status>?> }
+pub data View {
+  statuses: List<Frozen<Status>?>,  // each device's latest, or none if it's taken for dead
+  on_probation: List<DeviceId> = [],
+}
 
 pub fn View.all_well(setup: Setup) -> View {
   count = setup.layout.devices.size

@@ -14,6 +14,12 @@ pub fn plan(setup: Setup, view: View, current: Placement) -> Plan? {
     has_one_receiver(current, chosen.placement)
   }
 
+  // No voluntary move sends a stage to a device on probation. The claims below hold whoever is on
+  // it.
+  claim if result is some(chosen) and is_healthy(setup, view, current) {
+    avoids_probation(view, current, chosen.placement)
+  }
+
   // If any placement works, the stages are in one with the least overload, or are sent to one. Only
   // being in time counts for more.
   claim every other: Placement {
@@ -151,6 +157,14 @@ pub spec fn has_one_receiver(from: Placement, to: Placement) -> Bool {
     and (to[1] == from[1] or to[2] == from[2] or to[1] == to[2])
 }
 
+pub spec fn avoids_probation(view: View, from: Placement, to: Placement) -> Bool {
+  every device in view.on_probation {
+    every i in 0..3 {
+      if to[i] == device { from[i] == device }
+    }
+  }
+}
+
 // The best placement when all is well, or none if no placement works.
 pub fn first_placement(setup: Setup) -> Placement? {
   // Nor do the stages start where every press is late, if some placement keeps up and is in time.
@@ -162,13 +176,13 @@ pub fn first_placement(setup: Setup) -> Placement? {
     }
   }
 
-  best_by(setup, View.all_well(setup), _ => 0)?.0
+  best_by(setup, View.all_well(setup), _ => (false, 0))?.0
 }
 
 // For a placement that's broken, overloaded, too slow or lossy. This may take several devices'
 // moves. It prefers the fewest, so that each one that's made brings the devices closer to
 // finishing. Off a lossy link it counts receivers instead, which saves a second move to a quicker
-// placement.
+// placement. Avoiding devices on probation counts for more than either.
 fn rescue(setup: Setup, view: View, current: Placement, before: Estimate?) -> Plan? {
   claim if result is some(chosen) {
     chosen.before == before and view.estimate(setup, chosen.placement) == chosen.after
@@ -181,13 +195,19 @@ fn rescue(setup: Setup, view: View, current: Placement, before: Estimate?) -> Pl
   }
 
   is_lossy = before?.quality == :lossy
-  (placement, after) = try best_by(setup, view, other => if is_lossy {
-    count_receivers(current, other)
-  } else {
-    count_moves(current, other)
+  (placement, after) = try best_by(setup, view, other => {
+    count = if is_lossy { count_receivers(current, other) } else { count_moves(current, other) }
+    (sends_to_probation(view, current, other), count)
   })
 
   Plan { placement, before, after }
+}
+
+// A stage that's already on such a device doesn't count, or probation would move it off.
+fn sends_to_probation(view: View, from: Placement, to: Placement) -> Bool {
+  claim result != avoids_probation(view, from, to)
+
+  [0, 1, 2].any(i => from[i] != to[i] and view.on_probation.has(to[i]))
 }
 
 fn count_receivers(from: Placement, to: Placement) -> Int {
@@ -214,7 +234,11 @@ fn faults(setup: Setup, estimate: Estimate) -> (Shortfall, Int) {
 
 // Tries every placement, for the least shortfall, then the soundest links, then the least
 // `upheaval`, and then the least delay.
-fn best_by(setup: Setup, view: View, upheaval: fn(Placement) -> Int) -> (Placement, Estimate)? {
+fn best_by(
+  setup: Setup,
+  view: View,
+  upheaval: fn(Placement) -> (Bool, Int),
+) -> (Placement, Estimate)? {
   claim if result is some((placement, estimate)) { view.estimate(setup, placement) == estimate }
   claim every other: Placement {
     if is_at_home(setup, other) and view.estimate(setup, other) returns some(rival) {
@@ -223,7 +247,7 @@ fn best_by(setup: Setup, view: View, upheaval: fn(Placement) -> Int) -> (Placeme
   }
 
   count = setup.layout.devices.size
-  var best: (Placement, Estimate)? = none, best_rank = ((no_shortfall, 0), 0, 0)
+  var best: (Placement, Estimate)? = none, best_rank = ((no_shortfall, 0), (false, 0), 0)
   for first in 0..count {
     for second in 0..count {
       for third in 0..count {
@@ -267,6 +291,7 @@ const groups: List<List<Size>> = [[0], [1], [2], [0, 1], [1, 2], [0, 2], [0, 1, 
 // on the way at which the delay would be worse.
 fn improve(setup: Setup, view: View, current: Placement, before: Estimate) -> Plan? {
   claim if result is some(chosen) { has_one_receiver(current, chosen.placement) }
+  claim if result is some(chosen) { avoids_probation(view, current, chosen.placement) }
   claim if result is some(chosen) {
     chosen.before == before
       and view.estimate(setup, chosen.placement) == chosen.after
@@ -283,7 +308,8 @@ fn improve(setup: Setup, view: View, current: Placement, before: Estimate) -> Pl
       if placement == current { continue }
       if view.estimate(setup, placement) is some(estimate)
           and is_better(setup, estimate, after)
-          and not view.adds_unsound_link(setup, current, placement) {
+          and not view.adds_unsound_link(setup, current, placement)
+          and not sends_to_probation(view, current, placement) {
         best = placement
         after = estimate
       }
