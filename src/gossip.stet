@@ -3,6 +3,7 @@
 import ./estimates { Placement, Status, View }
 import ./home { Setup, Slowdown, Timing }
 import ./layout { DeviceId }
+import ./probation { Standing }
 import ./reception { Quality, Reception, Stamp, patience_ms }
 import ./signals { Time }
 import ./stages { Stage, Worker }
@@ -29,7 +30,8 @@ data Report {
   status: Frozen<Status>,
   snapshots: List<Snapshot> = [],
   spares: Spares = [none, none, none],
-  late_sample: Time? = none,  // the console's latest, if it asks for backlogs to be dropped
+  late_sample: Time? = none,          // the console's latest, if it asks for backlogs to be dropped
+  on_probation: List<DeviceId> = [],  // only in the console's
 }
 
 fn Report.is_newer_than(self, other: Report) -> Bool {
@@ -40,6 +42,7 @@ pub type Heartbeat { reports: List<Frozen<Report>?>, tenures: [Tenure; 3] }
 
 pub type Gossip {
   pub readonly id: DeviceId,
+  console: DeviceId,
   timing: Timing,
   reports: List<Frozen<Report>>,
   tenures: [Tenure; 3],
@@ -47,6 +50,7 @@ pub type Gossip {
   updated_at: List<Time>,               // when each device's report last changed
   timeouts: List<Int>,                  // how long after that each is taken for dead
   receptions: List<Reception?>,         // none where there's no link
+  standings: List<Standing>,            // which only the console keeps up
 }
 
 // A device starts out assuming that the others are well, so that it suspects nobody before they've
@@ -56,6 +60,7 @@ pub fn Gossip.new(id: DeviceId, setup: Setup, first: Placement, now: Time) -> Go
   assumed = Frozen.of(Report { made_at: -1, status: Frozen.of(Status.well(count)) })
   Gossip {
     id,
+    console: setup.layout.console,
     timing: setup.timing,
     reports: List.filled(count, assumed),
     tenures: [first_tenure(first[0]), first_tenure(first[1]), first_tenure(first[2])],
@@ -64,6 +69,7 @@ pub fn Gossip.new(id: DeviceId, setup: Setup, first: Placement, now: Time) -> Go
     receptions: setup.layout.links[id].map(
       slot => slot.map(link => Reception.new(link, setup.timing, now))
     ),
+    standings: List.filled(count, :trusted),
   }
 }
 
@@ -205,6 +211,19 @@ pub fn Gossip.complain(edit self, late_sample: Time) {
 
 pub fn Gossip.complaint(self, device: DeviceId) -> Time? { @reports[device].late_sample }
 
+// Only the console judges, and the others take its word, so that all make the same plan. A device
+// is listed while it's dead too, so that news of its return can't come before its probation.
+pub fn Gossip.review_probation(edit self, now: Time) {
+  if @id != @console or @timing.probation_ms == 0 { return }
+  for device in 0..@standings.size {
+    heard_at: Time? = if @is_alive(device, now) { @updated_at[device] } else { none }
+    @standings[device] = @standings[device].next(heard_at, @timing.probation_ms, now)
+    if @standings[device] is not :trusted {
+      @reports[@id].edit_value(report => report.on_probation.push(device))
+    }
+  }
+}
+
 pub fn Gossip.become_host(edit self, stage: Stage, now: Time) {
   edit tenure = @tenures[Int(stage)]
   tenure = Tenure { dated: max(now, tenure.dated + 1), host: @id }
@@ -251,5 +270,8 @@ pub fn Gossip.placement(self) -> Placement {
 }
 
 pub fn Gossip.view(self, now: Time) -> View {
-  View { statuses: @living_reports(now).map(report => report?.status) }
+  View {
+    statuses: @living_reports(now).map(report => report?.status),
+    on_probation: @reports[@console].on_probation,
+  }
 }

@@ -4,6 +4,8 @@ import ./layout { Device, DeviceId, Layout, Link, Percent }
 import ./profile { Interval, Profile, are_distinct }
 import ./signals { Time }
 
+pub type Probation = Int where 0 <= it <= 3_600_000  // in milliseconds
+
 // The waits that the devices agree on.
 pub data Timing is Json {
   late_ms: Interval = 150,      // The pad discards a press that's older than this.
@@ -13,6 +15,7 @@ pub data Timing is Json {
   heartbeat_ms: Interval = 20,  // How often a device reports to its neighbors.
   suspect_ms: Interval = 120,   // A device or a link that's quiet for this long is taken for dead.
   settle_ms: u16 = 40,          // A move has to look right for this long before it starts.
+  probation_ms: Probation = 0,  // A device that was taken for dead is avoided for this long.
 } where heartbeat_ms < suspect_ms, "heartbeat_ms must be less than suspect_ms"
 
 // How many times as long a device takes over its work.

@@ -191,6 +191,22 @@ test "settings that leave no time for a move are refused" with scenarios {
   })
 }
 
+test "a wrong standby or probation_ms is refused, even if the stages are pinned" with scenarios {
+  (setting, mistake) = each(
+    (`"standby": true, "timing": {"probation_ms": 3600001}`, "probation_ms"),
+    (`"timing": {"probation_ms": -1}`, "probation_ms"),
+    (`"standby": "yes"`, "standby"),
+    (`"standby": false, "timing": {"probation_ms": 3600000}`, ""),
+  )
+  command = each("home trace", "home trace --pinned")
+  with_files(() => {
+    write_file("home", home_json.replace(`"sensors"`, setting + `, "sensors"`))
+    result = run_command(command)
+    expect result.exit_code == if mistake == "" { 0 } else { 1 }
+    expect result.stderr.contains(mistake) and (result.stdout == "") == (mistake != "")
+  })
+}
+
 test "the least settings that are accepted keep a hold through a move" with scenarios {
   with_files(() => {
     write_brief_slowdown(`"resend_ms": 60, "silence_ms": 60`)

@@ -254,6 +254,7 @@ fn Node.beat(edit self, now: Time, slowdown: Slowdown) {
   @gossip.report(slowdown, now)
   if @policy is :adaptive {
     if @stuck_sample() is some(sample) { @gossip.complain(sample) }
+    @gossip.review_probation(now)
     view = @gossip.view(now)
     if @has_lasting_backlog(view, slowdown) { @restart_stages(now) }
     @review_placement(view, now)

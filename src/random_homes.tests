@@ -110,7 +110,11 @@ fn random_run(seed: Int, is_odd: Bool = false, ending: Str = "", is_guarded: Boo
   var rng = random.new(seed)
   var setup = random_setup(edit rng)
   if is_odd { setup = with_odd_settings(edit rng, setup) }
-  if is_guarded { setup.has_standby = true }
+  if is_guarded {
+    setup.has_standby = seed % 3 != 0
+    setup.timing.probation_ms = if seed % 3 == 1 { 0 } else { 60_000 }
+  }
+
   troubles = List.filled_by(rng.below(9), _ => random_trouble(edit rng, setup.layout))
   run_home(Home { setup, troubles }, random_play(edit rng) + ending, seed)
 }
@@ -188,11 +192,18 @@ test "once things settle the stages stay put, and the controls work if they can"
   if can_keep_up(run.home) { expect_last_puffs(run) }
 }
 
+test "neither probation nor standby keeps my controls from coming back" {
+  run = random_run(each(0..300), ending: calm_ending(), is_guarded: true)
+  expect run.outcome.moves.all(move => move.at < stormy_ms + 1000)
+  if can_keep_up(run.home) { expect_last_puffs(run) }
+}
+
 test "the controls come back even if that leaves some device with no idle time" {
   seed = each(0..150)
+  has_standby = each(false, true)
   var rng = random.new(seed)
   loop {
-    setup = random_setup(edit rng)
+    setup = Setup { ..random_setup(edit rng), has_standby }
     troubles = List.filled_by(rng.between(1, 8), _ => random_trouble(edit rng, setup.layout))
     home = Home { setup, troubles }
     if can_keep_up(home, idle_ms: 0) and not can_keep_up(home) {
