@@ -113,10 +113,20 @@ pub fn Gossip.merge(edit self, heartbeat: Heartbeat, now: Time) {
 
 // The latest copy is the one that has got furthest. A host that was cut off reports an old one.
 fn keep_latest(edit kept: Spares, heard: Spares) {
+  claim every i in 0..3 {
+    (kept[i] == (old kept)[i] or kept[i] == heard[i])
+      and is_as_far(kept[i], (old kept)[i])
+      and is_as_far(kept[i], heard[i])
+  }
+
   for i in 0..3 {
     spare = heard[i] else continue
     if not (kept[i] is some(other) and other.expected > spare.expected) { kept[i] = spare }
   }
+}
+
+spec fn is_as_far(one: Frozen<Worker>?, other: Frozen<Worker>?) -> Bool {
+  if other is some(rival) { one is some(spare) and spare.expected >= rival.expected }
 }
 
 fn Gossip.is_alive(self, device: DeviceId, now: Time) -> Bool {
@@ -200,6 +210,12 @@ pub fn Gossip.share_spare(edit self, stage: Stage, take worker: Worker) {
 
 // The latest copy of a stage, unless it's too far behind to resume from.
 pub fn Gossip.spare(self, stage: Stage, now: Time) -> Worker? {
+  claim match @spares[Int(stage)] {
+    some(kept) if kept.expected + @timing.resend_ms >= now =>
+      result is some(worker) and worker == kept
+    else => result is none
+  }
+
   spare = try @spares[Int(stage)]
   if now - spare.expected > @timing.resend_ms { return none }
   spare

@@ -311,6 +311,12 @@ fn Node.review_placement(edit self, view: View, now: Time) {
         and after.delay_ms < before.delay_ms
   }
 
+  // A device that knows it's on probation takes no stage by choice.
+  claim if is_healthy(old @setup, view, old @gossip.placement())
+      and view.on_probation.has(old @id) {
+    @gossip.placement() == old @gossip.placement()
+  }
+
   chosen = plan(@setup, view, @gossip.placement()) else {
     @wait = none
     if view.estimate(@setup, @gossip.placement()) is not none { @gossip.renew_tenures(now) }
@@ -349,6 +355,16 @@ fn Node.take_arriving_stages(edit self, chosen: Plan, view: View, now: Time) {
     from = (old @gossip).host(stage)
     if @gossip.host(stage) != from and view.is_alive(from) {
       (old @gossip).offered(stage) is some(worker) and @processor.worker(stage) == worker
+    }
+  }
+
+  // One that's taken from a dead host goes on from the spare, if there's one to resume from.
+  claim every stage: Stage {
+    from = (old @gossip).host(stage)
+    if @gossip.host(stage) != from
+        and not view.is_alive(from)
+        and (old @gossip).spare(stage, now) is some(worker) {
+      @processor.worker(stage) == worker
     }
   }
 
