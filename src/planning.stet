@@ -194,6 +194,17 @@ fn rescue(setup: Setup, view: View, current: Placement, before: Estimate?) -> Pl
     }
   }
 
+  // It only sends a stage to a device on probation if no other placement would do as well.
+  claim every other: Placement {
+    if is_at_home(setup, other)
+        and view.estimate(setup, other) returns some(rival)
+        and avoids_probation(view, current, other) {
+      result is some(chosen)
+        and (avoids_probation(view, current, chosen.placement)
+          or faults(setup, chosen.after) < faults(setup, rival))
+    }
+  }
+
   is_lossy = before?.quality == :lossy
   (placement, after) = try best_by(setup, view, other => {
     count = if is_lossy { count_receivers(current, other) } else { count_moves(current, other) }
@@ -242,7 +253,9 @@ fn best_by(
   claim if result is some((placement, estimate)) { view.estimate(setup, placement) == estimate }
   claim every other: Placement {
     if is_at_home(setup, other) and view.estimate(setup, other) returns some(rival) {
-      result is some((_, estimate)) and faults(setup, estimate) <= faults(setup, rival)
+      result is some((placement, estimate))
+        and (faults(setup, estimate), upheaval(placement).0)
+          <= (faults(setup, rival), upheaval(other).0)
     }
   }
 
@@ -251,7 +264,14 @@ fn best_by(
   for first in 0..count {
     for second in 0..count {
       for third in 0..count {
-        invariant is_best_before(setup, view, (first, second, third), best, best_rank.0)
+        invariant is_best_before(
+          setup,
+          view,
+          (first, second, third),
+          best,
+          (best_rank.0, best_rank.1.0),
+          upheaval,
+        )
 
         placement: Placement = [first, second, third]
         estimate = view.estimate(setup, placement) else continue
@@ -267,21 +287,26 @@ fn best_by(
   best
 }
 
-// No placement that's tried before `next` has lesser faults than `best`.
+// No placement that's tried before `next` has lesser faults than `best`, or as few and a lesser
+// first part of its upheaval.
 spec fn is_best_before(
   setup: Setup,
   view: View,
   next: (Int, Int, Int),
   best: (Placement, Estimate)?,
-  least: (Shortfall, Int),
+  least: ((Shortfall, Int), Bool),
+  upheaval: fn(Placement) -> (Bool, Int),
 ) -> Bool {
-  (if best is some((_, estimate)) { faults(setup, estimate) == least }) and every other: Placement {
-    if is_at_home(setup, other)
-        and (other[0], other[1], other[2]) < next
-        and view.estimate(setup, other) returns some(rival) {
-      best is not none and least <= faults(setup, rival)
+  (if best is some((placement, estimate)) {
+    (faults(setup, estimate), upheaval(placement).0) == least
+  })
+    and every other: Placement {
+      if is_at_home(setup, other)
+          and (other[0], other[1], other[2]) < next
+          and view.estimate(setup, other) returns some(rival) {
+        best is not none and least <= (faults(setup, rival), upheaval(other).0)
+      }
     }
-  }
 }
 
 // The groups of stages that can move together. Moving just one often adds more hops than it saves.
