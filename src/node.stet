@@ -24,8 +24,12 @@ pub type Message = frames(stage: Stage?, Window) | heartbeat(Frozen<Heartbeat>)
 // When a stage was resumed, and which device lost it.
 pub data Resumption { at: Time, from: DeviceId }
 
-// Every packet passes on the latest resumption that its sender knows of.
-pub data Packet { stamp: Stamp, resumption: Resumption?, message: Message }
+pub data Packet {
+  stamp: Stamp,
+  resumption: Resumption?,  // the latest that the sender knows of
+  is_just_started: Bool,    // whether the sender may not yet have heard where the stages are
+  message: Message,
+}
 
 // How a stage came to its new host, and with what that the gamer would otherwise have lost.
 pub type Arrival =
@@ -167,7 +171,12 @@ pub fn Node.receive(edit self, from: DeviceId, take packet: Packet, now: Time) {
   }
 
   match take packet.message {
-    :frames(stage, window) => if not @is_displaced(from, stage) { @take_in(stage, window, now) }
+    :frames(stage, window) => {
+      // A host that restarts just after its stages were resumed runs them afresh until it hears so.
+      // Its frames would end the holds that were saved.
+      if packet.is_just_started and @is_displaced(from, stage) { return }
+      @take_in(stage, window, now)
+    }
     :heartbeat(heartbeat) => {
       @gossip.merge(heartbeat, now)
       @run_own_stages()
@@ -175,8 +184,7 @@ pub fn Node.receive(edit self, from: DeviceId, take packet: Packet, now: Time) {
   }
 }
 
-// A host that restarts just after its stages were resumed may run them afresh until it hears so.
-// Its frames would end the holds that were saved.
+// Whether frames for `stage` come from a device that has lost the stage before it.
 fn Node.is_displaced(self, sender: DeviceId, stage: Stage?) -> Bool {
   @resumption?.from == sender
     and Stage.all.any(source => source.next() == stage and @gossip.host(source) != sender)
@@ -225,13 +233,14 @@ fn Node.send(edit self, to: DeviceId, take message: Message, now: Time) {
   packet = Packet {
     stamp: Stamp { sent_at: now, number: @sent[to], has_frames: message is :frames(_, _) },
     resumption: @resumption,
+    is_just_started: now - @started_at < @setup.timing.suspect_ms,
     message,
   }
 
   @outgoing.push(Envelope { from: @id, to, message: packet })
 }
 
-// That goes for the stages after a resumed one too, which are passed its backlog.
+// Any stage may have to catch up after a resumption, since the backlog is passed down the chain.
 fn Node.is_catching_up(self, stage: Stage?) -> Bool {
   stage is some(own)
     and @processor.worker(own) is some(worker)

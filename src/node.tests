@@ -58,3 +58,19 @@ test "a rescue isn't put off by a plan that keeps changing" {
 
   expect node.gossip.placement() == [pi; 3]
 }
+
+test "a press from a host that has lost its stage is still made, unless that host has just started" {
+  is_just_started = each(false, true)
+  var console = Node.boot(tv, Frozen.of(sample_setup()), [pi; 3], :adaptive, 0)
+  var window = Window.new(1)
+  window.add(Frame { at: 1000, signal: :controls([1000, none, none, none]) })
+  packet = Packet {
+    stamp: Stamp { sent_at: 1010, number: 1, has_frames: true },
+    resumption: Resumption { at: 1000, from: tablet },
+    is_just_started,
+    message: :frames(none, window),
+  }
+
+  console.receive(tablet, packet, 1013)
+  expect console.pad?.is_any_button_down() != is_just_started
+}
