@@ -22,3 +22,21 @@ sed -e '/"type": "slow"/d' -e '/"type": "crash"/d' \
 "$PROGRAM" lossy.json hour.csv > out
 grep -q '3600 intended, 3600 delivered, 0 too late, 0 missed, 0 unintended' out
 test "$(grep -c ' -> ' out)" = 3
+
+# The same hour, with standby and the longest probation, and the tablet cut off for 200 ms in every 5 s.
+# The stages leave it once, and no press is lost.
+sed '/"troubles"/,$d' "$home" > dropouts.json
+awk 'BEGIN {
+  print "\"standby\": true, \"timing\": {\"probation_ms\": 3600000}, \"troubles\": ["
+  split("chair pi adapter", others)
+  for (t = 10500; t < 3610000; t += 5000) for (i = 1; i <= 3; i++) {
+    printf "%s{\"from_ms\": %d, \"until_ms\": %d, ", comma, t, t + 200
+    print "\"fault\": {\"type\": \"loss\", \"between\": [\"tablet\", \"" others[i] "\"], \"percent\": 100}}"
+    comma = ","
+  }
+  print "]}"
+}' >> dropouts.json
+"$PROGRAM" dropouts.json hour.csv > out
+grep -q '3600 intended, 3600 delivered, 0 too late, 0 missed, 0 unintended' out
+test "$(grep -c ' -> ' out)" = 3
+test "$(grep -c ' resumed' out)" = 3
