@@ -5,6 +5,11 @@
   its stages are taken has to start them afresh. They're ignored by any device that has heard of the
   resume. But if the host restarts within a few ms after it, they can outrun that news and end a hold,
   against rule 9. That was 4 of 2,320 random restarts in the 60 ms after a resume.
+- **Does a hold that begins during the outage count as one that a crash mustn't cost?** We say no, by rule
+  3. It's discarded if it's late. In the example's home, that's any press in about 200 ms after a crash.
+- **Should a stage resume on a device with no idle time?** We say yes, as the ticket does, but it never
+  catches up there. Holds survive, but new presses are late until no button is down, and the backlog is
+  dropped with any half-finished gesture.
 - **If a rescue has to use a device on probation, should it send it as few stages as it can?** We say no.
   The ticket prefers to send "no stage", and one stage there is as exposed to a dropout as three.
 
@@ -78,6 +83,9 @@
 - A device that the console has taken for dead is on probation until the console has heard of it again
   for `probation_ms`. Each death starts that over, and a console that restarts forgets it. No voluntary
   move goes to such a device, and probation alone moves no stage off one.
+- The console judges who is dead at its heartbeats. So one that's cut off puts all the others on probation.
+- A move that would only lower the delay of an overloaded or late placement avoids probation, as a
+  voluntary one does.
 - `--pinned` ignores `standby` and `probation_ms`, but refuses a wrong value.
 - A delivered press is cut short if it comes up before its `ms` plus its `meant`, or before the trace's
   last row if it's meant "to end". The summary counts those.

@@ -3,8 +3,8 @@
 A gamer plays with a breath switch and a head tracker. Their signals pass through three stages,
 *smoothing*, *recognition* and *mapping*, on small computers around the home. This program simulates
 those computers as they choose where each stage runs, hand stages over when one of them struggles,
-and restart the stages of one that dies. It then compares the presses that were intended with those
-that were delivered.
+and restart or resume the stages of one that dies. It then compares the presses that were intended with
+those that were delivered.
 
     stet build -o tmp/handover
     tmp/handover examples/home.json examples/play.csv
@@ -47,6 +47,7 @@ until the next row. Positive is a puff, right and up.
 | `sensors`, `console` | The device that reads both sensors, and the final device, which acts as the game pad. |
 | `profile.bindings` | A `button` and its `gesture`: `short`, `double` or `long`, then `puff`, `sip`, `left`, `right`, `up` or `down`. A button is down while its gesture lasts, or `until` another gesture. |
 | the rest of `profile` | `sample_ms` (10), `smoothing_ms` (40), and a `threshold`, `long_ms` and `gap_ms` for `breath` (40, 400, 200) and for `head` (30, 150, 200). |
+| `standby` (false) | Whether a dead host's stages resume from a copy, or else restart. |
 | `troubles` | Each has `from_ms`, optionally `until_ms`, and a `fault` whose `type` is `slow` (`device`, `times`), `crash` (`device`) or `loss` (`between`, `percent`). |
 | `timing.late_ms` (150) | The pad discards a press that's older than this. |
 | `timing.silence_ms` (250) | The pad releases every button after this long with nothing new. |
@@ -55,10 +56,29 @@ until the next row. Positive is a puff, right and up.
 | `timing.heartbeat_ms` (20) | How often a device reports to its neighbors. |
 | `timing.suspect_ms` (120) | A device or a link that's quiet for this long is taken for dead. Lossy links get longer. |
 | `timing.settle_ms` (40) | A voluntary move has to be called for this long before it's made. A rescue waits as long, but may change meanwhile. |
+| `timing.probation_ms` (0) | How long the stages avoid a device that has come back from the dead, up to 3,600,000. |
 
 A move takes time, so a home is refused, even with `--pinned`, if its `resend_ms` or `silence_ms` is less
 than twice the sum of `heartbeat_ms` and `sample_ms`. That's 60 by default. Slow or relayed links can
 need more, or a move will end a hold.
+
+## Devices that die or drop out
+**With `standby`,** a dead host's stages are rescued at the same moment and to the same place as without.
+But each goes on from the latest copy that its new host has heard of, and catches up on the samples since.
+Its state reads `resumed`, or `resumed, with fire held`. Holds, latches and half-finished gestures survive.
+A release during the outage is made, and a press is made or discarded by its age, even if it starts a hold.
+- The silence comes first. If no new frame has reached the pad by then, it lets go, and those presses stay
+  up. In the example's home with no loss, no crash of the tablet has come to that, though the margin can be
+  under 10 ms. With its 10% loss, about 1 crash in 100 does.
+- With no copy, or one that's more than `resend_ms` behind, the stage is `restarted`. A host that restarts
+  before its stages are taken also starts them afresh.
+
+**With `probation_ms`,** a device that the console has taken for dead is on probation until the console has
+heard of it again for that long. Each further death starts that over, and a console that restarts forgets
+it. No voluntary move goes to such a device. A rescue only sends it a stage if no other placement would be
+as good on being in time, overload and sound links. Probation alone moves no stage off a device.
+
+`--pinned` ignores both settings.
 
 ## Links that lose messages
 A link is *lossy* while it steadily loses three quarters of its messages or more, and *sound* if it
@@ -85,6 +105,10 @@ Every device follows the rules in src/node.stet, and there is no leader.
 - **Moving.** The old host keeps running the stage, and puts a copy of it in every heartbeat. The new
   host starts from whichever copy gets through, and the old one stops when it hears so. If that news
   never gets out, the old host renews its claim to the stage (src/gossip.stet).
+- **Resuming.** With standby, every heartbeat has a spare copy of its sender's stages, and every message
+  of frames has a reserve of older ones, which is only read to catch up after a resume.
+- **Probation.** The console keeps each device's standing (src/probation.stet), and its heartbeats tell
+  the others who is on probation.
 - **One press.** A press is identified by the sample that completed its gesture, so two copies of a
   stage name it alike, and the pad takes it once (src/pad.stet). A stage that has restarted or missed
   samples lets go, and waits for quiet before it trusts a gesture (src/stages.stet).
@@ -107,17 +131,23 @@ The proofs are about calls that return. They don't rule out a panic: indexes, ov
 That the console hands the pad every frame, and ticks every millisecond, is only tested.
 
 **Nothing is invented** (src/any_history.stet). Let the three stages be started, copied and stopped
-anywhere at any time, and their messages be lost, repeated and reordered. Every frame for the pad still
-asks either nothing of a button, or the very press that stages which missed nothing would hold at that
-sample. This is proved of the real `Worker`, with its smoother, recognizer and mapper. It's only tested
-that a device does nothing else with its workers, and that the stages which miss nothing make the
-presses that the report calls intended.
+anywhere at any time, and their messages be lost, shortened, repeated and reordered. That covers
+resuming from a copy of any age. Every frame for the pad still asks either nothing of a button, or the
+very press that stages which missed nothing would hold at that sample. This is proved of the real
+`Worker`, with its smoother, recognizer and mapper. It's only tested that a device does nothing else
+with its workers, and that the stages which miss nothing make the presses that the report calls
+intended.
 
 **A move keeps the state.** A device that takes a stage from a host that it believes alive starts from
 the copy in that host's latest report, and never afresh. A stage takes the sample that it expects if
 that's in its inbox, in order, and then forgets nothing. It's only tested that the host offers a true
 copy, that heartbeats deliver it, that the samples get there soon enough for a hold to last, and that a
 running stage isn't given up to a device with an outdated claim.
+
+**So does resuming.** A device that takes a stage from a host that it believes dead starts from the spare
+that it has kept, if that's at most `resend_ms` behind. Of two spares, it keeps the one that has got
+further. It's only tested that hosts share true spares, that each one that's heard is considered, and that
+the stage then catches up in time.
 
 **Choosing** (src/planning.stet), going by what the device has heard:
 - A placement has an estimate exactly when its devices are alive and able, and its links work. The delay
@@ -133,6 +163,14 @@ running stage isn't given up to a device with an outdated claim.
   they are in such a one, or the plan is for one.
 - Unless it's for being in time, no placement is kept or planned while another has less overload.
 - If there's a way round, the stages are on no lossy link, or the plan is for a placement that's on none.
+- All of that holds whoever is on probation. So probation never stops a plan that would bring the controls
+  back, and is never a plan's only reason. No voluntary move sends a stage to a device on probation. The
+  search for a rescue only picks one if every placement that avoids them is worse on being in time,
+  overload or links.
+
+**A device's standing** (src/probation.stet). Being taken for dead starts probation over, and nothing else
+starts it. It ends at the first review that's `probation_ms` after the device was heard of again. That the
+console reviews it at every heartbeat, and that the others hear, is only tested.
 
 That what a device has heard is true, including which links are lossy, and that plans get carried out,
 are only tested.
@@ -141,7 +179,13 @@ are only tested.
 
 ## What's only tested
 - That those parts add up: in 1,000 runs with random homes, play, crashes, slowdowns and lost messages,
-  no press is doubled, unintended, late or stuck.
+  no press is doubled, unintended, late or stuck. Nor is one in 600 more with standby, probation or both,
+  and in 300 such runs the controls come back.
+- That with standby a death costs no hold in the example's home without loss, at each of 700 moments around
+  two moves. In 150 random homes with a `late_ms` and `silence_ms` of 600, that it costs no hold or gesture
+  if a host dies, or is cut off and comes back, and in at least 20 if a second one dies.
+- That standby changes nothing until a host is taken for dead, nor the first move of that rescue, in 300
+  random runs.
 - That held buttons and half-finished gestures survive a move, also with a fifth of all messages lost:
   at any moment of a sample game, and in 250 random homes whose devices keep slowing down. Those homes
   have a `late_ms` of 500 and a `suspect_ms` of 240, since a long backlog or a device that's taken for
