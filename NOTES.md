@@ -1,17 +1,13 @@
 # Notes
 
 ## Open questions about the spec
-- **Should a host's first frames after a restart be held back?** We say no, since one that restarts before
-  its stages are taken has to start them afresh. They're ignored by any device that has heard of the
-  resume. But if the host restarts within a few ms after it, they can outrun that news and end a hold,
-  against rule 9. That was 4 of 2,320 random restarts in the 60 ms after a resume.
-- **Does a hold that begins during the outage count as one that a crash mustn't cost?** We say no, by rule
-  3. It's discarded if it's late. In the example's home, that's any press in about 200 ms after a crash.
-- **Should a stage resume on a device with no idle time?** We say yes, as the ticket does, but it never
-  catches up there. Holds survive, but new presses are late until no button is down, and the backlog is
-  dropped with any half-finished gesture.
-- **If a rescue has to use a device on probation, should it send it as few stages as it can?** We say no.
-  The ticket prefers to send "no stage", and one stage there is as exposed to a dropout as three.
+- **Should a charge outlast the silence?** We say no. The ticket asks for the whole `hold_ms` "whatever
+  becomes of the stages", but it doesn't name rule 2, and SPEC.md has that rule too. So if the pad hears
+  nothing new for `silence_ms`, as when a host dies with `--pinned`, a charge ends with every other press,
+  and the report says "released by silence". To have it last, rule 2 needs an exception: a button could
+  then be down for up to 65 s with no way for the gamer to release it.
+- **Should a press that's too late end the charge before it?** We say yes. A new press "still" ends the
+  last one, and a discarded one always has. The button then stays up.
 
 ## Rules that must always hold
 1. One gesture of mine never becomes two presses, and nothing is pressed that I didn't ask for.
@@ -29,6 +25,9 @@
    before the silence.
 10. Resuming never doubles a press, or makes one that I didn't ask for.
 11. Probation never keeps my controls from coming back.
+12. A button with `hold_ms` stays down for that long, unless I press it again. Rule 2 comes first, and a
+    console that dies holds nothing.
+13. `hold_ms` never adds, drops or delays a press.
 
 ## Other rules that a user would notice
 - An intended press is one that the three stages would make on one perfect machine. Its delay counts from
@@ -57,7 +56,7 @@
 - A device with exactly `sample_ms` of work never works off a backlog. If the estimate is in time, yet
   every frame has been late for 250 ms, it restarts its stages as soon as no button is down. The report
   doesn't list that, and `--pinned` turns it off. So there a latch can keep other presses late until it's
-  released.
+  released. A button that's only still down for its `hold_ms` isn't waited for, by rule 13.
 - Stages on one device take turns. The estimate leaves out any wait for a turn.
 - Frames only cross direct links. Heartbeats, and the copies of stages in them, are relayed.
 - A device that's cut off is treated as dead. One that restarts remembers nothing, and counts no link as
@@ -78,15 +77,22 @@
   that's more than `resend_ms` behind, it's restarted. So is one whose host restarts before it's taken.
 - A copy is as far behind as the first sample that it lacks is old, and the latest copy is the one that has
   got furthest. Until they've caught up after a resume, the stages may fall `silence_ms` further behind.
+- A hold that begins during an outage is discarded if it's late, like any press, even with standby.
+- A stage resumes even on a device with no idle time, though it never catches up there.
 - Standby adds no messages but the samples that are caught up on, and changes no report unless a host is
   taken for dead.
 - A device that the console has taken for dead is on probation until the console has heard of it again
   for `probation_ms`. Each death starts that over, and a console that restarts forgets it. No voluntary
   move goes to such a device, and probation alone moves no stage off one.
+- A rescue that has to use a device on probation doesn't try to send it fewer stages.
 - The console judges who is dead at its heartbeats. So one that's cut off puts all the others on probation.
 - A move that would only lower the delay of an overloaded or late placement avoids probation, as a
   voluntary one does.
 - `--pinned` ignores `standby` and `probation_ms`, but refuses a wrong value.
+- A binding's `hold_ms` counts from when its press goes down at the console. The gesture, the latch or
+  `shortest_ms` may keep it down for longer, but a latch that's released sooner waits for it.
+- `meant` is raised to `hold_ms`, but never past that button's next intended press, and "to end" stays so.
+  "Released early" and "cut short" go by that, and "too briefly" by `shortest_ms` alone.
 - A delivered press is cut short if it comes up before its `ms` plus its `meant`, or before the trace's
   last row if it's meant "to end". The summary counts those.
 - A hold that an outage has ended doesn't come back. The gamer has to repeat the gesture.
@@ -95,13 +101,14 @@
 - A press in a frame that a later one has overtaken is made as a tap. If that frame is older than
   `late_ms`, it isn't read, and the press is reported as missed.
 - A press never waits for the last one to be noticed. A new press of a button, or the silence, ends its
-  last press at once, even before `shortest_ms`. So of two taps in one message, a game may see one.
+  last press at once, even before `shortest_ms` or `hold_ms`. So of two taps in one message, a game may
+  see one.
 - A push starts at its threshold, and ends below half of it. A short gesture counts when it ends, or
   `gap_ms` later if that direction's double is bound. Lengths are rounded up to whole samples.
 - A button has one gesture, and a gesture one button, though it may also release latches. Repeating a
   latch's gesture presses its button again. If a latch's two gestures coincide, it latches.
 - The sensors are at rest before the trace's first row, and keep its last row's levels until any gesture
-  has had time to finish and to reach the pad. Then they stop, and the silence releases whatever is
-  still down.
+  has had time to finish and to reach the pad, and then for the home's longest `hold_ms`. Then they stop,
+  and the silence releases whatever is still down.
 - Where troubles overlap, the worst applies. A slow device still sends its heartbeats on time.
 - Times in the files go up to 2^32 - 1 ms, and costs, delays, waits and slowdowns to 65,535.
