@@ -72,6 +72,9 @@ A release during the outage is made, and a press is made or discarded by its age
   under 10 ms. With its 10% loss, about 1 crash in 100 does.
 - With no copy, or one that's more than `resend_ms` behind, the stage is `restarted`. A host that restarts
   before its stages are taken also starts them afresh.
+- **Beware of resuming on a device with no idle time,** one with exactly `sample_ms` of work. The stage never
+  catches up there. Holds survive, but new presses are late until no button is down. The backlog is then
+  dropped, and any half-finished gesture with it.
 
 **With `probation_ms`,** a device that the console has taken for dead is on probation until the console has
 heard of it again for that long. Each further death starts that over, and a console that restarts forgets
@@ -97,6 +100,11 @@ loss, a lost message adds 2 and one that arrives takes off 3. At 20 the link is 
 lossy. For health it's the other way round, and a second's worth of heartbeats makes the link sound
 again. One outage, or a restart, only puts a link in doubt. A link that's out of use carries nothing but
 heartbeats, so with a `heartbeat_ms` above about 100 the times above can be missed.
+
+## A known fault
+With standby, a host that restarts within a few ms after its stages were resumed can end a hold, against
+rule 9 in NOTES.md. It runs the stages afresh, and its first frames can outrun the news of the resume. That
+happened in 4 of 2,320 random restarts in the 60 ms after a resume.
 
 ## How it works
 Every device follows the rules in src/node.stet, and there is no leader.
