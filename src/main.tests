@@ -207,6 +207,19 @@ test "a wrong standby or probation_ms is refused, even if the stages are pinned"
   })
 }
 
+test "a wrong hold_ms is refused, even if the stages are pinned" with scenarios {
+  value = each("0", "65536", "-1", "1.5", `"1500"`, "true", "1", "65535")
+  command = each("home trace", "home trace --pinned")
+  with_files(() => {
+    write_file("home", home_json.replace(`"jump",`, `"jump", "hold_ms": ` + value + ","))
+    result = run_command(command)
+    is_wrong = value != "1" and value != "65535"
+    expect result.exit_code == if is_wrong { 1 } else { 0 }
+    expect result.stderr.contains("hold_ms") == is_wrong and (result.stdout == "") == is_wrong
+    expect result.stderr.contains("must be 1 to 65535") == ["0", "65536", "-1"].has(value)
+  })
+}
+
 test "the least settings that are accepted keep a hold through a move" with scenarios {
   with_files(() => {
     write_brief_slowdown(`"resend_ms": 60, "silence_ms": 60`)

@@ -3,9 +3,16 @@ import json { Json }
 import ./gestures { Gesture, Sightings }
 import ./signals { Time }
 
+pub type Hold = Int where 1 <= it <= 65_535  // in milliseconds
+
 // A button is down while its gesture lasts. With `until`, it's latched: it stays down until that
 // other gesture is made. There are no toggles, since one missed gesture would reverse all the rest.
-pub data Binding is Json { button: Text, gesture: Gesture, until: Gesture? = none }
+pub data Binding is Json {
+  button: Text,
+  gesture: Gesture,
+  until: Gesture? = none,
+  hold_ms: Hold? = none,  // The pad keeps each press down for this long, whatever the stages say.
+}
 
 // For each binding, the press that should be down. A press is identified by the time of the sample
 // that completed its gesture, which is the same on whichever device works it out.

@@ -112,7 +112,7 @@ pub fn Node.boot(
     samples: Window.new(window_size(setup)),
     timely_sample: now,
     pad: if id == setup.layout.console {
-      Pad.new(limits, setup.profile.bindings.size, now)
+      Pad.new(limits, setup.profile.holds_ms(), now)
     } else {
       none
     },

@@ -22,6 +22,7 @@ pub data Press { intended_at: Time, arrived_at: Time, fate: Fate }
 // One button, and every press that has reached it since the pad was switched on.
 pub type Button {
   pub readonly late_ms: u16,
+  pub readonly hold_ms: u16,  // A press lasts this long, even if no frame asks for it any more.
   pub readonly started_at: Time,
   pub readonly presses: List<Press> = [],
   is_wanted: Bool = false,
@@ -99,11 +100,13 @@ spec fn Button.is_due(self, now: Time, shortest_ms: u16) -> Bool {
     and press.fate is :held
     and not @is_wanted
     and now - press.arrived_at >= shortest_ms
+    and now - press.arrived_at >= @hold_ms
 }
 
 fn Button.let_go_if_due(edit self, now: Time, shortest_ms: u16) {
   latest = @presses.last() else return
-  if not @is_wanted and now - latest.arrived_at >= shortest_ms { @release(now, :let_go) }
+  if @is_wanted or now - latest.arrived_at < shortest_ms { return }
+  if now - latest.arrived_at >= @hold_ms { @release(now, :let_go) }
 }
 
 pub type Pad {
@@ -117,11 +120,12 @@ pub type Pad {
     @limits == old @limits and @buttons.size == old @buttons.size
   }
 
-pub fn Pad.new(limits: Limits, button_count: Size, now: Time) -> Pad {
-  claim result.limits == limits and result.buttons.size == button_count
+// There's a button for each of `holds_ms`.
+pub fn Pad.new(limits: Limits, holds_ms: [u16], now: Time) -> Pad {
+  claim result.limits == limits and result.buttons.size == holds_ms.size
   claim every button in result.buttons { button.started_at == now and button.presses.is_empty() }
 
-  buttons = List.filled(button_count, Button { late_ms: limits.late_ms, started_at: now })
+  buttons = holds_ms.map(hold_ms => Button { late_ms: limits.late_ms, hold_ms, started_at: now })
   Pad { limits, buttons, heard_at: now }
 }
 
@@ -213,6 +217,7 @@ pub fn Pad.tick(edit self, now: Time) {
   // Time alone presses nothing.
   claim every i, button in old @buttons { @buttons[i].presses.size == button.presses.size }
 
+  // The silence comes before `hold_ms`, or a button could stick.
   if now - @heard_at >= @limits.silence_ms { return @release_all(now, :silence) }
   for i in 0..@buttons.size { @buttons[i].let_go_if_due(now, @limits.shortest_ms) }
 }

@@ -44,6 +44,9 @@ fn Profile.tuning(self, direction: Direction) -> Tuning {
   }
 }
 
+// For each binding, its `hold_ms`, or 0 if it has none.
+pub fn Profile.holds_ms(self) -> List<u16> { @bindings.map(binding => u16(binding.hold_ms else 0)) }
+
 // The sample by which any gesture that the trace started has finished.
 pub fn Profile.last_sample(self, last_change: Time) -> Time {
   longest = [@breath, @head].map(sensor => max(sensor.long_ms, sensor.gap_ms)).max()

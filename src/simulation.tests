@@ -408,3 +408,19 @@ test "a device with no idle time doesn't stay behind for good, and my hold ends 
   expect outcome.presses[jump]
     == [Press { intended_at: 3330, arrived_at: 3348, fate: :released(3388, :let_go) }]
 }
+
+test "the sensors are read for longer by exactly the longest hold_ms" {
+  var setup = sample_setup()
+  signals = Trace.parse(play)
+  plain = last_reading(setup, signals)
+  setup.profile.bindings[reload].hold_ms = 1234
+  setup.profile.bindings[aim].hold_ms = 77
+  expect last_reading(setup, signals) == plain + 1234
+}
+
+test "the last press has its time, even with the longest hold_ms" {
+  var setup = sample_setup()
+  setup.profile.bindings[jump].hold_ms = 65_535
+  outcome = simulate_home(Home { setup, troubles: [] }, Trace.parse(play), Options {})
+  expect outcome.fates(jump) == [:released(2130 + 65_535, :let_go)] and outcome.is_flawless()
+}
