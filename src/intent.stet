@@ -26,5 +26,16 @@ pub fn intended_presses(profile: Profile, signals: Trace) -> List<List<Intent>> 
     }
   }
 
+  for button, hold_ms in profile.holds_ms() { lengthen(edit intents[button], hold_ms) }
   intents
+}
+
+// Has each of one button's presses last for `hold_ms`, unless the next one comes first.
+fn lengthen(edit presses: List<Intent>, hold_ms: u16) {
+  for i in 0..presses.size {
+    until = presses[i].until else continue
+    var charged_at = presses[i].at + hold_ms
+    if presses.get(i + 1) is some(next) { charged_at = min(charged_at, next.at) }
+    presses[i].until = max(until, charged_at)
+  }
 }

@@ -33,6 +33,25 @@ test "a short gesture at the very end of the trace counts, however long the gap 
   expect intended_presses(profile, signals) == [[Intent { at: 1130, until: 1140 }], []]
 }
 
+test "hold_ms lengthens a press as far as the next one, but not one that's meant to the end" {
+  (hold_ms, first_until) = each((1, 630), (400, 630), (401, 631), (800, 1030), (65_535, 1030))
+  until = Gesture { shape: :short, direction: :sip }
+  profile = Profile {
+    bindings: [
+      Binding { button: "run", gesture: puff(:short), until, hold_ms },
+      Binding { button: "duck", gesture: until },
+    ],
+  }
+
+  signals = Trace.parse(
+    "ms,breath,turn,nod\n100,80,0,0\n200,0,0,0\n500,-80,0,0\n600,0,0,0\n900,80,0,0\n1000,0,0,0\n"
+  )
+  expect intended_presses(profile, signals) == [
+    [Intent { at: 230, until: first_until }, Intent { at: 1030 }],
+    [Intent { at: 630, until: 640 }],
+  ]
+}
+
 type Length = Int where 1 <= it <= 8
 
 // A puff, and the quiet after it, in samples.

@@ -1,0 +1,212 @@
+// Whole reports, from the files on, of a small home whose buttons have a `hold_ms`.
+import ./comparison { compare }
+import ./home { Home }
+import ./intent { intended_presses }
+import ./node { Policy }
+import ./report { report }
+import ./signals { Trace }
+import ./simulation { Options, simulate_home }
+
+const bow = `{"button": "bow", "gesture": "short puff", "hold_ms": 1500}`
+const tablet_dies = `{"from_ms": 2000, "fault": {"type": "crash", "device": "tablet"}}`
+
+// The stages start on the tablet, and the console can run them too.
+fn report_of(bindings: [Str], rows: Str, trouble: Str = "", policy: Policy = :adaptive) -> Text {
+  home = Home.parse("""
+    \{
+      "devices": [
+        \{"name": "chair"},
+        \{"name": "tablet", "smoothing_ms": 1, "recognition_ms": 1, "mapping_ms": 1},
+        \{"name": "pc", "smoothing_ms": 2, "recognition_ms": 2, "mapping_ms": 2}
+      ],
+      "links": [
+        \{"between": ["chair", "tablet"], "delay_ms": 2},
+        \{"between": ["tablet", "pc"], "delay_ms": 2},
+        \{"between": ["chair", "pc"], "delay_ms": 4}
+      ],
+      "sensors": "chair",
+      "console": "pc",
+      "profile": \{"bindings": [{bindings.join(",")}]},
+      "troubles": [{trouble}]
+    }
+    """)
+  signals = Trace.parse("ms,breath,turn,nod\n0,0,0,0\n{rows}")
+  outcome = simulate_home(home, signals, Options { policy })
+  verdicts = compare(intended_presses(home.setup.profile, signals), outcome.presses)
+  report(home.setup, outcome, verdicts, signals.last_change())
+}
+
+test "one puff charges a shot, and other buttons aren't affected" {
+  bindings = [
+    bow,
+    `{"button": "jump", "gesture": "short up"}`,
+    `{"button": "dodge", "gesture": "short left", "hold_ms": 20}`,
+  ]
+  rows = "500,80,0,0\n620,0,0,0\n1000,0,0,70\n1100,0,0,0\n1400,0,-60,0\n1500,0,0,0\n3000,80,0,0\n3120,0,0,0\n"
+  expect report_of(bindings, rows) == """
+    Stages
+    ms  stage        from  to      estimate  state
+     0  smoothing    -     tablet
+     0  recognition  -     tablet
+     0  mapping      -     tablet
+
+    Presses
+      ms  gesture     button  delay  meant  held  result
+     650  short puff  bow         7   1500  1500  delivered
+    1130  short up    jump        7     10    40  delivered
+    1530  short left  dodge       7     20    40  delivered
+    3150  short puff  bow         7   1500  1500  delivered
+
+    Presses:  4 intended, 4 delivered, 0 too late, 0 missed, 0 unintended
+    Delay:    median 7 ms, 95th percentile 7 ms, worst 7 ms
+    Messages: 2870 sent, 0 lost
+
+    """
+}
+
+test "a gesture that lasts longer keeps its button down for longer" {
+  bindings = [`{"button": "fire", "gesture": "long sip", "hold_ms": 1000}`]
+  rows = "500,-70,0,0\n1200,0,0,0\n3000,-70,0,0\n5500,0,0,0\n"
+  expect report_of(bindings, rows, policy: :pinned) == """
+    Stages
+    ms  stage        from  to      estimate  state
+     0  smoothing    -     tablet
+     0  recognition  -     tablet
+     0  mapping      -     tablet
+
+    Presses
+      ms  gesture   button  delay  meant  held  result
+     910  long sip  fire        7   1000  1000  delivered
+    3410  long sip  fire        7   2110  2110  delivered
+
+    Presses:  2 intended, 2 delivered, 0 too late, 0 missed, 0 unintended
+    Delay:    median 7 ms, 95th percentile 7 ms, worst 7 ms
+    Messages: 3810 sent, 0 lost
+
+    """
+}
+
+test "a new press ends the charge, and gets its own" {
+  bindings = [bow]
+  rows = "500,80,0,0\n620,0,0,0\n1200,80,0,0\n1320,0,0,0\n4000,80,0,0\n4120,0,0,0\n"
+  expect report_of(bindings, rows) == """
+    Stages
+    ms  stage        from  to      estimate  state
+     0  smoothing    -     tablet
+     0  recognition  -     tablet
+     0  mapping      -     tablet
+
+    Presses
+      ms  gesture     button  delay  meant  held  result
+     650  short puff  bow         7    700   700  delivered
+    1350  short puff  bow         7   1500  1500  delivered
+    4150  short puff  bow         7   1500  1500  delivered
+
+    Presses:  3 intended, 3 delivered, 0 too late, 0 missed, 0 unintended
+    Delay:    median 7 ms, 95th percentile 7 ms, worst 7 ms
+    Messages: 3370 sent, 0 lost
+
+    """
+}
+
+test "a latch that's released sooner comes up when hold_ms is over" {
+  bindings = [`{"button": "run", "gesture": "short up", "until": "short down", "hold_ms": 1200}`]
+  rows = "300,0,0,70\n400,0,0,0\n800,0,0,-70\n900,0,0,0\n2500,0,0,70\n2600,0,0,0\n5000,0,0,-70\n5100,0,0,0\n"
+  expect report_of(bindings, rows) == """
+    Stages
+    ms  stage        from  to      estimate  state
+     0  smoothing    -     tablet
+     0  recognition  -     tablet
+     0  mapping      -     tablet
+
+    Presses
+      ms  gesture   button  delay  meant  held  result
+     430  short up  run         7   1200  1200  delivered
+    2630  short up  run         7   2500  2500  delivered
+
+    Presses:  2 intended, 2 delivered, 0 too late, 0 missed, 0 unintended
+    Delay:    median 7 ms, 95th percentile 7 ms, worst 7 ms
+    Messages: 3710 sent, 0 lost
+
+    """
+}
+
+test "a charge outlasts stages that restart, though a plain hold doesn't" {
+  bindings = [bow, `{"button": "left", "gesture": "long left"}`]
+  rows = "1000,0,-60,0\n1500,80,-60,0\n1620,0,-60,0\n3500,0,0,0\n4000,80,0,0\n4120,0,0,0\n"
+  expect report_of(bindings, rows, tablet_dies) == """
+    Stages
+      ms  stage        from    to      estimate      state
+       0  smoothing    -       tablet
+       0  recognition  -       tablet
+       0  mapping      -       tablet
+    2160  smoothing    tablet  pc      broken -> 10  restarted
+    2160  recognition  tablet  pc      broken -> 10  restarted
+    2160  mapping      tablet  pc      broken -> 10  restarted
+
+    Presses
+      ms  gesture     button  delay  meant  held  result
+    1150  long left   left        7   2380  1053  delivered, released early
+    1650  short puff  bow         7   1500  1500  delivered
+    4150  short puff  bow        10   1500  1500  delivered
+
+    Presses:  3 intended, 3 delivered (1 cut short), 0 too late, 0 missed, 0 unintended
+    Delay:    median 7 ms, 95th percentile 10 ms, worst 10 ms
+    Messages: 2422 sent, 0 lost
+
+    """
+}
+
+test "a charge outlasts a move, and the end of the trace" {
+  bindings = [bow, `{"button": "fire", "gesture": "long sip", "hold_ms": 3000}`]
+  rows = "1000,80,0,0\n1120,0,0,0\n2600,-70,0,0\n3200,0,0,0\n"
+  slowdown =
+    `{"from_ms": 1500, "until_ms": 4000, "fault": {"type": "slow", "device": "tablet", "times": 5}}`
+  expect report_of(bindings, rows, slowdown) == """
+    Stages
+      ms  stage        from    to      estimate          state
+       0  smoothing    -       tablet
+       0  recognition  -       tablet
+       0  mapping      -       tablet
+    1560  recognition  tablet  pc      overloaded -> 13  carried
+    1560  mapping      tablet  pc      overloaded -> 13  carried
+    1620  smoothing    tablet  pc      13 -> 10          carried
+    4040  smoothing    pc      tablet  10 -> 7           carried
+    4040  recognition  pc      tablet  10 -> 7           carried
+    4040  mapping      pc      tablet  10 -> 7           carried
+
+    Presses
+      ms  gesture     button  delay  meant  held  result
+    1150  short puff  bow         7   1500  1500  delivered
+    3010  long sip    fire       10   3000  3000  delivered
+
+    Presses:  2 intended, 2 delivered, 0 too late, 0 missed, 0 unintended
+    Delay:    median 7 ms, 95th percentile 10 ms, worst 10 ms
+    Messages: 3420 sent, 0 lost
+
+    """
+}
+
+test "the silence ends a charge if the stages never come back, and the report says so" {
+  printed = report_of([bow], "1500,80,0,0\n1620,0,0,0\n", tablet_dies, :pinned)
+  expect printed.contains(
+    "1650  short puff  bow         7   1500   590  delivered, released by silence\n"
+  )
+  expect printed.contains(" 1 delivered (1 cut short), ")
+}
+
+test "a console that dies holds nothing, and doesn't press again when it's back" {
+  restart = `{"from_ms": 2000, "until_ms": 2010, "fault": {"type": "crash", "device": "pc"}}`
+  printed = report_of([bow], "1500,80,0,0\n1620,0,0,0\n", restart)
+  expect printed.contains("  1500   343  delivered, released as the console died\n")
+  expect printed.contains(" 1 delivered (1 cut short), 0 too late, 0 missed, 0 unintended\n")
+}
+
+test "a hold that the stages lose is released early just if it's meant to outlast its charge" {
+  (let_go_at, result) =
+    each((2500, "1500  1500  delivered"), (3500, "2380  1500  delivered, released early"))
+  left = `{"button": "left", "gesture": "long left", "hold_ms": 1500}`
+  printed = report_of([left], "1000,0,-60,0\n{let_go_at},0,0,0\n", tablet_dies)
+  expect printed.contains("  {result}\n")
+  expect printed.contains("1 cut short") == (let_go_at == 3500)
+}
