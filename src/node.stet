@@ -285,11 +285,13 @@ fn Node.share_spares(edit self) {
 const stuck_ms = 250
 
 // The pad's latest sample, if every frame has been late for a while. A button that's down comes
-// first, since dropping a backlog would release it.
+// first, since dropping a backlog would release it. But that doesn't release a charge, and waiting
+// for one would let `hold_ms` make other presses late.
 fn Node.stuck_sample(self) -> Time? {
   pad = try @pad
   newest = try pad.newest_sample
-  if newest - @timely_sample >= stuck_ms and not pad.is_any_button_down() { newest } else { none }
+  is_stuck = newest - @timely_sample >= stuck_ms
+  if is_stuck and not pad.is_any_button_down_unaided() { newest } else { none }
 }
 
 // A device with exactly `sample_ms` of work keeps up, but never catches up. So a backlog from a

@@ -26,6 +26,7 @@ pub type Button {
   pub readonly started_at: Time,
   pub readonly presses: List<Press> = [],
   is_wanted: Bool = false,
+  is_prolonged: Bool = false,  // The latest press would have come up, but for `hold_ms`.
 }
   // No gesture is pressed twice.
   claim every i in 0..@presses.size {
@@ -87,6 +88,7 @@ fn Button.press_if_new(edit self, wanted: Time?, now: Time) {
     fate: Fate = if now - intended_at > @late_ms { :discarded } else { :held }
     @presses.push(Press { intended_at, arrived_at: now, fate })
     @is_wanted = false
+    @is_prolonged = false
   }
 }
 
@@ -106,7 +108,7 @@ spec fn Button.is_due(self, now: Time, shortest_ms: u16) -> Bool {
 fn Button.let_go_if_due(edit self, now: Time, shortest_ms: u16) {
   latest = @presses.last() else return
   if @is_wanted or now - latest.arrived_at < shortest_ms { return }
-  if now - latest.arrived_at >= @hold_ms { @release(now, :let_go) }
+  if now - latest.arrived_at >= @hold_ms { @release(now, :let_go) } else { @is_prolonged = true }
 }
 
 pub type Pad {
@@ -130,6 +132,11 @@ pub fn Pad.new(limits: Limits, holds_ms: [u16], now: Time) -> Pad {
 }
 
 pub fn Pad.is_any_button_down(self) -> Bool { @buttons.any(button => button.is_down()) }
+
+// Whether any would be down if no button had a `hold_ms`.
+pub fn Pad.is_any_button_down_unaided(self) -> Bool {
+  @buttons.any(button => button.is_down() and not button.is_prolonged)
+}
 
 // Whether a frame is from a later sample than any that the pad has had.
 spec fn Pad.is_ahead(self, sampled_at: Time) -> Bool {
@@ -209,7 +216,7 @@ pub fn Pad.tick(edit self, now: Time) {
       if button.is_due(now, @limits.shortest_ms) {
         @buttons[i].presses.last()?.fate == :released(now, :let_go)
       } else {
-        @buttons[i] == button
+        @buttons[i] == Button { ..button, is_prolonged: @buttons[i].is_prolonged }
       }
     }
   }

@@ -8,6 +8,7 @@ import ./home { Fault, Home, Setup, Timing, Trouble }
 import ./intent { intended_presses }
 import ./layout { Device, DeviceId, Layout, Link, Percent }
 import ./node { Move }
+import ./pad { Fate, Press }
 import ./planning { first_placement, plan }
 import ./profile { Profile }
 import ./signals { Time, Trace }
@@ -592,4 +593,79 @@ test "stages that resume lose nothing, however nearly their copies were too old"
   })
 
   if run.outcome.moves.all(move => move.arrival is not :restarted) { expect_whole_presses(run) }
+}
+
+// The same run without and with `hold_ms`. The first has a longer trace, so that the sensors are
+// read for just as long.
+fn plain_and_charged(edit rng: random.Rng, home: Home, seed: Int) -> (Run, Run) {
+  var charged = home
+  for edit binding in charged.setup.profile.bindings {
+    if rng.chance(0.7) { binding.hold_ms = rng.between(1, 3000) }
+  }
+
+  extra_ms = 3000.round_up(home.setup.profile.sample_ms)
+  charged.setup.profile.bindings[rng.below(4)].hold_ms = extra_ms
+  play = random_play(edit rng)
+  plain = run_home(home, play + "{restless_end + extra_ms},0,0,0\n", seed)
+  (plain, run_home(charged, play + "{restless_end},0,0,0\n", seed))
+}
+
+fn expect_only_longer_presses(plain: Run, charged: Run) {
+  expect Outcome { ..charged.outcome, presses: plain.outcome.presses } == plain.outcome
+  for button, binding in charged.home.setup.profile.bindings {
+    (before, after) = (plain.outcome.presses[button], charged.outcome.presses[button])
+    hold_ms = binding.hold_ms else {
+      expect after == before
+      continue
+    }
+
+    expect after.size == before.size
+    for i, press in after {
+      expect Press { ..press, fate: before[i].fate } == before[i]
+      expect (press.fate is :discarded) == (before[i].fate is :discarded)
+      (:released(at, cause), :released(plain_at, _)) = (press.fate, before[i].fate) else continue
+      whole_at = max(plain_at, press.arrived_at + hold_ms)
+      expect plain_at <= at <= whole_at
+      match cause {
+        :let_go => expect at == whole_at
+        :pressed_again => expect after[i + 1].arrived_at == at
+        :power_loss => expect charged.home.troubles.any(
+          trouble => trouble.fault == :crash(charged.home.setup.layout.console)
+            and trouble.from == at
+        )
+        :silence => {}
+      }
+    }
+  }
+}
+
+test "hold_ms makes presses longer, and changes nothing else" {
+  seed = each(0..200)
+  var rng = random.new(seed)
+  var setup = Setup { ..random_setup(edit rng), has_standby: seed % 2 == 0 }
+  if each(false, true) { setup = with_odd_settings(edit rng, setup) }
+  troubles = List.filled_by(rng.below(9), _ => random_trouble(edit rng, setup.layout))
+  (plain, charged) = plain_and_charged(edit rng, Home { setup, troubles }, seed)
+  expect_only_longer_presses(plain, charged)
+}
+
+test "nor where some device is left with no idle time, and has to drop a backlog" {
+  seed = each(0..150)
+  var rng = random.new(seed)
+  loop {
+    setup = Setup { ..random_setup(edit rng), has_standby: seed % 2 == 0 }
+    troubles = List.filled_by(rng.between(1, 8), _ => random_trouble(edit rng, setup.layout))
+    home = Home { setup, troubles }
+    if can_keep_up(home, idle_ms: 0) and not can_keep_up(home) {
+      (plain, charged) = plain_and_charged(edit rng, home, seed)
+      return expect_only_longer_presses(plain, charged)
+    }
+  }
+}
+
+test "however the stages move, every charge is whole" {
+  seed = each(0..100)
+  var rng = random.new(seed)
+  (_, charged) = plain_and_charged(edit rng, restless_home(edit rng, loss: 20), seed)
+  expect_whole_presses(charged)
 }

@@ -424,3 +424,14 @@ test "the last press has its time, even with the longest hold_ms" {
   outcome = simulate_home(Home { setup, troubles: [] }, Trace.parse(play), Options {})
   expect outcome.fates(jump) == [:released(2130 + 65_535, :let_go)] and outcome.is_flawless()
 }
+
+test "a charge doesn't keep a backlog from being dropped, and lasts through that" {
+  var setup = setup_with_full_pi()
+  setup.profile.bindings[jump].hold_ms = 5000
+  troubles: List<Trouble> = [Trouble { fault: :loss(chair, tablet, 100), from: 600 }]
+  signals = Trace.parse("ms,breath,turn,nod\n100,80,0,0\n200,0,0,0\n3000,0,-80,0\n3500,0,0,0\n")
+  outcome = simulate_home(Home { setup, troubles }, signals, Options {})
+  expect outcome.fates(jump) == [:released(440 + 5000, :let_go)]
+  expect outcome.presses[aim]
+    == [Press { intended_at: 3150, arrived_at: 3168, fate: :released(3548, :let_go) }]
+}
