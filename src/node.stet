@@ -93,6 +93,13 @@ pub fn Node.boot(
       and every button in pad.buttons { button.started_at == now }
   }
 
+  // Each of its buttons has its own binding's `hold_ms`.
+  claim if result.pad is some(pad) {
+    pad.buttons.size == setup.profile.bindings.size and every i, binding in setup.profile.bindings {
+      pad.buttons[i].hold_ms == (binding.hold_ms else 0)
+    }
+  }
+
   claim never uses Gossip.become_host
 
   timing = setup.timing

@@ -44,6 +44,11 @@ pub type Button {
   // Only the latest press can be down.
   claim every i in 0..@presses.size - 1 { @presses[i].fate is not :held }
 
+  // No press is let go before its `hold_ms` is over.
+  claim every press in @presses {
+    if press.fate is :released(at, :let_go) { at - press.arrived_at >= @hold_ms }
+  }
+
   // The record is only added to, and a press that's up never goes down again.
   claim every method { continues(old @presses, @presses) }
 
@@ -72,6 +77,10 @@ fn Button.is_new(self, intended_at: Time) -> Bool {
 }
 
 fn Button.release(edit self, now: Time, cause: Cause) {
+  proved require if cause is :let_go and @presses.last() is some(press) {
+    now - press.arrived_at >= @hold_ms
+  }
+
   claim not @is_down()
 
   if @is_down() { @presses[@presses.size - 1].fate = :released(now, cause) }
@@ -97,11 +106,16 @@ fn Button.follow(edit self, wanted: Time?, now: Time) {
   @is_wanted = wanted is not none and wanted == @presses.last()?.intended_at
 }
 
-spec fn Button.is_due(self, now: Time, shortest_ms: u16) -> Bool {
+spec fn Button.is_spent(self, now: Time, shortest_ms: u16) -> Bool {
   @presses.last() is some(press)
     and press.fate is :held
     and not @is_wanted
     and now - press.arrived_at >= shortest_ms
+}
+
+spec fn Button.is_due(self, now: Time, shortest_ms: u16) -> Bool {
+  @is_spent(now, shortest_ms)
+    and @presses.last() is some(press)
     and now - press.arrived_at >= @hold_ms
 }
 
@@ -119,13 +133,20 @@ pub type Pad {
 }
   claim every button in @buttons { button.late_ms == @limits.late_ms }
   claim every method {
-    @limits == old @limits and @buttons.size == old @buttons.size
+    @limits == old @limits
+      and @buttons.size == old @buttons.size
+      and every i, button in old @buttons {
+        @buttons[i].hold_ms == button.hold_ms
+          and @buttons[i].started_at == button.started_at
+          and continues(button.presses, @buttons[i].presses)
+      }
   }
 
 // There's a button for each of `holds_ms`.
 pub fn Pad.new(limits: Limits, holds_ms: [u16], now: Time) -> Pad {
   claim result.limits == limits and result.buttons.size == holds_ms.size
   claim every button in result.buttons { button.started_at == now and button.presses.is_empty() }
+  claim every i, button in result.buttons { button.hold_ms == holds_ms[i] }
 
   buttons = holds_ms.map(hold_ms => Button { late_ms: limits.late_ms, hold_ms, started_at: now })
   Pad { limits, buttons, heard_at: now }
@@ -163,6 +184,21 @@ pub fn Pad.receive(edit self, sampled_at: Time, controls: Controls, now: Time) {
     @buttons[i].presses == button.presses
       or @buttons[i].presses.size == button.presses.size + 1
         and controls[i] == @buttons[i].presses.last()?.intended_at
+  }
+
+  // Whether a press is recorded, and as of when, doesn't depend on `hold_ms`.
+  claim every i, button in old @buttons {
+    is_read = (old self).is_ahead(sampled_at) or now - sampled_at <= @limits.late_ms
+    if is_read and controls[i] is some(at) and button.is_new(at) {
+      @buttons[i].presses.size == button.presses.size + 1
+        and @buttons[i].presses.last()?.arrived_at == now
+        and @buttons[i].is_down() == (now - at <= @limits.late_ms)
+        and not @buttons[i].is_prolonged
+    } else if (old self).is_ahead(sampled_at) {
+      @buttons[i] == Button { ..button, is_wanted: @buttons[i].is_wanted }
+    } else {
+      @buttons[i] == button
+    }
   }
 
   // The newest frame decides which presses are still wanted.
@@ -221,8 +257,17 @@ pub fn Pad.tick(edit self, now: Time) {
     }
   }
 
+  // One that's still down is prolonged once it would have come up with no `hold_ms`.
+  claim every i, button in old @buttons {
+    if @buttons[i].is_down() {
+      @buttons[i].is_prolonged == (button.is_prolonged or button.is_spent(now, @limits.shortest_ms))
+    }
+  }
+
   // Time alone presses nothing.
-  claim every i, button in old @buttons { @buttons[i].presses.size == button.presses.size }
+  claim every i, button in old @buttons {
+    @buttons[i].presses.size == button.presses.size and @buttons[i].is_wanted == button.is_wanted
+  }
 
   // The silence comes before `hold_ms`, or a button could stick.
   if now - @heard_at >= @limits.silence_ms { return @release_all(now, :silence) }
@@ -230,13 +275,15 @@ pub fn Pad.tick(edit self, now: Time) {
 }
 
 pub fn Pad.release_all(edit self, now: Time, cause: Cause) {
+  proved require cause is :silence | :power_loss
   claim every button in @buttons { not button.is_down() }
 
   for i in 0..@buttons.size { @buttons[i].release(now, cause) }
 }
 
 // A press that's down stays down while fresh frames ask for it. If a frame stops asking, it comes
-// up as soon as it has lasted long enough to notice. `later` is any time before the next silence.
+// up as soon as it has lasted long enough to notice, and for its `hold_ms`. `later` is any time
+// before the next silence.
 pub fn a_hold_follows_the_frames(
   take pad: Pad,
   button: Size,
@@ -256,5 +303,87 @@ pub fn a_hold_follows_the_frames(
   pad.tick(later)
   is_asked_for = controls[button] is not none
   is_too_brief = later - press.arrived_at < pad.limits.shortest_ms
-  pad.buttons[button].is_down() == (is_asked_for or is_too_brief)
+  is_charging = later - press.arrived_at < pad.buttons[button].hold_ms
+  pad.buttons[button].is_down() == (is_asked_for or is_too_brief or is_charging)
+}
+
+// Until its `hold_ms` is over, no frame ends a press unless it has a later one for that button, and
+// no tick does before the silence.
+pub fn a_charge_outlasts_any_frame(
+  take pad: Pad,
+  button: Size,
+  press: Press,
+  sampled_at: Time,
+  controls: Controls,
+  now: Time,
+  later: Time,
+) -> Bool {
+  proved require button < controls.size == pad.buttons.size
+  proved require pad.buttons[button].presses.last() == press and press.fate is :held
+  proved require not (controls[button] is some(at) and at > press.intended_at)
+  proved require later - press.arrived_at < pad.buttons[button].hold_ms
+  claim result
+
+  pad.receive(sampled_at, controls, now)
+  is_silent = later - pad.heard_at >= pad.limits.silence_ms
+  pad.tick(later)
+  is_silent or pad.buttons[button].presses.last() == press
+}
+
+// Whether this has made and discarded the same presses as a button with no `hold_ms`, at the same
+// times, and is only down when that one isn't if it's prolonged.
+spec fn Button.mirrors(self, plain: Button) -> Bool {
+  plain.hold_ms == 0
+    and (@late_ms, @started_at, @is_wanted) == (plain.late_ms, plain.started_at, plain.is_wanted)
+    and @presses.size == plain.presses.size
+    and (@is_down() and not @is_prolonged) == plain.is_down()
+    and every i, press in @presses {
+      press.intended_at == plain.presses[i].intended_at
+        and press.arrived_at == plain.presses[i].arrived_at
+    }
+}
+
+spec fn Pad.mirrors(self, plain: Pad) -> Bool {
+  (@limits, @heard_at, @newest_sample) == (plain.limits, plain.heard_at, plain.newest_sample)
+    and @buttons.size == plain.buttons.size
+    and every i, button in @buttons { button.mirrors(plain.buttons[i]) }
+}
+
+// `hold_ms` never adds, drops or delays a press. A pad starts out mirroring one that has none, and
+// goes on doing so after any frame and any tick.
+pub proof fn a_new_pad_mirrors(limits: Limits, holds_ms: [u16], zeros: [u16], now: Time) {
+  require zeros.size == holds_ms.size and every zero in zeros { zero == 0 }
+
+  claim Pad.new(limits, holds_ms, now).mirrors(Pad.new(limits, zeros, now))
+}
+
+pub fn a_frame_keeps_the_mirror(
+  take pad: Pad,
+  take plain: Pad,
+  sampled_at: Time,
+  controls: Controls,
+  now: Time,
+) -> ProofOnly<Bool> {
+  proved require pad.mirrors(plain) and controls.size == pad.buttons.size
+  claim result
+
+  pad.receive(sampled_at, controls, now)
+  plain.receive(sampled_at, controls, now)
+  proof_only(pad.mirrors(plain))
+}
+
+pub fn a_tick_keeps_the_mirror(take pad: Pad, take plain: Pad, now: Time) -> ProofOnly<Bool> {
+  proved require pad.mirrors(plain)
+  claim result
+
+  pad.tick(now)
+  plain.tick(now)
+  proof_only(pad.mirrors(plain))
+}
+
+// So a backlog is dropped just when it would be with no `hold_ms`.
+pub proof fn a_mirror_is_down_unaided_alike(pad: Pad, plain: Pad) {
+  require pad.mirrors(plain)
+
+  claim pad.is_any_button_down_unaided() == plain.is_any_button_down()
 }
