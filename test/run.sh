@@ -40,3 +40,11 @@ awk 'BEGIN {
 grep -q '3600 intended, 3600 delivered, 0 too late, 0 missed, 0 unintended' out
 test "$(grep -c ' -> ' out)" = 3
 test "$(grep -c ' resumed' out)" = 3
+
+# The same hour in the example's home, with the longest hold_ms. Each press lasts until the next, and the
+# last one gets its whole charge.
+sed 's/"jump",/"jump", "hold_ms": 65535,/' "$home" > charged.json
+"$PROGRAM" charged.json hour.csv > out
+grep -q '3600 intended, 3600 delivered, 0 too late, 0 missed, 0 unintended' out
+test "$(grep -c ' 1000  *[0-9]*  delivered$' out)" = 3599
+test "$(grep -c ' 65535  65535  delivered$' out)" = 1
