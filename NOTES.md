@@ -56,7 +56,8 @@
 - A device with exactly `sample_ms` of work never works off a backlog. If the estimate is in time, yet
   every frame has been late for 250 ms, it restarts its stages as soon as no button is down. The report
   doesn't list that, and `--pinned` turns it off. So there a latch can keep other presses late until it's
-  released. A button that's only still down for its `hold_ms` isn't waited for, by rule 13.
+  released. A button that's only still down for its `hold_ms` isn't waited for, by rule 13. Its charge
+  lasts, unless `smoothing_ms` is so long that the restart brings on the silence.
 - Stages on one device take turns. The estimate leaves out any wait for a turn.
 - Frames only cross direct links. Heartbeats, and the copies of stages in them, are relayed.
 - A device that's cut off is treated as dead. One that restarts remembers nothing, and counts no link as
@@ -90,7 +91,8 @@
   voluntary one does.
 - `--pinned` ignores `standby` and `probation_ms`, but refuses a wrong value.
 - A binding's `hold_ms` counts from when its press goes down at the console. The gesture, the latch or
-  `shortest_ms` may keep it down for longer, but a latch that's released sooner waits for it.
+  `shortest_ms` may keep it down for longer, but a latch that's released sooner waits for it. If the
+  stages lose a hold and find it again during its charge, the button stays down for the whole gesture.
 - `meant` is raised to `hold_ms`, but never past that button's next intended press, and "to end" stays so.
   "Released early" and "cut short" go by that, and "too briefly" by `shortest_ms` alone.
 - A delivered press is cut short if it comes up before its `ms` plus its `meant`, or before the trace's

@@ -142,3 +142,14 @@ test "the silence comes before a charge" {
   pad.tick_through(5, 600)
   expect pad.fates() == [:released(205, :silence)]
 }
+
+test "a charge bridges frames that lose its gesture, but a backlog needn't wait for it after that" {
+  var pad = Pad.new(limits, [500], 0)
+  pad.play(0, 100, [0])
+  expect pad.is_any_button_down_unaided()
+  pad.play(100, 110, [none])
+  pad.play(110, 700, [0])
+  expect pad.is_any_button_down() and not pad.is_any_button_down_unaided()
+  pad.play(700, 710, [none])
+  expect pad.fates() == [:released(705, :let_go)]
+}

@@ -435,3 +435,14 @@ test "a charge doesn't keep a backlog from being dropped, and lasts through that
   expect outcome.presses[aim]
     == [Press { intended_at: 3150, arrived_at: 3168, fate: :released(3548, :let_go) }]
 }
+
+test "but the silence ends that charge if smoothing takes longer to start again" {
+  var setup = setup_with_full_pi()
+  setup.profile.smoothing_ms = 300
+  setup.profile.bindings[jump].hold_ms = 5000
+  troubles: List<Trouble> = [Trouble { fault: :loss(chair, tablet, 100), from: 1000 }]
+  signals = Trace.parse("ms,breath,turn,nod\n100,100,0,0\n300,0,0,0\n3000,0,-80,0\n3500,0,0,0\n")
+  outcome = simulate_home(Home { setup, troubles }, signals, Options {})
+  expect outcome.fates(jump) is [:released(at, :silence)] and at > 1000 + 2 * 250
+  expect outcome.fates(aim) is [:released(_, :let_go)]
+}
