@@ -27,7 +27,8 @@ part of [the report](test/example.out), in which all numbers are milliseconds:
 
     Presses:  11 intended, 10 delivered (1 cut short), 1 too late, 0 missed, 0 unintended
 
-`meant` is how long the button would be down on one perfect machine, and `held` is how long it was.
+`meant` is how long the button would be down on one perfect machine, with any `hold_ms`, and `held` is how
+long it was.
 A press that was held for less than `shortest_ms` is marked as delivered "too briefly". The summary
 counts those, and the presses that were "cut short": they came up before `ms` plus `meant`, or before the
 trace's last row if they were meant "to end". A press can count as both.
@@ -45,7 +46,7 @@ until the next row. Positive is a puff, right and up.
 | `devices` | Each has a `name`, and its cost per sample for each stage that it can run: `smoothing_ms`, `recognition_ms`, `mapping_ms`. |
 | `links` | Each is `between` two devices, both ways, with a `delay_ms` and optionally `jitter_ms` and `loss_percent`. |
 | `sensors`, `console` | The device that reads both sensors, and the final device, which acts as the game pad. |
-| `profile.bindings` | A `button` and its `gesture`: `short`, `double` or `long`, then `puff`, `sip`, `left`, `right`, `up` or `down`. A button is down while its gesture lasts, or `until` another gesture. |
+| `profile.bindings` | A `button` and its `gesture`: `short`, `double` or `long`, then `puff`, `sip`, `left`, `right`, `up` or `down`. A button is down while its gesture lasts, or `until` another gesture, and for at least its `hold_ms` if it has one. |
 | the rest of `profile` | `sample_ms` (10), `smoothing_ms` (40), and a `threshold`, `long_ms` and `gap_ms` for `breath` (40, 400, 200) and for `head` (30, 150, 200). |
 | `standby` (false) | Whether a dead host's stages resume from a copy, or else restart. |
 | `troubles` | Each has `from_ms`, optionally `until_ms`, and a `fault` whose `type` is `slow` (`device`, `times`), `crash` (`device`) or `loss` (`between`, `percent`). |
@@ -62,6 +63,21 @@ A move takes time, so a home is refused, even with `--pinned`, if its `resend_ms
 than twice the sum of `heartbeat_ms` and `sample_ms`. That's 60 by default. Slow or relayed links can
 need more, or a move will end a hold.
 
+## Charging a shot
+    {"button": "bow", "gesture": "short puff", "hold_ms": 1500}
+
+With a `hold_ms`, from 1 to 65,535, each press of that button stays down for at least that long, counted from
+when it goes down at the console. The console times it, so the charge outlasts stages that move, restart or
+lose the gesture, also with `--pinned`. The gesture, a latch or `shortest_ms` may keep it down for longer.
+- **The silence still comes first.** If the pad hears nothing new for `silence_ms`, as when a host dies and
+  no other takes over in time, it releases every button, charging or not. So does a console that dies. The
+  report says which it was. A longer `silence_ms` lets a charge ride out a longer outage.
+- A new press of the same button ends the last one at once, and gets its own `hold_ms`. One that's too late
+  ends the last one too, and is discarded.
+- `meant` is raised to `hold_ms`, but never past that button's next intended press. "to end" stays so.
+- The sensors are read for longer after the trace's last row, by the home's longest `hold_ms`. So any button
+  that's meant "to end" is held that much longer.
+
 ## Devices that die or drop out
 **With `standby`,** a dead host's stages are rescued at the same moment and to the same place as without.
 But each goes on from the latest copy that its new host has heard of, and catches up on the samples since.
@@ -73,8 +89,8 @@ A release during the outage is made, and a press is made or discarded by its age
 - With no copy, or one that's more than `resend_ms` behind, the stage is `restarted`. A host that restarts
   before its stages are taken also starts them afresh.
 - **Beware of resuming on a device with no idle time,** one with exactly `sample_ms` of work. The stage never
-  catches up there. Holds survive, but new presses are late until no button is down. The backlog is then
-  dropped, and any half-finished gesture with it.
+  catches up there. Holds survive, but new presses are late until no button is down, other than for its
+  `hold_ms`. The backlog is then dropped, and any half-finished gesture with it.
 
 **With `probation_ms`,** a device that the console has taken for dead is on probation until the console has
 heard of it again for that long. Each further death starts that over, and a console that restarts forgets
@@ -132,7 +148,11 @@ The proofs are about calls that return. They don't rule out a panic: indexes, ov
   that button has already had a later press. One that's too late never goes down. Nothing goes down
   that the frame didn't ask for.
 - A press stays down while fresh frames ask for it. When they stop asking, it comes up at the first
-  tick at which it has lasted `shortest_ms`.
+  tick at which it has lasted both `shortest_ms` and its binding's `hold_ms`.
+- Until its `hold_ms` is over, no frame ends a press unless it has a later press of that button, and no
+  tick does before the silence.
+- Given the same frames and ticks, a pad makes and discards the same presses at the same times as it would
+  with no `hold_ms`. That `hold_ms` doesn't change which frames it's given is only tested.
 - The silence timer restarts exactly when a frame is neither repeated, overtaken nor stale. Once it has
   run out, the console's next tick leaves every button up. The limits are those of the home.
 
@@ -198,6 +218,9 @@ are only tested.
   at any moment of a sample game, and in 250 random homes whose devices keep slowing down. Those homes
   have a `late_ms` of 500 and a `suspect_ms` of 240, since a long backlog or a device that's taken for
   dead does end a hold (see NOTES.md).
+- That `hold_ms` makes presses longer and changes nothing else, in 550 random runs that are each played with
+  and without it. In 150 of them a device is left with no idle time. That every charge is whole in 100
+  random homes whose stages keep moving.
 - That any timing which is accepted keeps a hold through a move, in one home with quick, direct links.
 - That the stages settle and the controls come back, in 500 random homes, if the survivors can keep up.
   In 150 more, the controls come back though some survivor has no idle time.
@@ -213,5 +236,5 @@ are only tested.
 - That a voluntary move waits for `settle_ms`, is the best that one receiver can make, and takes up no
   link that's in doubt.
 - That a device with no idle time keeps a short backlog, and doesn't drop a long one during a hold.
-- Gesture recognition (against a model), the bindings, heartbeats, the links' scores,
+- Gesture recognition (against a model), the bindings, `meant`, heartbeats, the links' scores,
   the network, the files and the report.
