@@ -141,20 +141,24 @@ Every device follows the rules in src/node.stet, and there is no leader.
 The proofs are about calls that return. They don't rule out a panic: indexes, overflow and each
 `require` are checked at run time where the compiler can't prove them.
 
+A *frame* is a stage's output for one sample. A frame for the pad says which presses should be down. A
+*tick* is the pad's look at the clock. A *placement* says which device runs each stage.
+
 **The pad** (src/pad.stet), whatever frames it's given:
 - A button takes each identified press at most once, and none from before the pad was switched on.
   A press that has been released never goes down again.
-- A press that comes in time goes down at once on its own button, even from an overtaken frame, unless
-  that button has already had a later press. One that's too late never goes down. Nothing goes down
-  that the frame didn't ask for.
+- Otherwise, a press that comes in time goes down at once on its own button, even from an overtaken
+  frame, unless that button has already had a later press. One that's too late never goes down. Nothing
+  goes down that the frame didn't ask for.
 - A press stays down while fresh frames ask for it. When they stop asking, it comes up at the first
   tick at which it has lasted both `shortest_ms` and its binding's `hold_ms`.
-- Until its `hold_ms` is over, no frame ends a press unless it has a later press of that button, and no
-  tick does before the silence.
+- Until its `hold_ms` is over, no frame ends a press unless it has a later press of that button, in time or
+  not, and no tick does before the silence. A console that dies releases every button.
 - Given the same frames and ticks, a pad makes and discards the same presses at the same times as it would
   with no `hold_ms`. That `hold_ms` doesn't change which frames it's given is only tested.
-- The silence timer restarts exactly when a frame is neither repeated, overtaken nor stale. Once it has
-  run out, the console's next tick leaves every button up. The limits are those of the home.
+- The silence timer restarts exactly when a frame is the newest yet, unless it's older than both `late_ms`
+  and `silence_ms`. Once the timer has run out, the console's next tick leaves every button up.
+- The pad's limits, and each button's `hold_ms`, are those of the home.
 
 That the console hands the pad every frame, and ticks every millisecond, is only tested.
 
@@ -173,35 +177,40 @@ copy, that heartbeats deliver it, that the samples get there soon enough for a h
 running stage isn't given up to a device with an outdated claim.
 
 **So does resuming.** A device that takes a stage from a host that it believes dead starts from the spare
-that it has kept, if that's at most `resend_ms` behind. Of two spares, it keeps the one that has got
-further. It's only tested that hosts share true spares, that each one that's heard is considered, and that
-the stage then catches up in time.
+copy that it has kept, if that's at most `resend_ms` behind. Of two spares, it keeps the one that has
+got further. It's only tested that hosts share true spares, that each one that's heard is considered, and
+that the stage then catches up in time.
 
-**Choosing** (src/planning.stet), going by what the device has heard:
-- A placement has an estimate exactly when its devices are alive and able, and its links work. The delay
-  is the sum of the four hops, each with half its jitter, and the three stages' costs at their devices'
-  speeds. The overload is the sum of what each host lacks of having 1 ms idle in each sample.
-  A placement counts as lossy exactly when either end of one of its links says so.
-- Every plan is for a placement that works. If the current one works too, the plan brings the presses in
-  time, or takes a way round a lossy link, or has a lower estimate (less overload, or else less delay).
-  When a device takes stages by choice, the placement that results has a lower estimated delay. Apart
-  from starting the first placement, a device takes stages in no other place.
-- If any placement is estimated within `late_ms` and gives no device more than `sample_ms` of work, the
-  stages start in such a one, and later are in one or the plan is for one. If any also has no overload,
-  they are in such a one, or the plan is for one.
-- Unless it's for being in time, no placement is kept or planned while another has less overload.
+**The estimate** (src/estimates.stet), going by what a device has heard:
+- A placement *works*, and has an estimate, exactly when its devices are alive and can run their stages,
+  and its links work.
+- Its *delay* is the sum of the four hops, each with half its jitter, and the three stages' costs at their
+  devices' speeds. Its *overload* is the sum of what each host lacks of having 1 ms idle in each sample.
+- It counts as lossy exactly when either end of one of its links says so.
+
+**Choosing** (src/planning.stet). A placement *looks in time* if that delay is within `late_ms`, and no
+device has more than `sample_ms` of work.
+- Every plan is for a placement that works. If the current one works too, the new one looks in time where
+  the current one doesn't, or is a way round a lossy link, or has less overload, or as much and less delay.
+- A move is *voluntary* if the current placement looks in time, has no overload, and has no lossy link with
+  a way round. A voluntary move lowers the estimated delay, and sends no stage to a device on probation.
+- If any placement looks in time, the stages start in such a one, and later are in one or the plan is for
+  one. If any also has no overload, they are in such a one, or the plan is for one.
+- No placement is kept or planned while another has less overload, unless it looks in time and the other
+  doesn't. So less overload wins, even if it means using a lossy link.
 - If there's a way round, the stages are on no lossy link, or the plan is for a placement that's on none.
-- All of that holds whoever is on probation. So probation never stops a plan that would bring the controls
-  back, and is never a plan's only reason. No voluntary move sends a stage to a device on probation. The
-  search for a rescue only picks one if every placement that avoids them is worse on being in time,
-  overload or links.
+- All of that holds whoever is on probation. So probation never stops a plan that those rules call for, and
+  is never a plan's only reason. The search for a rescue only sends a stage to a device on probation if
+  every placement that doesn't is worse on looking in time, overload or links.
 
-**A device's standing** (src/probation.stet). Being taken for dead starts probation over, and nothing else
-starts it. It ends at the first review that's `probation_ms` after the device was heard of again. That the
-console reviews it at every heartbeat, and that the others hear, is only tested.
+Those rules are about plans and estimates. That plans get carried out, and that presses then arrive in
+time, is only tested. The estimate leaves out lost messages, backlogs and a stage's wait for its turn, so
+a placement can look in time and still make every press late. Nor is it proved that what a device believes
+is true: one that takes a living host for dead can restart its stages and end a hold. REVIEWS.md has cases.
 
-That what a device has heard is true, including which links are lossy, and that plans get carried out,
-are only tested.
+**Probation** (src/probation.stet). Being taken for dead starts probation over, and nothing else
+starts it. It ends at the console's first check that's at least `probation_ms` after the device was heard of
+again. That the console checks at every heartbeat, and that the others hear, is only tested.
 
 **Smoothing** gives the mean of the latest samples, or nothing until it has enough.
 
