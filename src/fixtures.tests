@@ -1,7 +1,12 @@
 // Homes that several modules' tests share.
-import ./home { Home, Setup, Trouble }
+import ./comparison { compare }
+import ./home { Fault, Home, Setup, Trouble }
+import ./intent { intended_presses }
 import ./layout { DeviceId }
-import ./signals { Time }
+import ./node { Policy }
+import ./report { report }
+import ./signals { Time, Trace }
+import ./simulation { Options, Outcome, simulate_home }
 
 pub const chair: DeviceId = 0
 pub const tablet: DeviceId = 1
@@ -49,4 +54,24 @@ pub fn example_with(troubles: [Trouble]) -> Home {
 pub fn cut_off(setup: Setup, device: DeviceId, from: Time, until: Time?) -> List<Trouble> {
   setup.layout.neighbors(device)
     .map(other => Trouble { fault: :loss(device, other, 100), from, until })
+}
+
+pub fn bursts(
+  fault: Fault,
+  from: Time,
+  lasts_ms: Int,
+  every_ms: Int,
+  count: Size,
+) -> List<Trouble> {
+  List
+    .filled_by(count, i => from + i * every_ms)
+    .map(at => Trouble { fault, from: at, until: at + lasts_ms })
+}
+
+// Returns the report too.
+pub fn play(home: Home, rows: Str, seed: Int = 1, policy: Policy = :adaptive) -> (Outcome, Text) {
+  signals = Trace.parse("ms,breath,turn,nod\n{rows}")
+  outcome = simulate_home(home, signals, Options { seed, policy })
+  verdicts = compare(intended_presses(home.setup.profile, signals), outcome.presses)
+  (outcome, report(home.setup, outcome, verdicts, signals.last_change()))
 }

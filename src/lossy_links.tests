@@ -1,12 +1,8 @@
 // Whole runs in the example's home, with links that lose messages as its only trouble.
-import ./comparison { compare }
-import ./fixtures { chair, example_with, pi, tablet, tv }
-import ./home { Home, Trouble }
-import ./intent { intended_presses }
+import ./fixtures { chair, example_with, pi, play, tablet, tv }
+import ./home { Trouble }
 import ./layout { DeviceId, Percent }
-import ./report { report }
-import ./signals { Time, Trace }
-import ./simulation { Options, Outcome, simulate_home }
+import ./signals { Time }
 
 fn tablet_loss(percent: Percent, from: Time = 0, until: Time? = none) -> Trouble {
   Trouble { fault: :loss(chair, tablet, percent), from, until }
@@ -14,13 +10,6 @@ fn tablet_loss(percent: Percent, from: Time = 0, until: Time? = none) -> Trouble
 
 fn sips(count: Size) -> Text {
   List.filled_by(count, i => "{1000 + 2000 * i},-70,0,0\n{2200 + 2000 * i},0,0,0\n").join("")
-}
-
-fn play(home: Home, rows: Str, seed: Int = 1) -> (Outcome, Text) {
-  signals = Trace.parse("ms,breath,turn,nod\n{rows}")
-  outcome = simulate_home(home, signals, Options { seed })
-  verdicts = compare(intended_presses(home.setup.profile, signals), outcome.presses)
-  (outcome, report(home.setup, outcome, verdicts, signals.last_change()))
 }
 
 test "the stages leave a link that loses most messages, and stay off it" {

@@ -1,0 +1,107 @@
+// Whole runs in small homes, with a device that slows down as their only trouble.
+import ./fixtures { bursts, example_with, play, tablet }
+import ./home { Home, Trouble }
+import ./layout { DeviceId }
+
+fn ten_puffs() -> Text {
+  List.filled_by(10, i => "{5000 + 1000 * i},80,0,0\n{5100 + 1000 * i},0,0,0\n").join("")
+}
+
+const all_ten = "10 intended, 10 delivered, 0 too late, 0 missed, 0 unintended"
+
+// The last of these ends at 14,920.
+fn stutters() -> List<Trouble> {
+  bursts(:slow(tablet, 12), from: 1000, lasts_ms: 60, every_ms: 140, count: 100)
+}
+
+test "pinned stages ride out a tablet that's slow for 60 ms in every 140" {
+  expect play(example_with(stutters()), ten_puffs(), policy: :pinned).1 == """
+    Stages
+    ms  stage        from  to      estimate  state
+     0  smoothing    -     tablet
+     0  recognition  -     tablet
+     0  mapping      -     tablet
+
+    Presses
+       ms  gesture     button  delay  meant  held  result
+     5330  short puff  jump       73     10    40  delivered
+     6330  short puff  jump       56     10    40  delivered
+     7330  short puff  jump       45     10    40  delivered
+     8330  short puff  jump       32     10    40  delivered
+     9330  short puff  jump       25     10    40  delivered
+    10330  short puff  jump       17     10    40  delivered
+    11330  short puff  jump       14     10    40  delivered
+    12330  short puff  jump       11     10    55  delivered
+    13330  short puff  jump       57     10    40  delivered
+    14330  short puff  jump       45     10    40  delivered
+
+    Presses:  10 intended, 10 delivered, 0 too late, 0 missed, 0 unintended
+    Delay:    median 32 ms, 95th percentile 73 ms, worst 73 ms
+    Messages: 10679 sent, 933 lost
+
+    """
+}
+
+test "stages that can move don't chase that tablet" {
+  (outcome, text) = play(example_with(stutters()), ten_puffs(), seed: each(1..4))
+  expect outcome.moves.count(move => 4000 <= move.at <= 14_920) == 0
+  expect text.contains(all_ten)
+}
+
+const pc: DeviceId = 0
+
+fn pc_and_tablet(troubles: [Trouble]) -> Home {
+  home = Home.parse("""
+    \{
+      "devices": [
+        \{"name": "pc", "smoothing_ms": 3, "recognition_ms": 3, "mapping_ms": 3},
+        \{"name": "tablet", "smoothing_ms": 2, "recognition_ms": 2, "mapping_ms": 2}
+      ],
+      "links": [\{"between": ["pc", "tablet"], "delay_ms": 1}],
+      "sensors": "pc",
+      "console": "pc",
+      "profile": \{"bindings": [\{"button": "jump", "gesture": "short puff"}]}
+    }
+    """)
+  Home { ..home, troubles }
+}
+
+test "pinned stages fall behind on a tablet that's slow for 30 ms in every 50" {
+  home =
+    pc_and_tablet(bursts(:slow(tablet, 12), from: 1000, lasts_ms: 30, every_ms: 50, count: 280))
+  expect play(home, ten_puffs(), policy: :pinned).1 == """
+    Stages
+    ms  stage        from  to      estimate  state
+     0  smoothing    -     tablet
+     0  recognition  -     tablet
+     0  mapping      -     tablet
+
+    Presses
+       ms  gesture     button  delay  meant  held  result
+     5130  short puff  jump      161     10     -  too late, discarded
+     6130  short puff  jump        -     10     -  missed
+     7130  short puff  jump      209     10     -  too late, discarded
+     8130  short puff  jump        -     10     -  missed
+     9130  short puff  jump      257     10     -  too late, discarded
+    10130  short puff  jump        -     10     -  missed
+    11130  short puff  jump      305     10     -  too late, discarded
+    12130  short puff  jump        -     10     -  missed
+    13130  short puff  jump      353     10     -  too late, discarded
+    14130  short puff  jump        -     10     -  missed
+
+    Presses:  10 intended, 0 delivered, 5 too late, 5 missed, 0 unintended
+    Messages: 4183 sent, 0 lost
+
+    """
+}
+
+test "stages that can move leave that tablet, however its bursts fall between heartbeats" {
+  (lasts_ms, every_ms) = each((30, 50), (15, 20), (17, 33), (40, 80))
+  from = each(1000..1020)
+  count = 14_000 / every_ms
+  home = pc_and_tablet(bursts(:slow(tablet, 12), from, lasts_ms, every_ms, count))
+  (outcome, text) = play(home, ten_puffs())
+  expect outcome.moves.last_items(3).map(move => move.to) == [pc; 3]
+  expect outcome.moves.all(move => move.at < 4000)
+  expect text.contains(all_ten)
+}
