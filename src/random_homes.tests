@@ -2,7 +2,7 @@
 // relies on.
 import random
 import ./comparison { Row, compare }
-import ./fixtures { cut_off, sample_setup }
+import ./fixtures { bursts, cut_off, sample_setup }
 import ./estimates { Placement, Status, View }
 import ./home { Fault, Home, Setup, Timing, Trouble }
 import ./intent { intended_presses }
@@ -668,4 +668,73 @@ test "however the stages move, every charge is whole" {
   var rng = random.new(seed)
   (_, charged) = plain_and_charged(edit rng, restless_home(edit rng, loss: 20), seed)
   expect_whole_presses(charged)
+}
+
+const bursts_until = 12_500
+
+// The slowdowns and the gaps have no fixed lengths, though in some homes all of them are short.
+fn random_bursts(edit rng: random.Rng, device: DeviceId) -> List<Trouble> {
+  longest_ms = [3, 30, 100, 500][rng.below(4)]
+  var troubles = List<Trouble>(), from = rng.below(100)
+  while from < bursts_until {
+    until = min(from + rng.between(1, longest_ms), bursts_until)
+    times = if troubles.size % 3 == 0 { 12 } else { rng.between(2, 12) }
+    troubles.push(Trouble { fault: :slow(device, times), from, until })
+    from = until + rng.between(1, longest_ms)
+  }
+
+  troubles
+}
+
+test "a device that keeps slowing down doesn't keep my controls from coming back" {
+  seed = each(0..150)
+  var rng = random.new(seed)
+  loop {
+    setup = random_setup(edit rng)
+    first = first_placement(setup) else panic("a random setup has a placement")
+    host = first[rng.below(3)]
+    if not can_keep_up(Home { setup, troubles: [Trouble { fault: :slow(host, 12), from: 0 }] }) {
+      continue
+    }
+
+    play = "ms,breath,turn,nod\n{calm_ending()}{bursts_until + 10_000},0,0,0\n"
+    run = run_home(Home { setup, troubles: random_bursts(edit rng, host) }, play, seed)
+    expect_last_puffs(run)
+    expect run.outcome.moves.count(move => 4000 <= move.at <= bursts_until) == 0
+
+    // Afterward, the stages are where they would stay if it had never been slow.
+    expect plan(setup, View.all_well(setup), placement_at(run, bursts_until + 10_000)) is none
+    return
+  }
+}
+
+test "nor does its past slowness stop a rescue that needs it" {
+  seed = each(0..150)
+  var rng = random.new(seed)
+  loop {
+    setup = random_setup(edit rng)
+    needed = rng.below(setup.layout.devices.size)
+    other = rng.choice(setup.layout.neighbors(needed)) else continue
+    neighbor = rng.choice(setup.layout.neighbors(other)) else continue
+    faults: List<Fault> = [
+      :crash(other),
+      :slow(other, rng.between(2, 12)),
+      :loss(other, neighbor, 95),
+    ]
+    lasting = Trouble { fault: faults[seed % 3], from: rng.between(1500, 2000) }
+    as_if = if seed % 3 == 2 {
+      Trouble { ..lasting, fault: :loss(other, neighbor, 100) }
+    } else {
+      lasting
+    }
+
+    stall = Trouble { fault: :slow(needed, 12), from: 0 }
+    if can_keep_up(Home { setup, troubles: [stall] })
+        and can_keep_up(Home { setup, troubles: [as_if] })
+        and not can_keep_up(Home { setup, troubles: [as_if, stall] }, idle_ms: 0) {
+      blips = bursts(stall.fault, from: 0, lasts_ms: 1, every_ms: 333, count: 40)
+      home = Home { setup, troubles: blips + [lasting] }
+      return expect_last_puffs(run_home(home, "ms,breath,turn,nod\n{calm_ending()}", seed))
+    }
+  }
 }
