@@ -28,6 +28,8 @@
 12. A button with `hold_ms` stays down for that long, unless I press it again. Rule 2 comes first, and a
     console that dies holds nothing.
 13. `hold_ms` never adds, drops or delays a press.
+14. A device that keeps slowing down doesn't keep my controls from coming back, if the other devices can
+    run them in time. Past slowness never stops a rescue that needs that device.
 
 ## Other rules that a user would notice
 - An intended press is one that the three stages would make on one perfect machine. Its delay counts from
@@ -58,6 +60,8 @@
   doesn't list that, and `--pinned` turns it off. So there a latch can keep other presses late until it's
   released. A button that's only still down for its `hold_ms` isn't waited for, by rule 13. Its charge
   lasts, unless `smoothing_ms` is so long that the restart brings on the silence.
+- A device counts its own slowdowns, and forgets them if it restarts. One that only gets worse is still the
+  same slowdown. The report's estimates, and rule 5, go by the speed that an unsteady device is counted at.
 - Stages on one device take turns. The estimate leaves out any wait for a turn.
 - Frames only cross direct links. Heartbeats, and the copies of stages in them, are relayed.
 - A device that's cut off is treated as dead. One that restarts remembers nothing, and counts no link as

@@ -78,6 +78,19 @@ lose the gesture, also with `--pinned`. The gesture, a latch or `shortest_ms` ma
 - The sensors are read for longer after the trace's last row, by the home's longest `hold_ms`. So any button
   that's meant "to end" is held that much longer.
 
+## Devices that keep slowing down
+**A device that slows down three times, each within 5 seconds of the end of the last, is *unsteady*.** From
+the third on, each slowdown counts as if it lasted 5 seconds longer, however brief it was. So the stages
+leave that device, stay off it, and return 5 seconds and `settle_ms` after the last one.
+
+If counting it so would leave the stages late or on a lossy link, it may be needed. Rescues then go by its
+present speed, and it's only avoided as a device on probation is (see below). The rule has these limits:
+- The stages follow the first two slowdowns out and back, and any that are 5 seconds or more apart.
+- It ignores how long slowdowns last. So harmless ones can send the stages to a slower placement, so long as
+  that's estimated in time.
+- If the steady devices can't run the stages in time, rescues can still go back and forth, and bursts that
+  are shorter than `settle_ms` still move nothing. Add a steady device, or raise `settle_ms` to stop a chase.
+
 ## Devices that die or drop out
 **With `standby`,** a dead host's stages are rescued at the same moment and to the same place as without.
 But each goes on from the latest copy that its new host has heard of, and catches up on the samples since.
@@ -125,7 +138,8 @@ happened in 4 of 2,320 random restarts in the 60 ms after a resume.
 ## How it works
 Every device follows the rules in src/node.stet, and there is no leader.
 - **Choosing.** Heartbeats spread each device's speed and how its links are working, and each device
-  makes the same plan from them (src/planning.stet).
+  makes the same plan from them (src/planning.stet). An unsteady device adds its worst recent speed
+  (src/pace.stet).
 - **Moving.** The old host keeps running the stage, and puts a copy of it in every heartbeat. The new
   host starts from whichever copy gets through, and the old one stops when it hears so. If that news
   never gets out, the old host renews its claim to the stage (src/gossip.stet).
@@ -236,6 +250,8 @@ again. That the console checks at every heartbeat, and that the others hear, is 
 - That the stages leave a lossy link in time, stay off it and come back, in 120 random homes with a way
   round, and stay on it in 120 without. In the example's home, that no steady loss sends them back and
   forth, that restarts don't draw them back, and that the move carries holds and gestures.
+- That the stages leave a device with random bursts of slowness, stay put and return, in 150 random homes.
+  In 150 more, that it still takes over when another device dies or slows down, or a link turns lossy.
 - That a device or a link that comes back costs no hold and no press, in 250 random homes, even if the
   device was cut off in the middle of a move.
 - That a press really takes the estimated delay, apart from any wait for a turn on a device, in those of

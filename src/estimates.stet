@@ -8,7 +8,12 @@ import ./stages { Stage }
 pub type Placement = [DeviceId; 3]
 
 // What a device says of itself. The lists have an item for every device.
-pub data Status { slowdown: Slowdown, hears: List<Bool>, qualities: List<Quality> }
+pub data Status {
+  slowdown: Slowdown,
+  past_slowdown: Slowdown = 1,  // the worst of late, if it keeps slowing down
+  hears: List<Bool>,
+  qualities: List<Quality>,
+}
 
 pub fn Status.well(device_count: Size) -> Status {
   Status {
@@ -37,6 +42,26 @@ pub fn View.all_well(setup: Setup) -> View {
 }
 
 pub fn View.is_alive(self, device: DeviceId) -> Bool { @statuses[device] is not none }
+
+// The devices that keep slowing down, and are quicker now than they have lately been.
+pub fn View.unsteady_devices(self) -> List<DeviceId> {
+  var devices = List<DeviceId>()
+  for device, slot in @statuses {
+    if slot is some(status) and status.past_slowdown > status.slowdown { devices.push(device) }
+  }
+
+  devices
+}
+
+// As if each of those were slow again.
+pub fn View.at_worst(self) -> View {
+  View { ..self, statuses: @statuses.map(slot => status_at_worst(slot)) }
+}
+
+fn status_at_worst(slot: Frozen<Status>?) -> Frozen<Status>? {
+  status = try slot
+  Frozen.of(Status { ..status, slowdown: max(status.slowdown, status.past_slowdown) })
+}
 
 pub data Estimate {
   delay_ms: Int,               // the time that one sample spends on links and in stages

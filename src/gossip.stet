@@ -134,13 +134,14 @@ fn Gossip.is_alive(self, device: DeviceId, now: Time) -> Bool {
 }
 
 // Replaces this device's own report with a new one, which has no copies of stages.
-pub fn Gossip.report(edit self, slowdown: Slowdown, now: Time) {
+pub fn Gossip.report(edit self, slowdown: Slowdown, now: Time, past_slowdown: Slowdown = 1) {
   for edit slot in @receptions {
     if edit slot is some(reception) { reception.count_messages(now) }
   }
 
   status = Status {
     slowdown,
+    past_slowdown,
     hears: @receptions.map(reception => reception?.is_working(now) else false),
     qualities: @receptions.map(reception => reception?.quality(now) else Quality.lossy),
   }

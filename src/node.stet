@@ -11,8 +11,9 @@ import ./gossip { Gossip, Heartbeat, Snapshot }
 import ./home { Setup, Slowdown }
 import ./layout { DeviceId }
 import ./network { Envelope }
+import ./pace { Pace }
 import ./pad { Limits, Pad }
-import ./planning { Plan, is_healthy, plan }
+import ./planning { Plan, is_healthy, outlook, plan }
 import ./processor { Processor }
 import ./reception { Stamp }
 import ./signals { Levels, Time }
@@ -66,6 +67,7 @@ pub type Node {
   gossip: Gossip,
   wait: Wait? = none,
   processor: Processor,
+  pace: Pace = Pace.new(),
   started_at: Time,  // when this device last started all its stages afresh
   samples: Window,
   timely_sample: Time,  // the latest whose frame reached the pad in time
@@ -207,6 +209,7 @@ pub fn Node.tick(edit self, now: Time, slowdown: Slowdown) {
     every button in pad.buttons { not button.is_down() }
   }
 
+  @pace.note(slowdown, now)
   if now % @setup.timing.heartbeat_ms == 0 { @beat(now, slowdown) }
   while @processor.next_output(now, slowdown) is some((stage, window)) {
     @pass_on(stage.next(), window, now)
@@ -267,13 +270,13 @@ fn Node.take_in(edit self, stage: Stage?, take window: Window, now: Time) {
 }
 
 fn Node.beat(edit self, now: Time, slowdown: Slowdown) {
-  @gossip.report(slowdown, now)
+  @gossip.report(slowdown, now, @pace.past_slowdown(now))
   if @policy is :adaptive {
     if @stuck_sample() is some(sample) { @gossip.complain(sample) }
     @gossip.review_probation(now)
     view = @gossip.view(now)
     if @has_lasting_backlog(view, slowdown) { @restart_stages(now) }
-    @review_placement(view, now)
+    @review_placement(outlook(@setup, view, @gossip.placement()), now)
     if @setup.has_standby { @share_spares() }
   }
 

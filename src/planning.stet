@@ -76,6 +76,23 @@ pub fn plan(setup: Setup, view: View, current: Placement) -> Plan? {
   improve(setup, view, current, before)
 }
 
+// The view to plan by. A device that keeps slowing down counts as slow between its slowdowns too,
+// unless the stages would then be late or on a lossy link. It may be needed in that case, so it's
+// only avoided as one on probation is.
+pub fn outlook(setup: Setup, view: View, current: Placement) -> View {
+  unsteady = view.unsteady_devices()
+  if unsteady.is_empty() { return view }
+  worst = view.at_worst()
+  next = plan(setup, worst, current)?.placement else current
+  if worst.estimate(setup, next) is some(estimate)
+      and not estimate.loses_presses(setup)
+      and estimate.quality is not :lossy {
+    return worst
+  }
+
+  View { ..view, on_probation: view.on_probation + unsteady }
+}
+
 // What keeps the gamer from playing, worst first: that the pad would discard every press sooner or
 // later, the overload, and that it would discard them from the start.
 type Shortfall = (Bool, Int, Bool)

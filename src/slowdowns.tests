@@ -48,6 +48,21 @@ test "stages that can move don't chase that tablet" {
   expect text.contains(all_ten)
 }
 
+test "they come back 5 s after the last of three slowdowns, but at once after one or two" {
+  (count, wait_ms) = each((1, 0), (2, 0), (3, 5000), (100, 5000))
+  troubles = stutters()[..count]
+  end = troubles[count - 1].from + 60
+  (outcome, _) = play(example_with(troubles), "25000,0,0,0\n")
+  expect outcome.moves.last() is some(move)
+    and move.to == tablet
+    and 0 < move.at - end - wait_ms < 100
+}
+
+test "my hold lasts through those slowdowns" {
+  (_, text) = play(example_with(stutters()), "300,-80,0,0\n22000,0,0,0\n", seed: each(1..20))
+  expect text.contains("1 intended, 1 delivered, 0 too late")
+}
+
 const pc: DeviceId = 0
 
 fn pc_and_tablet(troubles: [Trouble]) -> Home {

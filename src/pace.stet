@@ -1,0 +1,43 @@
+// What a device remembers of its own speed, so that the stages stay off one that keeps slowing
+// down.
+import ./home { Slowdown }
+import ./signals { Time }
+
+// Slowdowns are in a row if each begins within this long of the end of the last.
+const memory_ms = 5000
+
+// From this many in a row, each is remembered for `memory_ms` after it has ended.
+const unsteady_streak = 3
+
+data Spell { slowdown: Slowdown, ended_at: Time }
+
+pub type Pace {
+  slowdown: Slowdown = 1,
+  streak: Int = 0,
+  sped_up_at: Time? = -memory_ms,  // none if it has slowed down since
+  remembered: List<Spell> = [],    // each is milder than the one before
+}
+
+pub fn Pace.new() -> Pace { Pace {} }
+
+// This has to be called every millisecond, since a slowdown can fall between two heartbeats.
+pub fn Pace.note(edit self, slowdown: Slowdown, now: Time) {
+  // A slowdown that gets worse is still the same one.
+  if slowdown > @slowdown and @sped_up_at.take() is some(at) {
+    @streak = if now - at < memory_ms { @streak + 1 } else { 1 }
+  } else if slowdown < @slowdown {
+    @sped_up_at = now
+    if @streak >= unsteady_streak {
+      ended = Spell { slowdown: @slowdown, ended_at: now }
+      @remembered.retain(spell => spell.slowdown > ended.slowdown)
+      @remembered.push(ended)
+    }
+  }
+
+  @slowdown = slowdown
+}
+
+// The worst slowdown that's still remembered, or 1 if there's none.
+pub fn Pace.past_slowdown(self, now: Time) -> Slowdown {
+  @remembered.first_where(spell => now - spell.ended_at < memory_ms)?.slowdown else 1
+}
