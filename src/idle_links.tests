@@ -1,0 +1,90 @@
+// Whole reports of a home whose unused pi only hears of the tablet late, or now and then.
+import ./fixtures { pi, play, tablet }
+import ./home { Home, Trouble }
+
+// The stages start on the tablet, and only its link to the pc carries frames.
+fn home_with(links_of_pi: Str, troubles: [Trouble] = [], has_standby: Bool = false) -> Home {
+  home = Home.parse("""
+    \{
+      "devices": [
+        \{"name": "pc"},
+        \{"name": "tablet", "smoothing_ms": 1, "recognition_ms": 1, "mapping_ms": 1},
+        \{"name": "pi", "smoothing_ms": 2, "recognition_ms": 2, "mapping_ms": 2}
+      ],
+      "links": [\{"between": ["pc", "tablet"], "delay_ms": 2}, {links_of_pi}],
+      "sensors": "pc",
+      "console": "pc",
+      "standby": {has_standby},
+      "profile": \{"bindings": [\{"button": "fire", "gesture": "long sip"}]}
+    }
+    """)
+  Home { ..home, troubles }
+}
+
+fn far_from_pc(delay_ms: Int) -> Text {
+  """
+    \{"between": ["tablet", "pi"], "delay_ms": 5}, \{"between": ["pc", "pi"], "delay_ms": {delay_ms}}
+    """
+}
+
+test "jitter on an unused device's link moves nothing" {
+  home = home_with(`{"between": ["pc", "pi"], "delay_ms": 5, "jitter_ms": 200}`)
+  expect play(home, "50000,-80,0,0\n60000,0,0,0\n").1 == """
+    Stages
+    ms  stage        from  to      estimate  state
+     0  smoothing    -     tablet
+     0  recognition  -     tablet
+     0  mapping      -     tablet
+
+    Presses
+       ms  gesture   button  delay  meant  held  result
+    50400  long sip  fire        7   9630  9630  delivered
+
+    Presses:  1 intended, 1 delivered, 0 too late, 0 missed, 0 unintended
+    Delay:    median 7 ms, 95th percentile 7 ms, worst 7 ms
+    Messages: 24773 sent, 0 lost
+
+    """
+}
+
+test "nor does cutting its quick link" {
+  home = home_with(far_from_pc(200), [Trouble { fault: :loss(tablet, pi, 100), from: 6000 }])
+  expect play(home, "5000,-80,0,0\n9000,0,0,0\n").1 == """
+    Stages
+    ms  stage        from  to      estimate  state
+     0  smoothing    -     tablet
+     0  recognition  -     tablet
+     0  mapping      -     tablet
+
+    Presses
+      ms  gesture   button  delay  meant  held  result
+    5400  long sip  fire        7   3630  3630  delivered
+
+    Presses:  1 intended, 1 delivered, 0 too late, 0 missed, 0 unintended
+    Delay:    median 7 ms, 95th percentile 7 ms, worst 7 ms
+    Messages: 5457 sent, 492 lost
+
+    """
+}
+
+test "nor does losing most of that link's messages" {
+  loss = Trouble { fault: :loss(tablet, pi, 90), from: 1000 }
+  home = home_with(far_from_pc(400), [loss], has_standby: true)
+  expect play(home, "5000,-80,0,0\n9000,0,0,0\n10000,-80,0,0\n14000,0,0,0\n").1 == """
+    Stages
+    ms  stage        from  to      estimate  state
+     0  smoothing    -     tablet
+     0  recognition  -     tablet
+     0  mapping      -     tablet
+
+    Presses
+       ms  gesture   button  delay  meant  held  result
+     5400  long sip  fire        7   3630  3630  delivered
+    10400  long sip  fire        7   3630  3630  delivered
+
+    Presses:  2 intended, 2 delivered, 0 too late, 0 missed, 0 unintended
+    Delay:    median 7 ms, 95th percentile 7 ms, worst 7 ms
+    Messages: 8357 sent, 1400 lost
+
+    """
+}
