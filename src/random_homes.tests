@@ -738,3 +738,43 @@ test "nor does its past slowness stop a rescue that needs it" {
     }
   }
 }
+
+// Also returns one of the first hosts, which the others could do without.
+fn setup_with_needless_host(edit rng: random.Rng) -> (Setup, DeviceId) {
+  loop {
+    setup = random_setup(edit rng)
+    first = first_placement(setup) else panic("a random setup has a placement")
+    host = first[rng.below(3)]
+    if can_keep_up(with_crash(setup, host, 0)) { return (setup, host) }
+  }
+}
+
+fn Setup.set_link(edit self, one: DeviceId, other: DeviceId, link: Link) {
+  @layout.links[one][other] = link
+  @layout.links[other][one] = link
+}
+
+test "no delay, jitter or loss on links that carry no frames moves a stage, or costs a hold" {
+  seed = each(0..300)
+  var rng = random.new(seed)
+  var setup = setup_with_needless_host(edit rng).0
+  setup.has_standby = seed % 2 == 0
+  in_use = links_of(setup, first_placement(setup) else panic("a random setup has a placement"))
+  var troubles = List<Trouble>()
+  for other in 0..setup.layout.devices.size {
+    for one in 0..other {
+      var link = copy (setup.layout.links[one][other] else continue)
+      if in_use.has((one, other)) { continue }
+      if rng.chance(0.5) { link.delay_ms += rng.below(600) }
+      if rng.chance(0.3) { link.jitter_ms += u16(rng.below(600)) }
+      setup.set_link(one, other, link)
+      fault: Fault = :loss(one, other, [0, 50, 90, 100][rng.below(4)])
+      from = rng.below(stormy_ms)
+      troubles.push(Trouble { fault, from, until: from + rng.between(1, stormy_ms) })
+    }
+  }
+
+  run = run_home(Home { setup, troubles }, random_play(edit rng) + "{restless_end},0,0,0\n", seed)
+  expect run.outcome.moves == []
+  expect_whole_presses(run)
+}
