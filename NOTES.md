@@ -30,6 +30,7 @@
 13. `hold_ms` never adds, drops or delays a press.
 14. A device that keeps slowing down doesn't keep my controls from coming back, if the other devices can
     run them in time. Past slowness never stops a rescue that needs that device.
+15. Delay, jitter or loss on a link that carries no frames doesn't cost me a hold, while my route is well.
 
 ## Other rules that a user would notice
 - An intended press is one that the three stages would make on one perfect machine. Its delay counts from
@@ -69,7 +70,8 @@
 - A lossy link is only taken for cut after 2 s of quiet, or ten heartbeats if that's longer. So is a
   device that's only heard over lossy links. While any link is lossy, a device that a neighbor still
   hears gets twice `suspect_ms`. A link that's quiet for those 2 s is lossy, whatever `suspect_ms` is.
-- A host that may be dead isn't waited for. If all its links turn lossy at once, it may be taken for dead.
+- A host that may be dead isn't waited for, once its neighbor on the route has missed it too. If all its
+  links turn lossy at once, it may be taken for dead.
 - Slow heartbeats are accepted, though they make it take longer to leave a lossy link, and to return.
 - A link whose frames are lost goes quiet, even if some heartbeats get through, until it's known to be
   lossy. Frames keep their sender from being taken for dead while its heartbeats are lost.

@@ -92,6 +92,16 @@ present speed, and it's only avoided as a device on probation is (see below). Th
   are shorter than `settle_ms` still move nothing. Add a steady device, or raise `settle_ms` to stop a chase.
 
 ## Devices that die or drop out
+A host is taken for dead after `suspect_ms` with no news of it, and its stages are rescued `settle_ms` later.
+**But the rescue also waits for word from the route,** since a device off it may just be hearing late. The
+device after the host gives that word in its first heartbeat after the host has been quiet for `suspect_ms`
+less three heartbeats, which is 60 ms by default. The device before it does after `suspect_ms`. Neither does
+before a heartbeat and its link's `jitter_ms` have passed.
+
+Each link that the word crosses adds its delay, its jitter and up to a heartbeat, and another heartbeat for
+each that it loses. So by default, a rescue is only later if those come to more than about 80 ms. A device
+that's 400 ms away takes over about 460 ms after the death. Raise `silence_ms` and `resend_ms` to match.
+
 **With `standby`,** a dead host's stages are rescued at the same moment and to the same place as without.
 But each goes on from the latest copy that its new host has heard of, and catches up on the samples since.
 Its state reads `resumed`, or `resumed, with fire held`. Holds, latches and half-finished gestures survive.
@@ -252,6 +262,8 @@ again. That the console checks at every heartbeat, and that the others hear, is 
   forth, that restarts don't draw them back, and that the move carries holds and gestures.
 - That the stages leave a device with random bursts of slowness, stay put and return, in 150 random homes.
   In 150 more, that it still takes over when another device dies or slows down, or a link turns lossy.
+- That no delay, jitter or loss on the links that carry no frames moves a stage or costs a hold, in 300
+  random homes. That a real death is rescued at the times given above, in one home.
 - That a device or a link that comes back costs no hold and no press, in 250 random homes, even if the
   device was cut off in the middle of a move.
 - That a press really takes the estimated delay, apart from any wait for a turn on a device, in those of

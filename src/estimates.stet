@@ -1,7 +1,7 @@
 // The delay to expect from a placement of the stages, going by what one device believes.
 import ./home { Setup, Slowdown }
 import ./layout { DeviceId, Link }
-import ./reception { Quality }
+import ./reception { Contact, Quality }
 import ./stages { Stage }
 
 // The device that runs each stage, in the order of `Stage.all`.
@@ -13,6 +13,7 @@ pub data Status {
   past_slowdown: Slowdown = 1,  // the worst of late, if it keeps slowing down
   hears: List<Bool>,
   qualities: List<Quality>,
+  contacts: List<Contact>,
 }
 
 pub fn Status.well(device_count: Size) -> Status {
@@ -20,6 +21,7 @@ pub fn Status.well(device_count: Size) -> Status {
     slowdown: 1,
     hears: List.filled(device_count, true),
     qualities: List.filled(device_count, :sound),
+    contacts: List.filled(device_count, :steady),
   }
 }
 
@@ -166,6 +168,25 @@ pub fn View.adds_unsound_link(self, setup: Setup, from: Placement, to: Placement
   in_use = hops(setup, from)
   hops(setup, to)
     .any(((one, other)) => @quality(one, other) is not :sound and not in_use.has((one, other)))
+}
+
+// Whether some host is taken for dead, though no device next to a dead one on the route says so.
+// Its news may just be held up on the way here. The device before it has only heartbeats to go by,
+// so it has to have missed more.
+pub fn View.has_unconfirmed_death(self, setup: Setup, placement: Placement) -> Bool {
+  placement.any(host => not @is_alive(host))
+    and not hops(setup, placement).any(
+      ((from, to)) => @contact_with_dead(to, from) is not :steady
+        or @contact_with_dead(from, to) is :lost
+    )
+}
+
+fn View.contact_with_dead(self, witness: DeviceId, device: DeviceId) -> Contact {
+  if @statuses[witness] is some(status) and not @is_alive(device) {
+    status.contacts[device]
+  } else {
+    :steady
+  }
 }
 
 fn hops(setup: Setup, placement: Placement) -> [(DeviceId, DeviceId); 4] {

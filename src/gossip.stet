@@ -4,7 +4,7 @@ import ./estimates { Placement, Status, View }
 import ./home { Setup, Slowdown, Timing }
 import ./layout { DeviceId }
 import ./probation { Standing }
-import ./reception { Quality, Reception, Stamp, patience_ms }
+import ./reception { Contact, Quality, Reception, Stamp, patience_ms }
 import ./signals { Time }
 import ./stages { Stage, Worker }
 
@@ -144,6 +144,7 @@ pub fn Gossip.report(edit self, slowdown: Slowdown, now: Time, past_slowdown: Sl
     past_slowdown,
     hears: @receptions.map(reception => reception?.is_working(now) else false),
     qualities: @receptions.map(reception => reception?.quality(now) else Quality.lossy),
+    contacts: @receptions.map(reception => reception?.contact(now) else Contact.lost),
   }
 
   @reports[@id] = Frozen.of(Report { made_at: now, status: Frozen.of(status) })

@@ -88,3 +88,13 @@ test "nor does losing most of that link's messages" {
 
     """
 }
+
+test "a real death is rescued as soon as ever over a quick link, and waits for a slow one's news" {
+  // The tablet's last message leaves at 1,995, and the pc reports that at 2,060.
+  (delay_ms, settle_ms, at): (Int, u16, Int) =
+    each((5, 0, 2120), (60, 0, 2120), (5, 40, 2160), (100, 40, 2160), (400, 40, 2460))
+  var home = home_with(far_from_pc(delay_ms), [Trouble { fault: :crash(tablet), from: 2000 }])
+  home.setup.timing.settle_ms = settle_ms
+  expect play(home, "3000,0,0,0\n").0.moves.map(move => (move.at, move.to))
+    == List.filled(3, (at, pi))
+}

@@ -20,6 +20,8 @@ pub type Percent = Int where 0 <= it <= 100
 // A link works both ways. A message takes `delay_ms`, and up to `jitter_ms` more.
 pub data Link { delay_ms: Interval, jitter_ms: u16 = 0, loss_percent: Percent = 0 }
 
+pub fn Link.longest_ms(self) -> Int { @delay_ms + @jitter_ms }
+
 pub data Layout {
   devices: List<Device>,
   links: List<List<Link?>>,  // by the devices at the two ends

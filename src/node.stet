@@ -350,7 +350,10 @@ fn Node.review_placement(edit self, view: View, now: Time) {
 
   // A rescue doesn't start over when it changes, or a flaky link could put it off for good.
   since = if chosen.is_voluntary(@setup) { wait.unchanged_since } else { wait.began }
-  if now - since >= @setup.timing.settle_ms { @take_arriving_stages(chosen, view, now) }
+  is_settled = now - since >= @setup.timing.settle_ms
+  if is_settled and not view.has_unconfirmed_death(@setup, @gossip.placement()) {
+    @take_arriving_stages(chosen, view, now)
+  }
 }
 
 fn Node.offer_leaving_stages(edit self, chosen: Plan) {

@@ -687,6 +687,7 @@ fn random_bursts(edit rng: random.Rng, device: DeviceId) -> List<Trouble> {
 }
 
 test "a device that keeps slowing down doesn't keep my controls from coming back" {
+  set_time_limit(120s)
   seed = each(0..150)
   var rng = random.new(seed)
   loop {

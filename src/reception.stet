@@ -12,6 +12,10 @@ pub fn Quality.worse_of(self, other: Quality) -> Quality {
   if Int(other) > Int(self) { other } else { self }
 }
 
+// How long a neighbor has been quiet: no longer than jitter or a few lost messages explain, for
+// longer, or for all of `suspect_ms`.
+pub type Contact = steady | faltering | lost
+
 // `number` counts the messages that the sender has sent this device since it started.
 pub data Stamp { sent_at: Time, number: Int, has_frames: Bool = false }
 
@@ -35,7 +39,7 @@ fn sound_evidence(timing: Timing) -> Int { (1000 / timing.heartbeat_ms).clamp(6,
 
 pub type Reception {
   timing: Timing,
-  travel_ms: Int,  // the longest that a message can take
+  link: Link,
   started_at: Time,
   heard_at: Time = 0,
   latest: Stamp? = none,
@@ -49,12 +53,7 @@ pub type Reception {
 // A device only assumes that its links work when the whole home starts, at 0. After a restart, that
 // guess could draw the stages away from a route that does work.
 pub fn Reception.new(link: Link, timing: Timing, now: Time) -> Reception {
-  Reception {
-    timing,
-    travel_ms: link.delay_ms + link.jitter_ms,
-    started_at: now,
-    verdict: if now == 0 { :sound } else { :doubtful },
-  }
+  Reception { timing, link, started_at: now, verdict: if now == 0 { :sound } else { :doubtful } }
 }
 
 pub fn Reception.hear(edit self, stamp: Stamp, now: Time) {
@@ -76,7 +75,7 @@ fn Reception.frames_lost_before(self, heartbeat: Stamp) -> Int {
 // A message is only counted once all earlier ones are due, so that jitter doesn't pass for loss.
 pub fn Reception.count_messages(edit self, now: Time) {
   @uncounted.sort_by(stamp => (-stamp.sent_at, -stamp.number))
-  while @uncounted.last() is some(stamp) and stamp.sent_at + @travel_ms <= now {
+  while @uncounted.last() is some(stamp) and stamp.sent_at + @link.longest_ms() <= now {
     // The numbers go back if the sender has restarted.
     missed = (stamp.number - @counted - 1).clamp(0, longest_gap)
     @counted = stamp.number
@@ -109,4 +108,20 @@ pub fn Reception.quality(self, now: Time) -> Quality {
 pub fn Reception.is_working(self, now: Time) -> Bool {
   quiet_ms = now - @heard_at
   quiet_ms < @timing.suspect_ms or @verdict is :lossy and quiet_ms < patience_ms(@timing)
+}
+
+// It falters three heartbeats before it's lost, so that over quick links the news is there by the
+// time that a rescue needs it.
+pub fn Reception.contact(self, now: Time) -> Contact {
+  // No delay or jitter passes for a death. The next heartbeat has to be overdue.
+  claim if now
+      < (@latest?.sent_at else 0) + @timing.heartbeat_ms + @link.delay_ms + @link.jitter_ms {
+    result is :steady
+  }
+
+  quiet_ms = now - (@latest?.sent_at else 0) - @link.delay_ms
+  usual_ms =
+    max(@timing.heartbeat_ms + @link.jitter_ms, @timing.suspect_ms - 3 * @timing.heartbeat_ms)
+  if quiet_ms < usual_ms { return :steady }
+  if quiet_ms < @timing.suspect_ms { :faltering } else { :lost }
 }

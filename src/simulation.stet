@@ -117,7 +117,7 @@ fn last_reading(setup: Setup, signals: Trace) -> Time {
   var slowest_ms = 0
   for links in setup.layout.links {
     for slot in links {
-      if slot is some(link) { slowest_ms = max(slowest_ms, link.delay_ms + link.jitter_ms) }
+      if slot is some(link) { slowest_ms = max(slowest_ms, link.longest_ms()) }
     }
   }
 
