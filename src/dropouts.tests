@@ -1,7 +1,7 @@
 // Whole reports, from the files on, of small homes whose hosts die or drop out.
 import ./comparison { compare }
 import ./fixtures { chair, cut_off, example_with, pi, sample_setup, tablet, tv }
-import ./home { Fault, Home, Timing, Trouble }
+import ./home { Fault, Home, Setup, Timing, Trouble }
 import ./intent { intended_presses }
 import ./layout { DeviceId }
 import ./node { Policy }
@@ -390,4 +390,61 @@ test "a console that restarts forgets who was on probation, and no other restart
 test "slowness puts nobody on probation, and nor does one cut link" {
   fault: Fault = each(:slow(tablet, 200), :loss(tablet, tv, 100))
   expect returns_to_tablet([Trouble { fault, from: 1000, until: 1500 }]) is [at] and at < 3000
+}
+
+// The pi resumes the tablet's stages at 2,180, but it's much further from the chair.
+fn report_of_far_resume(until: Time?) -> Text {
+  home = Home.parse("""
+    \{
+      "devices": [
+        \{"name": "pi", "recognition_ms": 5, "mapping_ms": 4},
+        \{"name": "tablet", "smoothing_ms": 4, "recognition_ms": 1, "mapping_ms": 3},
+        \{"name": "chair", "smoothing_ms": 1, "mapping_ms": 4}
+      ],
+      "links": [
+        \{"between": ["pi", "chair"], "delay_ms": 10},
+        \{"between": ["tablet", "chair"], "delay_ms": 1}
+      ],
+      "sensors": "chair",
+      "console": "chair",
+      "profile": \{"bindings": []},
+      "standby": true
+    }
+    """)
+  setup = Setup { ..home.setup, profile: example_with([]).setup.profile }
+  crash = Trouble { fault: :crash(tablet), from: 2000, until }
+  rows = "300,0,0,70\n400,0,0,0\n600,-70,60,0\n4000,0,0,0\n4300,0,0,-70\n4400,0,0,0\n"
+  play(Home { setup, troubles: [crash] }, rows, Options {})
+}
+
+test "three holds outlive their host, by resuming on a device that's further away" {
+  expect report_of_far_resume(none) == """
+    Stages
+      ms  stage        from    to      estimate      state
+       0  smoothing    -       chair
+       0  recognition  -       tablet
+       0  mapping      -       tablet
+    2180  recognition  tablet  pi      broken -> 30  resumed
+    2180  mapping      tablet  pi      broken -> 30  resumed, with fire held, right held, run held
+
+    Presses
+      ms  gesture     button  delay  meant  held  result
+     430  short up    run         7   4000  4023  delivered
+     750  long right  right       7   3280  3308  delivered
+    1010  long sip    fire        7   3010  3039  delivered
+
+    Presses:  3 intended, 3 delivered, 0 too late, 0 missed, 0 unintended
+    Delay:    median 7 ms, 95th percentile 7 ms, worst 7 ms
+    Messages: 2043 sent, 0 lost
+
+    """
+}
+
+test "and they last if that host comes back before the news of the resume does" {
+  expect report_of_far_resume(each(2181..2200)).lines().filter(line => line.contains("  delivered"))
+    == [
+      " 430  short up    run         7   4000  4000  delivered",
+      " 750  long right  right       7   3280  3280  delivered",
+      "1010  long sip    fire        7   3010  3010  delivered",
+    ]
 }
