@@ -272,12 +272,12 @@ test "however the stages move, every gesture counts and every hold lasts" {
   expect_whole_presses(run)
 }
 
-fn expect_whole_presses(run: Run) {
-  for row in run.rows {
-    expect row.verdict is :delivered(intent, press)
-      and press.fate is :released(at, _)
-      and at >= (intent.until else restless_end)
-  }
+fn expect_whole_presses(run: Run) { expect run.rows.filter(row => not is_whole(row)) == [] }
+
+fn is_whole(row: Row) -> Bool {
+  row.verdict is :delivered(intent, press)
+    and press.fate is :released(at, _)
+    and at >= (intent.until else restless_end)
 }
 
 test "those moves often come in the middle of a gesture or a hold" {
@@ -778,4 +778,34 @@ test "no delay, jitter or loss on links that carry no frames moves a stage, or c
   run = run_home(Home { setup, troubles }, random_play(edit rng) + "{restless_end},0,0,0\n", seed)
   expect run.outcome.moves == []
   expect_whole_presses(run)
+}
+
+test "with standby, a dead host that comes back costs no hold that a resume has saved" {
+  set_time_limit(120s)
+  seed = each(0..100)
+  var rng = random.new(seed)
+  play = "ms,breath,turn,nod\n0,0,-80,80\n100,0,-80,0\n{restless_end},0,0,0\n"
+  loop {
+    (quick, host) = setup_with_needless_host(edit rng)
+    var setup = Setup { ..quick, has_standby: true }
+    (longest_ms, patience_ms) = [(30, 250), (100, 600), (300, 1500)][seed % 3]
+    setup.timing.late_ms = patience_ms
+    setup.timing.silence_ms = patience_ms
+    for other in 0..setup.layout.devices.size {
+      for one in setup.layout.neighbors(other).filter(one => one < other and rng.chance(0.5)) {
+        setup.set_link(one, other, Link { delay_ms: rng.between(1, longest_ms) })
+      }
+    }
+
+    var home = with_crash(setup, host, from: rng.between(1500, 1520))
+    rehearsal = run_home(home, play, seed)
+    resume = rehearsal.outcome.moves.first_where(move => move.arrival is :resumed(_)) else continue
+    if not rehearsal.rows.all(row => is_whole(row)) { continue }
+    for after_ms in [1, rng.below(longest_ms), rng.below(3 * longest_ms)] {
+      home.troubles[0].until = resume.at + after_ms
+      expect_whole_presses(run_home(home, play, seed))
+    }
+
+    return
+  }
 }
