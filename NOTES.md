@@ -31,6 +31,7 @@
 14. A device that keeps slowing down doesn't keep my controls from coming back, if the other devices can
     run them in time. Past slowness never stops a rescue that needs that device.
 15. Delay, jitter or loss on a link that carries no frames doesn't cost me a hold, while my route is well.
+16. With standby, a dead host that comes back costs me no hold that a resume has saved.
 
 ## Other rules that a user would notice
 - An intended press is one that the three stages would make on one perfect machine. Its delay counts from
@@ -81,9 +82,14 @@
   direction until that has been quiet (for longer than `gap_ms`, if its double is bound).
 - With standby, a dead host's stage is rescued when and where it would be without, but resumes from the
   latest copy that its new host has heard of, and catches up on the samples since. With no copy, or one
-  that's more than `resend_ms` behind, it's restarted. So is one whose host restarts before it's taken.
+  that's more than `resend_ms` behind, it's restarted. So are those of a host that restarts before any
+  is taken. If one was, the host resumes the rest itself, and the report doesn't list that.
+- With standby, a host that restarts after more than `suspect_ms` away is ignored, as if its frames were
+  lost, until it knows whether its stages were resumed. That ends `suspect_ms` plus `silence_ms` after it
+  died at the latest. If none was resumed, its holds end that much later, or by the silence.
 - A copy is as far behind as the first sample that it lacks is old, and the latest copy is the one that has
-  got furthest. Until they've caught up after a resume, the stages may fall `silence_ms` further behind.
+  got furthest. Until they've caught up after a resume, or any move that follows one, the stages may fall
+  `silence_ms` further behind.
 - A hold that begins during an outage is discarded if it's late, like any press, even with standby.
 - A stage resumes even on a device with no idle time, though it never catches up there.
 - Standby adds no messages but the samples that are caught up on, and changes no report unless a host is

@@ -110,7 +110,9 @@ A release during the outage is made, and a press is made or discarded by its age
   up. In the example's home with no loss, no crash of the tablet has come to that, though the margin can be
   under 10 ms. With its 10% loss, about 1 crash in 100 does.
 - With no copy, or one that's more than `resend_ms` behind, the stage is `restarted`. A host that restarts
-  before its stages are taken also starts them afresh.
+  before any of its stages is taken also starts them afresh.
+- Once a stage has resumed, its old host's return costs no hold. What that host sends is ignored until it
+  has heard where the stages are, and any stage that it still has then goes on from the same copies.
 - **Beware of resuming on a device with no idle time,** one with exactly `sample_ms` of work. The stage never
   catches up there. Holds survive, but new presses are late until no button is down, other than for its
   `hold_ms`. The backlog is then dropped, and any half-finished gesture with it.
@@ -140,11 +142,6 @@ lossy. For health it's the other way round, and a second's worth of heartbeats m
 again. One outage, or a restart, only puts a link in doubt. A link that's out of use carries nothing but
 heartbeats, so with a `heartbeat_ms` above about 100 the times above can be missed.
 
-## A known fault
-With standby, a host that restarts within a few ms after its stages were resumed can end a hold, against
-rule 9 in NOTES.md. It runs the stages afresh, and its first frames can outrun the news of the resume. That
-happened in 4 of 2,320 random restarts in the 60 ms after a resume.
-
 ## How it works
 Every device follows the rules in src/node.stet, and there is no leader.
 - **Choosing.** Heartbeats spread each device's speed and how its links are working, and each device
@@ -154,7 +151,7 @@ Every device follows the rules in src/node.stet, and there is no leader.
   host starts from whichever copy gets through, and the old one stops when it hears so. If that news
   never gets out, the old host renews its claim to the stage (src/gossip.stet).
 - **Resuming.** With standby, every heartbeat has a spare copy of its sender's stages, and every message
-  of frames has a reserve of older ones, which is only read to catch up after a resume.
+  of frames has a reserve of older ones, which is only read to catch up after a resume, or a later move.
 - **Probation.** The console keeps each device's standing (src/probation.stet), and its heartbeats tell
   the others who is on probation.
 - **One press.** A press is identified by the sample that completed its gesture, so two copies of a
@@ -245,6 +242,8 @@ again. That the console checks at every heartbeat, and that the others hear, is 
 - That with standby a death costs no hold in the example's home without loss, at each of 700 moments around
   two moves. In 150 random homes with a `late_ms` and `silence_ms` of 600, that it costs no hold or gesture
   if a host dies, or is cut off and comes back, and in at least 20 if a second one dies.
+- That a host which comes back after a resume, from a crash or from being cut off, costs no hold, in 150
+  random homes with links of up to 300 ms.
 - That standby changes nothing until a host is taken for dead, nor the first move of that rescue, in 300
   random runs.
 - That held buttons and half-finished gestures survive a move, also with a fifth of all messages lost:

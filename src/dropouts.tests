@@ -3,7 +3,7 @@ import ./comparison { compare }
 import ./fixtures { chair, cut_off, example_with, pi, sample_setup, tablet, tv }
 import ./home { Fault, Home, Setup, Timing, Trouble }
 import ./intent { intended_presses }
-import ./layout { DeviceId }
+import ./layout { Device, DeviceId, Link }
 import ./node { Policy }
 import ./report { report }
 import ./signals { Time, Trace }
@@ -393,7 +393,7 @@ test "slowness puts nobody on probation, and nor does one cut link" {
 }
 
 // The pi resumes the tablet's stages at 2,180, but it's much further from the chair.
-fn report_of_far_resume(until: Time?) -> Text {
+fn setup_with_far_pi() -> Setup {
   home = Home.parse("""
     \{
       "devices": [
@@ -411,14 +411,16 @@ fn report_of_far_resume(until: Time?) -> Text {
       "standby": true
     }
     """)
-  setup = Setup { ..home.setup, profile: example_with([]).setup.profile }
-  crash = Trouble { fault: :crash(tablet), from: 2000, until }
+  Setup { ..home.setup, profile: example_with([]).setup.profile }
+}
+
+fn report_of_far_resume(until: Time?, setup: Setup, fault: Fault = :crash(tablet)) -> Text {
   rows = "300,0,0,70\n400,0,0,0\n600,-70,60,0\n4000,0,0,0\n4300,0,0,-70\n4400,0,0,0\n"
-  play(Home { setup, troubles: [crash] }, rows, Options {})
+  play(Home { setup, troubles: [Trouble { fault, from: 2000, until }] }, rows, Options {})
 }
 
 test "three holds outlive their host, by resuming on a device that's further away" {
-  expect report_of_far_resume(none) == """
+  expect report_of_far_resume(none, setup_with_far_pi()) == """
     Stages
       ms  stage        from    to      estimate      state
        0  smoothing    -       chair
@@ -441,10 +443,45 @@ test "three holds outlive their host, by resuming on a device that's further awa
 }
 
 test "and they last if that host comes back before the news of the resume does" {
-  expect report_of_far_resume(each(2181..2200)).lines().filter(line => line.contains("  delivered"))
-    == [
-      " 430  short up    run         7   4000  4000  delivered",
-      " 750  long right  right       7   3280  3280  delivered",
-      "1010  long sip    fire        7   3010  3010  delivered",
-    ]
+  text = report_of_far_resume(each(2181..2200), setup_with_far_pi())
+  expect text.lines().filter(line => line.contains("  delivered")) == [
+    " 430  short up    run         7   4000  4000  delivered",
+    " 750  long right  right       7   3280  3280  delivered",
+    "1010  long sip    fire        7   3010  3010  delivered",
+  ]
+}
+
+test "or just before the resume, when it's too late to stop that" {
+  expect report_of_far_resume(each(2153..=2180), setup_with_far_pi())
+    .contains("3 intended, 3 delivered, ")
+}
+
+// The pi resumes at 2,460, and the pad waits for that.
+fn setup_with_remote_pi() -> Setup {
+  var setup = setup_with_far_pi()
+  setup.timing = Timing { silence_ms: 1500 }
+  for (from, to) in [(0, 2), (2, 0)] { setup.layout.links[from][to] = Link { delay_ms: 300 } }
+  setup
+}
+
+test "or if it was cut off for so long that its own stages have lost track" {
+  text =
+    report_of_far_resume(2460 + each(0..20) * 20, setup_with_remote_pi(), :loss(tablet, 2, 100))
+  expect text.contains("3 intended, 3 delivered, ")
+}
+
+test "or if another device's silence would have it renew its claim to the stages" {
+  var setup = setup_with_remote_pi()
+  setup.layout.devices.push(Device { ..setup.layout.devices[0], name: "unplugged" })
+  cut = Link { delay_ms: 1, loss_percent: 100 }
+  for edit links in setup.layout.links { links.push(cut) }
+  setup.layout.links.push([cut, cut, cut, none])
+  expect report_of_far_resume(2461, setup).contains("3 intended, 3 delivered, ")
+}
+
+test "or if only one of its stages has been resumed so far" {
+  // The chair resumes mapping at 2,160.
+  var setup = setup_with_remote_pi()
+  setup.layout.devices[0].mapping_ms = none
+  expect report_of_far_resume(2161 + each(0..20) * 20, setup).contains("3 intended, 3 delivered, ")
 }

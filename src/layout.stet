@@ -37,3 +37,14 @@ pub fn Layout.neighbors(self, device: DeviceId) -> List<DeviceId> {
 
   neighbors
 }
+
+pub fn Layout.slowest_link_ms(self) -> Int {
+  var slowest_ms = 0
+  for links in @links {
+    for slot in links {
+      if slot is some(link) { slowest_ms = max(slowest_ms, link.longest_ms()) }
+    }
+  }
+
+  slowest_ms
+}

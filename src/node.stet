@@ -7,7 +7,7 @@
 //
 // With standby, every heartbeat has a spare copy of each stage, to resume from if its host dies.
 import ./estimates { Estimate, Placement, View }
-import ./gossip { Gossip, Heartbeat, Snapshot }
+import ./gossip { Gossip, Heartbeat, Snapshot, Spares }
 import ./home { Setup, Slowdown }
 import ./layout { DeviceId }
 import ./network { Envelope }
@@ -22,13 +22,13 @@ import ./stages { Frame, Stage, Window, Worker }
 // Frames for no stage are for the pad.
 pub type Message = frames(stage: Stage?, Window) | heartbeat(Frozen<Heartbeat>)
 
-// When a stage was resumed, and which device lost it.
-pub data Resumption { at: Time, from: DeviceId }
+// When a stage was resumed, which device lost it, and the copies that its new host had then.
+pub data Resumption { at: Time, from: DeviceId, spares: Spares }
 
 pub data Packet {
   stamp: Stamp,
   resumption: Resumption?,  // the latest that the sender knows of
-  is_just_started: Bool,    // whether the sender may not yet have heard where the stages are
+  restarted_at: Time?,      // if the sender may not yet have heard where the stages are
   message: Message,
 }
 
@@ -128,8 +128,16 @@ pub fn Node.boot(
     sent: List.filled(setup.layout.devices.size, 0),
   }
 
+  if now > 0 { node.note_restart(now) }
   node.run_own_stages()
   node
+}
+
+// A restart only matters to the others if they could have resumed this device's stages. No rescue
+// is made while the sensors or the console are dead.
+fn Node.note_restart(edit self, now: Time) {
+  is_needed = @id == @setup.layout.sensors or @id == @setup.layout.console
+  if @setup.has_standby and @policy is :adaptive and not is_needed { @gossip.restarted_at = now }
 }
 
 fn resend_size(setup: Setup) -> Size { setup.profile.samples_in(setup.timing.resend_ms) }
@@ -177,15 +185,15 @@ pub fn Node.receive(edit self, from: DeviceId, take packet: Packet, now: Time) {
   @gossip.hear_from(from, packet.stamp, now)
   if packet.resumption is some(news) and not (@resumption is some(known) and known.at >= news.at) {
     @resumption = news
+    @join_resumption(news, now)
   }
 
+  // A host that restarts runs its stages afresh until it hears that they were resumed. Its frames
+  // would end the holds that were saved.
+  if @may_be_displaced(from, packet) { return }
+
   match take packet.message {
-    :frames(stage, window) => {
-      // A host that restarts just after its stages were resumed runs them afresh until it hears so.
-      // Its frames would end the holds that were saved.
-      if packet.is_just_started and @is_displaced(from, stage) { return }
-      @take_in(stage, window, now)
-    }
+    :frames(stage, window) => @take_in(stage, window, now)
     :heartbeat(heartbeat) => {
       @gossip.merge(heartbeat, now)
       @run_own_stages()
@@ -193,10 +201,27 @@ pub fn Node.receive(edit self, from: DeviceId, take packet: Packet, now: Time) {
   }
 }
 
-// Whether frames for `stage` come from a device that has lost the stage before it.
-fn Node.is_displaced(self, sender: DeviceId, stage: Stage?) -> Bool {
-  @resumption?.from == sender
-    and Stage.all.any(source => source.next() == stage and @gossip.host(source) != sender)
+// Whether a packet has frames from a restarted device that has, or may have, lost their stage.
+fn Node.may_be_displaced(self, sender: DeviceId, packet: Packet) -> Bool {
+  :frames(stage, _) = packet.message else return false
+  if packet.restarted_at is none { return false }
+  has_moved = Stage.all.any(source => source.next() == stage and @gossip.host(source) != sender)
+  has_moved and @resumption is not none
+    or @gossip.may_be_replaced(sender, packet.restarted_at, packet.stamp.sent_at)
+}
+
+// A host may come back when only some of its stages have been resumed. The rest have to go on from
+// the same copies, or they would end the holds that those have saved.
+fn Node.join_resumption(edit self, news: Resumption, now: Time) {
+  is_recent = now - news.at < @setup.timing.silence_ms
+  if not (is_recent and news.from == @id and @gossip.restarted_at is not none) { return }
+  @gossip.restarted_at = none
+  for stage in Stage.all {
+    if @gossip.host(stage) == @id and news.spares[Int(stage)] is some(spare) {
+      @processor.stop(stage)
+      @processor.start(stage, spare)
+    }
+  }
 }
 
 // This has to be called every millisecond, after any samples and messages.
@@ -243,7 +268,7 @@ fn Node.send(edit self, to: DeviceId, take message: Message, now: Time) {
   packet = Packet {
     stamp: Stamp { sent_at: now, number: @sent[to], has_frames: message is :frames(_, _) },
     resumption: @resumption,
-    is_just_started: now - @started_at < @setup.timing.suspect_ms,
+    restarted_at: @gossip.restarted_at,
     message,
   }
 
@@ -251,16 +276,25 @@ fn Node.send(edit self, to: DeviceId, take message: Message, now: Time) {
 }
 
 // Any stage may have to catch up after a resumption, since the backlog is passed down the chain.
+// That goes for later moves too, such as the one back to the old host.
 fn Node.is_catching_up(self, stage: Stage?) -> Bool {
   stage is some(own)
     and @processor.worker(own) is some(worker)
     and @resumption is some(latest)
-    and worker.caught_up_to < latest.at
+    and worker.caught_up_to < max(latest.at, @gossip.last_taken_at())
 }
 
 fn Node.take_in(edit self, stage: Stage?, take window: Window, now: Time) {
   if @setup.has_standby and not @is_catching_up(stage) { window.keep_latest(resend_size(@setup)) }
-  if stage is some(next) { return @processor.receive(next, window) }
+  if stage is some(next) {
+    // A host that was cut off for this long forgets as much as one that crashed.
+    if @processor.worker(next) is some(worker) and worker.has_lost_track(window) {
+      @note_restart(now)
+    }
+
+    return @processor.receive(next, window)
+  }
+
   edit pad = @pad else panic("only the console is sent frames for the pad")
   for frame in window.frames {
     :controls(controls) = frame.signal else panic("the pad is only sent the last stage's output")
@@ -319,6 +353,7 @@ fn Node.restart_stages(edit self, now: Time) {
   for stage in Stage.all { @processor.stop(stage) }
   @run_own_stages()
   @started_at = now
+  @note_restart(now)
 }
 
 fn Node.review_placement(edit self, view: View, now: Time) {
@@ -415,7 +450,10 @@ fn Node.take_stage(edit self, stage: Stage, chosen: Plan, view: View, now: Time)
     some(worker) => :resumed(worker.unfinished())
   }
 
-  if arrival is :resumed(_) { @resumption = Resumption { at: now, from } }
+  if arrival is :resumed(_) {
+    @resumption = Resumption { at: now, from, spares: @gossip.spares }
+  }
+
   @moves.push(Move {
     at: now,
     stage,

@@ -524,9 +524,31 @@ test "standby changes nothing until a host is taken for dead, nor when and where
   if plain.moves.find_where(move => move.arrival is :restarted) is some(i) {
     expect guarded.moves[..i] == plain.moves[..i]
     expect Move { ..guarded.moves[i], arrival: :restarted } == plain.moves[i]
+  } else if troubles.filter_map(trouble => doubtful_return(setup, trouble)).min() is some(at) {
+    expect outcome_before(guarded, at) == outcome_before(plain, at)
   } else {
     expect guarded == plain
   }
+}
+
+// When a device comes back from being taken for dead, if a resume could have saved a hold
+// meanwhile.
+fn doubtful_return(setup: Setup, trouble: Trouble) -> Time? {
+  :crash(device) = trouble.fault else return none
+  until = try trouble.until
+  if device == setup.layout.sensors or device == setup.layout.console { return none }
+  if 0 < until - trouble.from - setup.timing.suspect_ms < setup.timing.silence_ms {
+    until
+  } else {
+    none
+  }
+}
+
+fn outcome_before(outcome: Outcome, time: Time) -> (List<Move>, List<List<Press>>) {
+  ended = outcome.presses.map(
+    presses => presses.filter(press => press.fate is :released(at, _) and at < time)
+  )
+  (outcome.moves.filter(move => move.at < time), ended)
 }
 
 // The pad waits long enough for any rescue, so that every gesture has to count.
@@ -782,7 +804,7 @@ test "no delay, jitter or loss on links that carry no frames moves a stage, or c
 
 test "with standby, a dead host that comes back costs no hold that a resume has saved" {
   set_time_limit(120s)
-  seed = each(0..100)
+  seed = each(0..150)
   var rng = random.new(seed)
   play = "ms,breath,turn,nod\n0,0,-80,80\n100,0,-80,0\n{restless_end},0,0,0\n"
   loop {
@@ -797,12 +819,14 @@ test "with standby, a dead host that comes back costs no hold that a resume has 
       }
     }
 
-    var home = with_crash(setup, host, from: rng.between(1500, 1520))
+    from = rng.between(1500, 1520)
+    var home = with_crash(setup, host, from)
+    if seed >= 100 { home.troubles = cut_off(setup, host, from, none) }
     rehearsal = run_home(home, play, seed)
     resume = rehearsal.outcome.moves.first_where(move => move.arrival is :resumed(_)) else continue
     if not rehearsal.rows.all(row => is_whole(row)) { continue }
     for after_ms in [1, rng.below(longest_ms), rng.below(3 * longest_ms)] {
-      home.troubles[0].until = resume.at + after_ms
+      for edit trouble in home.troubles { trouble.until = resume.at + after_ms }
       expect_whole_presses(run_home(home, play, seed))
     }
 

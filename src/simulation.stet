@@ -114,13 +114,7 @@ pub fn simulate_home(home: Home, signals: Trace, options: Options) -> Outcome {
 // The sensors are read until the last gesture has had time to cross four links, and to be sent
 // again. Only a new sample makes up for a lost message. Then its press has time for any `hold_ms`.
 fn last_reading(setup: Setup, signals: Trace) -> Time {
-  var slowest_ms = 0
-  for links in setup.layout.links {
-    for slot in links {
-      if slot is some(link) { slowest_ms = max(slowest_ms, link.longest_ms()) }
-    }
-  }
-
+  slowest_ms = setup.layout.slowest_link_ms()
   waits_ms = setup.timing.late_ms + setup.timing.resend_ms
   longest_hold_ms = setup.profile.holds_ms().max() else 0
   setup.profile.last_sample(signals.last_change()) + 4 * slowest_ms + waits_ms + longest_hold_ms

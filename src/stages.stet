@@ -125,6 +125,11 @@ pub fn Worker.receive(edit self, take window: Window) {
   if window.is_newer_than(@inbox) { @inbox = window }
 }
 
+// Whether this has been running, but its sender no longer has the sample that it expects.
+pub fn Worker.has_lost_track(self, window: Window) -> Bool {
+  window.frames.first() is some(oldest) and 0 < @expected < oldest.at
+}
+
 // The frame to work on next. After a gap that's the newest, since a backlog would only add delay.
 pub fn Worker.pending(self) -> Frozen<Frame>? {
   claim if result is some(frame) { @inbox.frames.has(frame) }
