@@ -120,3 +120,56 @@ test "stages that can move leave that tablet, however its bursts fall between he
   expect outcome.moves.all(move => move.at < 4000)
   expect text.contains(all_ten)
 }
+
+// The chair has no idle time, and runs at half speed from 1,000.
+fn full_chair(until_ms: Int) -> Home {
+  Home.parse("""
+    \{
+      "devices": [
+        \{"name": "chair", "smoothing_ms": 3, "recognition_ms": 4, "mapping_ms": 3},
+        \{"name": "pc"}
+      ],
+      "links": [\{"between": ["chair", "pc"], "delay_ms": 5, "jitter_ms": 10}],
+      "sensors": "chair",
+      "console": "pc",
+      "profile": \{"bindings": [\{"button": "jump", "gesture": "short puff"}]},
+      "troubles": [\{
+        "from_ms": 1000, "until_ms": {until_ms},
+        "fault": \{"type": "slow", "device": "chair", "times": 2}
+      }]
+    }
+    """)
+}
+
+test "pinned stages keep a backlog that makes half my presses late" {
+  expect play(full_chair(1260), ten_puffs(), policy: :pinned).1 == """
+    Stages
+    ms  stage        from  to     estimate  state
+     0  smoothing    -     chair
+     0  recognition  -     chair
+     0  mapping      -     chair
+
+    Presses
+       ms  gesture     button  delay  meant  held  result
+     5130  short puff  jump      149     10    40  delivered
+     6130  short puff  jump      155     10     -  too late, discarded
+     7130  short puff  jump      149     10    40  delivered
+     8130  short puff  jump      152     10     -  too late, discarded
+     9130  short puff  jump      155     10     -  too late, discarded
+    10130  short puff  jump      153     10     -  too late, discarded
+    11130  short puff  jump      152     10     -  too late, discarded
+    12130  short puff  jump      150     10    40  delivered
+    13130  short puff  jump      152     10     -  too late, discarded
+    14130  short puff  jump      147     10    40  delivered
+
+    Presses:  10 intended, 4 delivered, 6 too late, 0 missed, 0 unintended
+    Delay:    median 149 ms, 95th percentile 150 ms, worst 150 ms
+    Messages: 3041 sent, 0 lost
+
+    """
+}
+
+test "others drop it, whenever the slowdown ends" {
+  until_ms = each(1001..=2000)
+  expect play(full_chair(until_ms), ten_puffs()).1.contains(all_ten)
+}
