@@ -833,3 +833,32 @@ test "with standby, a dead host that comes back costs no hold that a resume has 
     return
   }
 }
+
+// Some host has exactly `sample_ms` of work, and a brief trouble leaves a backlog of about
+// `late_ms`.
+fn home_with_backlog(edit rng: random.Rng) -> Home {
+  loop {
+    setup = random_setup(edit rng)
+    calm = Home { setup, troubles: [] }
+    if can_keep_up(calm) or not can_keep_up(calm, idle_ms: 0) { continue }
+    first = first_placement(setup) else panic("a random setup has a placement")
+    (one, other) = rng.choice(links_of(setup, first)) else continue
+    fault: Fault = if rng.chance(0.5) {
+      :slow(first[rng.below(3)], 200)
+    } else {
+      :loss(one, other, 100)
+    }
+
+    return Home {
+      setup,
+      troubles: [Trouble { fault, from: 100, until: 100 + rng.between(105, 140) }],
+    }
+  }
+}
+
+test "no backlog leaves any of my presses late for good" {
+  seed = each(0..200)
+  var rng = random.new(seed)
+  run = run_home(home_with_backlog(edit rng), steady_play(), seed)
+  expect run.rows.count(row => row.verdict is :delivered(_, _)) == 26
+}
