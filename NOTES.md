@@ -62,6 +62,10 @@
   doesn't list that, and `--pinned` turns it off. So there a latch can keep other presses late until it's
   released. A button that's only still down for its `hold_ms` isn't waited for, by rule 13. Its charge
   lasts, unless `smoothing_ms` is so long that the restart brings on the silence.
+- It also restarts them if some frames have been late for 500 ms, with no pause of 2 s, and its backlog is
+  over half of what the route has to spare at its worst jitter. That also waits for any press that may be on
+  its way to the pad, so a device that only smooths waits for the sensors to rest. It isn't done again
+  within 10 s, unless that device has been slow since.
 - A device counts its own slowdowns, and forgets them if it restarts. One that only gets worse is still the
   same slowdown. The report's estimates, and rule 5, go by the speed that an unsteady device is counted at.
 - Stages on one device take turns. The estimate leaves out any wait for a turn.

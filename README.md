@@ -271,6 +271,7 @@ again. That the console checks at every heartbeat, and that the others hear, is 
   what reaches the pad.
 - That a voluntary move waits for `settle_ms`, is the best that one receiver can make, and takes up no
   link that's in doubt.
-- That a device with no idle time keeps a short backlog, and doesn't drop a long one during a hold.
+- That a device with no idle time keeps a short backlog, and doesn't drop a long one during a hold. That
+  it drops one that makes only some presses late, in 200 random homes.
 - Gesture recognition (against a model), the bindings, `meant`, heartbeats, the links' scores,
   the network, the files and the report.

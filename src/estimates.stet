@@ -132,6 +132,18 @@ pub fn View.estimate(self, setup: Setup, placement: Placement) -> Estimate? {
   }
 }
 
+// How old a sample can be as it leaves each stage, and then at the pad, with no backlog or loss.
+pub fn View.longest_ages_ms(self, setup: Setup, placement: Placement) -> [Int; 4]? {
+  var ages_ms = [0; 4], age_ms = 0
+  for i, (from, to) in hops(setup, placement) {
+    if from != to { age_ms += (try setup.layout.links[from][to]).longest_ms() }
+    if Stage.all.get(i) is some(stage) { age_ms += try @work_ms(setup, to, stage) }
+    ages_ms[i] = age_ms
+  }
+
+  ages_ms
+}
+
 fn View.work_ms(self, setup: Setup, host: DeviceId, stage: Stage) -> Int? {
   status = try @statuses[host]
   status.slowdown * Int(try setup.layout.devices[host].cost(stage))

@@ -86,6 +86,14 @@ fn pause_on(length: u16, tuning: Tuning) -> (Phase, Sighting) {
 pub type Tunings = [Tuning; 6]
 pub type Sightings = [Sighting; 6]
 
+// Whether a push at these levels could be part of a gesture that hasn't counted `samples` later.
+pub fn may_still_count(levels: Levels, samples: Int, tunings: Tunings) -> Bool {
+  Direction.all.any(direction => {
+    tuning = tunings[Int(direction)]
+    tuning.push(direction.strength(levels)) is not :weak and samples <= tuning.gap
+  })
+}
+
 pub type Recognizer { tunings: Tunings, phases: [Phase; 6] }
 
 pub fn Recognizer.at_rest(tunings: Tunings) -> Recognizer {

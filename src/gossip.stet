@@ -2,6 +2,7 @@
 // device, so news crosses devices that have no link, and the next one makes up for a lost one.
 import ./estimates { Placement, Status, View }
 import ./home { Setup, Slowdown, Timing }
+import ./lateness { Complaint }
 import ./layout { DeviceId }
 import ./probation { Standing }
 import ./reception { Contact, Quality, Reception, Stamp, patience_ms }
@@ -31,7 +32,7 @@ data Report {
   snapshots: List<Snapshot> = [],
   spares: Spares = [none, none, none],
   restarted_at: Time? = none,         // as in Gossip
-  late_sample: Time? = none,          // the console's latest, if it asks for backlogs to be dropped
+  complaint: Complaint? = none,       // the console's, if it asks for backlogs to be dropped
   on_probation: List<DeviceId> = [],  // only in the console's
 }
 
@@ -266,11 +267,11 @@ pub fn Gossip.spare(self, stage: Stage, now: Time) -> Worker? {
   spare
 }
 
-pub fn Gossip.complain(edit self, late_sample: Time) {
-  @reports[@id].edit_value(report => report.late_sample = late_sample)
+pub fn Gossip.complain(edit self, complaint: Complaint) {
+  @reports[@id].edit_value(report => report.complaint = complaint)
 }
 
-pub fn Gossip.complaint(self, device: DeviceId) -> Time? { @reports[device].late_sample }
+pub fn Gossip.complaint(self, device: DeviceId) -> Complaint? { @reports[device].complaint }
 
 // Only the console judges, and the others take its word, so that all make the same plan. A device
 // is listed while it's dead too, so that news of its return can't come before its probation.

@@ -9,6 +9,7 @@
 import ./estimates { Estimate, Placement, View }
 import ./gossip { Gossip, Heartbeat, Snapshot, Spares }
 import ./home { Setup, Slowdown }
+import ./lateness { Complaint, Lateness }
 import ./layout { DeviceId }
 import ./network { Envelope }
 import ./pace { Pace }
@@ -68,9 +69,10 @@ pub type Node {
   wait: Wait? = none,
   processor: Processor,
   pace: Pace = Pace.new(),
-  started_at: Time,  // when this device last started all its stages afresh
+  started_at: Time,          // when this device last started all its stages afresh
+  dropped_at: Time? = none,  // when it last did that to drop a backlog
   samples: Window,
-  timely_sample: Time,  // the latest whose frame reached the pad in time
+  lateness: Lateness,  // which only the console keeps up
   resumption: Resumption? = none,
   pub readonly pad: Pad?,
   pub readonly moves: List<Move> = [],
@@ -119,7 +121,7 @@ pub fn Node.boot(
     processor: Processor.new(setup.layout.devices[id]),
     started_at: now,
     samples: Window.new(window_size(setup)),
-    timely_sample: now,
+    lateness: Lateness.new(now),
     pad: if id == setup.layout.console {
       Pad.new(limits, setup.profile.holds_ms(), now)
     } else {
@@ -298,18 +300,23 @@ fn Node.take_in(edit self, stage: Stage?, take window: Window, now: Time) {
   edit pad = @pad else panic("only the console is sent frames for the pad")
   for frame in window.frames {
     :controls(controls) = frame.signal else panic("the pad is only sent the last stage's output")
+    if now - frame.at <= pad.limits.late_ms {
+      @lateness.note_timely(frame.at)
+    } else if pad.newest_sample is some(newest) and frame.at > newest {
+      @lateness.note_late(now)
+    }
+
     pad.receive(frame.at, controls, now)
-    if now - frame.at <= pad.limits.late_ms { @timely_sample = max(@timely_sample, frame.at) }
   }
 }
 
 fn Node.beat(edit self, now: Time, slowdown: Slowdown) {
   @gossip.report(slowdown, now, @pace.past_slowdown(now))
   if @policy is :adaptive {
-    if @stuck_sample() is some(sample) { @gossip.complain(sample) }
+    if @complaint(now) is some(complaint) { @gossip.complain(complaint) }
     @gossip.review_probation(now)
     view = @gossip.view(now)
-    if @has_lasting_backlog(view, slowdown) { @restart_stages(now) }
+    if @has_lasting_backlog(view, slowdown, now) { @restart_stages(now) }
     @review_placement(outlook(@setup, view, @gossip.placement()), now)
     if @setup.has_standby { @share_spares() }
   }
@@ -325,27 +332,58 @@ fn Node.share_spares(edit self) {
   }
 }
 
-// Frames that are late for less than this may just have met jitter, or a lost message.
-const stuck_ms = 250
-
-// The pad's latest sample, if every frame has been late for a while. A button that's down comes
-// first, since dropping a backlog would release it. But that doesn't release a charge, and waiting
-// for one would let `hold_ms` make other presses late.
-fn Node.stuck_sample(self) -> Time? {
+// A button that's down comes first, since dropping a backlog would release it. But that doesn't
+// release a charge, and waiting for one would let `hold_ms` make other presses late.
+fn Node.complaint(self, now: Time) -> Complaint? {
   pad = try @pad
-  newest = try pad.newest_sample
-  is_stuck = newest - @timely_sample >= stuck_ms
-  if is_stuck and not pad.is_any_button_down_unaided() { newest } else { none }
+  sample = try pad.newest_sample
+  extent = try @lateness.extent(sample, now)
+  if pad.is_any_button_down_unaided() { none } else { Complaint { sample, extent } }
 }
 
 // A device with exactly `sample_ms` of work keeps up, but never catches up. So a backlog from a
-// move or an outage would make every press late for good, in a placement that should be in time.
-fn Node.has_lasting_backlog(self, view: View, slowdown: Slowdown) -> Bool {
-  @gossip.complaint(@setup.layout.console) is some(late_sample)
-    and late_sample > @started_at
+// move or an outage would make presses late for good, in a placement that should be in time.
+fn Node.has_lasting_backlog(self, view: View, slowdown: Slowdown, now: Time) -> Bool {
+  @gossip.complaint(@setup.layout.console) is some(complaint)
+    and complaint.sample > @started_at
     and @processor.load_ms() * slowdown == @setup.profile.sample_ms
     and view.estimate(@setup, @gossip.placement()) is some(estimate)
     and not estimate.loses_presses(@setup)
+    and match complaint.extent {
+      :every_frame => true
+      // A press may have got through in time since the complaint, and be down now.
+      :some_frames => not @has_just_dropped(now)
+        and @is_far_behind(view, now)
+        and not @may_have_pressed_after(complaint.sample)
+    }
+}
+
+// Whether a backlog here takes up most of the time that the route has to spare. If not, it's the
+// links that make frames late, and dropping it would only cost gestures.
+fn Node.is_far_behind(self, view: View, now: Time) -> Bool {
+  ages_ms = view.longest_ages_ms(@setup, @gossip.placement()) else return false
+  spare_ms = max(@setup.timing.late_ms - ages_ms[3], 0)
+  Stage.all.any(
+    stage => @processor.worker(stage)?.pending() is some(frame)
+      and 2 * (now - frame.at - ages_ms[Int(stage)]) > spare_ms
+  )
+}
+
+const retry_ms = 10_000
+
+// A backlog that comes straight back, with no slowdown to explain it, is probably the links' doing.
+fn Node.has_just_dropped(self, now: Time) -> Bool {
+  @dropped_at is some(at) and now - at < retry_ms and not @pace.has_sped_up_since(at)
+}
+
+fn Node.may_have_pressed_after(self, sample: Time) -> Bool {
+  for stage in reverse Stage.all {
+    if @processor.worker(stage) is some(worker) {
+      return worker.outbox.frames.any(frame => frame.may_press_after(sample, @setup.profile))
+    }
+  }
+
+  false
 }
 
 // Each goes on from the newest sample.
@@ -353,6 +391,7 @@ fn Node.restart_stages(edit self, now: Time) {
   for stage in Stage.all { @processor.stop(stage) }
   @run_own_stages()
   @started_at = now
+  @dropped_at = now
   @note_restart(now)
 }
 

@@ -41,3 +41,5 @@ pub fn Pace.note(edit self, slowdown: Slowdown, now: Time) {
 pub fn Pace.past_slowdown(self, now: Time) -> Slowdown {
   @remembered.first_where(spell => now - spell.ended_at < memory_ms)?.slowdown else 1
 }
+
+pub fn Pace.has_sped_up_since(self, time: Time) -> Bool { @sped_up_at is some(at) and at > time }

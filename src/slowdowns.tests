@@ -1,7 +1,7 @@
 // Whole runs in small homes, with a device that slows down as their only trouble.
 import ./fixtures { bursts, example_with, play, tablet }
 import ./home { Home, Trouble }
-import ./layout { DeviceId }
+import ./layout { Device, DeviceId, Link }
 
 fn ten_puffs() -> Text {
   List.filled_by(10, i => "{5000 + 1000 * i},80,0,0\n{5100 + 1000 * i},0,0,0\n").join("")
@@ -172,4 +172,56 @@ test "pinned stages keep a backlog that makes half my presses late" {
 test "others drop it, whenever the slowdown ends" {
   until_ms = each(1001..=2000)
   expect play(full_chair(until_ms), ten_puffs()).1.contains(all_ten)
+}
+
+// With the example's bindings. The chair runs the first `count` stages, and the pc the rest.
+fn full_chair_with(count: Int, until_ms: Int) -> Home {
+  var home = full_chair(until_ms)
+  home.setup.profile = example_with([]).setup.profile
+  if count < 3 {
+    home.setup.layout.devices = [
+      Device {
+        name: "chair",
+        smoothing_ms: 10,
+        recognition_ms: if count == 2 { 0 } else { none },
+        mapping_ms: none,
+      },
+      Device { name: "pc", smoothing_ms: none, recognition_ms: 0, mapping_ms: 0 },
+    ]
+  }
+
+  home
+}
+
+test "a held button comes first, even if it goes down just as the backlog is due to be dropped" {
+  from = each(0..250) * 10
+  (_, text) =
+    play(full_chair_with(each(1..=3), 1254), "{from},-80,0,0\n4000,0,0,0\n{ten_puffs()}", from)
+  expect not text.contains("cut short")
+  expect text.lines().count(line => line.contains("jump") and line.ends_with("  delivered")) == 10
+}
+
+test "frames that only jitter or loss makes late restart no stage" {
+  link = each(Link { delay_ms: 100, jitter_ms: 60 }, Link { delay_ms: 120, loss_percent: 30 })
+  var home = Home { ..full_chair(1260), troubles: [] }
+  home.setup.layout.links = [[none, link], [link, none]]
+  expect play(home, ten_puffs()).1 == play(home, ten_puffs(), policy: :pinned).1
+}
+
+test "a second such backlog is dropped as soon if a slowdown left it, and otherwise after 10 s" {
+  (second, from): (Trouble, Int) = each(
+    (Trouble { fault: :slow(0, 2), from: 3000, until: 3260 }, 0),
+    (Trouble { fault: :loss(2, 0, 100), from: 3000, until: 3130 }, 7),
+  )
+  var home = full_chair(1260)
+  link = Link { delay_ms: 1 }
+  home.setup.layout.devices.push(Device { ..home.setup.layout.devices[1], name: "headset" })
+  home.setup.layout.links[0].push(link)
+  home.setup.layout.links[1].push(none)
+  home.setup.layout.links.push([link, none, none])
+  home.setup.layout.sensors = 2
+  home.troubles.push(second)
+  presses = play(home, ten_puffs()).0.presses[0]
+  expect presses.size == 10 and presses[from..].all(press => press.fate is not :discarded)
+  expect presses.any(press => press.fate is :discarded) == (from > 0)
 }

@@ -5,7 +5,7 @@
 // So two copies may run at once during a move, and the pad can tell their presses are the same.
 part perfect_run, any_history
 
-import ./gestures { Recognizer, Sightings }
+import ./gestures { Recognizer, Sightings, may_still_count }
 import ./mapping { Controls, Mapper }
 import ./profile { Profile }
 import ./signals { Levels, Time, Trace }
@@ -24,6 +24,16 @@ pub type Signal = levels(Levels) | sightings(Sightings) | controls(Controls)
 
 // What has become of the sample that was taken at `at`.
 pub data Frame { at: Time, signal: Signal }
+
+// Whether this could lead to a press whose gesture is completed after `sample`.
+pub fn Frame.may_press_after(self, sample: Time, profile: Profile) -> Bool {
+  match @signal {
+    :levels(levels) =>
+      may_still_count(levels, (sample - @at) / profile.sample_ms, profile.tunings())
+    :sightings(sightings) => @at > sample and sightings.any(sighting => sighting is :began(_))
+    :controls(controls) => controls.any(press => press is some(at) and at > sample)
+  }
+}
 
 // A sender's latest frames, oldest first. It sends them all every time, so the next message makes
 // up for a lost one, and nothing has to be acknowledged.
