@@ -223,11 +223,18 @@ device has more than `sample_ms` of work.
 - All of that holds whoever is on probation. So probation never stops a plan that those rules call for, and
   is never a plan's only reason. The search for a rescue only sends a stage to a device on probation if
   every placement that doesn't is worse on looking in time, overload or links.
+- Those rules go by the speeds that devices are counted at. Unsteady ones are counted at their worst if there
+  would still be a way round. They're counted at their present speed unless, at their worst, the stages would
+  be in or sent to a placement that looks in time and has no lossy link. Telling which devices are unsteady,
+  and that each device then plans by those speeds, is only tested.
+- A device that takes a host for dead takes no stage while the living devices on the route all report that
+  they hear their neighbors on it. A neighbor doesn't count as missed until its next heartbeat is overdue by
+  the link's whole delay and jitter. That the reports carry this is only tested.
 
 Those rules are about plans and estimates. That plans get carried out, and that presses then arrive in
 time, is only tested. The estimate leaves out lost messages, backlogs and a stage's wait for its turn, so
 a placement can look in time and still make every press late. Nor is it proved that what a device believes
-is true: one that takes a living host for dead can restart its stages and end a hold. REVIEWS.md has cases.
+is true: if enough messages are lost on the route itself, a living host's stages can be restarted.
 
 **Probation** (src/probation.stet). Being taken for dead starts probation over, and nothing else
 starts it. It ends at the console's first check that's at least `probation_ms` after the device was heard of

@@ -47,6 +47,10 @@ pub fn View.is_alive(self, device: DeviceId) -> Bool { @statuses[device] is not 
 
 // The devices that keep slowing down, and are quicker now than they have lately been.
 pub fn View.unsteady_devices(self) -> List<DeviceId> {
+  claim every device, slot in @statuses {
+    if slot is some(status) and status.past_slowdown > status.slowdown { result.has(device) }
+  }
+
   var devices = List<DeviceId>()
   for device, slot in @statuses {
     if slot is some(status) and status.past_slowdown > status.slowdown { devices.push(device) }
@@ -57,6 +61,18 @@ pub fn View.unsteady_devices(self) -> List<DeviceId> {
 
 // As if each of those were slow again.
 pub fn View.at_worst(self) -> View {
+  claim result.statuses.size == @statuses.size and result.on_probation == @on_probation
+  claim every device, slot in @statuses {
+    if slot is some(status) {
+      result.statuses[device] is some(worst)
+        and worst.slowdown == max(status.slowdown, status.past_slowdown)
+        and (worst.hears, worst.qualities, worst.contacts)
+          == (status.hears, status.qualities, status.contacts)
+    } else {
+      result.statuses[device] is none
+    }
+  }
+
   View { ..self, statuses: @statuses.map(slot => status_at_worst(slot)) }
 }
 
@@ -186,6 +202,10 @@ pub fn View.adds_unsound_link(self, setup: Setup, from: Placement, to: Placement
 // Its news may just be held up on the way here. The device before it has only heartbeats to go by,
 // so it has to have missed more.
 pub fn View.has_unconfirmed_death(self, setup: Setup, placement: Placement) -> Bool {
+  claim if @is_route_heard(setup, placement) {
+    result == any host in placement { @status(host) is none }
+  }
+
   placement.any(host => not @is_alive(host))
     and not hops(setup, placement).any(
       ((from, to)) => @contact_with_dead(to, from) is not :steady
@@ -236,6 +256,20 @@ pub spec fn View.uses_link(self, setup: Setup, placement: Placement, quality: Qu
 
 pub spec fn View.uses_only_sound_links(self, setup: Setup, placement: Placement) -> Bool {
   not @uses_link(setup, placement, :doubtful) and not @uses_link(setup, placement, :lossy)
+}
+
+// No living device on the route has missed the one before it, or lost the one after it.
+pub spec fn View.is_route_heard(self, setup: Setup, placement: Placement) -> Bool {
+  @is_heard(setup.layout.sensors, placement[0])
+    and @is_heard(placement[0], placement[1])
+    and @is_heard(placement[1], placement[2])
+    and @is_heard(placement[2], setup.layout.console)
+}
+
+spec fn View.is_heard(self, from: DeviceId, to: DeviceId) -> Bool {
+  from == to
+    or (if @status(to) is some(receiver) { receiver.contacts.get(from) == :steady })
+      and if @status(from) is some(sender) { sender.contacts.get(to) != :lost }
 }
 
 spec fn View.is_called(self, one: DeviceId, other: DeviceId, quality: Quality) -> Bool {

@@ -412,6 +412,15 @@ fn Node.review_placement(edit self, view: View, now: Time) {
     @gossip.placement() == old @gossip.placement()
   }
 
+  // One that takes a host for dead takes no stage while the route's devices say they hear each
+  // other.
+  claim every stage: Stage {
+    if view.statuses.get((old @gossip).host(stage)) is some(none)
+        and view.is_route_heard(old @setup, old @gossip.placement()) {
+      @gossip.placement() == old @gossip.placement()
+    }
+  }
+
   chosen = plan(@setup, view, @gossip.placement()) else {
     @wait = none
     if view.estimate(@setup, @gossip.placement()) is not none { @gossip.renew_tenures(now) }

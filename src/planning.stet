@@ -80,6 +80,25 @@ pub fn plan(setup: Setup, view: View, current: Placement) -> Plan? {
 // unless the stages would then be late or on a lossy link. It may be needed in that case, so it's
 // only avoided as one on probation is.
 pub fn outlook(setup: Setup, view: View, current: Placement) -> View {
+  // Past slowness only counts if the stages are then in time and on no lossy link, or are sent
+  // there.
+  claim result.statuses == view.statuses or {
+    next = plan(setup, result, current)?.placement else current
+    result == view.at_worst()
+      and is_in_time(setup, result, next)
+      and not result.uses_link(setup, next, :lossy)
+  }
+
+  // It does count if there's a way round that would stand every device's worst.
+  claim every other: Placement {
+    if not view.unsteady_devices().is_empty()
+        and is_at_home(setup, other)
+        and view.at_worst().estimate(setup, other) returns some(_)
+        and goes_round(setup, view.at_worst(), other) {
+      result == view.at_worst()
+    }
+  }
+
   unsteady = view.unsteady_devices()
   if unsteady.is_empty() { return view }
   worst = view.at_worst()
