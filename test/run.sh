@@ -48,3 +48,18 @@ sed 's/"jump",/"jump", "hold_ms": 65535,/' "$home" > charged.json
 grep -q '3600 intended, 3600 delivered, 0 too late, 0 missed, 0 unintended' out
 test "$(grep -c ' 1000  *[0-9]*  delivered$' out)" = 3599
 test "$(grep -c ' 65535  65535  delivered$' out)" = 1
+
+# The same hour, with the tablet slow for 60 ms in every 140. The stages leave it in the first 2 s, for good.
+sed '/"troubles"/,$d' "$home" > unsteady.json
+awk 'BEGIN {
+  print "\"troubles\": ["
+  for (t = 1000; t < 3610000; t += 140) {
+    printf "%s{\"from_ms\": %d, \"until_ms\": %d, ", comma, t, t + 60
+    print "\"fault\": {\"type\": \"slow\", \"device\": \"tablet\", \"times\": 12}}"
+    comma = ","
+  }
+  print "]}"
+}' >> unsteady.json
+"$PROGRAM" unsteady.json hour.csv > out
+grep -q '3600 intended, 3600 delivered, 0 too late, 0 missed, 0 unintended' out
+test "$(awk '/ -> / && $1 > 2000' out)" = ''
