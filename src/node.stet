@@ -28,8 +28,8 @@ pub data Resumption { at: Time, from: DeviceId, spares: Spares }
 
 pub data Packet {
   stamp: Stamp,
-  resumption: Resumption?,  // the latest that the sender knows of
-  restarted_at: Time?,      // if the sender may not yet have heard where the stages are
+  resumption: Frozen<Resumption>?,  // the latest that the sender knows of
+  restarted_at: Time?,              // if the sender may not yet have heard where the stages are
   message: Message,
 }
 
@@ -73,7 +73,7 @@ pub type Node {
   dropped_at: Time? = none,  // when it last did that to drop a backlog
   samples: Window,
   lateness: Lateness,  // which only the console keeps up
-  resumption: Resumption? = none,
+  resumption: Frozen<Resumption>? = none,
   pub readonly pad: Pad?,
   pub readonly moves: List<Move> = [],
   sent: List<Int>,  // how many messages each device has been sent
@@ -499,7 +499,7 @@ fn Node.take_stage(edit self, stage: Stage, chosen: Plan, view: View, now: Time)
   }
 
   if arrival is :resumed(_) {
-    @resumption = Resumption { at: now, from, spares: @gossip.spares }
+    @resumption = Frozen.of(Resumption { at: now, from, spares: @gossip.spares })
   }
 
   @moves.push(Move {

@@ -68,7 +68,7 @@ test "a press from a host that has lost its stage is still made, unless that hos
   window.add(Frame { at: 1000, signal: :controls([1000, none, none, none]) })
   packet = Packet {
     stamp: Stamp { sent_at: 1010, number: 1, has_frames: true },
-    resumption: Resumption { at: 1000, from: tablet, spares: [none, none, none] },
+    resumption: Frozen.of(Resumption { at: 1000, from: tablet, spares: [none, none, none] }),
     restarted_at: if is_just_started { 1001 } else { none },
     message: :frames(none, window),
   }
