@@ -1,13 +1,9 @@
 # Notes
 
 ## Open questions about the spec
-- **Should a charge outlast the silence?** We say no. The ticket asks for the whole `hold_ms` "whatever
-  becomes of the stages", but it doesn't name rule 2, and SPEC.md has that rule too. So if the pad hears
-  nothing new for `silence_ms`, as when a host dies with `--pinned`, a charge ends with every other press,
-  and the report says "released by silence". To have it last, rule 2 needs an exception: a button could
-  then be down for up to 65 s with no way for the gamer to release it.
-- **Should a press that's too late end the charge before it?** We say yes. A new press "still" ends the
-  last one, and a discarded one always has. The button then stays up.
+- **Has a press "arrived", for rule 3, if it's in a frame that's ignored?** We say no. With standby, rule 16
+  needs the pad to ignore a restarted host until it's known whether its stages were resumed (see below).
+  Later frames repeat the press, but with slow links and a long `silence_ms` they may be too late.
 
 ## Rules that must always hold
 1. One gesture of mine never becomes two presses, and nothing is pressed that I didn't ask for.
@@ -20,7 +16,8 @@
 6. When a device dies or struggles, my controls come back, if the other devices can run them.
 7. A link that loses most of its messages doesn't keep my controls from coming back, if there's a way
    round.
-8. The stages never stay where every press is late, if another placement keeps up and is in time.
+8. The stages never stay where the estimate makes every press late, if by the estimate another placement
+   keeps up and is in time.
 9. With standby, one device dying costs me no hold and no half-finished gesture, if its stages can resume
    before the silence.
 10. Resuming never doubles a press, or makes one that I didn't ask for.
@@ -92,8 +89,8 @@
   lost, until it knows whether its stages were resumed. That ends `suspect_ms` plus `silence_ms` after it
   died at the latest. If none was resumed, its holds end that much later, or by the silence.
 - A copy is as far behind as the first sample that it lacks is old, and the latest copy is the one that has
-  got furthest. Until they've caught up after a resume, or any move that follows one, the stages may fall
-  `silence_ms` further behind.
+  got furthest. Until they've caught up after a resume, or any move that follows one, the stages may
+  fall `silence_ms` further behind.
 - A hold that begins during an outage is discarded if it's late, like any press, even with standby.
 - A stage resumes even on a device with no idle time, though it never catches up there.
 - Standby adds no messages but the samples that are caught up on, and changes no report unless a host is
@@ -109,6 +106,8 @@
 - A binding's `hold_ms` counts from when its press goes down at the console. The gesture, the latch or
   `shortest_ms` may keep it down for longer, but a latch that's released sooner waits for it. If the
   stages lose a hold and find it again during its charge, the button stays down for the whole gesture.
+- A charge doesn't outlast the silence. It ends with every other press, and reads "released by silence".
+- A press that's too late still ends the charge before it. The button then stays up.
 - `meant` is raised to `hold_ms`, but never past that button's next intended press, and "to end" stays so.
   "Released early" and "cut short" go by that, and "too briefly" by `shortest_ms` alone.
 - A delivered press is cut short if it comes up before its `ms` plus its `meant`, or before the trace's

@@ -142,6 +142,23 @@ lossy. For health it's the other way round, and a second's worth of heartbeats m
 again. One outage, or a restart, only puts a link in doubt. A link that's out of use carries nothing but
 heartbeats, so with a `heartbeat_ms` above about 100 the times above can be missed.
 
+## Limits
+- **Choices go by the estimate,** which leaves out a stage's wait for its turn. Within a few ms of `late_ms`,
+  the stages can stay where every press is late. Raise `late_ms`, or take a stage's cost off that device.
+- **Having no idle time ranks as worse than any loss,** so the stages can leave a device with exactly
+  `sample_ms` of work for a link that loses 95%. Raise `sample_ms`, or take that link out of the home.
+- **The silence ends a charge.** Raise `silence_ms`, keep `smoothing_ms` well below it, and turn on `standby`.
+- **A latch can keep other presses late** on a device with no idle time, which only drops its backlog once no
+  button is down. Release the latch, or raise `sample_ms`.
+- **Standby doesn't cover a quick restart.** A host that's back before its stages are taken ends any hold.
+  Repeat the gesture, or lower `suspect_ms` and `settle_ms` so that they're taken sooner.
+- **A host that keeps restarting briefly is never left,** and may miss every press. Lower those two until
+  they add up to less than its outages, and set `probation_ms`. Or take its costs out of the home.
+- **Several moves in quick succession can end a hold,** however little they gain. Raise `settle_ms` for fewer
+  moves, or `silence_ms` to ride them out.
+- **A `resend_ms` that's shorter than a link's jitter is accepted,** though it loses holds and presses. Keep
+  it well above every `jitter_ms`.
+
 ## How it works
 Every device follows the rules in src/node.stet, and there is no leader.
 - **Choosing.** Heartbeats spread each device's speed and how its links are working, and each device

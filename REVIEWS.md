@@ -1,4 +1,6 @@
 # Reviews
+Bugs 1, 2, 4, 5 and 6 below have been fixed. The owner accepts bug 3 and the eight questions as limits, which
+README.md lists.
 
 ## 2027-01-07, at 6c842a8
 Three bugs, none of them in `hold_ms`. The numbered rules are those of NOTES.md. Two of the bugs use this
