@@ -1,6 +1,7 @@
 // Whole reports, from the files on, of a small home whose buttons have a `hold_ms`.
 import ./comparison { compare }
-import ./home { Home }
+import ./fixtures { adapter, chair, home_of, play, tablet_and_pi }
+import ./home { Home, Trouble }
 import ./intent { intended_presses }
 import ./node { Policy }
 import ./report { report }
@@ -200,6 +201,33 @@ test "a console that dies holds nothing, and doesn't press again when it's back"
   printed = report_of([bow], "1500,80,0,0\n1620,0,0,0\n", restart)
   expect printed.contains("  1500   343  delivered, released as the console died\n")
   expect printed.contains(" 1 delivered (1 cut short), 0 too late, 0 missed, 0 unintended\n")
+}
+
+test "the report says whether the console's death or the silence ended a charge" {
+  profile =
+    `"profile": {"bindings": [{"button": "jump", "gesture": "short puff", "hold_ms": 1500}]}`
+  troubles = [
+    Trouble { fault: :crash(adapter), from: 1500, until: 1600 },
+    Trouble { fault: :crash(chair), from: 4000 },
+  ]
+  rows = "1000,80,0,0\n1100,0,0,0\n3500,80,0,0\n3600,0,0,0\n"
+  expect play(home_of([tablet_and_pi, profile], troubles), rows).1 == """
+    Stages
+    ms  stage        from  to      estimate  state
+     0  smoothing    -     tablet
+     0  recognition  -     tablet
+     0  mapping      -     tablet
+
+    Presses
+      ms  gesture     button  delay  meant  held  result
+    1130  short puff  jump       10   1500   360  delivered, released as the console died
+    3630  short puff  jump       10   1500   610  delivered, released by silence
+
+    Presses:  2 intended, 2 delivered (2 cut short), 0 too late, 0 missed, 0 unintended
+    Delay:    median 10 ms, 95th percentile 10 ms, worst 10 ms
+    Messages: 3678 sent, 0 lost
+
+    """
 }
 
 test "a hold that the stages lose is released early just if it's meant to outlast its charge" {

@@ -442,6 +442,31 @@ test "three holds outlive their host, by resuming on a device that's further awa
     """
 }
 
+test "a host that comes back just after a resume takes its stages back, with my holds" {
+  expect report_of_far_resume(2181, setup_with_far_pi()) == """
+    Stages
+      ms  stage        from    to      estimate      state
+       0  smoothing    -       chair
+       0  recognition  -       tablet
+       0  mapping      -       tablet
+    2180  recognition  tablet  pi      broken -> 30  resumed
+    2180  mapping      tablet  pi      broken -> 30  resumed, with fire held, right held, run held
+    3240  recognition  pi      tablet  30 -> 7       carried
+    3240  mapping      pi      tablet  30 -> 7       carried, with fire held, right held, run held
+
+    Presses
+      ms  gesture     button  delay  meant  held  result
+     430  short up    run         7   4000  4000  delivered
+     750  long right  right       7   3280  3280  delivered
+    1010  long sip    fire        7   3010  3010  delivered
+
+    Presses:  3 intended, 3 delivered, 0 too late, 0 missed, 0 unintended
+    Delay:    median 7 ms, 95th percentile 7 ms, worst 7 ms
+    Messages: 2221 sent, 0 lost
+
+    """
+}
+
 test "and they last if that host comes back before the news of the resume does" {
   text = report_of_far_resume(each(2181..2200), setup_with_far_pi())
   expect text.lines().filter(line => line.contains("  delivered")) == [

@@ -12,6 +12,7 @@ pub const chair: DeviceId = 0
 pub const tablet: DeviceId = 1
 pub const pi: DeviceId = 2
 pub const tv: DeviceId = 3
+pub const adapter: DeviceId = 3  // in the homes that have one in place of the tv
 
 // The chair can only smooth and the tv can only map. Every route between them goes through the
 // tablet, which is the quicker, or the pi. Those two have no link to each other.
@@ -44,12 +45,48 @@ pub const home_json = """
 
 pub fn sample_setup() -> Setup { Home.parse(home_json).setup }
 
-// Its devices are in the same order, with the adapter in place of the tv.
 const example: [u8] = embed "../examples/home.json"
 
 pub fn example_with(troubles: [Trouble]) -> Home {
   Home { ..Home.parse(example.utf8_lossy()), troubles }
 }
+
+// The constants below are groups of fields for this.
+pub fn home_file(fields: [Str]) -> Text { "\{{fields.join(",")}}" }
+
+pub fn home_of(fields: [Str], troubles: [Trouble] = []) -> Home {
+  var home = Home.parse(home_file(fields))
+  home.troubles.extend(troubles)
+  home
+}
+
+// The stages start on the tablet. The pi is half as quick, and has links that are as good.
+pub const tablet_and_pi = """
+  "devices": [
+    \{"name": "chair"},
+    \{"name": "tablet", "smoothing_ms": 1, "recognition_ms": 1, "mapping_ms": 1},
+    \{"name": "pi", "smoothing_ms": 2, "recognition_ms": 2, "mapping_ms": 2},
+    \{"name": "adapter"}
+  ],
+  "links": [
+    \{"between": ["chair", "tablet"], "delay_ms": 4},
+    \{"between": ["tablet", "adapter"], "delay_ms": 3},
+    \{"between": ["chair", "pi"], "delay_ms": 4},
+    \{"between": ["pi", "adapter"], "delay_ms": 3},
+    \{"between": ["tablet", "pi"], "delay_ms": 3}
+  ],
+  "sensors": "chair",
+  "console": "adapter"
+  """
+
+pub const jump_and_fire = """
+  "profile": \{
+    "bindings": [
+      \{"button": "jump", "gesture": "short puff"},
+      \{"button": "fire", "gesture": "long sip"}
+    ]
+  }
+  """
 
 pub fn cut_off(setup: Setup, device: DeviceId, from: Time, until: Time?) -> List<Trouble> {
   setup.layout.neighbors(device)

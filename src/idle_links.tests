@@ -98,3 +98,26 @@ test "a real death is rescued as soon as ever over a quick link, and waits for a
   expect play(home, "3000,0,0,0\n").0.moves.map(move => (move.at, move.to))
     == List.filled(3, (at, pi))
 }
+
+test "the silence ends my hold while a rescue waits for a slow link's news" {
+  home = home_with(far_from_pc(400), [Trouble { fault: :crash(tablet), from: 2000 }])
+  expect play(home, "500,-70,0,0\n3000,0,0,0\n").1 == """
+    Stages
+      ms  stage        from    to      estimate       state
+       0  smoothing    -       tablet
+       0  recognition  -       tablet
+       0  mapping      -       tablet
+    2460  smoothing    tablet  pi      broken -> 806  restarted
+    2460  recognition  tablet  pi      broken -> 806  restarted
+    2460  mapping      tablet  pi      broken -> 806  restarted
+
+    Presses
+     ms  gesture   button  delay  meant  held  result
+    910  long sip  fire        7   2110  1330  delivered, released by silence
+
+    Presses:  1 intended, 1 delivered (1 cut short), 0 too late, 0 missed, 0 unintended
+    Delay:    median 7 ms, 95th percentile 7 ms, worst 7 ms
+    Messages: 2355 sent, 0 lost
+
+    """
+}

@@ -1,5 +1,7 @@
-// Whole runs in the example's home, with links that lose messages as its only trouble.
-import ./fixtures { chair, example_with, pi, play, tablet, tv }
+// Whole runs in small homes, with links that lose messages as their only trouble.
+import ./fixtures {
+  adapter, chair, example_with, home_of, jump_and_fire, pi, play, tablet, tablet_and_pi,
+}
 import ./home { Trouble }
 import ./layout { DeviceId, Percent }
 import ./signals { Time }
@@ -28,7 +30,7 @@ test "no steady loss sends the stages back and forth" {
 }
 
 test "no restart makes the devices forget that a link is lossy" {
-  restarted: List<DeviceId> = each([tablet], [chair], [tv], [chair, tablet], [tablet, tv])
+  restarted: List<DeviceId> = each([tablet], [chair], [adapter], [chair, tablet], [tablet, adapter])
   until = 4000 + each(10, 300, 3000)
   crashes = restarted.map(device => Trouble { fault: :crash(device), from: 4000, until })
   (outcome, _) = play(example_with([tablet_loss(each(75, 95))] + crashes), "10000,0,0,0\n")
@@ -45,6 +47,29 @@ test "the move carries my hold and my half-finished gesture, and says why it was
   expect text.lines().count(line => line.ends_with("  delivered")) == 2
 }
 
+test "a link that starts to lose three quarters of its messages is left, with my hold whole" {
+  home = home_of([tablet_and_pi, jump_and_fire], [tablet_loss(75, from: 1500)])
+  expect play(home, "500,-70,0,0\n6000,0,0,0\n", seed: 2).1 == """
+    Stages
+      ms  stage        from    to      estimate     state
+       0  smoothing    -       tablet
+       0  recognition  -       tablet
+       0  mapping      -       tablet
+    2120  smoothing    tablet  pi      lossy -> 13  carried
+    2120  recognition  tablet  pi      lossy -> 13  carried
+    2120  mapping      tablet  pi      lossy -> 13  carried, with fire held
+
+    Presses
+     ms  gesture   button  delay  meant  held  result
+    910  long sip  fire       10   5110  5113  delivered
+
+    Presses:  1 intended, 1 delivered, 0 too late, 0 missed, 0 unintended
+    Delay:    median 10 ms, 95th percentile 10 ms, worst 10 ms
+    Messages: 4983 sent, 470 lost
+
+    """
+}
+
 test "heartbeats that get through don't put off the rescue until my hold has ended" {
   home = example_with([tablet_loss(each(90, 97), from: 2000)])
   (_, text) = play(home, "1000,-70,0,0\n3000,0,0,0\n", seed: each(1..30))
@@ -52,7 +77,8 @@ test "heartbeats that get through don't put off the rescue until my hold has end
 }
 
 test "a host that's only heard over lossy links still hands over my hold" {
-  troubles = [chair, pi, tv].map(other => Trouble { fault: :loss(other, tablet, 75), from: 2000 })
+  troubles =
+    [chair, pi, adapter].map(other => Trouble { fault: :loss(other, tablet, 75), from: 2000 })
   var home = example_with(troubles)
 
   // With two such hops, the pad may get no frame for the usual silence, and then has to let go.

@@ -1,7 +1,7 @@
 // These tests run the real main on a simulated machine.
 import random
 import server/scenarios { CommandResult, run_command, write_file }
-import ./fixtures { home_json }
+import ./fixtures { home_file, home_json, jump_and_fire, tablet_and_pi }
 
 const one_puff = "ms,breath,turn,nod\n100,80,0,0\n200,0,0,0\n"
 
@@ -43,6 +43,15 @@ test "a bad file is named, with the reason" with scenarios {
       1,
       "bad: no route from the sensors to the console has devices that can run all three stages",
     )
+  })
+}
+
+test "a trace whose times go back is refused" with scenarios {
+  with_files(() => {
+    write_file("home", home_file([tablet_and_pi, jump_and_fire]))
+    write_file("trace", "ms,breath,turn,nod\n500,80,0,0\n400,0,0,0\n")
+    expect run_command("home trace")
+      == refusal(1, "trace: times must rise, but 400 comes after 500")
   })
 }
 
@@ -139,40 +148,11 @@ test "a lossy link with no way round stays in use, and watching it takes no mess
 
 // The tablet slows down while fire is held, so the stages move to the pi by choice, and back.
 fn write_brief_slowdown(timing: Str, sample_ms: Int = 10) {
+  profile = jump_and_fire.replace(`"bindings"`, "\"sample_ms\": {sample_ms}, \"bindings\"")
+  fault = `{"type": "slow", "device": "tablet", "times": 3}`
+  troubles = `"troubles": [{"from_ms": 2000, "until_ms": 4000, "fault": ` + fault + `}]`
+  write_file("home", home_file([tablet_and_pi, profile, "\"timing\": \{{timing}}", troubles]))
   write_file("trace", "ms,breath,turn,nod\n0,0,0,0\n1000,-70,0,0\n6000,0,0,0\n")
-  write_file(
-    "home",
-    """
-      \{
-        "devices": [
-          \{"name": "chair"},
-          \{"name": "tablet", "smoothing_ms": 1, "recognition_ms": 1, "mapping_ms": 1},
-          \{"name": "pi", "smoothing_ms": 2, "recognition_ms": 2, "mapping_ms": 2},
-          \{"name": "adapter"}
-        ],
-        "links": [
-          \{"between": ["chair", "tablet"], "delay_ms": 4},
-          \{"between": ["tablet", "adapter"], "delay_ms": 3},
-          \{"between": ["chair", "pi"], "delay_ms": 4},
-          \{"between": ["pi", "adapter"], "delay_ms": 3},
-          \{"between": ["tablet", "pi"], "delay_ms": 3}
-        ],
-        "sensors": "chair",
-        "console": "adapter",
-        "profile": \{
-          "sample_ms": {sample_ms},
-          "bindings": [
-            \{"button": "jump", "gesture": "short puff"},
-            \{"button": "fire", "gesture": "long sip"}
-          ]
-        },
-        "timing": \{{timing}},
-        "troubles": [
-          \{"from_ms": 2000, "until_ms": 4000, "fault": \{"type": "slow", "device": "tablet", "times": 3}}
-        ]
-      }
-      """,
-  )
 }
 
 test "settings that leave no time for a move are refused" with scenarios {

@@ -1,10 +1,10 @@
 // Whole runs in small homes, with a device that slows down as their only trouble.
-import ./fixtures { bursts, example_with, play, tablet }
+import ./fixtures { bursts, example_with, home_of, jump_and_fire, pi, play, tablet, tablet_and_pi }
 import ./home { Home, Trouble }
 import ./layout { Device, DeviceId, Link }
 
-fn ten_puffs() -> Text {
-  List.filled_by(10, i => "{5000 + 1000 * i},80,0,0\n{5100 + 1000 * i},0,0,0\n").join("")
+fn puffs(count: Size) -> Text {
+  List.filled_by(count, i => "{5000 + 1000 * i},80,0,0\n{5100 + 1000 * i},0,0,0\n").join("")
 }
 
 const all_ten = "10 intended, 10 delivered, 0 too late, 0 missed, 0 unintended"
@@ -15,7 +15,7 @@ fn stutters() -> List<Trouble> {
 }
 
 test "pinned stages ride out a tablet that's slow for 60 ms in every 140" {
-  expect play(example_with(stutters()), ten_puffs(), policy: :pinned).1 == """
+  expect play(example_with(stutters()), puffs(10), policy: :pinned).1 == """
     Stages
     ms  stage        from  to      estimate  state
      0  smoothing    -     tablet
@@ -43,7 +43,7 @@ test "pinned stages ride out a tablet that's slow for 60 ms in every 140" {
 }
 
 test "stages that can move don't chase that tablet" {
-  (outcome, text) = play(example_with(stutters()), ten_puffs(), seed: each(1..4))
+  (outcome, text) = play(example_with(stutters()), puffs(10), seed: each(1..4))
   expect outcome.moves.count(move => 4000 <= move.at <= 14_920) == 0
   expect text.contains(all_ten)
 }
@@ -61,6 +61,88 @@ test "they come back 5 s after the last of three slowdowns, but at once after on
 test "my hold lasts through those slowdowns" {
   (_, text) = play(example_with(stutters()), "300,-80,0,0\n22000,0,0,0\n", seed: each(1..20))
   expect text.contains("1 intended, 1 delivered, 0 too late")
+}
+
+fn three_slowdowns() -> List<Trouble> {
+  bursts(:slow(tablet, 3), from: 2000, lasts_ms: 500, every_ms: 1000, count: 3)
+}
+
+test "the stages follow two slowdowns out and back, and stay away for 5 s after the third" {
+  home = home_of([tablet_and_pi, jump_and_fire], three_slowdowns())
+  expect play(home, "1000,-70,0,0\n11000,0,0,0\n").1 == """
+    Stages
+      ms  stage        from    to      estimate  state
+       0  smoothing    -       tablet
+       0  recognition  -       tablet
+       0  mapping      -       tablet
+    2060  smoothing    tablet  pi      16 -> 13  carried
+    2060  recognition  tablet  pi      16 -> 13  carried
+    2060  mapping      tablet  pi      16 -> 13  carried, with fire held
+    2540  smoothing    pi      tablet  13 -> 10  carried
+    2540  recognition  pi      tablet  13 -> 10  carried
+    2540  mapping      pi      tablet  13 -> 10  carried, with fire held
+    3060  smoothing    tablet  pi      16 -> 13  carried
+    3060  recognition  tablet  pi      16 -> 13  carried
+    3060  mapping      tablet  pi      16 -> 13  carried, with fire held
+    3540  smoothing    pi      tablet  13 -> 10  carried
+    3540  recognition  pi      tablet  13 -> 10  carried
+    3540  mapping      pi      tablet  13 -> 10  carried, with fire held
+    4060  smoothing    tablet  pi      16 -> 13  carried
+    4060  recognition  tablet  pi      16 -> 13  carried
+    4060  mapping      tablet  pi      16 -> 13  carried, with fire held
+    9540  smoothing    pi      tablet  13 -> 10  carried
+    9540  recognition  pi      tablet  13 -> 10  carried
+    9540  mapping      pi      tablet  13 -> 10  carried, with fire held
+
+    Presses
+      ms  gesture   button  delay  meant  held  result
+    1410  long sip  fire       10   9610  9610  delivered
+
+    Presses:  1 intended, 1 delivered, 0 too late, 0 missed, 0 unintended
+    Delay:    median 10 ms, 95th percentile 10 ms, worst 10 ms
+    Messages: 8498 sent, 0 lost
+
+    """
+}
+
+test "a rescue goes to an unsteady device, and is estimated at that device's worst" {
+  crash = Trouble { fault: :crash(pi), from: 6000 }
+  home = home_of([tablet_and_pi, jump_and_fire], three_slowdowns() + [crash])
+  expect play(home, "5000,80,0,0\n5100,0,0,0\n7000,80,0,0\n7100,0,0,0\n").1 == """
+    Stages
+      ms  stage        from    to      estimate      state
+       0  smoothing    -       tablet
+       0  recognition  -       tablet
+       0  mapping      -       tablet
+    2060  smoothing    tablet  pi      16 -> 13      carried
+    2060  recognition  tablet  pi      16 -> 13      carried
+    2060  mapping      tablet  pi      16 -> 13      carried
+    2540  smoothing    pi      tablet  13 -> 10      carried
+    2540  recognition  pi      tablet  13 -> 10      carried
+    2540  mapping      pi      tablet  13 -> 10      carried
+    3060  smoothing    tablet  pi      16 -> 13      carried
+    3060  recognition  tablet  pi      16 -> 13      carried
+    3060  mapping      tablet  pi      16 -> 13      carried
+    3540  smoothing    pi      tablet  13 -> 10      carried
+    3540  recognition  pi      tablet  13 -> 10      carried
+    3540  mapping      pi      tablet  13 -> 10      carried
+    4060  smoothing    tablet  pi      16 -> 13      carried
+    4060  recognition  tablet  pi      16 -> 13      carried
+    4060  mapping      tablet  pi      16 -> 13      carried
+    6160  smoothing    pi      tablet  broken -> 16  restarted
+    6160  recognition  pi      tablet  broken -> 16  restarted
+    6160  mapping      pi      tablet  broken -> 16  restarted
+
+    Presses
+      ms  gesture     button  delay  meant  held  result
+    5130  short puff  jump       13     10    40  delivered
+    7130  short puff  jump       10     10    40  delivered
+
+    Presses:  2 intended, 2 delivered, 0 too late, 0 missed, 0 unintended
+    Delay:    median 10 ms, 95th percentile 13 ms, worst 13 ms
+    Messages: 5411 sent, 0 lost
+
+    """
 }
 
 const pc: DeviceId = 0
@@ -84,7 +166,7 @@ fn pc_and_tablet(troubles: [Trouble]) -> Home {
 test "pinned stages fall behind on a tablet that's slow for 30 ms in every 50" {
   home =
     pc_and_tablet(bursts(:slow(tablet, 12), from: 1000, lasts_ms: 30, every_ms: 50, count: 280))
-  expect play(home, ten_puffs(), policy: :pinned).1 == """
+  expect play(home, puffs(10), policy: :pinned).1 == """
     Stages
     ms  stage        from  to      estimate  state
      0  smoothing    -     tablet
@@ -115,7 +197,7 @@ test "stages that can move leave that tablet, however its bursts fall between he
   from = each(1000..1020)
   count = 14_000 / every_ms
   home = pc_and_tablet(bursts(:slow(tablet, 12), from, lasts_ms, every_ms, count))
-  (outcome, text) = play(home, ten_puffs())
+  (outcome, text) = play(home, puffs(10))
   expect outcome.moves.last_items(3).map(move => move.to) == [pc; 3]
   expect outcome.moves.all(move => move.at < 4000)
   expect text.contains(all_ten)
@@ -142,7 +224,7 @@ fn full_chair(until_ms: Int) -> Home {
 }
 
 test "pinned stages keep a backlog that makes half my presses late" {
-  expect play(full_chair(1260), ten_puffs(), policy: :pinned).1 == """
+  expect play(full_chair(1260), puffs(10), policy: :pinned).1 == """
     Stages
     ms  stage        from  to     estimate  state
      0  smoothing    -     chair
@@ -169,9 +251,31 @@ test "pinned stages keep a backlog that makes half my presses late" {
     """
 }
 
+test "a backlog that makes half my presses late is dropped, and the report lists no restart" {
+  expect play(full_chair(1260), puffs(4)).1 == """
+    Stages
+    ms  stage        from  to     estimate  state
+     0  smoothing    -     chair
+     0  recognition  -     chair
+     0  mapping      -     chair
+
+    Presses
+      ms  gesture     button  delay  meant  held  result
+    5130  short puff  jump       23     10    40  delivered
+    6130  short puff  jump       16     10    40  delivered
+    7130  short puff  jump       15     10    40  delivered
+    8130  short puff  jump       24     10    40  delivered
+
+    Presses:  4 intended, 4 delivered, 0 too late, 0 missed, 0 unintended
+    Delay:    median 16 ms, 95th percentile 24 ms, worst 24 ms
+    Messages: 1836 sent, 0 lost
+
+    """
+}
+
 test "others drop it, whenever the slowdown ends" {
   until_ms = each(1001..=2000)
-  expect play(full_chair(until_ms), ten_puffs()).1.contains(all_ten)
+  expect play(full_chair(until_ms), puffs(10)).1.contains(all_ten)
 }
 
 // With the example's bindings. The chair runs the first `count` stages, and the pc the rest.
@@ -196,7 +300,7 @@ fn full_chair_with(count: Int, until_ms: Int) -> Home {
 test "a held button comes first, even if it goes down just as the backlog is due to be dropped" {
   from = each(0..250) * 10
   (_, text) =
-    play(full_chair_with(each(1..=3), 1254), "{from},-80,0,0\n4000,0,0,0\n{ten_puffs()}", from)
+    play(full_chair_with(each(1..=3), 1254), "{from},-80,0,0\n4000,0,0,0\n{puffs(10)}", from)
   expect not text.contains("cut short")
   expect text.lines().count(line => line.contains("jump") and line.ends_with("  delivered")) == 10
 }
@@ -205,7 +309,7 @@ test "frames that only jitter or loss makes late restart no stage" {
   link = each(Link { delay_ms: 100, jitter_ms: 60 }, Link { delay_ms: 120, loss_percent: 30 })
   var home = Home { ..full_chair(1260), troubles: [] }
   home.setup.layout.links = [[none, link], [link, none]]
-  expect play(home, ten_puffs()).1 == play(home, ten_puffs(), policy: :pinned).1
+  expect play(home, puffs(10)).1 == play(home, puffs(10), policy: :pinned).1
 }
 
 test "a second such backlog is dropped as soon if a slowdown left it, and otherwise after 10 s" {
@@ -221,7 +325,7 @@ test "a second such backlog is dropped as soon if a slowdown left it, and otherw
   home.setup.layout.links.push([link, none, none])
   home.setup.layout.sensors = 2
   home.troubles.push(second)
-  presses = play(home, ten_puffs()).0.presses[0]
+  presses = play(home, puffs(10)).0.presses[0]
   expect presses.size == 10 and presses[from..].all(press => press.fate is not :discarded)
   expect presses.any(press => press.fate is :discarded) == (from > 0)
 }
