@@ -3,7 +3,7 @@ import ./comparison { compare }
 import ./fixtures { adapter, chair, home_of, play, tablet_and_pi }
 import ./home { Home, Trouble }
 import ./intent { intended_presses }
-import ./node { Policy }
+import ./planning { Policy }
 import ./report { report }
 import ./signals { Trace }
 import ./simulation { Options, simulate_home }

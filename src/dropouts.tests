@@ -4,7 +4,7 @@ import ./fixtures { chair, cut_off, example_with, pi, sample_setup, tablet, tv }
 import ./home { Fault, Home, Setup, Timing, Trouble }
 import ./intent { intended_presses }
 import ./layout { Device, DeviceId, Link }
-import ./node { Policy }
+import ./planning { Policy }
 import ./report { report }
 import ./signals { Time, Trace }
 import ./simulation { Options, simulate_home }

@@ -3,7 +3,7 @@ import ./comparison { compare }
 import ./home { Fault, Home, Setup, Trouble }
 import ./intent { intended_presses }
 import ./layout { DeviceId }
-import ./node { Policy }
+import ./planning { Policy }
 import ./report { report }
 import ./signals { Time, Trace }
 import ./simulation { Options, Outcome, simulate_home }

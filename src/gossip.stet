@@ -1,9 +1,12 @@
 // What one device has heard of the others. A heartbeat carries its sender's news of every living
 // device, so news crosses devices that have no link, and the next one makes up for a lost one.
+part comeback
+
 import ./estimates { Placement, Status, View }
 import ./home { Setup, Slowdown, Timing }
 import ./lateness { Complaint }
 import ./layout { DeviceId }
+import ./planning { Policy }
 import ./probation { Standing }
 import ./reception { Contact, Quality, Reception, Stamp, patience_ms }
 import ./signals { Time }
@@ -31,7 +34,7 @@ data Report {
   status: Frozen<Status>,
   snapshots: List<Snapshot> = [],
   spares: Spares = [none, none, none],
-  restarted_at: Time? = none,         // as in Gossip
+  forgot_at: Time? = none,            // as in Comebacks
   complaint: Complaint? = none,       // the console's, if it asks for backlogs to be dropped
   on_probation: List<DeviceId> = [],  // only in the console's
 }
@@ -46,41 +49,40 @@ pub type Gossip {
   pub readonly id: DeviceId,
   console: DeviceId,
   timing: Timing,
-  news_ms: Int,  // the longest that news can take to get here, if none is lost
   reports: List<Frozen<Report>>,
   tenures: [Tenure; 3],
-  updated_at: List<Time>,        // when each device's report last changed
-  timeouts: List<Int>,           // how long after that each is taken for dead
-  absent_from: List<Time?>,      // the date of each one's last report before a long gap
-  receptions: List<Reception?>,  // none where there's no link
-  standings: List<Standing>,     // which only the console keeps up
-
-  // The latest that any device has reported.
-  pub readonly spares: Spares = [none, none, none],
-
-  // When this device restarted, until it knows whether its stages were resumed meanwhile.
-  pub restarted_at: Time? = none,
+  updated_at: List<Time>,               // when each device's report last changed
+  timeouts: List<Int>,                  // how long after that each is taken for dead
+  receptions: List<Reception?>,         // none where there's no link
+  standings: List<Standing>,            // which only the console keeps up
+  spares: Spares = [none, none, none],  // the latest that any device has reported
+  pub readonly comebacks: Comebacks,
 }
 
 // A device starts out assuming that the others are well, so that it suspects nobody before they've
 // had time to be heard.
-pub fn Gossip.new(id: DeviceId, setup: Setup, first: Placement, now: Time) -> Gossip {
+pub fn Gossip.new(
+  id: DeviceId,
+  setup: Setup,
+  first: Placement,
+  policy: Policy,
+  now: Time,
+) -> Gossip {
   count = setup.layout.devices.size
   assumed = Frozen.of(Report { made_at: -1, status: Frozen.of(Status.well(count)) })
   Gossip {
     id,
     console: setup.layout.console,
     timing: setup.timing,
-    news_ms: (count - 1) * (setup.layout.slowest_link_ms() + setup.timing.heartbeat_ms),
     reports: List.filled(count, assumed),
     tenures: [first_tenure(first[0]), first_tenure(first[1]), first_tenure(first[2])],
     updated_at: List.filled(count, now),
     timeouts: List.filled(count, setup.timing.suspect_ms),
-    absent_from: List.filled(count, none),
     receptions: setup.layout.links[id].map(
       slot => slot.map(link => Reception.new(link, setup.timing, now))
     ),
     standings: List.filled(count, :trusted),
+    comebacks: Comebacks.new(id, setup, policy),
   }
 }
 
@@ -111,11 +113,10 @@ pub fn Gossip.merge(edit self, heartbeat: Heartbeat, now: Time) {
 
   for device, news in heartbeat.reports {
     if news is some(report) and report.is_newer_than(@reports[device]) {
-      last_at = @reports[device].made_at
-      if report.made_at - last_at > @timing.suspect_ms { @absent_from[device] = last_at }
+      @note_any_absence(device, report)
       @reports[device] = report
       @updated_at[device] = now
-      if not @has_doubtful_copies(device) { keep_latest(edit @spares, report.spares) }
+      if not @ignores_copies(device) { keep_latest(edit @spares, report.spares) }
     }
   }
 
@@ -146,39 +147,10 @@ fn Gossip.is_alive(self, device: DeviceId, now: Time) -> Bool {
   now - @updated_at[device] < @timeouts[device]
 }
 
-// Whether this has heard of every stage that a living device had taken by `time`.
-fn Gossip.knows_moves_until(self, time: Time, now: Time) -> Bool {
-  for device, report in @reports {
-    if report.made_at < time and (now < time + @news_ms or @is_alive(device, now)) { return false }
-  }
-
-  true
-}
-
-// Whether a device had been away for so long before it restarted that its stages may have been
-// resumed. What it sends can outrun that news. After the silence, there's no hold left to save.
-pub fn Gossip.may_be_replaced(self, device: DeviceId, restarted_at: Time?, sent_at: Time) -> Bool {
-  back_at = restarted_at else return false
-  latest = @reports[device].made_at
-  [latest, @absent_from[device] else latest].any(
-    from => sent_at - @timing.silence_ms < from + @timing.suspect_ms < back_at
-  )
-}
-
-// Whether the copies in a device's report may lack the holds that a resume has saved.
-fn Gossip.has_doubtful_copies(self, device: DeviceId) -> Bool {
-  @may_be_replaced(device, @reports[device].restarted_at, @reports[device].made_at)
-}
-
 // Replaces this device's own report with a new one, which has no copies of stages.
 pub fn Gossip.report(edit self, slowdown: Slowdown, now: Time, past_slowdown: Slowdown = 1) {
   for edit slot in @receptions {
     if edit slot is some(reception) { reception.count_messages(now) }
-  }
-
-  // The others may still resume a stage until they've heard of the restart.
-  if @restarted_at is some(at) and @knows_moves_until(at + max(@timing.suspect_ms, @news_ms), now) {
-    @restarted_at = none
   }
 
   status = Status {
@@ -190,7 +162,7 @@ pub fn Gossip.report(edit self, slowdown: Slowdown, now: Time, past_slowdown: Sl
   }
 
   @reports[@id] =
-    Frozen.of(Report { made_at: now, status: Frozen.of(status), restarted_at: @restarted_at })
+    Frozen.of(Report { made_at: now, status: Frozen.of(status), forgot_at: @comebacks.forgot_at })
   @updated_at[@id] = now
   @set_timeouts(now)
 }
@@ -244,7 +216,7 @@ pub fn Gossip.offered(self, stage: Stage) -> Worker? {
     }
   }
 
-  if @has_doubtful_copies(@host(stage)) { return none }
+  if @ignores_copies(@host(stage)) { return none }
   @reports[@host(stage)].snapshots.first_where(snapshot => snapshot.stage == stage)?.worker
 }
 
@@ -287,7 +259,6 @@ pub fn Gossip.review_probation(edit self, now: Time) {
 }
 
 pub fn Gossip.become_host(edit self, stage: Stage, now: Time) {
-  @restarted_at = none
   edit tenure = @tenures[Int(stage)]
   tenure = Tenure { dated: max(now, tenure.dated + 1), host: @id }
 }

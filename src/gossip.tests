@@ -2,7 +2,7 @@ import ./fixtures { chair, pi, sample_setup, tablet, tv }
 import ./signals { Levels }
 import ./stages { Frame, Window }
 
-fn started(id: DeviceId) -> Gossip { Gossip.new(id, sample_setup(), [tablet; 3], 0) }
+fn started(id: DeviceId) -> Gossip { Gossip.new(id, sample_setup(), [tablet; 3], :adaptive, 0) }
 
 fn Gossip.listen_to(edit self, other: Gossip, now: Time) { @merge(other.heartbeat(now), now) }
 

@@ -6,15 +6,16 @@
 // copy gets through and announces itself, and the old host stops when it hears that.
 //
 // With standby, every heartbeat has a spare copy of each stage, to resume from if its host dies.
+// comeback.stet has the rule for a host that then comes back.
 import ./estimates { Estimate, Placement, View }
-import ./gossip { Gossip, Heartbeat, Snapshot, Spares }
+import ./gossip { Gossip, Heartbeat, Resumption, Snapshot, Spares }
 import ./home { Setup, Slowdown }
 import ./lateness { Complaint, Lateness }
 import ./layout { DeviceId }
 import ./network { Envelope }
 import ./pace { Pace }
 import ./pad { Limits, Pad }
-import ./planning { Plan, is_healthy, outlook, plan }
+import ./planning { Plan, Policy, is_healthy, outlook, plan }
 import ./processor { Processor }
 import ./reception { Stamp }
 import ./signals { Levels, Time }
@@ -23,13 +24,10 @@ import ./stages { Frame, Stage, Window, Worker }
 // Frames for no stage are for the pad.
 pub type Message = frames(stage: Stage?, Window) | heartbeat(Frozen<Heartbeat>)
 
-// When a stage was resumed, which device lost it, and the copies that its new host had then.
-pub data Resumption { at: Time, from: DeviceId, spares: Spares }
-
 pub data Packet {
   stamp: Stamp,
-  resumption: Frozen<Resumption>?,  // the latest that the sender knows of
-  restarted_at: Time?,              // if the sender may not yet have heard where the stages are
+  resumption: Frozen<Resumption>?,  // as in the sender's Comebacks
+  forgot_at: Time?,                 // likewise
   message: Message,
 }
 
@@ -49,8 +47,6 @@ pub data Move {
   after: Estimate,
   arrival: Arrival,
 }
-
-pub type Policy = adaptive | pinned
 
 // Since when a device has had a plan at every heartbeat, and since when it has been for
 // `placement`.
@@ -73,7 +69,6 @@ pub type Node {
   dropped_at: Time? = none,  // when it last did that to drop a backlog
   samples: Window,
   lateness: Lateness,  // which only the console keeps up
-  resumption: Frozen<Resumption>? = none,
   pub readonly pad: Pad?,
   pub readonly moves: List<Move> = [],
   sent: List<Int>,  // how many messages each device has been sent
@@ -117,7 +112,7 @@ pub fn Node.boot(
     id,
     setup,
     policy,
-    gossip: Gossip.new(id, setup, first, now),
+    gossip: Gossip.new(id, setup, first, policy, now),
     processor: Processor.new(setup.layout.devices[id]),
     started_at: now,
     samples: Window.new(window_size(setup)),
@@ -130,16 +125,9 @@ pub fn Node.boot(
     sent: List.filled(setup.layout.devices.size, 0),
   }
 
-  if now > 0 { node.note_restart(now) }
+  if now > 0 { node.gossip.note_forgetting(now) }
   node.run_own_stages()
   node
-}
-
-// A restart only matters to the others if they could have resumed this device's stages. No rescue
-// is made while the sensors or the console are dead.
-fn Node.note_restart(edit self, now: Time) {
-  is_needed = @id == @setup.layout.sensors or @id == @setup.layout.console
-  if @setup.has_standby and @policy is :adaptive and not is_needed { @gossip.restarted_at = now }
 }
 
 fn resend_size(setup: Setup) -> Size { setup.profile.samples_in(setup.timing.resend_ms) }
@@ -185,17 +173,15 @@ pub fn Node.receive(edit self, from: DeviceId, take packet: Packet, now: Time) {
   claim never uses Gossip.become_host
 
   @gossip.hear_from(from, packet.stamp, now)
-  if packet.resumption is some(news) and not (@resumption is some(known) and known.at >= news.at) {
-    @resumption = news
-    @join_resumption(news, now)
+  if packet.resumption is some(news) and @gossip.hear_of_resumption(news, now) is some(spares) {
+    @resume_own_stages(spares)
   }
 
-  // A host that restarts runs its stages afresh until it hears that they were resumed. Its frames
-  // would end the holds that were saved.
-  if @may_be_displaced(from, packet) { return }
-
   match take packet.message {
-    :frames(stage, window) => @take_in(stage, window, now)
+    :frames(stage, window) => {
+      if @gossip.ignores_frames(from, stage, packet.forgot_at, packet.stamp.sent_at) { return }
+      @take_in(stage, window, now)
+    }
     :heartbeat(heartbeat) => {
       @gossip.merge(heartbeat, now)
       @run_own_stages()
@@ -203,23 +189,9 @@ pub fn Node.receive(edit self, from: DeviceId, take packet: Packet, now: Time) {
   }
 }
 
-// Whether a packet has frames from a restarted device that has, or may have, lost their stage.
-fn Node.may_be_displaced(self, sender: DeviceId, packet: Packet) -> Bool {
-  :frames(stage, _) = packet.message else return false
-  if packet.restarted_at is none { return false }
-  has_moved = Stage.all.any(source => source.next() == stage and @gossip.host(source) != sender)
-  has_moved and @resumption is not none
-    or @gossip.may_be_replaced(sender, packet.restarted_at, packet.stamp.sent_at)
-}
-
-// A host may come back when only some of its stages have been resumed. The rest have to go on from
-// the same copies, or they would end the holds that those have saved.
-fn Node.join_resumption(edit self, news: Resumption, now: Time) {
-  is_recent = now - news.at < @setup.timing.silence_ms
-  if not (is_recent and news.from == @id and @gossip.restarted_at is not none) { return }
-  @gossip.restarted_at = none
+fn Node.resume_own_stages(edit self, spares: Spares) {
   for stage in Stage.all {
-    if @gossip.host(stage) == @id and news.spares[Int(stage)] is some(spare) {
+    if @gossip.host(stage) == @id and spares[Int(stage)] is some(spare) {
       @processor.stop(stage)
       @processor.start(stage, spare)
     }
@@ -269,8 +241,8 @@ fn Node.send(edit self, to: DeviceId, take message: Message, now: Time) {
   @sent[to] += 1
   packet = Packet {
     stamp: Stamp { sent_at: now, number: @sent[to], has_frames: message is :frames(_, _) },
-    resumption: @resumption,
-    restarted_at: @gossip.restarted_at,
+    resumption: @gossip.comebacks.resumption,
+    forgot_at: @gossip.comebacks.forgot_at,
     message,
   }
 
@@ -282,7 +254,7 @@ fn Node.send(edit self, to: DeviceId, take message: Message, now: Time) {
 fn Node.is_catching_up(self, stage: Stage?) -> Bool {
   stage is some(own)
     and @processor.worker(own) is some(worker)
-    and @resumption is some(latest)
+    and @gossip.comebacks.resumption is some(latest)
     and worker.caught_up_to < max(latest.at, @gossip.last_taken_at())
 }
 
@@ -291,7 +263,7 @@ fn Node.take_in(edit self, stage: Stage?, take window: Window, now: Time) {
   if stage is some(next) {
     // A host that was cut off for this long forgets as much as one that crashed.
     if @processor.worker(next) is some(worker) and worker.has_lost_track(window) {
-      @note_restart(now)
+      @gossip.note_forgetting(now)
     }
 
     return @processor.receive(next, window)
@@ -311,6 +283,7 @@ fn Node.take_in(edit self, stage: Stage?, take window: Window, now: Time) {
 }
 
 fn Node.beat(edit self, now: Time, slowdown: Slowdown) {
+  @gossip.review_comeback(now)
   @gossip.report(slowdown, now, @pace.past_slowdown(now))
   if @policy is :adaptive {
     if @complaint(now) is some(complaint) { @gossip.complain(complaint) }
@@ -392,7 +365,7 @@ fn Node.restart_stages(edit self, now: Time) {
   @run_own_stages()
   @started_at = now
   @dropped_at = now
-  @note_restart(now)
+  @gossip.note_forgetting(now)
 }
 
 fn Node.review_placement(edit self, view: View, now: Time) {
@@ -498,10 +471,6 @@ fn Node.take_stage(edit self, stage: Stage, chosen: Plan, view: View, now: Time)
     some(worker) => :resumed(worker.unfinished())
   }
 
-  if arrival is :resumed(_) {
-    @resumption = Frozen.of(Resumption { at: now, from, spares: @gossip.spares })
-  }
-
   @moves.push(Move {
     at: now,
     stage,
@@ -514,4 +483,5 @@ fn Node.take_stage(edit self, stage: Stage, chosen: Plan, view: View, now: Time)
 
   @processor.start(stage, copied else @new_worker(stage))
   @gossip.become_host(stage, now)
+  @gossip.note_taking(if arrival is :resumed(_) { from } else { none }, now)
 }

@@ -19,7 +19,8 @@ test "a voluntary move is made just when that very move has been called for long
 ) {
   setup = Frozen.of(setup_with_rivals())
   first: Placement = [chair; 3]
-  var node = Node.boot(pi, setup, first, :adaptive, 0), host = Gossip.new(chair, setup, first, 0)
+  var node = Node.boot(pi, setup, first, :adaptive, 0)
+  var host = Gossip.new(chair, setup, first, :adaptive, 0)
   host.report(1, 0)
   for stage in Stage.all {
     host.offer(Snapshot { stage, worker: node.new_worker(stage) })
@@ -61,18 +62,18 @@ test "a rescue isn't put off by a plan that keeps changing" {
   expect node.gossip.placement() == [pi; 3]
 }
 
-test "a press from a host that has lost its stage is still made, unless that host has just started" {
-  is_just_started = each(false, true)
+test "a press from a host that has lost its stage is still made, unless that host has forgotten" {
+  has_forgotten = each(false, true)
   var console = Node.boot(tv, Frozen.of(sample_setup()), [pi; 3], :adaptive, 0)
   var window = Window.new(1)
   window.add(Frame { at: 1000, signal: :controls([1000, none, none, none]) })
   packet = Packet {
     stamp: Stamp { sent_at: 1010, number: 1, has_frames: true },
     resumption: Frozen.of(Resumption { at: 1000, from: tablet, spares: [none, none, none] }),
-    restarted_at: if is_just_started { 1001 } else { none },
+    forgot_at: if has_forgotten { 1001 } else { none },
     message: :frames(none, window),
   }
 
   console.receive(tablet, packet, 1013)
-  expect console.pad?.is_any_button_down() != is_just_started
+  expect console.pad?.is_any_button_down() != has_forgotten
 }

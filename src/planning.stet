@@ -4,6 +4,9 @@ import ./estimates { Estimate, Placement, View }
 import ./home { Setup }
 import ./layout { DeviceId }
 
+// Pinned stages stay where they start.
+pub type Policy = adaptive | pinned
+
 // `before` is none if samples aren't getting through.
 pub data Plan { placement: Placement, before: Estimate?, after: Estimate }
 

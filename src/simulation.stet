@@ -4,9 +4,9 @@ import ./estimates { Placement }
 import ./home { Home, Setup, Slowdown, Trouble }
 import ./layout { DeviceId, Link }
 import ./network { Network }
-import ./node { Move, Node, Packet, Policy }
+import ./node { Move, Node, Packet }
 import ./pad { Press }
-import ./planning { first_placement }
+import ./planning { Policy, first_placement }
 import ./signals { Time, Trace }
 
 pub data Options { seed: Int = 1, policy: Policy = :adaptive }
