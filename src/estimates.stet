@@ -148,16 +148,21 @@ pub fn View.estimate(self, setup: Setup, placement: Placement) -> Estimate? {
   }
 }
 
-// How old a sample can be as it leaves each stage, and then at the pad, with no backlog or loss.
-pub fn View.longest_ages_ms(self, setup: Setup, placement: Placement) -> [Int; 4]? {
-  var ages_ms = [0; 4], age_ms = 0
+// How old a sample is as it leaves each stage, and as it reaches the pad.
+pub data Ages { leaving_ms: [Int; 3], at_pad_ms: Int }
+
+// These allow for the worst jitter, but for no backlog or loss.
+pub fn View.longest_ages(self, setup: Setup, placement: Placement) -> Ages? {
+  var leaving_ms = [0; 3], age_ms = 0
   for i, (from, to) in hops(setup, placement) {
     if from != to { age_ms += (try setup.layout.links[from][to]).longest_ms() }
-    if Stage.all.get(i) is some(stage) { age_ms += try @work_ms(setup, to, stage) }
-    ages_ms[i] = age_ms
+    if Stage.all.get(i) is some(stage) {
+      age_ms += try @work_ms(setup, to, stage)
+      leaving_ms[Int(stage)] = age_ms
+    }
   }
 
-  ages_ms
+  Ages { leaving_ms, at_pad_ms: age_ms }
 }
 
 fn View.work_ms(self, setup: Setup, host: DeviceId, stage: Stage) -> Int? {

@@ -4,7 +4,7 @@ part comeback
 
 import ./estimates { Placement, Status, View }
 import ./home { Setup, Slowdown, Timing }
-import ./lateness { Complaint }
+import ./backlog { Complaint }
 import ./layout { DeviceId }
 import ./planning { Policy }
 import ./probation { Standing }

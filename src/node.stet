@@ -10,7 +10,7 @@
 import ./estimates { Estimate, Placement, View }
 import ./gossip { Gossip, Heartbeat, Resumption, Snapshot, Spares }
 import ./home { Setup, Slowdown }
-import ./lateness { Complaint, Lateness }
+import ./backlog { FreshStart, Host, Lateness }
 import ./layout { DeviceId }
 import ./network { Envelope }
 import ./pace { Pace }
@@ -65,8 +65,7 @@ pub type Node {
   wait: Wait? = none,
   processor: Processor,
   pace: Pace = Pace.new(),
-  started_at: Time,          // when this device last started all its stages afresh
-  dropped_at: Time? = none,  // when it last did that to drop a backlog
+  fresh_start: FreshStart,
   samples: Window,
   lateness: Lateness,  // which only the console keeps up
   pub readonly pad: Pad?,
@@ -114,7 +113,7 @@ pub fn Node.boot(
     policy,
     gossip: Gossip.new(id, setup, first, policy, now),
     processor: Processor.new(setup.layout.devices[id]),
-    started_at: now,
+    fresh_start: FreshStart { at: now, is_drop: false },
     samples: Window.new(window_size(setup)),
     lateness: Lateness.new(now),
     pad: if id == setup.layout.console {
@@ -249,6 +248,16 @@ fn Node.send(edit self, to: DeviceId, take message: Message, now: Time) {
   @outgoing.push(Envelope { from: @id, to, message: packet })
 }
 
+fn Node.take_in(edit self, stage: Stage?, take window: Window, now: Time) {
+  @trim_reserve(stage, edit window)
+  if stage is some(next) { @feed_stage(next, window, now) } else { @feed_pad(window, now) }
+}
+
+// The reserve of older frames is only for a stage that's catching up.
+fn Node.trim_reserve(self, stage: Stage?, edit window: Window) {
+  if @setup.has_standby and not @is_catching_up(stage) { window.keep_latest(resend_size(@setup)) }
+}
+
 // Any stage may have to catch up after a resumption, since the backlog is passed down the chain.
 // That goes for later moves too, such as the one back to the old host.
 fn Node.is_catching_up(self, stage: Stage?) -> Bool {
@@ -258,26 +267,19 @@ fn Node.is_catching_up(self, stage: Stage?) -> Bool {
     and worker.caught_up_to < max(latest.at, @gossip.last_taken_at())
 }
 
-fn Node.take_in(edit self, stage: Stage?, take window: Window, now: Time) {
-  if @setup.has_standby and not @is_catching_up(stage) { window.keep_latest(resend_size(@setup)) }
-  if stage is some(next) {
-    // A host that was cut off for this long forgets as much as one that crashed.
-    if @processor.worker(next) is some(worker) and worker.has_lost_track(window) {
-      @gossip.note_forgetting(now)
-    }
-
-    return @processor.receive(next, window)
+fn Node.feed_stage(edit self, stage: Stage, take window: Window, now: Time) {
+  if @processor.worker(stage) is some(worker) and worker.has_lost_track(window) {
+    @gossip.note_forgetting(now)
   }
 
+  @processor.receive(stage, window)
+}
+
+fn Node.feed_pad(edit self, window: Window, now: Time) {
   edit pad = @pad else panic("only the console is sent frames for the pad")
   for frame in window.frames {
     :controls(controls) = frame.signal else panic("the pad is only sent the last stage's output")
-    if now - frame.at <= pad.limits.late_ms {
-      @lateness.note_timely(frame.at)
-    } else if pad.newest_sample is some(newest) and frame.at > newest {
-      @lateness.note_late(now)
-    }
-
+    @lateness.note_frame(pad, frame.at, now)
     pad.receive(frame.at, controls, now)
   }
 }
@@ -286,10 +288,13 @@ fn Node.beat(edit self, now: Time, slowdown: Slowdown) {
   @gossip.review_comeback(now)
   @gossip.report(slowdown, now, @pace.past_slowdown(now))
   if @policy is :adaptive {
-    if @complaint(now) is some(complaint) { @gossip.complain(complaint) }
+    if @pad is some(pad) and @lateness.complaint(pad, now) is some(complaint) {
+      @gossip.complain(complaint)
+    }
+
     @gossip.review_probation(now)
     view = @gossip.view(now)
-    if @has_lasting_backlog(view, slowdown, now) { @restart_stages(now) }
+    @review_backlog(view, now)
     @review_placement(outlook(@setup, view, @gossip.placement()), now)
     if @setup.has_standby { @share_spares() }
   }
@@ -305,66 +310,25 @@ fn Node.share_spares(edit self) {
   }
 }
 
-// A button that's down comes first, since dropping a backlog would release it. But that doesn't
-// release a charge, and waiting for one would let `hold_ms` make other presses late.
-fn Node.complaint(self, now: Time) -> Complaint? {
-  pad = try @pad
-  sample = try pad.newest_sample
-  extent = try @lateness.extent(sample, now)
-  if pad.is_any_button_down_unaided() { none } else { Complaint { sample, extent } }
-}
-
-// A device with exactly `sample_ms` of work keeps up, but never catches up. So a backlog from a
-// move or an outage would make presses late for good, in a placement that should be in time.
-fn Node.has_lasting_backlog(self, view: View, slowdown: Slowdown, now: Time) -> Bool {
-  @gossip.complaint(@setup.layout.console) is some(complaint)
-    and complaint.sample > @started_at
-    and @processor.load_ms() * slowdown == @setup.profile.sample_ms
-    and view.estimate(@setup, @gossip.placement()) is some(estimate)
-    and not estimate.loses_presses(@setup)
-    and match complaint.extent {
-      :every_frame => true
-      // A press may have got through in time since the complaint, and be down now.
-      :some_frames => not @has_just_dropped(now)
-        and @is_far_behind(view, now)
-        and not @may_have_pressed_after(complaint.sample)
-    }
-}
-
-// Whether a backlog here takes up most of the time that the route has to spare. If not, it's the
-// links that make frames late, and dropping it would only cost gestures.
-fn Node.is_far_behind(self, view: View, now: Time) -> Bool {
-  ages_ms = view.longest_ages_ms(@setup, @gossip.placement()) else return false
-  spare_ms = max(@setup.timing.late_ms - ages_ms[3], 0)
-  Stage.all.any(
-    stage => @processor.worker(stage)?.pending() is some(frame)
-      and 2 * (now - frame.at - ages_ms[Int(stage)]) > spare_ms
-  )
-}
-
-const retry_ms = 10_000
-
-// A backlog that comes straight back, with no slowdown to explain it, is probably the links' doing.
-fn Node.has_just_dropped(self, now: Time) -> Bool {
-  @dropped_at is some(at) and now - at < retry_ms and not @pace.has_sped_up_since(at)
-}
-
-fn Node.may_have_pressed_after(self, sample: Time) -> Bool {
-  for stage in reverse Stage.all {
-    if @processor.worker(stage) is some(worker) {
-      return worker.outbox.frames.any(frame => frame.may_press_after(sample, @setup.profile))
-    }
+fn Node.review_backlog(edit self, view: View, now: Time) {
+  complaint = @gossip.complaint(@setup.layout.console) else return
+  host = Host {
+    setup: @setup,
+    view,
+    placement: @gossip.placement(),
+    processor: @processor,
+    pace: @pace,
+    fresh_start: @fresh_start,
   }
 
-  false
+  if host.should_drop_backlog(complaint, now) { @drop_backlog(now) }
 }
 
-// Each goes on from the newest sample.
-fn Node.restart_stages(edit self, now: Time) {
+// Each stage goes on from the newest sample.
+fn Node.drop_backlog(edit self, now: Time) {
   for stage in Stage.all { @processor.stop(stage) }
   @run_own_stages()
-  @started_at = now
-  @dropped_at = now
+  @fresh_start = FreshStart { at: now, is_drop: true }
   @gossip.note_forgetting(now)
 }
 

@@ -12,7 +12,7 @@ const unsteady_streak = 3
 data Spell { slowdown: Slowdown, ended_at: Time }
 
 pub type Pace {
-  slowdown: Slowdown = 1,
+  pub readonly slowdown: Slowdown = 1,
   streak: Int = 0,
   sped_up_at: Time? = -memory_ms,  // none if it has slowed down since
   remembered: List<Spell> = [],    // each is milder than the one before
