@@ -35,7 +35,10 @@ pub fn Status.hears_lossy_link(self) -> Bool {
 
 pub data View {
   statuses: List<Frozen<Status>?>,  // each device's latest, or none if it's taken for dead
-  on_probation: List<DeviceId> = [],
+
+  // The devices that are sent no stage without need. That's those on probation, and any unsteady
+  // ones that `outlook` adds.
+  avoided: List<DeviceId> = [],
 }
 
 pub fn View.all_well(setup: Setup) -> View {
@@ -61,7 +64,7 @@ pub fn View.unsteady_devices(self) -> List<DeviceId> {
 
 // As if each of those were slow again.
 pub fn View.at_worst(self) -> View {
-  claim result.statuses.size == @statuses.size and result.on_probation == @on_probation
+  claim result.statuses.size == @statuses.size and result.avoided == @avoided
   claim every device, slot in @statuses {
     if slot is some(status) {
       result.statuses[device] is some(worst)

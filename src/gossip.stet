@@ -311,6 +311,6 @@ pub fn Gossip.placement(self) -> Placement {
 pub fn Gossip.view(self, now: Time) -> View {
   View {
     statuses: @living_reports(now).map(report => report?.status),
-    on_probation: @reports[@console].on_probation,
+    avoided: @reports[@console].on_probation,
   }
 }

@@ -343,9 +343,8 @@ fn Node.review_placement(edit self, view: View, now: Time) {
         and after.delay_ms < before.delay_ms
   }
 
-  // A device that knows it's on probation takes no stage by choice.
-  claim if is_healthy(old @setup, view, old @gossip.placement())
-      and view.on_probation.has(old @id) {
+  // A device that knows it's avoided, as one on probation is, takes no stage by choice.
+  claim if is_healthy(old @setup, view, old @gossip.placement()) and view.avoided.has(old @id) {
     @gossip.placement() == old @gossip.placement()
   }
 

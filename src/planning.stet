@@ -17,10 +17,9 @@ pub fn plan(setup: Setup, view: View, current: Placement) -> Plan? {
     has_one_receiver(current, chosen.placement)
   }
 
-  // No voluntary move sends a stage to a device on probation. The claims below hold whoever is on
-  // it.
+  // No voluntary move sends a stage to an avoided device. The claims below hold whoever is avoided.
   claim if result is some(chosen) and is_healthy(setup, view, current) {
-    avoids_probation(view, current, chosen.placement)
+    keeps_off_avoided(view, current, chosen.placement)
   }
 
   // If any placement works, the stages are in one with the least overload, or are sent to one. Only
@@ -112,17 +111,27 @@ pub fn outlook(setup: Setup, view: View, current: Placement) -> View {
     return worst
   }
 
-  View { ..view, on_probation: view.on_probation + unsteady }
+  View { ..view, avoided: view.avoided + unsteady }
 }
 
-// What keeps the gamer from playing, worst first: that the pad would discard every press sooner or
-// later, the overload, and that it would discard them from the start.
-type Shortfall = (Bool, Int, Bool)
+// What keeps the gamer from playing. Like the other records that placements are ranked by, it's
+// compared a field at a time from the top, and less is better.
+data Shortfall {
+  loses_presses: Bool,  // the pad would discard every press, sooner or later
+  overload_ms: Int,
+  is_late: Bool,  // it would discard them from the start
+}
 
-const no_shortfall: Shortfall = (false, 0, false)
+Shortfall is Ordered
+
+const no_shortfall = Shortfall { loses_presses: false, overload_ms: 0, is_late: false }
 
 fn shortfall(setup: Setup, estimate: Estimate) -> Shortfall {
-  (estimate.loses_presses(setup), estimate.overload_ms, estimate.delay_ms > setup.timing.late_ms)
+  Shortfall {
+    loses_presses: estimate.loses_presses(setup),
+    overload_ms: estimate.overload_ms,
+    is_late: estimate.delay_ms > setup.timing.late_ms,
+  }
 }
 
 fn is_better(setup: Setup, one: Estimate, other: Estimate) -> Bool {
@@ -196,8 +205,8 @@ pub spec fn has_one_receiver(from: Placement, to: Placement) -> Bool {
     and (to[1] == from[1] or to[2] == from[2] or to[1] == to[2])
 }
 
-pub spec fn avoids_probation(view: View, from: Placement, to: Placement) -> Bool {
-  every device in view.on_probation {
+pub spec fn keeps_off_avoided(view: View, from: Placement, to: Placement) -> Bool {
+  every device in view.avoided {
     every i in 0..3 {
       if to[i] == device { from[i] == device }
     }
@@ -215,13 +224,13 @@ pub fn first_placement(setup: Setup) -> Placement? {
     }
   }
 
-  best_by(setup, View.all_well(setup), _ => (false, 0))?.0
+  best_by(setup, View.all_well(setup), _ => no_upheaval)?.placement
 }
 
 // For a placement that's broken, overloaded, too slow or lossy. This may take several devices'
 // moves. It prefers the fewest, so that each one that's made brings the devices closer to
 // finishing. Off a lossy link it counts receivers instead, which saves a second move to a quicker
-// placement. Avoiding devices on probation counts for more than either.
+// placement. Keeping off avoided devices counts for more than either.
 fn rescue(setup: Setup, view: View, current: Placement, before: Estimate?) -> Plan? {
   claim if result is some(chosen) {
     chosen.before == before and view.estimate(setup, chosen.placement) == chosen.after
@@ -229,35 +238,35 @@ fn rescue(setup: Setup, view: View, current: Placement, before: Estimate?) -> Pl
 
   claim every other: Placement {
     if is_at_home(setup, other) and view.estimate(setup, other) returns some(rival) {
-      result is some(chosen) and faults(setup, chosen.after) <= faults(setup, rival)
+      result is some(chosen) and drawbacks(setup, chosen.after) <= drawbacks(setup, rival)
     }
   }
 
-  // It only sends a stage to a device on probation if no other placement would do as well.
+  // It only sends a stage to an avoided device if no other placement would do as well.
   claim every other: Placement {
     if is_at_home(setup, other)
         and view.estimate(setup, other) returns some(rival)
-        and avoids_probation(view, current, other) {
+        and keeps_off_avoided(view, current, other) {
       result is some(chosen)
-        and (avoids_probation(view, current, chosen.placement)
-          or faults(setup, chosen.after) < faults(setup, rival))
+        and (keeps_off_avoided(view, current, chosen.placement)
+          or drawbacks(setup, chosen.after) < drawbacks(setup, rival))
     }
   }
 
   is_lossy = before?.quality == :lossy
-  (placement, after) = try best_by(setup, view, other => {
-    count = if is_lossy { count_receivers(current, other) } else { count_moves(current, other) }
-    (sends_to_probation(view, current, other), count)
+  best = try best_by(setup, view, other => Upheaval {
+    sends_to_avoided: sends_to_avoided(view, current, other),
+    steps: if is_lossy { count_receivers(current, other) } else { count_moves(current, other) },
   })
 
-  Plan { placement, before, after }
+  Plan { placement: best.placement, before, after: best.estimate }
 }
 
-// A stage that's already on such a device doesn't count, or probation would move it off.
-fn sends_to_probation(view: View, from: Placement, to: Placement) -> Bool {
-  claim result != avoids_probation(view, from, to)
+// A stage that's already on such a device doesn't count, or it would be moved off for that alone.
+fn sends_to_avoided(view: View, from: Placement, to: Placement) -> Bool {
+  claim result != keeps_off_avoided(view, from, to)
 
-  [0, 1, 2].any(i => from[i] != to[i] and view.on_probation.has(to[i]))
+  [0, 1, 2].any(i => from[i] != to[i] and view.avoided.has(to[i]))
 }
 
 fn count_receivers(from: Placement, to: Placement) -> Int {
@@ -278,47 +287,62 @@ fn count_moves(from: Placement, to: Placement) -> Int {
   moves
 }
 
-fn faults(setup: Setup, estimate: Estimate) -> (Shortfall, Int) {
-  (shortfall(setup, estimate), Int(estimate.quality))
+// What's wrong with a placement itself.
+data Drawbacks {
+  shortfall: Shortfall,
+  worst_link: Int,  // the position of its `Quality`
 }
 
-// Tries every placement, for the least shortfall, then the soundest links, then the least
-// `upheaval`, and then the least delay.
-fn best_by(
-  setup: Setup,
-  view: View,
-  upheaval: fn(Placement) -> (Bool, Int),
-) -> (Placement, Estimate)? {
-  claim if result is some((placement, estimate)) { view.estimate(setup, placement) == estimate }
+Drawbacks is Ordered
+
+fn drawbacks(setup: Setup, estimate: Estimate) -> Drawbacks {
+  Drawbacks { shortfall: shortfall(setup, estimate), worst_link: Int(estimate.quality) }
+}
+
+// What it takes to get to a placement.
+data Upheaval {
+  sends_to_avoided: Bool,
+  steps: Int,  // the stages that move, or the devices that receive them
+}
+
+Upheaval is Ordered
+
+const no_upheaval = Upheaval { sends_to_avoided: false, steps: 0 }
+
+data Rank { drawbacks: Drawbacks, upheaval: Upheaval, delay_ms: Int }
+
+Rank is Ordered
+
+data Candidate { placement: Placement, estimate: Estimate, rank: Rank }
+
+// Tries every placement, for the one with the least `Rank`.
+fn best_by(setup: Setup, view: View, upheaval: fn(Placement) -> Upheaval) -> Candidate? {
+  claim if result is some(best) { view.estimate(setup, best.placement) == best.estimate }
   claim every other: Placement {
     if is_at_home(setup, other) and view.estimate(setup, other) returns some(rival) {
-      result is some((placement, estimate))
-        and (faults(setup, estimate), upheaval(placement).0)
-          <= (faults(setup, rival), upheaval(other).0)
+      result is some(best)
+        and (drawbacks(setup, best.estimate), upheaval(best.placement).sends_to_avoided)
+          <= (drawbacks(setup, rival), upheaval(other).sends_to_avoided)
     }
   }
 
   count = setup.layout.devices.size
-  var best: (Placement, Estimate)? = none, best_rank = ((no_shortfall, 0), (false, 0), 0)
+  var best: Candidate? = none
   for first in 0..count {
     for second in 0..count {
       for third in 0..count {
-        invariant is_best_before(
-          setup,
-          view,
-          (first, second, third),
-          best,
-          (best_rank.0, best_rank.1.0),
-          upheaval,
-        )
+        invariant is_best_before(setup, view, (first, second, third), best, upheaval)
 
         placement: Placement = [first, second, third]
         estimate = view.estimate(setup, placement) else continue
-        rank = (faults(setup, estimate), upheaval(placement), estimate.delay_ms)
-        if best is none or rank < best_rank {
-          best = (placement, estimate)
-          best_rank = rank
+        rank = Rank {
+          drawbacks: drawbacks(setup, estimate),
+          upheaval: upheaval(placement),
+          delay_ms: estimate.delay_ms,
         }
+
+        if best is some(leader) and leader.rank <= rank { continue }
+        best = Candidate { placement, estimate, rank }
       }
     }
   }
@@ -326,24 +350,26 @@ fn best_by(
   best
 }
 
-// No placement that's tried before `next` has lesser faults than `best`, or as few and a lesser
-// first part of its upheaval.
+// No placement that's tried before `next` has lesser drawbacks than `best`. Nor does one with the
+// same drawbacks keep off the avoided devices, if `best` doesn't.
 spec fn is_best_before(
   setup: Setup,
   view: View,
   next: (Int, Int, Int),
-  best: (Placement, Estimate)?,
-  least: ((Shortfall, Int), Bool),
-  upheaval: fn(Placement) -> (Bool, Int),
+  best: Candidate?,
+  upheaval: fn(Placement) -> Upheaval,
 ) -> Bool {
-  (if best is some((placement, estimate)) {
-    (faults(setup, estimate), upheaval(placement).0) == least
+  (if best is some(leader) {
+    leader.rank.drawbacks == drawbacks(setup, leader.estimate)
+      and leader.rank.upheaval == upheaval(leader.placement)
   })
     and every other: Placement {
       if is_at_home(setup, other)
           and (other[0], other[1], other[2]) < next
           and view.estimate(setup, other) returns some(rival) {
-        best is not none and least <= (faults(setup, rival), upheaval(other).0)
+        best is some(leader)
+          and (leader.rank.drawbacks, leader.rank.upheaval.sends_to_avoided)
+            <= (drawbacks(setup, rival), upheaval(other).sends_to_avoided)
       }
     }
 }
@@ -355,7 +381,7 @@ const groups: List<List<Size>> = [[0], [1], [2], [0, 1], [1, 2], [0, 2], [0, 1, 
 // on the way at which the delay would be worse.
 fn improve(setup: Setup, view: View, current: Placement, before: Estimate) -> Plan? {
   claim if result is some(chosen) { has_one_receiver(current, chosen.placement) }
-  claim if result is some(chosen) { avoids_probation(view, current, chosen.placement) }
+  claim if result is some(chosen) { keeps_off_avoided(view, current, chosen.placement) }
   claim if result is some(chosen) {
     chosen.before == before
       and view.estimate(setup, chosen.placement) == chosen.after
@@ -373,7 +399,7 @@ fn improve(setup: Setup, view: View, current: Placement, before: Estimate) -> Pl
       if view.estimate(setup, placement) is some(estimate)
           and is_better(setup, estimate, after)
           and not view.adds_unsound_link(setup, current, placement)
-          and not sends_to_probation(view, current, placement) {
+          and not sends_to_avoided(view, current, placement) {
         best = placement
         after = estimate
       }

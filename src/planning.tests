@@ -143,7 +143,7 @@ test "a lossy link that every route needs doesn't stop a voluntary move" {
 }
 
 test "probation stops a voluntary move to a device, but moves nothing off it" {
-  view = View { ..View.all_well(sample_setup()), on_probation: [tablet] }
+  view = View { ..View.all_well(sample_setup()), avoided: [tablet] }
   expect plan(sample_setup(), view, each([pi; 3], [tablet; 3])) is none
 
   // The tablet would be quicker still, and already has a stage, but is sent no more.
@@ -152,13 +152,12 @@ test "probation stops a voluntary move to a device, but moves nothing off it" {
 
 test "a rescue uses a device on probation if no other would do as well" {
   view = each(view_of([1, 1, none, 1]), view_of([1, 1, 9, 1]), view_of_links(:sound, :lossy))
-  expect plan(sample_setup(), View { ..view, on_probation: [tablet] }, [pi; 3])?.placement
-    == [tablet; 3]
+  expect plan(sample_setup(), View { ..view, avoided: [tablet] }, [pi; 3])?.placement == [tablet; 3]
 }
 
 test "a rescue makes more moves to avoid a device on probation, but may leave stages on one" {
-  (on_probation, placement): (List<DeviceId>, Placement) =
+  (avoided, placement): (List<DeviceId>, Placement) =
     each(([tablet], [chair, tablet, tablet]), ([chair, tv], [pi; 3]))
-  view = View { ..view_of([1, 3, 1, 1]), on_probation }
+  view = View { ..view_of([1, 3, 1, 1]), avoided }
   expect plan(sample_setup(), view, [tablet; 3])?.placement == placement
 }
