@@ -1,36 +1,25 @@
 // The delay to expect from a placement of the stages, going by what one device believes.
 import ./home { Setup, Slowdown }
 import ./layout { DeviceId, Link }
-import ./reception { Contact, Quality }
+import ./reception { Contact, LinkState, Quality, well_link }
 import ./stages { Stage }
 
 // The device that runs each stage, in the order of `Stage.all`.
 pub type Placement = [DeviceId; 3]
 
-// What a device says of itself. The lists have an item for every device.
+// What a device says of itself.
 pub data Status {
   slowdown: Slowdown,
   past_slowdown: Slowdown = 1,  // the worst of late, if it keeps slowing down
-  hears: List<Bool>,
-  qualities: List<Quality>,
-  contacts: List<Contact>,
+  links: List<LinkState>,       // one for every device
 }
 
 pub fn Status.well(device_count: Size) -> Status {
-  Status {
-    slowdown: 1,
-    hears: List.filled(device_count, true),
-    qualities: List.filled(device_count, :sound),
-    contacts: List.filled(device_count, :steady),
-  }
+  Status { slowdown: 1, links: List.filled(device_count, well_link) }
 }
 
 pub fn Status.hears_lossy_link(self) -> Bool {
-  for other, quality in @qualities {
-    if quality is :lossy and @hears[other] { return true }
-  }
-
-  false
+  @links.any(link => link.is_working and link.quality is :lossy)
 }
 
 pub data View {
@@ -69,8 +58,7 @@ pub fn View.at_worst(self) -> View {
     if slot is some(status) {
       result.statuses[device] is some(worst)
         and worst.slowdown == max(status.slowdown, status.past_slowdown)
-        and (worst.hears, worst.qualities, worst.contacts)
-          == (status.hears, status.qualities, status.contacts)
+        and worst.links == status.links
     } else {
       result.statuses[device] is none
     }
@@ -177,7 +165,7 @@ fn View.hop_ms(self, setup: Setup, from: DeviceId, to: DeviceId) -> Int? {
   if from == to { return 0 }
   link = try setup.layout.links[from][to]
   receiver = try @statuses[to]
-  if not @is_alive(from) or not receiver.hears[from] { return none }
+  if not @is_alive(from) or not receiver.links[from].is_working { return none }
   link.delay_ms + Int(link.jitter_ms) / 2
 }
 
@@ -186,7 +174,7 @@ fn View.quality(self, one: DeviceId, other: DeviceId) -> Quality {
   if one == other { return :sound }
   near = @statuses[one] else return :lossy
   far = @statuses[other] else return :lossy
-  near.qualities[other].worse_of(far.qualities[one])
+  near.links[other].quality.worse_of(far.links[one].quality)
 }
 
 fn View.worst_quality(self, setup: Setup, placement: Placement) -> Quality {
@@ -223,7 +211,7 @@ pub fn View.has_unconfirmed_death(self, setup: Setup, placement: Placement) -> B
 
 fn View.contact_with_dead(self, witness: DeviceId, device: DeviceId) -> Contact {
   if @statuses[witness] is some(status) and not @is_alive(device) {
-    status.contacts[device]
+    status.links[device].contact
   } else {
     :steady
   }
@@ -276,8 +264,8 @@ pub spec fn View.is_route_heard(self, setup: Setup, placement: Placement) -> Boo
 
 spec fn View.is_heard(self, from: DeviceId, to: DeviceId) -> Bool {
   from == to
-    or (if @status(to) is some(receiver) { receiver.contacts.get(from) == :steady })
-      and if @status(from) is some(sender) { sender.contacts.get(to) != :lost }
+    or (if @status(to) is some(receiver) { receiver.links.get(from)?.contact == :steady })
+      and if @status(from) is some(sender) { sender.links.get(to)?.contact != :lost }
 }
 
 spec fn View.is_called(self, one: DeviceId, other: DeviceId, quality: Quality) -> Bool {
@@ -285,7 +273,7 @@ spec fn View.is_called(self, one: DeviceId, other: DeviceId, quality: Quality) -
 }
 
 spec fn View.says(self, device: DeviceId, other: DeviceId) -> Quality? {
-  try (try @status(device)).qualities.get(other)
+  (try @status(device)).links.get(other)?.quality
 }
 
 spec fn View.status(self, device: DeviceId) -> Frozen<Status>? { try @statuses.get(device) }
@@ -311,7 +299,7 @@ spec fn View.can_send(self, setup: Setup, from: DeviceId, to: DeviceId) -> Bool 
   @status(from) is not none
     and @status(to) is some(receiver)
     and (from == to
-      or link_between(setup, from, to) is not none and receiver.hears.get(from) == true)
+      or link_between(setup, from, to) is not none and receiver.links.get(from)?.is_working == true)
 }
 
 spec fn View.busy_ms(self, setup: Setup, device: DeviceId, stage: Stage) -> Int {

@@ -6,8 +6,9 @@ fn estimate(view: View, placement: Placement) -> Estimate? {
 
 fn with_status(device: DeviceId, slowdown: Slowdown, deaf_to: DeviceId? = none) -> View {
   var view = View.all_well(sample_setup())
-  hears = List.filled_by(4, other => deaf_to != other)
-  view.statuses[device] = Frozen.of(Status { ..Status.well(4), slowdown, hears })
+  var status = Status { ..Status.well(4), slowdown }
+  if deaf_to is some(other) { status.links[other].is_working = false }
+  view.statuses[device] = Frozen.of(status)
   view
 }
 

@@ -8,7 +8,7 @@ import ./backlog { Complaint }
 import ./layout { DeviceId }
 import ./planning { Policy }
 import ./probation { Standing }
-import ./reception { Contact, Quality, Reception, Stamp, patience_ms }
+import ./reception { Reception, Stamp, no_link, patience_ms }
 import ./signals { Time }
 import ./stages { Stage, Worker }
 
@@ -153,14 +153,8 @@ pub fn Gossip.report(edit self, slowdown: Slowdown, now: Time, past_slowdown: Sl
     if edit slot is some(reception) { reception.count_messages(now) }
   }
 
-  status = Status {
-    slowdown,
-    past_slowdown,
-    hears: @receptions.map(reception => reception?.is_working(now) else false),
-    qualities: @receptions.map(reception => reception?.quality(now) else Quality.lossy),
-    contacts: @receptions.map(reception => reception?.contact(now) else Contact.lost),
-  }
-
+  links = @receptions.map(reception => reception?.state(now) else no_link)
+  status = Status { slowdown, past_slowdown, links }
   @reports[@id] =
     Frozen.of(Report { made_at: now, status: Frozen.of(status), forgot_at: @comebacks.forgot_at })
   @updated_at[@id] = now
@@ -184,7 +178,9 @@ fn Gossip.timeout_ms(self, device: DeviceId) -> Int {
   // A report that does get over one can be far ahead of those that take a slower, sound way.
   statuses = reached.map(id => @reports[id].status)
   is_uneven = statuses.any(status => status.hears_lossy_link())
-  is_heard = statuses.any(status => status.hears[device] and status.qualities[device] is not :lossy)
+  is_heard = statuses.any(
+    status => status.links[device].is_working and status.links[device].quality is not :lossy
+  )
   if is_uneven and is_heard { 2 * @timing.suspect_ms } else { @timing.suspect_ms }
 }
 
@@ -192,8 +188,8 @@ fn Gossip.timeout_ms(self, device: DeviceId) -> Int {
 fn Gossip.reached_without_loss(self) -> List<DeviceId> {
   var reached: List<DeviceId> = [@id], next = 0
   while reached.get(next) is some(one) {
-    for other, quality in @reports[one].status.qualities {
-      if quality is not :lossy and @reports[other].status.qualities[one] is not :lossy {
+    for other, link in @reports[one].status.links {
+      if link.quality is not :lossy and @reports[other].status.links[one].quality is not :lossy {
         reached.push_unique(other)
       }
     }

@@ -37,7 +37,8 @@ test "a report says which devices are heard directly" {
   var gossip = started(tv)
   gossip.hear_from(pi, Stamp { sent_at: 96, number: 1 }, 100)
   gossip.report(1, 200)
-  expect gossip.view(200).statuses[tv]?.hears == [false, false, true, false]
+  expect gossip.view(200).statuses[tv] is some(status)
+    and status.links.map(link => link.is_working) == [false, false, true, false]
 }
 
 test "two devices that take a stage at once come to agree, and a later taker wins" {

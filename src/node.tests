@@ -49,8 +49,9 @@ test "a rescue isn't put off by a plan that keeps changing" {
   setup = Frozen.of(sample_setup())
   var node = Node.boot(pi, setup, [tablet; 3], :adaptive, 0), view = View.all_well(setup)
   view.statuses[tablet] = none
-  view.statuses[tv] =
-    Frozen.of(Status { ..Status.well(4), contacts: [:lost, :lost, :steady, :lost] })
+  var witness = Status.well(4)
+  for device in [chair, tablet, tv] { witness.links[device].contact = :lost }
+  view.statuses[tv] = Frozen.of(witness)
 
   // At half speed the pi has to share the stages.
   for (now, slowdown) in [(0, 1), (20, 2), (40, 1)] {

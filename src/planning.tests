@@ -106,7 +106,7 @@ fn view_of_links(tablet_link: Quality, pi_link: Quality, pi_times: Slowdown = 1)
   var view = View.all_well(sample_setup())
   for (device, quality, slowdown) in [(tablet, tablet_link, 1), (pi, pi_link, pi_times)] {
     var status = Status { ..Status.well(4), slowdown }
-    status.qualities[chair] = quality
+    status.links[chair].quality = quality
     view.statuses[device] = Frozen.of(status)
   }
 

@@ -16,6 +16,22 @@ pub fn Quality.worse_of(self, other: Quality) -> Quality {
 // longer, or for all of `suspect_ms`.
 pub type Contact = steady | faltering | lost
 
+// What a device says of its link to another. Two of these go by how long it has been quiet, but
+// they ask different things, so they count from different moments.
+pub data LinkState {
+  // Whether frames would get through. This counts from the arrival of the last message that showed
+  // so, since a link that's steadily slow still works, and one that loses its frames doesn't.
+  is_working: Bool,
+  quality: Quality,
+
+  // Whether the neighbor lives. Any message shows that, but only as of when it was sent. So this
+  // counts from when the newest was due, or jitter would put off the news of a death.
+  contact: Contact,
+}
+
+pub const well_link = LinkState { is_working: true, quality: :sound, contact: :steady }
+pub const no_link = LinkState { is_working: false, quality: :lossy, contact: :lost }
+
 // `number` counts the messages that the sender has sent this device since it started.
 pub data Stamp { sent_at: Time, number: Int, has_frames: Bool = false }
 
@@ -41,8 +57,8 @@ pub type Reception {
   timing: Timing,
   link: Link,
   started_at: Time,
-  heard_at: Time = 0,
-  latest: Stamp? = none,
+  worked_at: Time = 0,    // when a message last showed that the link works
+  latest: Stamp? = none,  // that of the message that was sent last
   uncounted: List<Stamp> = [],
   counted: Int = 0,  // the number of the last message that was counted
   verdict: Quality,
@@ -59,7 +75,7 @@ pub fn Reception.new(link: Link, timing: Timing, now: Time) -> Reception {
 pub fn Reception.hear(edit self, stamp: Stamp, now: Time) {
   // A heartbeat doesn't show that the link works if the frames before it were lost. Otherwise it
   // could put off a rescue until the silence had ended a hold, which a cut doesn't.
-  if stamp.has_frames or @frames_lost_before(stamp) < 2 or @verdict is :lossy { @heard_at = now }
+  if stamp.has_frames or @frames_lost_before(stamp) < 2 or @verdict is :lossy { @worked_at = now }
   if not (@latest is some(latest) and latest.sent_at > stamp.sent_at) { @latest = stamp }
   @uncounted.push(stamp)
 }
@@ -100,19 +116,23 @@ fn Reception.weigh(edit self, missed: Int) {
   }
 }
 
-pub fn Reception.quality(self, now: Time) -> Quality {
-  if now - max(@heard_at, @started_at) >= patience_ms(@timing) { :lossy } else { @verdict }
+pub fn Reception.state(self, now: Time) -> LinkState {
+  LinkState { is_working: @is_working(now), quality: @quality(now), contact: @contact(now) }
+}
+
+fn Reception.quality(self, now: Time) -> Quality {
+  if now - max(@worked_at, @started_at) >= patience_ms(@timing) { :lossy } else { @verdict }
 }
 
 // A lossy link is often quiet for a while, without being cut.
-pub fn Reception.is_working(self, now: Time) -> Bool {
-  quiet_ms = now - @heard_at
+fn Reception.is_working(self, now: Time) -> Bool {
+  quiet_ms = now - @worked_at
   quiet_ms < @timing.suspect_ms or @verdict is :lossy and quiet_ms < patience_ms(@timing)
 }
 
 // It falters three heartbeats before it's lost, so that over quick links the news is there by the
 // time that a rescue needs it.
-pub fn Reception.contact(self, now: Time) -> Contact {
+fn Reception.contact(self, now: Time) -> Contact {
   // No delay or jitter passes for a death. The next heartbeat has to be overdue.
   claim if now
       < (@latest?.sent_at else 0) + @timing.heartbeat_ms + @link.delay_ms + @link.jitter_ms {

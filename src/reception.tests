@@ -77,6 +77,19 @@ test "a lossy link is only taken for cut after 2 s" {
   (percent, quiet_ms) = each((0, 120), (80, 2000))
   var idle = Idle.new(1)
   _ = idle.lose(percent, 3000)
-  end = idle.reception.heard_at + quiet_ms
+  end = idle.reception.worked_at + quiet_ms
   expect idle.reception.is_working(end - 1) and not idle.reception.is_working(end)
+}
+
+test "a message that was held up shows that its link works, but not that its sender still lives" {
+  var reception = Reception.new(Link { delay_ms: 4, jitter_ms: 200 }, Timing {}, 0)
+  reception.hear(Stamp { sent_at: 1000, number: 1, has_frames: true }, 1200)
+  expect reception.state(1224) == LinkState { is_working: true, quality: :sound, contact: :lost }
+}
+
+test "a heartbeat after lost frames shows that its sender lives, but not that its link works" {
+  var reception = Reception.new(quick, Timing {}, 0)
+  reception.hear(Stamp { sent_at: 1000, number: 1, has_frames: true }, 1004)
+  reception.hear(Stamp { sent_at: 1120, number: 19, has_frames: false }, 1124)
+  expect reception.state(1124) == LinkState { is_working: false, quality: :sound, contact: :steady }
 }
