@@ -129,25 +129,6 @@ pub fn Recognizer.half_finished(self) -> List<Direction> {
   Direction.all.filter(direction => @phases[Int(direction)] is :pushing(_) | :pausing(_))
 }
 
-// Whatever a recognizer missed before it forgot, all that it reports afterward is just what it
-// would have reported if it had missed nothing.
-pub fn forgetting_invents_nothing(actual: Phase, pushes: [Push], tuning: Tuning) -> Bool {
-  claim result
-
-  var whole = actual, restarted: Phase = :unsure(0)
-  for push in pushes {
-    invariant restarted == whole or restarted is :unsure(quiet) and fits_quiet(whole, quiet)
-
-    (next_whole, expected) = advance(whole, push, tuning)
-    (next_restarted, seen) = advance(restarted, push, tuning)
-    if seen is not :unknown and seen != expected { return false }
-    whole = next_whole
-    restarted = next_restarted
-  }
-
-  true
-}
-
 // Whether a recognizer could be in this phase after so many weak samples in a row.
 spec fn fits_quiet(phase: Phase, quiet: u16) -> Bool {
   match phase {

@@ -63,23 +63,6 @@ pub fn Mapper.held_buttons(self) -> List<Text> {
   buttons
 }
 
-// A mapper that has forgotten a press, or whose recognizer is unsure, holds either nothing or the
-// very press that a mapper which knew everything would hold.
-pub proof fn doubt_invents_nothing(
-  binding: Binding,
-  at: Time,
-  actual_held: Time?,
-  actual: Sightings,
-  held: Time?,
-  seen: Sightings,
-) {
-  require held is none or held == actual_held
-  require every i in 0..6 { seen[i] is :unknown or seen[i] == actual[i] }
-
-  claim binding.next(held, at, seen) is none
-    or binding.next(held, at, seen) == binding.next(actual_held, at, actual)
-}
-
 // What one step does: each binding follows the sightings, apart from all the others.
 pub spec fn Mapper.leads_to(
   self,
@@ -103,7 +86,8 @@ pub spec fn Mapper.agrees_with(self, whole: Mapper) -> Bool {
   @is_like(whole) and is_part_of(@held, whole.held)
 }
 
-// The same holds for a whole mapper, step after step.
+// A mapper that has forgotten a press, or whose recognizer is unsure, holds either nothing or the
+// very press that a mapper which knew everything would hold.
 pub proof fn keeps_agreeing(
   part: Mapper,
   next_part: Mapper,
