@@ -26,11 +26,11 @@ const recurring_ms = 500
 const pause_ms = 2000
 
 // When the first and the latest of a run of late frames arrived.
-data Spell { from: Time, until: Time }
+data LateRun { from: Time, until: Time }
 
 pub type Lateness {
   timely_sample: Time,  // the latest whose frame reached the pad in time
-  spell: Spell? = none,
+  run: LateRun? = none,
 }
 
 pub fn Lateness.new(now: Time) -> Lateness { Lateness { timely_sample: now } }
@@ -41,19 +41,19 @@ pub fn Lateness.note_frame(edit self, pad: Pad, sample: Time, now: Time) {
   if now - sample <= pad.limits.late_ms {
     @timely_sample = max(@timely_sample, sample)
   } else if pad.newest_sample is not none {
-    @spell = Spell { from: @current_spell(now)?.from else now, until: now }
+    @run = LateRun { from: @current_run(now)?.from else now, until: now }
   }
 }
 
-fn Lateness.current_spell(self, now: Time) -> Spell? {
-  spell = try @spell
-  if now - spell.until < pause_ms { spell } else { none }
+fn Lateness.current_run(self, now: Time) -> LateRun? {
+  run = try @run
+  if now - run.until < pause_ms { run } else { none }
 }
 
 fn Lateness.extent(self, newest_sample: Time, now: Time) -> Extent? {
   if newest_sample - @timely_sample >= stuck_ms { return :every_frame }
-  spell = try @current_spell(now)
-  if spell.until - spell.from >= recurring_ms { :some_frames } else { none }
+  run = try @current_run(now)
+  if run.until - run.from >= recurring_ms { :some_frames } else { none }
 }
 
 // A button that's down comes first, since dropping a backlog would release it. But that doesn't

@@ -148,7 +148,7 @@ fn Gossip.is_alive(self, device: DeviceId, now: Time) -> Bool {
 }
 
 // Replaces this device's own report with a new one, which has no copies of stages.
-pub fn Gossip.report(edit self, slowdown: Slowdown, now: Time, past_slowdown: Slowdown = 1) {
+pub fn Gossip.report(edit self, slowdown: Slowdown, past_slowdown: Slowdown, now: Time) {
   for edit slot in @receptions {
     if edit slot is some(reception) { reception.count_messages(now) }
   }

@@ -4,11 +4,13 @@ import ./stages { Frame, Window }
 
 fn started(id: DeviceId) -> Gossip { Gossip.new(id, sample_setup(), [tablet; 3], :adaptive, 0) }
 
+fn Gossip.report_full_speed(edit self, now: Time) { @report(slowdown: 1, past_slowdown: 1, now) }
+
 fn Gossip.listen_to(edit self, other: Gossip, now: Time) { @merge(other.heartbeat(now), now) }
 
 test "a report and its snapshots reach a device with no link to their source" {
   var source = started(tablet), relay = started(chair), far = started(pi)
-  source.report(7, 10)
+  source.report(slowdown: 7, past_slowdown: 1, now: 10)
   source.offer(Snapshot {
     stage: :mapping,
     worker: Worker.new(:mapping, sample_setup().profile, 5),
@@ -19,7 +21,7 @@ test "a report and its snapshots reach a device with no link to their source" {
   expect far.view(24).statuses[tablet]?.slowdown == 7
   expect far.offered(:mapping) is not none and far.offered(:smoothing) is none
 
-  source.report(1, 30)
+  source.report_full_speed(30)
   far.listen_to(source, 33)
   far.listen_to(relay, 34)  // This is older, so it changes nothing.
   expect far.view(34).statuses[tablet]?.slowdown == 1 and far.offered(:mapping) is none
@@ -27,7 +29,7 @@ test "a report and its snapshots reach a device with no link to their source" {
 
 test "a quiet device is taken for dead, however often its last report is repeated" {
   var source = started(tablet), listener = started(tv)
-  source.report(1, 10)
+  source.report_full_speed(10)
   listener.listen_to(source, 20)
   listener.merge(source.heartbeat(100), 100)
   expect listener.view(139).is_alive(tablet) and not listener.view(140).is_alive(tablet)
@@ -35,8 +37,8 @@ test "a quiet device is taken for dead, however often its last report is repeate
 
 test "a report says which devices are heard directly" {
   var gossip = started(tv)
-  gossip.hear_from(pi, Stamp { sent_at: 96, number: 1 }, 100)
-  gossip.report(1, 200)
+  gossip.hear_from(pi, Stamp { sent_at: 96, number: 1, has_frames: false }, 100)
+  gossip.report_full_speed(200)
   expect gossip.view(200).statuses[tv] is some(status)
     and status.links.map(link => link.is_working) == [false, false, true, false]
 }
@@ -58,7 +60,7 @@ test "two devices that take a stage at once come to agree, and a later taker win
 test "a renewed tenure outlasts what a quiet device took, but not what one takes afterward" {
   (taken_at, host) = each((239, tablet), (241, chair))
   var running = started(tablet), taker = started(chair)
-  running.report(1, 1000)
+  running.report_full_speed(1000)
   running.renew_tenures(1000)
   taker.become_host(:mapping, taken_at)
   running.listen_to(taker, 1005)
@@ -75,7 +77,7 @@ test "no device passes for alive on the word of one that takes it for dead" (
   for i, (silences, from, to) in steps {
     now = 100 * (i + 1)
     for id in 0..4 {
-      if not silences[id] or id == from { devices[id].report(1, now) }
+      if not silences[id] or id == from { devices[id].report_full_speed(now) }
     }
 
     sender = devices[from].view(now)
@@ -99,7 +101,7 @@ test "the spare is the copy that has got furthest, until it's more than resend_m
   var listener = started(tv)
   for (id, sample, now) in [(tablet, 80, 100), (pi, 190, 200), (tablet, 90, 300)] {
     var source = started(id)
-    source.report(1, now)
+    source.report_full_speed(now)
     source.share_spare(:smoothing, smoother_after(sample))
     listener.listen_to(source, now)
   }

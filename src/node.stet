@@ -286,7 +286,7 @@ fn Node.feed_pad(edit self, window: Window, now: Time) {
 
 fn Node.beat(edit self, now: Time, slowdown: Slowdown) {
   @gossip.review_comeback(now)
-  @gossip.report(slowdown, now, @pace.past_slowdown(now))
+  @gossip.report(slowdown, @pace.past_slowdown(now), now)
   if @policy is :adaptive {
     if @pad is some(pad) and @lateness.complaint(pad, now) is some(complaint) {
       @gossip.complain(complaint)

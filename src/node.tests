@@ -13,15 +13,15 @@ fn setup_with_rivals() -> Setup {
   setup
 }
 
-// Each spell has the speeds of the tablet and the pi, and lasts for some heartbeats.
+// Each stretch has the speeds of the tablet and the pi, and lasts for some heartbeats.
 test "a voluntary move is made just when that very move has been called for long enough" (
-  spells: List<(Few, Few, Few)>,
+  stretches: List<(Few, Few, Few)>,
 ) {
   setup = Frozen.of(setup_with_rivals())
   first: Placement = [chair; 3]
   var node = Node.boot(pi, setup, first, :adaptive, 0)
   var host = Gossip.new(chair, setup, first, :adaptive, 0)
-  host.report(1, 0)
+  host.report(slowdown: 1, past_slowdown: 1, now: 0)
   for stage in Stage.all {
     host.offer(Snapshot { stage, worker: node.new_worker(stage) })
   }
@@ -29,7 +29,7 @@ test "a voluntary move is made just when that very move has been called for long
   node.gossip.merge(host.heartbeat(0), 0)
 
   var view = View.all_well(setup), calls = List<Placement?>()
-  for (tablet_times, pi_times, beats) in spells {
+  for (tablet_times, pi_times, beats) in stretches {
     view.statuses[tablet] = Frozen.of(Status { ..Status.well(4), slowdown: tablet_times })
     view.statuses[pi] = Frozen.of(Status { ..Status.well(4), slowdown: pi_times })
     call = plan(setup, view, first)?.placement

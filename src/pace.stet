@@ -9,13 +9,13 @@ const memory_ms = 5000
 // From this many in a row, each is remembered for `memory_ms` after it has ended.
 const unsteady_streak = 3
 
-data Spell { slowdown: Slowdown, ended_at: Time }
+data PastSlowdown { slowdown: Slowdown, ended_at: Time }
 
 pub type Pace {
   pub readonly slowdown: Slowdown = 1,
   streak: Int = 0,
-  sped_up_at: Time? = -memory_ms,  // none if it has slowed down since
-  remembered: List<Spell> = [],    // each is milder than the one before
+  sped_up_at: Time? = -memory_ms,       // none if it has slowed down since
+  remembered: List<PastSlowdown> = [],  // each is milder than the one before
 }
 
 pub fn Pace.new() -> Pace { Pace {} }
@@ -28,8 +28,8 @@ pub fn Pace.note(edit self, slowdown: Slowdown, now: Time) {
   } else if slowdown < @slowdown {
     @sped_up_at = now
     if @streak >= unsteady_streak {
-      ended = Spell { slowdown: @slowdown, ended_at: now }
-      @remembered.retain(spell => spell.slowdown > ended.slowdown)
+      ended = PastSlowdown { slowdown: @slowdown, ended_at: now }
+      @remembered.retain(past => past.slowdown > ended.slowdown)
       @remembered.push(ended)
     }
   }
@@ -39,7 +39,7 @@ pub fn Pace.note(edit self, slowdown: Slowdown, now: Time) {
 
 // The worst slowdown that's still remembered, or 1 if there's none.
 pub fn Pace.past_slowdown(self, now: Time) -> Slowdown {
-  @remembered.first_where(spell => now - spell.ended_at < memory_ms)?.slowdown else 1
+  @remembered.first_where(past => now - past.ended_at < memory_ms)?.slowdown else 1
 }
 
 pub fn Pace.has_sped_up_since(self, time: Time) -> Bool { @sped_up_at is some(at) and at > time }

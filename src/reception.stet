@@ -33,7 +33,7 @@ pub const well_link = LinkState { is_working: true, quality: :sound, contact: :s
 pub const no_link = LinkState { is_working: false, quality: :lossy, contact: :lost }
 
 // `number` counts the messages that the sender has sent this device since it started.
-pub data Stamp { sent_at: Time, number: Int, has_frames: Bool = false }
+pub data Stamp { sent_at: Time, number: Int, has_frames: Bool }
 
 // A message counts 2 as evidence of its own kind, and 3 against the other. So evidence of loss only
 // builds up steadily above 60% loss, and evidence of health below 40%.

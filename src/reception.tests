@@ -18,7 +18,7 @@ fn Idle.lose(edit self, percent: Percent, length_ms: Int) -> List<Quality> {
     @number += 1
     if @rng.below(100) >= percent {
       due_at = @now + @link.delay_ms + @rng.between(0, @link.jitter_ms)
-      in_flight.push((due_at, Stamp { sent_at: @now, number: @number }))
+      in_flight.push((due_at, Stamp { sent_at: @now, number: @number, has_frames: false }))
     }
 
     @now += beat_ms
