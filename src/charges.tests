@@ -1,40 +1,12 @@
 // Whole reports, from the files on, of a small home whose buttons have a `hold_ms`.
-import ./comparison { compare }
-import ./fixtures { adapter, chair, home_of, play, tablet_and_pi }
+import ./fixtures { adapter, chair, home_of, pc, tablet, tablet_and_pc, tablet_and_pi, tablet_dies }
+import ./games { play }
 import ./home { Home, Trouble }
-import ./intent { intended_presses }
-import ./planning { Policy }
-import ./report { report }
-import ./signals { Trace }
-import ./simulation { Options, simulate_home }
 
 const bow = `{"button": "bow", "gesture": "short puff", "hold_ms": 1500}`
-const tablet_dies = `{"from_ms": 2000, "fault": {"type": "crash", "device": "tablet"}}`
 
-// The stages start on the tablet, and the console can run them too.
-fn report_of(bindings: [Str], rows: Str, trouble: Str = "", policy: Policy = :adaptive) -> Text {
-  home = Home.parse("""
-    \{
-      "devices": [
-        \{"name": "chair"},
-        \{"name": "tablet", "smoothing_ms": 1, "recognition_ms": 1, "mapping_ms": 1},
-        \{"name": "pc", "smoothing_ms": 2, "recognition_ms": 2, "mapping_ms": 2}
-      ],
-      "links": [
-        \{"between": ["chair", "tablet"], "delay_ms": 2},
-        \{"between": ["tablet", "pc"], "delay_ms": 2},
-        \{"between": ["chair", "pc"], "delay_ms": 4}
-      ],
-      "sensors": "chair",
-      "console": "pc",
-      "profile": \{"bindings": [{bindings.join(",")}]},
-      "troubles": [{trouble}]
-    }
-    """)
-  signals = Trace.parse("ms,breath,turn,nod\n0,0,0,0\n{rows}")
-  outcome = simulate_home(home, signals, Options { policy })
-  verdicts = compare(intended_presses(home.setup.profile, signals), outcome.presses)
-  report(home.setup, outcome, verdicts, signals.last_change())
+fn home_with(bindings: [Str], troubles: [Trouble] = []) -> Home {
+  home_of([tablet_and_pc, "\"profile\": \{\"bindings\": [{bindings.join(",")}]}"], troubles)
 }
 
 test "one puff charges a shot, and other buttons aren't affected" {
@@ -44,7 +16,7 @@ test "one puff charges a shot, and other buttons aren't affected" {
     `{"button": "dodge", "gesture": "short left", "hold_ms": 20}`,
   ]
   rows = "500,80,0,0\n620,0,0,0\n1000,0,0,70\n1100,0,0,0\n1400,0,-60,0\n1500,0,0,0\n3000,80,0,0\n3120,0,0,0\n"
-  expect report_of(bindings, rows) == """
+  expect play(home_with(bindings), rows).report() == """
     Stages
     ms  stage        from  to      estimate  state
      0  smoothing    -     tablet
@@ -68,7 +40,7 @@ test "one puff charges a shot, and other buttons aren't affected" {
 test "a gesture that lasts longer keeps its button down for longer" {
   bindings = [`{"button": "fire", "gesture": "long sip", "hold_ms": 1000}`]
   rows = "500,-70,0,0\n1200,0,0,0\n3000,-70,0,0\n5500,0,0,0\n"
-  expect report_of(bindings, rows, policy: :pinned) == """
+  expect play(home_with(bindings), rows, policy: :pinned).report() == """
     Stages
     ms  stage        from  to      estimate  state
      0  smoothing    -     tablet
@@ -90,7 +62,7 @@ test "a gesture that lasts longer keeps its button down for longer" {
 test "a new press ends the charge, and gets its own" {
   bindings = [bow]
   rows = "500,80,0,0\n620,0,0,0\n1200,80,0,0\n1320,0,0,0\n4000,80,0,0\n4120,0,0,0\n"
-  expect report_of(bindings, rows) == """
+  expect play(home_with(bindings), rows).report() == """
     Stages
     ms  stage        from  to      estimate  state
      0  smoothing    -     tablet
@@ -113,7 +85,7 @@ test "a new press ends the charge, and gets its own" {
 test "a latch that's released sooner comes up when hold_ms is over" {
   bindings = [`{"button": "run", "gesture": "short up", "until": "short down", "hold_ms": 1200}`]
   rows = "300,0,0,70\n400,0,0,0\n800,0,0,-70\n900,0,0,0\n2500,0,0,70\n2600,0,0,0\n5000,0,0,-70\n5100,0,0,0\n"
-  expect report_of(bindings, rows) == """
+  expect play(home_with(bindings), rows).report() == """
     Stages
     ms  stage        from  to      estimate  state
      0  smoothing    -     tablet
@@ -135,7 +107,7 @@ test "a latch that's released sooner comes up when hold_ms is over" {
 test "a charge outlasts stages that restart, though a plain hold doesn't" {
   bindings = [bow, `{"button": "left", "gesture": "long left"}`]
   rows = "1000,0,-60,0\n1500,80,-60,0\n1620,0,-60,0\n3500,0,0,0\n4000,80,0,0\n4120,0,0,0\n"
-  expect report_of(bindings, rows, tablet_dies) == """
+  expect play(home_with(bindings, [tablet_dies]), rows).report() == """
     Stages
       ms  stage        from    to      estimate      state
        0  smoothing    -       tablet
@@ -161,9 +133,8 @@ test "a charge outlasts stages that restart, though a plain hold doesn't" {
 test "a charge outlasts a move, and the end of the trace" {
   bindings = [bow, `{"button": "fire", "gesture": "long sip", "hold_ms": 3000}`]
   rows = "1000,80,0,0\n1120,0,0,0\n2600,-70,0,0\n3200,0,0,0\n"
-  slowdown =
-    `{"from_ms": 1500, "until_ms": 4000, "fault": {"type": "slow", "device": "tablet", "times": 5}}`
-  expect report_of(bindings, rows, slowdown) == """
+  slowdown = Trouble { fault: :slow(tablet, 5), from: 1500, until: 4000 }
+  expect play(home_with(bindings, [slowdown]), rows).report() == """
     Stages
       ms  stage        from    to      estimate          state
        0  smoothing    -       tablet
@@ -189,7 +160,8 @@ test "a charge outlasts a move, and the end of the trace" {
 }
 
 test "the silence ends a charge if the stages never come back, and the report says so" {
-  printed = report_of([bow], "1500,80,0,0\n1620,0,0,0\n", tablet_dies, :pinned)
+  printed =
+    play(home_with([bow], [tablet_dies]), "1500,80,0,0\n1620,0,0,0\n", policy: :pinned).report()
   expect printed.contains(
     "1650  short puff  bow         7   1500   590  delivered, released by silence\n"
   )
@@ -197,8 +169,8 @@ test "the silence ends a charge if the stages never come back, and the report sa
 }
 
 test "a console that dies holds nothing, and doesn't press again when it's back" {
-  restart = `{"from_ms": 2000, "until_ms": 2010, "fault": {"type": "crash", "device": "pc"}}`
-  printed = report_of([bow], "1500,80,0,0\n1620,0,0,0\n", restart)
+  restart = Trouble { fault: :crash(pc), from: 2000, until: 2010 }
+  printed = play(home_with([bow], [restart]), "1500,80,0,0\n1620,0,0,0\n").report()
   expect printed.contains("  1500   343  delivered, released as the console died\n")
   expect printed.contains(" 1 delivered (1 cut short), 0 too late, 0 missed, 0 unintended\n")
 }
@@ -211,7 +183,7 @@ test "the report says whether the console's death or the silence ended a charge"
     Trouble { fault: :crash(chair), from: 4000 },
   ]
   rows = "1000,80,0,0\n1100,0,0,0\n3500,80,0,0\n3600,0,0,0\n"
-  expect play(home_of([tablet_and_pi, profile], troubles), rows).1 == """
+  expect play(home_of([tablet_and_pi, profile], troubles), rows).report() == """
     Stages
     ms  stage        from  to      estimate  state
      0  smoothing    -     tablet
@@ -234,7 +206,7 @@ test "a hold that the stages lose is released early just if it's meant to outlas
   (let_go_at, result) =
     each((2500, "1500  1500  delivered"), (3500, "2380  1500  delivered, released early"))
   left = `{"button": "left", "gesture": "long left", "hold_ms": 1500}`
-  printed = report_of([left], "1000,0,-60,0\n{let_go_at},0,0,0\n", tablet_dies)
+  printed = play(home_with([left], [tablet_dies]), "1000,0,-60,0\n{let_go_at},0,0,0\n").report()
   expect printed.contains("  {result}\n")
   expect printed.contains("1 cut short") == (let_go_at == 3500)
 }

@@ -1,65 +1,23 @@
 // Whole reports, from the files on, of small homes whose hosts die or drop out.
-import ./comparison { compare }
-import ./fixtures { chair, cut_off, example_with, pi, sample_setup, tablet, tv }
+import ./fixtures {
+  chair, cut_off, example_with, home_of, jump_fire_and_run, pi, sample_setup, standby, tablet,
+  tablet_and_pc, tablet_dies, tv,
+}
+import ./games { play }
 import ./home { Fault, Home, Setup, Timing, Trouble }
-import ./intent { intended_presses }
 import ./layout { Device, DeviceId, Link }
-import ./planning { Policy }
-import ./report { report }
-import ./signals { Time, Trace }
-import ./simulation { Options, simulate_home }
-
-// The stages start on the tablet, and the console can run them too.
-const tablet_and_pc = """
-  "devices": [
-    \{"name": "chair"},
-    \{"name": "tablet", "smoothing_ms": 1, "recognition_ms": 1, "mapping_ms": 1},
-    \{"name": "pc", "smoothing_ms": 2, "recognition_ms": 2, "mapping_ms": 2}
-  ],
-  "links": [
-    \{"between": ["chair", "tablet"], "delay_ms": 2},
-    \{"between": ["tablet", "pc"], "delay_ms": 2},
-    \{"between": ["chair", "pc"], "delay_ms": 4}
-  ],
-  "console": "pc"
-  """
-
-const standby = `"standby": true`
-
-const tablet_dies =
-  `"troubles": [{"from_ms": 2000, "fault": {"type": "crash", "device": "tablet"}}]`
+import ./signals { Time }
 
 // "run" is latched and "fire" is held by the time that the tablet dies.
 const two_holds = "300,0,0,70\n400,0,0,0\n1000,-70,0,0\n"
 const releases = "4000,0,0,0\n4500,0,0,-70\n4600,0,0,0\n5000,80,0,0\n5120,0,0,0\n"
 
-fn report_of(fields: [Str], rows: Str, long_ms: Int = 400, policy: Policy = :adaptive) -> Text {
-  home = Home.parse("""
-    \{
-      {fields.join(",")},
-      "sensors": "chair",
-      "profile": \{
-        "breath": \{"threshold": 40, "long_ms": {long_ms}, "gap_ms": 200},
-        "bindings": [
-          \{"button": "jump", "gesture": "short puff"},
-          \{"button": "fire", "gesture": "long sip"},
-          \{"button": "run", "gesture": "short up", "until": "short down"}
-        ]
-      }
-    }
-    """)
-  play(home, rows, Options { policy })
-}
-
-fn play(home: Home, rows: Str, options: Options) -> Text {
-  signals = Trace.parse("ms,breath,turn,nod\n0,0,0,0\n{rows}")
-  outcome = simulate_home(home, signals, options)
-  verdicts = compare(intended_presses(home.setup.profile, signals), outcome.presses)
-  report(home.setup, outcome, verdicts, signals.last_change())
+fn home_with(settings: [Str], trouble: Trouble = tablet_dies) -> Home {
+  home_of([tablet_and_pc, jump_fire_and_run] + settings, [trouble])
 }
 
 test "with standby, a hold and a latch outlive their host" {
-  expect report_of([tablet_and_pc, standby, tablet_dies], two_holds + releases) == """
+  expect play(home_with([standby]), two_holds + releases).report() == """
     Stages
       ms  stage        from    to      estimate      state
        0  smoothing    -       tablet
@@ -84,7 +42,9 @@ test "with standby, a hold and a latch outlive their host" {
 
 test "so does a half-finished gesture" {
   rows = "300,80,0,0\n420,0,0,0\n1700,-70,0,0\n4500,0,0,0\n"
-  expect report_of([tablet_and_pc, standby, tablet_dies], rows, long_ms: 2000) == """
+  var home = home_with([standby])
+  home.setup.profile.breath.long_ms = 2000
+  expect play(home, rows).report() == """
     Stages
       ms  stage        from    to      estimate      state
        0  smoothing    -       tablet
@@ -108,7 +68,7 @@ test "so does a half-finished gesture" {
 
 test "a press that the silence released stays up when its stage resumes" {
   timing = `"timing": {"suspect_ms": 400, "resend_ms": 1000}`
-  expect report_of([tablet_and_pc, standby, timing, tablet_dies], two_holds + releases) == """
+  expect play(home_with([standby, timing]), two_holds + releases).report() == """
     Stages
       ms  stage        from    to      estimate      state
        0  smoothing    -       tablet
@@ -133,7 +93,7 @@ test "a press that the silence released stays up when its stage resumes" {
 
 test "a stage whose copy is too far behind is restarted" {
   timing = `"timing": {"suspect_ms": 600}`
-  expect report_of([tablet_and_pc, standby, timing, tablet_dies], two_holds + releases) == """
+  expect play(home_with([standby, timing]), two_holds + releases).report() == """
     Stages
       ms  stage        from    to      estimate      state
        0  smoothing    -       tablet
@@ -159,7 +119,7 @@ test "a stage whose copy is too far behind is restarted" {
 test "what I did during the outage counts, by its age" {
   // The nod ends at 2,010, the sip at 2,040 and the puff at 2,130.
   rows = "1000,-70,0,0\n1880,-70,0,70\n1980,-70,0,0\n2030,80,0,0\n2100,0,0,0\n"
-  text = report_of([tablet_and_pc, standby, tablet_dies], rows)
+  text = play(home_with([standby]), rows).report()
   expect text.lines().filter(line => line.contains(" sip ") or line.contains(" short ")) == [
     "1410  long sip    fire        7     630   799  delivered",
     "2010  short up    run       188  to end     -  too late, discarded",
@@ -168,16 +128,15 @@ test "what I did during the outage counts, by its age" {
 }
 
 test "a host that restarts before its stages are taken starts them afresh" {
-  fault = `{"type": "crash", "device": "tablet"}`
-  restart = `"troubles": [{"from_ms": 2000, "until_ms": 2050, "fault": ` + fault + `}]`
-  text = report_of([tablet_and_pc, standby, restart], two_holds + releases)
-  expect text == report_of([tablet_and_pc, restart], two_holds + releases)
+  restart = Trouble { ..tablet_dies, until: 2050 }
+  text = play(home_with([standby], restart), two_holds + releases).report()
+  expect text == play(home_with([], restart), two_holds + releases).report()
   expect text.contains("(2 cut short)")
 }
 
 test "pinned stages have no standby" {
-  expect report_of([tablet_and_pc, standby, tablet_dies], two_holds, policy: :pinned)
-    == report_of([tablet_and_pc, tablet_dies], two_holds, policy: :pinned)
+  expect play(home_with([standby]), two_holds, policy: :pinned).report()
+    == play(home_with([]), two_holds, policy: :pinned).report()
 }
 
 fn lossless_example(troubles: [Trouble]) -> Home {
@@ -193,7 +152,7 @@ fn lossless_example(troubles: [Trouble]) -> Home {
 }
 
 fn expect_whole_holds(home: Home, seed: Int) {
-  text = play(home, "{two_holds}2800,0,0,0\n", Options { seed })
+  text = play(home, "{two_holds}2800,0,0,0\n", seed).report()
   expect text.contains("2 intended, 2 delivered, 0 too late, 0 missed, 0 unintended")
 }
 
@@ -217,7 +176,7 @@ test "a copy that's exactly resend_ms behind still gets its samples" {
     (179, "restarted", "3 delivered (2 cut short), "),
   )
   timing = "\"timing\": \{\"resend_ms\": {resend_ms}}"
-  text = report_of([tablet_and_pc, standby, timing, tablet_dies], two_holds + releases)
+  text = play(home_with([standby, timing]), two_holds + releases).report()
   expect text.contains(state) and text.contains(count)
 }
 
@@ -228,7 +187,7 @@ test "a resumed stage that has caught up may only fall behind by resend_ms, like
     Trouble { fault: :loss(chair, pi, 100), from: 3000, until: 3000 + length },
   ])
   home.setup.timing.silence_ms = 1000
-  text = play(home, two_holds + releases, Options {})
+  text = play(home, two_holds + releases).report()
   expect text.contains("(2 cut short)") == (length > 500)
 }
 
@@ -241,21 +200,12 @@ test "a host that restarts just after its stages were resumed doesn't end my hol
   expect_whole_holds(home, each(1..4))
 }
 
-fn tablet_drops_out(times: [Int]) -> Text {
-  cuts = times.flat_map(from => ["chair", "pc"].map(other => """
-    \{
-      "from_ms": {from}, "until_ms": {from + 300},
-      "fault": \{"type": "loss", "between": ["{other}", "tablet"], "percent": 100}
-    }
-    """))
-  `"troubles": [` + cuts.join(",") + "]"
-}
-
 test "probation keeps the stages off a device that keeps dropping out" {
   timing = `"timing": {"probation_ms": 4000}`
-  troubles = tablet_drops_out([2000, 5000, 8000])
+  var home = home_of([tablet_and_pc, jump_fire_and_run, standby, timing])
+  home.troubles = [2000, 5000, 8000].flat_map(from => cut_off(home.setup, tablet, from, from + 300))
   rows = "{two_holds}8000,0,0,0\n8500,0,0,-70\n8600,0,0,0\n"
-  expect report_of([tablet_and_pc, standby, timing, troubles], rows) == """
+  expect play(home, rows).report() == """
     Stages
       ms  stage        from    to      estimate      state
        0  smoothing    -       tablet
@@ -293,6 +243,7 @@ fn report_of_two_deaths(has_laptop: Bool) -> Text {
       \{"name": "adapter"}
     ],
     "links": [{links.join(",")}],
+    "sensors": "chair",
     "console": "adapter",
     "timing": \{"probation_ms": 60000},
     "troubles": [
@@ -300,7 +251,8 @@ fn report_of_two_deaths(has_laptop: Bool) -> Text {
       \{"from_ms": 5000, "fault": \{"type": "crash", "device": "pi"}}
     ]
     """
-  report_of([fields], "300,80,0,0\n420,0,0,0\n3500,80,0,0\n3620,0,0,0\n6000,-70,0,0\n7000,0,0,0\n")
+  rows = "300,80,0,0\n420,0,0,0\n3500,80,0,0\n3620,0,0,0\n6000,-70,0,0\n7000,0,0,0\n"
+  play(home_of([fields, jump_fire_and_run]), rows).report()
 }
 
 test "a rescue prefers a slower device to one on probation" {
@@ -365,8 +317,7 @@ fn outage(device: DeviceId, from: Time) -> Trouble {
 fn returns_to_tablet(troubles: [Trouble], settle_ms: u16 = 40) -> List<Time> {
   var setup = sample_setup()
   setup.timing = Timing { probation_ms: 4000, settle_ms }
-  signals = Trace.parse("ms,breath,turn,nod\n10000,0,0,0\n")
-  moves = simulate_home(Home { setup, troubles }, signals, Options {}).moves
+  moves = play(Home { setup, troubles }, "10000,0,0,0\n").outcome.moves
   moves.filter(move => move.to == tablet and move.stage is :recognition).map(move => move.at)
 }
 
@@ -416,7 +367,7 @@ fn setup_with_far_pi() -> Setup {
 
 fn report_of_far_resume(until: Time?, setup: Setup, fault: Fault = :crash(tablet)) -> Text {
   rows = "300,0,0,70\n400,0,0,0\n600,-70,60,0\n4000,0,0,0\n4300,0,0,-70\n4400,0,0,0\n"
-  play(Home { setup, troubles: [Trouble { fault, from: 2000, until }] }, rows, Options {})
+  play(Home { setup, troubles: [Trouble { fault, from: 2000, until }] }, rows).report()
 }
 
 test "three holds outlive their host, by resuming on a device that's further away" {

@@ -1,18 +1,14 @@
 // Homes that several modules' tests share.
-import ./comparison { compare }
 import ./home { Fault, Home, Setup, Trouble }
-import ./intent { intended_presses }
 import ./layout { DeviceId }
-import ./planning { Policy }
-import ./report { report }
-import ./signals { Time, Trace }
-import ./simulation { Options, Outcome, simulate_home }
+import ./signals { Time }
 
 pub const chair: DeviceId = 0
 pub const tablet: DeviceId = 1
 pub const pi: DeviceId = 2
 pub const tv: DeviceId = 3
 pub const adapter: DeviceId = 3  // in the homes that have one in place of the tv
+pub const pc: DeviceId = 2       // in `tablet_and_pc`
 
 // The chair can only smooth and the tv can only map. Every route between them goes through the
 // tablet, which is the quicker, or the pi. Those two have no link to each other.
@@ -79,6 +75,22 @@ pub const tablet_and_pi = """
   "console": "adapter"
   """
 
+// The stages start on the tablet, and the console can run them too.
+pub const tablet_and_pc = """
+  "devices": [
+    \{"name": "chair"},
+    \{"name": "tablet", "smoothing_ms": 1, "recognition_ms": 1, "mapping_ms": 1},
+    \{"name": "pc", "smoothing_ms": 2, "recognition_ms": 2, "mapping_ms": 2}
+  ],
+  "links": [
+    \{"between": ["chair", "tablet"], "delay_ms": 2},
+    \{"between": ["tablet", "pc"], "delay_ms": 2},
+    \{"between": ["chair", "pc"], "delay_ms": 4}
+  ],
+  "sensors": "chair",
+  "console": "pc"
+  """
+
 pub const jump_and_fire = """
   "profile": \{
     "bindings": [
@@ -87,6 +99,20 @@ pub const jump_and_fire = """
     ]
   }
   """
+
+pub const jump_fire_and_run = """
+  "profile": \{
+    "bindings": [
+      \{"button": "jump", "gesture": "short puff"},
+      \{"button": "fire", "gesture": "long sip"},
+      \{"button": "run", "gesture": "short up", "until": "short down"}
+    ]
+  }
+  """
+
+pub const standby = `"standby": true`
+
+pub const tablet_dies = Trouble { fault: :crash(tablet), from: 2000 }
 
 pub fn cut_off(setup: Setup, device: DeviceId, from: Time, until: Time?) -> List<Trouble> {
   setup.layout.neighbors(device)
@@ -103,12 +129,4 @@ pub fn bursts(
   List
     .filled_by(count, i => from + i * every_ms)
     .map(at => Trouble { fault, from: at, until: at + lasts_ms })
-}
-
-// Returns the report too.
-pub fn play(home: Home, rows: Str, seed: Int = 1, policy: Policy = :adaptive) -> (Outcome, Text) {
-  signals = Trace.parse("ms,breath,turn,nod\n{rows}")
-  outcome = simulate_home(home, signals, Options { seed, policy })
-  verdicts = compare(intended_presses(home.setup.profile, signals), outcome.presses)
-  (outcome, report(home.setup, outcome, verdicts, signals.last_change()))
 }

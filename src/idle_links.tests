@@ -1,5 +1,6 @@
 // Whole reports of a home whose unused pi only hears of the tablet late, or now and then.
-import ./fixtures { pi, play, tablet }
+import ./fixtures { pi, tablet }
+import ./games { play }
 import ./home { Home, Trouble }
 
 // The stages start on the tablet, and only its link to the pc carries frames.
@@ -29,7 +30,7 @@ fn far_from_pc(delay_ms: Int) -> Text {
 
 test "jitter on an unused device's link moves nothing" {
   home = home_with(`{"between": ["pc", "pi"], "delay_ms": 5, "jitter_ms": 200}`)
-  expect play(home, "50000,-80,0,0\n60000,0,0,0\n").1 == """
+  expect play(home, "50000,-80,0,0\n60000,0,0,0\n").report() == """
     Stages
     ms  stage        from  to      estimate  state
      0  smoothing    -     tablet
@@ -49,7 +50,7 @@ test "jitter on an unused device's link moves nothing" {
 
 test "nor does cutting its quick link" {
   home = home_with(far_from_pc(200), [Trouble { fault: :loss(tablet, pi, 100), from: 6000 }])
-  expect play(home, "5000,-80,0,0\n9000,0,0,0\n").1 == """
+  expect play(home, "5000,-80,0,0\n9000,0,0,0\n").report() == """
     Stages
     ms  stage        from  to      estimate  state
      0  smoothing    -     tablet
@@ -70,7 +71,7 @@ test "nor does cutting its quick link" {
 test "nor does losing most of that link's messages" {
   loss = Trouble { fault: :loss(tablet, pi, 90), from: 1000 }
   home = home_with(far_from_pc(400), [loss], has_standby: true)
-  expect play(home, "5000,-80,0,0\n9000,0,0,0\n10000,-80,0,0\n14000,0,0,0\n").1 == """
+  expect play(home, "5000,-80,0,0\n9000,0,0,0\n10000,-80,0,0\n14000,0,0,0\n").report() == """
     Stages
     ms  stage        from  to      estimate  state
      0  smoothing    -     tablet
@@ -95,13 +96,13 @@ test "a real death is rescued as soon as ever over a quick link, and waits for a
     each((5, 0, 2120), (60, 0, 2120), (5, 40, 2160), (100, 40, 2160), (400, 40, 2460))
   var home = home_with(far_from_pc(delay_ms), [Trouble { fault: :crash(tablet), from: 2000 }])
   home.setup.timing.settle_ms = settle_ms
-  expect play(home, "3000,0,0,0\n").0.moves.map(move => (move.at, move.to))
+  expect play(home, "3000,0,0,0\n").outcome.moves.map(move => (move.at, move.to))
     == List.filled(3, (at, pi))
 }
 
 test "the silence ends my hold while a rescue waits for a slow link's news" {
   home = home_with(far_from_pc(400), [Trouble { fault: :crash(tablet), from: 2000 }])
-  expect play(home, "500,-70,0,0\n3000,0,0,0\n").1 == """
+  expect play(home, "500,-70,0,0\n3000,0,0,0\n").report() == """
     Stages
       ms  stage        from    to      estimate       state
        0  smoothing    -       tablet

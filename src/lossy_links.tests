@@ -1,7 +1,8 @@
 // Whole runs in small homes, with links that lose messages as their only trouble.
 import ./fixtures {
-  adapter, chair, example_with, home_of, jump_and_fire, pi, play, tablet, tablet_and_pi,
+  adapter, chair, example_with, home_of, jump_and_fire, pi, tablet, tablet_and_pi,
 }
+import ./games { play }
 import ./home { Trouble }
 import ./layout { DeviceId, Percent }
 import ./signals { Time }
@@ -15,15 +16,15 @@ fn sips(count: Size) -> Text {
 }
 
 test "the stages leave a link that loses most messages, and stay off it" {
-  (outcome, text) = play(example_with([tablet_loss(90)]), sips(60), seed: each(1..4))
-  expect outcome.moves.all(move => move.at <= 3000 and move.to == pi)
-  presses = text.lines().filter(line => line.contains("long sip"))
+  game = play(example_with([tablet_loss(90)]), sips(60), seed: each(1..4))
+  expect game.outcome.moves.all(move => move.at <= 3000 and move.to == pi)
+  presses = game.report().lines().filter(line => line.contains("long sip"))
   expect presses.size == 60 and presses[1..].all(line => line.ends_with("  delivered"))
 }
 
 test "no steady loss sends the stages back and forth" {
   percent = each(4..=19) * 5
-  (outcome, _) = play(example_with([tablet_loss(percent)]), "60000,0,0,0\n", seed: percent)
+  outcome = play(example_with([tablet_loss(percent)]), "60000,0,0,0\n", seed: percent).outcome
   expect outcome.moves.all(move => move.to == pi)
   if percent <= 20 { expect outcome.moves == [] }
   if percent >= 75 { expect outcome.moves.size == 3 }
@@ -33,13 +34,13 @@ test "no restart makes the devices forget that a link is lossy" {
   restarted: List<DeviceId> = each([tablet], [chair], [adapter], [chair, tablet], [tablet, adapter])
   until = 4000 + each(10, 300, 3000)
   crashes = restarted.map(device => Trouble { fault: :crash(device), from: 4000, until })
-  (outcome, _) = play(example_with([tablet_loss(each(75, 95))] + crashes), "10000,0,0,0\n")
+  outcome = play(example_with([tablet_loss(each(75, 95))] + crashes), "10000,0,0,0\n").outcome
   expect outcome.moves.all(move => move.at <= 3000 and move.to == pi)
 }
 
 test "the move carries my hold and my half-finished gesture, and says why it was made" {
   rows = "1000,0,-80,0\n2000,-70,-80,0\n4000,0,0,0\n"
-  (_, text) = play(example_with([tablet_loss(90, from: 2000)]), rows)
+  text = play(example_with([tablet_loss(90, from: 2000)]), rows).report()
   expect text.contains(
     "recognition  tablet  pi      lossy -> 17  carried, with a half-finished sip\n"
   )
@@ -49,7 +50,7 @@ test "the move carries my hold and my half-finished gesture, and says why it was
 
 test "a link that starts to lose three quarters of its messages is left, with my hold whole" {
   home = home_of([tablet_and_pi, jump_and_fire], [tablet_loss(75, from: 1500)])
-  expect play(home, "500,-70,0,0\n6000,0,0,0\n", seed: 2).1 == """
+  expect play(home, "500,-70,0,0\n6000,0,0,0\n", seed: 2).report() == """
     Stages
       ms  stage        from    to      estimate     state
        0  smoothing    -       tablet
@@ -72,7 +73,7 @@ test "a link that starts to lose three quarters of its messages is left, with my
 
 test "heartbeats that get through don't put off the rescue until my hold has ended" {
   home = example_with([tablet_loss(each(90, 97), from: 2000)])
-  (_, text) = play(home, "1000,-70,0,0\n3000,0,0,0\n", seed: each(1..30))
+  text = play(home, "1000,-70,0,0\n3000,0,0,0\n", seed: each(1..30)).report()
   expect text.contains("  delivered\n")
 }
 
@@ -83,14 +84,14 @@ test "a host that's only heard over lossy links still hands over my hold" {
 
   // With two such hops, the pad may get no frame for the usual silence, and then has to let go.
   home.setup.timing.silence_ms = 500
-  (outcome, text) = play(home, "1000,-70,0,0\n6000,0,0,0\n", seed: each(1..30))
-  expect outcome.moves.size == 3 and text.contains("carried, with fire held\n")
-  expect text.contains("  delivered\n")
+  game = play(home, "1000,-70,0,0\n6000,0,0,0\n", seed: each(1..30))
+  expect game.outcome.moves.size == 3 and game.report().contains("carried, with fire held\n")
+  expect game.report().contains("  delivered\n")
 }
 
 test "a lossy link is still used when the way round dies" {
   crash = Trouble { fault: :crash(pi), from: 4000 }
-  (outcome, _) = play(example_with([tablet_loss(75), crash]), "10000,0,0,0\n", seed: each(1..10))
+  outcome = play(example_with([tablet_loss(75), crash]), "10000,0,0,0\n", seed: each(1..10)).outcome
   expect outcome.moves[3..].map(move => move.to) == [tablet; 3]
   expect outcome.moves.all(move => move.at < 5000)
 }

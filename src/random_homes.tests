@@ -1,18 +1,18 @@
 // Whole runs of random play, in random homes with random troubles, checked against what a gamer
 // relies on.
 import random
-import ./comparison { Row, compare }
-import ./fixtures { bursts, cut_off, sample_setup }
+import ./comparison { Row }
 import ./estimates { Placement, Status, View }
+import ./fixtures { bursts, cut_off, sample_setup }
+import ./games { Game, play }
 import ./home { Fault, Home, Setup, Timing, Trouble }
-import ./intent { intended_presses }
 import ./layout { Device, DeviceId, Layout, Link, Percent }
 import ./node { Move }
-import ./pad { Fate, Press }
+import ./pad { Press }
 import ./planning { first_placement, plan }
 import ./profile { Profile }
-import ./signals { Time, Trace }
-import ./simulation { Options, Outcome, simulate_home }
+import ./signals { Time }
+import ./simulation { Outcome }
 
 const stormy_ms = 4000
 
@@ -64,8 +64,8 @@ fn random_trouble(edit rng: random.Rng, layout: Layout) -> Trouble {
 }
 
 // The levels lie around the thresholds, where one changed sample could split or join gestures.
-fn random_play(edit rng: random.Rng) -> Text {
-  var text = "ms,breath,turn,nod\n", time = 0, levels = [0; 3]
+fn random_trace(edit rng: random.Rng) -> Text {
+  var text = "", time = 0, levels = [0; 3]
   while time < stormy_ms {
     levels[rng.below(3)] = if rng.chance(0.5) { 0 } else { rng.between(-70, 70) }
     text.add("{time},{levels[0]},{levels[1]},{levels[2]}\n")
@@ -98,16 +98,12 @@ fn with_odd_settings(edit rng: random.Rng, setup: Setup) -> Setup {
   Setup { ..setup, profile, timing }
 }
 
-data Run { home: Home, outcome: Outcome, rows: List<Row> }
-
-fn run_home(home: Home, play: Str, seed: Int) -> Run {
-  signals = Trace.parse(play)
-  outcome = simulate_home(home, signals, Options { seed })
-  rows = compare(intended_presses(home.setup.profile, signals), outcome.presses)
-  Run { home, outcome, rows }
-}
-
-fn random_run(seed: Int, is_odd: Bool = false, ending: Str = "", is_guarded: Bool = false) -> Run {
+fn random_game(
+  seed: Int,
+  is_odd: Bool = false,
+  ending: Str = "",
+  is_guarded: Bool = false,
+) -> Game {
   var rng = random.new(seed)
   var setup = random_setup(edit rng)
   if is_odd { setup = with_odd_settings(edit rng, setup) }
@@ -117,21 +113,21 @@ fn random_run(seed: Int, is_odd: Bool = false, ending: Str = "", is_guarded: Boo
   }
 
   troubles = List.filled_by(rng.below(9), _ => random_trouble(edit rng, setup.layout))
-  run_home(Home { setup, troubles }, random_play(edit rng) + ending, seed)
+  play(Home { setup, troubles }, random_trace(edit rng) + ending, seed)
 }
 
 test "no press is doubled, invented, late or stuck" {
-  expect_no_wrong_press(random_run(each(0..500), is_odd: each(false, true)))
+  expect_no_wrong_press(random_game(each(0..500), is_odd: each(false, true)))
 }
 
 test "nor is one in a home that guards against dropouts" {
-  expect_no_wrong_press(random_run(each(0..300), is_odd: each(false, true), is_guarded: true))
+  expect_no_wrong_press(random_game(each(0..300), is_odd: each(false, true), is_guarded: true))
 }
 
-fn expect_no_wrong_press(run: Run) {
-  Timing { late_ms, silence_ms, shortest_ms, .. } = run.home.setup.timing
+fn expect_no_wrong_press(game: Game) {
+  Timing { late_ms, silence_ms, shortest_ms, .. } = game.home.setup.timing
   overhang_ms = max(silence_ms, late_ms) + max(silence_ms, Int(shortest_ms))
-  for row in run.rows {
+  for row in game.rows {
     expect row.verdict is not :unintended(_)
     if row.verdict is :delivered(intent, press) {
       expect press.arrived_at - intent.at <= late_ms
@@ -181,22 +177,22 @@ fn calm_ending() -> Text {
   last_puffs.map(at => "{at},80,0,0\n{at + 100},0,0,0\n").join("")
 }
 
-fn expect_last_puffs(run: Run) {
-  puffs = run.rows.last_items(last_puffs.size)
+fn expect_last_puffs(game: Game) {
+  puffs = game.rows.last_items(last_puffs.size)
   expect puffs.map(row => row.at) == last_puffs.map(at => at + 330)
   expect puffs.all(row => row.verdict is :delivered(_, _))
 }
 
 test "once things settle the stages stay put, and the controls work if they can" {
-  run = random_run(each(0..500), ending: calm_ending())
-  expect run.outcome.moves.all(move => move.at < stormy_ms + 1000)
-  if can_keep_up(run.home) { expect_last_puffs(run) }
+  game = random_game(each(0..500), ending: calm_ending())
+  expect game.outcome.moves.all(move => move.at < stormy_ms + 1000)
+  if can_keep_up(game.home) { expect_last_puffs(game) }
 }
 
 test "neither probation nor standby keeps my controls from coming back" {
-  run = random_run(each(0..300), ending: calm_ending(), is_guarded: true)
-  expect run.outcome.moves.all(move => move.at < stormy_ms + 1000)
-  if can_keep_up(run.home) { expect_last_puffs(run) }
+  game = random_game(each(0..300), ending: calm_ending(), is_guarded: true)
+  expect game.outcome.moves.all(move => move.at < stormy_ms + 1000)
+  if can_keep_up(game.home) { expect_last_puffs(game) }
 }
 
 test "the controls come back even if that leaves some device with no idle time" {
@@ -210,9 +206,7 @@ test "the controls come back even if that leaves some device with no idle time" 
     if can_keep_up(home, idle_ms: 0) and not can_keep_up(home) {
       // A backlog isn't dropped while a button is down, so this nod ends the latch.
       release = "5000,0,0,-80\n5100,0,0,0\n"
-      return expect_last_puffs(
-        run_home(home, random_play(edit rng) + release + calm_ending(), seed)
-      )
+      return expect_last_puffs(play(home, random_trace(edit rng) + release + calm_ending(), seed))
     }
   }
 }
@@ -260,19 +254,19 @@ fn restless_home(edit rng: random.Rng, loss: Percent) -> Home {
 
 const restless_end = stormy_ms + 1000
 
-fn restless_run(seed: Int, loss: Percent) -> Run {
+fn restless_game(seed: Int, loss: Percent) -> Game {
   var rng = random.new(seed)
   home = restless_home(edit rng, loss)
-  run_home(home, random_play(edit rng) + "{restless_end},0,0,0\n", seed)
+  play(home, random_trace(edit rng) + "{restless_end},0,0,0\n", seed)
 }
 
 test "however the stages move, every gesture counts and every hold lasts" {
-  run = restless_run(each(0..250), loss: each(0, 20))
-  expect run.outcome.moves.all(move => move.arrival is :carried(_))
-  expect_whole_presses(run)
+  game = restless_game(each(0..250), loss: each(0, 20))
+  expect game.outcome.moves.all(move => move.arrival is :carried(_))
+  expect_whole_presses(game)
 }
 
-fn expect_whole_presses(run: Run) { expect run.rows.filter(row => not is_whole(row)) == [] }
+fn expect_whole_presses(game: Game) { expect game.rows.filter(row => not is_whole(row)) == [] }
 
 fn is_whole(row: Row) -> Bool {
   row.verdict is :delivered(intent, press)
@@ -283,7 +277,7 @@ fn is_whole(row: Row) -> Bool {
 test "those moves often come in the middle of a gesture or a hold" {
   var gestures = 0, holds = 0
   for seed in 0..40 {
-    for move in restless_run(seed, loss: 20).outcome.moves {
+    for move in restless_game(seed, loss: 20).outcome.moves {
       if move.arrival is not :carried([_, ..]) { continue }
       if move.stage is :recognition { gestures += 1 } else { holds += 1 }
     }
@@ -311,17 +305,17 @@ test "with no jitter, a press really takes the delay that's estimated" {
     view.statuses[device] = Frozen.of(Status { ..Status.well(count), slowdown })
   }
 
-  run = run_home(Home { setup, troubles }, "ms,breath,turn,nod\n6000,80,0,0\n6100,0,0,0\n", seed)
-  var placement = copy run.outcome.first
-  for move in run.outcome.moves { placement[Int(move.stage)] = move.to }
+  game = play(Home { setup, troubles }, "6000,80,0,0\n6100,0,0,0\n", seed)
+  var placement = copy game.outcome.first
+  for move in game.outcome.moves { placement[Int(move.stage)] = move.to }
   estimate = view.estimate(setup, placement) else panic("nothing is broken")
-  expect (estimate.overload_ms == 0) == can_keep_up(run.home)
+  expect (estimate.overload_ms == 0) == can_keep_up(game.home)
   if estimate.overload_ms > 0 { return }
 
   // If a sample leaves a device and comes back, the two stages there may wait for each other.
   is_round_trip = placement[0] == placement[2] and placement[0] != placement[1]
   wait_ms = if is_round_trip { setup.profile.sample_ms - 1 } else { 0 }
-  expect run.rows is [row]
+  expect game.rows is [row]
     and row.verdict is :delivered(intent, press)
     and 0 <= press.arrived_at - intent.at - estimate.delay_ms <= wait_ms
 }
@@ -351,9 +345,9 @@ test "a voluntary plan is the quickest that one receiver can bring about" {
 }
 
 // The head is turned from 7,000 to 9,500, with a nod every 100 ms.
-fn steady_play() -> Text {
+fn steady_trace() -> Text {
   nods = List.filled_by(25, i => "{7000 + i * 100},0,-80,80\n{7050 + i * 100},0,-80,0\n")
-  "ms,breath,turn,nod\n{nods.join("")}9500,0,0,0\n"
+  "{nods.join("")}9500,0,0,0\n"
 }
 
 // Plays through the end of troubles that the controls had survived. By then any backlog is gone.
@@ -365,10 +359,10 @@ fn expect_harmless_recovery(setup: Setup, lasting: [Trouble], seed: Int) {
     trouble
   })
 
-  run = run_home(Home { setup, troubles }, steady_play(), seed)
-  expect run.outcome.moves.all(move => move.at < 7000 or move.before is not none)
-  expect run.rows.size == 26
-  for row in run.rows {
+  game = play(Home { setup, troubles }, steady_trace(), seed)
+  expect game.outcome.moves.all(move => move.at < 7000 or move.before is not none)
+  expect game.rows.size == 26
+  for row in game.rows {
     expect row.verdict is :delivered(intent, press)
       and press.fate is :released(at, _)
       and at >= (intent.until else 9500)
@@ -408,7 +402,7 @@ test "nor does it matter if a device was cut off in the middle of taking a stage
     setup = random_setup(edit rng)
     first = first_placement(setup) else panic("a random setup has a placement")
     stall = Trouble { fault: :slow(first[rng.below(3)], 12), from: 0, until: 200 }
-    rehearsal = run_home(Home { setup, troubles: [stall] }, "ms,breath,turn,nod\n", seed)
+    rehearsal = play(Home { setup, troubles: [stall] }, "", seed)
     move = rehearsal.outcome.moves.first() else continue
     from = max(move.at + rng.between(-40, 10), 0)
     cuts = setup.layout.neighbors(move.to)
@@ -433,10 +427,10 @@ test "a last row that changes nothing doesn't change what reaches the pad" {
     }
   }
 
-  play = "ms,breath,turn,nod\n1000,80,0,0\n1100,0,-80,0\n"
-  arrivals = [play, play + "5000,0,-80,0\n"].map(text => {
-    run = run_home(Home { setup, troubles: [] }, text, seed)
-    run.outcome.presses.map(presses => presses.map(press => (press.intended_at, press.arrived_at)))
+  trace = "1000,80,0,0\n1100,0,-80,0\n"
+  arrivals = [trace, trace + "5000,0,-80,0\n"].map(text => {
+    game = play(Home { setup, troubles: [] }, text, seed)
+    game.outcome.presses.map(presses => presses.map(press => (press.intended_at, press.arrived_at)))
   })
 
   expect arrivals[0] == arrivals[1]
@@ -453,9 +447,9 @@ fn links_of(setup: Setup, placement: Placement) -> List<(DeviceId, DeviceId)> {
     .map(i => (min(route[i], route[i + 1]), max(route[i], route[i + 1])))
 }
 
-fn placement_at(run: Run, time: Time) -> Placement {
-  var placement = copy run.outcome.first
-  for move in run.outcome.moves {
+fn placement_at(game: Game, time: Time) -> Placement {
+  var placement = copy game.outcome.first
+  for move in game.outcome.moves {
     if move.at <= time { placement[Int(move.stage)] = move.to }
   }
 
@@ -464,7 +458,7 @@ fn placement_at(run: Run, time: Time) -> Placement {
 
 // One of the links that the stages start on turns lossy, and so may others. The rest are sound.
 // Returns the lossy ones too.
-fn lossy_run(seed: Int, has_way_round: Bool, most: Percent) -> (Run, List<(DeviceId, DeviceId)>) {
+fn lossy_game(seed: Int, has_way_round: Bool, most: Percent) -> (Game, List<(DeviceId, DeviceId)>) {
   var rng = random.new(seed)
   loop {
     setup = random_setup(edit rng)
@@ -484,31 +478,32 @@ fn lossy_run(seed: Int, has_way_round: Bool, most: Percent) -> (Run, List<(Devic
     cuts = lossy.map(((one, other)) => Trouble { fault: :loss(one, other, 100), from: 0 })
     if can_keep_up(Home { setup, troubles: [] })
         and can_keep_up(Home { setup, troubles: cuts }) == has_way_round {
-      play = "ms,breath,turn,nod\n{calm_ending()}{loss_until + 5000},0,0,0\n"
-      return (run_home(Home { setup, troubles }, play, seed), lossy)
+      trace = "{calm_ending()}{loss_until + 5000},0,0,0\n"
+      return (play(Home { setup, troubles }, trace, seed), lossy)
     }
   }
 }
 
-fn expect_no_moves_while_lossy(run: Run) {
-  expect run.outcome.moves.all(move => not (loss_from + 3000 < move.at < loss_until))
+fn expect_no_moves_while_lossy(game: Game) {
+  expect game.outcome.moves.all(move => not (loss_from + 3000 < move.at < loss_until))
 }
 
 test "a lossy link doesn't keep my controls from coming back, if there's a way round" {
-  (run, lossy) = lossy_run(each(0..120), has_way_round: true, most: 99)
-  setup = run.home.setup
-  expect not links_of(setup, placement_at(run, loss_from + 3000)).any(link => lossy.has(link))
-  expect_no_moves_while_lossy(run)
-  expect_last_puffs(run)
+  (game, lossy) = lossy_game(each(0..120), has_way_round: true, most: 99)
+  setup = game.home.setup
+  expect not links_of(setup, placement_at(game, loss_from + 3000)).any(link => lossy.has(link))
+  expect_no_moves_while_lossy(game)
+  expect_last_puffs(game)
 
   // After the loss, the stages are where they would stay if there had never been any.
-  expect plan(setup, View.all_well(setup), placement_at(run, loss_until + 5000)) is none
+  expect plan(setup, View.all_well(setup), placement_at(game, loss_until + 5000)) is none
 }
 
 test "with no way round, the stages go on using a lossy link" {
-  (run, lossy) = lossy_run(each(0..120), has_way_round: false, most: 90)
-  expect links_of(run.home.setup, placement_at(run, loss_from + 3000)).any(link => lossy.has(link))
-  expect_no_moves_while_lossy(run)
+  (game, lossy) = lossy_game(each(0..120), has_way_round: false, most: 90)
+  expect links_of(game.home.setup, placement_at(game, loss_from + 3000))
+    .any(link => lossy.has(link))
+  expect_no_moves_while_lossy(game)
 }
 
 test "standby changes nothing until a host is taken for dead, nor when and where it's rescued" {
@@ -517,10 +512,10 @@ test "standby changes nothing until a host is taken for dead, nor when and where
   var setup = random_setup(edit rng)
   if each(false, true) { setup = with_odd_settings(edit rng, setup) }
   troubles = List.filled_by(rng.below(9), _ => random_trouble(edit rng, setup.layout))
-  play = random_play(edit rng)
-  plain = run_home(Home { setup, troubles }, play, seed).outcome
+  trace = random_trace(edit rng)
+  plain = play(Home { setup, troubles }, trace, seed).outcome
   setup.has_standby = true
-  guarded = run_home(Home { setup, troubles }, play, seed).outcome
+  guarded = play(Home { setup, troubles }, trace, seed).outcome
   if plain.moves.find_where(move => move.arrival is :restarted) is some(i) {
     expect guarded.moves[..i] == plain.moves[..i]
     expect Move { ..guarded.moves[i], arrival: :restarted } == plain.moves[i]
@@ -561,7 +556,7 @@ fn patient_setup(edit rng: random.Rng) -> Setup {
 }
 
 // Plays while one of the first hosts is lost, as `lose` says, in a home that can do without it.
-fn run_without_a_host(seed: Int, lose: fn(Setup, DeviceId, Time) -> Home) -> Run {
+fn game_without_a_host(seed: Int, lose: fn(Setup, DeviceId, Time) -> Home) -> Game {
   var rng = random.new(seed)
   loop {
     setup = patient_setup(edit rng)
@@ -569,8 +564,8 @@ fn run_without_a_host(seed: Int, lose: fn(Setup, DeviceId, Time) -> Home) -> Run
     host = first[rng.below(3)]
     from = rng.between(100, 1000)
     if can_keep_up(with_crash(setup, host, from)) {
-      play = random_play(edit rng) + "{restless_end},0,0,0\n"
-      return run_home(lose(setup, host, from), play, seed)
+      trace = random_trace(edit rng) + "{restless_end},0,0,0\n"
+      return play(lose(setup, host, from), trace, seed)
     }
   }
 }
@@ -580,14 +575,14 @@ fn with_crash(setup: Setup, host: DeviceId, from: Time) -> Home {
 }
 
 test "with standby, any host can die, and every gesture counts and every hold lasts" {
-  run = run_without_a_host(each(0..150), with_crash)
-  expect run.outcome.moves.any(move => move.arrival is :resumed(_))
-  expect_whole_presses(run)
+  game = game_without_a_host(each(0..150), with_crash)
+  expect game.outcome.moves.any(move => move.arrival is :resumed(_))
+  expect_whole_presses(game)
 }
 
 test "or it can be cut off, and come back" {
   seed = each(0..150)
-  expect_whole_presses(run_without_a_host(seed, (setup, host, from) => Home {
+  expect_whole_presses(game_without_a_host(seed, (setup, host, from) => Home {
     setup,
     troubles: cut_off(setup, host, from, from + 100 + 4 * seed),
   }))
@@ -596,11 +591,11 @@ test "or it can be cut off, and come back" {
 test "or a second host can die, once the stages have caught up" {
   var deaths = 0
   for seed in 0..250 {
-    rehearsal = run_without_a_host(seed, with_crash)
+    rehearsal = game_without_a_host(seed, with_crash)
     second = Trouble { fault: :crash(placement_at(rehearsal, 3800)[seed % 3]), from: 3800 + seed }
     home = Home { ..rehearsal.home, troubles: rehearsal.home.troubles + [second] }
     if not can_keep_up(home) { continue }
-    expect_whole_presses(run_without_a_host(seed, (_, _, _) => home))
+    expect_whole_presses(game_without_a_host(seed, (_, _, _) => home))
     deaths += 1
   }
 
@@ -609,17 +604,17 @@ test "or a second host can die, once the stages have caught up" {
 
 test "stages that resume lose nothing, however nearly their copies were too old" {
   seed = each(0..200)
-  run = run_without_a_host(seed, (setup, host, from) => {
+  game = game_without_a_host(seed, (setup, host, from) => {
     timing = Timing { ..setup.timing, resend_ms: 180 + seed % 60 }
     with_crash(Setup { ..setup, timing }, host, from)
   })
 
-  if run.outcome.moves.all(move => move.arrival is not :restarted) { expect_whole_presses(run) }
+  if game.outcome.moves.all(move => move.arrival is not :restarted) { expect_whole_presses(game) }
 }
 
 // The same run without and with `hold_ms`. The first has a longer trace, so that the sensors are
 // read for just as long.
-fn plain_and_charged(edit rng: random.Rng, home: Home, seed: Int) -> (Run, Run) {
+fn plain_and_charged(edit rng: random.Rng, home: Home, seed: Int) -> (Game, Game) {
   var charged = home
   for edit binding in charged.setup.profile.bindings {
     if rng.chance(0.7) { binding.hold_ms = rng.between(1, 3000) }
@@ -627,12 +622,12 @@ fn plain_and_charged(edit rng: random.Rng, home: Home, seed: Int) -> (Run, Run) 
 
   extra_ms = 3000.round_up(home.setup.profile.sample_ms)
   charged.setup.profile.bindings[rng.below(4)].hold_ms = extra_ms
-  play = random_play(edit rng)
-  plain = run_home(home, play + "{restless_end + extra_ms},0,0,0\n", seed)
-  (plain, run_home(charged, play + "{restless_end},0,0,0\n", seed))
+  trace = random_trace(edit rng)
+  plain = play(home, trace + "{restless_end + extra_ms},0,0,0\n", seed)
+  (plain, play(charged, trace + "{restless_end},0,0,0\n", seed))
 }
 
-fn expect_only_longer_presses(plain: Run, charged: Run) {
+fn expect_only_longer_presses(plain: Game, charged: Game) {
   expect Outcome { ..charged.outcome, presses: plain.outcome.presses } == plain.outcome
   for button, binding in charged.home.setup.profile.bindings {
     (before, after) = (plain.outcome.presses[button], charged.outcome.presses[button])
@@ -720,13 +715,13 @@ test "a device that keeps slowing down doesn't keep my controls from coming back
       continue
     }
 
-    play = "ms,breath,turn,nod\n{calm_ending()}{bursts_until + 10_000},0,0,0\n"
-    run = run_home(Home { setup, troubles: random_bursts(edit rng, host) }, play, seed)
-    expect_last_puffs(run)
-    expect run.outcome.moves.count(move => 4000 <= move.at <= bursts_until) == 0
+    trace = "{calm_ending()}{bursts_until + 10_000},0,0,0\n"
+    game = play(Home { setup, troubles: random_bursts(edit rng, host) }, trace, seed)
+    expect_last_puffs(game)
+    expect game.outcome.moves.count(move => 4000 <= move.at <= bursts_until) == 0
 
     // Afterward, the stages are where they would stay if it had never been slow.
-    expect plan(setup, View.all_well(setup), placement_at(run, bursts_until + 10_000)) is none
+    expect plan(setup, View.all_well(setup), placement_at(game, bursts_until + 10_000)) is none
     return
   }
 }
@@ -757,7 +752,7 @@ test "nor does its past slowness stop a rescue that needs it" {
         and not can_keep_up(Home { setup, troubles: [as_if, stall] }, idle_ms: 0) {
       blips = bursts(stall.fault, from: 0, lasts_ms: 1, every_ms: 333, count: 40)
       home = Home { setup, troubles: blips + [lasting] }
-      return expect_last_puffs(run_home(home, "ms,breath,turn,nod\n{calm_ending()}", seed))
+      return expect_last_puffs(play(home, calm_ending(), seed))
     }
   }
 }
@@ -797,16 +792,16 @@ test "no delay, jitter or loss on links that carry no frames moves a stage, or c
     }
   }
 
-  run = run_home(Home { setup, troubles }, random_play(edit rng) + "{restless_end},0,0,0\n", seed)
-  expect run.outcome.moves == []
-  expect_whole_presses(run)
+  game = play(Home { setup, troubles }, random_trace(edit rng) + "{restless_end},0,0,0\n", seed)
+  expect game.outcome.moves == []
+  expect_whole_presses(game)
 }
 
 test "with standby, a dead host that comes back costs no hold that a resume has saved" {
   set_time_limit(120s)
   seed = each(0..150)
   var rng = random.new(seed)
-  play = "ms,breath,turn,nod\n0,0,-80,80\n100,0,-80,0\n{restless_end},0,0,0\n"
+  trace = "0,0,-80,80\n100,0,-80,0\n{restless_end},0,0,0\n"
   loop {
     (quick, host) = setup_with_needless_host(edit rng)
     var setup = Setup { ..quick, has_standby: true }
@@ -822,12 +817,12 @@ test "with standby, a dead host that comes back costs no hold that a resume has 
     from = rng.between(1500, 1520)
     var home = with_crash(setup, host, from)
     if seed >= 100 { home.troubles = cut_off(setup, host, from, none) }
-    rehearsal = run_home(home, play, seed)
+    rehearsal = play(home, trace, seed)
     resume = rehearsal.outcome.moves.first_where(move => move.arrival is :resumed(_)) else continue
     if not rehearsal.rows.all(row => is_whole(row)) { continue }
     for after_ms in [1, rng.below(longest_ms), rng.below(3 * longest_ms)] {
       for edit trouble in home.troubles { trouble.until = resume.at + after_ms }
-      expect_whole_presses(run_home(home, play, seed))
+      expect_whole_presses(play(home, trace, seed))
     }
 
     return
@@ -859,6 +854,6 @@ fn home_with_backlog(edit rng: random.Rng) -> Home {
 test "no backlog leaves any of my presses late for good" {
   seed = each(0..200)
   var rng = random.new(seed)
-  run = run_home(home_with_backlog(edit rng), steady_play(), seed)
-  expect run.rows.count(row => row.verdict is :delivered(_, _)) == 26
+  game = play(home_with_backlog(edit rng), steady_trace(), seed)
+  expect game.rows.count(row => row.verdict is :delivered(_, _)) == 26
 }

@@ -1,5 +1,6 @@
 // Whole runs in small homes, with a device that slows down as their only trouble.
-import ./fixtures { bursts, example_with, home_of, jump_and_fire, pi, play, tablet, tablet_and_pi }
+import ./fixtures { bursts, example_with, home_of, jump_and_fire, pi, tablet, tablet_and_pi }
+import ./games { play }
 import ./home { Home, Trouble }
 import ./layout { Device, DeviceId, Link }
 
@@ -15,7 +16,7 @@ fn stutters() -> List<Trouble> {
 }
 
 test "pinned stages ride out a tablet that's slow for 60 ms in every 140" {
-  expect play(example_with(stutters()), puffs(10), policy: :pinned).1 == """
+  expect play(example_with(stutters()), puffs(10), policy: :pinned).report() == """
     Stages
     ms  stage        from  to      estimate  state
      0  smoothing    -     tablet
@@ -43,23 +44,23 @@ test "pinned stages ride out a tablet that's slow for 60 ms in every 140" {
 }
 
 test "stages that can move don't chase that tablet" {
-  (outcome, text) = play(example_with(stutters()), puffs(10), seed: each(1..4))
-  expect outcome.moves.count(move => 4000 <= move.at <= 14_920) == 0
-  expect text.contains(all_ten)
+  game = play(example_with(stutters()), puffs(10), seed: each(1..4))
+  expect game.outcome.moves.count(move => 4000 <= move.at <= 14_920) == 0
+  expect game.report().contains(all_ten)
 }
 
 test "they come back 5 s after the last of three slowdowns, but at once after one or two" {
   (count, wait_ms) = each((1, 0), (2, 0), (3, 5000), (100, 5000))
   troubles = stutters()[..count]
   end = troubles[count - 1].from + 60
-  (outcome, _) = play(example_with(troubles), "25000,0,0,0\n")
+  outcome = play(example_with(troubles), "25000,0,0,0\n").outcome
   expect outcome.moves.last() is some(move)
     and move.to == tablet
     and 0 < move.at - end - wait_ms < 100
 }
 
 test "my hold lasts through those slowdowns" {
-  (_, text) = play(example_with(stutters()), "300,-80,0,0\n22000,0,0,0\n", seed: each(1..20))
+  text = play(example_with(stutters()), "300,-80,0,0\n22000,0,0,0\n", seed: each(1..20)).report()
   expect text.contains("1 intended, 1 delivered, 0 too late")
 }
 
@@ -69,7 +70,7 @@ fn three_slowdowns() -> List<Trouble> {
 
 test "the stages follow two slowdowns out and back, and stay away for 5 s after the third" {
   home = home_of([tablet_and_pi, jump_and_fire], three_slowdowns())
-  expect play(home, "1000,-70,0,0\n11000,0,0,0\n").1 == """
+  expect play(home, "1000,-70,0,0\n11000,0,0,0\n").report() == """
     Stages
       ms  stage        from    to      estimate  state
        0  smoothing    -       tablet
@@ -108,7 +109,7 @@ test "the stages follow two slowdowns out and back, and stay away for 5 s after 
 test "a rescue goes to an unsteady device, and is estimated at that device's worst" {
   crash = Trouble { fault: :crash(pi), from: 6000 }
   home = home_of([tablet_and_pi, jump_and_fire], three_slowdowns() + [crash])
-  expect play(home, "5000,80,0,0\n5100,0,0,0\n7000,80,0,0\n7100,0,0,0\n").1 == """
+  expect play(home, "5000,80,0,0\n5100,0,0,0\n7000,80,0,0\n7100,0,0,0\n").report() == """
     Stages
       ms  stage        from    to      estimate      state
        0  smoothing    -       tablet
@@ -166,7 +167,7 @@ fn pc_and_tablet(troubles: [Trouble]) -> Home {
 test "pinned stages fall behind on a tablet that's slow for 30 ms in every 50" {
   home =
     pc_and_tablet(bursts(:slow(tablet, 12), from: 1000, lasts_ms: 30, every_ms: 50, count: 280))
-  expect play(home, puffs(10), policy: :pinned).1 == """
+  expect play(home, puffs(10), policy: :pinned).report() == """
     Stages
     ms  stage        from  to      estimate  state
      0  smoothing    -     tablet
@@ -197,10 +198,10 @@ test "stages that can move leave that tablet, however its bursts fall between he
   from = each(1000..1020)
   count = 14_000 / every_ms
   home = pc_and_tablet(bursts(:slow(tablet, 12), from, lasts_ms, every_ms, count))
-  (outcome, text) = play(home, puffs(10))
-  expect outcome.moves.last_items(3).map(move => move.to) == [pc; 3]
-  expect outcome.moves.all(move => move.at < 4000)
-  expect text.contains(all_ten)
+  game = play(home, puffs(10))
+  expect game.outcome.moves.last_items(3).map(move => move.to) == [pc; 3]
+  expect game.outcome.moves.all(move => move.at < 4000)
+  expect game.report().contains(all_ten)
 }
 
 // The chair has no idle time, and runs at half speed from 1,000.
@@ -224,7 +225,7 @@ fn full_chair(until_ms: Int) -> Home {
 }
 
 test "pinned stages keep a backlog that makes half my presses late" {
-  expect play(full_chair(1260), puffs(10), policy: :pinned).1 == """
+  expect play(full_chair(1260), puffs(10), policy: :pinned).report() == """
     Stages
     ms  stage        from  to     estimate  state
      0  smoothing    -     chair
@@ -252,7 +253,7 @@ test "pinned stages keep a backlog that makes half my presses late" {
 }
 
 test "a backlog that makes half my presses late is dropped, and the report lists no restart" {
-  expect play(full_chair(1260), puffs(4)).1 == """
+  expect play(full_chair(1260), puffs(4)).report() == """
     Stages
     ms  stage        from  to     estimate  state
      0  smoothing    -     chair
@@ -275,7 +276,7 @@ test "a backlog that makes half my presses late is dropped, and the report lists
 
 test "others drop it, whenever the slowdown ends" {
   until_ms = each(1001..=2000)
-  expect play(full_chair(until_ms), puffs(10)).1.contains(all_ten)
+  expect play(full_chair(until_ms), puffs(10)).report().contains(all_ten)
 }
 
 // With the example's bindings. The chair runs the first `count` stages, and the pc the rest.
@@ -299,8 +300,8 @@ fn full_chair_with(count: Int, until_ms: Int) -> Home {
 
 test "a held button comes first, even if it goes down just as the backlog is due to be dropped" {
   from = each(0..250) * 10
-  (_, text) =
-    play(full_chair_with(each(1..=3), 1254), "{from},-80,0,0\n4000,0,0,0\n{puffs(10)}", from)
+  text = play(full_chair_with(each(1..=3), 1254), "{from},-80,0,0\n4000,0,0,0\n{puffs(10)}", from)
+    .report()
   expect not text.contains("cut short")
   expect text.lines().count(line => line.contains("jump") and line.ends_with("  delivered")) == 10
 }
@@ -309,7 +310,7 @@ test "frames that only jitter or loss makes late restart no stage" {
   link = each(Link { delay_ms: 100, jitter_ms: 60 }, Link { delay_ms: 120, loss_percent: 30 })
   var home = Home { ..full_chair(1260), troubles: [] }
   home.setup.layout.links = [[none, link], [link, none]]
-  expect play(home, puffs(10)).1 == play(home, puffs(10), policy: :pinned).1
+  expect play(home, puffs(10)).report() == play(home, puffs(10), policy: :pinned).report()
 }
 
 test "a second such backlog is dropped as soon if a slowdown left it, and otherwise after 10 s" {
@@ -325,7 +326,7 @@ test "a second such backlog is dropped as soon if a slowdown left it, and otherw
   home.setup.layout.links.push([link, none, none])
   home.setup.layout.sensors = 2
   home.troubles.push(second)
-  presses = play(home, puffs(10)).0.presses[0]
+  presses = play(home, puffs(10)).outcome.presses[0]
   expect presses.size == 10 and presses[from..].all(press => press.fate is not :discarded)
   expect presses.any(press => press.fate is :discarded) == (from > 0)
 }
