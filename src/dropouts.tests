@@ -1,7 +1,7 @@
 // Whole reports, from the files on, of small homes whose hosts die or drop out.
 import ./fixtures {
-  chair, cut_off, example_with, home_of, jump_fire_and_run, pi, sample_setup, standby, tablet,
-  tablet_and_pc, tablet_dies, tv,
+  add_device, chair, change_links, cut_off, example_with, home_of, id_of, jump_fire_and_run, pi,
+  sample_setup, set_link, standby, tablet, tablet_and_pc, tablet_dies, tv,
 }
 import ./games { play }
 import ./home { Fault, Home, Setup, Timing, Trouble }
@@ -142,12 +142,7 @@ test "pinned stages have no standby" {
 fn lossless_example(troubles: [Trouble]) -> Home {
   var home = example_with(troubles)
   home.setup.has_standby = true
-  for edit links in home.setup.layout.links {
-    for edit slot in links {
-      if edit slot is some(link) { link.loss_percent = 0 }
-    }
-  }
-
+  change_links(edit home.setup, link => Link { ..link, loss_percent: 0 })
   home
 }
 
@@ -436,28 +431,31 @@ test "or just before the resume, when it's too late to stop that" {
 fn setup_with_remote_pi() -> Setup {
   var setup = setup_with_far_pi()
   setup.timing = Timing { silence_ms: 1500 }
-  for (from, to) in [(0, 2), (2, 0)] { setup.layout.links[from][to] = Link { delay_ms: 300 } }
+  set_link(edit setup, id_of(setup, "pi"), id_of(setup, "chair"), Link { delay_ms: 300 })
   setup
 }
 
 test "or if it was cut off for so long that its own stages have lost track" {
-  text =
-    report_of_far_resume(2460 + each(0..20) * 20, setup_with_remote_pi(), :loss(tablet, 2, 100))
+  setup = setup_with_remote_pi()
+  cut: Fault = :loss(tablet, id_of(setup, "chair"), 100)
+  text = report_of_far_resume(2460 + each(0..20) * 20, setup, cut)
   expect text.contains("3 intended, 3 delivered, ")
 }
 
 test "or if another device's silence would have it renew its claim to the stages" {
   var setup = setup_with_remote_pi()
-  setup.layout.devices.push(Device { ..setup.layout.devices[0], name: "unplugged" })
-  cut = Link { delay_ms: 1, loss_percent: 100 }
-  for edit links in setup.layout.links { links.push(cut) }
-  setup.layout.links.push([cut, cut, cut, none])
+  like_pi = Device { ..setup.layout.devices[id_of(setup, "pi")], name: "unplugged" }
+  unplugged = add_device(edit setup, like_pi)
+  for other in 0..unplugged {
+    set_link(edit setup, other, unplugged, Link { delay_ms: 1, loss_percent: 100 })
+  }
+
   expect report_of_far_resume(2461, setup).contains("3 intended, 3 delivered, ")
 }
 
 test "or if only one of its stages has been resumed so far" {
   // The chair resumes mapping at 2,160.
   var setup = setup_with_remote_pi()
-  setup.layout.devices[0].mapping_ms = none
+  setup.layout.devices[id_of(setup, "pi")].mapping_ms = none
   expect report_of_far_resume(2161 + each(0..20) * 20, setup).contains("3 intended, 3 delivered, ")
 }

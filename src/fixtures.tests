@@ -1,6 +1,6 @@
 // Homes that several modules' tests share.
 import ./home { Fault, Home, Setup, Trouble }
-import ./layout { DeviceId }
+import ./layout { Device, DeviceId, Link, Percent }
 import ./signals { Time }
 
 pub const chair: DeviceId = 0
@@ -113,6 +113,49 @@ pub const jump_fire_and_run = """
 pub const standby = `"standby": true`
 
 pub const tablet_dies = Trouble { fault: :crash(tablet), from: 2000 }
+
+pub fn id_of(setup: Setup, name: Str) -> DeviceId {
+  setup.layout.devices.find_where(device => device.name == name) else panic("no such device")
+}
+
+// It has no links yet.
+pub fn add_device(edit setup: Setup, take device: Device) -> DeviceId {
+  id = setup.layout.devices.size
+  setup.layout.devices.push(device)
+  for edit links in setup.layout.links { links.push(none) }
+  setup.layout.links.push(List.filled(id + 1, none))
+  id
+}
+
+// The two ends of a link, with the lower id first.
+pub type Ends = (DeviceId, DeviceId)
+
+pub fn all_links(setup: Setup) -> List<Ends> {
+  var links = List<Ends>()
+  for other in 0..setup.layout.devices.size {
+    for one in setup.layout.neighbors(other) {
+      if one < other { links.push((one, other)) }
+    }
+  }
+
+  links
+}
+
+pub fn set_link(edit setup: Setup, one: DeviceId, other: DeviceId, link: Link) {
+  setup.layout.links[one][other] = link
+  setup.layout.links[other][one] = link
+}
+
+pub fn change_links(edit setup: Setup, change: fn(Link) -> Link) {
+  for (one, other) in all_links(setup) {
+    link = setup.layout.links[one][other] else panic("it's a link")
+    set_link(edit setup, one, other, change(link))
+  }
+}
+
+pub fn loss_everywhere(setup: Setup, percent: Percent) -> List<Trouble> {
+  all_links(setup).map(((one, other)) => Trouble { fault: :loss(one, other, percent), from: 0 })
+}
 
 pub fn cut_off(setup: Setup, device: DeviceId, from: Time, until: Time?) -> List<Trouble> {
   setup.layout.neighbors(device)

@@ -1,10 +1,11 @@
 // Whole runs of random play, in random homes with random troubles, checked against what a gamer
 // relies on.
 import random
-import ./comparison { Row }
 import ./estimates { Placement, Status, View }
-import ./fixtures { bursts, cut_off, sample_setup }
-import ./games { Game, play }
+import ./fixtures {
+  Ends, all_links, bursts, change_links, cut_off, loss_everywhere, sample_setup, set_link,
+}
+import ./games { Game, expect_whole_presses, play }
 import ./home { Fault, Home, Setup, Timing, Trouble }
 import ./layout { Device, DeviceId, Layout, Link, Percent }
 import ./node { Move }
@@ -46,6 +47,13 @@ fn random_setup(edit rng: random.Rng) -> Setup {
   }
 }
 
+fn first_hosts(setup: Setup) -> Placement {
+  first_placement(setup) else panic("a random setup has a placement")
+}
+
+// One of the devices that the stages start on.
+fn random_host(edit rng: random.Rng, setup: Setup) -> DeviceId { first_hosts(setup)[rng.below(3)] }
+
 // A link is either cut for good, or loses messages for a while.
 fn random_trouble(edit rng: random.Rng, layout: Layout) -> Trouble {
   device = rng.below(layout.devices.size)
@@ -61,6 +69,10 @@ fn random_trouble(edit rng: random.Rng, layout: Layout) -> Trouble {
   }
 
   Trouble { fault, from, until }
+}
+
+fn random_troubles(edit rng: random.Rng, setup: Setup, least: Size = 0) -> List<Trouble> {
+  List.filled_by(rng.between(least, 8), _ => random_trouble(edit rng, setup.layout))
 }
 
 // The levels lie around the thresholds, where one changed sample could split or join gestures.
@@ -112,7 +124,7 @@ fn random_game(
     setup.timing.probation_ms = if seed % 3 == 1 { 0 } else { 60_000 }
   }
 
-  troubles = List.filled_by(rng.below(9), _ => random_trouble(edit rng, setup.layout))
+  troubles = random_troubles(edit rng, setup)
   play(Home { setup, troubles }, random_trace(edit rng) + ending, seed)
 }
 
@@ -195,20 +207,23 @@ test "neither probation nor standby keeps my controls from coming back" {
   if can_keep_up(game.home) { expect_last_puffs(game) }
 }
 
-test "the controls come back even if that leaves some device with no idle time" {
-  seed = each(0..150)
-  has_standby = each(false, true)
-  var rng = random.new(seed)
+// Once its troubles are over, this can only keep up by leaving some device with no idle time.
+fn home_with_no_idle_time(edit rng: random.Rng, has_standby: Bool) -> Home {
   loop {
     setup = Setup { ..random_setup(edit rng), has_standby }
-    troubles = List.filled_by(rng.between(1, 8), _ => random_trouble(edit rng, setup.layout))
-    home = Home { setup, troubles }
-    if can_keep_up(home, idle_ms: 0) and not can_keep_up(home) {
-      // A backlog isn't dropped while a button is down, so this nod ends the latch.
-      release = "5000,0,0,-80\n5100,0,0,0\n"
-      return expect_last_puffs(play(home, random_trace(edit rng) + release + calm_ending(), seed))
-    }
+    home = Home { setup, troubles: random_troubles(edit rng, setup, least: 1) }
+    if can_keep_up(home, idle_ms: 0) and not can_keep_up(home) { return home }
   }
+}
+
+test "the controls come back even if that leaves some device with no idle time" {
+  seed = each(0..150)
+  var rng = random.new(seed)
+  home = home_with_no_idle_time(edit rng, has_standby: each(false, true))
+
+  // A backlog isn't dropped while a button is down, so this nod ends the latch.
+  release = "5000,0,0,-80\n5100,0,0,0\n"
+  expect_last_puffs(play(home, random_trace(edit rng) + release + calm_ending(), seed))
 }
 
 // Nothing dies in this home, but one device after another slows down, so the stages keep moving.
@@ -225,17 +240,10 @@ fn restless_home(edit rng: random.Rng, loss: Percent) -> Home {
   // take for late and stale. The silence is still the usual one, so a move can't pause for long.
   setup.timing.late_ms = setup.timing.resend_ms
 
-  var troubles = List<Trouble>(), from = 200
-  for one in 0..setup.layout.devices.size {
-    for other in setup.layout.neighbors(one) {
-      troubles.push(Trouble { fault: :loss(one, other, loss), from: 0 })
-    }
-  }
-
-  first = first_placement(setup) else panic("a random setup has a placement")
+  var troubles = loss_everywhere(setup, loss), from = 200
   while from < stormy_ms {
     device = if rng.chance(0.5) {
-      first[rng.below(3)]
+      random_host(edit rng, setup)
     } else {
       rng.below(setup.layout.devices.size)
     }
@@ -266,14 +274,6 @@ test "however the stages move, every gesture counts and every hold lasts" {
   expect_whole_presses(game)
 }
 
-fn expect_whole_presses(game: Game) { expect game.rows.filter(row => not is_whole(row)) == [] }
-
-fn is_whole(row: Row) -> Bool {
-  row.verdict is :delivered(intent, press)
-    and press.fate is :released(at, _)
-    and at >= (intent.until else restless_end)
-}
-
 test "those moves often come in the middle of a gesture or a hold" {
   var gestures = 0, holds = 0
   for seed in 0..40 {
@@ -291,12 +291,7 @@ test "with no jitter, a press really takes the delay that's estimated" {
   seed = each(0..200)
   var rng = random.new(seed)
   var setup = random_setup(edit rng)
-  for edit links in setup.layout.links {
-    for edit slot in links {
-      if edit slot is some(link) { link.jitter_ms = 0 }
-    }
-  }
-
+  change_links(edit setup, link => Link { ..link, jitter_ms: 0 })
   count = setup.layout.devices.size
   var view = View.all_well(setup), troubles = List<Trouble>()
   for device in 0..count {
@@ -306,8 +301,7 @@ test "with no jitter, a press really takes the delay that's estimated" {
   }
 
   game = play(Home { setup, troubles }, "6000,80,0,0\n6100,0,0,0\n", seed)
-  var placement = copy game.outcome.first
-  for move in game.outcome.moves { placement[Int(move.stage)] = move.to }
+  placement = game.placement_at(Int.max_value())
   estimate = view.estimate(setup, placement) else panic("nothing is broken")
   expect (estimate.overload_ms == 0) == can_keep_up(game.home)
   if estimate.overload_ms > 0 { return }
@@ -362,17 +356,12 @@ fn expect_harmless_recovery(setup: Setup, lasting: [Trouble], seed: Int) {
   game = play(Home { setup, troubles }, steady_trace(), seed)
   expect game.outcome.moves.all(move => move.at < 7000 or move.before is not none)
   expect game.rows.size == 26
-  for row in game.rows {
-    expect row.verdict is :delivered(intent, press)
-      and press.fate is :released(at, _)
-      and at >= (intent.until else 9500)
-  }
+  expect_whole_presses(game)
 }
 
 // Troubles that never end, and that center on one of the devices that the stages start on.
 fn troubles_of_a_host(edit rng: random.Rng, setup: Setup) -> List<Trouble> {
-  first = first_placement(setup) else panic("a random setup has a placement")
-  host = first[rng.below(3)]
+  host = random_host(edit rng, setup)
   var faults = List<Fault>()
   if rng.chance(0.7) { faults.push(:crash(host)) }
   if rng.chance(0.2) { faults.push(:slow(host, rng.between(2, 12))) }
@@ -400,13 +389,11 @@ test "nor does it matter if a device was cut off in the middle of taking a stage
   var rng = random.new(seed)
   loop {
     setup = random_setup(edit rng)
-    first = first_placement(setup) else panic("a random setup has a placement")
-    stall = Trouble { fault: :slow(first[rng.below(3)], 12), from: 0, until: 200 }
+    stall = Trouble { fault: :slow(random_host(edit rng, setup), 12), from: 0, until: 200 }
     rehearsal = play(Home { setup, troubles: [stall] }, "", seed)
     move = rehearsal.outcome.moves.first() else continue
     from = max(move.at + rng.between(-40, 10), 0)
-    cuts = setup.layout.neighbors(move.to)
-      .map(other => Trouble { fault: :loss(move.to, other, 100), from })
+    cuts = cut_off(setup, move.to, from, none)
     if can_keep_up(Home { setup, troubles: cuts }) {
       return expect_harmless_recovery(setup, [stall] + cuts, seed)
     }
@@ -419,14 +406,7 @@ test "a last row that changes nothing doesn't change what reaches the pad" {
   var setup = random_setup(edit rng)
   setup.profile.breath.long_ms = setup.profile.breath.gap_ms
   longest_ms = each(10, 400)
-  for one in 0..setup.layout.devices.size {
-    for other in setup.layout.neighbors(one) {
-      link = Link { delay_ms: rng.between(1, longest_ms), loss_percent: 50 }
-      setup.layout.links[one][other] = link
-      setup.layout.links[other][one] = link
-    }
-  }
-
+  change_links(edit setup, _ => Link { delay_ms: rng.between(1, longest_ms), loss_percent: 50 })
   trace = "1000,80,0,0\n1100,0,-80,0\n"
   arrivals = [trace, trace + "5000,0,-80,0\n"].map(text => {
     game = play(Home { setup, troubles: [] }, text, seed)
@@ -439,40 +419,27 @@ test "a last row that changes nothing doesn't change what reaches the pad" {
 const loss_from = 1000
 const loss_until = 12_500
 
-// The links of a route, each with its lower id first.
-fn links_of(setup: Setup, placement: Placement) -> List<(DeviceId, DeviceId)> {
+fn route_links(setup: Setup, placement: Placement) -> List<Ends> {
   route = [setup.layout.sensors, placement[0], placement[1], placement[2], setup.layout.console]
   [0, 1, 2, 3]
     .filter(i => route[i] != route[i + 1])
     .map(i => (min(route[i], route[i + 1]), max(route[i], route[i + 1])))
 }
 
-fn placement_at(game: Game, time: Time) -> Placement {
-  var placement = copy game.outcome.first
-  for move in game.outcome.moves {
-    if move.at <= time { placement[Int(move.stage)] = move.to }
-  }
-
-  placement
-}
-
 // One of the links that the stages start on turns lossy, and so may others. The rest are sound.
 // Returns the lossy ones too.
-fn lossy_game(seed: Int, has_way_round: Bool, most: Percent) -> (Game, List<(DeviceId, DeviceId)>) {
+fn lossy_game(seed: Int, has_way_round: Bool, most: Percent) -> (Game, List<Ends>) {
   var rng = random.new(seed)
   loop {
     setup = random_setup(edit rng)
-    first = first_placement(setup) else panic("a random setup has a placement")
-    in_use = rng.choice(links_of(setup, first)) else continue
-    var lossy = List<(DeviceId, DeviceId)>(), troubles = List<Trouble>()
-    for other in 0..setup.layout.devices.size {
-      for one in setup.layout.neighbors(other).filter(one => one < other) {
-        troubles.push(Trouble { fault: :loss(one, other, 10 * rng.below(3)), from: 0 })
-        if (one, other) != in_use and rng.chance(0.8) { continue }
-        lossy.push((one, other))
-        fault: Fault = :loss(one, other, if rng.chance(0.3) { 75 } else { rng.between(75, most) })
-        troubles.push(Trouble { fault, from: loss_from, until: loss_until })
-      }
+    in_use = rng.choice(route_links(setup, first_hosts(setup))) else continue
+    var lossy = List<Ends>(), troubles = List<Trouble>()
+    for (one, other) in all_links(setup) {
+      troubles.push(Trouble { fault: :loss(one, other, 10 * rng.below(3)), from: 0 })
+      if (one, other) != in_use and rng.chance(0.8) { continue }
+      lossy.push((one, other))
+      fault: Fault = :loss(one, other, if rng.chance(0.3) { 75 } else { rng.between(75, most) })
+      troubles.push(Trouble { fault, from: loss_from, until: loss_until })
     }
 
     cuts = lossy.map(((one, other)) => Trouble { fault: :loss(one, other, 100), from: 0 })
@@ -491,17 +458,17 @@ fn expect_no_moves_while_lossy(game: Game) {
 test "a lossy link doesn't keep my controls from coming back, if there's a way round" {
   (game, lossy) = lossy_game(each(0..120), has_way_round: true, most: 99)
   setup = game.home.setup
-  expect not links_of(setup, placement_at(game, loss_from + 3000)).any(link => lossy.has(link))
+  expect not route_links(setup, game.placement_at(loss_from + 3000)).any(link => lossy.has(link))
   expect_no_moves_while_lossy(game)
   expect_last_puffs(game)
 
   // After the loss, the stages are where they would stay if there had never been any.
-  expect plan(setup, View.all_well(setup), placement_at(game, loss_until + 5000)) is none
+  expect plan(setup, View.all_well(setup), game.placement_at(loss_until + 5000)) is none
 }
 
 test "with no way round, the stages go on using a lossy link" {
   (game, lossy) = lossy_game(each(0..120), has_way_round: false, most: 90)
-  expect links_of(game.home.setup, placement_at(game, loss_from + 3000))
+  expect route_links(game.home.setup, game.placement_at(loss_from + 3000))
     .any(link => lossy.has(link))
   expect_no_moves_while_lossy(game)
 }
@@ -511,7 +478,7 @@ test "standby changes nothing until a host is taken for dead, nor when and where
   var rng = random.new(seed)
   var setup = random_setup(edit rng)
   if each(false, true) { setup = with_odd_settings(edit rng, setup) }
-  troubles = List.filled_by(rng.below(9), _ => random_trouble(edit rng, setup.layout))
+  troubles = random_troubles(edit rng, setup)
   trace = random_trace(edit rng)
   plain = play(Home { setup, troubles }, trace, seed).outcome
   setup.has_standby = true
@@ -546,28 +513,14 @@ fn outcome_before(outcome: Outcome, time: Time) -> (List<Move>, List<List<Press>
   (outcome.moves.filter(move => move.at < time), ended)
 }
 
-// The pad waits long enough for any rescue, so that every gesture has to count.
-fn patient_setup(edit rng: random.Rng) -> Setup {
-  var setup = random_setup(edit rng)
-  setup.has_standby = true
-  setup.timing.late_ms = 600
-  setup.timing.silence_ms = 600
-  setup
-}
-
-// Plays while one of the first hosts is lost, as `lose` says, in a home that can do without it.
+// Plays while one of the first hosts is lost, as `lose` says, in a home that can do without it. The
+// pad waits long enough for any rescue, so that every gesture has to count.
 fn game_without_a_host(seed: Int, lose: fn(Setup, DeviceId, Time) -> Home) -> Game {
   var rng = random.new(seed)
-  loop {
-    setup = patient_setup(edit rng)
-    first = first_placement(setup) else panic("a random setup has a placement")
-    host = first[rng.below(3)]
-    from = rng.between(100, 1000)
-    if can_keep_up(with_crash(setup, host, from)) {
-      trace = random_trace(edit rng) + "{restless_end},0,0,0\n"
-      return play(lose(setup, host, from), trace, seed)
-    }
-  }
+  (plain, host) = setup_with_needless_host(edit rng)
+  timing = Timing { ..plain.timing, late_ms: 600, silence_ms: 600 }
+  home = lose(Setup { ..plain, timing, has_standby: true }, host, rng.between(100, 1000))
+  play(home, random_trace(edit rng) + "{restless_end},0,0,0\n", seed)
 }
 
 fn with_crash(setup: Setup, host: DeviceId, from: Time) -> Home {
@@ -592,7 +545,7 @@ test "or a second host can die, once the stages have caught up" {
   var deaths = 0
   for seed in 0..250 {
     rehearsal = game_without_a_host(seed, with_crash)
-    second = Trouble { fault: :crash(placement_at(rehearsal, 3800)[seed % 3]), from: 3800 + seed }
+    second = Trouble { fault: :crash(rehearsal.placement_at(3800)[seed % 3]), from: 3800 + seed }
     home = Home { ..rehearsal.home, troubles: rehearsal.home.troubles + [second] }
     if not can_keep_up(home) { continue }
     expect_whole_presses(game_without_a_host(seed, (_, _, _) => home))
@@ -661,7 +614,7 @@ test "hold_ms makes presses longer, and changes nothing else" {
   var rng = random.new(seed)
   var setup = Setup { ..random_setup(edit rng), has_standby: seed % 2 == 0 }
   if each(false, true) { setup = with_odd_settings(edit rng, setup) }
-  troubles = List.filled_by(rng.below(9), _ => random_trouble(edit rng, setup.layout))
+  troubles = random_troubles(edit rng, setup)
   (plain, charged) = plain_and_charged(edit rng, Home { setup, troubles }, seed)
   expect_only_longer_presses(plain, charged)
 }
@@ -669,15 +622,9 @@ test "hold_ms makes presses longer, and changes nothing else" {
 test "nor where some device is left with no idle time, and has to drop a backlog" {
   seed = each(0..150)
   var rng = random.new(seed)
-  loop {
-    setup = Setup { ..random_setup(edit rng), has_standby: seed % 2 == 0 }
-    troubles = List.filled_by(rng.between(1, 8), _ => random_trouble(edit rng, setup.layout))
-    home = Home { setup, troubles }
-    if can_keep_up(home, idle_ms: 0) and not can_keep_up(home) {
-      (plain, charged) = plain_and_charged(edit rng, home, seed)
-      return expect_only_longer_presses(plain, charged)
-    }
-  }
+  home = home_with_no_idle_time(edit rng, has_standby: seed % 2 == 0)
+  (plain, charged) = plain_and_charged(edit rng, home, seed)
+  expect_only_longer_presses(plain, charged)
 }
 
 test "however the stages move, every charge is whole" {
@@ -709,8 +656,7 @@ test "a device that keeps slowing down doesn't keep my controls from coming back
   var rng = random.new(seed)
   loop {
     setup = random_setup(edit rng)
-    first = first_placement(setup) else panic("a random setup has a placement")
-    host = first[rng.below(3)]
+    host = random_host(edit rng, setup)
     if not can_keep_up(Home { setup, troubles: [Trouble { fault: :slow(host, 12), from: 0 }] }) {
       continue
     }
@@ -721,7 +667,7 @@ test "a device that keeps slowing down doesn't keep my controls from coming back
     expect game.outcome.moves.count(move => 4000 <= move.at <= bursts_until) == 0
 
     // Afterward, the stages are where they would stay if it had never been slow.
-    expect plan(setup, View.all_well(setup), placement_at(game, bursts_until + 10_000)) is none
+    expect plan(setup, View.all_well(setup), game.placement_at(bursts_until + 10_000)) is none
     return
   }
 }
@@ -761,15 +707,9 @@ test "nor does its past slowness stop a rescue that needs it" {
 fn setup_with_needless_host(edit rng: random.Rng) -> (Setup, DeviceId) {
   loop {
     setup = random_setup(edit rng)
-    first = first_placement(setup) else panic("a random setup has a placement")
-    host = first[rng.below(3)]
+    host = random_host(edit rng, setup)
     if can_keep_up(with_crash(setup, host, 0)) { return (setup, host) }
   }
-}
-
-fn Setup.set_link(edit self, one: DeviceId, other: DeviceId, link: Link) {
-  @layout.links[one][other] = link
-  @layout.links[other][one] = link
 }
 
 test "no delay, jitter or loss on links that carry no frames moves a stage, or costs a hold" {
@@ -777,19 +717,16 @@ test "no delay, jitter or loss on links that carry no frames moves a stage, or c
   var rng = random.new(seed)
   var setup = setup_with_needless_host(edit rng).0
   setup.has_standby = seed % 2 == 0
-  in_use = links_of(setup, first_placement(setup) else panic("a random setup has a placement"))
+  in_use = route_links(setup, first_hosts(setup))
   var troubles = List<Trouble>()
-  for other in 0..setup.layout.devices.size {
-    for one in 0..other {
-      var link = copy (setup.layout.links[one][other] else continue)
-      if in_use.has((one, other)) { continue }
-      if rng.chance(0.5) { link.delay_ms += rng.below(600) }
-      if rng.chance(0.3) { link.jitter_ms += u16(rng.below(600)) }
-      setup.set_link(one, other, link)
-      fault: Fault = :loss(one, other, [0, 50, 90, 100][rng.below(4)])
-      from = rng.below(stormy_ms)
-      troubles.push(Trouble { fault, from, until: from + rng.between(1, stormy_ms) })
-    }
+  for (one, other) in all_links(setup).filter(ends => not in_use.has(ends)) {
+    var link = copy (setup.layout.links[one][other] else panic("it's a link"))
+    if rng.chance(0.5) { link.delay_ms += rng.below(600) }
+    if rng.chance(0.3) { link.jitter_ms += u16(rng.below(600)) }
+    set_link(edit setup, one, other, link)
+    fault: Fault = :loss(one, other, [0, 50, 90, 100][rng.below(4)])
+    from = rng.below(stormy_ms)
+    troubles.push(Trouble { fault, from, until: from + rng.between(1, stormy_ms) })
   }
 
   game = play(Home { setup, troubles }, random_trace(edit rng) + "{restless_end},0,0,0\n", seed)
@@ -808,9 +745,9 @@ test "with standby, a dead host that comes back costs no hold that a resume has 
     (longest_ms, patience_ms) = [(30, 250), (100, 600), (300, 1500)][seed % 3]
     setup.timing.late_ms = patience_ms
     setup.timing.silence_ms = patience_ms
-    for other in 0..setup.layout.devices.size {
-      for one in setup.layout.neighbors(other).filter(one => one < other and rng.chance(0.5)) {
-        setup.set_link(one, other, Link { delay_ms: rng.between(1, longest_ms) })
+    for (one, other) in all_links(setup) {
+      if rng.chance(0.5) {
+        set_link(edit setup, one, other, Link { delay_ms: rng.between(1, longest_ms) })
       }
     }
 
@@ -819,7 +756,7 @@ test "with standby, a dead host that comes back costs no hold that a resume has 
     if seed >= 100 { home.troubles = cut_off(setup, host, from, none) }
     rehearsal = play(home, trace, seed)
     resume = rehearsal.outcome.moves.first_where(move => move.arrival is :resumed(_)) else continue
-    if not rehearsal.rows.all(row => is_whole(row)) { continue }
+    if not rehearsal.rows.all(row => rehearsal.is_whole(row)) { continue }
     for after_ms in [1, rng.below(longest_ms), rng.below(3 * longest_ms)] {
       for edit trouble in home.troubles { trouble.until = resume.at + after_ms }
       expect_whole_presses(play(home, trace, seed))
@@ -836,10 +773,9 @@ fn home_with_backlog(edit rng: random.Rng) -> Home {
     setup = random_setup(edit rng)
     calm = Home { setup, troubles: [] }
     if can_keep_up(calm) or not can_keep_up(calm, idle_ms: 0) { continue }
-    first = first_placement(setup) else panic("a random setup has a placement")
-    (one, other) = rng.choice(links_of(setup, first)) else continue
+    (one, other) = rng.choice(route_links(setup, first_hosts(setup))) else continue
     fault: Fault = if rng.chance(0.5) {
-      :slow(first[rng.below(3)], 200)
+      :slow(random_host(edit rng, setup), 200)
     } else {
       :loss(one, other, 100)
     }

@@ -1,5 +1,5 @@
-import ./fixtures { chair, pi, sample_setup, tablet, tv }
-import ./layout { Device, Percent }
+import ./fixtures { chair, change_links, cut_off, loss_everywhere, pi, sample_setup, tablet, tv }
+import ./layout { Device }
 import ./pad { Fate }
 
 // The latch "run" is down from 130 to 1,530, "aim" from 450 to 1,420, and "reload", whose first
@@ -94,13 +94,6 @@ fn slow_tablet(times: Slowdown, from: Time, until: Time? = none) -> Trouble {
   Trouble { fault: :slow(tablet, times), from, until }
 }
 
-fn loss_everywhere(percent: Percent) -> List<Trouble> {
-  [(chair, tablet), (chair, pi), (tablet, tv), (pi, tv)].map(((one, other)) => Trouble {
-    fault: :loss(one, other, percent),
-    from: 0,
-  })
-}
-
 test "held buttons and a half-finished gesture move off a struggling device" {
   outcome = outcome_of([slow_tablet(9, 860)])
   expect outcome.moves.map(move => (move.stage, move.from, move.to, move.arrival)) == [
@@ -119,8 +112,10 @@ test "nothing is lost or doubled, whenever the stages move out and back" {
 
 test "nor when a fifth of all messages are lost too" {
   from = each(0..110) * 20
-  outcome =
-    outcome_of([slow_tablet(9, from, from + 300)] + loss_everywhere(20), Options { seed: from })
+  outcome = outcome_of(
+    [slow_tablet(9, from, from + 300)] + loss_everywhere(sample_setup(), 20),
+    Options { seed: from },
+  )
   expect outcome.moves.size >= 6 and outcome.is_flawless()
 }
 
@@ -161,12 +156,7 @@ test "a gesture isn't pressed twice, whenever its device dies or restarts" {
 }
 
 test "a device that was cut off, and kept running its stages, gives them up and gets them back" {
-  outcome = outcome_of([chair, tv].map(other => Trouble {
-    fault: :loss(other, tablet, 100),
-    from: 600,
-    until: 1200,
-  }))
-
+  outcome = outcome_of(cut_off(sample_setup(), tablet, from: 600, until: 1200))
   expect outcome.moves.map(move => (move.to, move.arrival is :restarted))
     == List.filled(3, (pi, true)) + List.filled(3, (tablet, false))
   expect outcome.presses.map(presses => presses.size) == [1, 0, 1, 1]
@@ -178,12 +168,7 @@ test "the old host keeps its stages if the receiver dies during a move" {
 }
 
 test "a press that an outage makes late is discarded" {
-  outcome = outcome_of([tablet, pi].map(other => Trouble {
-    fault: :loss(other, tv, 100),
-    from: 2100,
-    until: 2300,
-  }))
-
+  outcome = outcome_of(cut_off(sample_setup(), tv, from: 2100, until: 2300))
   expect outcome.fates(jump) == [:discarded]
 }
 
@@ -273,7 +258,9 @@ test "nor is it when the receiver only hears of it long afterward" {
 }
 
 test "where troubles overlap, the worst applies" {
-  troubles = [slow_tablet(9, 0), slow_tablet(2, 0)] + loss_everywhere(60) + loss_everywhere(10)
+  troubles = [slow_tablet(9, 0), slow_tablet(2, 0)]
+    + loss_everywhere(sample_setup(), 60)
+    + loss_everywhere(sample_setup(), 10)
   home = Home { setup: sample_setup(), troubles: each(troubles, troubles.reversed()) }
   conditions = Conditions.at(home, 0)
   expect conditions.slowdowns == [1, 9, 1, 1] and conditions.links[pi][tv]?.loss_percent == 60
@@ -289,7 +276,7 @@ test "a device that restarts doesn't draw the stages onto a link that's still cu
 
 test "a move that nobody heard of doesn't displace the running stages later" {
   // The pi takes the stages at 80, just as it's cut off, and the tablet carries on.
-  cuts = [chair, tv].map(other => Trouble { fault: :loss(other, pi, 100), from: 80, until: 900 })
+  cuts = cut_off(sample_setup(), pi, from: 80, until: 900)
   outcome = outcome_of([slow_tablet(9, 0, 100)] + cuts)
   expect outcome.moves.map(move => (move.at, move.to)) == List.filled(3, (80, pi))
   expect outcome.is_flawless()
@@ -297,7 +284,7 @@ test "a move that nobody heard of doesn't displace the running stages later" {
 
 test "nor does a move that a restart has made the others forget" {
   // The pi has the stages when it's cut off, and then all the others restart.
-  cuts = [chair, tv].map(other => Trouble { fault: :loss(other, pi, 100), from: 200, until: 1800 })
+  cuts = cut_off(sample_setup(), pi, from: 200, until: 1800)
   restarts =
     [chair, tablet, tv].map(device => Trouble { fault: :crash(device), from: 200, until: 300 })
   home = Home { setup: sample_setup(), troubles: [slow_tablet(9, 0, 200)] + cuts + restarts }
@@ -361,12 +348,7 @@ test "the last gesture of a trace is sent again if its message is lost" {
 
 test "the last gesture is waited for, however long the links take" {
   var setup = sample_setup()
-  for edit links in setup.layout.links {
-    for edit slot in links {
-      if edit slot is some(link) { link.delay_ms = 1000 }
-    }
-  }
-
+  change_links(edit setup, link => Link { ..link, delay_ms: 1000 })
   signals = Trace.parse("ms,breath,turn,nod\n0,80,0,0\n100,0,0,0\n")
   outcome = simulate_home(Home { setup, troubles: [] }, signals, Options { policy: :pinned })
   expect outcome.presses[jump] == [Press { intended_at: 330, arrived_at: 2334, fate: :discarded }]

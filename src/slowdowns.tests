@@ -1,8 +1,11 @@
 // Whole runs in small homes, with a device that slows down as their only trouble.
-import ./fixtures { bursts, example_with, home_of, jump_and_fire, pi, tablet, tablet_and_pi }
+import ./fixtures {
+  add_device, bursts, change_links, example_with, home_of, id_of, jump_and_fire, pi, set_link,
+  tablet, tablet_and_pi,
+}
 import ./games { play }
 import ./home { Home, Trouble }
-import ./layout { Device, DeviceId, Link }
+import ./layout { Device, Link }
 
 fn puffs(count: Size) -> Text {
   List.filled_by(count, i => "{5000 + 1000 * i},80,0,0\n{5100 + 1000 * i},0,0,0\n").join("")
@@ -146,8 +149,6 @@ test "a rescue goes to an unsteady device, and is estimated at that device's wor
     """
 }
 
-const pc: DeviceId = 0
-
 fn pc_and_tablet(troubles: [Trouble]) -> Home {
   home = Home.parse("""
     \{
@@ -199,7 +200,7 @@ test "stages that can move leave that tablet, however its bursts fall between he
   count = 14_000 / every_ms
   home = pc_and_tablet(bursts(:slow(tablet, 12), from, lasts_ms, every_ms, count))
   game = play(home, puffs(10))
-  expect game.outcome.moves.last_items(3).map(move => move.to) == [pc; 3]
+  expect game.outcome.moves.last_items(3).map(move => move.to) == [id_of(home.setup, "pc"); 3]
   expect game.outcome.moves.all(move => move.at < 4000)
   expect game.report().contains(all_ten)
 }
@@ -309,24 +310,28 @@ test "a held button comes first, even if it goes down just as the backlog is due
 test "frames that only jitter or loss makes late restart no stage" {
   link = each(Link { delay_ms: 100, jitter_ms: 60 }, Link { delay_ms: 120, loss_percent: 30 })
   var home = Home { ..full_chair(1260), troubles: [] }
-  home.setup.layout.links = [[none, link], [link, none]]
+  change_links(edit home.setup, _ => link)
   expect play(home, puffs(10)).report() == play(home, puffs(10), policy: :pinned).report()
 }
 
 test "a second such backlog is dropped as soon if a slowdown left it, and otherwise after 10 s" {
-  (second, from): (Trouble, Int) = each(
-    (Trouble { fault: :slow(0, 2), from: 3000, until: 3260 }, 0),
-    (Trouble { fault: :loss(2, 0, 100), from: 3000, until: 3130 }, 7),
-  )
   var home = full_chair(1260)
-  link = Link { delay_ms: 1 }
-  home.setup.layout.devices.push(Device { ..home.setup.layout.devices[1], name: "headset" })
-  home.setup.layout.links[0].push(link)
-  home.setup.layout.links[1].push(none)
-  home.setup.layout.links.push([link, none, none])
-  home.setup.layout.sensors = 2
+  host = id_of(home.setup, "chair")
+  headset = add_device(edit home.setup, Device {
+    name: "headset",
+    smoothing_ms: none,
+    recognition_ms: none,
+    mapping_ms: none,
+  })
+
+  set_link(edit home.setup, headset, host, Link { delay_ms: 1 })
+  home.setup.layout.sensors = headset
+  (second, from): (Trouble, Int) = each(
+    (Trouble { fault: :slow(host, 2), from: 3000, until: 3260 }, 0),
+    (Trouble { fault: :loss(headset, host, 100), from: 3000, until: 3130 }, 7),
+  )
   home.troubles.push(second)
-  presses = play(home, puffs(10)).outcome.presses[0]
+  presses = play(home, puffs(10)).presses("jump")
   expect presses.size == 10 and presses[from..].all(press => press.fate is not :discarded)
   expect presses.any(press => press.fate is :discarded) == (from > 0)
 }
