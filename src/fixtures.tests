@@ -1,5 +1,5 @@
 // Homes that several modules' tests share.
-import ./home { Fault, Home, Setup, Trouble }
+import ./home { Fault, Home, Setup, Slowdown, Trouble }
 import ./layout { Device, DeviceId, Link, Percent }
 import ./signals { Time }
 
@@ -114,8 +114,17 @@ pub const standby = `"standby": true`
 
 pub const tablet_dies = Trouble { fault: :crash(tablet), from: 2000 }
 
+pub fn slow_tablet(times: Slowdown, from: Time, until: Time? = none) -> Trouble {
+  Trouble { fault: :slow(tablet, times), from, until }
+}
+
 pub fn id_of(setup: Setup, name: Str) -> DeviceId {
   setup.layout.devices.find_where(device => device.name == name) else panic("no such device")
+}
+
+pub fn position_of(setup: Setup, button: Str) -> Size {
+  setup.profile.bindings.find_where(binding => binding.button == button)
+    else panic("no such button")
 }
 
 // It has no links yet.

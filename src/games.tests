@@ -1,9 +1,10 @@
 // Plays a trace through a home, for the tests of whole runs.
 import ./comparison { Row, compare }
 import ./estimates { Placement }
-import ./home { Home }
+import ./fixtures { position_of, sample_setup }
+import ./home { Home, Setup, Trouble }
 import ./intent { intended_presses }
-import ./pad { Press }
+import ./pad { Fate, Press }
 import ./planning { Policy }
 import ./report { report }
 import ./signals { Time, Trace }
@@ -23,11 +24,10 @@ pub fn Game.report(self) -> Text { report(@home.setup, @outcome, @rows, @trace_e
 
 // All of a button's presses that reached the pad.
 pub fn Game.presses(self, button: Str) -> List<Press> {
-  bindings = @home.setup.profile.bindings
-  @outcome.presses[
-    bindings.find_where(binding => binding.button == button) else panic("no such button")
-  ]
+  @outcome.presses[position_of(@home.setup, button)]
 }
+
+pub fn Game.fates(self, button: Str) -> List<Fate> { @presses(button).map(press => press.fate) }
 
 pub fn Game.placement_at(self, time: Time) -> Placement {
   var placement = copy @outcome.first
@@ -47,4 +47,39 @@ pub fn Game.is_whole(self, row: Row) -> Bool {
 
 pub fn expect_whole_presses(game: Game) {
   expect game.rows.filter(row => not game.is_whole(row)) == []
+}
+
+// The latch "run" is down from 130 to 1,530, "aim" from 450 to 1,420, and "reload", whose first
+// half starts at 800, from 1,010 to 1,120. Then "jump" is tapped at 2,120.
+pub const sample_trace = """
+  0,0,0,80
+  100,0,0,0
+  300,0,-80,0
+  800,80,-80,0
+  900,0,-80,0
+  1000,80,-80,0
+  1100,0,-80,0
+  1390,0,0,-80
+  1500,0,0,0
+  1800,80,0,0
+  1890,0,0,0
+  """
+
+pub fn play_sample(
+  troubles: [Trouble],
+  setup: Setup = sample_setup(),
+  seed: Int = 1,
+  policy: Policy = :adaptive,
+) -> Game {
+  play(Home { setup, troubles }, sample_trace, seed, policy)
+}
+
+// Every press of `sample_trace` was made once, and none was released before the gamer let go.
+pub fn Game.is_flawless(self) -> Bool {
+  [("jump", 2120, 2130), ("reload", 1010, 1130), ("aim", 450, 1420), ("run", 130, 1530)].all(
+    ((button, from, until)) => @presses(button) is [press]
+      and press.intended_at == from
+      and press.fate is :released(at, :let_go)
+      and at >= until
+  )
 }

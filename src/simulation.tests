@@ -1,49 +1,14 @@
-import ./fixtures { chair, change_links, cut_off, loss_everywhere, pi, sample_setup, tablet, tv }
+import ./fixtures {
+  chair, change_links, cut_off, loss_everywhere, pi, position_of, sample_setup, slow_tablet, tablet,
+  tv,
+}
+import ./games { play, play_sample, sample_trace }
 import ./layout { Device }
-import ./pad { Fate }
-
-// The latch "run" is down from 130 to 1,530, "aim" from 450 to 1,420, and "reload", whose first
-// half starts at 800, from 1,010 to 1,120. Then "jump" is tapped at 2,120.
-const play = """
-  ms,breath,turn,nod
-  0,0,0,80
-  100,0,0,0
-  300,0,-80,0
-  800,80,-80,0
-  900,0,-80,0
-  1000,80,-80,0
-  1100,0,-80,0
-  1390,0,0,-80
-  1500,0,0,0
-  1800,80,0,0
-  1890,0,0,0
-  """
-
-const jump = 0
-const reload = 1
-const aim = 2
-const run = 3
-
-fn outcome_of(troubles: [Trouble], options: Options = Options {}) -> Outcome {
-  simulate_home(Home { setup: sample_setup(), troubles }, Trace.parse(play), options)
-}
-
-fn Outcome.fates(self, button: Int) -> List<Fate> { @presses[button].map(press => press.fate) }
-
-// Every press was made once, and none was released before the gamer let go.
-fn Outcome.is_flawless(self) -> Bool {
-  [(jump, 2120, 2130), (reload, 1010, 1130), (aim, 450, 1420), (run, 130, 1530)].all(
-    ((button, from, until)) => @presses[button] is [press]
-      and press.intended_at == from
-      and press.fate is :released(at, :let_go)
-      and at >= until
-  )
-}
 
 test "in a quiet home, each press takes the estimated 10 ms" {
-  outcome = outcome_of([])
-  expect outcome.first == [tablet; 3] and outcome.moves == []
-  expect outcome.presses == [
+  game = play_sample([])
+  expect game.outcome.first == [tablet; 3] and game.outcome.moves == []
+  expect game.outcome.presses == [
     [Press { intended_at: 2120, arrived_at: 2130, fate: :released(2170, :let_go) }],
     [Press { intended_at: 1010, arrived_at: 1020, fate: :released(1140, :let_go) }],
     [Press { intended_at: 450, arrived_at: 460, fate: :released(1430, :let_go) }],
@@ -52,124 +17,116 @@ test "in a quiet home, each press takes the estimated 10 ms" {
 }
 
 test "lost messages don't lose presses" {
-  outcome = outcome_of(
+  game = play_sample(
     [
       Trouble { fault: :loss(chair, tablet, 30), from: 0 },
       Trouble { fault: :loss(tv, tablet, 30), from: 0 },
     ],
-    Options { seed: each(1..20) },
+    seed: each(1..20),
   )
-  expect outcome.lost > 50 and outcome.is_flawless()
+  expect game.outcome.lost > 50 and game.is_flawless()
 }
 
 test "when the sensors die, the buttons come up after exactly the set silence" {
-  outcome = outcome_of([Trouble { fault: :crash(chair), from: 605 }])
-  expect outcome.fates(each(aim, run)) == [:released(600 + 10 + 250, :silence)]
-  expect outcome.fates(each(jump, reload)) == []
+  game = play_sample([Trouble { fault: :crash(chair), from: 605 }])
+  expect game.fates(each("aim", "run")) == [:released(600 + 10 + 250, :silence)]
+  expect game.fates(each("jump", "reload")) == []
 }
 
 test "a console that restarts at once doesn't press again" {
-  outcome = outcome_of([Trouble { fault: :crash(tv), from: 465, until: 470 }])
-  expect outcome.fates(each(aim, run)) == [:released(465, :power_loss)]
-  expect outcome.presses[reload].size == 1
+  game = play_sample([Trouble { fault: :crash(tv), from: 465, until: 470 }])
+  expect game.fates(each("aim", "run")) == [:released(465, :power_loss)]
+  expect game.presses("reload").size == 1
 }
 
 test "a button that's down when the trace ends comes up" {
-  signals = Trace.parse("ms,breath,turn,nod\n0,0,-80,0\n")
-  outcome = simulate_home(Home { setup: sample_setup(), troubles: [] }, signals, Options {})
-  expect outcome.fates(aim) is [:released(_, :silence)]
+  trace = "0,0,-80,0\n"
+  game = play(Home { setup: sample_setup(), troubles: [] }, trace)
+  expect game.fates("aim") is [:released(_, :silence)]
 }
 
 test "a home where no placement works is refused" {
   var setup = sample_setup()
   for edit device in setup.layout.devices { device.recognition_ms = none }
-  expect simulate_home(
-    Home { setup, troubles: [] },
-    Trace.parse(play),
-    Options {},
-  ) fails NoPlacement {}
-}
-
-fn slow_tablet(times: Slowdown, from: Time, until: Time? = none) -> Trouble {
-  Trouble { fault: :slow(tablet, times), from, until }
+  expect play_sample([], setup) fails NoPlacement {}
 }
 
 test "held buttons and a half-finished gesture move off a struggling device" {
-  outcome = outcome_of([slow_tablet(9, 860)])
-  expect outcome.moves.map(move => (move.stage, move.from, move.to, move.arrival)) == [
+  game = play_sample([slow_tablet(9, 860)])
+  expect game.outcome.moves.map(move => (move.stage, move.from, move.to, move.arrival)) == [
     (:smoothing, tablet, pi, :carried([])),
     (:recognition, tablet, pi, :carried(["a half-finished puff"])),
     (:mapping, tablet, pi, :carried(["aim held", "run held"])),
   ]
-  expect outcome.is_flawless()
+  expect game.is_flawless()
 }
 
 test "nothing is lost or doubled, whenever the stages move out and back" {
   from = each(0..220) * 10
-  outcome = outcome_of([slow_tablet(9, from, from + 300)])
-  expect outcome.moves.size == 6 and outcome.is_flawless()
+  game = play_sample([slow_tablet(9, from, from + 300)])
+  expect game.outcome.moves.size == 6 and game.is_flawless()
 }
 
 test "nor when a fifth of all messages are lost too" {
   from = each(0..110) * 20
-  outcome = outcome_of(
+  game = play_sample(
     [slow_tablet(9, from, from + 300)] + loss_everywhere(sample_setup(), 20),
-    Options { seed: from },
+    seed: from,
   )
-  expect outcome.moves.size >= 6 and outcome.is_flawless()
+  expect game.outcome.moves.size >= 6 and game.is_flawless()
 }
 
 test "a voluntary move waits until it would lower the estimate" {
   // At half speed the tablet still beats the pi, by 14 ms to 15.
-  outcome = outcome_of([slow_tablet(2, 0), slow_tablet(9, 500, 1000)])
-  expect outcome.moves.all(move => move.at > 500)
-  back = outcome.moves.filter(move => move.to == tablet)
+  game = play_sample([slow_tablet(2, 0), slow_tablet(9, 500, 1000)])
+  expect game.outcome.moves.all(move => move.at > 500)
+  back = game.outcome.moves.filter(move => move.to == tablet)
   expect back.size == 3 and back.all(move => move.at > 1000)
   expect back.all(move => move.before?.delay_ms == 15 and move.after.delay_ms == 14)
 }
 
 test "a brief stall moves nothing" {
-  outcome = outcome_of([slow_tablet(9, 500, 530)])
-  expect outcome.moves == [] and outcome.is_flawless()
+  game = play_sample([slow_tablet(9, 500, 530)])
+  expect game.outcome.moves == [] and game.is_flawless()
 }
 
 test "stages move around a broken link with their state" {
-  outcome = outcome_of([Trouble { fault: :loss(each(chair, tv), tablet, 100), from: 600 }])
-  expect outcome.moves.map(move => move.to) == [pi; 3] and outcome.is_flawless()
+  game = play_sample([Trouble { fault: :loss(each(chair, tv), tablet, 100), from: 600 }])
+  expect game.outcome.moves.map(move => move.to) == [pi; 3] and game.is_flawless()
 }
 
 test "when a stage dies its buttons come up, and the next gesture works" {
-  outcome = outcome_of([Trouble { fault: :crash(tablet), from: 600 }])
-  expect outcome.moves.map(move => (move.to, move.arrival)) == List.filled(3, (pi, :restarted))
-  expect outcome.fates(each(aim, run)) is [:released(at, _)] and 600 < at <= 600 + 250
-  expect outcome.presses[jump]
+  game = play_sample([Trouble { fault: :crash(tablet), from: 600 }])
+  expect game.outcome.moves.map(move => (move.to, move.arrival)) == List.filled(3, (pi, :restarted))
+  expect game.fates(each("aim", "run")) is [:released(at, _)] and 600 < at <= 600 + 250
+  expect game.presses("jump")
     == [Press { intended_at: 2120, arrived_at: 2135, fate: :released(2175, :let_go) }]
 }
 
 test "a gesture isn't pressed twice, whenever its device dies or restarts" {
   from = each(0..110) * 20 + 5
-  outcome = outcome_of([Trouble { fault: :crash(tablet), from, until: from + each(5, 150, 9000) }])
-  for (button, at) in [(jump, 2120), (reload, 1010), (aim, 450), (run, 130)] {
-    expect outcome.presses[button].size <= 1
-    expect outcome.presses[button].all(press => press.intended_at == at)
+  game = play_sample([Trouble { fault: :crash(tablet), from, until: from + each(5, 150, 9000) }])
+  for (button, at) in [("jump", 2120), ("reload", 1010), ("aim", 450), ("run", 130)] {
+    expect game.presses(button).size <= 1
+    expect game.presses(button).all(press => press.intended_at == at)
   }
 }
 
 test "a device that was cut off, and kept running its stages, gives them up and gets them back" {
-  outcome = outcome_of(cut_off(sample_setup(), tablet, from: 600, until: 1200))
-  expect outcome.moves.map(move => (move.to, move.arrival is :restarted))
+  game = play_sample(cut_off(sample_setup(), tablet, from: 600, until: 1200))
+  expect game.outcome.moves.map(move => (move.to, move.arrival is :restarted))
     == List.filled(3, (pi, true)) + List.filled(3, (tablet, false))
-  expect outcome.presses.map(presses => presses.size) == [1, 0, 1, 1]
+  expect game.outcome.presses.map(presses => presses.size) == [1, 0, 1, 1]
 }
 
 test "the old host keeps its stages if the receiver dies during a move" {
-  outcome = outcome_of([slow_tablet(9, 500, 600), Trouble { fault: :crash(pi), from: 530 }])
-  expect outcome.moves == [] and outcome.is_flawless()
+  game = play_sample([slow_tablet(9, 500, 600), Trouble { fault: :crash(pi), from: 530 }])
+  expect game.outcome.moves == [] and game.is_flawless()
 }
 
 test "a press that an outage makes late is discarded" {
-  outcome = outcome_of(cut_off(sample_setup(), tv, from: 2100, until: 2300))
-  expect outcome.fates(jump) == [:discarded]
+  game = play_sample(cut_off(sample_setup(), tv, from: 2100, until: 2300))
+  expect game.fates("jump") == [:discarded]
 }
 
 test "a tap isn't missed when its message is overtaken by one that doesn't repeat it" {
@@ -178,9 +135,8 @@ test "a tap isn't missed when its message is overtaken by one that doesn't repea
   if edit setup.layout.links[tablet][tv] is some(link) { link.jitter_ms = 30 }
   setup.layout.devices[pi].recognition_ms = none
   setup.layout.devices[tv].mapping_ms = none
-  outcome =
-    simulate_home(Home { setup, troubles: [] }, Trace.parse(play), Options { seed: each(1..20) })
-  expect outcome.lost == 0 and outcome.fates(jump) is [:released(_, :let_go)]
+  game = play_sample([], setup, seed: each(1..20))
+  expect game.outcome.lost == 0 and game.fates("jump") is [:released(_, :let_go)]
 }
 
 test "a backlog drains when samples leave a device and come back to it" {
@@ -210,18 +166,18 @@ test "a backlog drains when samples leave a device and come back to it" {
 
   home = Home { setup, troubles: [Trouble { fault: :slow(chair, 3), from: 0 }] }
   from = 6000 + each(0..20) * 10
-  signals = Trace.parse("ms,breath,turn,nod\n{from},80,0,0\n{from + 100},0,0,0\n")
-  outcome = simulate_home(home, signals, Options {})
-  expect outcome.moves.map(move => (move.stage, move.to, move.after.delay_ms))
+  trace = "{from},80,0,0\n{from + 100},0,0,0\n"
+  game = play(home, trace)
+  expect game.outcome.moves.map(move => (move.stage, move.to, move.after.delay_ms))
     == [(:recognition, tablet, 23)]
 
   // A sample may also have to wait for one mapping job.
-  expect outcome.presses[jump] is [press] and 23 <= press.arrived_at - press.intended_at <= 23 + 9
+  expect game.presses("jump") is [press] and 23 <= press.arrived_at - press.intended_at <= 23 + 9
 }
 
 test "two brief stalls don't add up to a move" {
-  outcome = outcome_of([slow_tablet(9, 500, 530), slow_tablet(9, 900, 930)])
-  expect outcome.moves == [] and outcome.is_flawless()
+  game = play_sample([slow_tablet(9, 500, 530), slow_tablet(9, 900, 930)])
+  expect game.outcome.moves == [] and game.is_flawless()
 }
 
 test "a stage keeps its state through an outage that's shorter than resend_ms, but no longer" {
@@ -232,16 +188,16 @@ test "a stage keeps its state through an outage that's shorter than resend_ms, b
   troubles: List<Trouble> = [
     Trouble { fault: :loss(chair, tablet, 100), from: 600, until: 600 + length },
   ]
-  outcome = simulate_home(Home { setup, troubles }, Trace.parse(play), Options { policy: :pinned })
-  expect outcome.is_flawless() == (length < setup.timing.resend_ms)
+  game = play_sample(troubles, setup, policy: :pinned)
+  expect game.is_flawless() == (length < setup.timing.resend_ms)
 }
 
 test "a copy that a host offered before it died isn't reported as carried" {
   var setup = sample_setup()
   setup.timing.settle_ms = 300
   troubles = [slow_tablet(9, 500), Trouble { fault: :crash(tablet), from: 550 }]
-  outcome = simulate_home(Home { setup, troubles }, Trace.parse(play), Options {})
-  expect outcome.moves.map(move => (move.to, move.arrival)) == List.filled(3, (pi, :restarted))
+  game = play_sample(troubles, setup)
+  expect game.outcome.moves.map(move => (move.to, move.arrival)) == List.filled(3, (pi, :restarted))
 }
 
 test "nor is it when the receiver only hears of it long afterward" {
@@ -252,8 +208,8 @@ test "nor is it when the receiver only hears of it long afterward" {
     Trouble { fault: :crash(tablet), from: 530 },
     Trouble { fault: :crash(pi), from: 530, until: 2000 },
   ]
-  outcome = simulate_home(Home { setup, troubles }, Trace.parse(play), Options {})
-  expect outcome.moves.filter(move => move.to == pi).map(move => move.arrival)
+  game = play_sample(troubles, setup)
+  expect game.outcome.moves.filter(move => move.to == pi).map(move => move.arrival)
     == List.filled(3, :restarted)
 }
 
@@ -267,19 +223,19 @@ test "where troubles overlap, the worst applies" {
 }
 
 test "a device that restarts doesn't draw the stages onto a link that's still cut" {
-  outcome = outcome_of([
+  game = play_sample([
     Trouble { fault: :loss(each(chair, tv), tablet, 100), from: 0 },
     Trouble { fault: :crash(tablet), from: 0, until: 1000 },
   ])
-  expect outcome.moves.map(move => move.to) == [pi; 3]
+  expect game.outcome.moves.map(move => move.to) == [pi; 3]
 }
 
 test "a move that nobody heard of doesn't displace the running stages later" {
   // The pi takes the stages at 80, just as it's cut off, and the tablet carries on.
   cuts = cut_off(sample_setup(), pi, from: 80, until: 900)
-  outcome = outcome_of([slow_tablet(9, 0, 100)] + cuts)
-  expect outcome.moves.map(move => (move.at, move.to)) == List.filled(3, (80, pi))
-  expect outcome.is_flawless()
+  game = play_sample([slow_tablet(9, 0, 100)] + cuts)
+  expect game.outcome.moves.map(move => (move.at, move.to)) == List.filled(3, (80, pi))
+  expect game.is_flawless()
 }
 
 test "nor does a move that a restart has made the others forget" {
@@ -288,9 +244,9 @@ test "nor does a move that a restart has made the others forget" {
   restarts =
     [chair, tablet, tv].map(device => Trouble { fault: :crash(device), from: 200, until: 300 })
   home = Home { setup: sample_setup(), troubles: [slow_tablet(9, 0, 200)] + cuts + restarts }
-  signals = Trace.parse("ms,breath,turn,nod\n1000,0,-80,0\n2500,0,0,0\n")
-  outcome = simulate_home(home, signals, Options {})
-  expect outcome.fates(aim) == [:released(2540, :let_go)]
+  trace = "1000,0,-80,0\n2500,0,0,0\n"
+  game = play(home, trace)
+  expect game.fates("aim") == [:released(2540, :let_go)]
 }
 
 test "the stages leave a device that's too far away, even if that takes two receivers" {
@@ -314,8 +270,8 @@ test "the stages leave a device that's too far away, even if that takes two rece
       "troubles": [\{"from_ms": 500, "until_ms": 1500, "fault": \{"type": "crash", "device": "pi"}}]
     }
     """)
-  signals = Trace.parse("ms,breath,turn,nod\n3000,80,0,0\n3100,0,0,0\n")
-  expect simulate_home(home, signals, Options {}).presses[jump]
+  trace = "3000,80,0,0\n3100,0,0,0\n"
+  expect play(home, trace).presses("jump")
     == [Press { intended_at: 3130, arrived_at: 3139, fate: :released(3179, :let_go) }]
 }
 
@@ -333,25 +289,25 @@ test "a voluntary move doesn't count the time that a different one was called fo
     Trouble { fault: :slow(pi, 30), from: 0, until: 1180 },
     Trouble { fault: :slow(pi, 30), from: 1300 },
   ]
-  outcome = simulate_home(Home { setup, troubles }, Trace.parse(play), Options {})
-  expect outcome.moves.map(move => move.to) == [chair; 3]
+  game = play_sample(troubles, setup)
+  expect game.outcome.moves.map(move => move.to) == [chair; 3]
 }
 
 test "the last gesture of a trace is sent again if its message is lost" {
   troubles: List<Trouble> = [Trouble { fault: :loss(tablet, tv, 100), from: 1400, until: 1480 }]
   var setup = sample_setup()
   setup.profile.head.long_ms = 400
-  signals = Trace.parse("ms,breath,turn,nod\n1000,0,-80,0\n")
-  expect simulate_home(Home { setup, troubles }, signals, Options {}).presses[aim] is [press]
+  trace = "1000,0,-80,0\n"
+  expect play(Home { setup, troubles }, trace).presses("aim") is [press]
     and (press.intended_at, press.arrived_at) == (1400, 1490)
 }
 
 test "the last gesture is waited for, however long the links take" {
   var setup = sample_setup()
   change_links(edit setup, link => Link { ..link, delay_ms: 1000 })
-  signals = Trace.parse("ms,breath,turn,nod\n0,80,0,0\n100,0,0,0\n")
-  outcome = simulate_home(Home { setup, troubles: [] }, signals, Options { policy: :pinned })
-  expect outcome.presses[jump] == [Press { intended_at: 330, arrived_at: 2334, fate: :discarded }]
+  trace = "0,80,0,0\n100,0,0,0\n"
+  game = play(Home { setup, troubles: [] }, trace, policy: :pinned)
+  expect game.presses("jump") == [Press { intended_at: 330, arrived_at: 2334, fate: :discarded }]
 }
 
 test "a press can't overtake the work on it" {
@@ -359,9 +315,9 @@ test "a press can't overtake the work on it" {
   var setup = sample_setup()
   for device in [tablet, pi] { setup.layout.devices[device].mapping_ms = none }
   home = Home { setup, troubles: [Trouble { fault: :slow(tv, 200), from: 0 }] }
-  signals = Trace.parse("ms,breath,turn,nod\n1280,80,0,0\n1380,0,0,0\n")
-  outcome = simulate_home(home, signals, Options { policy: :pinned })
-  expect outcome.presses[jump].all(press => press.fate is :discarded)
+  trace = "1280,80,0,0\n1380,0,0,0\n"
+  game = play(home, trace, policy: :pinned)
+  expect game.presses("jump").all(press => press.fate is :discarded)
 }
 
 // If the pi takes over from the tablet, it has exactly sample_ms of work.
@@ -375,56 +331,56 @@ fn setup_with_full_pi() -> Setup {
 
 test "a backlog that leaves the presses in time costs no gesture" {
   home = Home { setup: setup_with_full_pi(), troubles: [slow_tablet(9, each(0..20) * 100)] }
-  outcome = simulate_home(home, Trace.parse(play), Options {})
-  expect outcome.moves.size == 3 and outcome.is_flawless()
+  game = play(home, sample_trace)
+  expect game.outcome.moves.size == 3 and game.is_flawless()
 }
 
 test "a device with no idle time doesn't stay behind for good, and my hold ends first" {
   // The pi takes over with a backlog of 200 ms.
   setup = setup_with_full_pi()
   troubles: List<Trouble> = [Trouble { fault: :loss(chair, tablet, 100), from: 600 }]
-  signals = Trace.parse("ms,breath,turn,nod\n300,0,-80,0\n2000,0,0,0\n3000,80,0,0\n3100,0,0,0\n")
-  outcome = simulate_home(Home { setup, troubles }, signals, Options {})
-  expect outcome.moves.map(move => move.to) == [pi; 3]
-  expect outcome.fates(aim) is [:released(at, :let_go)] and at > 2000
-  expect outcome.presses[jump]
+  trace = "300,0,-80,0\n2000,0,0,0\n3000,80,0,0\n3100,0,0,0\n"
+  game = play(Home { setup, troubles }, trace)
+  expect game.outcome.moves.map(move => move.to) == [pi; 3]
+  expect game.fates("aim") is [:released(at, :let_go)] and at > 2000
+  expect game.presses("jump")
     == [Press { intended_at: 3330, arrived_at: 3348, fate: :released(3388, :let_go) }]
 }
 
 test "the sensors are read for longer by exactly the longest hold_ms" {
   var setup = sample_setup()
-  signals = Trace.parse(play)
+  signals = Trace.parse("ms,breath,turn,nod\n{sample_trace}")
   plain = last_reading(setup, signals)
-  setup.profile.bindings[reload].hold_ms = 1234
-  setup.profile.bindings[aim].hold_ms = 77
+  setup.profile.bindings[position_of(setup, "reload")].hold_ms = 1234
+  setup.profile.bindings[position_of(setup, "aim")].hold_ms = 77
   expect last_reading(setup, signals) == plain + 1234
 }
 
 test "the last press has its time, even with the longest hold_ms" {
   var setup = sample_setup()
-  setup.profile.bindings[jump].hold_ms = 65_535
-  outcome = simulate_home(Home { setup, troubles: [] }, Trace.parse(play), Options {})
-  expect outcome.fates(jump) == [:released(2130 + 65_535, :let_go)] and outcome.is_flawless()
+  setup.profile.bindings[position_of(setup, "jump")].hold_ms = 65_535
+  game = play_sample([], setup)
+  expect game.fates("jump") == [:released(2130 + 65_535, :let_go)] and game.is_flawless()
 }
 
 test "a charge doesn't keep a backlog from being dropped, and lasts through that" {
   var setup = setup_with_full_pi()
-  setup.profile.bindings[jump].hold_ms = 5000
+  setup.profile.bindings[position_of(setup, "jump")].hold_ms = 5000
   troubles: List<Trouble> = [Trouble { fault: :loss(chair, tablet, 100), from: 600 }]
-  signals = Trace.parse("ms,breath,turn,nod\n100,80,0,0\n200,0,0,0\n3000,0,-80,0\n3500,0,0,0\n")
-  outcome = simulate_home(Home { setup, troubles }, signals, Options {})
-  expect outcome.fates(jump) == [:released(440 + 5000, :let_go)]
-  expect outcome.presses[aim]
+  trace = "100,80,0,0\n200,0,0,0\n3000,0,-80,0\n3500,0,0,0\n"
+  game = play(Home { setup, troubles }, trace)
+  expect game.fates("jump") == [:released(440 + 5000, :let_go)]
+  expect game.presses("aim")
     == [Press { intended_at: 3150, arrived_at: 3168, fate: :released(3548, :let_go) }]
 }
 
 test "but the silence ends that charge if smoothing takes longer to start again" {
   var setup = setup_with_full_pi()
   setup.profile.smoothing_ms = 300
-  setup.profile.bindings[jump].hold_ms = 5000
+  setup.profile.bindings[position_of(setup, "jump")].hold_ms = 5000
   troubles: List<Trouble> = [Trouble { fault: :loss(chair, tablet, 100), from: 1000 }]
-  signals = Trace.parse("ms,breath,turn,nod\n100,100,0,0\n300,0,0,0\n3000,0,-80,0\n3500,0,0,0\n")
-  outcome = simulate_home(Home { setup, troubles }, signals, Options {})
-  expect outcome.fates(jump) is [:released(at, :silence)] and at > 1000 + 2 * 250
-  expect outcome.fates(aim) is [:released(_, :let_go)]
+  trace = "100,100,0,0\n300,0,0,0\n3000,0,-80,0\n3500,0,0,0\n"
+  game = play(Home { setup, troubles }, trace)
+  expect game.fates("jump") is [:released(at, :silence)] and at > 1000 + 2 * 250
+  expect game.fates("aim") is [:released(_, :let_go)]
 }
