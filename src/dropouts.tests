@@ -40,7 +40,7 @@ test "with standby, a hold and a latch outlive their host" {
     """
 }
 
-test "so does a half-finished gesture" {
+test "with standby, a half-finished gesture outlives its host" {
   rows = "300,80,0,0\n420,0,0,0\n1700,-70,0,0\n4500,0,0,0\n"
   var home = home_with([standby])
   home.setup.profile.breath.long_ms = 2000
@@ -116,7 +116,7 @@ test "a stage whose copy is too far behind is restarted" {
     """
 }
 
-test "what I did during the outage counts, by its age" {
+test "with standby, what I did while my host was dead counts, by its age" {
   // The nod ends at 2,010, the sip at 2,040 and the puff at 2,130.
   rows = "1000,-70,0,0\n1880,-70,0,70\n1980,-70,0,0\n2030,80,0,0\n2100,0,0,0\n"
   text = play(home_with([standby]), rows).report()
@@ -151,14 +151,14 @@ fn expect_whole_holds(home: Home, seed: Int) {
   expect text.contains("2 intended, 2 delivered, 0 too late, 0 missed, 0 unintended")
 }
 
-test "in the example's home, a tablet that crashes at any moment costs no hold" {
+test "with standby, the example's tablet can crash at any moment, and costs no hold" {
   // That includes the moments at which the stages are leaving it, and coming back.
   stall = Trouble { fault: :slow(tablet, 12), from: 1600, until: 1900 }
   from = each(1500..2200)
   expect_whole_holds(lossless_example([stall, Trouble { fault: :crash(tablet), from }]), from)
 }
 
-test "nor does one that's cut off, whenever it comes back" {
+test "with standby, a tablet that's cut off costs no hold, whenever it comes back" {
   length = each(1..140) * 5
   from = 1500 + length % 19
   cuts = cut_off(example_with([]).setup, tablet, from, from + length)
@@ -277,7 +277,7 @@ test "a rescue prefers a slower device to one on probation" {
     """
 }
 
-test "but it uses one on probation if there's no other" {
+test "a rescue uses a device on probation if there's no other" {
   expect report_of_two_deaths(has_laptop: false) == """
     Stages
       ms  stage        from    to      estimate      state
@@ -413,7 +413,7 @@ test "a host that comes back just after a resume takes its stages back, with my 
     """
 }
 
-test "and they last if that host comes back before the news of the resume does" {
+test "my holds last if their old host comes back before the news of the resume does" {
   text = report_of_far_resume(each(2181..2200), setup_with_far_pi())
   expect text.lines().filter(line => line.contains("  delivered")) == [
     " 430  short up    run         7   4000  4000  delivered",
@@ -422,7 +422,7 @@ test "and they last if that host comes back before the news of the resume does" 
   ]
 }
 
-test "or just before the resume, when it's too late to stop that" {
+test "my holds last if their old host comes back just too late to stop the resume" {
   expect report_of_far_resume(each(2153..=2180), setup_with_far_pi())
     .contains("3 intended, 3 delivered, ")
 }
@@ -435,14 +435,14 @@ fn setup_with_remote_pi() -> Setup {
   setup
 }
 
-test "or if it was cut off for so long that its own stages have lost track" {
+test "my holds last if their old host was cut off for so long that its stages lost track" {
   setup = setup_with_remote_pi()
   cut: Fault = :loss(tablet, id_of(setup, "chair"), 100)
   text = report_of_far_resume(2460 + each(0..20) * 20, setup, cut)
   expect text.contains("3 intended, 3 delivered, ")
 }
 
-test "or if another device's silence would have it renew its claim to the stages" {
+test "my holds last if their old host comes back, and a quiet device has it renew its claim" {
   var setup = setup_with_remote_pi()
   like_pi = Device { ..setup.layout.devices[id_of(setup, "pi")], name: "unplugged" }
   unplugged = add_device(edit setup, like_pi)
@@ -453,7 +453,7 @@ test "or if another device's silence would have it renew its claim to the stages
   expect report_of_far_resume(2461, setup).contains("3 intended, 3 delivered, ")
 }
 
-test "or if only one of its stages has been resumed so far" {
+test "my holds last if their old host comes back when only one of its stages has been resumed" {
   // The chair resumes mapping at 2,160.
   var setup = setup_with_remote_pi()
   setup.layout.devices[id_of(setup, "pi")].mapping_ms = none

@@ -25,7 +25,7 @@ fn puffs(breath: Str, gap: u16 = 2) -> Text {
   seen
 }
 
-test "the three shapes" {
+test "short, double and long puffs are told apart" {
   expect puffs("###....") == ".....S."
   expect puffs("#..###.") == "...D==."
   expect puffs("######.") == "...L==."

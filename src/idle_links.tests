@@ -48,7 +48,7 @@ test "jitter on an unused device's link moves nothing" {
     """
 }
 
-test "nor does cutting its quick link" {
+test "cutting an unused device's quick link moves nothing" {
   home = home_with(far_from_pc(200), [Trouble { fault: :loss(tablet, pi, 100), from: 6000 }])
   expect play(home, "5000,-80,0,0\n9000,0,0,0\n").report() == """
     Stages
@@ -68,7 +68,7 @@ test "nor does cutting its quick link" {
     """
 }
 
-test "nor does losing most of that link's messages" {
+test "losing most messages on an unused device's quick link moves nothing" {
   loss = Trouble { fault: :loss(tablet, pi, 90), from: 1000 }
   home = home_with(far_from_pc(400), [loss], has_standby: true)
   expect play(home, "5000,-80,0,0\n9000,0,0,0\n10000,-80,0,0\n14000,0,0,0\n").report() == """

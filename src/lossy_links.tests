@@ -38,7 +38,7 @@ test "no restart makes the devices forget that a link is lossy" {
   expect outcome.moves.all(move => move.at <= 3000 and move.to == pi)
 }
 
-test "the move carries my hold and my half-finished gesture, and says why it was made" {
+test "a move off a lossy link carries my hold and my half-finished gesture, and says why" {
   rows = "1000,0,-80,0\n2000,-70,-80,0\n4000,0,0,0\n"
   text = play(example_with([tablet_loss(90, from: 2000)]), rows).report()
   expect text.contains(
@@ -71,7 +71,7 @@ test "a link that starts to lose three quarters of its messages is left, with my
     """
 }
 
-test "heartbeats that get through don't put off the rescue until my hold has ended" {
+test "heartbeats that get over a lossy link don't put off the rescue until my hold has ended" {
   home = example_with([tablet_loss(each(90, 97), from: 2000)])
   text = play(home, "1000,-70,0,0\n3000,0,0,0\n", seed: each(1..30)).report()
   expect text.contains("  delivered\n")

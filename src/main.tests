@@ -312,7 +312,8 @@ test "the stages start on a device that just keeps up, if the other route is too
   })
 }
 
-test "a rescue goes there too, and the report calls it overloaded" with scenarios {
+test "a rescue goes to a device that just keeps up, and the report calls it overloaded"
+    with scenarios {
   with_files(() => {
     write_full_pi(recognition_ms: 5, server_ms: 80, has_tablet: true)
     expect run_command("home trace").stdout == """
@@ -338,7 +339,8 @@ test "a rescue goes there too, and the report calls it overloaded" with scenario
   })
 }
 
-test "a route that's in time with idle devices still comes first" with scenarios {
+test "a route that's in time with idle devices comes before a device that just keeps up"
+    with scenarios {
   with_files(() => {
     write_full_pi(recognition_ms: 5, server_ms: 70)
     expect run_command("home trace").stdout == """
@@ -361,7 +363,7 @@ test "a route that's in time with idle devices still comes first" with scenarios
   })
 }
 
-test "a late route still comes before a device that can't keep up" with scenarios {
+test "a late route comes before a device that can't keep up" with scenarios {
   with_files(() => {
     write_full_pi(recognition_ms: 6, server_ms: 80)
     expect run_command("home trace").stdout == """

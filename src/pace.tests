@@ -17,7 +17,7 @@ test "a slowdown that worsens and eases by steps is only one" {
   expect pace_after([(0, 2), (1, 3), (2, 9), (3, 3), (4, 2), (5, 1)]).past_slowdown(5) == 1
 }
 
-test "the worst of the last 5 s counts" {
+test "the worst slowdown of the last 5 s counts" {
   twice: List<(Time, Slowdown)> = [(0, 2), (1, 1), (2, 2), (3, 1)]
   pace = pace_after(twice + [(4, 3), (5, 1), (6, 9), (100, 1), (101, 5), (200, 1)])
   expect [200, 5099, 5100, 5199, 5200].map(now => pace.past_slowdown(now)) == [9, 9, 5, 5, 1]

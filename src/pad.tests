@@ -121,7 +121,7 @@ test "a new press ends a charge at once, and gets its own" {
   expect pad.fates() == [:released(305, :pressed_again), :released(805, :let_go)]
 }
 
-test "so does one that's too late, but it gets none" {
+test "a press that's too late ends a charge at once, and gets none of its own" {
   var pad = Pad.new(limits, [500], 0)
   pad.play(0, 10, [0])
   pad.receive(50, [50], 151)

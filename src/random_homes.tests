@@ -132,7 +132,7 @@ test "no press is doubled, invented, late or stuck" {
   expect_no_wrong_press(random_game(each(0..500), is_odd: each(false, true)))
 }
 
-test "nor is one in a home that guards against dropouts" {
+test "with standby or probation, no press is doubled, invented, late or stuck" {
   expect_no_wrong_press(random_game(each(0..300), is_odd: each(false, true), is_guarded: true))
 }
 
@@ -274,7 +274,7 @@ test "however the stages move, every gesture counts and every hold lasts" {
   expect_whole_presses(game)
 }
 
-test "those moves often come in the middle of a gesture or a hold" {
+test "a restless home's moves often come in the middle of a gesture or a hold" {
   var gestures = 0, holds = 0
   for seed in 0..40 {
     for move in restless_game(seed, loss: 20).outcome.moves {
@@ -384,7 +384,7 @@ test "when troubles end, controls that were working go on working" {
   }
 }
 
-test "nor does it matter if a device was cut off in the middle of taking a stage" {
+test "my controls go on working when a device that was cut off while taking a stage is back" {
   seed = each(0..100)
   var rng = random.new(seed)
   loop {
@@ -533,7 +533,7 @@ test "with standby, any host can die, and every gesture counts and every hold la
   expect_whole_presses(game)
 }
 
-test "or it can be cut off, and come back" {
+test "with standby, any host can be cut off and come back, at no cost in gestures or holds" {
   seed = each(0..150)
   expect_whole_presses(game_without_a_host(seed, (setup, host, from) => Home {
     setup,
@@ -541,7 +541,7 @@ test "or it can be cut off, and come back" {
   }))
 }
 
-test "or a second host can die, once the stages have caught up" {
+test "with standby, a second death costs no gesture or hold, once the stages have caught up" {
   var deaths = 0
   for seed in 0..250 {
     rehearsal = game_without_a_host(seed, with_crash)
@@ -619,7 +619,7 @@ test "hold_ms makes presses longer, and changes nothing else" {
   expect_only_longer_presses(plain, charged)
 }
 
-test "nor where some device is left with no idle time, and has to drop a backlog" {
+test "hold_ms only makes presses longer where a device with no idle time drops a backlog" {
   seed = each(0..150)
   var rng = random.new(seed)
   home = home_with_no_idle_time(edit rng, has_standby: seed % 2 == 0)
@@ -672,7 +672,7 @@ test "a device that keeps slowing down doesn't keep my controls from coming back
   }
 }
 
-test "nor does its past slowness stop a rescue that needs it" {
+test "a device's past slowness doesn't stop a rescue that needs it" {
   seed = each(0..150)
   var rng = random.new(seed)
   loop {

@@ -67,7 +67,7 @@ test "nothing is lost or doubled, whenever the stages move out and back" {
   expect game.outcome.moves.size == 6 and game.is_flawless()
 }
 
-test "nor when a fifth of all messages are lost too" {
+test "nothing is lost or doubled in moves out and back, with a fifth of all messages lost" {
   from = each(0..110) * 20
   game = play_sample(
     [slow_tablet(9, from, from + 300)] + loss_everywhere(sample_setup(), 20),
@@ -200,7 +200,7 @@ test "a copy that a host offered before it died isn't reported as carried" {
   expect game.outcome.moves.map(move => (move.to, move.arrival)) == List.filled(3, (pi, :restarted))
 }
 
-test "nor is it when the receiver only hears of it long afterward" {
+test "a dead host's offer isn't reported as carried by a receiver that hears of it long after" {
   var setup = sample_setup()
   setup.layout.devices[tv].mapping_ms = none
   troubles = [
@@ -238,7 +238,7 @@ test "a move that nobody heard of doesn't displace the running stages later" {
   expect game.is_flawless()
 }
 
-test "nor does a move that a restart has made the others forget" {
+test "a move that a restart has made the others forget doesn't displace the running stages" {
   // The pi has the stages when it's cut off, and then all the others restart.
   cuts = cut_off(sample_setup(), pi, from: 200, until: 1800)
   restarts =
@@ -374,7 +374,7 @@ test "a charge doesn't keep a backlog from being dropped, and lasts through that
     == [Press { intended_at: 3150, arrived_at: 3168, fate: :released(3548, :let_go) }]
 }
 
-test "but the silence ends that charge if smoothing takes longer to start again" {
+test "the silence ends a charge if smoothing is too slow to start again after a dropped backlog" {
   var setup = setup_with_full_pi()
   setup.profile.smoothing_ms = 300
   setup.profile.bindings[position_of(setup, "jump")].hold_ms = 5000

@@ -46,13 +46,13 @@ test "pinned stages ride out a tablet that's slow for 60 ms in every 140" {
     """
 }
 
-test "stages that can move don't chase that tablet" {
+test "the stages don't chase a tablet that's slow for 60 ms in every 140" {
   game = play(example_with(stutters()), puffs(10), seed: each(1..4))
   expect game.outcome.moves.count(move => 4000 <= move.at <= 14_920) == 0
   expect game.report().contains(all_ten)
 }
 
-test "they come back 5 s after the last of three slowdowns, but at once after one or two" {
+test "the stages come back 5 s after the last of three slowdowns, but at once after one or two" {
   (count, wait_ms) = each((1, 0), (2, 0), (3, 5000), (100, 5000))
   troubles = stutters()[..count]
   end = troubles[count - 1].from + 60
@@ -62,7 +62,7 @@ test "they come back 5 s after the last of three slowdowns, but at once after on
     and 0 < move.at - end - wait_ms < 100
 }
 
-test "my hold lasts through those slowdowns" {
+test "my hold lasts while the tablet is slow for 60 ms in every 140" {
   text = play(example_with(stutters()), "300,-80,0,0\n22000,0,0,0\n", seed: each(1..20)).report()
   expect text.contains("1 intended, 1 delivered, 0 too late")
 }
@@ -194,7 +194,7 @@ test "pinned stages fall behind on a tablet that's slow for 30 ms in every 50" {
     """
 }
 
-test "stages that can move leave that tablet, however its bursts fall between heartbeats" {
+test "the stages leave a tablet that keeps slowing down, however that falls between heartbeats" {
   (lasts_ms, every_ms) = each((30, 50), (15, 20), (17, 33), (40, 80))
   from = each(1000..1020)
   count = 14_000 / every_ms
@@ -275,7 +275,7 @@ test "a backlog that makes half my presses late is dropped, and the report lists
     """
 }
 
-test "others drop it, whenever the slowdown ends" {
+test "a device with no idle time drops the backlog from a slowdown, whenever that ends" {
   until_ms = each(1001..=2000)
   expect play(full_chair(until_ms), puffs(10)).report().contains(all_ten)
 }
@@ -314,7 +314,7 @@ test "frames that only jitter or loss makes late restart no stage" {
   expect play(home, puffs(10)).report() == play(home, puffs(10), policy: :pinned).report()
 }
 
-test "a second such backlog is dropped as soon if a slowdown left it, and otherwise after 10 s" {
+test "a second backlog is dropped as soon as the first if a slowdown left it, or else after 10 s" {
   var home = full_chair(1260)
   host = id_of(home.setup, "chair")
   headset = add_device(edit home.setup, Device {
