@@ -47,6 +47,14 @@ pub fn example_with(troubles: [Trouble]) -> Home {
   Home { ..Home.parse(example.utf8_lossy()), troubles }
 }
 
+// With standby.
+pub fn lossless_example(troubles: [Trouble]) -> Home {
+  var home = example_with(troubles)
+  home.setup.has_standby = true
+  change_links(edit home.setup, link => Link { ..link, loss_percent: 0 })
+  home
+}
+
 // The constants below are groups of fields for this.
 pub fn home_file(fields: [Str]) -> Text { "\{{fields.join(",")}}" }
 

@@ -83,3 +83,11 @@ pub fn Game.is_flawless(self) -> Bool {
       and at >= until
   )
 }
+
+// "run" is latched and "fire" is held from 1,410 on.
+pub const two_holds = "300,0,0,70\n400,0,0,0\n1000,-70,0,0\n"
+
+pub fn expect_whole_holds(home: Home, seed: Int) {
+  text = play(home, "{two_holds}2800,0,0,0\n", seed).report()
+  expect text.contains("2 intended, 2 delivered, 0 too late, 0 missed, 0 unintended")
+}

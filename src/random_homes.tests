@@ -8,20 +8,19 @@ import ./fixtures {
 import ./games { Game, expect_whole_presses, play }
 import ./home { Fault, Home, Setup, Timing, Trouble }
 import ./layout { Device, DeviceId, Layout, Link, Percent }
-import ./node { Move }
 import ./pad { Press }
 import ./planning { first_placement, plan }
 import ./profile { Profile }
 import ./signals { Time }
 import ./simulation { Outcome }
 
-const stormy_ms = 4000
+pub const stormy_ms = 4000
 
 fn random_cost(edit rng: random.Rng) -> u16? {
   if rng.chance(0.2) { none } else { u16(rng.between(0, 6)) }
 }
 
-fn random_setup(edit rng: random.Rng) -> Setup {
+pub fn random_setup(edit rng: random.Rng) -> Setup {
   loop {
     count = rng.between(1, 5)
     devices = List.filled_by(count, id => Device {
@@ -71,12 +70,12 @@ fn random_trouble(edit rng: random.Rng, layout: Layout) -> Trouble {
   Trouble { fault, from, until }
 }
 
-fn random_troubles(edit rng: random.Rng, setup: Setup, least: Size = 0) -> List<Trouble> {
+pub fn random_troubles(edit rng: random.Rng, setup: Setup, least: Size = 0) -> List<Trouble> {
   List.filled_by(rng.between(least, 8), _ => random_trouble(edit rng, setup.layout))
 }
 
 // The levels lie around the thresholds, where one changed sample could split or join gestures.
-fn random_trace(edit rng: random.Rng) -> Text {
+pub fn random_trace(edit rng: random.Rng) -> Text {
   var text = "", time = 0, levels = [0; 3]
   while time < stormy_ms {
     levels[rng.below(3)] = if rng.chance(0.5) { 0 } else { rng.between(-70, 70) }
@@ -89,7 +88,7 @@ fn random_trace(edit rng: random.Rng) -> Text {
 
 // Settings that nobody would choose, such as messages that repeat nothing, or a hair-trigger
 // suspicion. A home's file can't have all of these, but no press may go wrong even with them.
-fn with_odd_settings(edit rng: random.Rng, setup: Setup) -> Setup {
+pub fn with_odd_settings(edit rng: random.Rng, setup: Setup) -> Setup {
   profile = Profile {
     ..setup.profile,
     sample_ms: rng.between(3, 20),
@@ -151,7 +150,7 @@ fn expect_no_wrong_press(game: Game) {
 
 // Whether the devices could still keep up, with only the troubles that never end, and have
 // `idle_ms` to spare in each sample.
-fn can_keep_up(home: Home, idle_ms: Int = 1) -> Bool {
+pub fn can_keep_up(home: Home, idle_ms: Int = 1) -> Bool {
   layout = home.setup.layout
   faults = home.troubles.filter(trouble => trouble.until is none).map(trouble => trouble.fault)
   n = layout.devices.size
@@ -260,12 +259,12 @@ fn restless_home(edit rng: random.Rng, loss: Percent) -> Home {
   Home { setup, troubles }
 }
 
-const restless_end = stormy_ms + 1000
+pub const game_end = stormy_ms + 1000
 
 fn restless_game(seed: Int, loss: Percent) -> Game {
   var rng = random.new(seed)
   home = restless_home(edit rng, loss)
-  play(home, random_trace(edit rng) + "{restless_end},0,0,0\n", seed)
+  play(home, random_trace(edit rng) + "{game_end},0,0,0\n", seed)
 }
 
 test "however the stages move, every gesture counts and every hold lasts" {
@@ -473,96 +472,8 @@ test "with no way round, the stages go on using a lossy link" {
   expect_no_moves_while_lossy(game)
 }
 
-test "standby changes nothing until a host is taken for dead, nor when and where it's rescued" {
-  seed = each(0..150)
-  var rng = random.new(seed)
-  var setup = random_setup(edit rng)
-  if each(false, true) { setup = with_odd_settings(edit rng, setup) }
-  troubles = random_troubles(edit rng, setup)
-  trace = random_trace(edit rng)
-  plain = play(Home { setup, troubles }, trace, seed).outcome
-  setup.has_standby = true
-  guarded = play(Home { setup, troubles }, trace, seed).outcome
-  if plain.moves.find_where(move => move.arrival is :restarted) is some(i) {
-    expect guarded.moves[..i] == plain.moves[..i]
-    expect Move { ..guarded.moves[i], arrival: :restarted } == plain.moves[i]
-  } else if troubles.filter_map(trouble => doubtful_return(setup, trouble)).min() is some(at) {
-    expect outcome_before(guarded, at) == outcome_before(plain, at)
-  } else {
-    expect guarded == plain
-  }
-}
-
-// When a device comes back from being taken for dead, if a resume could have saved a hold
-// meanwhile.
-fn doubtful_return(setup: Setup, trouble: Trouble) -> Time? {
-  :crash(device) = trouble.fault else return none
-  until = try trouble.until
-  if device == setup.layout.sensors or device == setup.layout.console { return none }
-  if 0 < until - trouble.from - setup.timing.suspect_ms < setup.timing.silence_ms {
-    until
-  } else {
-    none
-  }
-}
-
-fn outcome_before(outcome: Outcome, time: Time) -> (List<Move>, List<List<Press>>) {
-  ended = outcome.presses.map(
-    presses => presses.filter(press => press.fate is :released(at, _) and at < time)
-  )
-  (outcome.moves.filter(move => move.at < time), ended)
-}
-
-// Plays while one of the first hosts is lost, as `lose` says, in a home that can do without it. The
-// pad waits long enough for any rescue, so that every gesture has to count.
-fn game_without_a_host(seed: Int, lose: fn(Setup, DeviceId, Time) -> Home) -> Game {
-  var rng = random.new(seed)
-  (plain, host) = setup_with_needless_host(edit rng)
-  timing = Timing { ..plain.timing, late_ms: 600, silence_ms: 600 }
-  home = lose(Setup { ..plain, timing, has_standby: true }, host, rng.between(100, 1000))
-  play(home, random_trace(edit rng) + "{restless_end},0,0,0\n", seed)
-}
-
-fn with_crash(setup: Setup, host: DeviceId, from: Time) -> Home {
+pub fn with_crash(setup: Setup, host: DeviceId, from: Time) -> Home {
   Home { setup, troubles: [Trouble { fault: :crash(host), from }] }
-}
-
-test "with standby, any host can die, and every gesture counts and every hold lasts" {
-  game = game_without_a_host(each(0..150), with_crash)
-  expect game.outcome.moves.any(move => move.arrival is :resumed(_))
-  expect_whole_presses(game)
-}
-
-test "with standby, any host can be cut off and come back, at no cost in gestures or holds" {
-  seed = each(0..150)
-  expect_whole_presses(game_without_a_host(seed, (setup, host, from) => Home {
-    setup,
-    troubles: cut_off(setup, host, from, from + 100 + 4 * seed),
-  }))
-}
-
-test "with standby, a second death costs no gesture or hold, once the stages have caught up" {
-  var deaths = 0
-  for seed in 0..250 {
-    rehearsal = game_without_a_host(seed, with_crash)
-    second = Trouble { fault: :crash(rehearsal.placement_at(3800)[seed % 3]), from: 3800 + seed }
-    home = Home { ..rehearsal.home, troubles: rehearsal.home.troubles + [second] }
-    if not can_keep_up(home) { continue }
-    expect_whole_presses(game_without_a_host(seed, (_, _, _) => home))
-    deaths += 1
-  }
-
-  expect deaths >= 20
-}
-
-test "stages that resume lose nothing, however nearly their copies were too old" {
-  seed = each(0..200)
-  game = game_without_a_host(seed, (setup, host, from) => {
-    timing = Timing { ..setup.timing, resend_ms: 180 + seed % 60 }
-    with_crash(Setup { ..setup, timing }, host, from)
-  })
-
-  if game.outcome.moves.all(move => move.arrival is not :restarted) { expect_whole_presses(game) }
 }
 
 // The same run without and with `hold_ms`. The first has a longer trace, so that the sensors are
@@ -576,8 +487,8 @@ fn plain_and_charged(edit rng: random.Rng, home: Home, seed: Int) -> (Game, Game
   extra_ms = 3000.round_up(home.setup.profile.sample_ms)
   charged.setup.profile.bindings[rng.below(4)].hold_ms = extra_ms
   trace = random_trace(edit rng)
-  plain = play(home, trace + "{restless_end + extra_ms},0,0,0\n", seed)
-  (plain, play(charged, trace + "{restless_end},0,0,0\n", seed))
+  plain = play(home, trace + "{game_end + extra_ms},0,0,0\n", seed)
+  (plain, play(charged, trace + "{game_end},0,0,0\n", seed))
 }
 
 fn expect_only_longer_presses(plain: Game, charged: Game) {
@@ -704,7 +615,7 @@ test "a device's past slowness doesn't stop a rescue that needs it" {
 }
 
 // Also returns one of the first hosts, which the others could do without.
-fn setup_with_needless_host(edit rng: random.Rng) -> (Setup, DeviceId) {
+pub fn setup_with_needless_host(edit rng: random.Rng) -> (Setup, DeviceId) {
   loop {
     setup = random_setup(edit rng)
     host = random_host(edit rng, setup)
@@ -729,41 +640,9 @@ test "no delay, jitter or loss on links that carry no frames moves a stage, or c
     troubles.push(Trouble { fault, from, until: from + rng.between(1, stormy_ms) })
   }
 
-  game = play(Home { setup, troubles }, random_trace(edit rng) + "{restless_end},0,0,0\n", seed)
+  game = play(Home { setup, troubles }, random_trace(edit rng) + "{game_end},0,0,0\n", seed)
   expect game.outcome.moves == []
   expect_whole_presses(game)
-}
-
-test "with standby, a dead host that comes back costs no hold that a resume has saved" {
-  set_time_limit(120s)
-  seed = each(0..150)
-  var rng = random.new(seed)
-  trace = "0,0,-80,80\n100,0,-80,0\n{restless_end},0,0,0\n"
-  loop {
-    (quick, host) = setup_with_needless_host(edit rng)
-    var setup = Setup { ..quick, has_standby: true }
-    (longest_ms, patience_ms) = [(30, 250), (100, 600), (300, 1500)][seed % 3]
-    setup.timing.late_ms = patience_ms
-    setup.timing.silence_ms = patience_ms
-    for (one, other) in all_links(setup) {
-      if rng.chance(0.5) {
-        set_link(edit setup, one, other, Link { delay_ms: rng.between(1, longest_ms) })
-      }
-    }
-
-    from = rng.between(1500, 1520)
-    var home = with_crash(setup, host, from)
-    if seed >= 100 { home.troubles = cut_off(setup, host, from, none) }
-    rehearsal = play(home, trace, seed)
-    resume = rehearsal.outcome.moves.first_where(move => move.arrival is :resumed(_)) else continue
-    if not rehearsal.rows.all(row => rehearsal.is_whole(row)) { continue }
-    for after_ms in [1, rng.below(longest_ms), rng.below(3 * longest_ms)] {
-      for edit trouble in home.troubles { trouble.until = resume.at + after_ms }
-      expect_whole_presses(play(home, trace, seed))
-    }
-
-    return
-  }
 }
 
 // Some host has exactly `sample_ms` of work, and a brief trouble leaves a backlog of about
