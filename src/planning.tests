@@ -1,6 +1,8 @@
+import random
 import ./estimates { Status }
 import ./fixtures { chair, pi, sample_setup, tablet, tv }
 import ./home { Slowdown }
+import ./random_homes { random_setup }
 import ./reception { Quality }
 
 // A slowdown of none is a dead device.
@@ -32,6 +34,30 @@ test "nothing moves for a tie" {
 
 test "stages move together where one couldn't move alone" {
   expect planned([1, 1, 1, 1], [pi; 3]) == [tablet; 3]
+}
+
+test "a voluntary plan is the quickest that one receiver can bring about" {
+  var rng = random.new(each(0..200))
+  setup = random_setup(edit rng)
+  view = View.all_well(setup)
+  n = setup.layout.devices.size
+  var delays = Map<Placement, Int>()
+  for choice in 0..n * n * n {
+    placement: Placement = [choice % n, choice / n % n, choice / n / n]
+    if view.estimate(setup, placement) is some(estimate) and estimate.overload_ms == 0 {
+      delays[placement] = estimate.delay_ms
+    }
+  }
+
+  for current, delay_ms in delays {
+    var least_ms = delay_ms
+    for other, other_ms in delays {
+      receivers = [0, 1, 2].filter(i => other[i] != current[i]).map(i => other[i])
+      if Set.of(receivers).size == 1 { least_ms = min(least_ms, other_ms) }
+    }
+
+    expect (plan(setup, view, current)?.after.delay_ms else delay_ms) == least_ms
+  }
 }
 
 test "an overloaded device sheds as few stages as it can" {

@@ -1,10 +1,8 @@
 // Whole runs of random play, in random homes with random troubles, checked against what a gamer
 // relies on.
 import random
-import ./estimates { Placement, Status, View }
-import ./fixtures {
-  Ends, all_links, bursts, change_links, cut_off, loss_everywhere, sample_setup, set_link,
-}
+import ./estimates { Placement, View }
+import ./fixtures { Ends, all_links, bursts, loss_everywhere, sample_setup, set_link }
 import ./games { Game, expect_whole_presses, play }
 import ./home { Fault, Home, Setup, Timing, Trouble }
 import ./layout { Device, DeviceId, Layout, Link, Percent }
@@ -46,12 +44,14 @@ pub fn random_setup(edit rng: random.Rng) -> Setup {
   }
 }
 
-fn first_hosts(setup: Setup) -> Placement {
+pub fn first_hosts(setup: Setup) -> Placement {
   first_placement(setup) else panic("a random setup has a placement")
 }
 
 // One of the devices that the stages start on.
-fn random_host(edit rng: random.Rng, setup: Setup) -> DeviceId { first_hosts(setup)[rng.below(3)] }
+pub fn random_host(edit rng: random.Rng, setup: Setup) -> DeviceId {
+  first_hosts(setup)[rng.below(3)]
+}
 
 // A link is either cut for good, or loses messages for a while.
 fn random_trouble(edit rng: random.Rng, layout: Layout) -> Trouble {
@@ -109,7 +109,7 @@ pub fn with_odd_settings(edit rng: random.Rng, setup: Setup) -> Setup {
   Setup { ..setup, profile, timing }
 }
 
-fn random_game(
+pub fn random_game(
   seed: Int,
   is_odd: Bool = false,
   ending: Str = "",
@@ -125,27 +125,6 @@ fn random_game(
 
   troubles = random_troubles(edit rng, setup)
   play(Home { setup, troubles }, random_trace(edit rng) + ending, seed)
-}
-
-test "no press is doubled, invented, late or stuck" {
-  expect_no_wrong_press(random_game(each(0..500), is_odd: each(false, true)))
-}
-
-test "with standby or probation, no press is doubled, invented, late or stuck" {
-  expect_no_wrong_press(random_game(each(0..300), is_odd: each(false, true), is_guarded: true))
-}
-
-fn expect_no_wrong_press(game: Game) {
-  Timing { late_ms, silence_ms, shortest_ms, .. } = game.home.setup.timing
-  overhang_ms = max(silence_ms, late_ms) + max(silence_ms, Int(shortest_ms))
-  for row in game.rows {
-    expect row.verdict is not :unintended(_)
-    if row.verdict is :delivered(intent, press) {
-      expect press.arrived_at - intent.at <= late_ms
-      :released(at, _) = press.fate else panic("every press is released in the end")
-      if intent.until is some(end) { expect at <= end + overhang_ms }
-    }
-  }
 }
 
 // Whether the devices could still keep up, with only the troubles that never end, and have
@@ -184,30 +163,18 @@ pub fn can_keep_up(home: Home, idle_ms: Int = 1) -> Bool {
 // There are several puffs, since one could get through by luck while the delay rose and fell.
 const last_puffs: List<Time> = [10_000, 10_450, 10_920, 11_410]
 
-fn calm_ending() -> Text {
+pub fn calm_ending() -> Text {
   last_puffs.map(at => "{at},80,0,0\n{at + 100},0,0,0\n").join("")
 }
 
-fn expect_last_puffs(game: Game) {
+pub fn expect_last_puffs(game: Game) {
   puffs = game.rows.last_items(last_puffs.size)
   expect puffs.map(row => row.at) == last_puffs.map(at => at + 330)
   expect puffs.all(row => row.verdict is :delivered(_, _))
 }
 
-test "once things settle the stages stay put, and the controls work if they can" {
-  game = random_game(each(0..500), ending: calm_ending())
-  expect game.outcome.moves.all(move => move.at < stormy_ms + 1000)
-  if can_keep_up(game.home) { expect_last_puffs(game) }
-}
-
-test "neither probation nor standby keeps my controls from coming back" {
-  game = random_game(each(0..300), ending: calm_ending(), is_guarded: true)
-  expect game.outcome.moves.all(move => move.at < stormy_ms + 1000)
-  if can_keep_up(game.home) { expect_last_puffs(game) }
-}
-
 // Once its troubles are over, this can only keep up by leaving some device with no idle time.
-fn home_with_no_idle_time(edit rng: random.Rng, has_standby: Bool) -> Home {
+pub fn home_with_no_idle_time(edit rng: random.Rng, has_standby: Bool) -> Home {
   loop {
     setup = Setup { ..random_setup(edit rng), has_standby }
     home = Home { setup, troubles: random_troubles(edit rng, setup, least: 1) }
@@ -215,18 +182,8 @@ fn home_with_no_idle_time(edit rng: random.Rng, has_standby: Bool) -> Home {
   }
 }
 
-test "the controls come back even if that leaves some device with no idle time" {
-  seed = each(0..150)
-  var rng = random.new(seed)
-  home = home_with_no_idle_time(edit rng, has_standby: each(false, true))
-
-  // A backlog isn't dropped while a button is down, so this nod ends the latch.
-  release = "5000,0,0,-80\n5100,0,0,0\n"
-  expect_last_puffs(play(home, random_trace(edit rng) + release + calm_ending(), seed))
-}
-
 // Nothing dies in this home, but one device after another slows down, so the stages keep moving.
-fn restless_home(edit rng: random.Rng, loss: Percent) -> Home {
+pub fn restless_home(edit rng: random.Rng, loss: Percent) -> Home {
   var setup = random_setup(edit rng)
   while setup.layout.devices.size < 3 or not can_keep_up(Home { setup, troubles: [] }) {
     setup = random_setup(edit rng)
@@ -261,158 +218,10 @@ fn restless_home(edit rng: random.Rng, loss: Percent) -> Home {
 
 pub const game_end = stormy_ms + 1000
 
-fn restless_game(seed: Int, loss: Percent) -> Game {
-  var rng = random.new(seed)
-  home = restless_home(edit rng, loss)
-  play(home, random_trace(edit rng) + "{game_end},0,0,0\n", seed)
-}
-
-test "however the stages move, every gesture counts and every hold lasts" {
-  game = restless_game(each(0..250), loss: each(0, 20))
-  expect game.outcome.moves.all(move => move.arrival is :carried(_))
-  expect_whole_presses(game)
-}
-
-test "a restless home's moves often come in the middle of a gesture or a hold" {
-  var gestures = 0, holds = 0
-  for seed in 0..40 {
-    for move in restless_game(seed, loss: 20).outcome.moves {
-      if move.arrival is not :carried([_, ..]) { continue }
-      if move.stage is :recognition { gestures += 1 } else { holds += 1 }
-    }
-  }
-
-  expect gestures >= 40 and holds >= 20
-}
-
-// A move is only worth making if a lower estimate means a lower delay.
-test "with no jitter, a press really takes the delay that's estimated" {
-  seed = each(0..200)
-  var rng = random.new(seed)
-  var setup = random_setup(edit rng)
-  change_links(edit setup, link => Link { ..link, jitter_ms: 0 })
-  count = setup.layout.devices.size
-  var view = View.all_well(setup), troubles = List<Trouble>()
-  for device in 0..count {
-    slowdown = rng.between(1, 3)
-    troubles.push(Trouble { fault: :slow(device, slowdown), from: 0 })
-    view.statuses[device] = Frozen.of(Status { ..Status.well(count), slowdown })
-  }
-
-  game = play(Home { setup, troubles }, "6000,80,0,0\n6100,0,0,0\n", seed)
-  placement = game.placement_at(Int.max_value())
-  estimate = view.estimate(setup, placement) else panic("nothing is broken")
-  expect (estimate.overload_ms == 0) == can_keep_up(game.home)
-  if estimate.overload_ms > 0 { return }
-
-  // If a sample leaves a device and comes back, the two stages there may wait for each other.
-  is_round_trip = placement[0] == placement[2] and placement[0] != placement[1]
-  wait_ms = if is_round_trip { setup.profile.sample_ms - 1 } else { 0 }
-  expect game.rows is [row]
-    and row.verdict is :delivered(intent, press)
-    and 0 <= press.arrived_at - intent.at - estimate.delay_ms <= wait_ms
-}
-
-test "a voluntary plan is the quickest that one receiver can bring about" {
-  var rng = random.new(each(0..200))
-  setup = random_setup(edit rng)
-  view = View.all_well(setup)
-  n = setup.layout.devices.size
-  var delays = Map<Placement, Int>()
-  for choice in 0..n * n * n {
-    placement: Placement = [choice % n, choice / n % n, choice / n / n]
-    if view.estimate(setup, placement) is some(estimate) and estimate.overload_ms == 0 {
-      delays[placement] = estimate.delay_ms
-    }
-  }
-
-  for current, delay_ms in delays {
-    var least_ms = delay_ms
-    for other, other_ms in delays {
-      receivers = [0, 1, 2].filter(i => other[i] != current[i]).map(i => other[i])
-      if Set.of(receivers).size == 1 { least_ms = min(least_ms, other_ms) }
-    }
-
-    expect (plan(setup, view, current)?.after.delay_ms else delay_ms) == least_ms
-  }
-}
-
 // The head is turned from 7,000 to 9,500, with a nod every 100 ms.
-fn steady_trace() -> Text {
+pub fn steady_trace() -> Text {
   nods = List.filled_by(25, i => "{7000 + i * 100},0,-80,80\n{7050 + i * 100},0,-80,0\n")
   "{nods.join("")}9500,0,0,0\n"
-}
-
-// Plays through the end of troubles that the controls had survived. By then any backlog is gone.
-fn expect_harmless_recovery(setup: Setup, lasting: [Trouble], seed: Int) {
-  var rng = random.new(seed)
-  troubles = lasting.map(trouble => if trouble.until is none and rng.chance(0.6) {
-    Trouble { ..trouble, until: rng.between(7300, 7800) }
-  } else {
-    trouble
-  })
-
-  game = play(Home { setup, troubles }, steady_trace(), seed)
-  expect game.outcome.moves.all(move => move.at < 7000 or move.before is not none)
-  expect game.rows.size == 26
-  expect_whole_presses(game)
-}
-
-// Troubles that never end, and that center on one of the devices that the stages start on.
-fn troubles_of_a_host(edit rng: random.Rng, setup: Setup) -> List<Trouble> {
-  host = random_host(edit rng, setup)
-  var faults = List<Fault>()
-  if rng.chance(0.7) { faults.push(:crash(host)) }
-  if rng.chance(0.2) { faults.push(:slow(host, rng.between(2, 12))) }
-  for other in setup.layout.neighbors(host) {
-    if rng.chance(0.4) { faults.push(:loss(host, other, 100)) }
-  }
-
-  faults.map(fault => Trouble { fault, from: rng.below(1000) })
-}
-
-test "when troubles end, controls that were working go on working" {
-  seed = each(0..150)
-  var rng = random.new(seed)
-  loop {
-    setup = random_setup(edit rng)
-    troubles = troubles_of_a_host(edit rng, setup)
-    if troubles.size >= 2 and can_keep_up(Home { setup, troubles }) {
-      return expect_harmless_recovery(setup, troubles, seed)
-    }
-  }
-}
-
-test "my controls go on working when a device that was cut off while taking a stage is back" {
-  seed = each(0..100)
-  var rng = random.new(seed)
-  loop {
-    setup = random_setup(edit rng)
-    stall = Trouble { fault: :slow(random_host(edit rng, setup), 12), from: 0, until: 200 }
-    rehearsal = play(Home { setup, troubles: [stall] }, "", seed)
-    move = rehearsal.outcome.moves.first() else continue
-    from = max(move.at + rng.between(-40, 10), 0)
-    cuts = cut_off(setup, move.to, from, none)
-    if can_keep_up(Home { setup, troubles: cuts }) {
-      return expect_harmless_recovery(setup, [stall] + cuts, seed)
-    }
-  }
-}
-
-test "a last row that changes nothing doesn't change what reaches the pad" {
-  seed = each(0..60)
-  var rng = random.new(seed)
-  var setup = random_setup(edit rng)
-  setup.profile.breath.long_ms = setup.profile.breath.gap_ms
-  longest_ms = each(10, 400)
-  change_links(edit setup, _ => Link { delay_ms: rng.between(1, longest_ms), loss_percent: 50 })
-  trace = "1000,80,0,0\n1100,0,-80,0\n"
-  arrivals = [trace, trace + "5000,0,-80,0\n"].map(text => {
-    game = play(Home { setup, troubles: [] }, text, seed)
-    game.outcome.presses.map(presses => presses.map(press => (press.intended_at, press.arrived_at)))
-  })
-
-  expect arrivals[0] == arrivals[1]
 }
 
 const loss_from = 1000

@@ -1,9 +1,11 @@
+import random
+import ./estimates { Status, View }
 import ./fixtures {
-  chair, change_links, cut_off, loss_everywhere, pi, position_of, sample_setup, slow_tablet, tablet,
-  tv,
+  chair, change_links, loss_everywhere, pi, position_of, sample_setup, slow_tablet, tablet, tv,
 }
 import ./games { play, play_sample, sample_trace }
 import ./layout { Device }
+import ./random_homes { can_keep_up, random_setup }
 
 test "in a quiet home, each press takes the estimated 10 ms" {
   game = play_sample([])
@@ -16,33 +18,32 @@ test "in a quiet home, each press takes the estimated 10 ms" {
   ]
 }
 
-test "lost messages don't lose presses" {
-  game = play_sample(
-    [
-      Trouble { fault: :loss(chair, tablet, 30), from: 0 },
-      Trouble { fault: :loss(tv, tablet, 30), from: 0 },
-    ],
-    seed: each(1..20),
-  )
-  expect game.outcome.lost > 50 and game.is_flawless()
-}
+// A move is only worth making if a lower estimate means a lower delay.
+test "with no jitter, a press really takes the delay that's estimated" {
+  seed = each(0..200)
+  var rng = random.new(seed)
+  var setup = random_setup(edit rng)
+  change_links(edit setup, link => Link { ..link, jitter_ms: 0 })
+  count = setup.layout.devices.size
+  var view = View.all_well(setup), troubles = List<Trouble>()
+  for device in 0..count {
+    slowdown = rng.between(1, 3)
+    troubles.push(Trouble { fault: :slow(device, slowdown), from: 0 })
+    view.statuses[device] = Frozen.of(Status { ..Status.well(count), slowdown })
+  }
 
-test "when the sensors die, the buttons come up after exactly the set silence" {
-  game = play_sample([Trouble { fault: :crash(chair), from: 605 }])
-  expect game.fates(each("aim", "run")) == [:released(600 + 10 + 250, :silence)]
-  expect game.fates(each("jump", "reload")) == []
-}
+  game = play(Home { setup, troubles }, "6000,80,0,0\n6100,0,0,0\n", seed)
+  placement = game.placement_at(Int.max_value())
+  estimate = view.estimate(setup, placement) else panic("nothing is broken")
+  expect (estimate.overload_ms == 0) == can_keep_up(game.home)
+  if estimate.overload_ms > 0 { return }
 
-test "a console that restarts at once doesn't press again" {
-  game = play_sample([Trouble { fault: :crash(tv), from: 465, until: 470 }])
-  expect game.fates(each("aim", "run")) == [:released(465, :power_loss)]
-  expect game.presses("reload").size == 1
-}
-
-test "a button that's down when the trace ends comes up" {
-  trace = "0,0,-80,0\n"
-  game = play(Home { setup: sample_setup(), troubles: [] }, trace)
-  expect game.fates("aim") is [:released(_, :silence)]
+  // If a sample leaves a device and comes back, the two stages there may wait for each other.
+  is_round_trip = placement[0] == placement[2] and placement[0] != placement[1]
+  wait_ms = if is_round_trip { setup.profile.sample_ms - 1 } else { 0 }
+  expect game.rows is [row]
+    and row.verdict is :delivered(intent, press)
+    and 0 <= press.arrived_at - intent.at - estimate.delay_ms <= wait_ms
 }
 
 test "a home where no placement works is refused" {
@@ -51,92 +52,31 @@ test "a home where no placement works is refused" {
   expect play_sample([], setup) fails NoPlacement {}
 }
 
-test "held buttons and a half-finished gesture move off a struggling device" {
-  game = play_sample([slow_tablet(9, 860)])
-  expect game.outcome.moves.map(move => (move.stage, move.from, move.to, move.arrival)) == [
-    (:smoothing, tablet, pi, :carried([])),
-    (:recognition, tablet, pi, :carried(["a half-finished puff"])),
-    (:mapping, tablet, pi, :carried(["aim held", "run held"])),
-  ]
-  expect game.is_flawless()
+test "where troubles overlap, the worst applies" {
+  troubles = [slow_tablet(9, 0), slow_tablet(2, 0)]
+    + loss_everywhere(sample_setup(), 60)
+    + loss_everywhere(sample_setup(), 10)
+  home = Home { setup: sample_setup(), troubles: each(troubles, troubles.reversed()) }
+  conditions = Conditions.at(home, 0)
+  expect conditions.slowdowns == [1, 9, 1, 1] and conditions.links[pi][tv]?.loss_percent == 60
 }
 
-test "nothing is lost or doubled, whenever the stages move out and back" {
-  from = each(0..220) * 10
-  game = play_sample([slow_tablet(9, from, from + 300)])
-  expect game.outcome.moves.size == 6 and game.is_flawless()
-}
-
-test "nothing is lost or doubled in moves out and back, with a fifth of all messages lost" {
-  from = each(0..110) * 20
-  game = play_sample(
-    [slow_tablet(9, from, from + 300)] + loss_everywhere(sample_setup(), 20),
-    seed: from,
-  )
-  expect game.outcome.moves.size >= 6 and game.is_flawless()
-}
-
-test "a voluntary move waits until it would lower the estimate" {
-  // At half speed the tablet still beats the pi, by 14 ms to 15.
-  game = play_sample([slow_tablet(2, 0), slow_tablet(9, 500, 1000)])
-  expect game.outcome.moves.all(move => move.at > 500)
-  back = game.outcome.moves.filter(move => move.to == tablet)
-  expect back.size == 3 and back.all(move => move.at > 1000)
-  expect back.all(move => move.before?.delay_ms == 15 and move.after.delay_ms == 14)
-}
-
-test "a brief stall moves nothing" {
-  game = play_sample([slow_tablet(9, 500, 530)])
-  expect game.outcome.moves == [] and game.is_flawless()
-}
-
-test "stages move around a broken link with their state" {
-  game = play_sample([Trouble { fault: :loss(each(chair, tv), tablet, 100), from: 600 }])
-  expect game.outcome.moves.map(move => move.to) == [pi; 3] and game.is_flawless()
-}
-
-test "when a stage dies its buttons come up, and the next gesture works" {
-  game = play_sample([Trouble { fault: :crash(tablet), from: 600 }])
-  expect game.outcome.moves.map(move => (move.to, move.arrival)) == List.filled(3, (pi, :restarted))
-  expect game.fates(each("aim", "run")) is [:released(at, _)] and 600 < at <= 600 + 250
-  expect game.presses("jump")
-    == [Press { intended_at: 2120, arrived_at: 2135, fate: :released(2175, :let_go) }]
-}
-
-test "a gesture isn't pressed twice, whenever its device dies or restarts" {
-  from = each(0..110) * 20 + 5
-  game = play_sample([Trouble { fault: :crash(tablet), from, until: from + each(5, 150, 9000) }])
-  for (button, at) in [("jump", 2120), ("reload", 1010), ("aim", 450), ("run", 130)] {
-    expect game.presses(button).size <= 1
-    expect game.presses(button).all(press => press.intended_at == at)
-  }
-}
-
-test "a device that was cut off, and kept running its stages, gives them up and gets them back" {
-  game = play_sample(cut_off(sample_setup(), tablet, from: 600, until: 1200))
-  expect game.outcome.moves.map(move => (move.to, move.arrival is :restarted))
-    == List.filled(3, (pi, true)) + List.filled(3, (tablet, false))
-  expect game.outcome.presses.map(presses => presses.size) == [1, 0, 1, 1]
-}
-
-test "the old host keeps its stages if the receiver dies during a move" {
-  game = play_sample([slow_tablet(9, 500, 600), Trouble { fault: :crash(pi), from: 530 }])
-  expect game.outcome.moves == [] and game.is_flawless()
-}
-
-test "a press that an outage makes late is discarded" {
-  game = play_sample(cut_off(sample_setup(), tv, from: 2100, until: 2300))
-  expect game.fates("jump") == [:discarded]
-}
-
-test "a tap isn't missed when its message is overtaken by one that doesn't repeat it" {
+test "a press can't overtake the work on it" {
+  // The tv maps in 800 ms, so it skips from one sample to the newest, such as the one at 1,610.
   var setup = sample_setup()
-  setup.timing.resend_ms = setup.profile.sample_ms
-  if edit setup.layout.links[tablet][tv] is some(link) { link.jitter_ms = 30 }
-  setup.layout.devices[pi].recognition_ms = none
-  setup.layout.devices[tv].mapping_ms = none
-  game = play_sample([], setup, seed: each(1..20))
-  expect game.outcome.lost == 0 and game.fates("jump") is [:released(_, :let_go)]
+  for device in [tablet, pi] { setup.layout.devices[device].mapping_ms = none }
+  home = Home { setup, troubles: [Trouble { fault: :slow(tv, 200), from: 0 }] }
+  trace = "1280,80,0,0\n1380,0,0,0\n"
+  game = play(home, trace, policy: :pinned)
+  expect game.presses("jump").all(press => press.fate is :discarded)
+}
+
+// Where the trace ends.
+
+test "a button that's down when the trace ends comes up" {
+  trace = "0,0,-80,0\n"
+  game = play(Home { setup: sample_setup(), troubles: [] }, trace)
+  expect game.fates("aim") is [:released(_, :silence)]
 }
 
 test "a backlog drains when samples leave a device and come back to it" {
@@ -175,124 +115,6 @@ test "a backlog drains when samples leave a device and come back to it" {
   expect game.presses("jump") is [press] and 23 <= press.arrived_at - press.intended_at <= 23 + 9
 }
 
-test "two brief stalls don't add up to a move" {
-  game = play_sample([slow_tablet(9, 500, 530), slow_tablet(9, 900, 930)])
-  expect game.outcome.moves == [] and game.is_flawless()
-}
-
-test "a stage keeps its state through an outage that's shorter than resend_ms, but no longer" {
-  var setup = sample_setup()
-  setup.timing.late_ms = 1000
-  setup.timing.silence_ms = 1000
-  length = each(490, 500)
-  troubles: List<Trouble> = [
-    Trouble { fault: :loss(chair, tablet, 100), from: 600, until: 600 + length },
-  ]
-  game = play_sample(troubles, setup, policy: :pinned)
-  expect game.is_flawless() == (length < setup.timing.resend_ms)
-}
-
-test "a copy that a host offered before it died isn't reported as carried" {
-  var setup = sample_setup()
-  setup.timing.settle_ms = 300
-  troubles = [slow_tablet(9, 500), Trouble { fault: :crash(tablet), from: 550 }]
-  game = play_sample(troubles, setup)
-  expect game.outcome.moves.map(move => (move.to, move.arrival)) == List.filled(3, (pi, :restarted))
-}
-
-test "a dead host's offer isn't reported as carried by a receiver that hears of it long after" {
-  var setup = sample_setup()
-  setup.layout.devices[tv].mapping_ms = none
-  troubles = [
-    slow_tablet(9, 500),
-    Trouble { fault: :crash(tablet), from: 530 },
-    Trouble { fault: :crash(pi), from: 530, until: 2000 },
-  ]
-  game = play_sample(troubles, setup)
-  expect game.outcome.moves.filter(move => move.to == pi).map(move => move.arrival)
-    == List.filled(3, :restarted)
-}
-
-test "where troubles overlap, the worst applies" {
-  troubles = [slow_tablet(9, 0), slow_tablet(2, 0)]
-    + loss_everywhere(sample_setup(), 60)
-    + loss_everywhere(sample_setup(), 10)
-  home = Home { setup: sample_setup(), troubles: each(troubles, troubles.reversed()) }
-  conditions = Conditions.at(home, 0)
-  expect conditions.slowdowns == [1, 9, 1, 1] and conditions.links[pi][tv]?.loss_percent == 60
-}
-
-test "a device that restarts doesn't draw the stages onto a link that's still cut" {
-  game = play_sample([
-    Trouble { fault: :loss(each(chair, tv), tablet, 100), from: 0 },
-    Trouble { fault: :crash(tablet), from: 0, until: 1000 },
-  ])
-  expect game.outcome.moves.map(move => move.to) == [pi; 3]
-}
-
-test "a move that nobody heard of doesn't displace the running stages later" {
-  // The pi takes the stages at 80, just as it's cut off, and the tablet carries on.
-  cuts = cut_off(sample_setup(), pi, from: 80, until: 900)
-  game = play_sample([slow_tablet(9, 0, 100)] + cuts)
-  expect game.outcome.moves.map(move => (move.at, move.to)) == List.filled(3, (80, pi))
-  expect game.is_flawless()
-}
-
-test "a move that a restart has made the others forget doesn't displace the running stages" {
-  // The pi has the stages when it's cut off, and then all the others restart.
-  cuts = cut_off(sample_setup(), pi, from: 200, until: 1800)
-  restarts =
-    [chair, tablet, tv].map(device => Trouble { fault: :crash(device), from: 200, until: 300 })
-  home = Home { setup: sample_setup(), troubles: [slow_tablet(9, 0, 200)] + cuts + restarts }
-  trace = "1000,0,-80,0\n2500,0,0,0\n"
-  game = play(home, trace)
-  expect game.fates("aim") == [:released(2540, :let_go)]
-}
-
-test "the stages leave a device that's too far away, even if that takes two receivers" {
-  home = Home.parse("""
-    \{
-      "devices": [
-        \{"name": "hub", "mapping_ms": 1},
-        \{"name": "phone", "smoothing_ms": 1},
-        \{"name": "pi", "recognition_ms": 1},
-        \{"name": "cloud", "smoothing_ms": 1, "recognition_ms": 1}
-      ],
-      "links": [
-        \{"between": ["hub", "phone"], "delay_ms": 2},
-        \{"between": ["phone", "pi"], "delay_ms": 2},
-        \{"between": ["pi", "hub"], "delay_ms": 2},
-        \{"between": ["hub", "cloud"], "delay_ms": 80}
-      ],
-      "sensors": "hub",
-      "console": "hub",
-      "profile": \{"bindings": [\{"button": "jump", "gesture": "short puff"}]},
-      "troubles": [\{"from_ms": 500, "until_ms": 1500, "fault": \{"type": "crash", "device": "pi"}}]
-    }
-    """)
-  trace = "3000,80,0,0\n3100,0,0,0\n"
-  expect play(home, trace).presses("jump")
-    == [Press { intended_at: 3130, arrived_at: 3139, fate: :released(3179, :let_go) }]
-}
-
-test "a voluntary move doesn't count the time that a different one was called for" {
-  // The chair plays alone, until the tablet is quicker for 180 ms and then the pi is for 120.
-  var setup = sample_setup()
-  setup.timing.settle_ms = 200
-  setup.profile.sample_ms = 20
-  setup.layout.console = chair
-  setup.layout.devices[chair].recognition_ms = 12
-  setup.layout.devices[chair].mapping_ms = 3
-  troubles = [
-    slow_tablet(30, 0, 1000),
-    slow_tablet(30, 1180),
-    Trouble { fault: :slow(pi, 30), from: 0, until: 1180 },
-    Trouble { fault: :slow(pi, 30), from: 1300 },
-  ]
-  game = play_sample(troubles, setup)
-  expect game.outcome.moves.map(move => move.to) == [chair; 3]
-}
-
 test "the last gesture of a trace is sent again if its message is lost" {
   troubles: List<Trouble> = [Trouble { fault: :loss(tablet, tv, 100), from: 1400, until: 1480 }]
   var setup = sample_setup()
@@ -310,14 +132,20 @@ test "the last gesture is waited for, however long the links take" {
   expect game.presses("jump") == [Press { intended_at: 330, arrived_at: 2334, fate: :discarded }]
 }
 
-test "a press can't overtake the work on it" {
-  // The tv maps in 800 ms, so it skips from one sample to the newest, such as the one at 1,610.
-  var setup = sample_setup()
-  for device in [tablet, pi] { setup.layout.devices[device].mapping_ms = none }
-  home = Home { setup, troubles: [Trouble { fault: :slow(tv, 200), from: 0 }] }
-  trace = "1280,80,0,0\n1380,0,0,0\n"
-  game = play(home, trace, policy: :pinned)
-  expect game.presses("jump").all(press => press.fate is :discarded)
+test "a last row that changes nothing doesn't change what reaches the pad" {
+  seed = each(0..60)
+  var rng = random.new(seed)
+  var setup = random_setup(edit rng)
+  setup.profile.breath.long_ms = setup.profile.breath.gap_ms
+  longest_ms = each(10, 400)
+  change_links(edit setup, _ => Link { delay_ms: rng.between(1, longest_ms), loss_percent: 50 })
+  trace = "1000,80,0,0\n1100,0,-80,0\n"
+  arrivals = [trace, trace + "5000,0,-80,0\n"].map(text => {
+    game = play(Home { setup, troubles: [] }, text, seed)
+    game.outcome.presses.map(presses => presses.map(press => (press.intended_at, press.arrived_at)))
+  })
+
+  expect arrivals[0] == arrivals[1]
 }
 
 // If the pi takes over from the tablet, it has exactly sample_ms of work.
