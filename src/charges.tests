@@ -1,7 +1,14 @@
-// Whole reports, from the files on, of a small home whose buttons have a `hold_ms`.
+// Whole runs in homes whose buttons have a `hold_ms`.
+import random
 import ./fixtures { adapter, chair, home_of, pc, tablet, tablet_and_pc, tablet_and_pi, tablet_dies }
-import ./games { play }
-import ./home { Home, Trouble }
+import ./games { Game, expect_whole_presses, play }
+import ./home { Home, Setup, Trouble }
+import ./pad { Press }
+import ./random_homes {
+  game_end, home_with_no_idle_time, random_setup, random_trace, random_troubles, restless_home,
+  with_odd_settings,
+}
+import ./simulation { Outcome }
 
 const bow = `{"button": "bow", "gesture": "short puff", "hold_ms": 1500}`
 
@@ -209,4 +216,73 @@ test "a hold that the stages lose is released early just if it's meant to outlas
   printed = play(home_with([left], [tablet_dies]), "1000,0,-60,0\n{let_go_at},0,0,0\n").report()
   expect printed.contains("  {result}\n")
   expect printed.contains("1 cut short") == (let_go_at == 3500)
+}
+
+// The same run without and with `hold_ms`. The first has a longer trace, so that the sensors are
+// read for just as long.
+fn plain_and_charged(edit rng: random.Rng, home: Home, seed: Int) -> (Game, Game) {
+  var charged = home
+  for edit binding in charged.setup.profile.bindings {
+    if rng.chance(0.7) { binding.hold_ms = rng.between(1, 3000) }
+  }
+
+  extra_ms = 3000.round_up(home.setup.profile.sample_ms)
+  charged.setup.profile.bindings[rng.below(4)].hold_ms = extra_ms
+  trace = random_trace(edit rng)
+  plain = play(home, trace + "{game_end + extra_ms},0,0,0\n", seed)
+  (plain, play(charged, trace + "{game_end},0,0,0\n", seed))
+}
+
+fn expect_only_longer_presses(plain: Game, charged: Game) {
+  expect Outcome { ..charged.outcome, presses: plain.outcome.presses } == plain.outcome
+  for button, binding in charged.home.setup.profile.bindings {
+    (before, after) = (plain.outcome.presses[button], charged.outcome.presses[button])
+    hold_ms = binding.hold_ms else {
+      expect after == before
+      continue
+    }
+
+    expect after.size == before.size
+    for i, press in after {
+      expect Press { ..press, fate: before[i].fate } == before[i]
+      expect (press.fate is :discarded) == (before[i].fate is :discarded)
+      (:released(at, cause), :released(plain_at, _)) = (press.fate, before[i].fate) else continue
+      whole_at = max(plain_at, press.arrived_at + hold_ms)
+      expect plain_at <= at <= whole_at
+      match cause {
+        :let_go => expect at == whole_at
+        :pressed_again => expect after[i + 1].arrived_at == at
+        :power_loss => expect charged.home.troubles.any(
+          trouble => trouble.fault == :crash(charged.home.setup.layout.console)
+            and trouble.from == at
+        )
+        :silence => {}
+      }
+    }
+  }
+}
+
+test "hold_ms makes presses longer, and changes nothing else" {
+  seed = each(0..200)
+  var rng = random.new(seed)
+  var setup = Setup { ..random_setup(edit rng), has_standby: seed % 2 == 0 }
+  if each(false, true) { setup = with_odd_settings(edit rng, setup) }
+  troubles = random_troubles(edit rng, setup)
+  (plain, charged) = plain_and_charged(edit rng, Home { setup, troubles }, seed)
+  expect_only_longer_presses(plain, charged)
+}
+
+test "hold_ms only makes presses longer where a device with no idle time drops a backlog" {
+  seed = each(0..150)
+  var rng = random.new(seed)
+  home = home_with_no_idle_time(edit rng, has_standby: seed % 2 == 0)
+  (plain, charged) = plain_and_charged(edit rng, home, seed)
+  expect_only_longer_presses(plain, charged)
+}
+
+test "however the stages move, every charge is whole" {
+  seed = each(0..100)
+  var rng = random.new(seed)
+  (_, charged) = plain_and_charged(edit rng, restless_home(edit rng, loss: 20), seed)
+  expect_whole_presses(charged)
 }

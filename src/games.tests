@@ -91,3 +91,9 @@ pub fn expect_whole_holds(home: Home, seed: Int) {
   text = play(home, "{two_holds}2800,0,0,0\n", seed).report()
   expect text.contains("2 intended, 2 delivered, 0 too late, 0 missed, 0 unintended")
 }
+
+pub fn puffs(count: Size) -> Text {
+  List.filled_by(count, i => "{5000 + 1000 * i},80,0,0\n{5100 + 1000 * i},0,0,0\n").join("")
+}
+
+pub const all_ten = "10 intended, 10 delivered, 0 too late, 0 missed, 0 unintended"

@@ -1,7 +1,11 @@
-// Whole reports of a home whose unused pi only hears of the tablet late, or now and then.
-import ./fixtures { pi, tablet }
-import ./games { play }
-import ./home { Home, Trouble }
+// Whole runs in which a device off the route only hears of the hosts late, or now and then.
+import random
+import ./fixtures { all_links, pi, set_link, tablet }
+import ./games { expect_whole_presses, play }
+import ./home { Fault, Home, Trouble }
+import ./random_homes {
+  first_hosts, game_end, random_trace, route_links, setup_with_needless_host, stormy_ms,
+}
 
 // The stages start on the tablet, and only its link to the pc carries frames.
 fn home_with(links_of_pi: Str, troubles: [Trouble] = [], has_standby: Bool = false) -> Home {
@@ -88,6 +92,28 @@ test "losing most messages on an unused device's quick link moves nothing" {
     Messages: 8357 sent, 1400 lost
 
     """
+}
+
+test "no delay, jitter or loss on links that carry no frames moves a stage, or costs a hold" {
+  seed = each(0..300)
+  var rng = random.new(seed)
+  var setup = setup_with_needless_host(edit rng).0
+  setup.has_standby = seed % 2 == 0
+  in_use = route_links(setup, first_hosts(setup))
+  var troubles = List<Trouble>()
+  for (one, other) in all_links(setup).filter(ends => not in_use.has(ends)) {
+    var link = copy (setup.layout.links[one][other] else panic("it's a link"))
+    if rng.chance(0.5) { link.delay_ms += rng.below(600) }
+    if rng.chance(0.3) { link.jitter_ms += u16(rng.below(600)) }
+    set_link(edit setup, one, other, link)
+    fault: Fault = :loss(one, other, [0, 50, 90, 100][rng.below(4)])
+    from = rng.below(stormy_ms)
+    troubles.push(Trouble { fault, from, until: from + rng.between(1, stormy_ms) })
+  }
+
+  game = play(Home { setup, troubles }, random_trace(edit rng) + "{game_end},0,0,0\n", seed)
+  expect game.outcome.moves == []
+  expect_whole_presses(game)
 }
 
 test "a real death is rescued as soon as ever over a quick link, and waits for a slow one's news" {

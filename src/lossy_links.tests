@@ -1,10 +1,16 @@
-// Whole runs in small homes, with links that lose messages as their only trouble.
+// Whole runs with links that lose many of their messages.
+import random
+import ./estimates { View }
 import ./fixtures {
-  adapter, chair, example_with, home_of, jump_and_fire, pi, tablet, tablet_and_pi,
+  Ends, adapter, all_links, chair, example_with, home_of, jump_and_fire, pi, tablet, tablet_and_pi,
 }
-import ./games { play }
-import ./home { Trouble }
+import ./games { Game, play }
+import ./home { Fault, Home, Trouble }
 import ./layout { DeviceId, Percent }
+import ./planning { plan }
+import ./random_homes {
+  calm_ending, can_keep_up, expect_last_puffs, first_hosts, random_setup, route_links,
+}
 import ./signals { Time }
 
 fn tablet_loss(percent: Percent, from: Time = 0, until: Time? = none) -> Trouble {
@@ -94,4 +100,54 @@ test "a lossy link is still used when the way round dies" {
   outcome = play(example_with([tablet_loss(75), crash]), "10000,0,0,0\n", seed: each(1..10)).outcome
   expect outcome.moves[3..].map(move => move.to) == [tablet; 3]
   expect outcome.moves.all(move => move.at < 5000)
+}
+
+const loss_from = 1000
+const loss_until = 12_500
+
+// One of the links that the stages start on turns lossy, and so may others. The rest are sound.
+// Returns the lossy ones too.
+fn lossy_game(seed: Int, has_way_round: Bool, most: Percent) -> (Game, List<Ends>) {
+  var rng = random.new(seed)
+  loop {
+    setup = random_setup(edit rng)
+    in_use = rng.choice(route_links(setup, first_hosts(setup))) else continue
+    var lossy = List<Ends>(), troubles = List<Trouble>()
+    for (one, other) in all_links(setup) {
+      troubles.push(Trouble { fault: :loss(one, other, 10 * rng.below(3)), from: 0 })
+      if (one, other) != in_use and rng.chance(0.8) { continue }
+      lossy.push((one, other))
+      fault: Fault = :loss(one, other, if rng.chance(0.3) { 75 } else { rng.between(75, most) })
+      troubles.push(Trouble { fault, from: loss_from, until: loss_until })
+    }
+
+    cuts = lossy.map(((one, other)) => Trouble { fault: :loss(one, other, 100), from: 0 })
+    if can_keep_up(Home { setup, troubles: [] })
+        and can_keep_up(Home { setup, troubles: cuts }) == has_way_round {
+      trace = "{calm_ending()}{loss_until + 5000},0,0,0\n"
+      return (play(Home { setup, troubles }, trace, seed), lossy)
+    }
+  }
+}
+
+fn expect_no_moves_while_lossy(game: Game) {
+  expect game.outcome.moves.all(move => not (loss_from + 3000 < move.at < loss_until))
+}
+
+test "a lossy link doesn't keep my controls from coming back, if there's a way round" {
+  (game, lossy) = lossy_game(each(0..120), has_way_round: true, most: 99)
+  setup = game.home.setup
+  expect not route_links(setup, game.placement_at(loss_from + 3000)).any(link => lossy.has(link))
+  expect_no_moves_while_lossy(game)
+  expect_last_puffs(game)
+
+  // After the loss, the stages are where they would stay if there had never been any.
+  expect plan(setup, View.all_well(setup), game.placement_at(loss_until + 5000)) is none
+}
+
+test "with no way round, the stages go on using a lossy link" {
+  (game, lossy) = lossy_game(each(0..120), has_way_round: false, most: 90)
+  expect route_links(game.home.setup, game.placement_at(loss_from + 3000))
+    .any(link => lossy.has(link))
+  expect_no_moves_while_lossy(game)
 }

@@ -13,6 +13,8 @@ fn refusal(exit_code: u8, message: Str) -> CommandResult {
   CommandResult { exit_code, stderr: "handover: {message}\n" }
 }
 
+// What the report says.
+
 test "a puff is delivered" with scenarios {
   with_files(() => {
     result = run_command("home trace --seed 7")
@@ -25,33 +27,6 @@ test "an empty trace has no presses" with scenarios {
   with_files(() => {
     write_file("trace", "ms,breath,turn,nod\n")
     expect run_command("home trace").stdout.contains("0 intended, 0 delivered")
-  })
-}
-
-test "a bad file is named, with the reason" with scenarios {
-  with_files(() => {
-    expect run_command("home gone") == refusal(2, `"gone": no such file or folder`)
-    write_file("bad", "ms,breath,turn,nod\n9,0,0,0\n8,0,0,0\n")
-    expect run_command("home bad") == refusal(1, "bad: times must rise, but 8 comes after 9")
-    write_file("bad", home_json.replace(`"console": "tv"`, `"console": "box"`))
-    expect run_command("bad trace") == refusal(1, "bad: there's no device named box")
-    write_file(
-      "bad",
-      home_json.replace(`"recognition_ms": 2,`, "").replace(`"recognition_ms": 3,`, ""),
-    )
-    expect run_command("bad trace") == refusal(
-      1,
-      "bad: no route from the sensors to the console has devices that can run all three stages",
-    )
-  })
-}
-
-test "a trace whose times go back is refused" with scenarios {
-  with_files(() => {
-    write_file("home", home_file([tablet_and_pi, jump_and_fire]))
-    write_file("trace", "ms,breath,turn,nod\n500,80,0,0\n400,0,0,0\n")
-    expect run_command("home trace")
-      == refusal(1, "trace: times must rise, but 400 comes after 500")
   })
 }
 
@@ -94,80 +69,32 @@ test "a hold that's meant to the end is cut short only if the trace goes on afte
   })
 }
 
-test "a lossy link with no way round stays in use, and watching it takes no messages"
-    with scenarios {
+// Which files are accepted.
+
+test "a bad file is named, with the reason" with scenarios {
   with_files(() => {
+    expect run_command("home gone") == refusal(2, `"gone": no such file or folder`)
+    write_file("bad", "ms,breath,turn,nod\n9,0,0,0\n8,0,0,0\n")
+    expect run_command("home bad") == refusal(1, "bad: times must rise, but 8 comes after 9")
+    write_file("bad", home_json.replace(`"console": "tv"`, `"console": "box"`))
+    expect run_command("bad trace") == refusal(1, "bad: there's no device named box")
     write_file(
-      "trace",
-      "ms,breath,turn,nod\n0,0,0,0\n300,80,0,0\n420,0,0,0\n4500,-70,0,0\n5500,0,0,0\n7000,80,0,0\n7120,0,0,0\n",
+      "bad",
+      home_json.replace(`"recognition_ms": 2,`, "").replace(`"recognition_ms": 3,`, ""),
     )
-    write_file(
-      "home",
-      """
-        \{
-          "devices": [
-            \{"name": "chair"},
-            \{"name": "pi", "smoothing_ms": 1, "recognition_ms": 1, "mapping_ms": 1},
-            \{"name": "adapter"}
-          ],
-          "links": [
-            \{"between": ["chair", "pi"], "delay_ms": 4, "loss_percent": 75},
-            \{"between": ["pi", "adapter"], "delay_ms": 2}
-          ],
-          "sensors": "chair",
-          "console": "adapter",
-          "profile": \{
-            "bindings": [
-              \{"button": "jump", "gesture": "short puff"},
-              \{"button": "fire", "gesture": "long sip"}
-            ]
-          }
-        }
-        """,
+    expect run_command("bad trace") == refusal(
+      1,
+      "bad: no route from the sensors to the console has devices that can run all three stages",
     )
-    expect run_command("home trace").stdout == """
-      Stages
-      ms  stage        from  to  estimate  state
-       0  smoothing    -     pi
-       0  recognition  -     pi
-       0  mapping      -     pi
-
-      Presses
-        ms  gesture     button  delay  meant  held  result
-       450  short puff  jump      339     10     -  too late, discarded
-      4910  long sip    fire       54    610   631  delivered
-      7150  short puff  jump       65     10    40  delivered
-
-      Presses:  3 intended, 2 delivered, 1 too late, 0 missed, 0 unintended
-      Delay:    median 54 ms, 95th percentile 65 ms, worst 65 ms
-      Messages: 3293 sent, 1208 lost
-
-      """
   })
 }
 
-// The tablet slows down while fire is held, so the stages move to the pi by choice, and back.
-fn write_brief_slowdown(timing: Str, sample_ms: Int = 10) {
-  profile = jump_and_fire.replace(`"bindings"`, "\"sample_ms\": {sample_ms}, \"bindings\"")
-  fault = `{"type": "slow", "device": "tablet", "times": 3}`
-  troubles = `"troubles": [{"from_ms": 2000, "until_ms": 4000, "fault": ` + fault + `}]`
-  write_file("home", home_file([tablet_and_pi, profile, "\"timing\": \{{timing}}", troubles]))
-  write_file("trace", "ms,breath,turn,nod\n0,0,0,0\n1000,-70,0,0\n6000,0,0,0\n")
-}
-
-test "settings that leave no time for a move are refused" with scenarios {
-  (timing, setting, least_ms) = each(
-    (`"resend_ms": 30`, "resend_ms", 60),
-    (`"resend_ms": 59`, "resend_ms", 60),
-    (`"silence_ms": 59`, "silence_ms", 60),
-    (`"heartbeat_ms": 300, "suspect_ms": 900`, "resend_ms", 620),
-    (`"heartbeat_ms": 300, "suspect_ms": 900, "resend_ms": 620`, "silence_ms", 620),
-  )
-  command = each("home trace", "home trace --pinned")
+test "a trace whose times go back is refused" with scenarios {
   with_files(() => {
-    write_brief_slowdown(timing)
-    expect run_command(command)
-      == refusal(1, "home: {setting} must be at least {least_ms}, to allow for a move")
+    write_file("home", home_file([tablet_and_pi, jump_and_fire]))
+    write_file("trace", "ms,breath,turn,nod\n500,80,0,0\n400,0,0,0\n")
+    expect run_command("home trace")
+      == refusal(1, "trace: times must rise, but 400 comes after 500")
   })
 }
 
@@ -197,6 +124,31 @@ test "a wrong hold_ms is refused, even if the stages are pinned" with scenarios 
     expect result.exit_code == if is_wrong { 1 } else { 0 }
     expect result.stderr.contains("hold_ms") == is_wrong and (result.stdout == "") == is_wrong
     expect result.stderr.contains("must be 1 to 65535") == ["0", "65536", "-1"].has(value)
+  })
+}
+
+// The tablet slows down while fire is held, so the stages move to the pi by choice, and back.
+fn write_brief_slowdown(timing: Str, sample_ms: Int = 10) {
+  profile = jump_and_fire.replace(`"bindings"`, "\"sample_ms\": {sample_ms}, \"bindings\"")
+  fault = `{"type": "slow", "device": "tablet", "times": 3}`
+  troubles = `"troubles": [{"from_ms": 2000, "until_ms": 4000, "fault": ` + fault + `}]`
+  write_file("home", home_file([tablet_and_pi, profile, "\"timing\": \{{timing}}", troubles]))
+  write_file("trace", "ms,breath,turn,nod\n0,0,0,0\n1000,-70,0,0\n6000,0,0,0\n")
+}
+
+test "settings that leave no time for a move are refused" with scenarios {
+  (timing, setting, least_ms) = each(
+    (`"resend_ms": 30`, "resend_ms", 60),
+    (`"resend_ms": 59`, "resend_ms", 60),
+    (`"silence_ms": 59`, "silence_ms", 60),
+    (`"heartbeat_ms": 300, "suspect_ms": 900`, "resend_ms", 620),
+    (`"heartbeat_ms": 300, "suspect_ms": 900, "resend_ms": 620`, "silence_ms", 620),
+  )
+  command = each("home trace", "home trace --pinned")
+  with_files(() => {
+    write_brief_slowdown(timing)
+    expect run_command(command)
+      == refusal(1, "home: {setting} must be at least {least_ms}, to allow for a move")
   })
 }
 
@@ -246,6 +198,50 @@ test "any settings that are accepted keep a hold through a move over quick links
   })
 }
 
+// Where the stages go if no route is perfect.
+
+test "a lossy link with no way round stays in use, and watching it takes no messages"
+    with scenarios {
+  with_files(() => {
+    write_file(
+      "trace",
+      "ms,breath,turn,nod\n0,0,0,0\n300,80,0,0\n420,0,0,0\n4500,-70,0,0\n5500,0,0,0\n7000,80,0,0\n7120,0,0,0\n",
+    )
+    one_route = """
+      "devices": [
+        \{"name": "chair"},
+        \{"name": "pi", "smoothing_ms": 1, "recognition_ms": 1, "mapping_ms": 1},
+        \{"name": "adapter"}
+      ],
+      "links": [
+        \{"between": ["chair", "pi"], "delay_ms": 4, "loss_percent": 75},
+        \{"between": ["pi", "adapter"], "delay_ms": 2}
+      ],
+      "sensors": "chair",
+      "console": "adapter"
+      """
+    write_file("home", home_file([one_route, jump_and_fire]))
+    expect run_command("home trace").stdout == """
+      Stages
+      ms  stage        from  to  estimate  state
+       0  smoothing    -     pi
+       0  recognition  -     pi
+       0  mapping      -     pi
+
+      Presses
+        ms  gesture     button  delay  meant  held  result
+       450  short puff  jump      339     10     -  too late, discarded
+      4910  long sip    fire       54    610   631  delivered
+      7150  short puff  jump       65     10    40  delivered
+
+      Presses:  3 intended, 2 delivered, 1 too late, 0 missed, 0 unintended
+      Delay:    median 54 ms, 95th percentile 65 ms, worst 65 ms
+      Messages: 3293 sent, 1208 lost
+
+      """
+  })
+}
+
 // With a recognition_ms of 5, the pi has exactly sample_ms of work. The server has time to spare,
 // but is far away. If there is a tablet, it is the best of all until it dies.
 fn write_full_pi(recognition_ms: Int, server_ms: Int, has_tablet: Bool = false) {
@@ -276,12 +272,7 @@ fn write_full_pi(recognition_ms: Int, server_ms: Int, has_tablet: Bool = false) 
         ],
         "sensors": "chair",
         "console": "adapter",
-        "profile": \{
-          "bindings": [
-            \{"button": "jump", "gesture": "short puff"},
-            \{"button": "fire", "gesture": "long sip"}
-          ]
-        },
+        {jump_and_fire},
         "troubles": [{if has_tablet { crash } else { "" }}]
       }
       """,

@@ -1,10 +1,9 @@
 import random
 import ./estimates { Status, View }
 import ./fixtures {
-  chair, change_links, loss_everywhere, pi, position_of, sample_setup, slow_tablet, tablet, tv,
+  change_links, loss_everywhere, pi, position_of, sample_setup, slow_tablet, tablet, tv,
 }
 import ./games { play, play_sample, sample_trace }
-import ./layout { Device }
 import ./random_homes { can_keep_up, random_setup }
 
 test "in a quiet home, each press takes the estimated 10 ms" {
@@ -79,42 +78,6 @@ test "a button that's down when the trace ends comes up" {
   expect game.fates("aim") is [:released(_, :silence)]
 }
 
-test "a backlog drains when samples leave a device and come back to it" {
-  // From 60 ms on, the chair smooths at no cost and maps in 9 ms, and the tablet recognizes in 8.
-  var setup = sample_setup()
-  setup.layout.console = chair
-  setup.layout.devices[chair] = Device {
-    name: "chair",
-    smoothing_ms: 0,
-    recognition_ms: 4,
-    mapping_ms: 3,
-  }
-
-  setup.layout.devices[tablet] = Device {
-    name: "tablet",
-    smoothing_ms: none,
-    recognition_ms: 8,
-    mapping_ms: none,
-  }
-
-  setup.layout.devices[pi] = Device {
-    name: "pi",
-    smoothing_ms: none,
-    recognition_ms: none,
-    mapping_ms: none,
-  }
-
-  home = Home { setup, troubles: [Trouble { fault: :slow(chair, 3), from: 0 }] }
-  from = 6000 + each(0..20) * 10
-  trace = "{from},80,0,0\n{from + 100},0,0,0\n"
-  game = play(home, trace)
-  expect game.outcome.moves.map(move => (move.stage, move.to, move.after.delay_ms))
-    == [(:recognition, tablet, 23)]
-
-  // A sample may also have to wait for one mapping job.
-  expect game.presses("jump") is [press] and 23 <= press.arrived_at - press.intended_at <= 23 + 9
-}
-
 test "the last gesture of a trace is sent again if its message is lost" {
   troubles: List<Trouble> = [Trouble { fault: :loss(tablet, tv, 100), from: 1400, until: 1480 }]
   var setup = sample_setup()
@@ -148,33 +111,6 @@ test "a last row that changes nothing doesn't change what reaches the pad" {
   expect arrivals[0] == arrivals[1]
 }
 
-// If the pi takes over from the tablet, it has exactly sample_ms of work.
-fn setup_with_full_pi() -> Setup {
-  var setup = sample_setup()
-  setup.layout.devices[chair].smoothing_ms = none
-  setup.layout.devices[tv].mapping_ms = none
-  setup.layout.devices[pi].recognition_ms = 6
-  setup
-}
-
-test "a backlog that leaves the presses in time costs no gesture" {
-  home = Home { setup: setup_with_full_pi(), troubles: [slow_tablet(9, each(0..20) * 100)] }
-  game = play(home, sample_trace)
-  expect game.outcome.moves.size == 3 and game.is_flawless()
-}
-
-test "a device with no idle time doesn't stay behind for good, and my hold ends first" {
-  // The pi takes over with a backlog of 200 ms.
-  setup = setup_with_full_pi()
-  troubles: List<Trouble> = [Trouble { fault: :loss(chair, tablet, 100), from: 600 }]
-  trace = "300,0,-80,0\n2000,0,0,0\n3000,80,0,0\n3100,0,0,0\n"
-  game = play(Home { setup, troubles }, trace)
-  expect game.outcome.moves.map(move => move.to) == [pi; 3]
-  expect game.fates("aim") is [:released(at, :let_go)] and at > 2000
-  expect game.presses("jump")
-    == [Press { intended_at: 3330, arrived_at: 3348, fate: :released(3388, :let_go) }]
-}
-
 test "the sensors are read for longer by exactly the longest hold_ms" {
   var setup = sample_setup()
   signals = Trace.parse("ms,breath,turn,nod\n{sample_trace}")
@@ -189,26 +125,4 @@ test "the last press has its time, even with the longest hold_ms" {
   setup.profile.bindings[position_of(setup, "jump")].hold_ms = 65_535
   game = play_sample([], setup)
   expect game.fates("jump") == [:released(2130 + 65_535, :let_go)] and game.is_flawless()
-}
-
-test "a charge doesn't keep a backlog from being dropped, and lasts through that" {
-  var setup = setup_with_full_pi()
-  setup.profile.bindings[position_of(setup, "jump")].hold_ms = 5000
-  troubles: List<Trouble> = [Trouble { fault: :loss(chair, tablet, 100), from: 600 }]
-  trace = "100,80,0,0\n200,0,0,0\n3000,0,-80,0\n3500,0,0,0\n"
-  game = play(Home { setup, troubles }, trace)
-  expect game.fates("jump") == [:released(440 + 5000, :let_go)]
-  expect game.presses("aim")
-    == [Press { intended_at: 3150, arrived_at: 3168, fate: :released(3548, :let_go) }]
-}
-
-test "the silence ends a charge if smoothing is too slow to start again after a dropped backlog" {
-  var setup = setup_with_full_pi()
-  setup.profile.smoothing_ms = 300
-  setup.profile.bindings[position_of(setup, "jump")].hold_ms = 5000
-  troubles: List<Trouble> = [Trouble { fault: :loss(chair, tablet, 100), from: 1000 }]
-  trace = "100,100,0,0\n300,0,0,0\n3000,0,-80,0\n3500,0,0,0\n"
-  game = play(Home { setup, troubles }, trace)
-  expect game.fates("jump") is [:released(at, :silence)] and at > 1000 + 2 * 250
-  expect game.fates("aim") is [:released(_, :let_go)]
 }

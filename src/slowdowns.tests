@@ -1,17 +1,12 @@
-// Whole runs in small homes, with a device that slows down as their only trouble.
-import ./fixtures {
-  add_device, bursts, change_links, example_with, home_of, id_of, jump_and_fire, pi, set_link,
-  tablet, tablet_and_pi,
-}
-import ./games { play }
-import ./home { Home, Trouble }
-import ./layout { Device, Link }
-
-fn puffs(count: Size) -> Text {
-  List.filled_by(count, i => "{5000 + 1000 * i},80,0,0\n{5100 + 1000 * i},0,0,0\n").join("")
-}
-
-const all_ten = "10 intended, 10 delivered, 0 too late, 0 missed, 0 unintended"
+// Whole runs with a device that keeps slowing down.
+import random
+import ./estimates { View }
+import ./fixtures { bursts, example_with, home_of, id_of, jump_and_fire, pi, tablet, tablet_and_pi }
+import ./games { all_ten, play, puffs }
+import ./home { Fault, Home, Trouble }
+import ./layout { DeviceId }
+import ./planning { plan }
+import ./random_homes { calm_ending, can_keep_up, expect_last_puffs, random_host, random_setup }
 
 // The last of these ends at 14,920.
 fn stutters() -> List<Trouble> {
@@ -205,133 +200,71 @@ test "the stages leave a tablet that keeps slowing down, however that falls betw
   expect game.report().contains(all_ten)
 }
 
-// The chair has no idle time, and runs at half speed from 1,000.
-fn full_chair(until_ms: Int) -> Home {
-  Home.parse("""
-    \{
-      "devices": [
-        \{"name": "chair", "smoothing_ms": 3, "recognition_ms": 4, "mapping_ms": 3},
-        \{"name": "pc"}
-      ],
-      "links": [\{"between": ["chair", "pc"], "delay_ms": 5, "jitter_ms": 10}],
-      "sensors": "chair",
-      "console": "pc",
-      "profile": \{"bindings": [\{"button": "jump", "gesture": "short puff"}]},
-      "troubles": [\{
-        "from_ms": 1000, "until_ms": {until_ms},
-        "fault": \{"type": "slow", "device": "chair", "times": 2}
-      }]
-    }
-    """)
-}
+const bursts_until = 12_500
 
-test "pinned stages keep a backlog that makes half my presses late" {
-  expect play(full_chair(1260), puffs(10), policy: :pinned).report() == """
-    Stages
-    ms  stage        from  to     estimate  state
-     0  smoothing    -     chair
-     0  recognition  -     chair
-     0  mapping      -     chair
-
-    Presses
-       ms  gesture     button  delay  meant  held  result
-     5130  short puff  jump      149     10    40  delivered
-     6130  short puff  jump      155     10     -  too late, discarded
-     7130  short puff  jump      149     10    40  delivered
-     8130  short puff  jump      152     10     -  too late, discarded
-     9130  short puff  jump      155     10     -  too late, discarded
-    10130  short puff  jump      153     10     -  too late, discarded
-    11130  short puff  jump      152     10     -  too late, discarded
-    12130  short puff  jump      150     10    40  delivered
-    13130  short puff  jump      152     10     -  too late, discarded
-    14130  short puff  jump      147     10    40  delivered
-
-    Presses:  10 intended, 4 delivered, 6 too late, 0 missed, 0 unintended
-    Delay:    median 149 ms, 95th percentile 150 ms, worst 150 ms
-    Messages: 3041 sent, 0 lost
-
-    """
-}
-
-test "a backlog that makes half my presses late is dropped, and the report lists no restart" {
-  expect play(full_chair(1260), puffs(4)).report() == """
-    Stages
-    ms  stage        from  to     estimate  state
-     0  smoothing    -     chair
-     0  recognition  -     chair
-     0  mapping      -     chair
-
-    Presses
-      ms  gesture     button  delay  meant  held  result
-    5130  short puff  jump       23     10    40  delivered
-    6130  short puff  jump       16     10    40  delivered
-    7130  short puff  jump       15     10    40  delivered
-    8130  short puff  jump       24     10    40  delivered
-
-    Presses:  4 intended, 4 delivered, 0 too late, 0 missed, 0 unintended
-    Delay:    median 16 ms, 95th percentile 24 ms, worst 24 ms
-    Messages: 1836 sent, 0 lost
-
-    """
-}
-
-test "a device with no idle time drops the backlog from a slowdown, whenever that ends" {
-  until_ms = each(1001..=2000)
-  expect play(full_chair(until_ms), puffs(10)).report().contains(all_ten)
-}
-
-// With the example's bindings. The chair runs the first `count` stages, and the pc the rest.
-fn full_chair_with(count: Int, until_ms: Int) -> Home {
-  var home = full_chair(until_ms)
-  home.setup.profile = example_with([]).setup.profile
-  if count < 3 {
-    home.setup.layout.devices = [
-      Device {
-        name: "chair",
-        smoothing_ms: 10,
-        recognition_ms: if count == 2 { 0 } else { none },
-        mapping_ms: none,
-      },
-      Device { name: "pc", smoothing_ms: none, recognition_ms: 0, mapping_ms: 0 },
-    ]
+// The slowdowns and the gaps have no fixed lengths, though in some homes all of them are short.
+fn random_bursts(edit rng: random.Rng, device: DeviceId) -> List<Trouble> {
+  longest_ms = [3, 30, 100, 500][rng.below(4)]
+  var troubles = List<Trouble>(), from = rng.below(100)
+  while from < bursts_until {
+    until = min(from + rng.between(1, longest_ms), bursts_until)
+    times = if troubles.size % 3 == 0 { 12 } else { rng.between(2, 12) }
+    troubles.push(Trouble { fault: :slow(device, times), from, until })
+    from = until + rng.between(1, longest_ms)
   }
 
-  home
+  troubles
 }
 
-test "a held button comes first, even if it goes down just as the backlog is due to be dropped" {
-  from = each(0..250) * 10
-  text = play(full_chair_with(each(1..=3), 1254), "{from},-80,0,0\n4000,0,0,0\n{puffs(10)}", from)
-    .report()
-  expect not text.contains("cut short")
-  expect text.lines().count(line => line.contains("jump") and line.ends_with("  delivered")) == 10
+test "a device that keeps slowing down doesn't keep my controls from coming back" {
+  set_time_limit(120s)
+  seed = each(0..150)
+  var rng = random.new(seed)
+  loop {
+    setup = random_setup(edit rng)
+    host = random_host(edit rng, setup)
+    if not can_keep_up(Home { setup, troubles: [Trouble { fault: :slow(host, 12), from: 0 }] }) {
+      continue
+    }
+
+    trace = "{calm_ending()}{bursts_until + 10_000},0,0,0\n"
+    game = play(Home { setup, troubles: random_bursts(edit rng, host) }, trace, seed)
+    expect_last_puffs(game)
+    expect game.outcome.moves.count(move => 4000 <= move.at <= bursts_until) == 0
+
+    // Afterward, the stages are where they would stay if it had never been slow.
+    expect plan(setup, View.all_well(setup), game.placement_at(bursts_until + 10_000)) is none
+    return
+  }
 }
 
-test "frames that only jitter or loss makes late restart no stage" {
-  link = each(Link { delay_ms: 100, jitter_ms: 60 }, Link { delay_ms: 120, loss_percent: 30 })
-  var home = Home { ..full_chair(1260), troubles: [] }
-  change_links(edit home.setup, _ => link)
-  expect play(home, puffs(10)).report() == play(home, puffs(10), policy: :pinned).report()
-}
+test "a device's past slowness doesn't stop a rescue that needs it" {
+  seed = each(0..150)
+  var rng = random.new(seed)
+  loop {
+    setup = random_setup(edit rng)
+    needed = rng.below(setup.layout.devices.size)
+    other = rng.choice(setup.layout.neighbors(needed)) else continue
+    neighbor = rng.choice(setup.layout.neighbors(other)) else continue
+    faults: List<Fault> = [
+      :crash(other),
+      :slow(other, rng.between(2, 12)),
+      :loss(other, neighbor, 95),
+    ]
+    lasting = Trouble { fault: faults[seed % 3], from: rng.between(1500, 2000) }
+    as_if = if seed % 3 == 2 {
+      Trouble { ..lasting, fault: :loss(other, neighbor, 100) }
+    } else {
+      lasting
+    }
 
-test "a second backlog is dropped as soon as the first if a slowdown left it, or else after 10 s" {
-  var home = full_chair(1260)
-  host = id_of(home.setup, "chair")
-  headset = add_device(edit home.setup, Device {
-    name: "headset",
-    smoothing_ms: none,
-    recognition_ms: none,
-    mapping_ms: none,
-  })
-
-  set_link(edit home.setup, headset, host, Link { delay_ms: 1 })
-  home.setup.layout.sensors = headset
-  (second, from): (Trouble, Int) = each(
-    (Trouble { fault: :slow(host, 2), from: 3000, until: 3260 }, 0),
-    (Trouble { fault: :loss(headset, host, 100), from: 3000, until: 3130 }, 7),
-  )
-  home.troubles.push(second)
-  presses = play(home, puffs(10)).presses("jump")
-  expect presses.size == 10 and presses[from..].all(press => press.fate is not :discarded)
-  expect presses.any(press => press.fate is :discarded) == (from > 0)
+    stall = Trouble { fault: :slow(needed, 12), from: 0 }
+    if can_keep_up(Home { setup, troubles: [stall] })
+        and can_keep_up(Home { setup, troubles: [as_if] })
+        and not can_keep_up(Home { setup, troubles: [as_if, stall] }, idle_ms: 0) {
+      blips = bursts(stall.fault, from: 0, lasts_ms: 1, every_ms: 333, count: 40)
+      home = Home { setup, troubles: blips + [lasting] }
+      return expect_last_puffs(play(home, calm_ending(), seed))
+    }
+  }
 }
